@@ -1,0 +1,36 @@
+// Fields, and points, which give every field a value.
+
+import big { Integer }
+import ./fraction { Fraction, Positive, divide_exactly, lcm, one }
+
+pub type FieldId = Int
+
+// The visitor enters a public field. The server has the others, and may reveal those that are
+// known.
+pub type Visibility = public | known | private
+
+pub type Kind = number | category(List<Text>)
+pub data Field { name: Text, visibility: Visibility, kind: Kind }
+pub type Fields = Map<FieldId, Field>
+
+// The numbers share one denominator, so that comparing them takes only integers. A category's value
+// is the position of its option. A field with no entry has the value 0.
+pub data Point {
+  denominator: Positive = one,
+  numerators: Map<FieldId, Integer> = Map(),
+  options: Map<FieldId, Size> = Map(),
+}
+
+pub fn Point.of(numbers: Map<FieldId, Fraction>, take options: Map<FieldId, Size>) -> Point {
+  var denominator: Positive = one
+  for _, number in numbers { denominator = lcm(denominator, number.denominator) }
+
+  var numerators = Map<FieldId, Integer>()
+  for field, number in numbers {
+    numerators[field] = number.numerator.mul(divide_exactly(denominator, number.denominator))
+  }
+
+  Point { denominator, numerators, options }
+}
+
+pub fn Point.option(self, field: FieldId) -> Size { @options.get(field) else 0 }
