@@ -1,0 +1,105 @@
+// Conditions: comparisons and category tests, joined by "and" and "or".
+
+import ./linear { Inequality, Linear }
+import ./point { FieldId, Point }
+
+// Says that a category has one of these options, or none of them if it's negated.
+pub data Membership { field: FieldId, options: Set<Size>, is_negated: Bool = false }
+
+pub fn Membership.allows(self, option: Size) -> Bool { @options.has(option) != @is_negated }
+
+fn Membership.negated(self) -> Membership { Membership { ..self, is_negated: not @is_negated } }
+
+fn Membership.intersection(self, other: Membership) -> Membership {
+  options = match (@is_negated, other.is_negated) {
+    (false, false) => @options.intersection(other.options)
+    (false, true) => @options.difference(other.options)
+    (true, false) => other.options.difference(@options)
+    (true, true) => @options.union(other.options)
+  }
+
+  Membership { field: @field, options, is_negated: @is_negated and other.is_negated }
+}
+
+fn Membership.union(self, other: Membership) -> Membership {
+  @negated().intersection(other.negated()).negated()
+}
+
+pub type Joiner = all | any
+
+// There's no case for "not", so making any part easier to meet can only make the whole easier.
+// Elimination relies on that.
+//
+// Build conditions with `comparison` and `join`, which work out whatever is constant, and never put
+// a group directly inside another with the same joiner.
+pub type Condition = compare(Inequality) | member(Membership) | group(Joiner, List<Condition>)
+
+// True is "all" of nothing, and false is "any" of nothing.
+pub fn constant(truth: Bool) -> Condition {
+  :group(if truth { :all } else { :any }, [])
+}
+
+pub fn comparison(take inequality: Inequality) -> Condition {
+  if inequality.excess.terms.is_empty() { return constant(inequality.accepts(Point {})) }
+  :compare(inequality)
+}
+
+pub fn both(take a: Condition, take b: Condition) -> Condition { join(:all, [a, b]) }
+
+pub fn either(take a: Condition, take b: Condition) -> Condition { join(:any, [a, b]) }
+
+pub fn join(joiner: Joiner, take conditions: List<Condition>) -> Condition {
+  var parts = List<Condition>()
+  for condition in take conditions {
+    match condition {
+      :group(inner, nested) if inner == joiner => {
+        for part in nested { add_part(joiner, edit parts, part) }
+      }
+      :group(inner, []) => return :group(inner, [])
+      else => add_part(joiner, edit parts, condition)
+    }
+  }
+
+  if parts.size == 1 { parts.remove(0) } else { :group(joiner, parts) }
+}
+
+// Adds a part to a group, in which the tests of each category are merged into one.
+fn add_part(joiner: Joiner, edit parts: List<Condition>, take part: Condition) {
+  if part is :member(added) {
+    for at in 0..parts.size {
+      if parts[at] is :member(earlier) and earlier.field == added.field {
+        merged = if joiner == :all { earlier.intersection(added) } else { earlier.union(added) }
+        parts[at] = :member(merged)
+        return
+      }
+    }
+  }
+
+  parts.push(part)
+}
+
+pub fn Condition.negated(self) -> Condition {
+  match self {
+    :compare(inequality) => :compare(inequality.negated())
+    :member(membership) => :member(membership.negated())
+    :group(:all, parts) => :group(:any, parts.map(part => part.negated()))
+    :group(:any, parts) => :group(:all, parts.map(part => part.negated()))
+  }
+}
+
+pub fn Condition.accepts(self, point: Point) -> Bool {
+  match self {
+    :compare(inequality) => inequality.accepts(point)
+    :member(membership) => membership.allows(point.option(membership.field))
+    :group(:all, parts) => parts.all(part => part.accepts(point))
+    :group(:any, parts) => parts.any(part => part.accepts(point))
+  }
+}
+
+pub fn Condition.mentions(self, field: FieldId) -> Bool {
+  match self {
+    :compare(inequality) => inequality.excess.terms.any(term => term.field == field)
+    :member(membership) => membership.field == field
+    :group(_, parts) => parts.any(part => part.mentions(field))
+  }
+}
