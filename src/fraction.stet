@@ -26,6 +26,14 @@ pub fn Fraction.parse(text: Str) -> Fraction? {
   Fraction { numerator, denominator: power_of_ten(places.size) }
 }
 
+// Returns 1 divided by this fraction, or none if it's 0.
+pub fn Fraction.inverse(self) -> Fraction? {
+  Fraction {
+    numerator: @denominator.mul_int(@numerator.sign()),
+    denominator: try Positive.of(@numerator.abs()),
+  }
+}
+
 // Writes a decimal if that's exact, and otherwise a fraction in its lowest terms.
 pub Fraction is Shown {
   fn text(self) -> Text {

@@ -1,0 +1,125 @@
+// Reads the rule language, which README.md describes.
+
+part parse_condition, parse_arithmetic
+
+import scan { ParseError, Scanner }
+import ./condition { Condition, Membership, both, comparison, constant, either, join }
+import ./fraction { Fraction, Positive, divide_exactly, lcm, one }
+import ./linear { Inequality, Linear, weighted_sum }
+import ./point { Field, FieldId, Fields, Kind, Visibility }
+import ./rule { Rule }
+
+pub const word_bytes = ascii_set_where(c => c is 'a'..='z' | 'A'..='Z' | '0'..='9' | '_')
+
+const reserved_words: List<Text> = [
+  "if", "then", "else", "and", "or", "not", "is", "in", "true", "false",
+]
+
+type Parser {
+  input: Scanner,
+  fields: Fields = Map(),
+  field_ids: Map<Text, FieldId> = Map(),
+  // Rules and fields share their names. A rule's name reaches the client, so it mustn't also be
+  // that of a private field.
+  names: Set<Text> = Set(),
+}
+
+fn Parser.new(text: Str) -> Parser {
+  Parser { input: scan.new(text, scan.Comments { line: "#" }) }
+}
+
+pub fn parse_rules(text: Str) -> (Fields, List<Rule>) fails ParseError {
+  var parser = Parser.new(text), rules = List<Rule>()
+  while parser.input.skip_to_token() is not none {
+    start = parser.input.offset()
+    word = parser.input.eat_word(word_bytes)
+    if Visibility.from_name(word) is some(visibility) {
+      parser.declare_field(visibility)
+    } else if word == "rule" {
+      name = parser.new_name()
+      rules.push(Rule { name, condition: parser.rule_body() })
+    } else {
+      fail parser.input.error_at(start, "expected public, known, private or rule")
+    }
+  }
+
+  (parser.fields, rules)
+}
+
+fn Parser.declare_field(edit self, visibility: Visibility) {
+  name = @new_name()
+  @input.expect_token(":")
+  kind: Kind = if @eat_keyword("number") {
+    :number
+  } else if @input.skip_to_token() == '[' {
+    :category(@new_options())
+  } else {
+    fail @input.error("expected number, or a list of options")
+  }
+
+  id = @fields.size
+  @field_ids[name] = id
+  @fields[id] = Field { name, visibility, kind }
+}
+
+fn Parser.new_options(edit self) -> List<Text> {
+  var options = Set<Text>()
+  @input.expect_token("[")
+  loop {
+    start = @token_start()
+    if not options.add(@option()) { fail @input.error_at(start, "this option is listed twice") }
+    if not @input.eat_token(",") { break }
+  }
+
+  @input.expect_token("]")
+  options.into_list()
+}
+
+// An option is a word, or any text in double quotes, where two quotes stand for one.
+fn Parser.option(edit self) -> Text {
+  start = @token_start()
+  word = @input.eat_word(word_bytes)
+  if not word.is_empty() { return word }
+
+  var pieces = List<Text>()
+  while @input.eat("\"") {
+    pieces.push(@input.eat_until('"'))
+    if not @input.eat("\"") { fail @input.error_at(start, "this quote isn't closed") }
+  }
+
+  if pieces.is_empty() { fail @input.error("expected an option") }
+  pieces.join("\"")
+}
+
+fn Parser.rule_body(edit self) -> Condition {
+  @input.expect_token(":")
+  @condition() catch TooDeep {} { fail @input.error("this rule is nested too deeply") }
+}
+
+fn Parser.new_name(edit self) -> Text {
+  start = @token_start()
+  name = @name()
+  if not @names.add(name) {
+    fail @input.error_at(start, "the name {name} is already in use")
+  }
+
+  name
+}
+
+fn Parser.name(edit self) -> Text {
+  start = @token_start()
+  word = @input.eat_word(word_bytes)
+  if word.is_empty() or word[0].is_digit() { fail @input.error_at(start, "expected a name") }
+  if reserved_words.has(word) {
+    fail @input.error_at(start, "{word} can't be used as a name")
+  }
+
+  word
+}
+
+fn Parser.eat_keyword(edit self, keyword: Str) -> Bool { @input.eat_keyword(keyword, word_bytes) }
+
+fn Parser.token_start(edit self) -> Size {
+  _ = @input.skip_to_token()
+  @input.offset()
+}

@@ -1,0 +1,100 @@
+import ./samples { condition_of }
+
+fn is_same(a: Str, b: Str) -> Bool { condition_of(a) == condition_of(b) }
+
+fn condition_error(text: Str) -> Text {
+  _ = condition_of(text) catch e { return "{e.column}: {e.message}" }
+  "accepted"
+}
+
+fn error_of(text: Str) -> Text {
+  _ = parse_rules(text) catch e { return "{e.line}:{e.column}: {e.message}" }
+  "accepted"
+}
+
+test "fields and rules are read in order" {
+  (fields, rules) = parse_rules("""
+    known fee: number  # in euros
+    private tier: [gold, "Old Gold"]
+    rule first: true
+    rule second:
+      false
+    """)
+
+  expect fields.values() == [
+    Field { name: "fee", visibility: :known, kind: :number },
+    Field { name: "tier", visibility: :private, kind: :category(["gold", "Old Gold"]) },
+  ]
+
+  expect rules == [
+    Rule { name: "first", condition: constant(true) },
+    Rule { name: "second", condition: constant(false) },
+  ]
+}
+
+test "arithmetic is exact, and has the usual precedence" {
+  expect is_same("x + 2 * y <= 1 - z - 3", "y + x + y + z + 2 <= 0")
+  expect is_same("x / 2 / 3 < 1/3 * y", "x < 2 * y")
+  expect is_same("-(x - y) * 0.5 >= --1", "y >= x + 2")
+  expect is_same("x / -2 > 1", "x < -2")
+  expect is_same("0.1 + 0.2 = 0.3", "true")
+  expect is_same("x - x > 0", "false")
+}
+
+test "each connective means what it says" {
+  expect is_same("1 <= x < y", "x >= 1 and y > x")
+  expect is_same("x = 1", "x >= 1 and x <= 1")
+  expect is_same("x != 1", "x > 1 or x < 1")
+  expect is_same("not x < 1 and y < 1 or z < 1", "(x >= 1 and y < 1) or z < 1")
+  expect is_same("if x < 1 or y < 1 then z < 1", "x >= 1 and y >= 1 or z < 1")
+  expect is_same("if x < 1 then y < 1 else z < 1", "(x >= 1 or y < 1) and (x < 1 or z < 1)")
+  expect is_same("plan in [basic, pro]", "plan is pro or plan is basic")
+  expect is_same("plan not in [basic, pro]", "plan is not pro and not plan is basic")
+}
+
+test "parentheses may hold arithmetic or a condition" {
+  expect is_same("((x + 1) * 2 < y or ((z)) > 0)", "2 * x + 2 < y or z > 0")
+  expect is_same(`(plan is "15"" (wide") and (x) < 1`, `plan is "15"" (wide" and x < 1`)
+  expect is_same("(x # a stray )\n) < 1", "x < 1")
+}
+
+test "a mistake in a condition is reported where it is" {
+  expect condition_error("x * y < 1") == "3: a field can't be multiplied by a field"
+  expect condition_error("1 / x < 1") == "3: can't divide by a field"
+  expect condition_error("x / (1 - 1) < 1") == "3: can't divide by zero"
+  expect condition_error("x < 2y") == "5: 2y isn't a number, or a field that's declared above"
+  expect condition_error("x < plan") == "5: plan is a category, and not a number"
+  expect condition_error("plan = 1") == "6: expected is, is not, in or not in"
+  expect condition_error("plan is small") == "9: small isn't an option of this field"
+  expect condition_error("x is small") == "3: expected <, <=, =, !=, >= or >"
+  expect condition_error("if x < 1 y < 1") == "10: expected then"
+  expect condition_error("x <") == "4: expected a number or a field"
+  expect condition_error("x < 1 y < 1") == "7: expected public, known, private or rule"
+}
+
+test "a mistake in a declaration is reported where it is" {
+  expect error_of("private x: number\npublic x: number") == "2:8: the name x is already in use"
+  expect error_of("private x: number\nrule x: x < 1") == "2:6: the name x is already in use"
+  expect error_of("rule a: true\nrule a: true") == "2:6: the name a is already in use"
+  expect error_of("public not: number") == "1:8: not can't be used as a name"
+  expect error_of("public 2x: number") == "1:8: expected a name"
+  expect error_of("public x: text") == "1:11: expected number, or a list of options"
+  expect error_of("public x: []") == "1:12: expected an option"
+  expect error_of(`public x: [a, "a"]`) == "1:15: this option is listed twice"
+  expect error_of(`public x: ["a]`) == "1:12: this quote isn't closed"
+}
+
+test "deep nesting is refused before the stack overflows" {
+  text = each("(".repeat(1100), "x < " + "(".repeat(1100), "if true then ".repeat(1100))
+  expect condition_error(text).ends_with("this rule is nested too deeply")
+}
+
+const tokens: List<Text> = [
+  "if", "then", "else", "and", "or", "not", "is", "in", "x", "y", "plan", "pro", "0", "1.5", "(",
+  ")", "[", "]", ",", "+", "-", "*", "/", "<", "=", "!=", "\"", "é",
+]
+
+test "no sequence of tokens makes the parser panic" (picks: List<u8>) {
+  text = picks.map(pick => tokens[Int(pick) % tokens.size]).join(" ")
+  expect not condition_error(text).is_empty()
+}
