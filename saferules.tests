@@ -1,0 +1,54 @@
+const loan = """
+  public amount: number
+  public term: [short, long]
+  known fee: number
+  private limit: number
+  private tier: [gold, silver]
+
+  rule minimum: amount >= 100
+  rule within: amount + fee <= limit
+  rule cap: if tier is gold then limit <= 5000 else limit <= 1000
+  rule long_loans: if term is long then tier is silver
+  """
+
+// Reads "a=1,b=2".
+fn values_of(text: Str) -> Values {
+  var all = Values()
+  for pair in text.split(',') {
+    if pair.cut('=') is (name, some(value)) { all[name] = value }
+  }
+
+  all
+}
+
+fn check_loan(entry: Str, facts: Str = "fee=24.50,limit=2000,tier=gold") -> List<Text> {
+  Rules.parse(loan).check(values_of(entry), values_of(facts))
+}
+
+test "the server names each rule that an entry breaks" {
+  expect check_loan("amount= 1975.5 ,term=short") == []
+  expect check_loan("amount=1975.500000000000000000001,term=short") == ["within"]
+  expect check_loan("amount=299/3,term=long") == ["minimum", "long_loans"]
+}
+
+test "a visitor can't supply the server's facts, or learn their names" {
+  expect check_loan("amount=3000,term=short,limit=5000,fee=-2000,other=1") == ["within"]
+  expect check_loan("amount=100,term=short,limit=5000", "fee=0,tier=gold") fails BadFact {
+    field: "limit",
+    problem: :missing,
+  }
+}
+
+test "a value that can't be read is blamed on whoever gave it" {
+  expect check_loan("term=short") fails BadEntry { field: "amount", problem: :missing }
+  expect check_loan("amount=1/0") fails BadEntry { field: "amount", problem: :not_a_number }
+  expect check_loan("amount=1,term=Long") fails BadEntry { field: "term", problem: :not_an_option }
+  expect check_loan("amount=1,term=long", "fee=1,limit=1,tier=tin") fails BadFact {
+    field: "tier",
+    problem: :not_an_option,
+  }
+
+  expect "{BadEntry { field: "amount", problem: :missing }}" == "amount is missing"
+  expect "{BadFact { field: "fee", problem: :not_a_number }}"
+    == "the server's value for fee isn't a number"
+}
