@@ -98,7 +98,7 @@ pub fn Condition.accepts(self, point: Point) -> Bool {
 
 pub fn Condition.mentions(self, field: FieldId) -> Bool {
   match self {
-    :compare(inequality) => inequality.excess.terms.any(term => term.field == field)
+    :compare(inequality) => inequality.excess.mentions(field)
     :member(membership) => membership.field == field
     :group(_, parts) => parts.any(part => part.mentions(field))
   }

@@ -13,6 +13,8 @@ pub fn Linear.of_field(field: FieldId) -> Linear {
   Linear { terms: [Term { field, coefficient: one }] }
 }
 
+pub fn Linear.mentions(self, field: FieldId) -> Bool { @terms.any(term => term.field == field) }
+
 pub fn Linear.coefficient(self, field: FieldId) -> Integer {
   @terms.first_where(term => term.field == field)?.coefficient else zero
 }

@@ -1,16 +1,5 @@
 import ./fraction { Fraction }
-
-// The coefficients are those of the fields 0, 1, 2 and so on.
-fn expression(coefficients: [Int], constant: Int) -> Linear {
-  var terms = List<Term>()
-  for field, number in coefficients {
-    if number != 0 {
-      terms.push(Term { field, coefficient: Integer.from_int(number) })
-    }
-  }
-
-  Linear { terms, constant: Integer.from_int(constant) }
-}
+import ./samples { expression }
 
 fn one_over(denominator: Int) -> Fraction {
   Fraction { numerator: one, denominator: Integer.from_int(denominator) }

@@ -1,6 +1,8 @@
-// A few fields, for tests that write their conditions as text.
+// Short ways for tests to write conditions and expressions.
 
+import big { Integer }
 import ./condition { Condition }
+import ./linear { Linear, Term }
 import ./parser { parse_rules }
 import ./point { Fields }
 
@@ -13,3 +15,15 @@ pub fn condition_of(text: Str) -> Condition {
 }
 
 pub fn sample_fields() -> Fields { parse_rules(declarations).0 }
+
+// The coefficients are those of the fields 0, 1, 2 and so on.
+pub fn expression(coefficients: [Int], constant: Int) -> Linear {
+  var terms = List<Term>()
+  for field, number in coefficients {
+    if number != 0 {
+      terms.push(Term { field, coefficient: Integer.from_int(number) })
+    }
+  }
+
+  Linear { terms, constant: Integer.from_int(constant) }
+}

@@ -1,0 +1,36 @@
+import ./linear { weighted_sum }
+import ./point { Point }
+import ./samples { expression }
+
+// Small numbers make many ties, which is where the simplex method can go in circles.
+type Small = Int where -3 <= it <= 3
+data Sample { coefficients: [Small; 4], constant: Small, is_strict: Bool }
+
+test "each answer is either a solution or a true contradiction" (drawn: List<Sample>) {
+  var tableau = Tableau.new(), added = List<Inequality>()
+  for label, sample in drawn {
+    excess = expression(sample.coefficients, sample.constant)
+    added.push(Inequality { excess, is_strict: sample.is_strict })
+    if tableau.add(label, added[label]) is some(evidence) {
+      var total = Linear {}
+      for part in evidence {
+        total = weighted_sum(one, total, part.weight, added[part.label].excess)
+      }
+
+      is_strict = evidence.any(part => added[part.label].is_strict)
+      expect total.terms.is_empty()
+      expect total.constant.negative or (total.constant.is_zero() and is_strict)
+      return
+    }
+
+    solution = Point.of(tableau.solution(), Map())
+    expect added.all(inequality => inequality.accepts(solution))
+  }
+}
+
+test "a solution is found in a narrow gap" {
+  var tableau = Tableau.new()
+  expect tableau.add(0, Inequality { excess: expression([1], 0), is_strict: true }) is none
+  expect tableau.add(1, Inequality { excess: expression([-999], 1), is_strict: true }) is none
+  expect "{tableau.solution()[0]}" == "0.001"
+}
