@@ -78,6 +78,14 @@ fn add_part(joiner: Joiner, edit parts: List<Condition>, take part: Condition) {
   parts.push(part)
 }
 
+// Returns the conditions that this one is all of, or any of. That may be just itself.
+pub fn Condition.parts(take self, joiner: Joiner) -> List<Condition> {
+  match take self {
+    :group(inner, parts) => if inner == joiner { parts } else { [:group(inner, parts)] }
+    single => [single]
+  }
+}
+
 pub fn Condition.negated(self) -> Condition {
   match self {
     :compare(inequality) => :compare(inequality.negated())

@@ -19,6 +19,18 @@ pub fn Linear.coefficient(self, field: FieldId) -> Integer {
   @terms.first_where(term => term.field == field)?.coefficient else zero
 }
 
+// Returns the expression's value at a point, times the point's denominator.
+pub fn Linear.numerator_at(self, point: Point) -> Integer {
+  var total = @constant.mul(point.denominator)
+  for term in @terms {
+    if point.numerators.get(term.field) is some(numerator) {
+      total = total.add(term.coefficient.mul(numerator))
+    }
+  }
+
+  total
+}
+
 pub fn Linear.times(self, factor: Integer) -> Linear { weighted_sum(factor, self, one, Linear {}) }
 
 pub fn Linear.negated(self) -> Linear { @times(one.neg()) }
@@ -79,14 +91,8 @@ pub fn Inequality.negated(self) -> Inequality {
 }
 
 pub fn Inequality.accepts(self, point: Point) -> Bool {
-  var total = @excess.constant.mul(point.denominator)
-  for term in @excess.terms {
-    if point.numerators.get(term.field) is some(numerator) {
-      total = total.add(term.coefficient.mul(numerator))
-    }
-  }
-
-  if @is_strict { total.sign() > 0 } else { total.sign() >= 0 }
+  sign = @excess.numerator_at(point).sign()
+  if @is_strict { sign > 0 } else { sign >= 0 }
 }
 
 pub fn Inequality.is_lower_bound(self, field: FieldId) -> Bool {

@@ -1,7 +1,7 @@
 // Fields, and points, which give every field a value.
 
 import big { Integer }
-import ./fraction { Fraction, Positive, divide_exactly, lcm, one }
+import ./fraction { Fraction, Positive, divide_exactly, lcm, one, zero }
 
 pub type FieldId = Int
 
@@ -12,6 +12,11 @@ pub type Visibility = public | known | private
 pub type Kind = number | category(List<Text>)
 pub data Field { name: Text, visibility: Visibility, kind: Kind }
 pub type Fields = Map<FieldId, Field>
+
+pub fn option_count(fields: Fields, field: FieldId) -> Size {
+  :category(options) = fields[field].kind else panic("only a category has options")
+  options.size
+}
 
 // The numbers share one denominator, so that comparing them takes only integers. A category's value
 // is the position of its option. A field with no entry has the value 0.
@@ -34,3 +39,18 @@ pub fn Point.of(numbers: Map<FieldId, Fraction>, take options: Map<FieldId, Size
 }
 
 pub fn Point.option(self, field: FieldId) -> Size { @options.get(field) else 0 }
+
+// Sets the numbers to those of `start`, with these distances added to their numerators.
+pub fn Point.place(edit self, start: Point, distances: Map<FieldId, Fraction>) {
+  shift = Point.of(distances, Map())
+  @denominator = start.denominator.mul(shift.denominator)
+  @numerators = start.numerators
+  if shift.denominator != one {
+    for _, edit numerator in @numerators { numerator = numerator.mul(shift.denominator) }
+  }
+
+  for field, distance in shift.numerators {
+    edit numerator = @numerators.get_or_insert(field, zero)
+    numerator = numerator.add(distance)
+  }
+}

@@ -1,0 +1,162 @@
+// Decides whether some conditions can all be met at once.
+//
+// The search keeps a point, and only looks into the conditions that the point breaks. It moves the
+// point to meet a comparison or a category test, and tries each alternative of an "or" in turn.
+
+import ./condition { Condition }
+import ./fraction { one }
+import ./linear { Inequality, Linear, weighted_sum }
+import ./point { FieldId, Fields, Point, option_count }
+import ./simplex { Multiple, Tableau }
+
+// A conflict has the positions of some conditions that can't all be met.
+pub type Conflict = Set<Size>
+pub type Outcome = possible(Point) | impossible(Conflict)
+
+// Any start will do, but a search is quicker from one that already meets most of the conditions.
+pub data Solver { fields: read Fields, start: Point = Point {} }
+
+// The search uses the end of `assumed` as its stack, and leaves the list as it was.
+pub fn Solver.solve(self, edit assumed: List<Condition>) -> Outcome {
+  var agenda = Agenda { given_count: assumed.size }
+  @search(edit assumed, edit agenda, Attempt { point: @start, tableau: Tableau.new() })
+}
+
+pub fn Solver.implies(self, edit assumed: List<Condition>, goal: Condition) -> Bool {
+  count = assumed.size
+  var agenda = Agenda { given_count: count }
+  assumed.append(goal.negated().parts(:all))
+  outcome = @search(edit assumed, edit agenda, Attempt { point: @start, tableau: Tableau.new() })
+  assumed.truncate(count)
+  outcome is :impossible(_)
+}
+
+// The tableau has the comparisons that the point has been moved to meet. Its variables are
+// distances from the solver's start, so a field that it leaves at 0 stays where it started.
+type Attempt { point: Point, tableau: Tableau }
+
+fn Solver.search(
+  self,
+  edit assumed: List<Condition>,
+  edit agenda: Agenda,
+  take attempt: Attempt,
+) -> Outcome {
+  if @meet_tests(assumed, edit attempt) is some(conflict) { return :impossible(conflict) }
+  at = agenda.find_broken(assumed, attempt.point) else return :possible(attempt.point)
+
+  count = assumed.size
+  alternatives = assumed[at].parts(:any)
+  var blamed = Set.of([at])
+  for alternative in alternatives {
+    assumed.append(alternative.parts(:all))
+    outcome = @search(edit assumed, edit agenda, attempt)
+    assumed.truncate(count)
+    :impossible(conflict) = outcome else return outcome
+
+    // If this alternative had no part in the conflict, the others would run into it too.
+    if conflict.all(position => position < count) { return outcome }
+    blamed.add_all(conflict.filter(position => position < count))
+  }
+
+  agenda.suspect(at)
+  :impossible(blamed)
+}
+
+// Moves the point until it meets every condition that's a single comparison or category test.
+fn Solver.meet_tests(self, assumed: [Condition], edit attempt: Attempt) -> Conflict? {
+  loop {
+    at = try assumed.find_last_where(
+      each => each is not :group(_, _) and not each.accepts(attempt.point)
+    )
+    conflict = match assumed[at] {
+      :compare(inequality) => @move_numbers(assumed, at, inequality, edit attempt)
+      :member(membership) => @choose_option(assumed, membership.field, edit attempt.point)
+      :group(_, _) => panic("groups were skipped")
+    }
+
+    if conflict is not none { return conflict }
+  }
+}
+
+fn Solver.move_numbers(
+  self,
+  assumed: [Condition],
+  at: Size,
+  inequality: Inequality,
+  edit attempt: Attempt,
+) -> Conflict? {
+  excess = Linear { ..inequality.excess, constant: inequality.excess.numerator_at(@start) }
+  if attempt.tableau.add(at, Inequality { ..inequality, excess }) is some(multiples) {
+    return checked_conflict(assumed, multiples)
+  }
+
+  attempt.point.place(@start, attempt.tableau.solution())
+  none
+}
+
+// Adds up the simplex method's evidence, and panics unless it's a contradiction such as 0 > 0.
+fn checked_conflict(assumed: [Condition], multiples: [Multiple]) -> Conflict {
+  var total = Inequality { excess: Linear {}, is_strict: false }, conflict = Conflict()
+  for multiple in multiples {
+    :compare(inequality) = assumed[multiple.label] else panic("only comparisons have labels")
+    total = Inequality {
+      excess: weighted_sum(one, total.excess, multiple.weight, inequality.excess),
+      is_strict: total.is_strict or inequality.is_strict,
+    }
+
+    conflict.add(multiple.label)
+  }
+
+  if not total.excess.terms.is_empty() or total.accepts(Point {}) {
+    panic("the evidence adds up to a contradiction")
+  }
+
+  conflict
+}
+
+// Gives a category the first option that all of its tests allow.
+fn Solver.choose_option(
+  self,
+  assumed: [Condition],
+  field: FieldId,
+  edit chosen: Point,
+) -> Conflict? {
+  var conflict = Conflict()
+  for option in 0..option_count(@fields, field) {
+    refusal = assumed.find_where(each => {
+      each is :member(membership) and membership.field == field and not membership.allows(option)
+    })
+
+    at = refusal else {
+      chosen.options[field] = option
+      return none
+    }
+
+    conflict.add(at)
+  }
+
+  conflict
+}
+
+// Chooses which broken condition to look into next. Those that the search added itself come first,
+// newest first, so it never opens one group twice. Then come the given ones that last had no way
+// out, since they're the likeliest to show that a choice was wrong before more are built on it.
+type Agenda { given_count: Size, suspects: List<Size> = [] }
+
+fn Agenda.find_broken(self, assumed: [Condition], point: Point) -> Size? {
+  for at in reverse @given_count..assumed.size {
+    if not assumed[at].accepts(point) { return at }
+  }
+
+  for at in reverse @suspects {
+    if not assumed[at].accepts(point) { return at }
+  }
+
+  assumed[..@given_count].find_last_where(each => not each.accepts(point))
+}
+
+fn Agenda.suspect(edit self, at: Size) {
+  if at >= @given_count { return }
+  @suspects.retain(other => other != at)
+  @suspects.push(at)
+}

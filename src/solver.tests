@@ -1,0 +1,47 @@
+import random
+import ./model { World, could_accept, draw_formula }
+import ./parser { parse_rules }
+import ./samples { condition_of, sample_fields }
+
+fn implies(premises: [Str], goal: Str) -> Bool {
+  fields = sample_fields()
+  var assumed = premises.map(condition_of)
+  Solver { fields }.implies(edit assumed, condition_of(goal))
+}
+
+test "strictness is kept along a chain" {
+  expect implies(["x < y", "y <= z"], "x < z")
+  expect not implies(["x <= y", "y <= z"], "x < z")
+}
+
+test "a category has to have one of its options" {
+  expect implies(["if size is small then x < 1", "if size is large then x < 2"], "x < 2")
+  expect not implies(["if plan is basic then x < 1", "if plan is pro then x < 2"], "x < 2")
+}
+
+test "choices that have nothing to do with a conflict aren't tried in every combination" {
+  var text = "public x: number rule a: x < 1 or x < 2 rule b: x > 3 or x > 4"
+  for i in 0..60 { text += " public v{i}: number rule r{i}: v{i} != 0" }
+  (fields, rules) = parse_rules(text)
+  var assumed = rules.map(rule => rule.condition)
+  expect Solver { fields }.solve(edit assumed) == :impossible(Set.of([Size(0), 1]))
+}
+
+test "the solver agrees with the model" (seed: u64) {
+  var rng = random.new(seed)
+  var text = "{model.declarations} rule origin: x = y = k = 0 and plan is a and region is a"
+  formulas = List.filled_by(6, _ => draw_formula(edit rng, 2))
+  for i, formula in formulas { text += " rule r{i}: {formula.source()}" }
+
+  (fields, rules) = parse_rules(text)
+  var assumed = rules.map(rule => rule.condition)
+  match Solver { fields }.solve(edit assumed) {
+    :possible(found) => {
+      expect could_accept(formulas, World {})
+      expect assumed.all(each => each.accepts(found))
+    }
+    :impossible(conflict) => {
+      expect not could_accept(conflict.filter(at => at > 0).map(at => formulas[at - 1]), World {})
+    }
+  }
+}
