@@ -111,3 +111,8 @@ pub fn Condition.mentions(self, field: FieldId) -> Bool {
     :group(_, parts) => parts.any(part => part.mentions(field))
   }
 }
+
+// Counts the comparisons and category tests.
+pub fn Condition.test_count(self) -> Int {
+  if self is :group(_, parts) { parts.sum(part => part.test_count()) } else { 1 }
+}

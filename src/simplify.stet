@@ -1,0 +1,72 @@
+// Makes rules shorter and fewer, without changing what they accept.
+
+import ./condition { Condition, constant, join }
+import ./rule { Derived }
+import ./solver { Solver }
+
+// Drops each test that can't affect a condition's answer, so "x < 1 or x < 2" becomes "x < 2".
+pub fn simplified(solver: Solver, condition: Condition) -> Condition {
+  if condition is :compare(_) { return condition }
+  var context = List<Condition>()
+  simplified_within(solver, edit context, condition)
+}
+
+// The result only has to agree with the condition where all of the context holds.
+fn simplified_within(
+  solver: Solver,
+  edit context: List<Condition>,
+  condition: Condition,
+) -> Condition {
+  match condition {
+    :group(:all, parts) => {
+      // Each part only matters where the others hold.
+      count = context.size
+      context.extend(parts)
+      for at in reverse count..count + parts.size {
+        part = replace(edit context[at], constant(true))
+        simpler = simplified_within(solver, edit context, part)
+        context[at] = simpler
+      }
+
+      join(:all, context.split_off(count))
+    }
+    :group(:any, _) => simplified_within(solver, edit context, condition.negated()).negated()
+    _ if solver.implies(edit context, condition) => constant(true)
+    _ if solver.implies(edit context, condition.negated()) => constant(false)
+    else => condition
+  }
+}
+
+// Returns what the candidates add to the rules that are already known, simplified and in pieces.
+pub fn additions(
+  solver: Solver,
+  known: [Derived],
+  take candidates: List<Derived>,
+) -> List<Derived> {
+  // A short rule is likelier to imply a long one than the reverse.
+  candidates.sort_by_int(candidate => candidate.condition.test_count())
+
+  var assumed = known.map(each => each.condition), added = List<Derived>()
+  for candidate in candidates {
+    if solver.implies(edit assumed, candidate.condition) { continue }
+    simpler = Derived { ..candidate, condition: simplified(solver, candidate.condition) }
+    added.append(simpler.pieces())
+    assumed.append(simpler.condition.parts(:all))
+  }
+
+  added
+}
+
+// Drops each rule that the rest imply. Of two that say the same, the earlier one stays.
+pub fn without_redundant(solver: Solver, rules: [Derived]) -> List<Derived> {
+  var assumed = rules.map(each => each.condition), kept = List<Derived>()
+  for at, each in reverse rules {
+    assumed[at] = constant(true)
+    if solver.implies(edit assumed, each.condition) { continue }
+    assumed[at] = each.condition
+    kept.push(each)
+  }
+
+  kept.reverse()
+  kept
+}

@@ -1,0 +1,45 @@
+import ./printer { condition_text }
+import ./samples { condition_of, sample_fields }
+
+fn simpler(text: Str) -> Text {
+  fields = sample_fields()
+  condition_text(fields, simplified(Solver { fields }, condition_of(text)))
+}
+
+// Each rule's source is its position.
+fn numbered(texts: [Str]) -> List<Derived> {
+  var rules = List<Derived>()
+  for at, text in texts {
+    rules.push(Derived { condition: condition_of(text), sources: Set.of(["{at}"]) })
+  }
+
+  rules
+}
+
+fn listed(rules: [Derived]) -> List<Text> {
+  rules.map(
+    each => "{each.sources.keys().join(",")}: {condition_text(sample_fields(), each.condition)}"
+  )
+}
+
+test "tests that can't affect the answer are dropped" {
+  expect simpler("x < 1 or x < 2") == "x < 2"
+  expect simpler("x < 1 or x < 1") == "x < 1"
+  expect simpler("x < 1 and (x > 5 or y = 2)") == "x < 1 and y = 2"
+  expect simpler("x < y and y < z and z < x") == "false"
+  expect simpler("size in [small, large] or x < 1") == "true"
+  expect simpler("plan is pro and (if plan is basic then x < 1)") == "plan is pro"
+}
+
+test "only what's new is added" {
+  fields = sample_fields()
+  candidates = numbered(["x < 2", "y < 1 or z < 1", "y < 1", "z > 1 and (z < 4 or z < 5)"])
+  added = additions(Solver { fields }, numbered(["x < 1"]), candidates)
+  expect listed(added) == ["2: y < 1", "3: z > 1", "3: z < 5"]
+}
+
+test "a rule that the rest imply is dropped, but not both of two that are the same" {
+  fields = sample_fields()
+  rules = numbered(["x < z", "x < y", "y < z", "y < z"])
+  expect listed(without_redundant(Solver { fields }, rules)) == ["1: y > x", "2: z > y"]
+}
