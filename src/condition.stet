@@ -116,3 +116,11 @@ pub fn Condition.mentions(self, field: FieldId) -> Bool {
 pub fn Condition.test_count(self) -> Int {
   if self is :group(_, parts) { parts.sum(part => part.test_count()) } else { 1 }
 }
+
+pub fn Condition.upper_bound_count(self, field: FieldId) -> Int {
+  match self {
+    :compare(inequality) if inequality.is_upper_bound(field) => 1
+    :group(_, parts) => parts.sum(part => part.upper_bound_count(field))
+    else => 0
+  }
+}

@@ -1,10 +1,12 @@
-// Short ways for tests to write conditions and expressions.
+// Short ways for tests to write conditions, expressions and rules.
 
 import big { Integer }
 import ./condition { Condition }
 import ./linear { Linear, Term }
 import ./parser { parse_rules }
 import ./point { Fields }
+import ./printer { condition_text }
+import ./rule { Derived }
 
 const declarations = `public x: number public y: number public z: number `
   + `public plan: [basic, pro, "15"" (wide"] public size: [small, large]`
@@ -26,4 +28,20 @@ pub fn expression(coefficients: [Int], constant: Int) -> Linear {
   }
 
   Linear { terms, constant: Integer.from_int(constant) }
+}
+
+// Each rule's source is its position.
+pub fn numbered(texts: [Str]) -> List<Derived> {
+  var rules = List<Derived>()
+  for at, text in texts {
+    rules.push(Derived { condition: condition_of(text), sources: Set.of(["{at}"]) })
+  }
+
+  rules
+}
+
+pub fn listed(rules: [Derived]) -> List<Text> {
+  rules.map(
+    each => "{each.sources.keys().sorted().join(",")}: {condition_text(sample_fields(), each.condition)}"
+  )
 }

@@ -70,3 +70,8 @@ pub fn without_redundant(solver: Solver, rules: [Derived]) -> List<Derived> {
   kept.reverse()
   kept
 }
+
+// Returns simple rules that say the same as these, and of which none is implied by the rest.
+pub fn minimized(solver: Solver, take rules: List<Derived>) -> List<Derived> {
+  without_redundant(solver, additions(solver, [], rules))
+}

@@ -1,25 +1,9 @@
 import ./printer { condition_text }
-import ./samples { condition_of, sample_fields }
+import ./samples { condition_of, listed, numbered, sample_fields }
 
 fn simpler(text: Str) -> Text {
   fields = sample_fields()
   condition_text(fields, simplified(Solver { fields }, condition_of(text)))
-}
-
-// Each rule's source is its position.
-fn numbered(texts: [Str]) -> List<Derived> {
-  var rules = List<Derived>()
-  for at, text in texts {
-    rules.push(Derived { condition: condition_of(text), sources: Set.of(["{at}"]) })
-  }
-
-  rules
-}
-
-fn listed(rules: [Derived]) -> List<Text> {
-  rules.map(
-    each => "{each.sources.keys().join(",")}: {condition_text(sample_fields(), each.condition)}"
-  )
 }
 
 test "tests that can't affect the answer are dropped" {

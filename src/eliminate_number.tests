@@ -1,0 +1,32 @@
+import ./samples { listed, numbered, sample_fields }
+
+fn without_x(texts: [Str]) -> List<Text> {
+  fields = sample_fields()
+  listed(without_number(Solver { fields }, numbered(texts), 0))
+}
+
+test "each lower bound meets each upper bound" {
+  expect without_x(["y <= x", "z / 2 < x", "3 * x <= 1"]) == ["0,2: y <= 1/3", "1,2: z < 2/3"]
+}
+
+test "bounds on one side imply nothing" {
+  expect without_x(["y <= x", "z < x"]) == []
+  expect without_x(["y >= x", "if plan is pro then z > x"]) == []
+}
+
+test "a bound keeps its condition" {
+  expect without_x(["y <= x", "if plan is pro then x < 5"]) == ["0,1: if plan is pro then y < 5"]
+}
+
+test "a rule can imply something by itself" {
+  expect without_x(["if plan is pro then y < x < 5"]) == ["0: if plan is pro then y < 5"]
+}
+
+test "forbidden bands join up, unless there's a gap between them" {
+  expect without_x(["x >= 0", "not 0 <= x < 1", "not 1 <= x < 2", "x <= y"]) == ["0,1,2,3: y >= 2"]
+  expect without_x(["x >= 0", "not 0 <= x < 1", "not 1 < x < 2", "x <= y"]) == ["0,1,3: y >= 1"]
+}
+
+test "ruling out one value makes a bound strict" {
+  expect without_x(["y <= x", "x <= 5", "x != 5"]) == ["0,1,2: y < 5"]
+}
