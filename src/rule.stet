@@ -1,6 +1,6 @@
 // Rules as their author wrote them, and what's derived from them.
 
-import ./condition { Condition }
+import ./condition { Condition, Joiner, join }
 
 pub data Rule { name: Text, condition: Condition }
 
@@ -10,4 +10,11 @@ pub data Derived { condition: Condition, sources: Set<Text> }
 // Splits "a and b" in two, so that each half can be combined or dropped by itself.
 pub fn Derived.pieces(self) -> List<Derived> {
   @condition.parts(:all).map(part => Derived { condition: part, sources: @sources })
+}
+
+// Returns the one rule that says that all of these hold, or that any does.
+pub fn joined(joiner: Joiner, rules: [Derived]) -> Derived {
+  var sources = Set<Text>()
+  for each in rules { sources.add_all(each.sources) }
+  Derived { condition: join(joiner, rules.map(each => each.condition)), sources }
 }

@@ -43,8 +43,9 @@ pub fn additions(
   known: [Derived],
   take candidates: List<Derived>,
 ) -> List<Derived> {
-  // A short rule is likelier to imply a long one than the reverse.
-  candidates.sort_by_int(candidate => candidate.condition.test_count())
+  // A short rule is likelier to imply a long one than the reverse. Of two that say the same, the
+  // one with fewer sources is the better explanation.
+  candidates.sort_by(each => (each.condition.test_count(), each.sources.size))
 
   var assumed = known.map(each => each.condition), added = List<Derived>()
   for candidate in candidates {
