@@ -112,6 +112,17 @@ pub fn Condition.mentions(self, field: FieldId) -> Bool {
   }
 }
 
+pub fn Condition.fields(self) -> Set<FieldId> {
+  var fields = Set<FieldId>()
+  match self {
+    :compare(inequality) => for term in inequality.excess.terms { fields.add(term.field) }
+    :member(membership) => fields.add(membership.field)
+    :group(_, parts) => for part in parts { fields.add_all(part.fields()) }
+  }
+
+  fields
+}
+
 // Counts the comparisons and category tests.
 pub fn Condition.test_count(self) -> Int {
   if self is :group(_, parts) { parts.sum(part => part.test_count()) } else { 1 }

@@ -38,6 +38,10 @@ pub fn Point.of(numbers: Map<FieldId, Fraction>, take options: Map<FieldId, Size
   Point { denominator, numerators, options }
 }
 
+pub fn Point.number(self, field: FieldId) -> Fraction {
+  Fraction { numerator: @numerators.get(field) else zero, denominator: @denominator }
+}
+
 pub fn Point.option(self, field: FieldId) -> Size { @options.get(field) else 0 }
 
 // Sets the numbers to those of `start`, with these distances added to their numerators.
