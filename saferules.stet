@@ -3,9 +3,11 @@
 pub module
 
 import scan
+import ./src/derive { derive }
 import ./src/parser { parse_rules }
-import ./src/point { Fields }
-import ./src/rule { Rule }
+import ./src/point { Fields, fields_with }
+import ./src/printer { condition_text }
+import ./src/rule { Derived, Rule }
 import ./src/values { read_point }
 
 // Each field's value, by the field's name. A number is written as in "12", "-0.25" or "1/3".
@@ -41,4 +43,42 @@ pub fn Rules.check(self, entry: Values, facts: Values) -> List<Text> fails BadEn
   }
 
   @rules.filter(each => not each.condition.accepts(at)).map(each => each.name)
+}
+
+// `client` is safe to send. `server_checks` names the original rules that an entry could still
+// break after passing those, in the order that they were written.
+pub data Split { client: ClientRules, server_checks: List<Text> }
+
+// Substitutes the known fields and eliminates the private ones. It reads only the known fields from
+// `facts`, so it makes no difference whether the private ones are there.
+pub fn Rules.split(self, facts: Values) -> Split fails BadFact {
+  known = read_point(fields_with(@fields, :known), Values(), facts) catch e { fail e.in_facts() }
+  derivation = derive(@fields, @rules, known)
+  Split {
+    client: ClientRules { fields: fields_with(@fields, :public), derived: derivation.client_rules },
+    server_checks: derivation.server_checks,
+  }
+}
+
+// The rules that a client can run, which are about public fields alone.
+pub type ClientRules { fields: Fields, derived: List<Derived> }
+
+// One of the client's rules, such as "amount <= 5000", with the names of the original rules that it
+// came from, in alphabetical order.
+pub data ClientRule { text: Text, sources: List<Text> }
+
+// Lists all of the client's rules.
+pub fn ClientRules.rules(self) -> List<ClientRule> { @derived.map(each => @describe(each)) }
+
+// Returns the rules that an entry breaks. If there are any, the server would refuse it too.
+pub fn ClientRules.check(self, entry: Values) -> List<ClientRule> fails BadEntry {
+  at = read_point(@fields, entry, Values()) catch e { fail e.in_entry() }
+  @derived.filter(each => not each.condition.accepts(at)).map(each => @describe(each))
+}
+
+fn ClientRules.describe(self, derived: Derived) -> ClientRule {
+  ClientRule {
+    text: condition_text(@fields, derived.condition),
+    sources: derived.sources.keys().sorted(),
+  }
 }

@@ -52,3 +52,37 @@ test "a value that can't be read is blamed on whoever gave it" {
   expect "{BadFact { field: "fee", problem: :not_a_number }}"
     == "the server's value for fee isn't a number"
 }
+
+fn split_loan(facts: Str = "fee=24.50") -> Split { Rules.parse(loan).split(values_of(facts)) }
+
+test "the client gets what the rules imply, and the server keeps the rest" {
+  split = split_loan()
+  expect split.client.rules() == [
+    ClientRule { text: "amount >= 100", sources: ["minimum"] },
+    ClientRule { text: "amount <= 4975.5", sources: ["cap", "within"] },
+    ClientRule {
+      text: "if term is long then amount <= 975.5",
+      sources: ["cap", "long_loans", "within"],
+    },
+  ]
+
+  expect split.server_checks == ["within", "cap", "long_loans"]
+}
+
+test "the client names each rule that an entry breaks" {
+  client = split_loan().client
+  expect client.check(values_of("amount=4975.5,term=short")) == []
+  expect client.check(values_of("amount=4975.51,term=long")) == client.rules()[1..]
+  expect client.check(values_of("amount=1")) fails BadEntry { field: "term", problem: :missing }
+}
+
+test "a split reads the known values, and no others" {
+  split = split_loan(each("fee=24.5,limit=777,tier=silver", "limit=junk,amount=1,fee=49/2"))
+  expect split == split_loan()
+  expect split_loan("limit=1") fails BadFact { field: "fee", problem: :missing }
+}
+
+test "no rules at all accept everything" {
+  split = Rules.parse("").split(Values())
+  expect split.client.check(Values()) == [] and split.server_checks == []
+}

@@ -13,6 +13,10 @@ pub type Kind = number | category(List<Text>)
 pub data Field { name: Text, visibility: Visibility, kind: Kind }
 pub type Fields = Map<FieldId, Field>
 
+pub fn fields_with(fields: Fields, visibility: Visibility) -> Fields {
+  fields.filter((_, field) => field.visibility == visibility)
+}
+
 pub fn option_count(fields: Fields, field: FieldId) -> Size {
   :category(options) = fields[field].kind else panic("only a category has options")
   options.size
