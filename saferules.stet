@@ -4,9 +4,9 @@ pub module
 
 import scan
 import ./src/derive { derive }
-import ./src/parser { parse_rules }
+import ./src/parser { parse_client, parse_rules }
 import ./src/point { Fields, fields_with }
-import ./src/printer { condition_text }
+import ./src/printer { client_text, condition_text }
 import ./src/rule { Derived, Rule }
 import ./src/values { read_point }
 
@@ -63,6 +63,21 @@ pub fn Rules.split(self, facts: Values) -> Split fails BadFact {
 // The rules that a client can run, which are about public fields alone.
 pub type ClientRules { fields: Fields, derived: List<Derived> }
 
+// Send them to the client as their text, or in any format such as JSON, which writes that text.
+pub ClientRules is Shown, FromText {
+  fn text(self) -> Text { client_text(@fields, @derived) }
+
+  fn read(text: Str) -> ClientRules? {
+    ClientRules.parse(text) catch _ { return none }
+  }
+}
+
+// Reads the text that a ClientRules prints as.
+pub fn ClientRules.parse(text: Str) -> ClientRules fails ParseError {
+  (fields, derived) = parse_client(text)
+  ClientRules { fields, derived }
+}
+
 // One of the client's rules, such as "amount <= 5000", with the names of the original rules that it
 // came from, in alphabetical order.
 pub data ClientRule { text: Text, sources: List<Text> }
@@ -77,8 +92,5 @@ pub fn ClientRules.check(self, entry: Values) -> List<ClientRule> fails BadEntry
 }
 
 fn ClientRules.describe(self, derived: Derived) -> ClientRule {
-  ClientRule {
-    text: condition_text(@fields, derived.condition),
-    sources: derived.sources.keys().sorted(),
-  }
+  ClientRule { text: condition_text(@fields, derived.condition), sources: derived.source_names() }
 }

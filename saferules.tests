@@ -1,3 +1,5 @@
+import json
+
 const loan = """
   public amount: number
   public term: [short, long]
@@ -85,4 +87,31 @@ test "a split reads the known values, and no others" {
 test "no rules at all accept everything" {
   split = Rules.parse("").split(Values())
   expect split.client.check(Values()) == [] and split.server_checks == []
+}
+
+test "the client's rules travel as text" {
+  expect "{split_loan().client}".lines() == [
+    "public amount: number",
+    "public term: [short, long]",
+    "from minimum: amount >= 100",
+    "from cap, within: amount <= 4975.5",
+    "from cap, long_loans, within: if term is long then amount <= 975.5",
+  ]
+}
+
+test "they read back from text or JSON, however odd their names and long their numbers" {
+  client = Rules.parse("""
+    public from: [from, "", "not # a comment", "say ""hi"" ", "Zoë", 10, not]
+    public public: number
+    known rule: number
+    rule number: if from in [not] then public < rule else public > 0
+    """)
+    .split(values_of("rule=1/{"3".repeat(5001)}")).client
+
+  expect "{ClientRules.parse("{client}")}" == "{client}"
+  expect json.decode<ClientRules>(json.encode(client)).rules() == client.rules()
+}
+
+test "a client refuses the server's full rules" {
+  expect ClientRules.parse(loan) fails ParseError { line: 3, column: 1, .. }
 }

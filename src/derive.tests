@@ -11,7 +11,7 @@ fn derived_from(text: Str) -> List<Text> {
 
   derivation = derive(fields, rules, Point {})
   lines = derivation.client_rules.map(each => {
-    "{each.sources.keys().sorted().join(",")}: {condition_text(fields, each.condition)}"
+    "{each.source_names().join(",")}: {condition_text(fields, each.condition)}"
   })
 
   lines + derivation.server_checks

@@ -7,7 +7,7 @@ import ./condition { Condition, Membership, both, comparison, constant, either, 
 import ./fraction { Fraction, Positive, divide_exactly, lcm, one }
 import ./linear { Inequality, Linear, weighted_sum }
 import ./point { Field, FieldId, Fields, Kind, Visibility }
-import ./rule { Rule }
+import ./rule { Derived, Rule }
 
 pub const word_bytes = ascii_set_where(c => c is 'a'..='z' | 'A'..='Z' | '0'..='9' | '_')
 
@@ -40,6 +40,25 @@ pub fn parse_rules(text: Str) -> (Fields, List<Rule>) fails ParseError {
       rules.push(Rule { name, condition: parser.rule_body() })
     } else {
       fail parser.input.error_at(start, "expected public, known, private or rule")
+    }
+  }
+
+  (parser.fields, rules)
+}
+
+// Reads what `printer.client_text` writes. It refuses a server's full rules, so that a client which
+// is sent those by mistake doesn't seem to work.
+pub fn parse_client(text: Str) -> (Fields, List<Derived>) fails ParseError {
+  var parser = Parser.new(text), rules = List<Derived>()
+  while parser.input.skip_to_token() is not none {
+    if parser.eat_keyword("public") {
+      parser.declare_field(:public)
+    } else if parser.eat_keyword("from") {
+      var sources = Set.of([parser.name()])
+      while parser.input.eat_token(",") { sources.add(parser.name()) }
+      rules.push(Derived { condition: parser.rule_body(), sources })
+    } else {
+      fail parser.input.error("expected public or from")
     }
   }
 

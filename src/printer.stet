@@ -1,4 +1,4 @@
-// Writes conditions in the rule language, much as a person would.
+// Writes the client's rules in the rule language, much as a person would.
 
 import big { Integer }
 import ./condition { Condition, Joiner, Membership }
@@ -6,6 +6,21 @@ import ./fraction { Fraction, divide_exactly, gcd, one, zero }
 import ./linear { Inequality, Linear }
 import ./parser { word_bytes }
 import ./point { Fields }
+import ./rule { Derived }
+
+pub fn client_text(fields: Fields, rules: [Derived]) -> Text {
+  var text = ""
+  for _, field in fields {
+    kind = if field.kind is :category(options) { options_text(options) } else { "number" }
+    text += "{field.visibility.name} {field.name}: {kind}\n"
+  }
+
+  for each in rules {
+    text += "from {each.source_names().join(", ")}: {condition_text(fields, each.condition)}\n"
+  }
+
+  text
+}
 
 pub fn condition_text(fields: Fields, condition: Condition) -> Text {
   // "plan is not pro or seats > 1" is easier to read as "if plan is pro then seats > 1".
@@ -44,7 +59,7 @@ fn group_text(fields: Fields, joiner: Joiner, parts: [Condition]) -> Text {
       symbol = if joiner == :all { "=" } else { "!=" }
       texts.push(comparison_text(fields, half.excess, symbol, symbol))
     } else if part is :group(_, _) and parts.size > 1 {
-      texts.push("({plain_text(fields, part)})")
+      texts.push("({condition_text(fields, part)})")
     } else {
       texts.push(plain_text(fields, part))
     }
@@ -110,5 +125,7 @@ fn options_text(options: [Text]) -> Text {
 
 fn option_text(option: Str) -> Text {
   is_word = not option.is_empty() and option.bytes.all(byte => word_bytes.has(byte))
-  if is_word { option } else { `"` + option.replace(`"`, `""`) + `"` }
+
+  // Without its quotes, `x is "not"` would read as the start of "x is not y".
+  if is_word and option != "not" { option } else { `"` + option.replace(`"`, `""`) + `"` }
 }

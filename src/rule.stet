@@ -7,6 +7,8 @@ pub data Rule { name: Text, condition: Condition }
 // A condition that follows from the rules with these names.
 pub data Derived { condition: Condition, sources: Set<Text> }
 
+pub fn Derived.source_names(self) -> List<Text> { @sources.keys().sorted() }
+
 // Splits "a and b" in two, so that each half can be combined or dropped by itself.
 pub fn Derived.pieces(self) -> List<Derived> {
   @condition.parts(:all).map(part => Derived { condition: part, sources: @sources })

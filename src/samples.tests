@@ -42,6 +42,6 @@ pub fn numbered(texts: [Str]) -> List<Derived> {
 
 pub fn listed(rules: [Derived]) -> List<Text> {
   rules.map(
-    each => "{each.sources.keys().sorted().join(",")}: {condition_text(sample_fields(), each.condition)}"
+    each => "{each.source_names().join(",")}: {condition_text(sample_fields(), each.condition)}"
   )
 }
