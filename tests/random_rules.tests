@@ -1,0 +1,90 @@
+// Tries each rule in NOTES.md on random rule sets, through the package's public calls.
+
+import random { Rng }
+import saferules { ClientRules, Rules, Values }
+import ../src/model { Formula, World, could_accept, draw_formula, unit }
+
+// Draws the public and the known values, in halves so that ties are common.
+fn draw_visible(edit rng: Rng, known: World? = none) -> World {
+  var world = World {}
+  for i in 0..3 { world.numbers[i] = draw_number(edit rng) }
+  for i in 0..2 { world.options[i] = rng.below(3) }
+  if known is some(kept) {
+    (world.numbers[2], world.options[1]) = (kept.numbers[2], kept.options[1])
+  }
+
+  world
+}
+
+fn draw_secrets(edit rng: Rng, take world: World) -> World {
+  for i in 3..5 { world.numbers[i] = draw_number(edit rng) }
+  for i in 2..4 { world.options[i] = rng.below(3) }
+  world
+}
+
+fn draw_number(edit rng: Rng) -> Int { (rng.below(13) - 6) * unit / 2 }
+
+fn values_in(world: World) -> Values {
+  var values = Values()
+  for i, name in model.number_names { values[name] = "{world.numbers[i]}/{unit}" }
+  for i, name in model.category_names { values[name] = model.option_names[world.options[i]] }
+  values
+}
+
+data Sample { formulas: Map<Text, Formula>, rules: Rules, known: World }
+
+fn draw_sample(edit rng: Rng) -> Sample {
+  var formulas = Map<Text, Formula>(), text = "{model.declarations}"
+  for i in 0..=rng.below(9) {
+    formula = draw_formula(edit rng, rng.below(4))
+    text += "\nrule r{i}: {formula.source()}"
+    formulas["r{i}"] = formula
+  }
+
+  Sample { formulas, rules: Rules.parse(text), known: draw_visible(edit rng) }
+}
+
+test "the client accepts exactly the entries that some private values would" (seed: u64) {
+  var rng = random.new(seed)
+  sample = draw_sample(edit rng)
+  sent = sample.rules.split(values_in(sample.known)).client
+  received = ClientRules.parse("{sent}")
+  for _ in 0..20 {
+    world = draw_visible(edit rng, sample.known)
+    broken = received.check(values_in(world))
+    expect broken.is_empty() == could_accept(sample.formulas.values(), world)
+    expect broken.map(each => each.sources)
+      == sent.check(values_in(world)).map(each => each.sources)
+
+    // The sources of a broken rule are enough to refuse the entry.
+    for each in broken {
+      expect not could_accept(each.sources.map(name => sample.formulas[name]), world)
+    }
+  }
+}
+
+test "an entry that passes the client only breaks rules that were left for the server" (seed: u64) {
+  var rng = random.new(seed)
+  sample = draw_sample(edit rng)
+  split = sample.rules.split(values_in(sample.known))
+  for _ in 0..20 {
+    visible = draw_visible(edit rng, sample.known)
+    world = draw_secrets(edit rng, visible)
+    values = values_in(world)
+    broken = sample.rules.check(values, values)
+    expect broken == sample.formulas.filter((_, formula) => not formula.is_true(world)).keys()
+    if split.client.check(values).is_empty() {
+      expect broken.all(name => split.server_checks.has(name))
+    }
+  }
+}
+
+test "what's sent has no private name, and doesn't change with the private values" (seed: u64) {
+  var rng = random.new(seed)
+  sample = draw_sample(edit rng)
+  sent = "{sample.rules.split(values_in(draw_secrets(edit rng, sample.known))).client}"
+  expect sent == "{sample.rules.split(values_in(draw_secrets(edit rng, sample.known))).client}"
+  for word in sent.split_in(ascii_set(" \n():,")) {
+    expect word is not "p" | "q" | "tier" | "grade" | "k" | "region"
+  }
+}
