@@ -128,10 +128,10 @@ pub fn Condition.test_count(self) -> Int {
   if self is :group(_, parts) { parts.sum(part => part.test_count()) } else { 1 }
 }
 
-pub fn Condition.upper_bound_count(self, field: FieldId) -> Int {
+pub fn Condition.comparisons(self) -> List<Inequality> {
   match self {
-    :compare(inequality) if inequality.is_upper_bound(field) => 1
-    :group(_, parts) => parts.sum(part => part.upper_bound_count(field))
-    else => 0
+    :compare(inequality) => [inequality]
+    :member(_) => []
+    :group(_, parts) => parts.flat_map(part => part.comparisons())
   }
 }

@@ -15,13 +15,14 @@ import ./simplify { additions, minimized }
 import ./solver { Solver }
 
 pub fn without_number(solver: Solver, rules: [Derived], field: FieldId) -> List<Derived> {
-  ceilings = rules.filter(each => each.condition.upper_bound_count(field) > 0)
-  var floors: List<Derived> = [Derived { condition: constant(true), sources: Set() }]
-  var candidates = raised_floors(floors, rules, field)
+  ceilings =
+    rules.filter(each => each.condition.comparisons().any(bound => bound.is_upper_bound(field)))
+  no_floor = Derived { condition: constant(true), sources: Set() }
+
+  var floors = List<Derived>(), candidates = rules.map(each => raised(no_floor, each, field))
   while not candidates.is_empty() {
     added = additions(solver, floors, candidates)
-    candidates =
-      raised_floors(added.filter(each => each.condition.mentions(field)), ceilings, field)
+    candidates = added.flat_map(floor => next_floors(solver, floor, ceilings, field))
     floors.append(added)
   }
 
@@ -29,18 +30,24 @@ pub fn without_number(solver: Solver, rules: [Derived], field: FieldId) -> List<
   minimized(solver, limits)
 }
 
-fn raised_floors(floors: [Derived], rules: [Derived], field: FieldId) -> List<Derived> {
-  var raised = List<Derived>()
-  for floor in floors {
-    for each in rules {
-      raised.push(Derived {
-        condition: above_floor(each.condition, floor.condition, field),
-        sources: floor.sources.union(each.sources),
-      })
-    }
+// A rule can't raise a floor if it already holds everywhere above the floor's bounds. Skipping
+// those saves most of the work on a table of bands.
+fn next_floors(solver: Solver, floor: Derived, rules: [Derived], field: FieldId) -> List<Derived> {
+  bounds = floor.condition.comparisons().filter(bound => bound.is_lower_bound(field))
+  var above: List<Condition> = [join(:any, bounds.map(bound => comparison(bound)))]
+  var floors = List<Derived>()
+  for each in rules {
+    if not solver.implies(edit above, each.condition) { floors.push(raised(floor, each, field)) }
   }
 
-  raised
+  floors
+}
+
+fn raised(floor: Derived, by_rule: Derived, field: FieldId) -> Derived {
+  Derived {
+    condition: above_floor(by_rule.condition, floor.condition, field),
+    sources: floor.sources.union(by_rule.sources),
+  }
 }
 
 // Replaces each upper bound with the condition that the floor can be met beneath it.
