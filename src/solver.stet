@@ -123,7 +123,7 @@ fn Solver.choose_option(
 ) -> Conflict? {
   var conflict = Conflict()
   for option in 0..option_count(@fields, field) {
-    refusal = assumed.find_where(each => {
+    refusal = assumed.find_last_where(each => {
       each is :member(membership) and membership.field == field and not membership.allows(option)
     })
 
