@@ -91,12 +91,8 @@ fn next_to_eliminate(fields: Fields, rules: [Derived]) -> FieldId? {
 // Puts pieces with the same sources back together, so that "1 <= x <= 9" is still one rule.
 fn merged_by_sources(pieces: [Derived]) -> List<Derived> {
   var merged = List<Derived>()
-  for piece in pieces {
-    if merged.find_where(each => each.sources == piece.sources) is some(at) {
-      merged[at] = joined(:all, [merged[at], piece])
-    } else {
-      merged.push(piece)
-    }
+  for _, group in pieces.group_by(piece => piece.source_names()) {
+    merged.push(joined(:all, group))
   }
 
   merged

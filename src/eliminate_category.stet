@@ -41,7 +41,7 @@ fn multiplied_out(solver: Solver, cases: [List<Derived>]) -> List<Derived>? {
 fn each_pair(left: [Derived], right: [Derived]) -> List<Derived> {
   var pairs = List<Derived>()
   for a in left {
-    for b in right { pairs.push(joined(:any, [a, b])) }
+    for b in right { pairs.push(joined(:any, [copy a, copy b])) }
   }
 
   pairs

@@ -28,11 +28,11 @@ fn Quotient.times(self, factor: Fraction) -> Quotient {
 
 fn Quotient.as_constant(self) -> Fraction? {
   if not @numerator.terms.is_empty() { return none }
-  Fraction { numerator: @numerator.constant, denominator: @denominator }
+  Fraction { numerator: copy @numerator.constant, denominator: copy @denominator }
 }
 
 fn Parser.sum(edit self) -> Quotient {
-  max_depth 1000  // This keeps the stack from overflowing.
+  max_depth 500  // This keeps the stack from overflowing.
 
   var total = @product()
   loop {

@@ -13,7 +13,7 @@ table Relation | symbol: Str {
 }
 
 fn Parser.condition(edit self) -> Condition {
-  max_depth 1000  // This keeps the stack from overflowing.
+  max_depth 500  // This keeps the stack from overflowing.
 
   if not @eat_keyword("if") { return @alternatives() }
   premise = @alternatives()

@@ -28,6 +28,7 @@ pub fn condition_text(fields: Fields, condition: Condition) -> Text {
     premises = parts.filter(is_exclusion).map(part => part.negated())
     others = parts.filter(part => not is_exclusion(part))
     if not premises.is_empty() and not others.is_empty() {
+      // allow(may-not-terminate): A part is smaller than its group, and negating keeps the size.
       return "if {group_text(fields, :all, premises)} then {group_text(fields, :any, others)}"
     }
   }

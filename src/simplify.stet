@@ -24,6 +24,8 @@ fn simplified_within(
       context.extend(parts)
       for at in reverse count..count + parts.size {
         part = replace(edit context[at], constant(true))
+
+        // allow(may-not-terminate): A part is smaller than its group, and negating keeps the size.
         simpler = simplified_within(solver, edit context, part)
         context[at] = simpler
       }

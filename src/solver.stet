@@ -49,7 +49,9 @@ fn Solver.search(
   var blamed = Set.of([at])
   for alternative in alternatives {
     assumed.append(alternative.parts(:all))
-    outcome = @search(edit assumed, edit agenda, attempt)
+
+    // allow(may-not-terminate): Each level opens a group that no level above it has opened.
+    outcome = @search(edit assumed, edit agenda, copy attempt)
     assumed.truncate(count)
     :impossible(conflict) = outcome else return outcome
 
