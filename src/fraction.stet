@@ -59,6 +59,8 @@ pub fn lcm(a: Positive, b: Positive) -> Positive { a.mul(divide_exactly(b, gcd(a
 
 // Divides a number by one of its factors.
 pub fn divide_exactly(number: Integer, factor: Integer) -> Integer {
+  claim result.value() * factor.value() == number.value()
+
   exact_quotient(number, factor) else panic("the divisor is a factor")
 }
 

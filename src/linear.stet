@@ -6,8 +6,17 @@ import ./point { FieldId, Point }
 
 pub data Term { field: FieldId, coefficient: Integer }
 
+pub spec fn Term.value(self, point: Point) -> Int { @coefficient.value() * point.numerator(@field) }
+
 // The sum of some terms and a constant. The terms are in order of their fields, and none is zero.
 pub data Linear { terms: List<Term> = [], constant: Integer = zero }
+
+// The expression's value at a point, times the point's denominator, which doesn't change its sign.
+pub spec fn Linear.value(self, point: Point) -> Int {
+  total_of(@terms, point) + @constant.value() * point.denominator.value()
+}
+
+pub spec fn total_of(terms: [Term], point: Point) -> Int { terms.sum(term => term.value(point)) }
 
 pub fn Linear.of_field(field: FieldId) -> Linear {
   Linear { terms: [Term { field, coefficient: one }] }
@@ -19,8 +28,9 @@ pub fn Linear.coefficient(self, field: FieldId) -> Integer {
   @terms.first_where(term => term.field == field)?.coefficient else zero
 }
 
-// Returns the expression's value at a point, times the point's denominator.
 pub fn Linear.numerator_at(self, point: Point) -> Integer {
+  claim result.value() == @value(point)
+
   var total = @constant.mul(point.denominator)
   for term in @terms {
     if point.numerators.get(term.field) is some(numerator) {
@@ -33,23 +43,57 @@ pub fn Linear.numerator_at(self, point: Point) -> Integer {
 
 pub fn Linear.times(self, factor: Integer) -> Linear { weighted_sum(factor, self, one, Linear {}) }
 
-pub fn Linear.negated(self) -> Linear { @times(one.neg()) }
+pub fn Linear.negated(self) -> Linear {
+  claim every point: Point { result.value(point) == -@value(point) }
+
+  @times(one.neg())
+}
 
 pub fn weighted_sum(a_weight: Integer, a: Linear, b_weight: Integer, b: Linear) -> Linear {
+  claim every point: Point {
+    result.value(point) == a_weight.value() * a.value(point) + b_weight.value() * b.value(point)
+  }
+
   var terms = List<Term>(), i: Size = 0, j: Size = 0
   while i < a.terms.size or j < b.terms.size {
+    invariant i <= a.terms.size and j <= b.terms.size
+    invariant every point: Point {
+      total_of(terms, point)
+        == a_weight.value() * total_of(a.terms[..i], point)
+          + b_weight.value() * total_of(b.terms[..j], point)
+    }
+
     a_is_next = j == b.terms.size or (i < a.terms.size and a.terms[i].field <= b.terms[j].field)
     field = if a_is_next { a.terms[i].field } else { b.terms[j].field }
 
     var coefficient = zero
     if a_is_next {
       coefficient = a_weight.mul(a.terms[i].coefficient)
+      proof one_more_term(a_weight.value(), a.terms, i, coefficient.value())
       i += 1
+    }
+
+    prove every point: Point {
+      total_of(terms, point) + coefficient.value() * point.numerator(field)
+        == a_weight.value() * total_of(a.terms[..i], point)
+          + b_weight.value() * total_of(b.terms[..j], point)
     }
 
     if j < b.terms.size and b.terms[j].field == field {
       coefficient = coefficient.add(b_weight.mul(b.terms[j].coefficient))
+      proof one_more_term(
+        b_weight.value(),
+        b.terms,
+        j,
+        b_weight.value() * b.terms[j].coefficient.value(),
+      )
       j += 1
+    }
+
+    prove every point: Point {
+      total_of(terms, point) + coefficient.value() * point.numerator(field)
+        == a_weight.value() * total_of(a.terms[..i], point)
+          + b_weight.value() * total_of(b.terms[..j], point)
     }
 
     if not coefficient.is_zero() { terms.push(Term { field, coefficient }) }
@@ -60,6 +104,8 @@ pub fn weighted_sum(a_weight: Integer, a: Linear, b_weight: Integer, b: Linear) 
 
 // Divides out any common factor, which leaves the expression's sign the same at every point.
 pub fn Linear.reduced(take self) -> Linear {
+  claim every point: Point { result.value(point).sign() == (old self).value(point).sign() }
+
   var factor = @constant.abs()
   for term in @terms {
     if factor == one { break }
@@ -68,45 +114,92 @@ pub fn Linear.reduced(take self) -> Linear {
 
   if factor.compare(one) <= 0 { return self }
   var terms = List<Term>()
-  for term in @terms {
+  for at, term in @terms {
+    invariant every point: Point {
+      factor.value() * total_of(terms, point) == total_of(@terms[..at], point)
+    }
+
     terms.push(Term { field: term.field, coefficient: divide_exactly(term.coefficient, factor) })
   }
 
-  Linear { terms, constant: divide_exactly(@constant, factor) }
+  smaller = Linear { terms, constant: divide_exactly(@constant, factor) }
+  prove every point: Point { factor.value() * smaller.value(point) == @value(point) }
+  smaller
 }
 
 // Cancels a field, by adding a multiple of `other` to a positive multiple of this expression.
 // `other` has to mention the field.
 pub fn Linear.cancel(self, field: FieldId, other: Linear) -> Linear {
+  claim every point: Point {
+    if other.coefficient(field).value() != 0 and other.value(point) == 0 {
+      result.value(point).sign() == @value(point).sign()
+    }
+  }
+
+  claim if @coefficient(field).value() > 0 and other.coefficient(field).value() < 0 {
+    every point: Point {
+      if @value(point) >= 0 and other.value(point) >= 0 {
+        result.value(point).sign() == (@value(point) + other.value(point)).sign()
+      }
+    }
+  }
+
   ours = @coefficient(field)
   theirs = other.coefficient(field)
-  weighted_sum(theirs.abs(), self, if theirs.negative { ours } else { ours.neg() }, other).reduced()
+  weight = theirs.abs()
+  other_weight = if theirs.negative { ours } else { ours.neg() }
+  weighted_sum(weight, self, other_weight, other).reduced()
 }
 
 // Says that `excess` is at least 0, or above 0 if it's strict.
 pub data Inequality { excess: Linear, is_strict: Bool }
 
+pub spec fn Inequality.holds(self, point: Point) -> Bool {
+  if @is_strict { @excess.value(point) > 0 } else { @excess.value(point) >= 0 }
+}
+
 pub fn Inequality.negated(self) -> Inequality {
+  claim every point: Point { result.holds(point) != @holds(point) }
+
   Inequality { excess: @excess.negated(), is_strict: not @is_strict }
 }
 
 pub fn Inequality.accepts(self, point: Point) -> Bool {
+  claim result == @holds(point)
+
   sign = @excess.numerator_at(point).sign()
   if @is_strict { sign > 0 } else { sign >= 0 }
 }
 
 pub fn Inequality.is_lower_bound(self, field: FieldId) -> Bool {
+  claim result == (@excess.coefficient(field).value() > 0)
+
   @excess.coefficient(field).sign() > 0
 }
 
 pub fn Inequality.is_upper_bound(self, field: FieldId) -> Bool {
+  claim result == (@excess.coefficient(field).value() < 0)
+
   @excess.coefficient(field).sign() < 0
 }
 
 // Returns what the other fields have to satisfy for this one to fit between two bounds.
 pub fn room_between(lower: Inequality, upper: Inequality, field: FieldId) -> Inequality {
+  require lower.is_lower_bound(field), upper.is_upper_bound(field)
+  claim every point: Point {
+    if lower.holds(point) and upper.holds(point) { result.holds(point) }
+  }
+
   Inequality {
     excess: lower.excess.cancel(field, upper.excess),
     is_strict: lower.is_strict or upper.is_strict,
+  }
+}
+
+proof fn one_more_term(weight: Int, terms: [Term], at: Int, product: Int) {
+  require 0 <= at < terms.size, product == weight * terms[at].coefficient.value()
+  claim every point: Point {
+    weight * total_of(terms[..at + 1], point)
+      == weight * total_of(terms[..at], point) + product * point.numerator(terms[at].field)
   }
 }

@@ -31,6 +31,9 @@ pub data Point {
 }
 
 pub fn Point.of(numbers: Map<FieldId, Fraction>, take options: Map<FieldId, Size>) -> Point {
+  claim every field, number in numbers { result.has_number(field, number) }
+  claim identical(result.options, old options)
+
   var denominator: Positive = one
   for _, number in numbers { denominator = lcm(denominator, number.denominator) }
 
@@ -61,4 +64,12 @@ pub fn Point.place(edit self, start: Point, distances: Map<FieldId, Fraction>) {
     edit numerator = @numerators.get_or_insert(field, zero)
     numerator = numerator.add(distance)
   }
+}
+
+pub spec fn Point.numerator(self, field: FieldId) -> Int {
+  if @numerators.get(field) is some(numerator) { numerator.value() } else { 0 }
+}
+
+pub spec fn Point.has_number(self, field: FieldId, number: Fraction) -> Bool {
+  @numerator(field) * number.denominator.value() == number.numerator.value() * @denominator.value()
 }
