@@ -11,6 +11,11 @@ pub fn Membership.allows(self, option: Size) -> Bool { @options.has(option) != @
 fn Membership.negated(self) -> Membership { Membership { ..self, is_negated: not @is_negated } }
 
 fn Membership.intersection(self, other: Membership) -> Membership {
+  claim result.field == @field
+  claim every option: Size {
+    result.allows(option) == (@allows(option) and other.allows(option))
+  }
+
   options = match (@is_negated, other.is_negated) {
     (false, false) => @options.intersection(other.options)
     (false, true) => @options.difference(other.options)
@@ -22,6 +27,11 @@ fn Membership.intersection(self, other: Membership) -> Membership {
 }
 
 fn Membership.union(self, other: Membership) -> Membership {
+  claim result.field == @field
+  claim every option: Size {
+    result.allows(option) == (@allows(option) or other.allows(option))
+  }
+
   @negated().intersection(other.negated()).negated()
 }
 
@@ -34,12 +44,38 @@ pub type Joiner = all | any
 // a group directly inside another with the same joiner.
 pub type Condition = compare(Inequality) | member(Membership) | group(Joiner, List<Condition>)
 
+// What a condition means.
+pub spec fn Condition.holds(self, point: Point) -> Bool {
+  match self {
+    :compare(inequality) => inequality.holds(point)
+    :member(membership) => membership.allows(point.option(membership.field))
+    :group(:all, parts) => every part in parts { part.holds(point) }
+    :group(:any, parts) => any part in parts { part.holds(point) }
+  }
+}
+
+pub spec fn all_hold(conditions: [Condition], point: Point) -> Bool {
+  every condition in conditions { condition.holds(point) }
+}
+
+pub spec fn any_holds(conditions: [Condition], point: Point) -> Bool {
+  any condition in conditions { condition.holds(point) }
+}
+
+pub spec fn group_holds(joiner: Joiner, parts: [Condition], point: Point) -> Bool {
+  if joiner == :all { all_hold(parts, point) } else { any_holds(parts, point) }
+}
+
 // True is "all" of nothing, and false is "any" of nothing.
 pub fn constant(truth: Bool) -> Condition {
+  claim every point: Point { result.holds(point) == truth }
+
   :group(if truth { :all } else { :any }, [])
 }
 
 pub fn comparison(take inequality: Inequality) -> Condition {
+  claim every point: Point { result.holds(point) == (old inequality).holds(point) }
+
   if inequality.excess.terms.is_empty() { return constant(inequality.accepts(Point {})) }
   :compare(inequality)
 }
@@ -49,12 +85,18 @@ pub fn both(take a: Condition, take b: Condition) -> Condition { join(:all, [a, 
 pub fn either(take a: Condition, take b: Condition) -> Condition { join(:any, [a, b]) }
 
 pub fn join(joiner: Joiner, take conditions: List<Condition>) -> Condition {
+  claim every point: Point {
+    result.holds(point) == group_holds(joiner, old conditions, point)
+  }
+
   var parts = List<Condition>()
-  for condition in take conditions {
+  for at, condition in take conditions {
+    invariant every point: Point {
+      group_holds(joiner, parts, point) == group_holds(joiner, (old conditions)[..at], point)
+    }
+
     match condition {
-      :group(inner, nested) if inner == joiner => {
-        for part in nested { add_part(joiner, edit parts, part) }
-      }
+      :group(inner, nested) if inner == joiner => add_parts(joiner, edit parts, nested)
       :group(inner, []) => return :group(inner, [])
       else => add_part(joiner, edit parts, condition)
     }
@@ -63,8 +105,26 @@ pub fn join(joiner: Joiner, take conditions: List<Condition>) -> Condition {
   if parts.size == 1 { parts.remove(0) } else { :group(joiner, parts) }
 }
 
+fn add_parts(joiner: Joiner, edit parts: List<Condition>, more: [Condition]) {
+  claim every point: Point {
+    group_holds(joiner, parts, point) == group_holds(joiner, old parts + more, point)
+  }
+
+  for at, part in more {
+    invariant every point: Point {
+      group_holds(joiner, parts, point) == group_holds(joiner, old parts + more[..at], point)
+    }
+
+    add_part(joiner, edit parts, part)
+  }
+}
+
 // Adds a part to a group, in which the tests of each category are merged into one.
 fn add_part(joiner: Joiner, edit parts: List<Condition>, take part: Condition) {
+  claim every point: Point {
+    group_holds(joiner, parts, point) == group_holds(joiner, old parts + [old part], point)
+  }
+
   if part is :member(added) {
     for at in 0..parts.size {
       if parts[at] is :member(earlier) and earlier.field == added.field {
@@ -80,6 +140,10 @@ fn add_part(joiner: Joiner, edit parts: List<Condition>, take part: Condition) {
 
 // Returns the conditions that this one is all of, or any of. That may be just itself.
 pub fn Condition.parts(take self, joiner: Joiner) -> List<Condition> {
+  claim every point: Point {
+    group_holds(joiner, result, point) == (old self).holds(point)
+  }
+
   match take self {
     :group(inner, parts) => if inner == joiner { parts } else { [:group(inner, parts)] }
     single => [single]
@@ -87,6 +151,8 @@ pub fn Condition.parts(take self, joiner: Joiner) -> List<Condition> {
 }
 
 pub fn Condition.negated(self) -> Condition {
+  claim every point: Point { result.holds(point) != @holds(point) }
+
   match self {
     :compare(inequality) => :compare(inequality.negated())
     :member(membership) => :member(membership.negated())
@@ -96,6 +162,8 @@ pub fn Condition.negated(self) -> Condition {
 }
 
 pub fn Condition.accepts(self, point: Point) -> Bool {
+  claim result == @holds(point)
+
   match self {
     :compare(inequality) => inequality.accepts(point)
     :member(membership) => membership.allows(point.option(membership.field))
@@ -134,4 +202,14 @@ pub fn Condition.comparisons(self) -> List<Inequality> {
     :member(_) => []
     :group(_, parts) => parts.flat_map(part => part.comparisons())
   }
+}
+
+// Replacing each part of a group with a weaker one can only make the group weaker.
+pub proof fn weaker_parts(joiner: Joiner, parts: [Condition], weaker: [Condition], point: Point) {
+  require weaker.size == parts.size
+  require every at in 0..parts.size {
+    if parts[at].holds(point) { weaker[at].holds(point) }
+  }
+
+  claim if group_holds(joiner, parts, point) { group_holds(joiner, weaker, point) }
 }

@@ -1,19 +1,39 @@
 // Puts a value in place of a field.
 
-import ./condition { Condition, comparison, constant, join }
+import ./condition { Condition, comparison, constant, group_holds, join, weaker_parts }
 import ./fraction { Fraction }
 import ./linear { Inequality, Linear, Term }
-import ./point { FieldId }
+import ./point { FieldId, Point }
 
 pub fn with_option(condition: Condition, field: FieldId, option: Size) -> Condition {
+  claim every point: Point {
+    if point.option(field) == option { result.holds(point) == condition.holds(point) }
+  }
+
   match condition {
     :member(membership) if membership.field == field => constant(membership.allows(option))
-    :group(joiner, parts) => join(joiner, parts.map(part => with_option(part, field, option)))
+    :group(joiner, parts) => {
+      settled = parts.map(part => with_option(part, field, option))
+      prove every point: Point {
+        if point.option(field) == option {
+          group_holds(joiner, settled, point) == group_holds(joiner, parts, point)
+        }
+      } by {
+        weaker_parts(joiner, parts, settled, point)
+        weaker_parts(joiner, settled, parts, point)
+      }
+
+      join(joiner, settled)
+    }
     else => condition
   }
 }
 
 pub fn with_number(condition: Condition, field: FieldId, number: Fraction) -> Condition {
+  claim every point: Point {
+    if point.has_number(field, number) { result.holds(point) == condition.holds(point) }
+  }
+
   equation = Linear {
     terms: [Term { field, coefficient: number.denominator }],
     constant: number.numerator.neg(),
@@ -24,11 +44,28 @@ pub fn with_number(condition: Condition, field: FieldId, number: Fraction) -> Co
 
 // The equation is an expression that mentions the field, and equals 0.
 fn with_equation(condition: Condition, field: FieldId, equation: Linear) -> Condition {
+  proved require equation.coefficient(field).value() != 0
+  claim every point: Point {
+    if equation.value(point) == 0 { result.holds(point) == condition.holds(point) }
+  }
+
   match condition {
     :compare(inequality) if inequality.excess.mentions(field) => {
       comparison(Inequality { ..inequality, excess: inequality.excess.cancel(field, equation) })
     }
-    :group(joiner, parts) => join(joiner, parts.map(part => with_equation(part, field, equation)))
+    :group(joiner, parts) => {
+      settled = parts.map(part => with_equation(part, field, equation))
+      prove every point: Point {
+        if equation.value(point) == 0 {
+          group_holds(joiner, settled, point) == group_holds(joiner, parts, point)
+        }
+      } by {
+        weaker_parts(joiner, parts, settled, point)
+        weaker_parts(joiner, settled, parts, point)
+      }
+
+      join(joiner, settled)
+    }
     else => condition
   }
 }
