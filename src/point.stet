@@ -18,6 +18,10 @@ pub fn fields_with(fields: Fields, visibility: Visibility) -> Fields {
 }
 
 pub fn option_count(fields: Fields, field: FieldId) -> Size {
+  claim every point: Point {
+    if point.fits(fields) { point.option(field) < result }
+  }
+
   :category(options) = fields[field].kind else panic("only a category has options")
   options.size
 }
@@ -72,4 +76,11 @@ pub spec fn Point.numerator(self, field: FieldId) -> Int {
 
 pub spec fn Point.has_number(self, field: FieldId, number: Fraction) -> Bool {
   @numerator(field) * number.denominator.value() == number.numerator.value() * @denominator.value()
+}
+
+// Each category has one of its options.
+pub spec fn Point.fits(self, fields: Fields) -> Bool {
+  every id, field in fields {
+    if field.kind is :category(options) { @option(id) < options.size }
+  }
 }

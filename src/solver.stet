@@ -3,7 +3,7 @@
 // The search keeps a point, and only looks into the conditions that the point breaks. It moves the
 // point to meet a comparison or a category test, and tries each alternative of an "or" in turn.
 
-import ./condition { Condition }
+import ./condition { Condition, all_hold, any_holds }
 import ./fraction { one }
 import ./linear { Inequality, Linear, weighted_sum }
 import ./point { FieldId, Fields, Point, option_count }
@@ -13,16 +13,36 @@ import ./simplex { Multiple, Tableau }
 pub type Conflict = Set<Size>
 pub type Outcome = possible(Point) | impossible(Conflict)
 
+pub spec fn chosen_hold(assumed: [Condition], chosen: Conflict, point: Point) -> Bool {
+  every at in chosen {
+    if at < assumed.size { assumed[at].holds(point) }
+  }
+}
+
+pub spec fn is_conflict(fields: Fields, assumed: [Condition], conflict: Conflict) -> Bool {
+  every point: Point {
+    if point.fits(fields) { not chosen_hold(assumed, conflict, point) }
+  }
+}
+
 // Any start will do, but a search is quicker from one that already meets most of the conditions.
 pub data Solver { fields: read Fields, start: Point = Point {} }
 
 // The search uses the end of `assumed` as its stack, and leaves the list as it was.
 pub fn Solver.solve(self, edit assumed: List<Condition>) -> Outcome {
+  claim identical(assumed, old assumed)
+  claim if result is :impossible(conflict) { is_conflict(@fields, assumed, conflict) }
+
   var agenda = Agenda { given_count: assumed.size }
   @search(edit assumed, edit agenda, Attempt { point: @start, tableau: Tableau.new() })
 }
 
 pub fn Solver.implies(self, edit assumed: List<Condition>, goal: Condition) -> Bool {
+  claim identical(assumed, old assumed)
+  claim every point: Point {
+    if result and point.fits(@fields) and all_hold(assumed, point) { goal.holds(point) }
+  }
+
   count = assumed.size
   var agenda = Agenda { given_count: count }
   assumed.append(goal.negated().parts(:all))
@@ -41,13 +61,23 @@ fn Solver.search(
   edit agenda: Agenda,
   take attempt: Attempt,
 ) -> Outcome {
+  claim identical(assumed, old assumed)
+  claim if result is :impossible(conflict) { is_conflict(@fields, assumed, conflict) }
+
   if @meet_tests(assumed, edit attempt) is some(conflict) { return :impossible(conflict) }
   at = agenda.find_broken(assumed, attempt.point) else return :possible(attempt.point)
 
   count = assumed.size
   alternatives = assumed[at].parts(:any)
   var blamed = Set.of([at])
-  for alternative in alternatives {
+  for tried, alternative in alternatives {
+    invariant identical(assumed, old assumed) and blamed.has(at)
+    invariant every point: Point {
+      if point.fits(@fields) and chosen_hold(assumed, blamed, point) {
+        not any_holds(alternatives[..tried], point)
+      }
+    }
+
     assumed.append(alternative.parts(:all))
 
     // allow(may-not-terminate): Each level opens a group that no level above it has opened.
@@ -66,6 +96,8 @@ fn Solver.search(
 
 // Moves the point until it meets every condition that's a single comparison or category test.
 fn Solver.meet_tests(self, assumed: [Condition], edit attempt: Attempt) -> Conflict? {
+  claim if result is some(found) { is_conflict(@fields, assumed, found) }
+
   loop {
     at = try assumed.find_last_where(
       each => each is not :group(_, _) and not each.accepts(attempt.point)
@@ -87,6 +119,8 @@ fn Solver.move_numbers(
   inequality: Inequality,
   edit attempt: Attempt,
 ) -> Conflict? {
+  claim if result is some(found) { is_conflict(@fields, assumed, found) }
+
   excess = Linear { ..inequality.excess, constant: inequality.excess.numerator_at(@start) }
   if attempt.tableau.add(at, Inequality { ..inequality, excess }) is some(multiples) {
     return checked_conflict(assumed, multiples)
@@ -98,8 +132,14 @@ fn Solver.move_numbers(
 
 // Adds up the simplex method's evidence, and panics unless it's a contradiction such as 0 > 0.
 fn checked_conflict(assumed: [Condition], multiples: [Multiple]) -> Conflict {
+  claim every point: Point { not chosen_hold(assumed, result, point) }
+
   var total = Inequality { excess: Linear {}, is_strict: false }, conflict = Conflict()
   for multiple in multiples {
+    invariant every point: Point {
+      if chosen_hold(assumed, conflict, point) { total.holds(point) }
+    }
+
     :compare(inequality) = assumed[multiple.label] else panic("only comparisons have labels")
     total = Inequality {
       excess: weighted_sum(one, total.excess, multiple.weight, inequality.excess),
@@ -123,8 +163,14 @@ fn Solver.choose_option(
   field: FieldId,
   edit chosen: Point,
 ) -> Conflict? {
+  claim if result is some(found) { is_conflict(@fields, assumed, found) }
+
   var conflict = Conflict()
   for option in 0..option_count(@fields, field) {
+    invariant every point: Point {
+      if chosen_hold(assumed, conflict, point) { point.option(field) >= option }
+    }
+
     refusal = assumed.find_last_where(each => {
       each is :member(membership) and membership.field == field and not membership.allows(option)
     })
