@@ -7,20 +7,24 @@
 // others, the lowest number that they allow meets every rule. So the rules can be met just where
 // the floors can, and the best way to meet a floor is with a huge number.
 
-import ./condition { Condition, comparison, constant, join }
+import ./condition { Condition, comparison, constant, group_holds, join, weaker_parts }
 import ./linear { Inequality, room_between }
-import ./point { FieldId }
-import ./rule { Derived }
+import ./point { FieldId, Point }
+import ./rule { Derived, Scenario, all_right, entails }
 import ./simplify { additions, minimized }
 import ./solver { Solver }
 
 pub fn without_number(solver: Solver, rules: [Derived], field: FieldId) -> List<Derived> {
+  claim entails(solver.fields, rules, result)
+
   ceilings =
     rules.filter(each => each.condition.comparisons().any(bound => bound.is_upper_bound(field)))
   no_floor = Derived { condition: constant(true), sources: Set() }
 
   var floors = List<Derived>(), candidates = rules.map(each => raised(no_floor, each, field))
   while not candidates.is_empty() {
+    invariant entails(solver.fields, rules, floors) and entails(solver.fields, rules, candidates)
+
     added = additions(solver, floors, candidates)
     candidates = added.flat_map(floor => next_floors(solver, floor, ceilings, field))
     floors.append(added)
@@ -33,6 +37,10 @@ pub fn without_number(solver: Solver, rules: [Derived], field: FieldId) -> List<
 // A rule can't raise a floor if it already holds everywhere above the floor's bounds. Skipping
 // those saves most of the work on a table of bands.
 fn next_floors(solver: Solver, floor: Derived, rules: [Derived], field: FieldId) -> List<Derived> {
+  claim every scenario: Scenario {
+    if floor.is_right(scenario) and all_right(rules, scenario) { all_right(result, scenario) }
+  }
+
   bounds = floor.condition.comparisons().filter(bound => bound.is_lower_bound(field))
   var above: List<Condition> = [join(:any, bounds.map(bound => comparison(bound)))]
   var floors = List<Derived>()
@@ -44,6 +52,10 @@ fn next_floors(solver: Solver, floor: Derived, rules: [Derived], field: FieldId)
 }
 
 fn raised(floor: Derived, by_rule: Derived, field: FieldId) -> Derived {
+  claim every scenario: Scenario {
+    if floor.is_right(scenario) and by_rule.is_right(scenario) { result.is_right(scenario) }
+  }
+
   Derived {
     condition: above_floor(by_rule.condition, floor.condition, field),
     sources: floor.sources.union(by_rule.sources),
@@ -52,25 +64,68 @@ fn raised(floor: Derived, by_rule: Derived, field: FieldId) -> Derived {
 
 // Replaces each upper bound with the condition that the floor can be met beneath it.
 fn above_floor(condition: Condition, floor: Condition, field: FieldId) -> Condition {
+  claim every point: Point {
+    if condition.holds(point) and floor.holds(point) { result.holds(point) }
+  }
+
   match condition {
     :compare(upper) if upper.is_upper_bound(field) => beneath(floor, upper, field)
-    :group(joiner, parts) => join(joiner, parts.map(part => above_floor(part, floor, field)))
+    :group(joiner, parts) => {
+      weaker = parts.map(part => above_floor(part, floor, field))
+      prove every point: Point {
+        if floor.holds(point) and group_holds(joiner, parts, point) {
+          group_holds(joiner, weaker, point)
+        }
+      } by {
+        weaker_parts(joiner, parts, weaker, point)
+      }
+
+      join(joiner, weaker)
+    }
     else => condition
   }
 }
 
 fn beneath(floor: Condition, upper: Inequality, field: FieldId) -> Condition {
+  claim every point: Point {
+    if floor.holds(point) and upper.holds(point) { result.holds(point) }
+  }
+
   match floor {
     :compare(lower) if lower.is_lower_bound(field) => comparison(room_between(lower, upper, field))
-    :group(joiner, parts) => join(joiner, parts.map(part => beneath(part, upper, field)))
+    :group(joiner, parts) => {
+      weaker = parts.map(part => beneath(part, upper, field))
+      prove every point: Point {
+        if upper.holds(point) and group_holds(joiner, parts, point) {
+          group_holds(joiner, weaker, point)
+        }
+      } by {
+        weaker_parts(joiner, parts, weaker, point)
+      }
+
+      join(joiner, weaker)
+    }
     else => floor
   }
 }
 
 fn when_huge(floor: Condition, field: FieldId) -> Condition {
+  claim every point: Point {
+    if floor.holds(point) { result.holds(point) }
+  }
+
   match floor {
     :compare(lower) if lower.is_lower_bound(field) => constant(true)
-    :group(joiner, parts) => join(joiner, parts.map(part => when_huge(part, field)))
+    :group(joiner, parts) => {
+      weaker = parts.map(part => when_huge(part, field))
+      prove every point: Point {
+        if group_holds(joiner, parts, point) { group_holds(joiner, weaker, point) }
+      } by {
+        weaker_parts(joiner, parts, weaker, point)
+      }
+
+      join(joiner, weaker)
+    }
     else => floor
   }
 }

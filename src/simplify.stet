@@ -1,11 +1,16 @@
 // Makes rules shorter and fewer, without changing what they accept.
 
-import ./condition { Condition, constant, join }
-import ./rule { Derived }
+import ./condition { Condition, all_hold, constant, join }
+import ./point { Point }
+import ./rule { Derived, entails }
 import ./solver { Solver }
 
 // Drops each test that can't affect a condition's answer, so "x < 1 or x < 2" becomes "x < 2".
 pub fn simplified(solver: Solver, condition: Condition) -> Condition {
+  claim every point: Point {
+    if point.fits(solver.fields) { result.holds(point) == condition.holds(point) }
+  }
+
   if condition is :compare(_) { return condition }
   var context = List<Condition>()
   simplified_within(solver, edit context, condition)
@@ -17,12 +22,27 @@ fn simplified_within(
   edit context: List<Condition>,
   condition: Condition,
 ) -> Condition {
+  claim identical(context, old context)
+  claim every point: Point {
+    if point.fits(solver.fields) and all_hold(context, point) {
+      result.holds(point) == condition.holds(point)
+    }
+  }
+
   match condition {
     :group(:all, parts) => {
       // Each part only matters where the others hold.
       count = context.size
       context.extend(parts)
       for at in reverse count..count + parts.size {
+        invariant context.size == count + parts.size
+          and identical(context[..count], (old context)[..])
+        invariant every point: Point {
+          if point.fits(solver.fields) and all_hold(old context, point) {
+            all_hold(context, point) == all_hold(parts, point)
+          }
+        }
+
         part = replace(edit context[at], constant(true))
 
         // allow(may-not-terminate): A part is smaller than its group, and negating keeps the size.
@@ -45,12 +65,16 @@ pub fn additions(
   known: [Derived],
   take candidates: List<Derived>,
 ) -> List<Derived> {
+  claim entails(solver.fields, old candidates, result)
+
   // A short rule is likelier to imply a long one than the reverse. Of two that say the same, the
   // one with fewer sources is the better explanation.
   candidates.sort_by(each => (each.condition.test_count(), each.sources.size))
 
   var assumed = known.map(each => each.condition), added = List<Derived>()
   for candidate in candidates {
+    invariant entails(solver.fields, candidates, added)
+
     if solver.implies(edit assumed, candidate.condition) { continue }
     simpler = Derived { ..candidate, condition: simplified(solver, candidate.condition) }
     added.append(simpler.pieces())
@@ -62,6 +86,8 @@ pub fn additions(
 
 // Drops each rule that the rest imply. Of two that say the same, the earlier one stays.
 pub fn without_redundant(solver: Solver, rules: [Derived]) -> List<Derived> {
+  claim entails(solver.fields, rules, result)
+
   var assumed = rules.map(each => each.condition), kept = List<Derived>()
   for at, each in reverse rules {
     assumed[at] = constant(true)
@@ -76,5 +102,7 @@ pub fn without_redundant(solver: Solver, rules: [Derived]) -> List<Derived> {
 
 // Returns simple rules that say the same as these, and of which none is implied by the rest.
 pub fn minimized(solver: Solver, take rules: List<Derived>) -> List<Derived> {
+  claim entails(solver.fields, old rules, result)
+
   without_redundant(solver, additions(solver, [], rules))
 }
