@@ -5,30 +5,86 @@ import ./condition { Condition, constant }
 import ./eliminate_category { without_category }
 import ./eliminate_number { without_number }
 import ./point { FieldId, Fields, Point }
-import ./rule { Derived, Rule, joined }
+import ./rule { Derived, Rule, Scenario, all_right, entails, joined }
 import ./simplify { minimized, without_redundant }
-import ./solver { Solver }
+import ./solver { Conflict, Solver, is_conflict }
 import ./substitute { with_number, with_option }
 
 pub data Derivation { client_rules: List<Derived>, server_checks: List<Text> }
 
+// The points that could really occur, once the known fields have their values.
+pub spec fn is_possible(point: Point, fields: Fields, known: Point) -> Bool {
+  point.fits(fields)
+    and every id, field in fields { field.visibility != :known or point.agrees_with(known, id) }
+}
+
+pub spec fn passes(rules: [Rule], scenario: Scenario) -> Bool {
+  every each in rules {
+    not scenario.passed.has(each.name) or each.condition.holds(scenario.point)
+  }
+}
+
+pub spec fn all_accept(rules: [Derived], point: Point) -> Bool {
+  every each in rules { each.condition.holds(point) }
+}
+
+pub spec fn breaks_only(rules: [Rule], names: [Text], point: Point) -> Bool {
+  every each in rules { each.condition.holds(point) or names.has(each.name) }
+}
+
 // `known` has the values of the known fields.
 pub fn derive(fields: Fields, originals: [Rule], known: Point) -> Derivation {
-  rules = originals.map(each => Rule {
-    name: each.name,
-    condition: with_known(each.condition, fields, known),
-  })
+  // Values that pass a client rule's sources pass that rule.
+  claim every scenario: Scenario {
+    if is_possible(scenario.point, fields, known) and passes(originals, scenario) {
+      all_right(result.client_rules, scenario)
+    }
+  }
+
+  // Values that pass the client's rules can only break those that are left for the server.
+  claim every point: Point {
+    if is_possible(point, fields, known) and all_accept(result.client_rules, point) {
+      breaks_only(originals, result.server_checks, point)
+    }
+  }
+
+  var rules = List<Rule>()
+  for at, each in originals {
+    invariant rules.size == at
+    invariant every i in 0..at { rules[i].name == originals[i].name }
+    invariant every point: Point {
+      if is_possible(point, fields, known) {
+        every i in 0..at {
+          rules[i].condition.holds(point) == originals[i].condition.holds(point)
+        }
+      }
+    }
+
+    rules.push(Rule { name: each.name, condition: with_known(each.condition, fields, known) })
+  }
+
+  without_private(fields, rules)
+}
+
+fn without_private(fields: Fields, rules: [Rule]) -> Derivation {
+  claim every scenario: Scenario {
+    if scenario.point.fits(fields) and passes(rules, scenario) {
+      all_right(result.client_rules, scenario)
+    }
+  }
+
+  claim every point: Point {
+    if point.fits(fields) and all_accept(result.client_rules, point) {
+      breaks_only(rules, result.server_checks, point)
+    }
+  }
 
   pieces = pieces_of(rules)
-
   var assumed = pieces.map(piece => piece.condition)
   match Solver { fields }.solve(edit assumed) {
-    :impossible(conflict) => {
-      sources = joined(:all, conflict.map(at => pieces[at])).sources
-      Derivation {
-        client_rules: [Derived { condition: constant(false), sources }],
-        server_checks: [],
-      }
+    :impossible(conflict) => Derivation {
+      client_rules: [refusal(pieces, conflict)],
+      server_checks: [],
     }
     :possible(start) => {
       // This point meets all that can be derived too, so it's a good start for every later search.
@@ -40,6 +96,10 @@ pub fn derive(fields: Fields, originals: [Rule], known: Point) -> Derivation {
 }
 
 fn with_known(original: Condition, fields: Fields, known: Point) -> Condition {
+  claim every point: Point {
+    if is_possible(point, fields, known) { result.holds(point) == original.holds(point) }
+  }
+
   var condition = copy original
   for id in original.fields() {
     if fields[id].visibility != :known { continue }
@@ -53,14 +113,34 @@ fn with_known(original: Condition, fields: Fields, known: Point) -> Condition {
 }
 
 fn pieces_of(rules: [Rule]) -> List<Derived> {
+  claim every scenario: Scenario {
+    if passes(rules, scenario) { all_right(result, scenario) }
+  }
+
   rules.flat_map(
     each => Derived { condition: each.condition, sources: Set.of([each.name]) }.pieces()
   )
 }
 
+// Returns the rule that rejects every entry, and blames the pieces that conflict.
+fn refusal(pieces: [Derived], conflict: Conflict) -> Derived {
+  claim every point: Point { not result.condition.holds(point) }
+  claim every at in conflict {
+    at < pieces.size and result.sources.has_all(pieces[at].sources)
+  }
+
+  var sources = Set<Text>()
+  for at in conflict { sources.add_all(pieces[at].sources) }
+  Derived { condition: constant(false), sources }
+}
+
 // Eliminates one field at a time, until only public ones are left.
 fn public_part(solver: Solver, take rules: List<Derived>) -> List<Derived> {
+  claim entails(solver.fields, old rules, result)
+
   while next_to_eliminate(solver.fields, rules) is some(field) {
+    invariant entails(solver.fields, old rules, rules)
+
     involved = without_redundant(solver, rules.filter(each => each.condition.mentions(field)))
     rules.retain(each => not each.condition.mentions(field))
     rules.append(match solver.fields[field].kind {
@@ -90,6 +170,10 @@ fn next_to_eliminate(fields: Fields, rules: [Derived]) -> FieldId? {
 
 // Puts pieces with the same sources back together, so that "1 <= x <= 9" is still one rule.
 fn merged_by_sources(pieces: [Derived]) -> List<Derived> {
+  claim every scenario: Scenario {
+    if all_right(pieces, scenario) { all_right(result, scenario) }
+  }
+
   var merged = List<Derived>()
   for _, group in pieces.group_by(piece => piece.source_names()) {
     merged.push(joined(:all, group))
@@ -100,6 +184,12 @@ fn merged_by_sources(pieces: [Derived]) -> List<Derived> {
 
 // Names the rules that an entry could still break after passing the client's.
 fn undecided(solver: Solver, rules: [Rule], client_rules: [Derived]) -> List<Text> {
+  claim every point: Point {
+    if point.fits(solver.fields) and all_accept(client_rules, point) {
+      breaks_only(rules, result, point)
+    }
+  }
+
   var assumed = client_rules.map(each => each.condition), names = List<Text>()
   for each in rules {
     if not solver.implies(edit assumed, each.condition) { names.push(each.name) }

@@ -84,3 +84,9 @@ pub spec fn Point.fits(self, fields: Fields) -> Bool {
     if field.kind is :category(options) { @option(id) < options.size }
   }
 }
+
+pub spec fn Point.agrees_with(self, other: Point, field: FieldId) -> Bool {
+  @option(field) == other.option(field)
+    and @numerator(field) * other.denominator.value()
+      == other.numerator(field) * @denominator.value()
+}
