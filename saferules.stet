@@ -55,13 +55,26 @@ pub fn Rules.split(self, facts: Values) -> Split fails BadFact {
   known = read_point(fields_with(@fields, :known), Values(), facts) catch e { fail e.in_facts() }
   derivation = derive(@fields, @rules, known)
   Split {
-    client: ClientRules { fields: fields_with(@fields, :public), derived: derivation.client_rules },
+    client: ClientRules.checked(@fields, derivation.client_rules),
     server_checks: derivation.server_checks,
   }
 }
 
 // The rules that a client can run, which are about public fields alone.
 pub type ClientRules { fields: Fields, derived: List<Derived> }
+  // They never mention a private field.
+  claim every _, field in @fields { field.visibility == :public }
+  claim every each in @derived { each.condition.is_about(@fields) }
+
+// Keeps only the public fields. If a bug left another in some rule, a panic is better than a leak.
+fn ClientRules.checked(all_fields: Fields, take derived: List<Derived>) -> ClientRules {
+  fields = fields_with(all_fields, :public)
+  if not derived.all(each => each.condition.mentions_only(fields)) {
+    panic("a client's rules mention only public fields")
+  }
+
+  ClientRules { fields, derived }
+}
 
 // Send them to the client as their text, or in any format such as JSON, which writes that text.
 pub ClientRules is Shown, FromText {
@@ -75,7 +88,7 @@ pub ClientRules is Shown, FromText {
 // Reads the text that a ClientRules prints as.
 pub fn ClientRules.parse(text: Str) -> ClientRules fails ParseError {
   (fields, derived) = parse_client(text)
-  ClientRules { fields, derived }
+  ClientRules.checked(fields, derived)
 }
 
 // One of the client's rules, such as "amount <= 5000", with the names of the original rules that it

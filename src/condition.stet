@@ -1,7 +1,7 @@
 // Conditions: comparisons and category tests, joined by "and" and "or".
 
 import ./linear { Inequality, Linear }
-import ./point { FieldId, Point }
+import ./point { FieldId, Fields, Point }
 
 // Says that a category has one of these options, or none of them if it's negated.
 pub data Membership { field: FieldId, options: Set<Size>, is_negated: Bool = false }
@@ -189,6 +189,25 @@ pub fn Condition.fields(self) -> Set<FieldId> {
   }
 
   fields
+}
+
+// Whether the condition mentions no field but these.
+pub spec fn Condition.is_about(self, fields: Fields) -> Bool {
+  match self {
+    :compare(inequality) => every term in inequality.excess.terms { fields.has(term.field) }
+    :member(membership) => fields.has(membership.field)
+    :group(_, parts) => every part in parts { part.is_about(fields) }
+  }
+}
+
+pub fn Condition.mentions_only(self, fields: Fields) -> Bool {
+  claim result == @is_about(fields)
+
+  match self {
+    :compare(inequality) => inequality.excess.terms.all(term => fields.has(term.field))
+    :member(membership) => fields.has(membership.field)
+    :group(_, parts) => parts.all(part => part.mentions_only(fields))
+  }
 }
 
 // Counts the comparisons and category tests.
