@@ -2,6 +2,8 @@
 
 pub module
 
+part proofs/promises
+
 import scan
 import ./src/derive { derive }
 import ./src/parser { parse_client, parse_rules }

@@ -14,6 +14,15 @@ pub data Field { name: Text, visibility: Visibility, kind: Kind }
 pub type Fields = Map<FieldId, Field>
 
 pub fn fields_with(fields: Fields, visibility: Visibility) -> Fields {
+  claim every id: FieldId {
+    result.get(id)
+      == if fields.get(id) is some(field) and field.visibility == visibility {
+        some(field)
+      } else {
+        none
+      }
+  }
+
   fields.filter((_, field) => field.visibility == visibility)
 }
 
@@ -36,6 +45,7 @@ pub data Point {
 
 pub fn Point.of(numbers: Map<FieldId, Fraction>, take options: Map<FieldId, Size>) -> Point {
   claim every field, number in numbers { result.has_number(field, number) }
+  claim every field: FieldId { numbers.has(field) or result.numerator(field) == 0 }
   claim identical(result.options, old options)
 
   var denominator: Positive = one
