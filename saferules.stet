@@ -5,12 +5,13 @@ pub module
 part proofs/promises
 
 import scan
-import ./src/derive { derive }
+import ./src/condition { other_fields_dont_matter }
+import ./src/derive { all_accept, blames_rightly, breaks_only, derive, is_possible }
 import ./src/parser { parse_client, parse_rules }
-import ./src/point { Fields, fields_with }
+import ./src/point { Fields, Point, fields_with }
 import ./src/printer { client_text, condition_text }
 import ./src/rule { Derived, Rule }
-import ./src/values { read_point }
+import ./src/values { has_values, read_point, same_values_agree }
 
 // Each field's value, by the field's name. A number is written as in "12", "-0.25" or "1/3".
 pub type Values = values.Values
@@ -54,12 +55,33 @@ pub data Split { client: ClientRules, server_checks: List<Text> }
 // Substitutes the known fields and eliminates the private ones. It reads only the known fields from
 // `facts`, so it makes no difference whether the private ones are there.
 pub fn Rules.split(self, facts: Values) -> Split fails BadFact {
-  known = read_point(fields_with(@fields, :known), Values(), facts) catch e { fail e.in_facts() }
-  derivation = derive(@fields, @rules, known)
-  Split {
-    client: ClientRules.checked(@fields, derivation.client_rules),
-    server_checks: derivation.server_checks,
+  claim every entry: Values {
+    every at: Point {
+      if at.fits(@fields) and has_values(at, @fields, entry, facts) {
+        succeeds
+          and has_values(at, result.client.fields, entry, entry)
+          and blames_rightly(result.client.derived, @rules, at)
+          and if all_accept(result.client.derived, at) {
+            breaks_only(@rules, result.server_checks, at)
+          }
+      }
+    }
   }
+
+  known = read_point(fields_with(@fields, :known), Values(), facts) catch e { fail e.in_facts() }
+  prove every entry: Values {
+    every at: Point {
+      if at.fits(@fields) and has_values(at, @fields, entry, facts) {
+        is_possible(at, @fields, known)
+      }
+    }
+  } by {
+    same_values_agree(at, known, fields_with(@fields, :known), entry, facts)
+  }
+
+  derivation = derive(@fields, @rules, known)
+  client = ClientRules.checked(@fields, derivation.client_rules)
+  Split { client, server_checks: derivation.server_checks }
 }
 
 // The rules that a client can run, which are about public fields alone.
@@ -102,10 +124,30 @@ pub fn ClientRules.rules(self) -> List<ClientRule> { @derived.map(each => @descr
 
 // Returns the rules that an entry breaks. If there are any, the server would refuse it too.
 pub fn ClientRules.check(self, entry: Values) -> List<ClientRule> fails BadEntry {
+  claim every whole: Point {
+    if has_values(whole, @fields, entry, entry) {
+      succeeds and result.is_empty() == all_accept(@derived, whole) and every broken in result {
+        any each in @derived {
+          not each.condition.holds(whole) and lists_sources(broken, each)
+        }
+      }
+    }
+  }
+
   at = read_point(@fields, entry, Values()) catch e { fail e.in_entry() }
+  prove every whole: Point {
+    if has_values(whole, @fields, entry, entry) {
+      every each in @derived { each.condition.holds(whole) == each.condition.holds(at) }
+    }
+  } by {
+    same_verdicts(self, entry, whole, at)
+  }
+
   @derived.filter(each => not each.condition.accepts(at)).map(each => @describe(each))
 }
 
 fn ClientRules.describe(self, derived: Derived) -> ClientRule {
+  claim lists_sources(result, derived)
+
   ClientRule { text: condition_text(@fields, derived.condition), sources: derived.source_names() }
 }

@@ -1,4 +1,4 @@
-// The package's promises, stated in terms of its public calls.
+// A promise and the lemmas that need to see the package's private fields. proved.stet has the rest.
 
 part of saferules
 
@@ -12,5 +12,17 @@ pub proof fn private_values_make_no_difference(rules: Rules, facts: Values, othe
     identical(split, other)
   }
 
-  values.only_readings_matter(fields_with(rules.fields, :known), Values(), facts, other_facts)
+  values.other_facts_dont_matter(fields_with(rules.fields, :known), Values(), facts, other_facts)
+}
+
+spec fn lists_sources(described: ClientRule, derived: Derived) -> Bool {
+  every name: Text { described.sources.has(name) == derived.sources.has(name) }
+}
+
+proof fn same_verdicts(client: ClientRules, entry: Values, a: Point, b: Point) {
+  require has_values(a, client.fields, entry, entry), has_values(b, client.fields, entry, entry)
+  claim every each in client.derived { each.condition.holds(a) == each.condition.holds(b) } by {
+    same_values_agree(a, b, client.fields, entry, entry)
+    other_fields_dont_matter(each.condition, client.fields, a, b)
+  }
 }

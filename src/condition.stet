@@ -1,6 +1,6 @@
 // Conditions: comparisons and category tests, joined by "and" and "or".
 
-import ./linear { Inequality, Linear }
+import ./linear { Inequality, Linear, same_sign }
 import ./point { FieldId, Fields, Point }
 
 // Says that a category has one of these options, or none of them if it's negated.
@@ -231,4 +231,19 @@ pub proof fn weaker_parts(joiner: Joiner, parts: [Condition], weaker: [Condition
   }
 
   claim if group_holds(joiner, parts, point) { group_holds(joiner, weaker, point) }
+}
+
+pub proof fn other_fields_dont_matter(condition: Condition, fields: Fields, a: Point, b: Point) {
+  require condition.is_about(fields), every id, _ in fields { a.agrees_with(b, id) }
+  claim condition.holds(a) == condition.holds(b)
+
+  match condition {
+    :compare(inequality) => same_sign(inequality.excess, a, b)
+    :member(_) => {}
+    :group(_, parts) => {
+      prove every part in parts { part.holds(a) == part.holds(b) } by {
+        other_fields_dont_matter(part, fields, a, b)
+      }
+    }
+  }
 }

@@ -32,6 +32,13 @@ pub spec fn breaks_only(rules: [Rule], names: [Text], point: Point) -> Bool {
   every each in rules { each.condition.holds(point) or names.has(each.name) }
 }
 
+// Each derived rule that the point breaks names an original that it breaks too.
+pub spec fn blames_rightly(derived: [Derived], originals: [Rule], point: Point) -> Bool {
+  every each in derived {
+    each.condition.holds(point) or not passes(originals, Scenario { point, passed: each.sources })
+  }
+}
+
 // `known` has the values of the known fields.
 pub fn derive(fields: Fields, originals: [Rule], known: Point) -> Derivation {
   // Values that pass a client rule's sources pass that rule.

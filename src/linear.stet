@@ -203,3 +203,22 @@ proof fn one_more_term(weight: Int, terms: [Term], at: Int, product: Int) {
       == weight * total_of(terms[..at], point) + product * point.numerator(terms[at].field)
   }
 }
+
+// Two points can have the same numbers over different denominators.
+pub proof fn same_sign(expression: Linear, a: Point, b: Point) {
+  require every term in expression.terms { a.agrees_with(b, term.field) }
+  claim expression.value(a).sign() == expression.value(b).sign()
+
+  totals_are_in_proportion(expression.terms, a, b)
+  prove expression.value(a) * b.denominator.value() == expression.value(b) * a.denominator.value()
+}
+
+proof fn totals_are_in_proportion(terms: [Term], a: Point, b: Point) {
+  require every term in terms { a.agrees_with(b, term.field) }
+  claim total_of(terms, a) * b.denominator.value() == total_of(terms, b) * a.denominator.value()
+
+  if terms.last() is some(last) {
+    totals_are_in_proportion(terms[..terms.size - 1], a, b)
+    prove last.value(a) * b.denominator.value() == last.value(b) * a.denominator.value()
+  }
+}

@@ -27,49 +27,51 @@ pub BadFact is Shown {
   fn text(self) -> Text { "the server's value for {@field} {@problem.message}" }
 }
 
-pub type Reading = number(Fraction) | option(Size) | unreadable(Problem)
+pub data Unreadable { field: Field, problem: Problem }
 
-// Only a public field is looked for in the entry, so a visitor can't supply one of the server's
-// facts.
-pub fn reading(field: Field, entry: Values, facts: Values) -> Reading {
-  claim if result is :number(_) { field.kind is :number }
-  claim if result is :option(option) {
-    field.kind is :category(declared) and option < declared.size
-  }
+pub fn Unreadable.in_entry(self) -> BadEntry { BadEntry { field: @field.name, problem: @problem } }
 
-  source = if field.visibility == :public { entry } else { facts }
-  text = source.get(field.name) else return :unreadable(:missing)
-  match field.kind {
-    :number => :number(Fraction.parse(text.trim()) else return :unreadable(:not_a_number))
-    :category(declared) => :option(declared.find(text) else return :unreadable(:not_an_option))
-  }
-}
-
-pub spec fn has_reading(point: Point, id: FieldId, value: Reading) -> Bool {
-  match value {
-    :number(number) => point.has_number(id, number) and point.option(id) == 0
-    :option(option) => point.option(id) == option and point.numerator(id) == 0
-    :unreadable(_) => false
-  }
-}
+pub fn Unreadable.in_facts(self) -> BadFact { BadFact { field: @field.name, problem: @problem } }
 
 // Reads these fields, and no others.
 pub fn read_point(fields: Fields, entry: Values, facts: Values) -> Point fails Unreadable {
-  claim fails == any _, field in fields { reading(field, entry, facts) is :unreadable(_) }
-  claim if succeeds { result.fits(fields) }
+  claim fails == any _, field in fields { value_of(field, text_of(field, entry, facts)) is none }
   claim if succeeds {
-    every id, field in fields { has_reading(result, id, reading(field, entry, facts)) }
+    result.fits(fields) and has_values(result, fields, entry, facts)
   }
 
-  point_of(fields, fields.entry_list().map(each => reading(each.value, entry, facts)))
+  point_of(fields, fields.entry_list().map(each => text_of(each.value, entry, facts)))
 }
 
-// There's a reading for each field, in the same order.
-fn point_of(fields: Fields, readings: [Reading]) -> Point fails Unreadable {
-  require readings.size == fields.size
-  claim fails == any at in 0..fields.size { readings[at] is :unreadable(_) }
+// Only a public field is looked for in the entry, so a visitor can't supply one of the server's
+// facts.
+pub fn text_of(field: Field, entry: Values, facts: Values) -> Text? {
+  if field.visibility == :public { entry.get(field.name) } else { facts.get(field.name) }
+}
+
+pub type Value = number(Fraction) | option(Size)
+
+pub fn value_of(field: Field, given: Text?) -> Value? {
+  claim if result is some(:number(_)) { field.kind is :number }
+  claim if result is some(:option(option)) {
+    field.kind is :category(declared) and option < declared.size
+  }
+
+  text = try given
+  match field.kind {
+    :number => :number(try Fraction.parse(text.trim()))
+    :category(declared) => :option(try declared.find(text))
+  }
+}
+
+// There's a text for each field, in the same order.
+fn point_of(fields: Fields, texts: [Text?]) -> Point fails Unreadable {
+  require texts.size == fields.size
+  claim fails == any at, each in fields.entry_list() { value_of(each.value, texts[at]) is none }
   claim if succeeds {
-    every at, each in fields.entry_list() { has_reading(result, each.key, readings[at]) }
+    every at, each in fields.entry_list() {
+      has_value(result, each.key, value_of(each.value, texts[at]))
+    }
   }
 
   listed = fields.entry_list()
@@ -80,38 +82,60 @@ fn point_of(fields: Fields, readings: [Reading]) -> Point fails Unreadable {
     }
 
     invariant every i in 0..at {
-      match readings[i] {
-        :number(number) => numbers.get(listed[i].key) == number and not options.has(listed[i].key)
-        :option(option) => options.get(listed[i].key) == option and not numbers.has(listed[i].key)
-        :unreadable(_) => false
+      match value_of(listed[i].value, texts[i]) {
+        some(:number(number)) =>
+          numbers.get(listed[i].key) == number and not options.has(listed[i].key)
+        some(:option(option)) =>
+          options.get(listed[i].key) == option and not numbers.has(listed[i].key)
+        none => false
       }
     }
 
-    match readings[at] {
+    value = value_of(each.value, texts[at]) else fail unreadable(each.value, texts[at])
+    match value {
       :number(number) => numbers[each.key] = number
       :option(option) => options[each.key] = option
-      :unreadable(problem) => fail Unreadable { field: each.value, problem }
     }
   }
 
   Point.of(numbers, options)
 }
 
-pub data Unreadable { field: Field, problem: Problem }
+fn unreadable(field: Field, given: Text?) -> Unreadable {
+  if given is none { return Unreadable { field, problem: :missing } }
+  Unreadable { field, problem: if field.kind is :number { :not_a_number } else { :not_an_option } }
+}
 
-pub fn Unreadable.in_entry(self) -> BadEntry { BadEntry { field: @field.name, problem: @problem } }
-
-pub fn Unreadable.in_facts(self) -> BadFact { BadFact { field: @field.name, problem: @problem } }
-
-pub proof fn only_readings_matter(
-  fields: Fields,
-  entry: Values,
-  facts: Values,
-  other_facts: Values,
-) {
-  require every _, field in fields { facts.get(field.name) == other_facts.get(field.name) }
-  claim if read_point(fields, entry, facts) returns a
-      and read_point(fields, entry, other_facts) returns b {
-    identical(a, b)
+// Whether the point has the values that were given for these fields.
+pub spec fn has_values(point: Point, fields: Fields, entry: Values, facts: Values) -> Bool {
+  every id, field in fields {
+    has_value(point, id, value_of(field, text_of(field, entry, facts)))
   }
+}
+
+pub spec fn has_value(point: Point, id: FieldId, value: Value?) -> Bool {
+  match value {
+    some(:number(number)) => point.has_number(id, number) and point.option(id) == 0
+    some(:option(option)) => point.option(id) == option and point.numerator(id) == 0
+    none => false
+  }
+}
+
+pub proof fn other_facts_dont_matter(fields: Fields, entry: Values, facts: Values, others: Values) {
+  require every _, field in fields { facts.get(field.name) == others.get(field.name) }
+  claim if read_point(fields, entry, facts) returns a {
+    if read_point(fields, entry, others) returns b { identical(a, b) }
+  }
+}
+
+pub proof fn same_values_agree(a: Point, b: Point, fields: Fields, entry: Values, facts: Values) {
+  require has_values(a, fields, entry, facts), has_values(b, fields, entry, facts)
+  claim every id, field in fields { a.agrees_with(b, id) } by {
+    same_value_agrees(a, b, id, value_of(field, text_of(field, entry, facts)))
+  }
+}
+
+proof fn same_value_agrees(a: Point, b: Point, id: FieldId, value: Value?) {
+  require has_value(a, id, value), has_value(b, id, value)
+  claim a.agrees_with(b, id)
 }
