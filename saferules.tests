@@ -115,3 +115,17 @@ test "they read back from text or JSON, however odd their names and long their n
 test "a client refuses the server's full rules" {
   expect ClientRules.parse(loan) fails ParseError { line: 3, column: 1, .. }
 }
+
+test "a long else-if chain is split, and the client can read the result" {
+  set_time_limit(120s)
+  var text =
+    "public kilos: number public bid: number private price: number rule a: bid >= price rule b:"
+  for row in 1..=260 {
+    text += " if kilos <= {row} then price = {row * 7 % 100} else"
+  }
+
+  client = ClientRules.parse("{Rules.parse("{text} false").split(Values()).client}")
+  expect client.check(values_of("kilos=259.5,bid=20")) == []
+  expect client.check(values_of("kilos=259.5,bid=19.99")) != []
+  expect client.check(values_of("kilos=260.5,bid=100")) != []
+}

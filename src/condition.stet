@@ -119,23 +119,41 @@ fn add_parts(joiner: Joiner, edit parts: List<Condition>, more: [Condition]) {
   }
 }
 
-// Adds a part to a group, in which the tests of each category are merged into one.
 fn add_part(joiner: Joiner, edit parts: List<Condition>, take part: Condition) {
   claim every point: Point {
     group_holds(joiner, parts, point) == group_holds(joiner, old parts + [old part], point)
   }
 
-  if part is :member(added) {
-    for at in 0..parts.size {
-      if parts[at] is :member(earlier) and earlier.field == added.field {
-        merged = if joiner == :all { earlier.intersection(added) } else { earlier.union(added) }
-        parts[at] = :member(merged)
-        return
-      }
+  for at in 0..parts.size {
+    if merged(joiner, parts[at], part) is some(single) {
+      parts[at] = single
+      return
     }
   }
 
   parts.push(part)
+}
+
+// Joins two tests of the same category, or two limits on the same sum, into one test.
+fn merged(joiner: Joiner, first: Condition, second: Condition) -> Condition? {
+  claim every point: Point {
+    if result is some(single) {
+      single.holds(point)
+        == if joiner == :all {
+          first.holds(point) and second.holds(point)
+        } else {
+          first.holds(point) or second.holds(point)
+        }
+    }
+  }
+
+  if first is :member(a) and second is :member(b) and a.field == b.field {
+    :member(if joiner == :all { a.intersection(b) } else { a.union(b) })
+  } else if first is :compare(a) and second is :compare(b) and a.excess.terms == b.excess.terms {
+    if a.is_as_tight_as(b) == (joiner == :all) { first } else { second }
+  } else {
+    none
+  }
 }
 
 // Returns the conditions that this one is all of, or any of. That may be just itself.

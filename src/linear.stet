@@ -171,6 +171,12 @@ pub fn Inequality.accepts(self, point: Point) -> Bool {
   if @is_strict { sign > 0 } else { sign >= 0 }
 }
 
+// Compares two inequalities that have the same terms.
+pub fn Inequality.is_as_tight_as(self, other: Inequality) -> Bool {
+  order = @excess.constant.compare(other.excess.constant)
+  order < 0 or (order == 0 and (@is_strict or not other.is_strict))
+}
+
 pub fn Inequality.is_lower_bound(self, field: FieldId) -> Bool {
   claim result == (@excess.coefficient(field).value() > 0)
 

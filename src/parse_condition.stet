@@ -15,11 +15,19 @@ table Relation | symbol: Str {
 fn Parser.condition(edit self) -> Condition {
   max_depth 500  // This keeps the stack from overflowing.
 
-  if not @eat_keyword("if") { return @alternatives() }
-  premise = @alternatives()
-  if not @eat_keyword("then") { fail @input.error("expected then") }
-  implication = either(premise.negated(), @condition())
-  if @eat_keyword("else") { both(implication, either(premise, @condition())) } else { implication }
+  // Each branch of an "else if" chain becomes a separate requirement. Nested, a long chain would be
+  // far slower to eliminate from, and too deep for a client to read.
+  var branches = List<Condition>(), earlier_applies = constant(false)
+  while @eat_keyword("if") {
+    premise = @alternatives()
+    if not @eat_keyword("then") { fail @input.error("expected then") }
+    branches.push(join(:any, [copy earlier_applies, premise.negated(), @condition()]))
+    if not @eat_keyword("else") { return join(:all, branches) }
+    earlier_applies = either(earlier_applies, premise)
+  }
+
+  branches.push(either(earlier_applies, @alternatives()))
+  join(:all, branches)
 }
 
 fn Parser.alternatives(edit self) -> Condition {

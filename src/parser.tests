@@ -98,3 +98,17 @@ test "no sequence of tokens makes the parser panic" (picks: List<u8>) {
   text = picks.map(pick => tokens[Int(pick) % tokens.size]).join(" ")
   expect not condition_error(text).is_empty()
 }
+
+test "an else-if chain is flat, and keeps only the widest of its earlier limits" {
+  expect is_same(
+    "if x < 1 then y < 1 else if x <= 1 then y < 2 else y < 3",
+    "(x >= 1 or y < 1) and (x < 1 or x > 1 or y < 2) and (x <= 1 or y < 3)",
+  )
+}
+
+test "an else belongs to the nearest if" {
+  expect is_same(
+    "if x < 1 then if y < 1 then z < 1 else z > 2",
+    "if x < 1 then (if y < 1 then z < 1 else z > 2)",
+  )
+}

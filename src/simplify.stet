@@ -5,7 +5,7 @@ import ./point { Point }
 import ./rule { Derived, entails }
 import ./solver { Solver }
 
-// Drops each test that can't affect a condition's answer, so "x < 1 or x < 2" becomes "x < 2".
+// Drops each test that can't affect a condition's answer, so "x < 1/2 or x < 2" becomes "x < 2".
 pub fn simplified(solver: Solver, condition: Condition) -> Condition {
   claim every point: Point {
     if point.fits(solver.fields) { result.holds(point) == condition.holds(point) }

@@ -8,6 +8,7 @@ fn simpler(text: Str) -> Text {
 
 test "tests that can't affect the answer are dropped" {
   expect simpler("x < 1 or x < 2") == "x < 2"
+  expect simpler("x < 1/2 or x < 2") == "x < 2"
   expect simpler("x < 1 or x < 1") == "x < 1"
   expect simpler("x < 1 and (x > 5 or y = 2)") == "x < 1 and y = 2"
   expect simpler("x < y and y < z and z < x") == "false"
