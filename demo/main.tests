@@ -1,0 +1,13 @@
+import system { FakeLog, FakeStdout }
+
+test "each amount is stopped as early as it can be" {
+  var stdout = FakeStdout.new()
+  code = with Console = edit stdout, Log = FakeLog.new() { main() }
+  expect code == 0
+  expect stdout.out.utf8_lossy().lines().last_items(4) == [
+    "lots: the client says that amount isn't a number",
+    "9000: the client needs amount <= 4975.5",
+    "3000: the server refuses it",
+    "1500: the server accepts it",
+  ]
+}
