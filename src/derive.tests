@@ -1,3 +1,5 @@
+import random
+import ./model { draw_formula }
 import ./parser { parse_rules }
 import ./printer { condition_text }
 
@@ -39,4 +41,18 @@ test "an equation survives a chain of private numbers" {
 test "rules that nothing can meet become one that names the conflict" {
   expect derived_from("rule a: y > 0 rule b: p < k rule c: p > q > 0") == ["b,c: false"]
   expect derived_from("rule a: y > 0 rule b: k > 0") == ["b: false"]
+}
+
+test "every client rule has a source, and rejects something that the others accept" (seed: u64) {
+  var rng = random.new(seed), text = "{model.declarations}"
+  for i in 0..6 { text += " rule r{i}: {draw_formula(edit rng, 2).source()}" }
+  (fields, rules) = parse_rules(text)
+
+  client_rules = derive(fields, rules, Point {}).client_rules
+  for at, each in client_rules {
+    expect not each.sources.is_empty()
+    var assumed = client_rules.map(other => other.condition)
+    assumed[at] = each.condition.negated()
+    expect Solver { fields }.solve(edit assumed) is :possible(_)
+  }
 }
