@@ -15,3 +15,21 @@
 4. Each client rule names original rules, and follows from those alone.
 5. The client rejects every entry that no private values could make acceptable.
 6. An entry that passes the client's rules can only break a rule that's listed for the server.
+
+## Other rules that a user would notice
+- "Could accept" means for some private values, and a private number can be any fraction. There are
+  no whole-number fields.
+- A known field can't multiply another field, though the product would be linear once it's substituted.
+- Every declared field needs a value, even if no rule mentions it. A split needs only the known ones.
+- Other keys in an entry or in the facts are ignored, including a private field's name in an entry.
+- Spaces around a number are ignored. An option has to match exactly.
+- If nothing can meet the rules, given the known values, the client gets the one rule `false`, which
+  names some rules that conflict, and no checks are left for the server.
+- A rule that the others imply is dropped, even if it's all public, so a rejection may name the
+  others instead.
+- Derived conditions with the same sources are joined into one client rule.
+- A client rule's sources are enough to imply it, but may not be the fewest that would.
+- `server_checks` includes rules about private fields alone, since no entry can guarantee those.
+- A name is ASCII letters, digits and `_`, and no two rules or fields can share one.
+- Text that's nested more than 500 levels deep is refused, to protect the stack. That goes for the
+  client's text too. An `else if` doesn't add a level.
