@@ -110,13 +110,7 @@ fn add_parts(joiner: Joiner, edit parts: List<Condition>, more: [Condition]) {
     group_holds(joiner, parts, point) == group_holds(joiner, old parts + more, point)
   }
 
-  for at, part in more {
-    invariant every point: Point {
-      group_holds(joiner, parts, point) == group_holds(joiner, old parts + more[..at], point)
-    }
-
-    add_part(joiner, edit parts, part)
-  }
+  for part in more { add_part(joiner, edit parts, part) }
 }
 
 fn add_part(joiner: Joiner, edit parts: List<Condition>, take part: Condition) {

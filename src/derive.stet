@@ -57,6 +57,7 @@ pub fn derive(fields: Fields, originals: [Rule], known: Point) -> Derivation {
 
   var rules = List<Rule>()
   for at, each in originals {
+    // Each rule keeps its name, and its meaning wherever the known fields have their values.
     invariant rules.size == at
     invariant every i in 0..at { rules[i].name == originals[i].name }
     invariant every point: Point {

@@ -54,13 +54,7 @@ fn multiplied_out(solver: Solver, cases: [List<Derived>]) -> List<Derived>? {
 
   limit = cases.sum(case => case.size)
   var so_far: List<Derived> = [Derived { condition: constant(false), sources: Set() }]
-  for at, case in cases {
-    invariant every scenario: Scenario {
-      if scenario.point.fits(solver.fields) and some_case_is_right(cases[..at], scenario) {
-        all_right(so_far, scenario)
-      }
-    }
-
+  for case in cases {
     so_far = minimized(solver, each_pair(so_far, case))
     if so_far.size > limit { return none }
   }

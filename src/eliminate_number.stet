@@ -72,6 +72,8 @@ fn above_floor(condition: Condition, floor: Condition, field: FieldId) -> Condit
     :compare(upper) if upper.is_upper_bound(field) => beneath(floor, upper, field)
     :group(joiner, parts) => {
       weaker = parts.map(part => above_floor(part, floor, field))
+
+      // Each new part follows from the old one, so the group does too.
       prove every point: Point {
         if floor.holds(point) and group_holds(joiner, parts, point) {
           group_holds(joiner, weaker, point)
@@ -95,6 +97,8 @@ fn beneath(floor: Condition, upper: Inequality, field: FieldId) -> Condition {
     :compare(lower) if lower.is_lower_bound(field) => comparison(room_between(lower, upper, field))
     :group(joiner, parts) => {
       weaker = parts.map(part => beneath(part, upper, field))
+
+      // Each new part follows from the old one, so the group does too.
       prove every point: Point {
         if upper.holds(point) and group_holds(joiner, parts, point) {
           group_holds(joiner, weaker, point)
@@ -118,6 +122,8 @@ fn when_huge(floor: Condition, field: FieldId) -> Condition {
     :compare(lower) if lower.is_lower_bound(field) => constant(true)
     :group(joiner, parts) => {
       weaker = parts.map(part => when_huge(part, field))
+
+      // Each new part follows from the old one, so the group does too.
       prove every point: Point {
         if group_holds(joiner, parts, point) { group_holds(joiner, weaker, point) }
       } by {

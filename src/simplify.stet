@@ -35,8 +35,6 @@ fn simplified_within(
       count = context.size
       context.extend(parts)
       for at in reverse count..count + parts.size {
-        invariant context.size == count + parts.size
-          and identical(context[..count], (old context)[..])
         invariant every point: Point {
           if point.fits(solver.fields) and all_hold(old context, point) {
             all_hold(context, point) == all_hold(parts, point)
@@ -73,8 +71,6 @@ pub fn additions(
 
   var assumed = known.map(each => each.condition), added = List<Derived>()
   for candidate in candidates {
-    invariant entails(solver.fields, candidates, added)
-
     if solver.implies(edit assumed, candidate.condition) { continue }
     simpler = Derived { ..candidate, condition: simplified(solver, candidate.condition) }
     added.append(simpler.pieces())

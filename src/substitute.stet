@@ -14,6 +14,8 @@ pub fn with_option(condition: Condition, field: FieldId, option: Size) -> Condit
     :member(membership) if membership.field == field => constant(membership.allows(option))
     :group(joiner, parts) => {
       settled = parts.map(part => with_option(part, field, option))
+
+      // Each part keeps its meaning, so the group does too.
       prove every point: Point {
         if point.option(field) == option {
           group_holds(joiner, settled, point) == group_holds(joiner, parts, point)
@@ -55,6 +57,8 @@ fn with_equation(condition: Condition, field: FieldId, equation: Linear) -> Cond
     }
     :group(joiner, parts) => {
       settled = parts.map(part => with_equation(part, field, equation))
+
+      // Each part keeps its meaning, so the group does too.
       prove every point: Point {
         if equation.value(point) == 0 {
           group_holds(joiner, settled, point) == group_holds(joiner, parts, point)
