@@ -12,6 +12,7 @@ import ./src/point { Fields, Point, fields_with }
 import ./src/printer { client_text, condition_text }
 import ./src/rule { Derived, Rule }
 import ./src/values { has_values, read_point, same_values_agree }
+import ./src/valuation { Valuation, values_at }
 
 // Each field's value, by the field's name. A number is written as in "12", "-0.25" or "1/3".
 pub type Values = values.Values
@@ -56,7 +57,7 @@ pub data Split { client: ClientRules, server_checks: List<Text> }
 // `facts`, so it makes no difference whether the private ones are there.
 pub fn Rules.split(self, facts: Values) -> Split fails BadFact {
   claim every entry: Values {
-    every at: Point {
+    every at: Valuation {
       if at.fits(@fields) and has_values(at, @fields, entry, facts) {
         succeeds
           and has_values(at, result.client.fields, entry, entry)
@@ -70,13 +71,13 @@ pub fn Rules.split(self, facts: Values) -> Split fails BadFact {
 
   known = read_point(fields_with(@fields, :known), Values(), facts) catch e { fail e.in_facts() }
   prove every entry: Values {
-    every at: Point {
+    every at: Valuation {
       if at.fits(@fields) and has_values(at, @fields, entry, facts) {
         is_possible(at, @fields, known)
       }
     }
   } by {
-    same_values_agree(at, known, fields_with(@fields, :known), entry, facts)
+    same_values_agree(at, values_at(known), fields_with(@fields, :known), entry, facts)
   }
 
   derivation = derive(@fields, @rules, known)
@@ -124,7 +125,7 @@ pub fn ClientRules.rules(self) -> List<ClientRule> { @derived.map(each => @descr
 
 // Returns the rules that an entry breaks. If there are any, the server would refuse it too.
 pub fn ClientRules.check(self, entry: Values) -> List<ClientRule> fails BadEntry {
-  claim every whole: Point {
+  claim every whole: Valuation {
     if has_values(whole, @fields, entry, entry) {
       succeeds and result.is_empty() == all_accept(@derived, whole) and every broken in result {
         any each in @derived {
@@ -135,12 +136,14 @@ pub fn ClientRules.check(self, entry: Values) -> List<ClientRule> fails BadEntry
   }
 
   at = read_point(@fields, entry, Values()) catch e { fail e.in_entry() }
-  prove every whole: Point {
+  prove every whole: Valuation {
     if has_values(whole, @fields, entry, entry) {
-      every each in @derived { each.condition.holds(whole) == each.condition.holds(at) }
+      every each in @derived {
+        each.condition.holds(whole) == each.condition.holds(values_at(at))
+      }
     }
   } by {
-    same_verdicts(self, entry, whole, at)
+    same_verdicts(self, entry, whole, values_at(at))
   }
 
   @derived.filter(each => not each.condition.accepts(at)).map(each => @describe(each))

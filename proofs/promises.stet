@@ -19,7 +19,7 @@ spec fn lists_sources(described: ClientRule, derived: Derived) -> Bool {
   every name: Text { described.sources.has(name) == derived.sources.has(name) }
 }
 
-proof fn same_verdicts(client: ClientRules, entry: Values, a: Point, b: Point) {
+proof fn same_verdicts(client: ClientRules, entry: Values, a: Valuation, b: Valuation) {
   require has_values(a, client.fields, entry, entry), has_values(b, client.fields, entry, entry)
   claim every each in client.derived { each.condition.holds(a) == each.condition.holds(b) } by {
     same_values_agree(a, b, client.fields, entry, entry)

@@ -2,6 +2,7 @@
 
 import ./linear { Inequality, Linear, same_sign }
 import ./point { FieldId, Fields, Point }
+import ./valuation { Valuation, values_at }
 
 // Says that a category has one of these options, or none of them if it's negated.
 pub data Membership { field: FieldId, options: Set<Size>, is_negated: Bool = false }
@@ -45,7 +46,7 @@ pub type Joiner = all | any
 pub type Condition = compare(Inequality) | member(Membership) | group(Joiner, List<Condition>)
 
 // What a condition means.
-pub spec fn Condition.holds(self, point: Point) -> Bool {
+pub spec fn Condition.holds(self, point: Valuation) -> Bool {
   match self {
     :compare(inequality) => inequality.holds(point)
     :member(membership) => membership.allows(point.option(membership.field))
@@ -54,27 +55,27 @@ pub spec fn Condition.holds(self, point: Point) -> Bool {
   }
 }
 
-pub spec fn all_hold(conditions: [Condition], point: Point) -> Bool {
+pub spec fn all_hold(conditions: [Condition], point: Valuation) -> Bool {
   every condition in conditions { condition.holds(point) }
 }
 
-pub spec fn any_holds(conditions: [Condition], point: Point) -> Bool {
+pub spec fn any_holds(conditions: [Condition], point: Valuation) -> Bool {
   any condition in conditions { condition.holds(point) }
 }
 
-pub spec fn group_holds(joiner: Joiner, parts: [Condition], point: Point) -> Bool {
+pub spec fn group_holds(joiner: Joiner, parts: [Condition], point: Valuation) -> Bool {
   if joiner == :all { all_hold(parts, point) } else { any_holds(parts, point) }
 }
 
 // True is "all" of nothing, and false is "any" of nothing.
 pub fn constant(truth: Bool) -> Condition {
-  claim every point: Point { result.holds(point) == truth }
+  claim every point: Valuation { result.holds(point) == truth }
 
   :group(if truth { :all } else { :any }, [])
 }
 
 pub fn comparison(take inequality: Inequality) -> Condition {
-  claim every point: Point { result.holds(point) == (old inequality).holds(point) }
+  claim every point: Valuation { result.holds(point) == (old inequality).holds(point) }
 
   if inequality.excess.terms.is_empty() { return constant(inequality.accepts(Point {})) }
   :compare(inequality)
@@ -85,13 +86,13 @@ pub fn both(take a: Condition, take b: Condition) -> Condition { join(:all, [a, 
 pub fn either(take a: Condition, take b: Condition) -> Condition { join(:any, [a, b]) }
 
 pub fn join(joiner: Joiner, take conditions: List<Condition>) -> Condition {
-  claim every point: Point {
+  claim every point: Valuation {
     result.holds(point) == group_holds(joiner, old conditions, point)
   }
 
   var parts = List<Condition>()
   for at, condition in take conditions {
-    invariant every point: Point {
+    invariant every point: Valuation {
       group_holds(joiner, parts, point) == group_holds(joiner, (old conditions)[..at], point)
     }
 
@@ -106,7 +107,7 @@ pub fn join(joiner: Joiner, take conditions: List<Condition>) -> Condition {
 }
 
 fn add_parts(joiner: Joiner, edit parts: List<Condition>, more: [Condition]) {
-  claim every point: Point {
+  claim every point: Valuation {
     group_holds(joiner, parts, point) == group_holds(joiner, old parts + more, point)
   }
 
@@ -114,7 +115,7 @@ fn add_parts(joiner: Joiner, edit parts: List<Condition>, more: [Condition]) {
 }
 
 fn add_part(joiner: Joiner, edit parts: List<Condition>, take part: Condition) {
-  claim every point: Point {
+  claim every point: Valuation {
     group_holds(joiner, parts, point) == group_holds(joiner, old parts + [old part], point)
   }
 
@@ -130,7 +131,7 @@ fn add_part(joiner: Joiner, edit parts: List<Condition>, take part: Condition) {
 
 // Joins two tests of the same category, or two limits on the same sum, into one test.
 fn merged(joiner: Joiner, first: Condition, second: Condition) -> Condition? {
-  claim every point: Point {
+  claim every point: Valuation {
     if result is some(single) {
       single.holds(point)
         == if joiner == :all {
@@ -152,7 +153,7 @@ fn merged(joiner: Joiner, first: Condition, second: Condition) -> Condition? {
 
 // Returns the conditions that this one is all of, or any of. That may be just itself.
 pub fn Condition.parts(take self, joiner: Joiner) -> List<Condition> {
-  claim every point: Point {
+  claim every point: Valuation {
     group_holds(joiner, result, point) == (old self).holds(point)
   }
 
@@ -163,7 +164,7 @@ pub fn Condition.parts(take self, joiner: Joiner) -> List<Condition> {
 }
 
 pub fn Condition.negated(self) -> Condition {
-  claim every point: Point { result.holds(point) != @holds(point) }
+  claim every point: Valuation { result.holds(point) != @holds(point) }
 
   match self {
     :compare(inequality) => :compare(inequality.negated())
@@ -174,7 +175,7 @@ pub fn Condition.negated(self) -> Condition {
 }
 
 pub fn Condition.accepts(self, point: Point) -> Bool {
-  claim result == @holds(point)
+  claim result == @holds(values_at(point))
 
   match self {
     :compare(inequality) => inequality.accepts(point)
@@ -236,7 +237,12 @@ pub fn Condition.comparisons(self) -> List<Inequality> {
 }
 
 // Replacing each part of a group with a weaker one can only make the group weaker.
-pub proof fn weaker_parts(joiner: Joiner, parts: [Condition], weaker: [Condition], point: Point) {
+pub proof fn weaker_parts(
+  joiner: Joiner,
+  parts: [Condition],
+  weaker: [Condition],
+  point: Valuation,
+) {
   require weaker.size == parts.size
   require every at in 0..parts.size {
     if parts[at].holds(point) { weaker[at].holds(point) }
@@ -245,7 +251,12 @@ pub proof fn weaker_parts(joiner: Joiner, parts: [Condition], weaker: [Condition
   claim if group_holds(joiner, parts, point) { group_holds(joiner, weaker, point) }
 }
 
-pub proof fn other_fields_dont_matter(condition: Condition, fields: Fields, a: Point, b: Point) {
+pub proof fn other_fields_dont_matter(
+  condition: Condition,
+  fields: Fields,
+  a: Valuation,
+  b: Valuation,
+) {
   require condition.is_about(fields), every id, _ in fields { a.agrees_with(b, id) }
   claim condition.holds(a) == condition.holds(b)
 

@@ -9,13 +9,15 @@ import ./rule { Derived, Rule, Scenario, all_right, entails, joined }
 import ./simplify { minimized, without_redundant }
 import ./solver { Conflict, Solver, is_conflict }
 import ./substitute { with_number, with_option }
+import ./valuation { Valuation, values_at }
 
 pub data Derivation { client_rules: List<Derived>, server_checks: List<Text> }
 
 // The points that could really occur, once the known fields have their values.
-pub spec fn is_possible(point: Point, fields: Fields, known: Point) -> Bool {
-  point.fits(fields)
-    and every id, field in fields { field.visibility != :known or point.agrees_with(known, id) }
+pub spec fn is_possible(point: Valuation, fields: Fields, known: Point) -> Bool {
+  point.fits(fields) and every id, field in fields {
+    field.visibility != :known or point.agrees_with(values_at(known), id)
+  }
 }
 
 pub spec fn passes(rules: [Rule], scenario: Scenario) -> Bool {
@@ -24,16 +26,16 @@ pub spec fn passes(rules: [Rule], scenario: Scenario) -> Bool {
   }
 }
 
-pub spec fn all_accept(rules: [Derived], point: Point) -> Bool {
+pub spec fn all_accept(rules: [Derived], point: Valuation) -> Bool {
   every each in rules { each.condition.holds(point) }
 }
 
-pub spec fn breaks_only(rules: [Rule], names: [Text], point: Point) -> Bool {
+pub spec fn breaks_only(rules: [Rule], names: [Text], point: Valuation) -> Bool {
   every each in rules { each.condition.holds(point) or names.has(each.name) }
 }
 
 // Each derived rule that the point breaks names an original that it breaks too.
-pub spec fn blames_rightly(derived: [Derived], originals: [Rule], point: Point) -> Bool {
+pub spec fn blames_rightly(derived: [Derived], originals: [Rule], point: Valuation) -> Bool {
   every each in derived {
     each.condition.holds(point) or not passes(originals, Scenario { point, passed: each.sources })
   }
@@ -49,7 +51,7 @@ pub fn derive(fields: Fields, originals: [Rule], known: Point) -> Derivation {
   }
 
   // Values that pass the client's rules can only break those that are left for the server.
-  claim every point: Point {
+  claim every point: Valuation {
     if is_possible(point, fields, known) and all_accept(result.client_rules, point) {
       breaks_only(originals, result.server_checks, point)
     }
@@ -60,7 +62,7 @@ pub fn derive(fields: Fields, originals: [Rule], known: Point) -> Derivation {
     // Each rule keeps its name, and its meaning wherever the known fields have their values.
     invariant rules.size == at
     invariant every i in 0..at { rules[i].name == originals[i].name }
-    invariant every point: Point {
+    invariant every point: Valuation {
       if is_possible(point, fields, known) {
         every i in 0..at {
           rules[i].condition.holds(point) == originals[i].condition.holds(point)
@@ -81,7 +83,7 @@ fn without_private(fields: Fields, rules: [Rule]) -> Derivation {
     }
   }
 
-  claim every point: Point {
+  claim every point: Valuation {
     if point.fits(fields) and all_accept(result.client_rules, point) {
       breaks_only(rules, result.server_checks, point)
     }
@@ -104,7 +106,7 @@ fn without_private(fields: Fields, rules: [Rule]) -> Derivation {
 }
 
 fn with_known(original: Condition, fields: Fields, known: Point) -> Condition {
-  claim every point: Point {
+  claim every point: Valuation {
     if is_possible(point, fields, known) { result.holds(point) == original.holds(point) }
   }
 
@@ -132,7 +134,7 @@ fn pieces_of(rules: [Rule]) -> List<Derived> {
 
 // Returns the rule that rejects every entry, and blames the pieces that conflict.
 fn refusal(pieces: [Derived], conflict: Conflict) -> Derived {
-  claim every point: Point { not result.condition.holds(point) }
+  claim every point: Valuation { not result.condition.holds(point) }
   claim every at in conflict {
     at < pieces.size and result.sources.has_all(pieces[at].sources)
   }
@@ -192,7 +194,7 @@ fn merged_by_sources(pieces: [Derived]) -> List<Derived> {
 
 // Names the rules that an entry could still break after passing the client's.
 fn undecided(solver: Solver, rules: [Rule], client_rules: [Derived]) -> List<Text> {
-  claim every point: Point {
+  claim every point: Valuation {
     if point.fits(solver.fields) and all_accept(client_rules, point) {
       breaks_only(rules, result, point)
     }

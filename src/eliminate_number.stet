@@ -13,6 +13,7 @@ import ./point { FieldId, Point }
 import ./rule { Derived, Scenario, all_right, entails }
 import ./simplify { additions, minimized }
 import ./solver { Solver }
+import ./valuation { Valuation, values_at }
 
 pub fn without_number(solver: Solver, rules: [Derived], field: FieldId) -> List<Derived> {
   claim entails(solver.fields, rules, result)
@@ -64,7 +65,7 @@ fn raised(floor: Derived, by_rule: Derived, field: FieldId) -> Derived {
 
 // Replaces each upper bound with the condition that the floor can be met beneath it.
 fn above_floor(condition: Condition, floor: Condition, field: FieldId) -> Condition {
-  claim every point: Point {
+  claim every point: Valuation {
     if condition.holds(point) and floor.holds(point) { result.holds(point) }
   }
 
@@ -74,7 +75,7 @@ fn above_floor(condition: Condition, floor: Condition, field: FieldId) -> Condit
       weaker = parts.map(part => above_floor(part, floor, field))
 
       // Each new part follows from the old one, so the group does too.
-      prove every point: Point {
+      prove every point: Valuation {
         if floor.holds(point) and group_holds(joiner, parts, point) {
           group_holds(joiner, weaker, point)
         }
@@ -89,7 +90,7 @@ fn above_floor(condition: Condition, floor: Condition, field: FieldId) -> Condit
 }
 
 fn beneath(floor: Condition, upper: Inequality, field: FieldId) -> Condition {
-  claim every point: Point {
+  claim every point: Valuation {
     if floor.holds(point) and upper.holds(point) { result.holds(point) }
   }
 
@@ -99,7 +100,7 @@ fn beneath(floor: Condition, upper: Inequality, field: FieldId) -> Condition {
       weaker = parts.map(part => beneath(part, upper, field))
 
       // Each new part follows from the old one, so the group does too.
-      prove every point: Point {
+      prove every point: Valuation {
         if upper.holds(point) and group_holds(joiner, parts, point) {
           group_holds(joiner, weaker, point)
         }
@@ -114,7 +115,7 @@ fn beneath(floor: Condition, upper: Inequality, field: FieldId) -> Condition {
 }
 
 fn when_huge(floor: Condition, field: FieldId) -> Condition {
-  claim every point: Point {
+  claim every point: Valuation {
     if floor.holds(point) { result.holds(point) }
   }
 
@@ -124,7 +125,7 @@ fn when_huge(floor: Condition, field: FieldId) -> Condition {
       weaker = parts.map(part => when_huge(part, field))
 
       // Each new part follows from the old one, so the group does too.
-      prove every point: Point {
+      prove every point: Valuation {
         if group_holds(joiner, parts, point) { group_holds(joiner, weaker, point) }
       } by {
         weaker_parts(joiner, parts, weaker, point)

@@ -3,20 +3,25 @@
 import big { Integer }
 import ./fraction { divide_exactly, gcd, one, zero }
 import ./point { FieldId, Point }
+import ./valuation { Valuation, values_at }
 
 pub data Term { field: FieldId, coefficient: Integer }
 
-pub spec fn Term.value(self, point: Point) -> Int { @coefficient.value() * point.numerator(@field) }
+pub spec fn Term.value(self, point: Valuation) -> Int {
+  @coefficient.value() * point.numerator(@field)
+}
 
 // The sum of some terms and a constant. The terms are in order of their fields, and none is zero.
 pub data Linear { terms: List<Term> = [], constant: Integer = zero }
 
 // The expression's value at a point, times the point's denominator, which doesn't change its sign.
-pub spec fn Linear.value(self, point: Point) -> Int {
-  total_of(@terms, point) + @constant.value() * point.denominator.value()
+pub spec fn Linear.value(self, point: Valuation) -> Int {
+  total_of(@terms, point) + @constant.value() * point.denominator()
 }
 
-pub spec fn total_of(terms: [Term], point: Point) -> Int { terms.sum(term => term.value(point)) }
+pub spec fn total_of(terms: [Term], point: Valuation) -> Int {
+  terms.sum(term => term.value(point))
+}
 
 pub fn Linear.of_field(field: FieldId) -> Linear {
   Linear { terms: [Term { field, coefficient: one }] }
@@ -29,7 +34,7 @@ pub fn Linear.coefficient(self, field: FieldId) -> Integer {
 }
 
 pub fn Linear.numerator_at(self, point: Point) -> Integer {
-  claim result.value() == @value(point)
+  claim result.value() == @value(values_at(point))
 
   var total = @constant.mul(point.denominator)
   for term in @terms {
@@ -44,20 +49,20 @@ pub fn Linear.numerator_at(self, point: Point) -> Integer {
 pub fn Linear.times(self, factor: Integer) -> Linear { weighted_sum(factor, self, one, Linear {}) }
 
 pub fn Linear.negated(self) -> Linear {
-  claim every point: Point { result.value(point) == -@value(point) }
+  claim every point: Valuation { result.value(point) == -@value(point) }
 
   @times(one.neg())
 }
 
 pub fn weighted_sum(a_weight: Integer, a: Linear, b_weight: Integer, b: Linear) -> Linear {
-  claim every point: Point {
+  claim every point: Valuation {
     result.value(point) == a_weight.value() * a.value(point) + b_weight.value() * b.value(point)
   }
 
   var terms = List<Term>(), i: Size = 0, j: Size = 0
   while i < a.terms.size or j < b.terms.size {
     invariant i <= a.terms.size and j <= b.terms.size
-    invariant every point: Point {
+    invariant every point: Valuation {
       total_of(terms, point)
         == a_weight.value() * total_of(a.terms[..i], point)
           + b_weight.value() * total_of(b.terms[..j], point)
@@ -73,7 +78,7 @@ pub fn weighted_sum(a_weight: Integer, a: Linear, b_weight: Integer, b: Linear) 
       i += 1
     }
 
-    prove every point: Point {
+    prove every point: Valuation {
       total_of(terms, point) + coefficient.value() * point.numerator(field)
         == a_weight.value() * total_of(a.terms[..i], point)
           + b_weight.value() * total_of(b.terms[..j], point)
@@ -90,7 +95,7 @@ pub fn weighted_sum(a_weight: Integer, a: Linear, b_weight: Integer, b: Linear) 
       j += 1
     }
 
-    prove every point: Point {
+    prove every point: Valuation {
       total_of(terms, point) + coefficient.value() * point.numerator(field)
         == a_weight.value() * total_of(a.terms[..i], point)
           + b_weight.value() * total_of(b.terms[..j], point)
@@ -104,7 +109,7 @@ pub fn weighted_sum(a_weight: Integer, a: Linear, b_weight: Integer, b: Linear) 
 
 // Divides out any common factor, which leaves the expression's sign the same at every point.
 pub fn Linear.reduced(take self) -> Linear {
-  claim every point: Point { result.value(point).sign() == (old self).value(point).sign() }
+  claim every point: Valuation { result.value(point).sign() == (old self).value(point).sign() }
 
   var factor = @constant.abs()
   for term in @terms {
@@ -115,7 +120,7 @@ pub fn Linear.reduced(take self) -> Linear {
   if factor.compare(one) <= 0 { return self }
   var terms = List<Term>()
   for at, term in @terms {
-    invariant every point: Point {
+    invariant every point: Valuation {
       factor.value() * total_of(terms, point) == total_of(@terms[..at], point)
     }
 
@@ -123,21 +128,21 @@ pub fn Linear.reduced(take self) -> Linear {
   }
 
   smaller = Linear { terms, constant: divide_exactly(@constant, factor) }
-  prove every point: Point { factor.value() * smaller.value(point) == @value(point) }
+  prove every point: Valuation { factor.value() * smaller.value(point) == @value(point) }
   smaller
 }
 
 // Cancels a field, by adding a multiple of `other` to a positive multiple of this expression.
 // `other` has to mention the field.
 pub fn Linear.cancel(self, field: FieldId, other: Linear) -> Linear {
-  claim every point: Point {
+  claim every point: Valuation {
     if other.coefficient(field).value() != 0 and other.value(point) == 0 {
       result.value(point).sign() == @value(point).sign()
     }
   }
 
   claim if @coefficient(field).value() > 0 and other.coefficient(field).value() < 0 {
-    every point: Point {
+    every point: Valuation {
       if @value(point) >= 0 and other.value(point) >= 0 {
         result.value(point).sign() == (@value(point) + other.value(point)).sign()
       }
@@ -154,18 +159,18 @@ pub fn Linear.cancel(self, field: FieldId, other: Linear) -> Linear {
 // Says that `excess` is at least 0, or above 0 if it's strict.
 pub data Inequality { excess: Linear, is_strict: Bool }
 
-pub spec fn Inequality.holds(self, point: Point) -> Bool {
+pub spec fn Inequality.holds(self, point: Valuation) -> Bool {
   if @is_strict { @excess.value(point) > 0 } else { @excess.value(point) >= 0 }
 }
 
 pub fn Inequality.negated(self) -> Inequality {
-  claim every point: Point { result.holds(point) != @holds(point) }
+  claim every point: Valuation { result.holds(point) != @holds(point) }
 
   Inequality { excess: @excess.negated(), is_strict: not @is_strict }
 }
 
 pub fn Inequality.accepts(self, point: Point) -> Bool {
-  claim result == @holds(point)
+  claim result == @holds(values_at(point))
 
   sign = @excess.numerator_at(point).sign()
   if @is_strict { sign > 0 } else { sign >= 0 }
@@ -192,7 +197,7 @@ pub fn Inequality.is_upper_bound(self, field: FieldId) -> Bool {
 // Returns what the other fields have to satisfy for this one to fit between two bounds.
 pub fn room_between(lower: Inequality, upper: Inequality, field: FieldId) -> Inequality {
   require lower.is_lower_bound(field), upper.is_upper_bound(field)
-  claim every point: Point {
+  claim every point: Valuation {
     if lower.holds(point) and upper.holds(point) { result.holds(point) }
   }
 
@@ -204,27 +209,27 @@ pub fn room_between(lower: Inequality, upper: Inequality, field: FieldId) -> Ine
 
 proof fn one_more_term(weight: Int, terms: [Term], at: Int, product: Int) {
   require 0 <= at < terms.size, product == weight * terms[at].coefficient.value()
-  claim every point: Point {
+  claim every point: Valuation {
     weight * total_of(terms[..at + 1], point)
       == weight * total_of(terms[..at], point) + product * point.numerator(terms[at].field)
   }
 }
 
 // Two points can have the same numbers over different denominators.
-pub proof fn same_sign(expression: Linear, a: Point, b: Point) {
+pub proof fn same_sign(expression: Linear, a: Valuation, b: Valuation) {
   require every term in expression.terms { a.agrees_with(b, term.field) }
   claim expression.value(a).sign() == expression.value(b).sign()
 
   totals_are_in_proportion(expression.terms, a, b)
-  prove expression.value(a) * b.denominator.value() == expression.value(b) * a.denominator.value()
+  prove expression.value(a) * b.denominator() == expression.value(b) * a.denominator()
 }
 
-proof fn totals_are_in_proportion(terms: [Term], a: Point, b: Point) {
+proof fn totals_are_in_proportion(terms: [Term], a: Valuation, b: Valuation) {
   require every term in terms { a.agrees_with(b, term.field) }
-  claim total_of(terms, a) * b.denominator.value() == total_of(terms, b) * a.denominator.value()
+  claim total_of(terms, a) * b.denominator() == total_of(terms, b) * a.denominator()
 
   if terms.last() is some(last) {
     totals_are_in_proportion(terms[..terms.size - 1], a, b)
-    prove last.value(a) * b.denominator.value() == last.value(b) * a.denominator.value()
+    prove last.value(a) * b.denominator() == last.value(b) * a.denominator()
   }
 }

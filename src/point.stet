@@ -2,6 +2,7 @@
 
 import big { Integer }
 import ./fraction { Fraction, Positive, divide_exactly, lcm, one, zero }
+import ./valuation { Valuation }
 
 pub type FieldId = Int
 
@@ -27,7 +28,7 @@ pub fn fields_with(fields: Fields, visibility: Visibility) -> Fields {
 }
 
 pub fn option_count(fields: Fields, field: FieldId) -> Size {
-  claim every point: Point {
+  claim every point: Valuation {
     if point.fits(fields) { point.option(field) < result }
   }
 
@@ -44,7 +45,11 @@ pub data Point {
 }
 
 pub fn Point.of(numbers: Map<FieldId, Fraction>, take options: Map<FieldId, Size>) -> Point {
-  claim every field, number in numbers { result.has_number(field, number) }
+  claim every field, number in numbers {
+    result.numerator(field) * number.denominator.value()
+      == number.numerator.value() * result.denominator.value()
+  }
+
   claim every field: FieldId { numbers.has(field) or result.numerator(field) == 0 }
   claim identical(result.options, old options)
 
@@ -82,21 +87,4 @@ pub fn Point.place(edit self, start: Point, distances: Map<FieldId, Fraction>) {
 
 pub spec fn Point.numerator(self, field: FieldId) -> Int {
   if @numerators.get(field) is some(numerator) { numerator.value() } else { 0 }
-}
-
-pub spec fn Point.has_number(self, field: FieldId, number: Fraction) -> Bool {
-  @numerator(field) * number.denominator.value() == number.numerator.value() * @denominator.value()
-}
-
-// Each category has one of its options.
-pub spec fn Point.fits(self, fields: Fields) -> Bool {
-  every id, field in fields {
-    if field.kind is :category(options) { @option(id) < options.size }
-  }
-}
-
-pub spec fn Point.agrees_with(self, other: Point, field: FieldId) -> Bool {
-  @option(field) == other.option(field)
-    and @numerator(field) * other.denominator.value()
-      == other.numerator(field) * @denominator.value()
 }

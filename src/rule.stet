@@ -1,7 +1,8 @@
 // Rules as their author wrote them, and what's derived from them.
 
 import ./condition { Condition, Joiner, join }
-import ./point { Fields, Point }
+import ./point { Fields }
+import ./valuation { Valuation }
 
 pub data Rule { name: Text, condition: Condition }
 
@@ -10,7 +11,7 @@ pub data Derived { condition: Condition, sources: Set<Text> }
 
 // Some values, and the names of some rules that they're supposed to pass. Claims about every
 // scenario cover both a derived rule's condition and its sources.
-pub data Scenario { point: Point, passed: Set<Text> }
+pub spec data Scenario { point: Valuation, passed: Set<Text> }
 
 pub spec fn Derived.is_right(self, scenario: Scenario) -> Bool {
   not scenario.passed.has_all(@sources) or @condition.holds(scenario.point)

@@ -1,13 +1,13 @@
 // Makes rules shorter and fewer, without changing what they accept.
 
 import ./condition { Condition, all_hold, constant, join }
-import ./point { Point }
 import ./rule { Derived, entails }
 import ./solver { Solver }
+import ./valuation { Valuation, values_at }
 
 // Drops each test that can't affect a condition's answer, so "x < 1/2 or x < 2" becomes "x < 2".
 pub fn simplified(solver: Solver, condition: Condition) -> Condition {
-  claim every point: Point {
+  claim every point: Valuation {
     if point.fits(solver.fields) { result.holds(point) == condition.holds(point) }
   }
 
@@ -23,7 +23,7 @@ fn simplified_within(
   condition: Condition,
 ) -> Condition {
   claim identical(context, old context)
-  claim every point: Point {
+  claim every point: Valuation {
     if point.fits(solver.fields) and all_hold(context, point) {
       result.holds(point) == condition.holds(point)
     }
@@ -35,7 +35,7 @@ fn simplified_within(
       count = context.size
       context.extend(parts)
       for at in reverse count..count + parts.size {
-        invariant every point: Point {
+        invariant every point: Valuation {
           if point.fits(solver.fields) and all_hold(old context, point) {
             all_hold(context, point) == all_hold(parts, point)
           }

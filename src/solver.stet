@@ -8,19 +8,20 @@ import ./fraction { one }
 import ./linear { Inequality, Linear, weighted_sum }
 import ./point { FieldId, Fields, Point, option_count }
 import ./simplex { Multiple, Tableau }
+import ./valuation { Valuation, values_at }
 
 // A conflict has the positions of some conditions that can't all be met.
 pub type Conflict = Set<Size>
 pub type Outcome = possible(Point) | impossible(Conflict)
 
-pub spec fn chosen_hold(assumed: [Condition], chosen: Conflict, point: Point) -> Bool {
+pub spec fn chosen_hold(assumed: [Condition], chosen: Conflict, point: Valuation) -> Bool {
   every at in chosen {
     if at < assumed.size { assumed[at].holds(point) }
   }
 }
 
 pub spec fn is_conflict(fields: Fields, assumed: [Condition], conflict: Conflict) -> Bool {
-  every point: Point {
+  every point: Valuation {
     if point.fits(fields) { not chosen_hold(assumed, conflict, point) }
   }
 }
@@ -39,7 +40,7 @@ pub fn Solver.solve(self, edit assumed: List<Condition>) -> Outcome {
 
 pub fn Solver.implies(self, edit assumed: List<Condition>, goal: Condition) -> Bool {
   claim identical(assumed, old assumed)
-  claim every point: Point {
+  claim every point: Valuation {
     if result and point.fits(@fields) and all_hold(assumed, point) { goal.holds(point) }
   }
 
@@ -72,7 +73,7 @@ fn Solver.search(
   var blamed = Set.of([at])
   for tried, alternative in alternatives {
     invariant identical(assumed, old assumed) and blamed.has(at)
-    invariant every point: Point {
+    invariant every point: Valuation {
       if point.fits(@fields) and chosen_hold(assumed, blamed, point) {
         not any_holds(alternatives[..tried], point)
       }
@@ -132,11 +133,11 @@ fn Solver.move_numbers(
 
 // Adds up the simplex method's evidence, and panics unless it's a contradiction such as 0 > 0.
 fn checked_conflict(assumed: [Condition], multiples: [Multiple]) -> Conflict {
-  claim every point: Point { not chosen_hold(assumed, result, point) }
+  claim every point: Valuation { not chosen_hold(assumed, result, point) }
 
   var total = Inequality { excess: Linear {}, is_strict: false }, conflict = Conflict()
   for multiple in multiples {
-    invariant every point: Point {
+    invariant every point: Valuation {
       if chosen_hold(assumed, conflict, point) { total.holds(point) }
     }
 
@@ -167,7 +168,7 @@ fn Solver.choose_option(
 
   var conflict = Conflict()
   for option in 0..option_count(@fields, field) {
-    invariant every point: Point {
+    invariant every point: Valuation {
       if chosen_hold(assumed, conflict, point) { point.option(field) >= option }
     }
 

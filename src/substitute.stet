@@ -4,9 +4,10 @@ import ./condition { Condition, comparison, constant, group_holds, join, weaker_
 import ./fraction { Fraction }
 import ./linear { Inequality, Linear, Term }
 import ./point { FieldId, Point }
+import ./valuation { Valuation, values_at }
 
 pub fn with_option(condition: Condition, field: FieldId, option: Size) -> Condition {
-  claim every point: Point {
+  claim every point: Valuation {
     if point.option(field) == option { result.holds(point) == condition.holds(point) }
   }
 
@@ -16,7 +17,7 @@ pub fn with_option(condition: Condition, field: FieldId, option: Size) -> Condit
       settled = parts.map(part => with_option(part, field, option))
 
       // Each part keeps its meaning, so the group does too.
-      prove every point: Point {
+      prove every point: Valuation {
         if point.option(field) == option {
           group_holds(joiner, settled, point) == group_holds(joiner, parts, point)
         }
@@ -32,7 +33,7 @@ pub fn with_option(condition: Condition, field: FieldId, option: Size) -> Condit
 }
 
 pub fn with_number(condition: Condition, field: FieldId, number: Fraction) -> Condition {
-  claim every point: Point {
+  claim every point: Valuation {
     if point.has_number(field, number) { result.holds(point) == condition.holds(point) }
   }
 
@@ -47,7 +48,7 @@ pub fn with_number(condition: Condition, field: FieldId, number: Fraction) -> Co
 // The equation is an expression that mentions the field, and equals 0.
 fn with_equation(condition: Condition, field: FieldId, equation: Linear) -> Condition {
   proved require equation.coefficient(field).value() != 0
-  claim every point: Point {
+  claim every point: Valuation {
     if equation.value(point) == 0 { result.holds(point) == condition.holds(point) }
   }
 
@@ -59,7 +60,7 @@ fn with_equation(condition: Condition, field: FieldId, equation: Linear) -> Cond
       settled = parts.map(part => with_equation(part, field, equation))
 
       // Each part keeps its meaning, so the group does too.
-      prove every point: Point {
+      prove every point: Valuation {
         if equation.value(point) == 0 {
           group_holds(joiner, settled, point) == group_holds(joiner, parts, point)
         }

@@ -2,6 +2,7 @@
 
 import ./fraction { Fraction }
 import ./point { Field, FieldId, Fields, Point }
+import ./valuation { Valuation, values_at }
 
 // Each field's value, by the field's name.
 pub type Values = Map<Text, Text>
@@ -37,7 +38,7 @@ pub fn Unreadable.in_facts(self) -> BadFact { BadFact { field: @field.name, prob
 pub fn read_point(fields: Fields, entry: Values, facts: Values) -> Point fails Unreadable {
   claim fails == any _, field in fields { value_of(field, text_of(field, entry, facts)) is none }
   claim if succeeds {
-    result.fits(fields) and has_values(result, fields, entry, facts)
+    values_at(result).fits(fields) and has_values(values_at(result), fields, entry, facts)
   }
 
   point_of(fields, fields.entry_list().map(each => text_of(each.value, entry, facts)))
@@ -70,7 +71,7 @@ fn point_of(fields: Fields, texts: [Text?]) -> Point fails Unreadable {
   claim fails == any at, each in fields.entry_list() { value_of(each.value, texts[at]) is none }
   claim if succeeds {
     every at, each in fields.entry_list() {
-      has_value(result, each.key, value_of(each.value, texts[at]))
+      has_value(values_at(result), each.key, value_of(each.value, texts[at]))
     }
   }
 
@@ -107,13 +108,13 @@ fn unreadable(field: Field, given: Text?) -> Unreadable {
 }
 
 // Whether the point has the values that were given for these fields.
-pub spec fn has_values(point: Point, fields: Fields, entry: Values, facts: Values) -> Bool {
+pub spec fn has_values(point: Valuation, fields: Fields, entry: Values, facts: Values) -> Bool {
   every id, field in fields {
     has_value(point, id, value_of(field, text_of(field, entry, facts)))
   }
 }
 
-pub spec fn has_value(point: Point, id: FieldId, value: Value?) -> Bool {
+pub spec fn has_value(point: Valuation, id: FieldId, value: Value?) -> Bool {
   match value {
     some(:number(number)) => point.has_number(id, number) and point.option(id) == 0
     some(:option(option)) => point.option(id) == option and point.numerator(id) == 0
@@ -128,14 +129,20 @@ pub proof fn other_facts_dont_matter(fields: Fields, entry: Values, facts: Value
   }
 }
 
-pub proof fn same_values_agree(a: Point, b: Point, fields: Fields, entry: Values, facts: Values) {
+pub proof fn same_values_agree(
+  a: Valuation,
+  b: Valuation,
+  fields: Fields,
+  entry: Values,
+  facts: Values,
+) {
   require has_values(a, fields, entry, facts), has_values(b, fields, entry, facts)
   claim every id, field in fields { a.agrees_with(b, id) } by {
     same_value_agrees(a, b, id, value_of(field, text_of(field, entry, facts)))
   }
 }
 
-proof fn same_value_agrees(a: Point, b: Point, id: FieldId, value: Value?) {
+proof fn same_value_agrees(a: Valuation, b: Valuation, id: FieldId, value: Value?) {
   require has_value(a, id, value), has_value(b, id, value)
   claim a.agrees_with(b, id)
 }

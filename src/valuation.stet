@@ -1,0 +1,80 @@
+// What the claims range over: a value for every field, as in a Point, but with no limit on the size
+// of a number. So a proof can build one, to show that some values exist, without running any code.
+
+import ./fraction { Fraction }
+import ./point { FieldId, Fields, Point }
+
+// A point's values, with any number of them changed.
+pub spec type Valuation =
+  | of(Point)
+  | number_changed(Valuation, FieldId, Ratio)
+  | option_changed(Valuation, FieldId, Size)
+
+pub spec data Ratio { numerator: Int, denominator: Int } where denominator > 0
+
+// The numbers share one denominator, as a Point's do.
+pub spec fn Valuation.denominator(self) -> Int {
+  opaque
+
+  claim result > 0
+
+  match self {
+    :of(point) => point.denominator.value()
+    :number_changed(rest, _, number) => rest.denominator() * number.denominator
+    :option_changed(rest, _, _) => rest.denominator()
+  }
+}
+
+pub spec fn Valuation.numerator(self, field: FieldId) -> Int {
+  opaque
+
+  match self {
+    :of(point) => point.numerator(field)
+    :number_changed(rest, changed, number) => if field == changed {
+      number.numerator * rest.denominator()
+    } else {
+      rest.numerator(field) * number.denominator
+    }
+    :option_changed(rest, _, _) => rest.numerator(field)
+  }
+}
+
+pub spec fn Valuation.option(self, field: FieldId) -> Size {
+  opaque
+
+  match self {
+    :of(point) => point.option(field)
+    :number_changed(rest, _, _) => rest.option(field)
+    :option_changed(rest, changed, option) => if field == changed {
+      option
+    } else {
+      rest.option(field)
+    }
+  }
+}
+
+pub spec fn values_at(point: Point) -> Valuation {
+  opaque
+
+  claim result.denominator() == point.denominator.value()
+  claim every field: FieldId { result.numerator(field) == point.numerator(field) }
+  claim every field: FieldId { result.option(field) == point.option(field) }
+
+  :of(point)
+}
+
+pub spec fn Valuation.has_number(self, field: FieldId, number: Fraction) -> Bool {
+  @numerator(field) * number.denominator.value() == number.numerator.value() * @denominator()
+}
+
+// Each category has one of its options.
+pub spec fn Valuation.fits(self, fields: Fields) -> Bool {
+  every id, field in fields {
+    if field.kind is :category(options) { @option(id) < options.size }
+  }
+}
+
+pub spec fn Valuation.agrees_with(self, other: Valuation, field: FieldId) -> Bool {
+  @option(field) == other.option(field)
+    and @numerator(field) * other.denominator() == other.numerator(field) * @denominator()
+}
