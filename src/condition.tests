@@ -1,4 +1,4 @@
-import ./fraction { one }
+import ./samples { expression }
 
 type Small = Size where it < 3
 
@@ -24,9 +24,8 @@ test "constants are worked out" {
   expect both(part, constant(true)) == part and either(part, constant(false)) == part
   expect both(part, constant(false)) == constant(false)
   expect either(part, constant(true)) == constant(true)
-  expect comparison(Inequality { excess: Linear {}, is_strict: true }) == constant(false)
-  expect comparison(Inequality { excess: Linear { constant: one }, is_strict: true })
-    == constant(true)
+  expect comparison(Inequality { excess: expression([], 0), is_strict: true }) == constant(false)
+  expect comparison(Inequality { excess: expression([], 1), is_strict: true }) == constant(true)
 }
 
 test "a group inside one of its own kind is flattened" {

@@ -1,9 +1,11 @@
 // Linear expressions with whole coefficients, and inequalities between them.
 
+part proofs/linear
+
 import big { Integer }
-import ./fraction { divide_exactly, gcd, one, zero }
+import ./fraction { Positive, divide_exactly, gcd, one, zero }
 import ./point { FieldId, Point }
-import ./valuation { Valuation, values_at }
+import ./valuation { Valuation, unit, values_at }
 
 pub data Term { field: FieldId, coefficient: Integer }
 
@@ -11,8 +13,25 @@ pub spec fn Term.value(self, point: Valuation) -> Int {
   @coefficient.value() * point.numerator(@field)
 }
 
-// The sum of some terms and a constant. The terms are in order of their fields, and none is zero.
-pub data Linear { terms: List<Term> = [], constant: Integer = zero }
+// The sum of some terms and a constant.
+pub type Linear { pub readonly terms: List<Term>, pub readonly constant: Integer }
+  claim are_tidy(@terms)
+
+// The terms are in order of their fields, and none is zero.
+spec fn are_tidy(terms: [Term]) -> Bool {
+  opaque
+
+  every j, term in terms {
+    term.coefficient.value() != 0 and every i in 0..j { terms[i].field < term.field }
+  }
+}
+
+// How much the expression rises when a field rises by 1.
+pub spec fn Linear.slope(self, field: FieldId) -> Int {
+  opaque
+
+  total_of(@terms, unit(field))
+}
 
 // The expression's value at a point, times the point's denominator, which doesn't change its sign.
 pub spec fn Linear.value(self, point: Valuation) -> Int {
@@ -23,13 +42,27 @@ pub spec fn total_of(terms: [Term], point: Valuation) -> Int {
   terms.sum(term => term.value(point))
 }
 
-pub fn Linear.of_field(field: FieldId) -> Linear {
-  Linear { terms: [Term { field, coefficient: one }] }
+pub fn Linear.of_constant(take constant: Integer) -> Linear { Linear { terms: [], constant } }
+
+pub fn Linear.of_term(field: FieldId, take coefficient: Positive) -> Linear {
+  Linear { terms: [Term { field, coefficient }], constant: zero }
 }
 
-pub fn Linear.mentions(self, field: FieldId) -> Bool { @terms.any(term => term.field == field) }
+pub fn Linear.with_constant(take self, take constant: Integer) -> Linear {
+  Linear { ..self, constant }
+}
+
+pub fn Linear.mentions(self, field: FieldId) -> Bool {
+  claim result == (@slope(field) != 0)
+
+  proof slope_is_coefficient(self, field)
+  @terms.any(term => term.field == field)
+}
 
 pub fn Linear.coefficient(self, field: FieldId) -> Integer {
+  claim result.value() == @slope(field)
+
+  proof slope_is_coefficient(self, field)
   @terms.first_where(term => term.field == field)?.coefficient else zero
 }
 
@@ -46,10 +79,13 @@ pub fn Linear.numerator_at(self, point: Point) -> Integer {
   total
 }
 
-pub fn Linear.times(self, factor: Integer) -> Linear { weighted_sum(factor, self, one, Linear {}) }
+pub fn Linear.times(self, factor: Integer) -> Linear {
+  weighted_sum(factor, self, one, Linear.of_constant(zero))
+}
 
 pub fn Linear.negated(self) -> Linear {
   claim every point: Valuation { result.value(point) == -@value(point) }
+  claim every field: FieldId { result.slope(field) == -@slope(field) }
 
   @times(one.neg())
 }
@@ -59,9 +95,14 @@ pub fn weighted_sum(a_weight: Integer, a: Linear, b_weight: Integer, b: Linear) 
     result.value(point) == a_weight.value() * a.value(point) + b_weight.value() * b.value(point)
   }
 
+  claim every field: FieldId {
+    result.slope(field) == a_weight.value() * a.slope(field) + b_weight.value() * b.slope(field)
+  }
+
   var terms = List<Term>(), i: Size = 0, j: Size = 0
   while i < a.terms.size or j < b.terms.size {
     invariant i <= a.terms.size and j <= b.terms.size
+    invariant are_tidy(terms) and all_precede(terms, a.terms, i) and all_precede(terms, b.terms, j)
     invariant every point: Valuation {
       total_of(terms, point)
         == a_weight.value() * total_of(a.terms[..i], point)
@@ -110,6 +151,7 @@ pub fn weighted_sum(a_weight: Integer, a: Linear, b_weight: Integer, b: Linear) 
 // Divides out any common factor, which leaves the expression's sign the same at every point.
 pub fn Linear.reduced(take self) -> Linear {
   claim every point: Valuation { result.value(point).sign() == (old self).value(point).sign() }
+  claim every field: FieldId { result.slope(field).sign() == (old self).slope(field).sign() }
 
   var factor = @constant.abs()
   for term in @terms {
@@ -120,6 +162,10 @@ pub fn Linear.reduced(take self) -> Linear {
   if factor.compare(one) <= 0 { return self }
   var terms = List<Term>()
   for at, term in @terms {
+    invariant terms.size == at and every i in 0..at {
+      terms[i].field == @terms[i].field and terms[i].coefficient.value() != 0
+    }
+
     invariant every point: Valuation {
       factor.value() * total_of(terms, point) == total_of(@terms[..at], point)
     }
@@ -129,6 +175,7 @@ pub fn Linear.reduced(take self) -> Linear {
 
   smaller = Linear { terms, constant: divide_exactly(@constant, factor) }
   prove every point: Valuation { factor.value() * smaller.value(point) == @value(point) }
+  prove every field: FieldId { factor.value() * smaller.slope(field) == @slope(field) }
   smaller
 }
 
@@ -136,12 +183,12 @@ pub fn Linear.reduced(take self) -> Linear {
 // `other` has to mention the field.
 pub fn Linear.cancel(self, field: FieldId, other: Linear) -> Linear {
   claim every point: Valuation {
-    if other.coefficient(field).value() != 0 and other.value(point) == 0 {
+    if other.slope(field) != 0 and other.value(point) == 0 {
       result.value(point).sign() == @value(point).sign()
     }
   }
 
-  claim if @coefficient(field).value() > 0 and other.coefficient(field).value() < 0 {
+  claim if @slope(field) > 0 and other.slope(field) < 0 {
     every point: Valuation {
       if @value(point) >= 0 and other.value(point) >= 0 {
         result.value(point).sign() == (@value(point) + other.value(point)).sign()
@@ -183,13 +230,13 @@ pub fn Inequality.is_as_tight_as(self, other: Inequality) -> Bool {
 }
 
 pub fn Inequality.is_lower_bound(self, field: FieldId) -> Bool {
-  claim result == (@excess.coefficient(field).value() > 0)
+  claim result == (@excess.slope(field) > 0)
 
   @excess.coefficient(field).sign() > 0
 }
 
 pub fn Inequality.is_upper_bound(self, field: FieldId) -> Bool {
-  claim result == (@excess.coefficient(field).value() < 0)
+  claim result == (@excess.slope(field) < 0)
 
   @excess.coefficient(field).sign() < 0
 }
@@ -204,32 +251,5 @@ pub fn room_between(lower: Inequality, upper: Inequality, field: FieldId) -> Ine
   Inequality {
     excess: lower.excess.cancel(field, upper.excess),
     is_strict: lower.is_strict or upper.is_strict,
-  }
-}
-
-proof fn one_more_term(weight: Int, terms: [Term], at: Int, product: Int) {
-  require 0 <= at < terms.size, product == weight * terms[at].coefficient.value()
-  claim every point: Valuation {
-    weight * total_of(terms[..at + 1], point)
-      == weight * total_of(terms[..at], point) + product * point.numerator(terms[at].field)
-  }
-}
-
-// Two points can have the same numbers over different denominators.
-pub proof fn same_sign(expression: Linear, a: Valuation, b: Valuation) {
-  require every term in expression.terms { a.agrees_with(b, term.field) }
-  claim expression.value(a).sign() == expression.value(b).sign()
-
-  totals_are_in_proportion(expression.terms, a, b)
-  prove expression.value(a) * b.denominator() == expression.value(b) * a.denominator()
-}
-
-proof fn totals_are_in_proportion(terms: [Term], a: Valuation, b: Valuation) {
-  require every term in terms { a.agrees_with(b, term.field) }
-  claim total_of(terms, a) * b.denominator() == total_of(terms, b) * a.denominator()
-
-  if terms.last() is some(last) {
-    totals_are_in_proportion(terms[..terms.size - 1], a, b)
-    prove last.value(a) * b.denominator() == last.value(b) * a.denominator()
   }
 }

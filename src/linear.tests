@@ -20,7 +20,7 @@ test "a weighted sum is worked out field by field" (
 test "reducing keeps the signs" {
   expect expression([-4, 6], -10).reduced() == expression([-2, 3], -5)
   expect expression([], -7).reduced() == expression([], -1)
-  expect Linear {}.reduced() == Linear {}
+  expect expression([], 0).reduced() == expression([], 0)
 }
 
 test "a tie meets only an inequality that isn't strict" {

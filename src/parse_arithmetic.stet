@@ -86,7 +86,7 @@ fn Parser.operand(edit self) -> Quotient {
   word = @input.eat_word(literal_bytes)
   if word.is_empty() { fail @input.error("expected a number or a field") }
   if Fraction.parse(word) is some(Fraction { numerator, denominator }) {
-    return Quotient { numerator: Linear { constant: numerator }, denominator }
+    return Quotient { numerator: Linear.of_constant(numerator), denominator }
   }
 
   field = @field_ids.get(word)
@@ -95,5 +95,5 @@ fn Parser.operand(edit self) -> Quotient {
     fail @input.error_at(start, "{word} is a category, and not a number")
   }
 
-  Quotient { numerator: Linear.of_field(field) }
+  Quotient { numerator: Linear.of_term(field, one) }
 }

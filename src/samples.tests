@@ -2,7 +2,8 @@
 
 import big { Integer }
 import ./condition { Condition }
-import ./linear { Linear, Term }
+import ./fraction { one }
+import ./linear { Linear, weighted_sum }
 import ./parser { parse_rules }
 import ./point { Fields }
 import ./printer { condition_text }
@@ -20,14 +21,12 @@ pub fn sample_fields() -> Fields { parse_rules(declarations).0 }
 
 // The coefficients are those of the fields 0, 1, 2 and so on.
 pub fn expression(coefficients: [Int], constant: Int) -> Linear {
-  var terms = List<Term>()
+  var total = Linear.of_constant(Integer.from_int(constant))
   for field, number in coefficients {
-    if number != 0 {
-      terms.push(Term { field, coefficient: Integer.from_int(number) })
-    }
+    total = weighted_sum(one, total, Integer.from_int(number), Linear.of_term(field, one))
   }
 
-  Linear { terms, constant: Integer.from_int(constant) }
+  total
 }
 
 // Each rule's source is its position.

@@ -6,7 +6,7 @@
 // These variables have negative ids, so that they can share a Linear with the fields.
 
 import ./fraction { Fraction, Positive, one }
-import ./linear { Inequality, Linear, Term }
+import ./linear { Inequality, Linear, Term, weighted_sum }
 import ./point { FieldId }
 
 const epsilon = -1
@@ -34,12 +34,12 @@ pub data Multiple { label: Size, weight: Positive }
 // Adds an inequality, under a label that no other has. If they can't all be met, this returns
 // multiples of them that add up to a contradiction, and the tableau is of no further use.
 pub fn Tableau.add(edit self, label: Size, inequality: Inequality) -> List<Multiple>? {
-  var equation = inequality.excess.negated()
+  var slack = Linear.of_term(slack_of(label), one)
   if inequality.is_strict {
-    equation.terms.insert(0, Term { field: epsilon, coefficient: one })
+    slack = weighted_sum(one, slack, one, Linear.of_term(epsilon, one))
   }
 
-  equation.terms.insert(0, Term { field: slack_of(label), coefficient: one })
+  var equation = weighted_sum(one, slack, one.neg(), inequality.excess)
   for row in @rows {
     if equation.mentions(row.basic) { equation = equation.cancel(row.basic, row.equation) }
   }

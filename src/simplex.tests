@@ -12,7 +12,7 @@ test "each answer is either a solution or a true contradiction" (drawn: List<Sam
     excess = expression(sample.coefficients, sample.constant)
     added.push(Inequality { excess, is_strict: sample.is_strict })
     if tableau.add(label, added[label]) is some(evidence) {
-      var total = Linear {}
+      var total = expression([], 0)
       for part in evidence {
         total = weighted_sum(one, total, part.weight, added[part.label].excess)
       }

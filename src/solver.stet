@@ -4,7 +4,7 @@
 // point to meet a comparison or a category test, and tries each alternative of an "or" in turn.
 
 import ./condition { Condition, all_hold, any_holds }
-import ./fraction { one }
+import ./fraction { one, zero }
 import ./linear { Inequality, Linear, weighted_sum }
 import ./point { FieldId, Fields, Point, option_count }
 import ./simplex { Multiple, Tableau }
@@ -122,7 +122,7 @@ fn Solver.move_numbers(
 ) -> Conflict? {
   claim if result is some(found) { is_conflict(@fields, assumed, found) }
 
-  excess = Linear { ..inequality.excess, constant: inequality.excess.numerator_at(@start) }
+  excess = inequality.excess.with_constant(inequality.excess.numerator_at(@start))
   if attempt.tableau.add(at, Inequality { ..inequality, excess }) is some(multiples) {
     return checked_conflict(assumed, multiples)
   }
@@ -135,7 +135,8 @@ fn Solver.move_numbers(
 fn checked_conflict(assumed: [Condition], multiples: [Multiple]) -> Conflict {
   claim every point: Valuation { not chosen_hold(assumed, result, point) }
 
-  var total = Inequality { excess: Linear {}, is_strict: false }, conflict = Conflict()
+  var total = Inequality { excess: Linear.of_constant(zero), is_strict: false }
+  var conflict = Conflict()
   for multiple in multiples {
     invariant every point: Valuation {
       if chosen_hold(assumed, conflict, point) { total.holds(point) }

@@ -2,7 +2,7 @@
 
 import ./condition { Condition, comparison, constant, group_holds, join, weaker_parts }
 import ./fraction { Fraction }
-import ./linear { Inequality, Linear, Term }
+import ./linear { Inequality, Linear }
 import ./point { FieldId, Point }
 import ./valuation { Valuation, values_at }
 
@@ -37,17 +37,13 @@ pub fn with_number(condition: Condition, field: FieldId, number: Fraction) -> Co
     if point.has_number(field, number) { result.holds(point) == condition.holds(point) }
   }
 
-  equation = Linear {
-    terms: [Term { field, coefficient: number.denominator }],
-    constant: number.numerator.neg(),
-  }
-
+  equation = Linear.of_term(field, number.denominator).with_constant(number.numerator.neg())
   with_equation(condition, field, equation)
 }
 
 // The equation is an expression that mentions the field, and equals 0.
 fn with_equation(condition: Condition, field: FieldId, equation: Linear) -> Condition {
-  proved require equation.coefficient(field).value() != 0
+  proved require equation.slope(field) != 0
   claim every point: Valuation {
     if equation.value(point) == 0 { result.holds(point) == condition.holds(point) }
   }

@@ -63,6 +63,17 @@ pub spec fn values_at(point: Point) -> Valuation {
   :of(point)
 }
 
+// One field is 1, and the others are 0.
+pub spec fn unit(field: FieldId) -> Valuation {
+  opaque
+
+  claim every other: FieldId {
+    result.numerator(other) == if other == field { 1 } else { 0 }
+  }
+
+  :number_changed(values_at(Point {}), field, Ratio { numerator: 1, denominator: 1 })
+}
+
 pub spec fn Valuation.has_number(self, field: FieldId, number: Fraction) -> Bool {
   @numerator(field) * number.denominator.value() == number.numerator.value() * @denominator()
 }

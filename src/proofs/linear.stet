@@ -1,0 +1,61 @@
+// Lemmas about linear expressions.
+
+part of linear
+
+// Whether these terms all come before the one at this position of another list.
+spec fn all_precede(terms: [Term], others: [Term], at: Size) -> Bool {
+  at >= others.size or every term in terms { term.field < others[at].field }
+}
+
+pub proof fn slope_is_coefficient(expression: Linear, field: FieldId) {
+  claim every term in expression.terms {
+    if term.field == field {
+      expression.slope(field) == term.coefficient.value() and term.coefficient.value() != 0
+    }
+  }
+
+  claim expression.slope(field) == 0 or any term in expression.terms { term.field == field }
+
+  unit_picks_a_term(expression.terms, field)
+}
+
+proof fn unit_picks_a_term(terms: [Term], field: FieldId) {
+  require are_tidy(terms)
+  claim every term in terms {
+    if term.field == field { total_of(terms, unit(field)) == term.coefficient.value() }
+  }
+
+  claim total_of(terms, unit(field)) == 0 or any term in terms { term.field == field }
+
+  if terms.last() is some(last) {
+    unit_picks_a_term(terms[..terms.size - 1], field)
+    prove last.value(unit(field)) == if last.field == field { last.coefficient.value() } else { 0 }
+  }
+}
+
+proof fn one_more_term(weight: Int, terms: [Term], at: Int, product: Int) {
+  require 0 <= at < terms.size, product == weight * terms[at].coefficient.value()
+  claim every point: Valuation {
+    weight * total_of(terms[..at + 1], point)
+      == weight * total_of(terms[..at], point) + product * point.numerator(terms[at].field)
+  }
+}
+
+// Two points can have the same numbers over different denominators.
+pub proof fn same_sign(expression: Linear, a: Valuation, b: Valuation) {
+  require every term in expression.terms { a.agrees_with(b, term.field) }
+  claim expression.value(a).sign() == expression.value(b).sign()
+
+  totals_are_in_proportion(expression.terms, a, b)
+  prove expression.value(a) * b.denominator() == expression.value(b) * a.denominator()
+}
+
+proof fn totals_are_in_proportion(terms: [Term], a: Valuation, b: Valuation) {
+  require every term in terms { a.agrees_with(b, term.field) }
+  claim total_of(terms, a) * b.denominator() == total_of(terms, b) * a.denominator()
+
+  if terms.last() is some(last) {
+    totals_are_in_proportion(terms[..terms.size - 1], a, b)
+    prove last.value(a) * b.denominator() == last.value(b) * a.denominator()
+  }
+}
