@@ -1,7 +1,7 @@
 // Conditions: comparisons and category tests, joined by "and" and "or".
 
-import ./linear { Inequality, Linear, same_sign }
-import ./point { FieldId, Fields, Point }
+import ./linear { Inequality, Linear, same_sign, slope_is_coefficient }
+import ./point { FieldId, Fields, Mention, Point }
 import ./valuation { Valuation, values_at }
 
 // Says that a category has one of these options, or none of them if it's negated.
@@ -67,15 +67,45 @@ pub spec fn group_holds(joiner: Joiner, parts: [Condition], point: Valuation) ->
   if joiner == :all { all_hold(parts, point) } else { any_holds(parts, point) }
 }
 
+// Whether none of its tests mentions a field in this way.
+pub spec fn Condition.lacks(self, mention: Mention) -> Bool {
+  match self {
+    :compare(inequality) => inequality.lacks(mention)
+    :member(membership) => mention.role != :category or mention.field != membership.field
+    :group(_, parts) => every part in parts { part.lacks(mention) }
+  }
+}
+
+pub spec fn all_lack(conditions: [Condition], mention: Mention) -> Bool {
+  every condition in conditions { condition.lacks(mention) }
+}
+
+pub spec fn Condition.ignores(self, field: FieldId) -> Bool {
+  @lacks(Mention { field, role: :lower_bound })
+    and @lacks(Mention { field, role: :upper_bound })
+    and @lacks(Mention { field, role: :category })
+}
+
+// Whether it mentions a field only where the other does, and in the same way.
+pub spec fn Condition.is_within(self, other: Condition) -> Bool {
+  every mention: Mention {
+    if other.lacks(mention) { @lacks(mention) }
+  }
+}
+
 // True is "all" of nothing, and false is "any" of nothing.
 pub fn constant(truth: Bool) -> Condition {
   claim every point: Valuation { result.holds(point) == truth }
+  claim every mention: Mention { result.lacks(mention) }
 
   :group(if truth { :all } else { :any }, [])
 }
 
 pub fn comparison(take inequality: Inequality) -> Condition {
   claim every point: Valuation { result.holds(point) == (old inequality).holds(point) }
+  claim every mention: Mention {
+    if (old inequality).lacks(mention) { result.lacks(mention) }
+  }
 
   if inequality.excess.terms.is_empty() { return constant(inequality.accepts(Point {})) }
   :compare(inequality)
@@ -90,10 +120,18 @@ pub fn join(joiner: Joiner, take conditions: List<Condition>) -> Condition {
     result.holds(point) == group_holds(joiner, old conditions, point)
   }
 
+  claim every mention: Mention {
+    if all_lack(old conditions, mention) { result.lacks(mention) }
+  }
+
   var parts = List<Condition>()
   for at, condition in take conditions {
     invariant every point: Valuation {
       group_holds(joiner, parts, point) == group_holds(joiner, (old conditions)[..at], point)
+    }
+
+    invariant every mention: Mention {
+      if all_lack(old conditions, mention) { all_lack(parts, mention) }
     }
 
     match condition {
@@ -111,12 +149,20 @@ fn add_parts(joiner: Joiner, edit parts: List<Condition>, more: [Condition]) {
     group_holds(joiner, parts, point) == group_holds(joiner, old parts + more, point)
   }
 
+  claim every mention: Mention {
+    if all_lack(old parts, mention) and all_lack(more, mention) { all_lack(parts, mention) }
+  }
+
   for part in more { add_part(joiner, edit parts, part) }
 }
 
 fn add_part(joiner: Joiner, edit parts: List<Condition>, take part: Condition) {
   claim every point: Valuation {
     group_holds(joiner, parts, point) == group_holds(joiner, old parts + [old part], point)
+  }
+
+  claim every mention: Mention {
+    if all_lack(old parts, mention) and (old part).lacks(mention) { all_lack(parts, mention) }
   }
 
   for at in 0..parts.size {
@@ -142,6 +188,8 @@ fn merged(joiner: Joiner, first: Condition, second: Condition) -> Condition? {
     }
   }
 
+  claim if result is some(single) { single.is_within(first) or single.is_within(second) }
+
   if first is :member(a) and second is :member(b) and a.field == b.field {
     :member(if joiner == :all { a.intersection(b) } else { a.union(b) })
   } else if first is :compare(a) and second is :compare(b) and a.excess.terms == b.excess.terms {
@@ -157,6 +205,8 @@ pub fn Condition.parts(take self, joiner: Joiner) -> List<Condition> {
     group_holds(joiner, result, point) == (old self).holds(point)
   }
 
+  claim every part in result { part.is_within(old self) }
+
   match take self {
     :group(inner, parts) => if inner == joiner { parts } else { [:group(inner, parts)] }
     single => [single]
@@ -165,6 +215,9 @@ pub fn Condition.parts(take self, joiner: Joiner) -> List<Condition> {
 
 pub fn Condition.negated(self) -> Condition {
   claim every point: Valuation { result.holds(point) != @holds(point) }
+  claim every mention: Mention {
+    if @lacks(mention.opposite()) { result.lacks(mention) }
+  }
 
   match self {
     :compare(inequality) => :compare(inequality.negated())
@@ -186,6 +239,8 @@ pub fn Condition.accepts(self, point: Point) -> Bool {
 }
 
 pub fn Condition.mentions(self, field: FieldId) -> Bool {
+  claim result == not @ignores(field)
+
   match self {
     :compare(inequality) => inequality.excess.mentions(field)
     :member(membership) => membership.field == field
@@ -194,11 +249,24 @@ pub fn Condition.mentions(self, field: FieldId) -> Bool {
 }
 
 pub fn Condition.fields(self) -> Set<FieldId> {
+  claim every mention: Mention { result.has(mention.field) or @lacks(mention) }
+
   var fields = Set<FieldId>()
   match self {
-    :compare(inequality) => for term in inequality.excess.terms { fields.add(term.field) }
+    :compare(inequality) => {
+      for term in inequality.excess.terms { fields.add(term.field) }
+      prove every field: FieldId { fields.has(field) or inequality.excess.slope(field) == 0 } by {
+        slope_is_coefficient(inequality.excess, field)
+      }
+    }
     :member(membership) => fields.add(membership.field)
-    :group(_, parts) => for part in parts { fields.add_all(part.fields()) }
+    :group(_, parts) => for at, part in parts {
+      invariant every mention: Mention {
+        fields.has(mention.field) or all_lack(parts[..at], mention)
+      }
+
+      fields.add_all(part.fields())
+    }
   }
 
   fields

@@ -4,7 +4,7 @@ part proofs/linear
 
 import big { Integer }
 import ./fraction { Positive, divide_exactly, gcd, one, zero }
-import ./point { FieldId, Point }
+import ./point { FieldId, Mention, Point }
 import ./valuation { Valuation, unit, values_at }
 
 pub data Term { field: FieldId, coefficient: Integer }
@@ -45,10 +45,16 @@ pub spec fn total_of(terms: [Term], point: Valuation) -> Int {
 pub fn Linear.of_constant(take constant: Integer) -> Linear { Linear { terms: [], constant } }
 
 pub fn Linear.of_term(field: FieldId, take coefficient: Positive) -> Linear {
+  claim every other: FieldId {
+    result.slope(other) == if other == field { (old coefficient).value() } else { 0 }
+  }
+
   Linear { terms: [Term { field, coefficient }], constant: zero }
 }
 
 pub fn Linear.with_constant(take self, take constant: Integer) -> Linear {
+  claim every field: FieldId { result.slope(field) == (old self).slope(field) }
+
   Linear { ..self, constant }
 }
 
@@ -196,6 +202,20 @@ pub fn Linear.cancel(self, field: FieldId, other: Linear) -> Linear {
     }
   }
 
+  claim result.slope(field) == 0
+  claim every each: FieldId {
+    if other.slope(field) != 0 and other.slope(each) == 0 {
+      result.slope(each).sign() == @slope(each).sign()
+    }
+  }
+
+  claim if @slope(field) > 0 and other.slope(field) < 0 {
+    every each: FieldId {
+      (result.slope(each) <= 0 or @slope(each) > 0 or other.slope(each) > 0)
+        and (result.slope(each) >= 0 or @slope(each) < 0 or other.slope(each) < 0)
+    }
+  }
+
   ours = @coefficient(field)
   theirs = other.coefficient(field)
   weight = theirs.abs()
@@ -210,8 +230,17 @@ pub spec fn Inequality.holds(self, point: Valuation) -> Bool {
   if @is_strict { @excess.value(point) > 0 } else { @excess.value(point) >= 0 }
 }
 
+pub spec fn Inequality.lacks(self, mention: Mention) -> Bool {
+  match mention.role {
+    :lower_bound => @excess.slope(mention.field) <= 0
+    :upper_bound => @excess.slope(mention.field) >= 0
+    :category => true
+  }
+}
+
 pub fn Inequality.negated(self) -> Inequality {
   claim every point: Valuation { result.holds(point) != @holds(point) }
+  claim every mention: Mention { result.lacks(mention) == @lacks(mention.opposite()) }
 
   Inequality { excess: @excess.negated(), is_strict: not @is_strict }
 }
@@ -246,6 +275,11 @@ pub fn room_between(lower: Inequality, upper: Inequality, field: FieldId) -> Ine
   require lower.is_lower_bound(field), upper.is_upper_bound(field)
   claim every point: Valuation {
     if lower.holds(point) and upper.holds(point) { result.holds(point) }
+  }
+
+  claim result.excess.slope(field) == 0
+  claim every mention: Mention {
+    if lower.lacks(mention) and upper.lacks(mention) { result.lacks(mention) }
   }
 
   Inequality {

@@ -14,6 +14,19 @@ pub type Kind = number | category(List<Text>)
 pub data Field { name: Text, visibility: Visibility, kind: Kind }
 pub type Fields = Map<FieldId, Field>
 
+// One of the ways in which a condition can mention a field.
+pub data Mention { field: FieldId, role: Role }
+pub type Role = lower_bound | upper_bound | category
+
+// How a field is mentioned once the condition is negated.
+pub spec fn Mention.opposite(self) -> Mention {
+  match @role {
+    :lower_bound => Mention { ..self, role: :upper_bound }
+    :upper_bound => Mention { ..self, role: :lower_bound }
+    :category => self
+  }
+}
+
 pub fn fields_with(fields: Fields, visibility: Visibility) -> Fields {
   claim every id: FieldId {
     result.get(id)

@@ -1,12 +1,14 @@
 // Makes rules shorter and fewer, without changing what they accept.
 
-import ./condition { Condition, all_hold, constant, join }
+import ./condition { Condition, all_hold, all_lack, constant, join }
+import ./point { Mention }
 import ./rule { Derived, entails }
 import ./solver { Solver }
 import ./valuation { Valuation, values_at }
 
 // Drops each test that can't affect a condition's answer, so "x < 1/2 or x < 2" becomes "x < 2".
 pub fn simplified(solver: Solver, condition: Condition) -> Condition {
+  claim result.is_within(condition)
   claim every point: Valuation {
     if point.fits(solver.fields) { result.holds(point) == condition.holds(point) }
   }
@@ -22,7 +24,7 @@ fn simplified_within(
   edit context: List<Condition>,
   condition: Condition,
 ) -> Condition {
-  claim identical(context, old context)
+  claim identical(context, old context) and result.is_within(condition)
   claim every point: Valuation {
     if point.fits(solver.fields) and all_hold(context, point) {
       result.holds(point) == condition.holds(point)
@@ -39,6 +41,10 @@ fn simplified_within(
           if point.fits(solver.fields) and all_hold(old context, point) {
             all_hold(context, point) == all_hold(parts, point)
           }
+        }
+
+        invariant every mention: Mention {
+          if all_lack(parts, mention) { all_lack(context[count..], mention) }
         }
 
         part = replace(edit context[at], constant(true))

@@ -3,10 +3,11 @@
 import ./condition { Condition, comparison, constant, group_holds, join, weaker_parts }
 import ./fraction { Fraction }
 import ./linear { Inequality, Linear }
-import ./point { FieldId, Point }
+import ./point { FieldId, Mention, Point }
 import ./valuation { Valuation, values_at }
 
 pub fn with_option(condition: Condition, field: FieldId, option: Size) -> Condition {
+  claim result.is_within(condition) and result.lacks(Mention { field, role: :category })
   claim every point: Valuation {
     if point.option(field) == option { result.holds(point) == condition.holds(point) }
   }
@@ -33,6 +34,7 @@ pub fn with_option(condition: Condition, field: FieldId, option: Size) -> Condit
 }
 
 pub fn with_number(condition: Condition, field: FieldId, number: Fraction) -> Condition {
+  claim result.is_within(condition) and is_unbounded(result, field)
   claim every point: Valuation {
     if point.has_number(field, number) { result.holds(point) == condition.holds(point) }
   }
@@ -41,9 +43,15 @@ pub fn with_number(condition: Condition, field: FieldId, number: Fraction) -> Co
   with_equation(condition, field, equation)
 }
 
-// The equation is an expression that mentions the field, and equals 0.
+pub spec fn is_unbounded(condition: Condition, field: FieldId) -> Bool {
+  condition.lacks(Mention { field, role: :lower_bound })
+    and condition.lacks(Mention { field, role: :upper_bound })
+}
+
+// The equation is an expression that mentions just this field, and equals 0.
 fn with_equation(condition: Condition, field: FieldId, equation: Linear) -> Condition {
-  proved require equation.slope(field) != 0
+  proved require every each: FieldId { (equation.slope(each) != 0) == (each == field) }
+  claim result.is_within(condition) and is_unbounded(result, field)
   claim every point: Valuation {
     if equation.value(point) == 0 { result.holds(point) == condition.holds(point) }
   }
