@@ -6,7 +6,7 @@ part proofs/promises
 
 import scan
 import ./src/condition { other_fields_dont_matter }
-import ./src/derive { all_accept, blames_rightly, breaks_only, derive, is_possible }
+import ./src/derive { all_accept, blames_rightly, breaks_only, derive, is_possible, names_fairly }
 import ./src/parser { parse_client, parse_rules }
 import ./src/point { Fields, Point, fields_with }
 import ./src/printer { client_text, condition_text }
@@ -69,6 +69,8 @@ pub fn Rules.split(self, facts: Values) -> Split fails BadFact {
     }
   }
 
+  claim if succeeds { names_fairly(result.client.derived, @fields, @rules) }
+
   known = read_point(fields_with(@fields, :known), Values(), facts) catch e { fail e.in_facts() }
   prove every entry: Values {
     every at: Valuation {
@@ -121,7 +123,12 @@ pub fn ClientRules.parse(text: Str) -> ClientRules fails ParseError {
 pub data ClientRule { text: Text, sources: List<Text> }
 
 // Lists all of the client's rules.
-pub fn ClientRules.rules(self) -> List<ClientRule> { @derived.map(each => @describe(each)) }
+pub fn ClientRules.rules(self) -> List<ClientRule> {
+  claim result.size == @derived.size
+  claim every at, each in result { lists_sources(each, @derived[at]) }
+
+  @derived.map(each => @describe(each))
+}
 
 // Returns the rules that an entry breaks. If there are any, the server would refuse it too.
 pub fn ClientRules.check(self, entry: Values) -> List<ClientRule> fails BadEntry {

@@ -5,7 +5,10 @@ import ./condition { Condition, constant }
 import ./eliminate_category { without_category }
 import ./eliminate_number { without_number }
 import ./point { FieldId, Fields, Point }
-import ./rule { Derived, Rule, Scenario, all_right, entails, joined }
+import ./rule {
+  Derived, Ingredient, Rule, Scenario, adds_nothing, all_right, entails, joined, none_has,
+}
+import ./sources { Divide, is_private, kept_divide_splits_sources, names_only, stays_on_its_side }
 import ./simplify { minimized, without_redundant }
 import ./solver { Conflict, Solver, is_conflict }
 import ./substitute { with_number, with_option }
@@ -41,6 +44,15 @@ pub spec fn blames_rightly(derived: [Derived], originals: [Rule], point: Valuati
   }
 }
 
+// Each derived rule names only originals. Those are linked by the private fields that they share,
+// unless it's the rule that rejects everything.
+pub spec fn names_fairly(derived: [Derived], fields: Fields, originals: [Rule]) -> Bool {
+  names_only(derived, originals)
+    and ((derived is [only] and only.condition is :group(:any, [])) or every divide: Divide {
+      if divide.separates(fields, originals) { divide.splits_sources_of(derived) }
+    })
+}
+
 // `known` has the values of the known fields.
 pub fn derive(fields: Fields, originals: [Rule], known: Point) -> Derivation {
   // Values that pass a client rule's sources pass that rule.
@@ -57,11 +69,14 @@ pub fn derive(fields: Fields, originals: [Rule], known: Point) -> Derivation {
     }
   }
 
+  claim names_fairly(result.client_rules, fields, originals)
+
   var rules = List<Rule>()
   for at, each in originals {
     // Each rule keeps its name, and its meaning wherever the known fields have their values.
     invariant rules.size == at
     invariant every i in 0..at { rules[i].name == originals[i].name }
+    invariant every i in 0..at { rules[i].condition.is_within(originals[i].condition) }
     invariant every point: Valuation {
       if is_possible(point, fields, known) {
         every i in 0..at {
@@ -89,6 +104,8 @@ fn without_private(fields: Fields, rules: [Rule]) -> Derivation {
     }
   }
 
+  claim names_fairly(result.client_rules, fields, rules)
+
   pieces = pieces_of(rules)
   var assumed = pieces.map(piece => piece.condition)
   match Solver { fields }.solve(edit assumed) {
@@ -99,7 +116,14 @@ fn without_private(fields: Fields, rules: [Rule]) -> Derivation {
     :possible(start) => {
       // This point meets all that can be derived too, so it's a good start for every later search.
       solver = Solver { fields, start }
-      client_rules = merged_by_sources(public_part(solver, pieces))
+      public = public_part(solver, pieces)
+      prove every divide: Divide {
+        if divide.separates(fields, rules) { divide.splits_sources_of(public) }
+      } by {
+        kept_divide_splits_sources(divide, fields, public)
+      }
+
+      client_rules = merged_by_sources(public)
       Derivation { client_rules, server_checks: undecided(solver, rules, client_rules) }
     }
   }
@@ -109,6 +133,8 @@ fn with_known(original: Condition, fields: Fields, known: Point) -> Condition {
   claim every point: Valuation {
     if is_possible(point, fields, known) { result.holds(point) == original.holds(point) }
   }
+
+  claim result.is_within(original)
 
   var condition = copy original
   for id in original.fields() {
@@ -127,6 +153,13 @@ fn pieces_of(rules: [Rule]) -> List<Derived> {
     if passes(rules, scenario) { all_right(result, scenario) }
   }
 
+  claim names_only(result, rules)
+  claim every divide: Divide {
+    every fields: Fields {
+      if divide.separates(fields, rules) { divide.is_kept_by(fields, result) }
+    }
+  }
+
   rules.flat_map(
     each => Derived { condition: each.condition, sources: Set.of([each.name]) }.pieces()
   )
@@ -134,7 +167,11 @@ fn pieces_of(rules: [Rule]) -> List<Derived> {
 
 // Returns the rule that rejects every entry, and blames the pieces that conflict.
 fn refusal(pieces: [Derived], conflict: Conflict) -> Derived {
-  claim every point: Valuation { not result.condition.holds(point) }
+  claim result.condition is :group(:any, [])
+  claim every name: Text {
+    if none_has(pieces, :source(name)) { not result.sources.has(name) }
+  }
+
   claim every at in conflict {
     at < pieces.size and result.sources.has_all(pieces[at].sources)
   }
@@ -146,30 +183,52 @@ fn refusal(pieces: [Derived], conflict: Conflict) -> Derived {
 
 // Eliminates one field at a time, until only public ones are left.
 fn public_part(solver: Solver, take rules: List<Derived>) -> List<Derived> {
-  claim entails(solver.fields, old rules, result)
+  claim entails(solver.fields, old rules, result) and adds_nothing(old rules, result)
+  claim every divide: Divide {
+    if divide.is_kept_by(solver.fields, old rules) { divide.is_kept_by(solver.fields, result) }
+  }
 
   while next_to_eliminate(solver.fields, rules) is some(field) {
-    invariant entails(solver.fields, old rules, rules)
+    invariant entails(solver.fields, old rules, rules) and adds_nothing(old rules, rules)
+    invariant every divide: Divide {
+      if divide.is_kept_by(solver.fields, old rules) { divide.is_kept_by(solver.fields, rules) }
+    }
 
-    involved = without_redundant(solver, rules.filter(each => each.condition.mentions(field)))
+    involved = rules.filter(each => each.condition.mentions(field))
+    implied = without_field(solver, involved, field)
+    prove every divide: Divide {
+      if divide.is_kept_by(solver.fields, rules) { divide.is_kept_by(solver.fields, implied) }
+    } by {
+      stays_on_its_side(divide, solver.fields, field, involved, implied)
+    }
+
     rules.retain(each => not each.condition.mentions(field))
-    rules.append(match solver.fields[field].kind {
-      :number => without_number(solver, involved, field)
-      :category(_) => without_category(solver, involved, field)
-    })
+    rules.append(implied)
   }
 
   minimized(solver, rules)
 }
 
+fn without_field(solver: Solver, rules: [Derived], field: FieldId) -> List<Derived> {
+  claim entails(solver.fields, rules, result) and adds_nothing(rules, result)
+
+  needed = without_redundant(solver, rules)
+  match solver.fields[field].kind {
+    :number => without_number(solver, needed, field)
+    :category(_) => without_category(solver, needed, field)
+  }
+}
+
 // Eliminating a field ties together all the fields that share a rule with it, so this picks the one
 // with the fewest such neighbors. The order only affects the time, and how the result is worded.
 fn next_to_eliminate(fields: Fields, rules: [Derived]) -> FieldId? {
+  claim if result is some(field) { is_private(fields, field) }
+
   var neighbors = Map<FieldId, Set<FieldId>>()
   for each in rules {
     mentioned = each.condition.fields()
     for field in mentioned {
-      if fields[field].visibility != :public {
+      if fields[field].visibility == :private {
         neighbors.get_or_insert(field, Set()).add_all(mentioned)
       }
     }
@@ -184,8 +243,23 @@ fn merged_by_sources(pieces: [Derived]) -> List<Derived> {
     if all_right(pieces, scenario) { all_right(result, scenario) }
   }
 
+  claim every name: Text {
+    if none_has(pieces, :source(name)) { none_has(result, :source(name)) }
+  }
+
+  claim every divide: Divide {
+    if divide.splits_sources_of(pieces) { divide.splits_sources_of(result) }
+  }
+
   var merged = List<Derived>()
   for _, group in pieces.group_by(piece => piece.source_names()) {
+    invariant every divide: Divide {
+      if divide.splits_sources_of(pieces) { divide.splits_sources_of(merged) }
+    }
+
+    // The pieces of a group have the same sources, so joining them adds none.
+    prove every name: Text { group[0].sources.has(name) or none_has(group, :source(name)) }
+    prove pieces.has(group[0])
     merged.push(joined(:all, group))
   }
 

@@ -4,7 +4,7 @@
 
 import ./condition { constant, either, join }
 import ./point { FieldId, option_count }
-import ./rule { Derived, Scenario, all_right, entails, joined }
+import ./rule { Derived, Ingredient, Scenario, adds_nothing, all_right, entails, joined, none_has }
 import ./simplify { minimized }
 import ./solver { Solver }
 import ./substitute { with_option }
@@ -13,8 +13,12 @@ spec fn some_case_is_right(cases: [List<Derived>], scenario: Scenario) -> Bool {
   any case in cases { all_right(case, scenario) }
 }
 
+spec fn no_case_has(cases: [List<Derived>], ingredient: Ingredient) -> Bool {
+  every case in cases { none_has(case, ingredient) }
+}
+
 pub fn without_category(solver: Solver, rules: [Derived], field: FieldId) -> List<Derived> {
-  claim entails(solver.fields, rules, result)
+  claim entails(solver.fields, rules, result) and adds_nothing(rules, result)
 
   var cases = List<List<Derived>>()
   for option in 0..option_count(solver.fields, field) {
@@ -22,6 +26,10 @@ pub fn without_category(solver: Solver, rules: [Derived], field: FieldId) -> Lis
       if scenario.point.fits(solver.fields) and all_right(rules, scenario) {
         scenario.point.option(field) >= option or some_case_is_right(cases, scenario)
       }
+    }
+
+    invariant every ingredient: Ingredient {
+      if none_has(rules, ingredient) { no_case_has(cases, ingredient) }
     }
 
     cases.push(case_of(solver, rules, field, option))
@@ -37,6 +45,8 @@ fn case_of(solver: Solver, rules: [Derived], field: FieldId, option: Size) -> Li
     }
   }
 
+  claim adds_nothing(rules, result)
+
   settled =
     rules.map(each => Derived { ..each, condition: with_option(each.condition, field, option) })
   minimized(solver, settled)
@@ -50,6 +60,10 @@ fn multiplied_out(solver: Solver, cases: [List<Derived>]) -> List<Derived>? {
     if scenario.point.fits(solver.fields) and some_case_is_right(cases, scenario) {
       if result is some(rules) { all_right(rules, scenario) }
     }
+  }
+
+  claim every ingredient: Ingredient {
+    if no_case_has(cases, ingredient) and result is some(rules) { none_has(rules, ingredient) }
   }
 
   limit = cases.sum(case => case.size)
@@ -67,6 +81,10 @@ fn each_pair(left: [Derived], right: [Derived]) -> List<Derived> {
     if all_right(left, scenario) or all_right(right, scenario) { all_right(result, scenario) }
   }
 
+  claim every ingredient: Ingredient {
+    if none_has(left, ingredient) and none_has(right, ingredient) { none_has(result, ingredient) }
+  }
+
   var pairs = List<Derived>()
   for a in left {
     for b in right { pairs.push(joined(:any, [copy a, copy b])) }
@@ -78,6 +96,10 @@ fn each_pair(left: [Derived], right: [Derived]) -> List<Derived> {
 fn as_one_rule(cases: [List<Derived>]) -> Derived {
   claim every scenario: Scenario {
     if some_case_is_right(cases, scenario) { result.is_right(scenario) }
+  }
+
+  claim every ingredient: Ingredient {
+    if no_case_has(cases, ingredient) { result.lacks(ingredient) }
   }
 
   joined(:any, cases.map(case => joined(:all, case)))

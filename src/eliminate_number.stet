@@ -9,14 +9,14 @@
 
 import ./condition { Condition, comparison, constant, group_holds, join, weaker_parts }
 import ./linear { Inequality, room_between }
-import ./point { FieldId, Point }
-import ./rule { Derived, Scenario, all_right, entails }
+import ./point { FieldId, Mention, Point }
+import ./rule { Derived, Ingredient, Scenario, adds_nothing, all_right, entails, none_has }
 import ./simplify { additions, minimized }
 import ./solver { Solver }
 import ./valuation { Valuation, values_at }
 
 pub fn without_number(solver: Solver, rules: [Derived], field: FieldId) -> List<Derived> {
-  claim entails(solver.fields, rules, result)
+  claim entails(solver.fields, rules, result) and adds_nothing(rules, result)
 
   ceilings =
     rules.filter(each => each.condition.comparisons().any(bound => bound.is_upper_bound(field)))
@@ -25,6 +25,7 @@ pub fn without_number(solver: Solver, rules: [Derived], field: FieldId) -> List<
   var floors = List<Derived>(), candidates = rules.map(each => raised(no_floor, each, field))
   while not candidates.is_empty() {
     invariant entails(solver.fields, rules, floors) and entails(solver.fields, rules, candidates)
+    invariant adds_nothing(rules, floors) and adds_nothing(rules, candidates)
 
     added = additions(solver, floors, candidates)
     candidates = added.flat_map(floor => next_floors(solver, floor, ceilings, field))
@@ -42,6 +43,10 @@ fn next_floors(solver: Solver, floor: Derived, rules: [Derived], field: FieldId)
     if floor.is_right(scenario) and all_right(rules, scenario) { all_right(result, scenario) }
   }
 
+  claim every ingredient: Ingredient {
+    if floor.lacks(ingredient) and none_has(rules, ingredient) { none_has(result, ingredient) }
+  }
+
   bounds = floor.condition.comparisons().filter(bound => bound.is_lower_bound(field))
   var above: List<Condition> = [join(:any, bounds.map(bound => comparison(bound)))]
   var floors = List<Derived>()
@@ -57,6 +62,10 @@ fn raised(floor: Derived, by_rule: Derived, field: FieldId) -> Derived {
     if floor.is_right(scenario) and by_rule.is_right(scenario) { result.is_right(scenario) }
   }
 
+  claim every ingredient: Ingredient {
+    if floor.lacks(ingredient) and by_rule.lacks(ingredient) { result.lacks(ingredient) }
+  }
+
   Derived {
     condition: above_floor(by_rule.condition, floor.condition, field),
     sources: floor.sources.union(by_rule.sources),
@@ -67,6 +76,10 @@ fn raised(floor: Derived, by_rule: Derived, field: FieldId) -> Derived {
 fn above_floor(condition: Condition, floor: Condition, field: FieldId) -> Condition {
   claim every point: Valuation {
     if condition.holds(point) and floor.holds(point) { result.holds(point) }
+  }
+
+  claim every mention: Mention {
+    if condition.lacks(mention) and floor.lacks(mention) { result.lacks(mention) }
   }
 
   match condition {
@@ -94,6 +107,10 @@ fn beneath(floor: Condition, upper: Inequality, field: FieldId) -> Condition {
     if floor.holds(point) and upper.holds(point) { result.holds(point) }
   }
 
+  claim every mention: Mention {
+    if floor.lacks(mention) and upper.lacks(mention) { result.lacks(mention) }
+  }
+
   match floor {
     :compare(lower) if lower.is_lower_bound(field) => comparison(room_between(lower, upper, field))
     :group(joiner, parts) => {
@@ -115,6 +132,7 @@ fn beneath(floor: Condition, upper: Inequality, field: FieldId) -> Condition {
 }
 
 fn when_huge(floor: Condition, field: FieldId) -> Condition {
+  claim result.is_within(floor)
   claim every point: Valuation {
     if floor.holds(point) { result.holds(point) }
   }

@@ -1,7 +1,7 @@
 // Rules as their author wrote them, and what's derived from them.
 
 import ./condition { Condition, Joiner, join }
-import ./point { Fields }
+import ./point { Fields, Mention }
 import ./valuation { Valuation }
 
 pub data Rule { name: Text, condition: Condition }
@@ -29,12 +29,55 @@ pub spec fn entails(fields: Fields, premises: [Derived], conclusions: [Derived])
   }
 }
 
-pub fn Derived.source_names(self) -> List<Text> { @sources.keys().sorted() }
+// Something that went into a derived rule.
+pub type Ingredient = source(Text) | mention(Mention)
+
+pub spec fn Derived.lacks(self, ingredient: Ingredient) -> Bool {
+  match ingredient {
+    :source(name) => not @sources.has(name)
+    :mention(mention) => @condition.lacks(mention)
+  }
+}
+
+pub spec fn none_has(rules: [Derived], ingredient: Ingredient) -> Bool {
+  every each in rules { each.lacks(ingredient) }
+}
+
+// Whether the results have no source or mention but those that the inputs have.
+pub spec fn adds_nothing(inputs: [Derived], results: [Derived]) -> Bool {
+  every ingredient: Ingredient {
+    if none_has(inputs, ingredient) { none_has(results, ingredient) }
+  }
+}
+
+// Whether no rule has both ingredients.
+pub spec fn are_apart(rules: [Derived], a: Ingredient, b: Ingredient) -> Bool {
+  every each in rules { each.lacks(a) or each.lacks(b) }
+}
+
+// Whether the results add nothing, and don't bring two of the inputs' ingredients together either.
+pub spec fn mixes_nothing(inputs: [Derived], results: [Derived]) -> Bool {
+  adds_nothing(inputs, results) and every a: Ingredient {
+    every b: Ingredient {
+      if are_apart(inputs, a, b) { are_apart(results, a, b) }
+    }
+  }
+}
+
+pub fn Derived.source_names(self) -> List<Text> {
+  claim every name: Text { result.has(name) == @sources.has(name) }
+
+  @sources.keys().sorted()
+}
 
 // Splits "a and b" in two, so that each half can be combined or dropped by itself.
 pub fn Derived.pieces(self) -> List<Derived> {
   claim every scenario: Scenario {
     if @is_right(scenario) { all_right(result, scenario) }
+  }
+
+  claim every ingredient: Ingredient {
+    if @lacks(ingredient) { none_has(result, ingredient) }
   }
 
   @condition.parts(:all).map(part => Derived { condition: part, sources: @sources })
@@ -53,7 +96,16 @@ pub fn joined(joiner: Joiner, rules: [Derived]) -> Derived {
     }
   }
 
+  claim every ingredient: Ingredient {
+    if none_has(rules, ingredient) { result.lacks(ingredient) }
+  }
+
   var sources = Set<Text>()
-  for each in rules { sources.add_all(each.sources) }
+  for each in rules {
+    invariant every name in sources { not none_has(rules, :source(name)) }
+
+    sources.add_all(each.sources)
+  }
+
   Derived { condition: join(joiner, rules.map(each => each.condition)), sources }
 }

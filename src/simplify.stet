@@ -2,7 +2,7 @@
 
 import ./condition { Condition, all_hold, all_lack, constant, join }
 import ./point { Mention }
-import ./rule { Derived, entails }
+import ./rule { Derived, entails, mixes_nothing }
 import ./solver { Solver }
 import ./valuation { Valuation, values_at }
 
@@ -69,7 +69,7 @@ pub fn additions(
   known: [Derived],
   take candidates: List<Derived>,
 ) -> List<Derived> {
-  claim entails(solver.fields, old candidates, result)
+  claim entails(solver.fields, old candidates, result) and mixes_nothing(old candidates, result)
 
   // A short rule is likelier to imply a long one than the reverse. Of two that say the same, the
   // one with fewer sources is the better explanation.
@@ -77,6 +77,8 @@ pub fn additions(
 
   var assumed = known.map(each => each.condition), added = List<Derived>()
   for candidate in candidates {
+    invariant mixes_nothing(candidates, added)
+
     if solver.implies(edit assumed, candidate.condition) { continue }
     simpler = Derived { ..candidate, condition: simplified(solver, candidate.condition) }
     added.append(simpler.pieces())
@@ -88,7 +90,7 @@ pub fn additions(
 
 // Drops each rule that the rest imply. Of two that say the same, the earlier one stays.
 pub fn without_redundant(solver: Solver, rules: [Derived]) -> List<Derived> {
-  claim entails(solver.fields, rules, result)
+  claim entails(solver.fields, rules, result) and mixes_nothing(rules, result)
 
   var assumed = rules.map(each => each.condition), kept = List<Derived>()
   for at, each in reverse rules {
@@ -104,7 +106,7 @@ pub fn without_redundant(solver: Solver, rules: [Derived]) -> List<Derived> {
 
 // Returns simple rules that say the same as these, and of which none is implied by the rest.
 pub fn minimized(solver: Solver, take rules: List<Derived>) -> List<Derived> {
-  claim entails(solver.fields, old rules, result)
+  claim entails(solver.fields, old rules, result) and mixes_nothing(old rules, result)
 
   without_redundant(solver, additions(solver, [], rules))
 }
