@@ -6,7 +6,7 @@ import scan { ParseError, Scanner }
 import ./condition { Condition, Membership, both, comparison, constant, either, join }
 import ./fraction { Fraction, Positive, divide_exactly, lcm, one }
 import ./linear { Inequality, Linear, weighted_sum }
-import ./point { Field, FieldId, Fields, Kind, Visibility }
+import ./point { Field, FieldId, Fields, Kind, Options, Visibility }
 import ./rule { Derived, Rule }
 
 pub const word_bytes = ascii_set_where(c => c is 'a'..='z' | 'A'..='Z' | '0'..='9' | '_')
@@ -81,7 +81,7 @@ fn Parser.declare_field(edit self, visibility: Visibility) {
   @fields[id] = Field { name, visibility, kind }
 }
 
-fn Parser.new_options(edit self) -> List<Text> {
+fn Parser.new_options(edit self) -> Options {
   var options = Set<Text>()
   @input.expect_token("[")
   loop {

@@ -10,7 +10,8 @@ pub type FieldId = Int
 // known.
 pub type Visibility = public | known | private
 
-pub type Kind = number | category(List<Text>)
+pub type Kind = number | category(Options)
+pub type Options = List<Text> where it.size > 0
 pub data Field { name: Text, visibility: Visibility, kind: Kind }
 pub type Fields = Map<FieldId, Field>
 
@@ -44,6 +45,10 @@ pub fn option_count(fields: Fields, field: FieldId) -> Size {
   claim every point: Valuation {
     if point.fits(fields) { point.option(field) < result }
   }
+
+  claim fields.get(field) is some(found)
+    and found.kind is :category(options)
+    and result == options.size
 
   :category(options) = fields[field].kind else panic("only a category has options")
   options.size
@@ -85,6 +90,8 @@ pub fn Point.option(self, field: FieldId) -> Size { @options.get(field) else 0 }
 
 // Sets the numbers to those of `start`, with these distances added to their numerators.
 pub fn Point.place(edit self, start: Point, distances: Map<FieldId, Fraction>) {
+  claim identical(@options, old @options)
+
   shift = Point.of(distances, Map())
   @denominator = start.denominator.mul(shift.denominator)
   @numerators = start.numerators

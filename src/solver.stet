@@ -26,13 +26,25 @@ pub spec fn is_conflict(fields: Fields, assumed: [Condition], conflict: Conflict
   }
 }
 
+// Some values meet the assumptions, and break the goal.
+pub spec fn has_exception(fields: Fields, assumed: [Condition], goal: Condition) -> Bool {
+  any point: Valuation {
+    point.fits(fields) and all_hold(assumed, point) and not goal.holds(point)
+  }
+}
+
 // Any start will do, but a search is quicker from one that already meets most of the conditions.
 pub data Solver { fields: read Fields, start: Point = Point {} }
+
+pub spec fn Solver.can_start(self) -> Bool { values_at(@start).fits(@fields) }
 
 // The search uses the end of `assumed` as its stack, and leaves the list as it was.
 pub fn Solver.solve(self, edit assumed: List<Condition>) -> Outcome {
   claim identical(assumed, old assumed)
   claim if result is :impossible(conflict) { is_conflict(@fields, assumed, conflict) }
+  claim if @can_start() and result is :possible(found) {
+    values_at(found).fits(@fields) and all_hold(assumed, values_at(found))
+  }
 
   var agenda = Agenda { given_count: assumed.size }
   @search(edit assumed, edit agenda, Attempt { point: @start, tableau: Tableau.new() })
@@ -43,6 +55,8 @@ pub fn Solver.implies(self, edit assumed: List<Condition>, goal: Condition) -> B
   claim every point: Valuation {
     if result and point.fits(@fields) and all_hold(assumed, point) { goal.holds(point) }
   }
+
+  claim if @can_start() and not result { has_exception(@fields, assumed, goal) }
 
   count = assumed.size
   var agenda = Agenda { given_count: count }
@@ -64,6 +78,10 @@ fn Solver.search(
 ) -> Outcome {
   claim identical(assumed, old assumed)
   claim if result is :impossible(conflict) { is_conflict(@fields, assumed, conflict) }
+  claim if result is :possible(found) { all_hold(assumed, values_at(found)) }
+  claim if values_at((old attempt).point).fits(@fields) and result is :possible(found) {
+    values_at(found).fits(@fields)
+  }
 
   if @meet_tests(assumed, edit attempt) is some(conflict) { return :impossible(conflict) }
   at = agenda.find_broken(assumed, attempt.point) else return :possible(attempt.point)
@@ -98,8 +116,13 @@ fn Solver.search(
 // Moves the point until it meets every condition that's a single comparison or category test.
 fn Solver.meet_tests(self, assumed: [Condition], edit attempt: Attempt) -> Conflict? {
   claim if result is some(found) { is_conflict(@fields, assumed, found) }
+  claim if values_at((old attempt).point).fits(@fields) { values_at(attempt.point).fits(@fields) }
 
   loop {
+    invariant if values_at((old attempt).point).fits(@fields) {
+      values_at(attempt.point).fits(@fields)
+    }
+
     at = try assumed.find_last_where(
       each => each is not :group(_, _) and not each.accepts(attempt.point)
     )
@@ -121,6 +144,7 @@ fn Solver.move_numbers(
   edit attempt: Attempt,
 ) -> Conflict? {
   claim if result is some(found) { is_conflict(@fields, assumed, found) }
+  claim identical(attempt.point.options, (old attempt).point.options)
 
   excess = inequality.excess.with_constant(inequality.excess.numerator_at(@start))
   if attempt.tableau.add(at, Inequality { ..inequality, excess }) is some(multiples) {
@@ -166,6 +190,7 @@ fn Solver.choose_option(
   edit chosen: Point,
 ) -> Conflict? {
   claim if result is some(found) { is_conflict(@fields, assumed, found) }
+  claim if values_at(old chosen).fits(@fields) { values_at(chosen).fits(@fields) }
 
   var conflict = Conflict()
   for option in 0..option_count(@fields, field) {
@@ -194,6 +219,8 @@ fn Solver.choose_option(
 type Agenda { given_count: Size, suspects: List<Size> = [] }
 
 fn Agenda.find_broken(self, assumed: [Condition], point: Point) -> Size? {
+  claim if result is none { all_hold(assumed, values_at(point)) }
+
   for at in reverse @given_count..assumed.size {
     if not assumed[at].accepts(point) { return at }
   }
