@@ -11,7 +11,9 @@ import ./src/parser { parse_client, parse_rules }
 import ./src/point { Fields, Point, fields_with }
 import ./src/printer { client_text, condition_text }
 import ./src/rule { Derived, Rule }
-import ./src/values { has_values, read_point, same_values_agree }
+import ./src/values {
+  agreeing_points_have_same_values, has_given, has_values, read_point, same_values_agree,
+}
 import ./src/valuation { Valuation, values_at }
 
 // Each field's value, by the field's name. A number is written as in "12", "-0.25" or "1/3".
@@ -69,6 +71,20 @@ pub fn Rules.split(self, facts: Values) -> Split fails BadFact {
     }
   }
 
+  // No rule is left for the server unless some entry and private values could still break it.
+  claim if succeeds {
+    every name in result.server_checks {
+      any each in @rules {
+        each.name == name and any at: Valuation {
+          at.fits(@fields)
+            and has_given(at, @fields, :known, facts)
+            and all_accept(result.client.derived, at)
+            and not each.condition.holds(at)
+        }
+      }
+    }
+  }
+
   claim if succeeds { names_fairly(result.client.derived, @fields, @rules) }
 
   known = read_point(fields_with(@fields, :known), Values(), facts) catch e { fail e.in_facts() }
@@ -80,6 +96,13 @@ pub fn Rules.split(self, facts: Values) -> Split fails BadFact {
     }
   } by {
     same_values_agree(at, values_at(known), fields_with(@fields, :known), entry, facts)
+  }
+
+  prove has_given(values_at(known), @fields, :known, facts)
+  prove every at: Valuation {
+    if is_possible(at, @fields, known) { has_given(at, @fields, :known, facts) }
+  } by {
+    agreeing_points_have_same_values(values_at(known), at, @fields, :known, facts)
   }
 
   derivation = derive(@fields, @rules, known)

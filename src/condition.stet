@@ -338,3 +338,24 @@ pub proof fn other_fields_dont_matter(
     }
   }
 }
+
+pub proof fn ignored_fields_dont_matter(condition: Condition, a: Valuation, b: Valuation) {
+  require every id: FieldId { a.agrees_with(b, id) or condition.ignores(id) }
+  claim condition.holds(a) == condition.holds(b)
+
+  match condition {
+    :compare(inequality) => {
+      prove every term in inequality.excess.terms { a.agrees_with(b, term.field) } by {
+        slope_is_coefficient(inequality.excess, term.field)
+      }
+
+      same_sign(inequality.excess, a, b)
+    }
+    :member(_) => {}
+    :group(_, parts) => {
+      prove every part in parts { part.holds(a) == part.holds(b) } by {
+        ignored_fields_dont_matter(part, a, b)
+      }
+    }
+  }
+}

@@ -1,16 +1,18 @@
 // Works out the client's rules, and which of the original rules they leave undecided. Nothing here
 // is ever given a private value.
 
-import ./condition { Condition, constant }
+part proofs/derive
+
+import ./condition { Condition, constant, ignored_fields_dont_matter }
 import ./eliminate_category { without_category }
 import ./eliminate_number { without_number }
-import ./point { FieldId, Fields, Point }
+import ./point { FieldId, Fields, Mention, Point }
 import ./rule {
   Derived, Ingredient, Rule, Scenario, adds_nothing, all_right, entails, joined, none_has,
 }
 import ./sources { Divide, is_private, kept_divide_splits_sources, names_only, stays_on_its_side }
 import ./simplify { minimized, without_redundant }
-import ./solver { Conflict, Solver, is_conflict }
+import ./solver { Conflict, Solver, has_exception, is_conflict }
 import ./substitute { with_number, with_option }
 import ./valuation { Valuation, values_at }
 
@@ -53,8 +55,19 @@ pub spec fn names_fairly(derived: [Derived], fields: Fields, originals: [Rule]) 
     })
 }
 
+// Some values that could really occur pass the client's rules, and still break this one.
+pub spec fn can_still_break(rule: Rule, derived: [Derived], fields: Fields, known: Point) -> Bool {
+  any point: Valuation {
+    is_possible(point, fields, known)
+      and all_accept(derived, point)
+      and not rule.condition.holds(point)
+  }
+}
+
 // `known` has the values of the known fields.
 pub fn derive(fields: Fields, originals: [Rule], known: Point) -> Derivation {
+  proved require values_at(known).fits(fields)
+
   // Values that pass a client rule's sources pass that rule.
   claim every scenario: Scenario {
     if is_possible(scenario.point, fields, known) and passes(originals, scenario) {
@@ -69,6 +82,12 @@ pub fn derive(fields: Fields, originals: [Rule], known: Point) -> Derivation {
     }
   }
 
+  claim every name in result.server_checks {
+    any each in originals {
+      each.name == name and can_still_break(each, result.client_rules, fields, known)
+    }
+  }
+
   claim names_fairly(result.client_rules, fields, originals)
 
   var rules = List<Rule>()
@@ -77,6 +96,7 @@ pub fn derive(fields: Fields, originals: [Rule], known: Point) -> Derivation {
     invariant rules.size == at
     invariant every i in 0..at { rules[i].name == originals[i].name }
     invariant every i in 0..at { rules[i].condition.is_within(originals[i].condition) }
+    invariant every each in rules { ignores_known(each.condition, fields) }
     invariant every point: Valuation {
       if is_possible(point, fields, known) {
         every i in 0..at {
@@ -88,7 +108,16 @@ pub fn derive(fields: Fields, originals: [Rule], known: Point) -> Derivation {
     rules.push(Rule { name: each.name, condition: with_known(each.condition, fields, known) })
   }
 
-  without_private(fields, rules)
+  derivation = without_private(fields, rules)
+  prove every i in 0..rules.size {
+    if is_undecided(rules[i], derivation.client_rules, fields) {
+      can_still_break(originals[i], derivation.client_rules, fields, known)
+    }
+  } by {
+    known_values_fit_in(rules[i], originals[i], derivation.client_rules, fields, known)
+  }
+
+  derivation
 }
 
 fn without_private(fields: Fields, rules: [Rule]) -> Derivation {
@@ -104,7 +133,18 @@ fn without_private(fields: Fields, rules: [Rule]) -> Derivation {
     }
   }
 
+  claim every name in result.server_checks {
+    any each in rules {
+      each.name == name and is_undecided(each, result.client_rules, fields)
+    }
+  }
+
   claim names_fairly(result.client_rules, fields, rules)
+  claim every mention: Mention {
+    if every each in rules { each.condition.lacks(mention) } {
+      none_has(result.client_rules, :mention(mention))
+    }
+  }
 
   pieces = pieces_of(rules)
   var assumed = pieces.map(piece => piece.condition)
@@ -134,15 +174,22 @@ fn with_known(original: Condition, fields: Fields, known: Point) -> Condition {
     if is_possible(point, fields, known) { result.holds(point) == original.holds(point) }
   }
 
-  claim result.is_within(original)
+  claim result.is_within(original) and ignores_known(result, fields)
 
+  mentioned = original.fields()
   var condition = copy original
-  for id in original.fields() {
-    if fields[id].visibility != :known { continue }
-    condition = match fields[id].kind {
-      :number => with_number(condition, id, known.number(id))
-      :category(_) => with_option(condition, id, known.option(id))
+  for id in mentioned {
+    invariant condition.is_within(original)
+    invariant every mention: Mention {
+      if is_known(fields, mention.field) and not _rest.has(mention.field) {
+        condition.lacks(mention)
+      }
     }
+
+    if fields[id].visibility != :known { continue }
+
+    // Only one of these can find anything, since a field is either a number or a category.
+    condition = with_option(with_number(condition, id, known.number(id)), id, known.option(id))
   }
 
   condition
@@ -151,6 +198,10 @@ fn with_known(original: Condition, fields: Fields, known: Point) -> Condition {
 fn pieces_of(rules: [Rule]) -> List<Derived> {
   claim every scenario: Scenario {
     if passes(rules, scenario) { all_right(result, scenario) }
+  }
+
+  claim every mention: Mention {
+    if every each in rules { each.condition.lacks(mention) } { none_has(result, :mention(mention)) }
   }
 
   claim names_only(result, rules)
@@ -243,10 +294,7 @@ fn merged_by_sources(pieces: [Derived]) -> List<Derived> {
     if all_right(pieces, scenario) { all_right(result, scenario) }
   }
 
-  claim every name: Text {
-    if none_has(pieces, :source(name)) { none_has(result, :source(name)) }
-  }
-
+  claim adds_nothing(pieces, result)
   claim every divide: Divide {
     if divide.splits_sources_of(pieces) { divide.splits_sources_of(result) }
   }
@@ -271,6 +319,14 @@ fn undecided(solver: Solver, rules: [Rule], client_rules: [Derived]) -> List<Tex
   claim every point: Valuation {
     if point.fits(solver.fields) and all_accept(client_rules, point) {
       breaks_only(rules, result, point)
+    }
+  }
+
+  claim if solver.can_start() {
+    every name in result {
+      any each in rules {
+        each.name == name and is_undecided(each, client_rules, solver.fields)
+      }
     }
   }
 

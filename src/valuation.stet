@@ -63,6 +63,25 @@ pub spec fn values_at(point: Point) -> Valuation {
   :of(point)
 }
 
+pub spec fn Valuation.with_number(self, field: FieldId, number: Ratio) -> Valuation {
+  opaque
+
+  claim result.numerator(field) * number.denominator == number.numerator * result.denominator()
+  claim every other: FieldId { result.option(other) == @option(other) }
+  claim result.differs_only_in(self, field)
+
+  :number_changed(self, field, number)
+}
+
+pub spec fn Valuation.with_option(self, field: FieldId, option: Size) -> Valuation {
+  opaque
+
+  claim result.option(field) == option and result.differs_only_in(self, field)
+  claim result.numerator(field) == @numerator(field) and result.denominator() == @denominator()
+
+  :option_changed(self, field, option)
+}
+
 // One field is 1, and the others are 0.
 pub spec fn unit(field: FieldId) -> Valuation {
   opaque
@@ -88,4 +107,48 @@ pub spec fn Valuation.fits(self, fields: Fields) -> Bool {
 pub spec fn Valuation.agrees_with(self, other: Valuation, field: FieldId) -> Bool {
   @option(field) == other.option(field)
     and @numerator(field) * other.denominator() == other.numerator(field) * @denominator()
+}
+
+pub spec fn Valuation.differs_only_in(self, other: Valuation, field: FieldId) -> Bool {
+  every each: FieldId { each == field or @agrees_with(other, each) }
+}
+
+// Takes these fields' values from another valuation.
+pub spec fn Valuation.overlaid(self, other: Valuation, fields: [FieldId]) -> Valuation {
+  opaque
+
+  claim every id: FieldId {
+    result.agrees_with(if fields.has(id) { other } else { self }, id)
+  }
+
+  last = fields.last() else return self
+  rest = @overlaid(other, fields[..fields.size - 1])
+  number = Ratio { numerator: other.numerator(last), denominator: other.denominator() }
+  numbered = rest.with_number(last, number)
+  both = numbered.with_option(last, other.option(last))
+  proof agreement_carries(both, numbered, rest)
+  proof agreement_carries(both, rest, self)
+  proof agreement_carries(both, rest, other)
+  both
+}
+
+pub proof fn agreement_carries(a: Valuation, b: Valuation, c: Valuation) {
+  claim every id: FieldId {
+    if a.agrees_with(b, id) and b.agrees_with(c, id) { a.agrees_with(c, id) }
+  } by {
+    equal_ratios(
+      a.numerator(id),
+      a.denominator(),
+      b.numerator(id),
+      b.denominator(),
+      c.numerator(id),
+      c.denominator(),
+    )
+  }
+}
+
+// If a/x equals b/y, and that equals c/z, then a/x equals c/z.
+pub proof fn equal_ratios(a: Int, x: Int, b: Int, y: Int, c: Int, z: Int) {
+  require y > 0
+  claim if a * y == b * x and b * z == c * y { a * z == c * x }
 }

@@ -1,8 +1,8 @@
 // Reads the values that callers give, which are text, as a form's are.
 
 import ./fraction { Fraction }
-import ./point { Field, FieldId, Fields, Point }
-import ./valuation { Valuation, values_at }
+import ./point { Field, FieldId, Fields, Point, Visibility }
+import ./valuation { Valuation, equal_ratios, values_at }
 
 // Each field's value, by the field's name.
 pub type Values = Map<Text, Text>
@@ -37,6 +37,10 @@ pub fn Unreadable.in_facts(self) -> BadFact { BadFact { field: @field.name, prob
 // Reads these fields, and no others.
 pub fn read_point(fields: Fields, entry: Values, facts: Values) -> Point fails Unreadable {
   claim fails == any _, field in fields { value_of(field, text_of(field, entry, facts)) is none }
+  claim if succeeds {
+    every id: FieldId { fields.has(id) or result.option(id) == 0 }
+  }
+
   claim if succeeds {
     values_at(result).fits(fields) and has_values(values_at(result), fields, entry, facts)
   }
@@ -73,6 +77,10 @@ fn point_of(fields: Fields, texts: [Text?]) -> Point fails Unreadable {
     every at, each in fields.entry_list() {
       has_value(values_at(result), each.key, value_of(each.value, texts[at]))
     }
+  }
+
+  claim if succeeds {
+    every id: FieldId { fields.has(id) or result.option(id) == 0 }
   }
 
   listed = fields.entry_list()
@@ -114,6 +122,20 @@ pub spec fn has_values(point: Valuation, fields: Fields, entry: Values, facts: V
   }
 }
 
+// The same, for just the public fields, or just the known ones.
+pub spec fn has_given(
+  point: Valuation,
+  fields: Fields,
+  visibility: Visibility,
+  given: Values,
+) -> Bool {
+  every id, field in fields {
+    if field.visibility == visibility {
+      has_value(point, id, value_of(field, given.get(field.name)))
+    }
+  }
+}
+
 pub spec fn has_value(point: Valuation, id: FieldId, value: Value?) -> Bool {
   match value {
     some(:number(number)) => point.has_number(id, number) and point.option(id) == 0
@@ -145,4 +167,38 @@ pub proof fn same_values_agree(
 proof fn same_value_agrees(a: Valuation, b: Valuation, id: FieldId, value: Value?) {
   require has_value(a, id, value), has_value(b, id, value)
   claim a.agrees_with(b, id)
+}
+
+pub proof fn agreeing_points_have_same_values(
+  a: Valuation,
+  b: Valuation,
+  fields: Fields,
+  visibility: Visibility,
+  given: Values,
+) {
+  require has_given(a, fields, visibility, given)
+  require every id, field in fields { field.visibility != visibility or b.agrees_with(a, id) }
+  claim has_given(b, fields, visibility, given)
+
+  prove every id, field in fields {
+    if field.visibility == visibility { has_value(b, id, value_of(field, given.get(field.name))) }
+  } by {
+    agreeing_point_has_value(a, b, id, value_of(field, given.get(field.name)))
+  }
+}
+
+proof fn agreeing_point_has_value(a: Valuation, b: Valuation, id: FieldId, value: Value?) {
+  require has_value(a, id, value), b.agrees_with(a, id)
+  claim has_value(b, id, value)
+
+  if value is some(:number(number)) {
+    equal_ratios(
+      b.numerator(id),
+      b.denominator(),
+      a.numerator(id),
+      a.denominator(),
+      number.numerator.value(),
+      number.denominator.value(),
+    )
+  }
 }
