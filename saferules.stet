@@ -6,11 +6,11 @@ part proofs/promises
 
 import scan
 import ./src/condition { other_fields_dont_matter }
-import ./src/derive { all_accept, blames_rightly, breaks_only, derive, is_possible, names_fairly }
+import ./src/derive { blames_rightly, breaks_only, derive, is_possible, names_fairly }
 import ./src/parser { parse_client, parse_rules }
 import ./src/point { Fields, Point, fields_with }
 import ./src/printer { client_text, condition_text }
-import ./src/rule { Derived, Rule }
+import ./src/rule { Derived, Rule, all_accept }
 import ./src/values {
   agreeing_points_have_same_values, has_given, has_values, read_point, same_values_agree,
 }

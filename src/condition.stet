@@ -340,18 +340,29 @@ pub proof fn other_fields_dont_matter(
 }
 
 pub proof fn ignored_fields_dont_matter(condition: Condition, a: Valuation, b: Valuation) {
-  require every id: FieldId { a.agrees_with(b, id) or condition.ignores(id) }
+  require every mention: Mention {
+    condition.lacks(mention)
+      or if mention.role == :category {
+        a.option(mention.field) == b.option(mention.field)
+      } else {
+        a.has_number_of(b, mention.field)
+      }
+  }
+
   claim condition.holds(a) == condition.holds(b)
 
   match condition {
     :compare(inequality) => {
-      prove every term in inequality.excess.terms { a.agrees_with(b, term.field) } by {
+      prove every term in inequality.excess.terms { a.has_number_of(b, term.field) } by {
         slope_is_coefficient(inequality.excess, term.field)
+        prove not condition.ignores(term.field)
       }
 
       same_sign(inequality.excess, a, b)
     }
-    :member(_) => {}
+    :member(membership) => {
+      prove not condition.lacks(Mention { field: membership.field, role: :category })
+    }
     :group(_, parts) => {
       prove every part in parts { part.holds(a) == part.holds(b) } by {
         ignored_fields_dont_matter(part, a, b)

@@ -8,7 +8,8 @@ import ./eliminate_category { without_category }
 import ./eliminate_number { without_number }
 import ./point { FieldId, Fields, Mention, Point }
 import ./rule {
-  Derived, Ingredient, Rule, Scenario, adds_nothing, all_right, entails, joined, none_has,
+  Derived, Ingredient, Rule, Scenario, adds_nothing, all_accept, all_right, entails, joined,
+  none_has,
 }
 import ./sources { Divide, is_private, kept_divide_splits_sources, names_only, stays_on_its_side }
 import ./simplify { minimized, without_redundant }
@@ -29,10 +30,6 @@ pub spec fn passes(rules: [Rule], scenario: Scenario) -> Bool {
   every each in rules {
     not scenario.passed.has(each.name) or each.condition.holds(scenario.point)
   }
-}
-
-pub spec fn all_accept(rules: [Derived], point: Valuation) -> Bool {
-  every each in rules { each.condition.holds(point) }
 }
 
 pub spec fn breaks_only(rules: [Rule], names: [Text], point: Valuation) -> Bool {

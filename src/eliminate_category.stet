@@ -2,15 +2,23 @@
 //
 // Each option turns the rules into one *case*, and all the rules of some case have to hold.
 
-import ./condition { constant, either, join }
+import ./condition { constant, either, ignored_fields_dont_matter, join }
 import ./point { FieldId, option_count }
-import ./rule { Derived, Ingredient, Scenario, adds_nothing, all_right, entails, joined, none_has }
+import ./rule {
+  Derived, Ingredient, Scenario, adds_nothing, all_accept, all_right, can_pass, entails,
+  loses_nothing, joined, none_has,
+}
 import ./simplify { minimized }
 import ./solver { Solver }
 import ./substitute { with_option }
+import ./valuation { Valuation }
 
 spec fn some_case_is_right(cases: [List<Derived>], scenario: Scenario) -> Bool {
   any case in cases { all_right(case, scenario) }
+}
+
+spec fn some_case_accepts(cases: [List<Derived>], point: Valuation) -> Bool {
+  any case in cases { all_accept(case, point) }
 }
 
 spec fn no_case_has(cases: [List<Derived>], ingredient: Ingredient) -> Bool {
@@ -19,6 +27,7 @@ spec fn no_case_has(cases: [List<Derived>], ingredient: Ingredient) -> Bool {
 
 pub fn without_category(solver: Solver, rules: [Derived], field: FieldId) -> List<Derived> {
   claim entails(solver.fields, rules, result) and adds_nothing(rules, result)
+  claim loses_nothing(solver.fields, rules, field, result)
 
   var cases = List<List<Derived>>()
   for option in 0..option_count(solver.fields, field) {
@@ -32,6 +41,8 @@ pub fn without_category(solver: Solver, rules: [Derived], field: FieldId) -> Lis
       if none_has(rules, ingredient) { no_case_has(cases, ingredient) }
     }
 
+    invariant every case in cases { loses_nothing(solver.fields, rules, field, case) }
+
     cases.push(case_of(solver, rules, field, option))
   }
 
@@ -39,16 +50,33 @@ pub fn without_category(solver: Solver, rules: [Derived], field: FieldId) -> Lis
 }
 
 fn case_of(solver: Solver, rules: [Derived], field: FieldId, option: Size) -> List<Derived> {
+  proved require solver.fields.get(field) is some(found)
+    and found.kind is :category(options)
+    and option < options.size
   claim every scenario: Scenario {
     if scenario.point.fits(solver.fields) and scenario.point.option(field) == option {
       if all_right(rules, scenario) { all_right(result, scenario) }
     }
   }
 
-  claim adds_nothing(rules, result)
+  claim adds_nothing(rules, result) and loses_nothing(solver.fields, rules, field, result)
 
   settled =
     rules.map(each => Derived { ..each, condition: with_option(each.condition, field, option) })
+
+  // A point that passes this case passes the rules, once it's given this option.
+  prove every point: Valuation {
+    if point.fits(solver.fields) and all_accept(settled, point) {
+      can_pass(solver.fields, rules, point, field)
+    }
+  } by {
+    chosen = point.with_option(field, option)
+    prove chosen.fits(solver.fields)
+    prove every i in 0..rules.size { rules[i].condition.holds(chosen) } by {
+      ignored_fields_dont_matter(settled[i].condition, chosen, point)
+    }
+  }
+
   minimized(solver, settled)
 }
 
@@ -64,6 +92,12 @@ fn multiplied_out(solver: Solver, cases: [List<Derived>]) -> List<Derived>? {
 
   claim every ingredient: Ingredient {
     if no_case_has(cases, ingredient) and result is some(rules) { none_has(rules, ingredient) }
+  }
+
+  claim every point: Valuation {
+    if point.fits(solver.fields) and result is some(rules) and all_accept(rules, point) {
+      some_case_accepts(cases, point)
+    }
   }
 
   limit = cases.sum(case => case.size)
@@ -85,9 +119,26 @@ fn each_pair(left: [Derived], right: [Derived]) -> List<Derived> {
     if none_has(left, ingredient) and none_has(right, ingredient) { none_has(result, ingredient) }
   }
 
+  claim every point: Valuation {
+    if all_accept(result, point) { all_accept(left, point) or all_accept(right, point) }
+  }
+
   var pairs = List<Derived>()
-  for a in left {
-    for b in right { pairs.push(joined(:any, [copy a, copy b])) }
+  for i, a in left {
+    invariant every point: Valuation {
+      if all_accept(pairs, point) { all_accept(left[..i], point) or all_accept(right, point) }
+    }
+
+    for j, b in right {
+      invariant every point: Valuation {
+        if all_accept(pairs, point) {
+          (all_accept(left[..i], point) or all_accept(right, point))
+            and (a.condition.holds(point) or all_accept(right[..j], point))
+        }
+      }
+
+      pairs.push(joined(:any, [copy a, copy b]))
+    }
   }
 
   pairs
@@ -100,6 +151,10 @@ fn as_one_rule(cases: [List<Derived>]) -> Derived {
 
   claim every ingredient: Ingredient {
     if no_case_has(cases, ingredient) { result.lacks(ingredient) }
+  }
+
+  claim every point: Valuation {
+    if result.condition.holds(point) { some_case_accepts(cases, point) }
   }
 
   joined(:any, cases.map(case => joined(:all, case)))

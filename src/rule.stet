@@ -1,7 +1,7 @@
 // Rules as their author wrote them, and what's derived from them.
 
 import ./condition { Condition, Joiner, join }
-import ./point { Fields, Mention }
+import ./point { FieldId, Fields, Mention }
 import ./valuation { Valuation }
 
 pub data Rule { name: Text, condition: Condition }
@@ -26,6 +26,36 @@ pub spec fn entails(fields: Fields, premises: [Derived], conclusions: [Derived])
     if scenario.point.fits(fields) and all_right(premises, scenario) {
       all_right(conclusions, scenario)
     }
+  }
+}
+
+pub spec fn all_accept(rules: [Derived], point: Valuation) -> Bool {
+  every each in rules { each.condition.holds(point) }
+}
+
+// Whether the results reject all that the inputs do. This is the converse of `entails`.
+pub spec fn is_as_strict(fields: Fields, inputs: [Derived], results: [Derived]) -> Bool {
+  every point: Valuation {
+    if point.fits(fields) and all_accept(results, point) { all_accept(inputs, point) }
+  }
+}
+
+// Whether some value of this field makes the point pass the rules.
+pub spec fn can_pass(fields: Fields, rules: [Derived], point: Valuation, field: FieldId) -> Bool {
+  any other: Valuation {
+    other.fits(fields) and other.differs_only_in(point, field) and all_accept(rules, other)
+  }
+}
+
+// Whether the results reject all that the inputs do for every value of this field.
+pub spec fn loses_nothing(
+  fields: Fields,
+  inputs: [Derived],
+  field: FieldId,
+  results: [Derived],
+) -> Bool {
+  every point: Valuation {
+    if point.fits(fields) and all_accept(results, point) { can_pass(fields, inputs, point, field) }
   }
 }
 
@@ -80,6 +110,8 @@ pub fn Derived.pieces(self) -> List<Derived> {
     if @lacks(ingredient) { none_has(result, ingredient) }
   }
 
+  claim every point: Valuation { all_accept(result, point) == @condition.holds(point) }
+
   @condition.parts(:all).map(part => Derived { condition: part, sources: @sources })
 }
 
@@ -98,6 +130,16 @@ pub fn joined(joiner: Joiner, rules: [Derived]) -> Derived {
 
   claim every ingredient: Ingredient {
     if none_has(rules, ingredient) { result.lacks(ingredient) }
+  }
+
+  claim every point: Valuation {
+    if result.condition.holds(point) {
+      if joiner == :all {
+        all_accept(rules, point)
+      } else {
+        any each in rules { each.condition.holds(point) }
+      }
+    }
   }
 
   var sources = Set<Text>()

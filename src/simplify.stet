@@ -2,7 +2,7 @@
 
 import ./condition { Condition, all_hold, all_lack, constant, join }
 import ./point { Mention }
-import ./rule { Derived, entails, mixes_nothing }
+import ./rule { Derived, all_accept, entails, is_as_strict, mixes_nothing }
 import ./solver { Solver }
 import ./valuation { Valuation, values_at }
 
@@ -70,14 +70,24 @@ pub fn additions(
   take candidates: List<Derived>,
 ) -> List<Derived> {
   claim entails(solver.fields, old candidates, result) and mixes_nothing(old candidates, result)
+  claim every point: Valuation {
+    if point.fits(solver.fields) and all_accept(known, point) and all_accept(result, point) {
+      all_accept(old candidates, point)
+    }
+  }
 
   // A short rule is likelier to imply a long one than the reverse. Of two that say the same, the
   // one with fewer sources is the better explanation.
   candidates.sort_by(each => (each.condition.test_count(), each.sources.size))
 
   var assumed = known.map(each => each.condition), added = List<Derived>()
-  for candidate in candidates {
+  for at, candidate in candidates {
     invariant mixes_nothing(candidates, added)
+    invariant every point: Valuation {
+      if point.fits(solver.fields) and all_accept(known, point) and all_accept(added, point) {
+        all_hold(assumed, point) and all_accept(candidates[..at], point)
+      }
+    }
 
     if solver.implies(edit assumed, candidate.condition) { continue }
     simpler = Derived { ..candidate, condition: simplified(solver, candidate.condition) }
@@ -91,9 +101,20 @@ pub fn additions(
 // Drops each rule that the rest imply. Of two that say the same, the earlier one stays.
 pub fn without_redundant(solver: Solver, rules: [Derived]) -> List<Derived> {
   claim entails(solver.fields, rules, result) and mixes_nothing(rules, result)
+  claim is_as_strict(solver.fields, rules, result)
 
   var assumed = rules.map(each => each.condition), kept = List<Derived>()
   for at, each in reverse rules {
+    invariant assumed.size == rules.size
+    invariant every i in 0..at { identical(assumed[i], rules[i].condition) }
+    invariant every point: Valuation {
+      if all_accept(kept, point) { all_hold(assumed[at..], point) }
+    }
+
+    invariant every point: Valuation {
+      if point.fits(solver.fields) and all_hold(assumed, point) { all_accept(rules, point) }
+    }
+
     assumed[at] = constant(true)
     if solver.implies(edit assumed, each.condition) { continue }
     assumed[at] = each.condition
@@ -107,6 +128,7 @@ pub fn without_redundant(solver: Solver, rules: [Derived]) -> List<Derived> {
 // Returns simple rules that say the same as these, and of which none is implied by the rest.
 pub fn minimized(solver: Solver, take rules: List<Derived>) -> List<Derived> {
   claim entails(solver.fields, old rules, result) and mixes_nothing(old rules, result)
+  claim is_as_strict(solver.fields, old rules, result)
 
   without_redundant(solver, additions(solver, [], rules))
 }

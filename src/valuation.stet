@@ -105,8 +105,11 @@ pub spec fn Valuation.fits(self, fields: Fields) -> Bool {
 }
 
 pub spec fn Valuation.agrees_with(self, other: Valuation, field: FieldId) -> Bool {
-  @option(field) == other.option(field)
-    and @numerator(field) * other.denominator() == other.numerator(field) * @denominator()
+  @option(field) == other.option(field) and @has_number_of(other, field)
+}
+
+pub spec fn Valuation.has_number_of(self, other: Valuation, field: FieldId) -> Bool {
+  @numerator(field) * other.denominator() == other.numerator(field) * @denominator()
 }
 
 pub spec fn Valuation.differs_only_in(self, other: Valuation, field: FieldId) -> Bool {

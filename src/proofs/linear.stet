@@ -43,7 +43,7 @@ proof fn one_more_term(weight: Int, terms: [Term], at: Int, product: Int) {
 
 // Two points can have the same numbers over different denominators.
 pub proof fn same_sign(expression: Linear, a: Valuation, b: Valuation) {
-  require every term in expression.terms { a.agrees_with(b, term.field) }
+  require every term in expression.terms { a.has_number_of(b, term.field) }
   claim expression.value(a).sign() == expression.value(b).sign()
 
   totals_are_in_proportion(expression.terms, a, b)
@@ -51,7 +51,7 @@ pub proof fn same_sign(expression: Linear, a: Valuation, b: Valuation) {
 }
 
 proof fn totals_are_in_proportion(terms: [Term], a: Valuation, b: Valuation) {
-  require every term in terms { a.agrees_with(b, term.field) }
+  require every term in terms { a.has_number_of(b, term.field) }
   claim total_of(terms, a) * b.denominator() == total_of(terms, b) * a.denominator()
 
   if terms.last() is some(last) {
