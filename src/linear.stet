@@ -4,6 +4,7 @@ part proofs/linear
 
 import big { Integer }
 import ./fraction { Positive, divide_exactly, gcd, one, zero }
+import ./line { Line, can_meet_both, room_is_enough }
 import ./point { FieldId, Mention, Point }
 import ./valuation { Valuation, unit, values_at }
 
@@ -185,6 +186,11 @@ pub fn Linear.reduced(take self) -> Linear {
   smaller
 }
 
+// What's left when a field is canceled between a lower and an upper bound on it.
+pub spec fn room_at(lower: Linear, upper: Linear, field: FieldId, point: Valuation) -> Int {
+  lower.slope(field) * upper.value(point) - upper.slope(field) * lower.value(point)
+}
+
 // Cancels a field, by adding a multiple of `other` to a positive multiple of this expression.
 // `other` has to mention the field.
 pub fn Linear.cancel(self, field: FieldId, other: Linear) -> Linear {
@@ -199,6 +205,12 @@ pub fn Linear.cancel(self, field: FieldId, other: Linear) -> Linear {
       if @value(point) >= 0 and other.value(point) >= 0 {
         result.value(point).sign() == (@value(point) + other.value(point)).sign()
       }
+    }
+  }
+
+  claim if @slope(field) > 0 and other.slope(field) < 0 {
+    every point: Valuation {
+      result.value(point).sign() == room_at(self, other, field, point).sign()
     }
   }
 
@@ -275,6 +287,12 @@ pub fn room_between(lower: Inequality, upper: Inequality, field: FieldId) -> Ine
   require lower.is_lower_bound(field), upper.is_upper_bound(field)
   claim every point: Valuation {
     if lower.holds(point) and upper.holds(point) { result.holds(point) }
+  }
+
+  claim every point: Valuation {
+    if result.holds(point) { can_meet_both(lower, upper, Line { point, field }) }
+  } by {
+    room_is_enough(lower, upper, Line { point, field })
   }
 
   claim result.excess.slope(field) == 0

@@ -2,6 +2,7 @@
 
 import ./condition { Condition, comparison, constant, group_holds, join, weaker_parts }
 import ./fraction { Fraction }
+import ./line { is_unbounded }
 import ./linear { Inequality, Linear }
 import ./point { FieldId, Mention, Point }
 import ./valuation { Valuation, values_at }
@@ -41,11 +42,6 @@ pub fn with_number(condition: Condition, field: FieldId, number: Fraction) -> Co
 
   equation = Linear.of_term(field, number.denominator).with_constant(number.numerator.neg())
   with_equation(condition, field, equation)
-}
-
-pub spec fn is_unbounded(condition: Condition, field: FieldId) -> Bool {
-  condition.lacks(Mention { field, role: :lower_bound })
-    and condition.lacks(Mention { field, role: :upper_bound })
 }
 
 // The equation is an expression that mentions just this field, and equals 0.

@@ -66,7 +66,12 @@ pub spec fn values_at(point: Point) -> Valuation {
 pub spec fn Valuation.with_number(self, field: FieldId, number: Ratio) -> Valuation {
   opaque
 
-  claim result.numerator(field) * number.denominator == number.numerator * result.denominator()
+  claim result.denominator() == @denominator() * number.denominator
+  claim result.numerator(field) == number.numerator * @denominator()
+  claim every other: FieldId {
+    other == field or result.numerator(other) == @numerator(other) * number.denominator
+  }
+
   claim every other: FieldId { result.option(other) == @option(other) }
   claim result.differs_only_in(self, field)
 
