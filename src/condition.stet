@@ -296,7 +296,21 @@ pub fn Condition.test_count(self) -> Int {
   if self is :group(_, parts) { parts.sum(part => part.test_count()) } else { 1 }
 }
 
+pub spec fn Condition.inequalities(self) -> [Inequality] {
+  claim every mention: Mention {
+    mention.role == :category or @lacks(mention) == every each in result { each.lacks(mention) }
+  }
+
+  match self {
+    :compare(inequality) => [inequality]
+    :member(_) => []
+    :group(_, parts) => parts.flat_map(part => part.inequalities())
+  }
+}
+
 pub fn Condition.comparisons(self) -> List<Inequality> {
+  claim identical(result, @inequalities())
+
   match self {
     :compare(inequality) => [inequality]
     :member(_) => []

@@ -7,16 +7,28 @@
 // others, the lowest number that they allow meets every rule. So the rules can be met just where
 // the floors can, and the best way to meet a floor is with a huge number.
 
-import ./condition { Condition, comparison, constant, group_holds, join, weaker_parts }
+part proofs/eliminate_number
+
+import ./line {
+  Line, bound_can_be_met, bound_is_one_sided, floor_holds_above, is_at_most, is_floor, is_unbounded,
+  start_is_the_point, unbounded_is_level,
+}
+import ./condition {
+  Condition, Joiner, all_hold, comparison, constant, group_holds, join, weaker_parts,
+}
 import ./linear { Inequality, room_between }
 import ./point { FieldId, Mention, Point }
-import ./rule { Derived, Ingredient, Scenario, adds_nothing, all_right, entails, none_has }
+import ./rule {
+  Derived, Ingredient, Scenario, adds_nothing, all_accept, all_right, can_pass, entails,
+  loses_nothing, none_has,
+}
 import ./simplify { additions, minimized }
 import ./solver { Solver }
-import ./valuation { Valuation, values_at }
+import ./valuation { Ratio, Valuation, values_at }
 
 pub fn without_number(solver: Solver, rules: [Derived], field: FieldId) -> List<Derived> {
   claim entails(solver.fields, rules, result) and adds_nothing(rules, result)
+  claim loses_nothing(solver.fields, rules, field, result)
 
   ceilings =
     rules.filter(each => each.condition.comparisons().any(bound => bound.is_upper_bound(field)))
@@ -26,19 +38,89 @@ pub fn without_number(solver: Solver, rules: [Derived], field: FieldId) -> List<
   while not candidates.is_empty() {
     invariant entails(solver.fields, rules, floors) and entails(solver.fields, rules, candidates)
     invariant adds_nothing(rules, floors) and adds_nothing(rules, candidates)
+    invariant are_floors(floors, field) and are_floors(candidates, field)
+    invariant every line: Line {
+      every number: Ratio {
+        if line.field == field
+            and line.point.fits(solver.fields)
+            and all_accept(floors, line.at(number))
+            and all_accept(candidates, line.at(number)) {
+          passes_if_low(number, rules, no_floor.condition, line)
+            and passes_above_each(number, ceilings, floors, line)
+        }
+      }
+    }
 
     added = additions(solver, floors, candidates)
-    candidates = added.flat_map(floor => next_floors(solver, floor, ceilings, field))
+    candidates = all_next_floors(solver, added, ceilings, field)
     floors.append(added)
   }
 
   limits = floors.map(each => Derived { ..each, condition: when_huge(each.condition, field) })
+  prove every point: Valuation {
+    if point.fits(solver.fields) and all_accept(limits, point) {
+      can_pass(solver.fields, rules, point, field)
+    }
+  } by {
+    line = Line { point, field }
+    prove every at, floor in floors {
+      limits[at].condition.holds(line.point) and can_hold(floor.condition, line)
+    }
+
+    floors_are_enough(rules, ceilings, no_floor.condition, floors, line)
+  }
+
   minimized(solver, limits)
+}
+
+fn all_next_floors(
+  solver: Solver,
+  floors: [Derived],
+  rules: [Derived],
+  field: FieldId,
+) -> List<Derived> {
+  proved require are_floors(floors, field)
+  claim are_floors(result, field)
+  claim every line: Line {
+    every number: Ratio {
+      if line.field == field
+          and line.point.fits(solver.fields)
+          and all_accept(floors, line.at(number))
+          and all_accept(result, line.at(number)) {
+        passes_above_each(number, rules, floors, line)
+      }
+    }
+  }
+
+  claim every scenario: Scenario {
+    if all_right(floors, scenario) and all_right(rules, scenario) { all_right(result, scenario) }
+  }
+
+  claim every ingredient: Ingredient {
+    if none_has(floors, ingredient) and none_has(rules, ingredient) { none_has(result, ingredient) }
+  }
+
+  var next = List<Derived>()
+  for floor in floors { next.append(next_floors(solver, floor, rules, field)) }
+  next
 }
 
 // A rule can't raise a floor if it already holds everywhere above the floor's bounds. Skipping
 // those saves most of the work on a table of bands.
 fn next_floors(solver: Solver, floor: Derived, rules: [Derived], field: FieldId) -> List<Derived> {
+  claim if is_floor(floor.condition, field) { are_floors(result, field) }
+  claim every line: Line {
+    every number: Ratio {
+      if rises_along(floor.condition, field, line)
+          and line.point.fits(solver.fields)
+          and all_accept(result, line.at(number)) {
+        if floor.condition.holds(line.at(number)) and can_break(floor.condition, line) {
+          passes_if_low(number, rules, floor.condition, line)
+        }
+      }
+    }
+  }
+
   claim every scenario: Scenario {
     if floor.is_right(scenario) and all_right(rules, scenario) { all_right(result, scenario) }
   }
@@ -49,6 +131,20 @@ fn next_floors(solver: Solver, floor: Derived, rules: [Derived], field: FieldId)
 
   bounds = floor.condition.comparisons().filter(bound => bound.is_lower_bound(field))
   var above: List<Condition> = [join(:any, bounds.map(bound => comparison(bound)))]
+  prove every line: Line {
+    every number: Ratio {
+      every broken: Ratio {
+        if rises_along(floor.condition, field, line)
+            and floor.condition.holds(line.at(number))
+            and not floor.condition.holds(line.at(broken)) {
+          all_hold(above, line.at(number))
+        }
+      }
+    }
+  } by {
+    floor_needs_a_bound(floor.condition, line, number, broken)
+  }
+
   var floors = List<Derived>()
   for each in rules {
     if not solver.implies(edit above, each.condition) { floors.push(raised(floor, each, field)) }
@@ -58,6 +154,17 @@ fn next_floors(solver: Solver, floor: Derived, rules: [Derived], field: FieldId)
 }
 
 fn raised(floor: Derived, by_rule: Derived, field: FieldId) -> Derived {
+  claim if is_floor(floor.condition, field) { is_floor(result.condition, field) }
+  claim every line: Line {
+    every number: Ratio {
+      if rises_along(floor.condition, field, line)
+          and result.condition.holds(line.at(number))
+          and is_low_enough(number, by_rule.condition.inequalities(), floor.condition, line) {
+        by_rule.condition.holds(line.at(number))
+      }
+    }
+  }
+
   claim every scenario: Scenario {
     if floor.is_right(scenario) and by_rule.is_right(scenario) { result.is_right(scenario) }
   }
@@ -74,6 +181,17 @@ fn raised(floor: Derived, by_rule: Derived, field: FieldId) -> Derived {
 
 // Replaces each upper bound with the condition that the floor can be met beneath it.
 fn above_floor(condition: Condition, floor: Condition, field: FieldId) -> Condition {
+  claim if is_floor(floor, field) { is_floor(result, field) }
+  claim every line: Line {
+    every number: Ratio {
+      if rises_along(floor, field, line)
+          and result.holds(line.at(number))
+          and is_low_enough(number, condition.inequalities(), floor, line) {
+        condition.holds(line.at(number))
+      }
+    }
+  }
+
   claim every point: Valuation {
     if condition.holds(point) and floor.holds(point) { result.holds(point) }
   }
@@ -83,7 +201,20 @@ fn above_floor(condition: Condition, floor: Condition, field: FieldId) -> Condit
   }
 
   match condition {
-    :compare(upper) if upper.is_upper_bound(field) => beneath(floor, upper, field)
+    :compare(upper) if upper.is_upper_bound(field) => {
+      room = beneath(floor, upper, field)
+      prove every line: Line {
+        every number: Ratio {
+          if rises_along(floor, field, line) {
+            room.holds(line.at(number)) == room.holds(line.point)
+          }
+        }
+      } by {
+        unbounded_is_level(room, line, number)
+      }
+
+      room
+    }
     :group(joiner, parts) => {
       weaker = parts.map(part => above_floor(part, floor, field))
 
@@ -103,6 +234,14 @@ fn above_floor(condition: Condition, floor: Condition, field: FieldId) -> Condit
 }
 
 fn beneath(floor: Condition, upper: Inequality, field: FieldId) -> Condition {
+  require upper.is_upper_bound(field)
+  claim if is_floor(floor, field) { is_unbounded(result, field) }
+  claim every line: Line {
+    if rises_along(floor, field, line) and result.holds(line.point) {
+      can_hold_with(floor, :compare(upper), line)
+    }
+  }
+
   claim every point: Valuation {
     if floor.holds(point) and upper.holds(point) { result.holds(point) }
   }
@@ -125,20 +264,54 @@ fn beneath(floor: Condition, upper: Inequality, field: FieldId) -> Condition {
         weaker_parts(joiner, parts, weaker, point)
       }
 
+      prove every line: Line {
+        if rises_along(floor, field, line) and group_holds(joiner, weaker, line.point) {
+          can_hold_with(floor, :compare(upper), line)
+        }
+      } by {
+        bound_can_be_met(upper, line)
+        group_can_hold_with(joiner, parts, weaker, :compare(upper), line)
+      }
+
       join(joiner, weaker)
     }
-    else => floor
+    else => {
+      prove every line: Line {
+        if rises_along(floor, field, line) and floor.holds(line.point) {
+          can_hold_with(floor, :compare(upper), line)
+        }
+      } by {
+        bound_can_be_met(upper, line)
+        prove every number: Ratio { floor.holds(line.at(number)) } by {
+          unbounded_is_level(floor, line, number)
+        }
+      }
+
+      floor
+    }
   }
 }
 
 fn when_huge(floor: Condition, field: FieldId) -> Condition {
+  claim every line: Line {
+    if rises_along(floor, field, line) and result.holds(line.point) { can_hold(floor, line) }
+  }
+
   claim result.is_within(floor)
   claim every point: Valuation {
     if floor.holds(point) { result.holds(point) }
   }
 
   match floor {
-    :compare(lower) if lower.is_lower_bound(field) => constant(true)
+    :compare(lower) if lower.is_lower_bound(field) => {
+      prove every line: Line {
+        if rises_along(floor, field, line) { can_hold(floor, line) }
+      } by {
+        bound_can_be_met(lower, line)
+      }
+
+      constant(true)
+    }
     :group(joiner, parts) => {
       weaker = parts.map(part => when_huge(part, field))
 
@@ -149,8 +322,26 @@ fn when_huge(floor: Condition, field: FieldId) -> Condition {
         weaker_parts(joiner, parts, weaker, point)
       }
 
+      prove every line: Line {
+        if rises_along(floor, field, line) and group_holds(joiner, weaker, line.point) {
+          can_hold(floor, line)
+        }
+      } by {
+        anything: Condition = :group(:all, [])
+        prove anything.holds(line.at(line.start()))
+        group_can_hold_with(joiner, parts, weaker, anything, line)
+      }
+
       join(joiner, weaker)
     }
-    else => floor
+    else => {
+      prove every line: Line {
+        if floor.holds(line.point) { can_hold(floor, line) }
+      } by {
+        start_is_the_point(floor, line)
+      }
+
+      floor
+    }
   }
 }

@@ -289,10 +289,10 @@ pub fn room_between(lower: Inequality, upper: Inequality, field: FieldId) -> Ine
     if lower.holds(point) and upper.holds(point) { result.holds(point) }
   }
 
-  claim every point: Valuation {
-    if result.holds(point) { can_meet_both(lower, upper, Line { point, field }) }
+  claim every line: Line {
+    if line.field == field and result.holds(line.point) { can_meet_both(lower, upper, line) }
   } by {
-    room_is_enough(lower, upper, Line { point, field })
+    room_is_enough(lower, upper, line)
   }
 
   claim result.excess.slope(field) == 0
