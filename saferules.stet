@@ -6,7 +6,10 @@ part proofs/promises
 
 import scan
 import ./src/condition { other_fields_dont_matter }
-import ./src/derive { blames_rightly, breaks_only, derive, is_possible, names_fairly }
+import ./src/derive {
+  all_pass, blames_rightly, breaks_exactly, breaks_only, could_pass, look_the_same, derive,
+  is_possible, names_fairly,
+}
 import ./src/parser { parse_client, parse_rules }
 import ./src/point { Fields, Point, fields_with }
 import ./src/printer { client_text, condition_text }
@@ -43,6 +46,14 @@ pub fn Rules.parse(text: Str) -> Rules fails ParseError {
 // Returns the names of the rules that an entry breaks, so an empty list accepts it. `entry` has the
 // public fields, and `facts` the known and private ones. Any other value in either is ignored.
 pub fn Rules.check(self, entry: Values, facts: Values) -> List<Text> fails BadEntry | BadFact {
+  claim if succeeds {
+    any at: Valuation {
+      at.fits(@fields)
+        and has_values(at, @fields, entry, facts)
+        and breaks_exactly(@rules, result, at)
+    }
+  }
+
   at = read_point(@fields, entry, facts) catch e {
     if e.field.visibility == :public { fail e.in_entry() }
     fail e.in_facts()
@@ -65,7 +76,7 @@ pub fn Rules.split(self, facts: Values) -> Split fails BadFact {
           and has_values(at, result.client.fields, entry, entry)
           and blames_rightly(result.client.derived, @rules, at)
           and if all_accept(result.client.derived, at) {
-            breaks_only(@rules, result.server_checks, at)
+            breaks_only(@rules, result.server_checks, at) and could_pass(@rules, @fields, at)
           }
       }
     }

@@ -8,14 +8,14 @@ import ./eliminate_category { without_category }
 import ./eliminate_number { without_number }
 import ./point { FieldId, Fields, Mention, Point }
 import ./rule {
-  Derived, Ingredient, Rule, Scenario, adds_nothing, all_accept, all_right, entails, joined,
-  none_has,
+  Derived, Ingredient, Rule, Scenario, adds_nothing, all_accept, all_right, can_pass, entails,
+  loses_nothing, joined, none_has,
 }
 import ./sources { Divide, is_private, kept_divide_splits_sources, names_only, stays_on_its_side }
 import ./simplify { minimized, without_redundant }
 import ./solver { Conflict, Solver, has_exception, is_conflict }
 import ./substitute { with_number, with_option }
-import ./valuation { Valuation, values_at }
+import ./valuation { Valuation, agreement_carries, values_at }
 
 pub data Derivation { client_rules: List<Derived>, server_checks: List<Text> }
 
@@ -34,6 +34,12 @@ pub spec fn passes(rules: [Rule], scenario: Scenario) -> Bool {
 
 pub spec fn breaks_only(rules: [Rule], names: [Text], point: Valuation) -> Bool {
   every each in rules { each.condition.holds(point) or names.has(each.name) }
+}
+
+pub spec fn breaks_exactly(rules: [Rule], names: [Text], point: Valuation) -> Bool {
+  breaks_only(rules, names, point) and every name in names {
+    any each in rules { each.name == name and not each.condition.holds(point) }
+  }
 }
 
 // Each derived rule that the point breaks names an original that it breaks too.
@@ -61,6 +67,22 @@ pub spec fn can_still_break(rule: Rule, derived: [Derived], fields: Fields, know
   }
 }
 
+// Whether the two differ only in private fields.
+pub spec fn look_the_same(a: Valuation, b: Valuation, fields: Fields) -> Bool {
+  every id: FieldId { is_private(fields, id) or a.agrees_with(b, id) }
+}
+
+pub spec fn all_pass(rules: [Rule], point: Valuation) -> Bool {
+  every each in rules { each.condition.holds(point) }
+}
+
+// Whether some private values make the point pass all of these rules.
+pub spec fn could_pass(rules: [Rule], fields: Fields, point: Valuation) -> Bool {
+  any other: Valuation {
+    other.fits(fields) and look_the_same(other, point, fields) and all_pass(rules, other)
+  }
+}
+
 // `known` has the values of the known fields.
 pub fn derive(fields: Fields, originals: [Rule], known: Point) -> Derivation {
   proved require values_at(known).fits(fields)
@@ -76,6 +98,13 @@ pub fn derive(fields: Fields, originals: [Rule], known: Point) -> Derivation {
   claim every point: Valuation {
     if is_possible(point, fields, known) and all_accept(result.client_rules, point) {
       breaks_only(originals, result.server_checks, point)
+    }
+  }
+
+  // Values that pass the client's rules pass the originals, given the right private values.
+  claim every point: Valuation {
+    if is_possible(point, fields, known) and all_accept(result.client_rules, point) {
+      could_pass(originals, fields, point)
     }
   }
 
@@ -114,6 +143,20 @@ pub fn derive(fields: Fields, originals: [Rule], known: Point) -> Derivation {
     known_values_fit_in(rules[i], originals[i], derivation.client_rules, fields, known)
   }
 
+  prove every point: Valuation {
+    every other: Valuation {
+      if is_possible(point, fields, known)
+          and other.fits(fields)
+          and look_the_same(other, point, fields)
+          and all_pass(rules, other) {
+        all_pass(originals, other)
+      }
+    }
+  } by {
+    agreement_carries(other, point, values_at(known))
+    prove is_possible(other, fields, known)
+  }
+
   derivation
 }
 
@@ -127,6 +170,12 @@ fn without_private(fields: Fields, rules: [Rule]) -> Derivation {
   claim every point: Valuation {
     if point.fits(fields) and all_accept(result.client_rules, point) {
       breaks_only(rules, result.server_checks, point)
+    }
+  }
+
+  claim every point: Valuation {
+    if point.fits(fields) and all_accept(result.client_rules, point) {
+      could_pass(rules, fields, point)
     }
   }
 
@@ -201,6 +250,10 @@ fn pieces_of(rules: [Rule]) -> List<Derived> {
     if every each in rules { each.condition.lacks(mention) } { none_has(result, :mention(mention)) }
   }
 
+  claim every point: Valuation {
+    if all_accept(result, point) { all_pass(rules, point) }
+  }
+
   claim names_only(result, rules)
   claim every divide: Divide {
     every fields: Fields {
@@ -232,12 +285,14 @@ fn refusal(pieces: [Derived], conflict: Conflict) -> Derived {
 // Eliminates one field at a time, until only public ones are left.
 fn public_part(solver: Solver, take rules: List<Derived>) -> List<Derived> {
   claim entails(solver.fields, old rules, result) and adds_nothing(old rules, result)
+  claim keeps_all(solver.fields, old rules, result)
   claim every divide: Divide {
     if divide.is_kept_by(solver.fields, old rules) { divide.is_kept_by(solver.fields, result) }
   }
 
   while next_to_eliminate(solver.fields, rules) is some(field) {
     invariant entails(solver.fields, old rules, rules) and adds_nothing(old rules, rules)
+    invariant keeps_all(solver.fields, old rules, rules)
     invariant every divide: Divide {
       if divide.is_kept_by(solver.fields, old rules) { divide.is_kept_by(solver.fields, rules) }
     }
@@ -250,8 +305,11 @@ fn public_part(solver: Solver, take rules: List<Derived>) -> List<Derived> {
       stays_on_its_side(divide, solver.fields, field, involved, implied)
     }
 
+    spec (before, added) = (rules, implied)
     rules.retain(each => not each.condition.mentions(field))
     rules.append(implied)
+    proof other_rules_still_pass(solver.fields, field, before, involved, added, rules)
+    proof one_more_field(solver.fields, field, old rules, before, rules)
   }
 
   minimized(solver, rules)
@@ -259,6 +317,7 @@ fn public_part(solver: Solver, take rules: List<Derived>) -> List<Derived> {
 
 fn without_field(solver: Solver, rules: [Derived], field: FieldId) -> List<Derived> {
   claim entails(solver.fields, rules, result) and adds_nothing(rules, result)
+  claim loses_nothing(solver.fields, rules, field, result)
 
   needed = without_redundant(solver, rules)
   match solver.fields[field].kind {
@@ -289,6 +348,10 @@ fn next_to_eliminate(fields: Fields, rules: [Derived]) -> FieldId? {
 fn merged_by_sources(pieces: [Derived]) -> List<Derived> {
   claim every scenario: Scenario {
     if all_right(pieces, scenario) { all_right(result, scenario) }
+  }
+
+  claim every point: Valuation {
+    if all_accept(result, point) { all_accept(pieces, point) }
   }
 
   claim adds_nothing(pieces, result)

@@ -1,4 +1,5 @@
-// Lemmas about the known fields, which the solver never sees.
+// Lemmas about the known fields, which the solver never sees, and about eliminating one private
+// field after another.
 
 part of derive
 
@@ -65,5 +66,84 @@ proof fn known_values_fit_in(
     prove every each in derived { each.condition.holds(real) } by {
       ignored_fields_dont_matter(each.condition, real, point)
     }
+  }
+}
+
+spec fn could_be_accepted(rules: [Derived], fields: Fields, point: Valuation) -> Bool {
+  any other: Valuation {
+    other.fits(fields) and look_the_same(other, point, fields) and all_accept(rules, other)
+  }
+}
+
+// Whether the results reject all that the inputs do for every choice of private values.
+spec fn keeps_all(fields: Fields, inputs: [Derived], results: [Derived]) -> Bool {
+  every point: Valuation {
+    if point.fits(fields) and all_accept(results, point) {
+      could_be_accepted(inputs, fields, point)
+    }
+  }
+}
+
+// The value that suits the rules which mention a field makes no difference to the others.
+proof fn other_rules_still_pass(
+  fields: Fields,
+  field: FieldId,
+  before: [Derived],
+  involved: [Derived],
+  implied: [Derived],
+  after: [Derived],
+) {
+  require loses_nothing(fields, involved, field, implied)
+  require every point: Valuation {
+    if all_accept(after, point) { all_accept(implied, point) }
+  }
+
+  require every each in before {
+    if each.condition.ignores(field) {
+      any kept in after { identical(kept, each) }
+    } else {
+      any used in involved { identical(used, each) }
+    }
+  }
+
+  claim loses_nothing(fields, before, field, after)
+
+  prove every point: Valuation {
+    every other: Valuation {
+      if all_accept(after, point)
+          and other.differs_only_in(point, field)
+          and all_accept(involved, other) {
+        all_accept(before, other)
+      }
+    }
+  } by {
+    prove every each in before { each.condition.holds(other) } by {
+      if each.condition.ignores(field) { ignored_fields_dont_matter(each.condition, other, point) }
+    }
+  }
+}
+
+proof fn one_more_field(
+  fields: Fields,
+  field: FieldId,
+  first: [Derived],
+  before: [Derived],
+  after: [Derived],
+) {
+  require is_private(fields, field),
+    keeps_all(fields, first, before),
+    loses_nothing(fields, before, field, after)
+  claim keeps_all(fields, first, after)
+
+  prove every point: Valuation {
+    every changed: Valuation {
+      every other: Valuation {
+        if changed.differs_only_in(point, field) and look_the_same(other, changed, fields) {
+          look_the_same(other, point, fields)
+        }
+      }
+    }
+  } by {
+    agreement_carries(other, changed, point)
   }
 }
