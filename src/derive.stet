@@ -12,6 +12,7 @@ import ./rule {
   loses_nothing, joined, none_has,
 }
 import ./sources { Divide, is_private, kept_divide_splits_sources, names_only, stays_on_its_side }
+import ./shallow { readable_depth, shallow }
 import ./simplify { minimized, without_redundant }
 import ./solver { Conflict, Solver, has_exception, is_conflict }
 import ./substitute { with_number, with_option }
@@ -210,7 +211,8 @@ fn without_private(fields: Fields, rules: [Rule]) -> Derivation {
       }
 
       client_rules = merged_by_sources(public)
-      Derivation { client_rules, server_checks: undecided(solver, rules, client_rules) }
+      server_checks = undecided(solver, rules, client_rules)
+      Derivation { client_rules: readable(client_rules), server_checks }
     }
   }
 }
@@ -372,6 +374,20 @@ fn merged_by_sources(pieces: [Derived]) -> List<Derived> {
   }
 
   merged
+}
+
+fn readable(rules: [Derived]) -> List<Derived> {
+  claim every point: Valuation { all_accept(result, point) == all_accept(rules, point) }
+  claim every scenario: Scenario {
+    if all_right(rules, scenario) { all_right(result, scenario) }
+  }
+
+  claim adds_nothing(rules, result)
+  claim every divide: Divide {
+    if divide.splits_sources_of(rules) { divide.splits_sources_of(result) }
+  }
+
+  rules.map(each => Derived { ..each, condition: shallow(each.condition, readable_depth) })
 }
 
 // Names the rules that an entry could still break after passing the client's.

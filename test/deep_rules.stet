@@ -1,0 +1,58 @@
+// Splits rules that are nested as deeply as the parser allows, and has a client read them back.
+
+import saferules { ClientRules, Rules, Values }
+
+// Refuses the numbers from 4i + 1 to 4i + 3 at each level i, and leaves those beyond the last level
+// to the innermost test. Nothing here can be simplified, and each level is written out as two.
+fn nest(field: Str, levels: Size, innermost: Str) -> Text {
+  openings = List.filled_by(levels, i => "{field} < {4 * i + 1} or {field} > {4 * i + 3} and (")
+  openings.join("") + innermost + ")".repeat(levels)
+}
+
+fn is_readable(text: Str) -> Bool {
+  _ = Rules.parse(text) catch _ { return false }
+  true
+}
+
+fn received(text: Str) -> ClientRules {
+  ClientRules.parse("{Rules.parse(text).split(Values()).client}")
+}
+
+fn confirm(client: ClientRules, x: Int, y: Int, is_accepted: Bool) {
+  entry: Values = Map.of_pairs([("x", "{x}"), ("y", "{y}")])
+  if client.check(entry).is_empty() != is_accepted {
+    panic("the client is wrong at x = {x}, y = {y}")
+  }
+}
+
+fn deepest_rule() {
+  if is_readable("public x: number rule a: {nest("x", 500, "x < 2010")}") {
+    panic("the limit has moved, so this no longer tries its edge")
+  }
+
+  client = received("public x: number rule a: {nest("x", 499, "x < 2010")}")
+  for x in [0, 1, 996, 999, 1000, 1992, 1993, 1997, 2009, 2010] {
+    confirm(client, x, 0, if x < 4 * 499 { x % 4 == 0 } else { x < 2010 })
+  }
+}
+
+// Each rule is far from the limit, but eliminating p puts one inside the other.
+fn rule_inside_another() {
+  client = received("""
+    public x: number public y: number private p: number
+    rule a: {nest("x", 130, "p < x")}
+    rule b: {nest("y", 130, "p > y")}
+    """)
+
+  for x in [0, 258, 516, 520, 521] {
+    for y in [0, 258, 516, 520, 521] {
+      is_in_a_gap = [x, y].any(number => number < 520 and number % 4 != 0)
+      confirm(client, x, y, not is_in_a_gap and (y < 520 or x < 520 or y < x))
+    }
+  }
+}
+
+fn main() {
+  deepest_rule()
+  rule_inside_another()
+}
