@@ -112,6 +112,12 @@ test "they read back from text or JSON, however odd their names and long their n
   expect json.decode<ClientRules>(json.encode(client)).rules() == client.rules()
 }
 
+test "they read back as the same value, wherever the other fields were declared" {
+  client =
+    Rules.parse("private p: number public x: number rule a: x < p < 1").split(Values()).client
+  expect ClientRules.parse("{client}") == client
+}
+
 test "a client refuses the server's full rules" {
   expect ClientRules.parse(loan) fails ParseError { line: 3, column: 1, .. }
 }

@@ -29,7 +29,7 @@ test "cases with nothing in common become one rule, and not one for each pair" {
     """)
 
   needs = Derived { condition: rules[0].condition, sources: Set() }
-  derived = without_category(Solver { fields }, [needs], 0)
+  derived = without_category(Solver { fields }, [needs], fields.keys()[0])
   expect derived.map(each => condition_text(fields, each.condition))
     == ["(a > 0 and b > 0 and c > 0) or (d > 0 and e > 0)"]
 }

@@ -15,10 +15,15 @@ const reserved_words: List<Text> = [
   "if", "then", "else", "and", "or", "not", "is", "in", "true", "false",
 ]
 
+// Public fields are numbered from 0, and the others from here. So a client, which is only told of
+// the public ones, gives them the same ids as the server does.
+const first_hidden_id = 1 << 32
+
 type Parser {
   input: Scanner,
   fields: Fields = Map(),
   field_ids: Map<Text, FieldId> = Map(),
+  public_count: Size = 0,
   // Rules and fields share their names. A rule's name reaches the client, so it mustn't also be
   // that of a private field.
   names: Set<Text> = Set(),
@@ -76,7 +81,8 @@ fn Parser.declare_field(edit self, visibility: Visibility) {
     fail @input.error("expected number, or a list of options")
   }
 
-  id = @fields.size
+  id = if visibility == :public { @public_count } else { first_hidden_id + @fields.size }
+  if visibility == :public { @public_count += 1 }
   @field_ids[name] = id
   @fields[id] = Field { name, visibility, kind }
 }
