@@ -5,17 +5,18 @@ pub module
 part proofs/promises
 
 import scan
+import ./src/compare { are_equivalent, say_the_same }
 import ./src/condition { other_fields_dont_matter }
 import ./src/derive {
-  all_pass, blames_rightly, breaks_exactly, breaks_only, could_pass, look_the_same, derive,
-  is_possible, names_fairly,
+  Derivation, all_pass, blames_rightly, breaks_exactly, breaks_only, could_pass, look_the_same,
+  derive, is_possible, names_fairly,
 }
 import ./src/parser { parse_client, parse_rules }
 import ./src/point { Fields, Point, fields_with }
 import ./src/printer { client_text, condition_text }
 import ./src/rule { Derived, Rule, all_accept }
 import ./src/values {
-  agreeing_points_have_same_values, has_given, has_values, read_point, same_values_agree,
+  agreeing_points_have_same_values, has_given, has_values, read_point, same_values_agree, value_of,
 }
 import ./src/valuation { Valuation, values_at }
 
@@ -46,6 +47,7 @@ pub fn Rules.parse(text: Str) -> Rules fails ParseError {
 // Returns the names of the rules that an entry breaks, so an empty list accepts it. `entry` has the
 // public fields, and `facts` the known and private ones. Any other value in either is ignored.
 pub fn Rules.check(self, entry: Values, facts: Values) -> List<Text> fails BadEntry | BadFact {
+  claim if succeeds { @has_known_values(facts) }
   claim if succeeds {
     any at: Valuation {
       at.fits(@fields)
@@ -62,6 +64,13 @@ pub fn Rules.check(self, entry: Values, facts: Values) -> List<Text> fails BadEn
   @rules.filter(each => not each.condition.accepts(at)).map(each => each.name)
 }
 
+// Whether each known field has a value that can be read.
+pub spec fn Rules.has_known_values(self, facts: Values) -> Bool {
+  every _, field in @fields {
+    field.visibility != :known or value_of(field, facts.get(field.name)) is not none
+  }
+}
+
 // `client` is safe to send. `server_checks` names the original rules that an entry could still
 // break after passing those, in the order that they were written.
 pub data Split { client: ClientRules, server_checks: List<Text> }
@@ -69,17 +78,9 @@ pub data Split { client: ClientRules, server_checks: List<Text> }
 // Substitutes the known fields and eliminates the private ones. It reads only the known fields from
 // `facts`, so it makes no difference whether the private ones are there.
 pub fn Rules.split(self, facts: Values) -> Split fails BadFact {
-  claim every entry: Values {
-    every at: Valuation {
-      if at.fits(@fields) and has_values(at, @fields, entry, facts) {
-        succeeds
-          and has_values(at, result.client.fields, entry, entry)
-          and blames_rightly(result.client.derived, @rules, at)
-          and if all_accept(result.client.derived, at) {
-            breaks_only(@rules, result.server_checks, at) and could_pass(@rules, @fields, at)
-          }
-      }
-    }
+  claim succeeds == @has_known_values(facts)
+  claim if succeeds {
+    result.client.stands_in_for(self, facts, result.server_checks)
   }
 
   // No rule is left for the server unless some entry and private values could still break it.
@@ -98,27 +99,19 @@ pub fn Rules.split(self, facts: Values) -> Split fails BadFact {
 
   claim if succeeds { names_fairly(result.client.derived, @fields, @rules) }
 
+  // What's true of these rules is true of those that a client reads from their text.
+  claim if succeeds {
+    ClientRules.parse("{result.client}") returns received
+      and received.is_equivalent_to(result.client)
+  }
+
   known = read_point(fields_with(@fields, :known), Values(), facts) catch e { fail e.in_facts() }
-  prove every entry: Values {
-    every at: Valuation {
-      if at.fits(@fields) and has_values(at, @fields, entry, facts) {
-        is_possible(at, @fields, known)
-      }
-    }
-  } by {
-    same_values_agree(at, values_at(known), fields_with(@fields, :known), entry, facts)
-  }
-
-  prove has_given(values_at(known), @fields, :known, facts)
-  prove every at: Valuation {
-    if is_possible(at, @fields, known) { has_given(at, @fields, :known, facts) }
-  } by {
-    agreeing_points_have_same_values(values_at(known), at, @fields, :known, facts)
-  }
-
-  derivation = derive(@fields, @rules, known)
-  client = ClientRules.checked(@fields, derivation.client_rules)
-  Split { client, server_checks: derivation.server_checks }
+  proof known_point_has_the_facts(@fields, facts, known)
+  Derivation { client_rules, server_checks } = derive(@fields, @rules, known)
+  client = ClientRules.checked(@fields, client_rules)
+  proof derived_rules_stand_in(self, facts, known, client, server_checks)
+  client.confirm_text()
+  Split { client, server_checks }
 }
 
 // The rules that a client can run, which are about public fields alone.
@@ -127,14 +120,57 @@ pub type ClientRules { fields: Fields, derived: List<Derived> }
   claim every _, field in @fields { field.visibility == :public }
   claim every each in @derived { each.condition.is_about(@fields) }
 
+// Whatever the entry and the private values, these rules only reject what their sources do. If they
+// accept it, so would the full rules for some private values, and only the listed ones can break.
+pub spec fn ClientRules.stands_in_for(
+  self,
+  full: Rules,
+  facts: Values,
+  server_checks: [Text],
+) -> Bool {
+  opaque
+
+  every entry: Values {
+    every at: Valuation {
+      if at.fits(full.fields) and has_values(at, full.fields, entry, facts) {
+        has_values(at, @fields, entry, entry)
+          and blames_rightly(@derived, full.rules, at)
+          and if all_accept(@derived, at) {
+            breaks_only(full.rules, server_checks, at) and could_pass(full.rules, full.fields, at)
+          }
+      }
+    }
+  }
+}
+
 // Keeps only the public fields. If a bug left another in some rule, a panic is better than a leak.
 fn ClientRules.checked(all_fields: Fields, take derived: List<Derived>) -> ClientRules {
+  claim identical(result.derived, old derived)
+  claim every id, field in result.fields { all_fields.get(id) == field }
+
   fields = fields_with(all_fields, :public)
   if not derived.all(each => each.condition.mentions_only(fields)) {
     panic("a client's rules mention only public fields")
   }
 
   ClientRules { fields, derived }
+}
+
+// Writing and reading aren't proved. If a bug in either changed what these rules say, a panic here
+// is better than a client that turns good entries away.
+fn ClientRules.confirm_text(self) {
+  claim ClientRules.parse("{self}") returns received and received.is_equivalent_to(self)
+
+  received = ClientRules.parse("{self}") catch _ { panic("a client can read its rules") }
+  if received.fields != @fields or not say_the_same(@fields, received.derived, @derived) {
+    panic("a client's rules say the same when they're read back")
+  }
+}
+
+pub spec fn ClientRules.is_equivalent_to(self, other: ClientRules) -> Bool {
+  opaque
+
+  @fields == other.fields and are_equivalent(other.fields, @derived, other.derived)
 }
 
 // Send them to the client as their text, or in any format such as JSON, which writes that text.

@@ -1,4 +1,4 @@
-// Two promises and the lemmas that need to see the package's private fields. proved.stet has the
+// Promises and the lemmas that need to see the package's private fields. proved.stet has the
 // rest.
 
 part of saferules
@@ -26,23 +26,103 @@ pub spec fn Rules.could_accept(self, entry: Values, facts: Values) -> Bool {
   }
 }
 
-// The client only accepts an entry if some private values would have the server accept it.
-pub proof fn client_keeps_all_that_is_implied(rules: Rules, entry: Values, facts: Values) {
-  claim if rules.check(entry, facts) returns _ and rules.split(facts) returns split {
-    if split.client.check(entry) returns broken and broken.is_empty() {
-      rules.could_accept(entry, facts)
+// The client that reads a split's text has rules that are as good as those that were written.
+pub proof fn equivalent_rules_stand_in(
+  rules: Rules,
+  facts: Values,
+  split: Split,
+  received: ClientRules,
+) {
+  require split.client.stands_in_for(rules, facts, split.server_checks),
+    received.is_equivalent_to(split.client)
+  claim received.stands_in_for(rules, facts, split.server_checks)
+
+  unfold received.is_equivalent_to(split.client)
+  prove every entry: Values {
+    every at: Valuation {
+      if has_values(at, split.client.fields, entry, entry) {
+        at.fits(split.client.fields) and has_values(at, received.fields, entry, entry)
+      }
     }
   }
 
-  if rules.split(facts) returns split and split.client.check(entry) returns broken {
+  prove every at: Valuation {
+    if at.fits(split.client.fields) {
+      all_accept(received.derived, at) == all_accept(split.client.derived, at)
+        and if blames_rightly(split.client.derived, rules.rules, at) {
+          blames_rightly(received.derived, rules.rules, at)
+        }
+    }
+  }
+}
+
+proof fn known_point_has_the_facts(fields: Fields, facts: Values, known: Point) {
+  require has_given(values_at(known), fields, :known, facts)
+  claim every at: Valuation {
+    if at.fits(fields) {
+      is_possible(at, fields, known) == has_given(at, fields, :known, facts)
+    }
+  } by {
+    if has_given(at, fields, :known, facts) {
+      same_values_agree(at, values_at(known), fields, :known, facts)
+    } else if is_possible(at, fields, known) {
+      agreeing_points_have_same_values(values_at(known), at, fields, :known, facts)
+    }
+  }
+}
+
+proof fn derived_rules_stand_in(
+  rules: Rules,
+  facts: Values,
+  known: Point,
+  client: ClientRules,
+  server_checks: [Text],
+) {
+  require has_given(values_at(known), rules.fields, :known, facts)
+  require every id, field in client.fields { rules.fields.get(id) == field }
+  require every at: Valuation {
+    if is_possible(at, rules.fields, known) {
+      blames_rightly(client.derived, rules.rules, at)
+        and if all_accept(client.derived, at) {
+          breaks_only(rules.rules, server_checks, at) and could_pass(rules.rules, rules.fields, at)
+        }
+    }
+  }
+
+  claim client.stands_in_for(rules, facts, server_checks)
+
+  known_point_has_the_facts(rules.fields, facts, known)
+  prove every entry: Values {
+    every at: Valuation {
+      if has_values(at, rules.fields, entry, facts) {
+        has_given(at, rules.fields, :known, facts) and has_values(at, client.fields, entry, entry)
+      }
+    }
+  }
+}
+
+// A client only accepts an entry if some private values would have the server accept it.
+pub proof fn passing_entry_is_acceptable(
+  rules: Rules,
+  entry: Values,
+  facts: Values,
+  client: ClientRules,
+  server_checks: [Text],
+) {
+  require client.stands_in_for(rules, facts, server_checks)
+  claim if rules.check(entry, facts) returns _
+      and client.check(entry) returns broken
+      and broken.is_empty() {
+    rules.could_accept(entry, facts)
+  }
+
+  if client.check(entry) returns broken and broken.is_empty() {
     prove every at: Valuation {
-      if at.fits(rules.fields)
-          and has_values(at, rules.fields, entry, facts)
-          and broken.is_empty() {
+      if at.fits(rules.fields) and has_values(at, rules.fields, entry, facts) {
         rules.could_accept(entry, facts)
       }
     } by {
-      prove all_accept(split.client.derived, at)
+      prove all_accept(client.derived, at)
       passing_values_are_acceptable(rules, entry, facts, at)
     }
   }
@@ -70,7 +150,7 @@ spec fn lists_sources(described: ClientRule, derived: Derived) -> Bool {
 proof fn same_verdicts(client: ClientRules, entry: Values, a: Valuation, b: Valuation) {
   require has_values(a, client.fields, entry, entry), has_values(b, client.fields, entry, entry)
   claim every each in client.derived { each.condition.holds(a) == each.condition.holds(b) } by {
-    same_values_agree(a, b, client.fields, entry, entry)
+    same_values_agree(a, b, client.fields, :public, entry)
     other_fields_dont_matter(each.condition, client.fields, a, b)
   }
 }

@@ -89,10 +89,8 @@ pub fn derive(fields: Fields, originals: [Rule], known: Point) -> Derivation {
   proved require values_at(known).fits(fields)
 
   // Values that pass a client rule's sources pass that rule.
-  claim every scenario: Scenario {
-    if is_possible(scenario.point, fields, known) and passes(originals, scenario) {
-      all_right(result.client_rules, scenario)
-    }
+  claim every point: Valuation {
+    if is_possible(point, fields, known) { blames_rightly(result.client_rules, originals, point) }
   }
 
   // Values that pass the client's rules can only break those that are left for the server.
@@ -136,6 +134,13 @@ pub fn derive(fields: Fields, originals: [Rule], known: Point) -> Derivation {
   }
 
   derivation = without_private(fields, rules)
+  prove every scenario: Scenario {
+    if is_possible(scenario.point, fields, known) and passes(originals, scenario) {
+      all_right(derivation.client_rules, scenario)
+    }
+  }
+
+  proof right_rules_blame_rightly(derivation.client_rules, originals, fields, known)
   prove every i in 0..rules.size {
     if is_undecided(rules[i], derivation.client_rules, fields) {
       can_still_break(originals[i], derivation.client_rules, fields, known)

@@ -155,12 +155,14 @@ pub proof fn same_values_agree(
   a: Valuation,
   b: Valuation,
   fields: Fields,
-  entry: Values,
-  facts: Values,
+  visibility: Visibility,
+  given: Values,
 ) {
-  require has_values(a, fields, entry, facts), has_values(b, fields, entry, facts)
-  claim every id, field in fields { a.agrees_with(b, id) } by {
-    same_value_agrees(a, b, id, value_of(field, text_of(field, entry, facts)))
+  require has_given(a, fields, visibility, given), has_given(b, fields, visibility, given)
+  claim every id, field in fields {
+    if field.visibility == visibility { a.agrees_with(b, id) }
+  } by {
+    same_value_agrees(a, b, id, value_of(field, given.get(field.name)))
   }
 }
 

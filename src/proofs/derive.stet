@@ -147,3 +147,20 @@ proof fn one_more_field(
     agreement_carries(other, changed, point)
   }
 }
+
+proof fn right_rules_blame_rightly(
+  derived: [Derived],
+  originals: [Rule],
+  fields: Fields,
+  known: Point,
+) {
+  require every scenario: Scenario {
+    if is_possible(scenario.point, fields, known) and passes(originals, scenario) {
+      all_right(derived, scenario)
+    }
+  }
+
+  claim every point: Valuation {
+    if is_possible(point, fields, known) { blames_rightly(derived, originals, point) }
+  }
+}
