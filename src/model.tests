@@ -1,5 +1,5 @@
-// A slow, plain model of what rules mean, for small rules that are drawn at random. It calls none
-// of the package's code, and finds private values by trying every one that could make a difference.
+// A slow, plain model of what rules mean, for small rules that are drawn at random from the whole
+// language. It calls none of the package's code.
 
 import random { Rng }
 
@@ -13,136 +13,205 @@ pub const declarations = """
   private q: number
   public y: number
   private grade: [a, b, c]
+  private s: number
   """
 
-pub const number_names: List<Text> = ["x", "y", "k", "p", "q"]
+// In each list, the public fields come first, and then the known one.
+pub const number_names: List<Text> = ["x", "y", "k", "p", "q", "s"]
 pub const category_names: List<Text> = ["plan", "region", "tier", "grade"]
 pub const option_names: List<Text> = ["a", "b", "c"]
 
-const p = 3
-const q = 4
-const tier = 2
-const grade = 3
+// A field's number is kept as a count of 1/unit.
+pub const unit = 6
 
-// A number is kept as a count of 1/unit. Coefficients are at most 2, so a determinant is at most 8
-// and divides 840. Then if the other numbers are multiples of a half, two lines cross where p is a
-// multiple of 8, which leaves room to step to each side, and to do the same for q.
-pub const unit = 840 * 16
+pub data World { numbers: [Int; 6] = [0; 6], options: [Int; 4] = [0; 4] }
 
-pub data World { numbers: [Int; 5] = [0; 5], options: [Int; 4] = [0; 4] }
+// A number as it's written, and the fraction that it means.
+pub data Literal { text: Text, above: Int, below: Int }
 
-pub data Line { coefficients: [Int; 5], constant: Int }
+const whole_literals: List<Literal> = [
+  Literal { text: "1", above: 1, below: 1 },
+  Literal { text: "-1", above: -1, below: 1 },
+  Literal { text: "2", above: 2, below: 1 },
+  Literal { text: "-2", above: -2, below: 1 },
+]
 
+const other_literals: List<Literal> = [
+  Literal { text: "3", above: 3, below: 1 },
+  Literal { text: "-7", above: -7, below: 1 },
+  Literal { text: "0.5", above: 1, below: 2 },
+  Literal { text: "-1.25", above: -5, below: 4 },
+  Literal { text: ".10", above: 1, below: 10 },
+  Literal { text: "(2/3)", above: 2, below: 3 },
+]
+
+pub type Sum =
+  | literal(Literal)
+  | field(Int)
+  | negative(Sum)
+  | plus(Sum, Sum)
+  | minus(Sum, Sum)
+  | scaled(Literal, Sum)
+  | times(Sum, Literal)
+  | divided(Sum, Literal)
+
+// A chain has one more sum than it has symbols.
 pub type Formula =
-  | compare(Line, Text)
-  | has(Int, Int)
+  | truth(Bool)
+  | chain(List<Sum>, List<Text>)
+  | among(Int, List<Int>)
+  | outside(Int, List<Int>)
   | opposite(Formula)
   | conjunction(Formula, Formula)
   | disjunction(Formula, Formula)
   | implication(Formula, Formula)
+  | choice(Formula, Formula, Formula)
 
 pub fn draw_formula(edit rng: Rng, depth: Int) -> Formula {
-  match rng.below(if depth == 0 { 3 } else { 8 }) {
-    0 | 1 => :compare(draw_line(edit rng), ["<", "<=", ">", ">=", "=", "!="][rng.below(6)])
-    2 => :has(rng.below(4), rng.below(3))
+  match rng.below(if depth == 0 { 3 } else { 9 }) {
+    0 | 1 => if rng.below(40) == 0 { :truth(rng.below(2) == 0) } else { draw_chain(edit rng) }
+    2 => {
+      options = List.filled_by([1, 1, 2, 3][rng.below(4)], _ => rng.below(3))
+      if rng.below(2) == 0 {
+        :among(rng.below(4), options)
+      } else {
+        :outside(rng.below(4), options)
+      }
+    }
     3 => :opposite(draw_formula(edit rng, depth - 1))
     4 => :conjunction(draw_formula(edit rng, depth - 1), draw_formula(edit rng, depth - 1))
     5 => :disjunction(draw_formula(edit rng, depth - 1), draw_formula(edit rng, depth - 1))
+    6 => :choice(
+      draw_formula(edit rng, 0),
+      draw_formula(edit rng, depth - 1),
+      draw_formula(edit rng, depth - 1),
+    )
     else => :implication(draw_formula(edit rng, depth - 1), draw_formula(edit rng, depth - 1))
   }
 }
 
-fn draw_line(edit rng: Rng) -> Line {
-  var line = Line { coefficients: [0; 5], constant: rng.below(5) - 2 }
-  for _ in 0..=rng.below(3) {
-    line.coefficients[rng.below(5)] = [-2, -1, -1, 1, 1, 2][rng.below(6)]
-  }
+// Draws a rule that one number mustn't get far above another, which may have an exception.
+pub fn draw_link(edit rng: Rng, lower: Int, upper: Int) -> Formula {
+  factor = (whole_literals + other_literals).filter(each => each.above > 0)[rng.below(6)]
+  link: Formula = :chain(
+    [:divided(:field(lower), factor), :plus(:field(upper), draw_sum(edit rng, rng.below(2)))],
+    [["<", "<=", "="][rng.below(3)]],
+  )
 
-  line
+  if rng.below(4) == 0 {
+    :choice(draw_formula(edit rng, 0), link, draw_chain(edit rng))
+  } else {
+    link
+  }
 }
 
-pub fn Formula.source(self) -> Text {
-  match self {
-    :compare(line, symbol) => {
-      terms = List.filled_by(5, i => "{line.coefficients[i]} * {number_names[i]}")
-      "{terms.join(" + ")} {symbol} {-line.constant}"
+fn draw_chain(edit rng: Rng) -> Formula {
+  links = if rng.below(5) == 0 { 2 } else { 1 }
+  :chain(
+    List.filled_by(links + 1, _ => draw_sum(edit rng, rng.below(3))),
+    List.filled_by(links, _ => ["<", "<=", ">", ">=", "=", "!="][rng.below(6)]),
+  )
+}
+
+fn draw_sum(edit rng: Rng, depth: Int) -> Sum {
+  match rng.below(if depth == 0 { 3 } else { 9 }) {
+    0 => :literal(draw_literal(edit rng))
+    1 | 2 => :field(rng.below(6))
+    3 => :negative(draw_sum(edit rng, depth - 1))
+    4 => :plus(draw_sum(edit rng, depth - 1), draw_sum(edit rng, depth - 1))
+    5 => :minus(draw_sum(edit rng, depth - 1), draw_sum(edit rng, depth - 1))
+    6 => :scaled(draw_literal(edit rng), draw_sum(edit rng, depth - 1))
+    7 => :times(draw_sum(edit rng, depth - 1), draw_literal(edit rng))
+    else => :divided(draw_sum(edit rng, depth - 1), draw_literal(edit rng))
+  }
+}
+
+// Most are small and whole, so that ties are common.
+fn draw_literal(edit rng: Rng) -> Literal {
+  if rng.below(3) == 0 { other_literals[rng.below(6)] } else { whole_literals[rng.below(4)] }
+}
+
+// Writes only the parentheses that are needed in a place that binds this tightly.
+pub fn Formula.source(self, tightness: Int = 0) -> Text {
+  (text, own): (Text, Int) = match self {
+    :truth(value) => ("{value}", 4)
+    :chain(sums, symbols) => {
+      rest = List.filled_by(symbols.size, i => " {symbols[i]} {sums[i + 1].source(0)}")
+      (sums[0].source(0) + rest.join(""), 4)
     }
-    :has(field, option) => "{category_names[field]} is {option_names[option]}"
-    :opposite(a) => "not ({a.source()})"
-    :conjunction(a, b) => "({a.source()}) and ({b.source()})"
-    :disjunction(a, b) => "({a.source()}) or ({b.source()})"
-    :implication(a, b) => "if ({a.source()}) then ({b.source()})"
+    :among(field, options) => (test_source(field, options, ""), 4)
+    :outside(field, options) => (test_source(field, options, "not "), 4)
+    :opposite(a) => ("not {a.source(3)}", 3)
+    :conjunction(a, b) => ("{a.source(2)} and {b.source(3)}", 2)
+    :disjunction(a, b) => ("{a.source(1)} or {b.source(2)}", 1)
+    :implication(a, b) => ("if {a.source(1)} then {b.source()}", 0)
+    :choice(a, b, c) => ("if {a.source(1)} then {b.source(1)} else {c.source()}", 0)
+  }
+
+  if own < tightness { "({text})" } else { text }
+}
+
+fn test_source(field: Int, options: [Int], negation: Str) -> Text {
+  names = options.map(option => option_names[option]).join(", ")
+  test = if options.size == 1 { "is {negation}{names}" } else { "{negation}in [{names}]" }
+  "{category_names[field]} {test}"
+}
+
+fn Sum.source(self, tightness: Int) -> Text {
+  (text, own): (Text, Int) = match self {
+    :literal(literal) => (literal.text, 2)
+    :field(field) => (number_names[field], 2)
+    :negative(a) => ("-{a.source(2)}", 2)
+    :plus(a, b) => ("{a.source(0)} + {b.source(1)}", 0)
+    :minus(a, b) => ("{a.source(0)} - {b.source(1)}", 0)
+    :scaled(literal, a) => ("{literal.text} * {a.source(2)}", 1)
+    :times(a, literal) => ("{a.source(1)} * {literal.text}", 1)
+    :divided(a, literal) => ("{a.source(1)} / {literal.text}", 1)
+  }
+
+  if own < tightness { "({text})" } else { text }
+}
+
+// Every denominator that two steps of arithmetic on a literal or a field can make divides this.
+const scale = 420 * 420 * 420
+
+// The sum's value, as a count of 1/scale.
+pub fn Sum.value(self, world: World) -> Int {
+  match self {
+    :literal(literal) => part_of(scale, literal.above, literal.below)
+    :field(field) => part_of(scale, world.numbers[field], unit)
+    :negative(a) => -a.value(world)
+    :plus(a, b) => a.value(world) + b.value(world)
+    :minus(a, b) => a.value(world) - b.value(world)
+    :scaled(literal, a) | :times(a, literal) =>
+      part_of(a.value(world), literal.above, literal.below)
+    :divided(a, literal) => part_of(a.value(world), literal.below, literal.above)
   }
 }
 
-fn Line.value(self, world: World) -> Int {
-  var total = @constant * unit
-  for i in 0..5 { total += @coefficients[i] * world.numbers[i] }
-  total
+fn part_of(count: Int, above: Int, below: Int) -> Int {
+  require count % below == 0
+
+  count / below * above
+}
+
+// Whether a comparison holds if its left side, less its right, has this sign.
+pub fn allows(symbol: Str, sign: Int) -> Bool {
+  if symbol == "!=" { sign != 0 } else { symbol.contains(["<", "=", ">"][sign + 1]) }
 }
 
 pub fn Formula.is_true(self, world: World) -> Bool {
   match self {
-    :compare(line, "!=") => line.value(world) != 0
-    :compare(line, symbol) => symbol.contains(["<", "=", ">"][line.value(world).sign() + 1])
-    :has(field, option) => world.options[field] == option
+    :truth(value) => value
+    :chain(sums, symbols) => every i, symbol in symbols {
+      allows(symbol, (sums[i].value(world) - sums[i + 1].value(world)).sign())
+    }
+    :among(field, options) => options.has(world.options[field])
+    :outside(field, options) => not options.has(world.options[field])
     :opposite(a) => not a.is_true(world)
     :conjunction(a, b) => a.is_true(world) and b.is_true(world)
     :disjunction(a, b) => a.is_true(world) or b.is_true(world)
     :implication(a, b) => not a.is_true(world) or b.is_true(world)
+    :choice(a, b, c) => if a.is_true(world) { b.is_true(world) } else { c.is_true(world) }
   }
-}
-
-fn Formula.lines(self) -> List<Line> {
-  match self {
-    :compare(line, _) => [line]
-    :has(_, _) => []
-    :opposite(a) => a.lines()
-    :conjunction(a, b) | :disjunction(a, b) | :implication(a, b) => a.lines() + b.lines()
-  }
-}
-
-// Whether some private values make all the formulas true. Those of `visible` have to be 0.
-pub fn could_accept(formulas: [Formula], visible: World) -> Bool {
-  lines = formulas.flat_map(formula => formula.lines())
-  var world = copy visible
-  for p_value in around(crossings(lines, visible), 4) {
-    world.numbers[p] = p_value
-    world.numbers[q] = 0
-    slanted = lines.filter(line => line.coefficients[q] != 0)
-    for q_value in around(slanted.map(line => -line.value(world) / line.coefficients[q]), 1) {
-      world.numbers[q] = q_value
-      for options in 0..9 {
-        world.options[tier] = options / 3
-        world.options[grade] = options % 3
-        if formulas.all(formula => formula.is_true(world)) { return true }
-      }
-    }
-  }
-
-  false
-}
-
-// The values of p at which two lines cross, or one runs along q.
-fn crossings(lines: [Line], visible: World) -> List<Int> {
-  var found = List<Int>()
-  for a in lines {
-    if a.coefficients[q] == 0 and a.coefficients[p] != 0 {
-      found.push(-a.value(visible) / a.coefficients[p])
-    }
-
-    for b in lines {
-      determinant = a.coefficients[p] * b.coefficients[q] - b.coefficients[p] * a.coefficients[q]
-      rest = b.value(visible) * a.coefficients[q] - a.value(visible) * b.coefficients[q]
-      if determinant > 0 { found.push(rest / determinant) }
-    }
-  }
-
-  found
-}
-
-fn around(values: [Int], step: Int) -> Set<Int> {
-  var all = Set.of([0])
-  for value in values { all.extend([value - step, value, value + step]) }
-  all
 }

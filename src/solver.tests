@@ -1,5 +1,6 @@
 import random
-import ./model { World, could_accept, draw_formula }
+import ./model { World, draw_formula }
+import ./model_search { could_accept }
 import ./parser { parse_rules }
 import ./samples { condition_of, sample_fields }
 

@@ -2,9 +2,10 @@
 
 import random { Rng }
 import saferules { ClientRules, Rules, Values }
-import ../src/model { Formula, World, could_accept, draw_formula, unit }
+import ../src/model { Formula, World, draw_formula, draw_link, unit }
+import ../src/model_search { could_accept, could_still_break }
 
-// Draws the public and the known values, in halves so that ties are common.
+// Draws the public and the known values, mostly in halves so that ties are common.
 fn draw_visible(edit rng: Rng, known: World? = none) -> World {
   var world = World {}
   for i in 0..3 { world.numbers[i] = draw_number(edit rng) }
@@ -17,12 +18,14 @@ fn draw_visible(edit rng: Rng, known: World? = none) -> World {
 }
 
 fn draw_secrets(edit rng: Rng, take world: World) -> World {
-  for i in 3..5 { world.numbers[i] = draw_number(edit rng) }
+  for i in 3..6 { world.numbers[i] = draw_number(edit rng) }
   for i in 2..4 { world.options[i] = rng.below(3) }
   world
 }
 
-fn draw_number(edit rng: Rng) -> Int { (rng.below(13) - 6) * unit / 2 }
+fn draw_number(edit rng: Rng) -> Int {
+  (rng.below(13) - 6) * unit / if rng.below(8) == 0 { 3 } else { 2 }
+}
 
 fn values_in(world: World) -> Values {
   var values = Values()
@@ -33,15 +36,31 @@ fn values_in(world: World) -> Values {
 
 data Sample { formulas: Map<Text, Formula>, rules: Rules, known: World }
 
+// Rules that are drawn freely tend to conflict, or to imply nothing together. So most samples keep
+// only those that one set of values passes, and half begin by linking x to y through p, q and s.
 fn draw_sample(edit rng: Rng) -> Sample {
+  known = draw_visible(edit rng)
+  planted = draw_secrets(edit rng, known)
+  may_conflict = rng.below(6) == 0
+  path = [0, 3, 4, 5, 1]
+  links = rng.below(2) * 4
+  count = links + 1 + rng.below(9 - links)
+
   var formulas = Map<Text, Formula>(), text = "{model.declarations}"
-  for i in 0..=rng.below(9) {
-    formula = draw_formula(edit rng, rng.below(4))
-    text += "\nrule r{i}: {formula.source()}"
-    formulas["r{i}"] = formula
+  while formulas.size < count {
+    at = formulas.size
+    formula = if at < links and rng.below(20) > 0 {
+      draw_link(edit rng, path[at], path[at + 1])
+    } else {
+      draw_formula(edit rng, rng.below(4))
+    }
+
+    if not may_conflict and not formula.is_true(planted) { continue }
+    text += "\nrule r{at}: {formula.source()}"
+    formulas["r{at}"] = formula
   }
 
-  Sample { formulas, rules: Rules.parse(text), known: draw_visible(edit rng) }
+  Sample { formulas, rules: Rules.parse(text), known }
 }
 
 test "the client accepts exactly the entries that some private values would" (seed: u64) {
@@ -85,6 +104,6 @@ test "what's sent has no private name, and doesn't change with the private value
   sent = "{sample.rules.split(values_in(draw_secrets(edit rng, sample.known))).client}"
   expect sent == "{sample.rules.split(values_in(draw_secrets(edit rng, sample.known))).client}"
   for word in sent.split_in(ascii_set(" \n():,")) {
-    expect word is not "p" | "q" | "tier" | "grade" | "k" | "region"
+    expect word is not "p" | "q" | "s" | "tier" | "grade" | "k" | "region"
   }
 }
