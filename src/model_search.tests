@@ -130,21 +130,26 @@ fn can_meet_tests(goals: [Goal]) -> Bool {
 }
 
 // An unknown has a value just if each of its lower bounds leaves room beneath each upper one.
-fn can_meet_rows(take rows: List<Row>) -> Bool {
-  for at in reverse 1..row_size {
-    var next = rows.filter(row => row.numbers[at].is_zero())
-    for low in rows.filter(row => row.numbers[at].sign() > 0) {
-      for high in rows.filter(row => row.numbers[at].sign() < 0) {
-        numbers = List.filled_by(at, i => {
-          high.numbers[i].mul(low.numbers[at]).sub(low.numbers[i].mul(high.numbers[at]))
-        })
+fn can_meet_rows(rows: [Row]) -> Bool {
+  unknowns =
+    List.filled_by(row_size - 1, i => i + 1).filter(at => with_sign(rows, at, 0).size < rows.size)
+  at = unknowns.min_by(each => with_sign(rows, each, 1).size * with_sign(rows, each, -1).size)
+    else return rows.all(row => row.numbers[0].sign() >= if row.is_strict { 1 } else { 0 })
 
-        next.push_unique(Row { numbers, is_strict: low.is_strict or high.is_strict })
-      }
+  var next = with_sign(rows, at, 0)
+  for low in with_sign(rows, at, 1) {
+    for high in with_sign(rows, at, -1) {
+      numbers = List.filled_by(row_size, i => {
+        high.numbers[i].mul(low.numbers[at]).sub(low.numbers[i].mul(high.numbers[at]))
+      })
+
+      next.push(Row { numbers, is_strict: low.is_strict or high.is_strict })
     }
-
-    rows = next
   }
 
-  rows.all(row => row.numbers[0].sign() >= if row.is_strict { 1 } else { 0 })
+  can_meet_rows(next)
+}
+
+fn with_sign(rows: [Row], unknown: Int, sign: Int) -> List<Row> {
+  rows.filter(row => row.numbers[unknown].sign() == sign)
 }

@@ -34,7 +34,7 @@ fn values_in(world: World) -> Values {
   values
 }
 
-data Sample { formulas: Map<Text, Formula>, rules: Rules, known: World }
+data Sample { formulas: Map<Text, Formula>, text: Text, rules: Rules, known: World }
 
 // Rules that are drawn freely tend to conflict, or to imply nothing together. So most samples keep
 // only those that one set of values passes, and half begin by linking x to y through p, q and s.
@@ -60,7 +60,7 @@ fn draw_sample(edit rng: Rng) -> Sample {
     formulas["r{at}"] = formula
   }
 
-  Sample { formulas, rules: Rules.parse(text), known }
+  Sample { formulas, text, rules: Rules.parse(text), known }
 }
 
 test "the client accepts exactly the entries that some private values would" (seed: u64) {
@@ -96,6 +96,50 @@ test "an entry that passes the client only breaks rules that were left for the s
       expect broken.all(name => split.server_checks.has(name))
     }
   }
+}
+
+test "just the rules that could still break are left for the server" (seed: u64) {
+  var rng = random.new(seed)
+  sample = draw_sample(edit rng)
+  formulas = sample.formulas.values()
+  needed =
+    sample.formulas.filter((_, formula) => could_still_break(formula, formulas, sample.known))
+  expect sample.rules.split(values_in(sample.known)).server_checks == needed.keys()
+}
+
+// The claims leave out the rule `false`, so this matters most when the rules conflict.
+test "no client rule mixes two sets of rules that share no field" (seed: u64) {
+  var rng = random.new(seed)
+  sample = draw_sample(edit rng)
+  rules = Rules.parse("""
+    public other: number private secret: number
+    rule before: other < secret
+    {sample.text}
+    rule after: secret < 5 or secret = 7
+    """)
+
+  for each in rules.split(values_in(sample.known)).client.rules() {
+    expect each.sources == ["after", "before"]
+      or each.sources.all(name => sample.formulas.has(name))
+    expect not each.sources.is_empty()
+  }
+}
+
+type Price = Int where 0 <= it <= 5
+type Prices = List<Price> where 1 <= it.size <= 8
+
+// All of these rules are linked, so the claims would let a client rule name every one.
+test "a rule that's derived from one row of a table names no other row" (prices: Prices) {
+  options = List.filled_by(prices.size + 1, i => "c{i}").join(", ")
+  var text =
+    "public country: [{options}] public bid: number private price: number rule enough: bid >= price"
+  for i, price in prices {
+    text += " rule row{i}: if country is c{i} then {price} <= price <= 9"
+  }
+
+  client = Rules.parse(text).split(Values()).client
+  expect client.rules().map(each => each.sources).sorted()
+    == List.filled_by(prices.size, i => List<Text>() + ["enough", "row{i}"])
 }
 
 test "what's sent has no private name, and doesn't change with the private values" (seed: u64) {
