@@ -47,6 +47,11 @@ pub fn Rules.parse(text: Str) -> Rules fails ParseError {
 // Returns the names of the rules that an entry breaks, so an empty list accepts it. `entry` has the
 // public fields, and `facts` the known and private ones. Any other value in either is ignored.
 pub fn Rules.check(self, entry: Values, facts: Values) -> List<Text> fails BadEntry | BadFact {
+  // The failure that's safe to show never names one of the server's fields.
+  claim if fails BadEntry(bad) {
+    any _, field in @fields { field.name == bad.field and field.visibility == :public }
+  }
+
   claim if succeeds { @has_known_values(facts) }
   claim if succeeds {
     any at: Valuation {

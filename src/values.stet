@@ -37,6 +37,10 @@ pub fn Unreadable.in_facts(self) -> BadFact { BadFact { field: @field.name, prob
 // Reads these fields, and no others.
 pub fn read_point(fields: Fields, entry: Values, facts: Values) -> Point fails Unreadable {
   claim fails == any _, field in fields { value_of(field, text_of(field, entry, facts)) is none }
+  claim if fails Unreadable(bad) {
+    any _, field in fields { field == bad.field }
+  }
+
   claim if succeeds {
     every id: FieldId { fields.has(id) or result.option(id) == 0 }
   }
@@ -77,6 +81,10 @@ fn point_of(fields: Fields, texts: [Text?]) -> Point fails Unreadable {
     every at, each in fields.entry_list() {
       has_value(values_at(result), each.key, value_of(each.value, texts[at]))
     }
+  }
+
+  claim if fails Unreadable(bad) {
+    any _, field in fields { field == bad.field }
   }
 
   claim if succeeds {

@@ -1,5 +1,6 @@
 // Tries each rule in NOTES.md on random rule sets, through the package's public calls.
 
+import json
 import random { Rng }
 import saferules { ClientRules, Rules, Values }
 import ../src/model { Formula, World, draw_formula, draw_link, unit }
@@ -68,6 +69,7 @@ test "the client accepts exactly the entries that some private values would" (se
   sample = draw_sample(edit rng)
   sent = sample.rules.split(values_in(sample.known)).client
   received = ClientRules.parse("{sent}")
+  expect json.decode<ClientRules>(json.encode(sent)) == received
   for _ in 0..20 {
     world = draw_visible(edit rng, sample.known)
     broken = received.check(values_in(world))
