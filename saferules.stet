@@ -8,17 +8,17 @@ import scan
 import ./src/compare { are_equivalent, say_the_same }
 import ./src/condition { other_fields_dont_matter }
 import ./src/derive {
-  Derivation, all_pass, blames_rightly, breaks_exactly, breaks_only, could_pass, look_the_same,
-  derive, is_possible, names_fairly,
+  Derivation, all_pass, blames_rightly, breaks_exactly, breaks_only, could_pass, derive,
+  is_possible, look_the_same, names_fairly,
 }
 import ./src/parser { parse_client, parse_rules }
 import ./src/point { Fields, Point, fields_with }
 import ./src/printer { client_text, condition_text }
 import ./src/rule { Derived, Rule, all_accept }
+import ./src/valuation { Valuation, values_at }
 import ./src/values {
   agreeing_points_have_same_values, has_given, has_values, read_point, same_values_agree, value_of,
 }
-import ./src/valuation { Valuation, values_at }
 
 // Each field's value, by the field's name. A number is written as in "12", "-0.25" or "1/3".
 pub type Values = values.Values

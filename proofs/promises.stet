@@ -62,12 +62,6 @@ proof fn known_point_has_the_facts(fields: Fields, facts: Values, known: Point) 
     if at.fits(fields) {
       is_possible(at, fields, known) == has_given(at, fields, :known, facts)
     }
-  } by {
-    if has_given(at, fields, :known, facts) {
-      same_values_agree(at, values_at(known), fields, :known, facts)
-    } else if is_possible(at, fields, known) {
-      agreeing_points_have_same_values(values_at(known), at, fields, :known, facts)
-    }
   }
 }
 

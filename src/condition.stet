@@ -1,6 +1,6 @@
 // Conditions: comparisons and category tests, joined by "and" and "or".
 
-import ./linear { Inequality, Linear, same_sign, slope_is_coefficient }
+import ./linear { Inequality, same_sign, slope_is_coefficient }
 import ./point { FieldId, Fields, Mention, Point }
 import ./valuation { Valuation, values_at }
 
@@ -130,10 +130,6 @@ pub fn join(joiner: Joiner, take conditions: List<Condition>) -> Condition {
       group_holds(joiner, parts, point) == group_holds(joiner, (old conditions)[..at], point)
     }
 
-    invariant every mention: Mention {
-      if all_lack(old conditions, mention) { all_lack(parts, mention) }
-    }
-
     match condition {
       :group(inner, nested) if inner == joiner => add_parts(joiner, edit parts, nested)
       :group(inner, []) => return :group(inner, [])
@@ -253,12 +249,7 @@ pub fn Condition.fields(self) -> Set<FieldId> {
 
   var fields = Set<FieldId>()
   match self {
-    :compare(inequality) => {
-      for term in inequality.excess.terms { fields.add(term.field) }
-      prove every field: FieldId { fields.has(field) or inequality.excess.slope(field) == 0 } by {
-        slope_is_coefficient(inequality.excess, field)
-      }
-    }
+    :compare(inequality) => for term in inequality.excess.terms { fields.add(term.field) }
     :member(membership) => fields.add(membership.field)
     :group(_, parts) => for at, part in parts {
       invariant every mention: Mention {

@@ -8,15 +8,15 @@ import ./eliminate_category { without_category }
 import ./eliminate_number { without_number }
 import ./point { FieldId, Fields, Mention, Point }
 import ./rule {
-  Derived, Ingredient, Rule, Scenario, adds_nothing, all_accept, all_right, can_pass, entails,
-  loses_nothing, joined, none_has,
+  Derived, Rule, Scenario, adds_nothing, all_accept, all_right, entails, joined, loses_nothing,
+  none_has,
 }
-import ./sources { Divide, is_private, kept_divide_splits_sources, names_only, stays_on_its_side }
 import ./shallow { readable_depth, shallow }
 import ./simplify { minimized, without_redundant }
-import ./solver { Conflict, Solver, has_exception, is_conflict }
+import ./solver { Conflict, Solver }
+import ./sources { Divide, is_private, kept_divide_splits_sources, names_only, stays_on_its_side }
 import ./substitute { with_number, with_option }
-import ./valuation { Valuation, agreement_carries, values_at }
+import ./valuation { Valuation, values_at }
 
 pub data Derivation { client_rules: List<Derived>, server_checks: List<Text> }
 
@@ -117,11 +117,12 @@ pub fn derive(fields: Fields, originals: [Rule], known: Point) -> Derivation {
 
   var rules = List<Rule>()
   for at, each in originals {
-    // Each rule keeps its name, and its meaning wherever the known fields have their values.
+    // Each rule keeps its name, and mentions nothing new.
     invariant rules.size == at
     invariant every i in 0..at { rules[i].name == originals[i].name }
     invariant every i in 0..at { rules[i].condition.is_within(originals[i].condition) }
-    invariant every each in rules { ignores_known(each.condition, fields) }
+
+    // It also keeps its meaning, wherever the known fields have their values.
     invariant every point: Valuation {
       if is_possible(point, fields, known) {
         every i in 0..at {
@@ -134,13 +135,9 @@ pub fn derive(fields: Fields, originals: [Rule], known: Point) -> Derivation {
   }
 
   derivation = without_private(fields, rules)
-  prove every scenario: Scenario {
-    if is_possible(scenario.point, fields, known) and passes(originals, scenario) {
-      all_right(derivation.client_rules, scenario)
-    }
-  }
 
-  proof right_rules_blame_rightly(derivation.client_rules, originals, fields, known)
+  // The solver's example of a broken rule has any known values, so they're replaced by the real
+  // ones.
   prove every i in 0..rules.size {
     if is_undecided(rules[i], derivation.client_rules, fields) {
       can_still_break(originals[i], derivation.client_rules, fields, known)
@@ -149,6 +146,7 @@ pub fn derive(fields: Fields, originals: [Rule], known: Point) -> Derivation {
     known_values_fit_in(rules[i], originals[i], derivation.client_rules, fields, known)
   }
 
+  // Changing the private values leaves the known ones as they were.
   prove every point: Valuation {
     every other: Valuation {
       if is_possible(point, fields, known)
@@ -158,9 +156,6 @@ pub fn derive(fields: Fields, originals: [Rule], known: Point) -> Derivation {
         all_pass(originals, other)
       }
     }
-  } by {
-    agreement_carries(other, point, values_at(known))
-    prove is_possible(other, fields, known)
   }
 
   derivation
@@ -299,10 +294,13 @@ fn public_part(solver: Solver, take rules: List<Derived>) -> List<Derived> {
 
   while next_to_eliminate(solver.fields, rules) is some(field) {
     invariant entails(solver.fields, old rules, rules) and adds_nothing(old rules, rules)
-    invariant keeps_all(solver.fields, old rules, rules)
     invariant every divide: Divide {
       if divide.is_kept_by(solver.fields, old rules) { divide.is_kept_by(solver.fields, rules) }
     }
+
+    // Wherever the rules so far pass, the fields that are gone have values that pass the first
+    // ones.
+    invariant keeps_all(solver.fields, old rules, rules)
 
     involved = rules.filter(each => each.condition.mentions(field))
     implied = without_field(solver, involved, field)
@@ -340,8 +338,13 @@ fn next_to_eliminate(fields: Fields, rules: [Derived]) -> FieldId? {
 
   var neighbors = Map<FieldId, Set<FieldId>>()
   for each in rules {
+    // This and the next are stated because the prover is slow to find them.
+    invariant every id, _ in neighbors { is_private(fields, id) }
+
     mentioned = each.condition.fields()
     for field in mentioned {
+      invariant every id, _ in neighbors { is_private(fields, id) }
+
       if fields[field].visibility == :private {
         neighbors.get_or_insert(field, Set()).add_all(mentioned)
       }
@@ -381,6 +384,7 @@ fn merged_by_sources(pieces: [Derived]) -> List<Derived> {
   merged
 }
 
+// Makes each rule shallow enough for a client to read.
 fn readable(rules: [Derived]) -> List<Derived> {
   claim every point: Valuation { all_accept(result, point) == all_accept(rules, point) }
   claim every scenario: Scenario {

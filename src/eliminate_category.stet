@@ -2,11 +2,11 @@
 //
 // Each option turns the rules into one *case*, and all the rules of some case have to hold.
 
-import ./condition { constant, either, ignored_fields_dont_matter, join }
+import ./condition { constant, ignored_fields_dont_matter }
 import ./point { FieldId, option_count }
 import ./rule {
-  Derived, Ingredient, Scenario, adds_nothing, all_accept, all_right, can_pass, entails,
-  loses_nothing, joined, none_has,
+  Derived, Ingredient, Scenario, adds_nothing, all_accept, all_right, can_pass, entails, joined,
+  loses_nothing, none_has,
 }
 import ./simplify { minimized }
 import ./solver { Solver }
@@ -41,8 +41,6 @@ pub fn without_category(solver: Solver, rules: [Derived], field: FieldId) -> Lis
       if none_has(rules, ingredient) { no_case_has(cases, ingredient) }
     }
 
-    invariant every case in cases { loses_nothing(solver.fields, rules, field, case) }
-
     cases.push(case_of(solver, rules, field, option))
   }
 
@@ -71,7 +69,6 @@ fn case_of(solver: Solver, rules: [Derived], field: FieldId, option: Size) -> Li
     }
   } by {
     chosen = point.with_option(field, option)
-    prove chosen.fits(solver.fields)
     prove every i in 0..rules.size { rules[i].condition.holds(chosen) } by {
       ignored_fields_dont_matter(settled[i].condition, chosen, point)
     }
@@ -124,21 +121,8 @@ fn each_pair(left: [Derived], right: [Derived]) -> List<Derived> {
   }
 
   var pairs = List<Derived>()
-  for i, a in left {
-    invariant every point: Valuation {
-      if all_accept(pairs, point) { all_accept(left[..i], point) or all_accept(right, point) }
-    }
-
-    for j, b in right {
-      invariant every point: Valuation {
-        if all_accept(pairs, point) {
-          (all_accept(left[..i], point) or all_accept(right, point))
-            and (a.condition.holds(point) or all_accept(right[..j], point))
-        }
-      }
-
-      pairs.push(joined(:any, [copy a, copy b]))
-    }
+  for a in left {
+    for b in right { pairs.push(joined(:any, [copy a, copy b])) }
   }
 
   pairs

@@ -9,22 +9,22 @@
 
 part proofs/eliminate_number
 
+import ./condition {
+  Condition, Joiner, all_hold, comparison, constant, group_holds, join, weaker_parts,
+}
 import ./line {
   Line, bound_can_be_met, bound_is_one_sided, floor_holds_above, is_at_most, is_floor, is_unbounded,
   start_is_the_point, unbounded_is_level,
 }
-import ./condition {
-  Condition, Joiner, all_hold, comparison, constant, group_holds, join, weaker_parts,
-}
 import ./linear { Inequality, room_between }
-import ./point { FieldId, Mention, Point }
+import ./point { FieldId, Mention }
 import ./rule {
   Derived, Ingredient, Scenario, adds_nothing, all_accept, all_right, can_pass, entails,
   loses_nothing, none_has,
 }
 import ./simplify { additions, minimized }
 import ./solver { Solver }
-import ./valuation { Ratio, Valuation, values_at }
+import ./valuation { Ratio, Valuation }
 
 pub fn without_number(solver: Solver, rules: [Derived], field: FieldId) -> List<Derived> {
   claim entails(solver.fields, rules, result) and adds_nothing(rules, result)
@@ -39,6 +39,8 @@ pub fn without_number(solver: Solver, rules: [Derived], field: FieldId) -> List<
     invariant entails(solver.fields, rules, floors) and entails(solver.fields, rules, candidates)
     invariant adds_nothing(rules, floors) and adds_nothing(rules, candidates)
     invariant are_floors(floors, field) and are_floors(candidates, field)
+
+    // Each floor has been raised by each rule, and the other floors or the candidates imply that.
     invariant every line: Line {
       every number: Ratio {
         if line.field == field
@@ -260,8 +262,6 @@ fn beneath(floor: Condition, upper: Inequality, field: FieldId) -> Condition {
         if upper.holds(point) and group_holds(joiner, parts, point) {
           group_holds(joiner, weaker, point)
         }
-      } by {
-        weaker_parts(joiner, parts, weaker, point)
       }
 
       prove every line: Line {
@@ -328,7 +328,6 @@ fn when_huge(floor: Condition, field: FieldId) -> Condition {
         }
       } by {
         anything: Condition = :group(:all, [])
-        prove anything.holds(line.at(line.start()))
         group_can_hold_with(joiner, parts, weaker, anything, line)
       }
 

@@ -1,6 +1,6 @@
 // For proofs: what happens to a condition as one number moves, and the other fields stay put.
 
-import ./condition { Condition, all_hold, ignored_fields_dont_matter }
+import ./condition { Condition, ignored_fields_dont_matter }
 import ./linear { Inequality, Linear, Term, room_at, total_of }
 import ./point { FieldId, Mention }
 import ./valuation { Ratio, Valuation, unit }
@@ -46,11 +46,6 @@ proof fn is_straight(expression: Linear, line: Line, number: Ratio) {
 
   total_is_straight(expression.terms, line, number)
   prove expression.slope(line.field) == total_of(expression.terms, unit(line.field))
-  prove line.at(number).denominator() == line.point.denominator() * number.denominator
-  unfold line.rate(expression)
-  unfold line.intercept(expression)
-  prove expression.value(line.at(number))
-    == line.rate(expression) * number.numerator + line.intercept(expression) * number.denominator
 }
 
 proof fn total_is_straight(terms: [Term], line: Line, number: Ratio) {
@@ -79,26 +74,6 @@ pub proof fn bound_is_one_sided(bound: Inequality, line: Line, low: Ratio, high:
 
   is_straight(bound.excess, line, low)
   is_straight(bound.excess, line, high)
-  sign_follows_rate(line.rate(bound.excess), line.intercept(bound.excess), low, high)
-}
-
-proof fn sign_follows_rate(rate: Int, intercept: Int, low: Ratio, high: Ratio) {
-  require is_at_most(low, high)
-  claim if rate >= 0 {
-    sign_at(rate, intercept, low) <= sign_at(rate, intercept, high)
-  }
-
-  claim if rate <= 0 {
-    sign_at(rate, intercept, low) >= sign_at(rate, intercept, high)
-  }
-
-  at_low = rate * low.numerator + intercept * low.denominator
-  at_high = rate * high.numerator + intercept * high.denominator
-  gap = high.numerator * low.denominator - low.numerator * high.denominator
-  prove at_high * low.denominator - at_low * high.denominator == rate * gap
-  prove (rate * gap).sign() == 0 or (rate * gap).sign() == rate.sign()
-  prove (at_high * low.denominator).sign() == at_high.sign()
-  prove (at_low * high.denominator).sign() == at_low.sign()
 }
 
 pub proof fn bound_can_be_met(bound: Inequality, line: Line) {
@@ -113,8 +88,6 @@ pub proof fn bound_can_be_met(bound: Inequality, line: Line) {
   }
 
   is_straight(bound.excess, line, number)
-  prove rate * number.numerator + intercept * number.denominator == rate.abs()
-  prove bound.holds(line.at(number))
 }
 
 pub spec fn can_meet_both(lower: Inequality, upper: Inequality, line: Line) -> Bool {
@@ -134,18 +107,11 @@ pub proof fn room_is_enough(lower: Inequality, upper: Inequality, line: Line) {
 
   (rise, fall) = (line.rate(lower.excess), -line.rate(upper.excess))
   (low, high) = (line.intercept(lower.excess), line.intercept(upper.excess))
-  prove rise * high + fall * low == room * line.point.denominator() by {
-    unfold line.rate(lower.excess)
-    unfold line.rate(upper.excess)
-    unfold line.intercept(lower.excess)
-    unfold line.intercept(upper.excess)
-  }
+  prove rise * high + fall * low == room * line.point.denominator()
 
-  prove (rise * high + fall * low).sign() == room.sign()
   middle = halfway(rise, low, fall, high)
   is_straight(lower.excess, line, middle)
   is_straight(upper.excess, line, middle)
-  prove lower.holds(line.at(middle)) and upper.holds(line.at(middle))
 }
 
 spec fn halfway(rise: Int, low: Int, fall: Int, high: Int) -> Ratio {

@@ -62,14 +62,12 @@ pub fn Linear.with_constant(take self, take constant: Integer) -> Linear {
 pub fn Linear.mentions(self, field: FieldId) -> Bool {
   claim result == (@slope(field) != 0)
 
-  proof slope_is_coefficient(self, field)
   @terms.any(term => term.field == field)
 }
 
 pub fn Linear.coefficient(self, field: FieldId) -> Integer {
   claim result.value() == @slope(field)
 
-  proof slope_is_coefficient(self, field)
   @terms.first_where(term => term.field == field)?.coefficient else zero
 }
 

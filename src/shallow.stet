@@ -2,8 +2,7 @@
 // accepted can be, since it's written out with more parentheses, and elimination can put one rule
 // inside another.
 
-import ./condition { Condition, all_lack, both, constant, either, group_holds, join, weaker_parts }
-import ./point { Mention }
+import ./condition { Condition, both, constant, either, group_holds, join }
 import ./valuation { Valuation }
 
 // Two levels of groups are written with at most three levels of parentheses and "then", so this
@@ -24,9 +23,6 @@ pub fn shallow(condition: Condition, limit: Int) -> Condition {
   shallower = parts.map(part => shallow(part, limit - 3))
   prove every point: Valuation {
     group_holds(joiner, shallower, point) == cut.middle.holds(point)
-  } by {
-    weaker_parts(joiner, parts, shallower, point)
-    weaker_parts(joiner, shallower, parts, point)
   }
 
   either(

@@ -4,7 +4,7 @@ import ./condition { Condition, all_hold, all_lack, constant, join }
 import ./point { Mention }
 import ./rule { Derived, all_accept, entails, is_as_strict, mixes_nothing }
 import ./solver { Solver }
-import ./valuation { Valuation, values_at }
+import ./valuation { Valuation }
 
 // Drops each test that can't affect a condition's answer, so "x < 1/2 or x < 2" becomes "x < 2".
 pub fn simplified(solver: Solver, condition: Condition) -> Condition {
@@ -82,7 +82,6 @@ pub fn additions(
 
   var assumed = known.map(each => each.condition), added = List<Derived>()
   for at, candidate in candidates {
-    invariant mixes_nothing(candidates, added)
     invariant every point: Valuation {
       if point.fits(solver.fields) and all_accept(known, point) and all_accept(added, point) {
         all_hold(assumed, point) and all_accept(candidates[..at], point)
@@ -105,8 +104,6 @@ pub fn without_redundant(solver: Solver, rules: [Derived]) -> List<Derived> {
 
   var assumed = rules.map(each => each.condition), kept = List<Derived>()
   for at, each in reverse rules {
-    invariant assumed.size == rules.size
-    invariant every i in 0..at { identical(assumed[i], rules[i].condition) }
     invariant every point: Valuation {
       if all_accept(kept, point) { all_hold(assumed[at..], point) }
     }

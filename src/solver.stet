@@ -119,10 +119,6 @@ fn Solver.meet_tests(self, assumed: [Condition], edit attempt: Attempt) -> Confl
   claim if values_at((old attempt).point).fits(@fields) { values_at(attempt.point).fits(@fields) }
 
   loop {
-    invariant if values_at((old attempt).point).fits(@fields) {
-      values_at(attempt.point).fits(@fields)
-    }
-
     at = try assumed.find_last_where(
       each => each is not :group(_, _) and not each.accepts(attempt.point)
     )

@@ -1,11 +1,11 @@
 // Puts a value in place of a field.
 
-import ./condition { Condition, comparison, constant, group_holds, join, weaker_parts }
+import ./condition { Condition, comparison, constant, group_holds, join }
 import ./fraction { Fraction }
 import ./line { is_unbounded }
 import ./linear { Inequality, Linear }
-import ./point { FieldId, Mention, Point }
-import ./valuation { Valuation, values_at }
+import ./point { FieldId, Mention }
+import ./valuation { Valuation }
 
 pub fn with_option(condition: Condition, field: FieldId, option: Size) -> Condition {
   claim result.is_within(condition) and result.lacks(Mention { field, role: :category })
@@ -23,9 +23,6 @@ pub fn with_option(condition: Condition, field: FieldId, option: Size) -> Condit
         if point.option(field) == option {
           group_holds(joiner, settled, point) == group_holds(joiner, parts, point)
         }
-      } by {
-        weaker_parts(joiner, parts, settled, point)
-        weaker_parts(joiner, settled, parts, point)
       }
 
       join(joiner, settled)
@@ -64,9 +61,6 @@ fn with_equation(condition: Condition, field: FieldId, equation: Linear) -> Cond
         if equation.value(point) == 0 {
           group_holds(joiner, settled, point) == group_holds(joiner, parts, point)
         }
-      } by {
-        weaker_parts(joiner, parts, settled, point)
-        weaker_parts(joiner, settled, parts, point)
       }
 
       join(joiner, settled)

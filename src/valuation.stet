@@ -143,20 +143,5 @@ pub spec fn Valuation.overlaid(self, other: Valuation, fields: [FieldId]) -> Val
 pub proof fn agreement_carries(a: Valuation, b: Valuation, c: Valuation) {
   claim every id: FieldId {
     if a.agrees_with(b, id) and b.agrees_with(c, id) { a.agrees_with(c, id) }
-  } by {
-    equal_ratios(
-      a.numerator(id),
-      a.denominator(),
-      b.numerator(id),
-      b.denominator(),
-      c.numerator(id),
-      c.denominator(),
-    )
   }
-}
-
-// If a/x equals b/y, and that equals c/z, then a/x equals c/z.
-pub proof fn equal_ratios(a: Int, x: Int, b: Int, y: Int, c: Int, z: Int) {
-  require y > 0
-  claim if a * y == b * x and b * z == c * y { a * z == c * x }
 }

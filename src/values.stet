@@ -2,7 +2,7 @@
 
 import ./fraction { Fraction }
 import ./point { Field, FieldId, Fields, Point, Visibility }
-import ./valuation { Valuation, equal_ratios, values_at }
+import ./valuation { Valuation, values_at }
 
 // Each field's value, by the field's name.
 pub type Values = Map<Text, Text>
@@ -169,14 +169,7 @@ pub proof fn same_values_agree(
   require has_given(a, fields, visibility, given), has_given(b, fields, visibility, given)
   claim every id, field in fields {
     if field.visibility == visibility { a.agrees_with(b, id) }
-  } by {
-    same_value_agrees(a, b, id, value_of(field, given.get(field.name)))
   }
-}
-
-proof fn same_value_agrees(a: Valuation, b: Valuation, id: FieldId, value: Value?) {
-  require has_value(a, id, value), has_value(b, id, value)
-  claim a.agrees_with(b, id)
 }
 
 pub proof fn agreeing_points_have_same_values(
@@ -189,26 +182,4 @@ pub proof fn agreeing_points_have_same_values(
   require has_given(a, fields, visibility, given)
   require every id, field in fields { field.visibility != visibility or b.agrees_with(a, id) }
   claim has_given(b, fields, visibility, given)
-
-  prove every id, field in fields {
-    if field.visibility == visibility { has_value(b, id, value_of(field, given.get(field.name))) }
-  } by {
-    agreeing_point_has_value(a, b, id, value_of(field, given.get(field.name)))
-  }
-}
-
-proof fn agreeing_point_has_value(a: Valuation, b: Valuation, id: FieldId, value: Value?) {
-  require has_value(a, id, value), b.agrees_with(a, id)
-  claim has_value(b, id, value)
-
-  if value is some(:number(number)) {
-    equal_ratios(
-      b.numerator(id),
-      b.denominator(),
-      a.numerator(id),
-      a.denominator(),
-      number.numerator.value(),
-      number.denominator.value(),
-    )
-  }
 }

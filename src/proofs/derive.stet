@@ -63,9 +63,6 @@ proof fn known_values_fit_in(
     real = with_known_values(point, fields, known)
     prove is_possible(real, fields, known)
     ignored_fields_dont_matter(rule.condition, real, point)
-    prove every each in derived { each.condition.holds(real) } by {
-      ignored_fields_dont_matter(each.condition, real, point)
-    }
   }
 }
 
@@ -143,24 +140,5 @@ proof fn one_more_field(
         }
       }
     }
-  } by {
-    agreement_carries(other, changed, point)
-  }
-}
-
-proof fn right_rules_blame_rightly(
-  derived: [Derived],
-  originals: [Rule],
-  fields: Fields,
-  known: Point,
-) {
-  require every scenario: Scenario {
-    if is_possible(scenario.point, fields, known) and passes(originals, scenario) {
-      all_right(derived, scenario)
-    }
-  }
-
-  claim every point: Valuation {
-    if is_possible(point, fields, known) { blames_rightly(derived, originals, point) }
   }
 }

@@ -66,7 +66,6 @@ proof fn floors_hold_together(floors: [Condition], other: Condition, line: Line)
   if floors.last() is some(last) {
     rest = floors[..floors.size - 1]
     floors_hold_together(rest, other, line)
-    prove can_hold_with(last, other, line)
     prove every a: Ratio {
       every b: Ratio {
         if all_hold(rest, line.at(a)) and last.holds(line.at(b)) {
@@ -74,6 +73,7 @@ proof fn floors_hold_together(floors: [Condition], other: Condition, line: Line)
         }
       }
     } by {
+      // The higher of the two numbers meets the other's floors too.
       if is_at_most(a, b) {
         prove every floor in rest { floor.holds(line.at(b)) } by {
           floor_holds_above(floor, line, a, b)
@@ -113,9 +113,7 @@ proof fn some_floor_is_highest(floors: [Derived], line: Line) {
 
   last = floors[floors.size - 1]
   rest = floors[..floors.size - 1]
-  if rest.size == 0 {
-    prove is_highest(last.condition, floors, line)
-  } else {
+  if rest.size > 0 {
     some_floor_is_highest(rest, line)
     prove every floor in rest {
       if is_highest(floor.condition, rest, line) {
@@ -148,6 +146,7 @@ proof fn one_floor_is_higher(a: Condition, b: Condition, line: Line) {
       if a.holds(line.at(m)) and b.holds(line.at(n)) { a.holds(line.at(n)) or b.holds(line.at(m)) }
     }
   } by {
+    // The higher of the two numbers meets both floors.
     if is_at_most(m, n) {
       floor_holds_above(a, line, m, n)
     } else {
@@ -242,7 +241,6 @@ proof fn floors_are_enough(
         any number: Ratio { all_accept(rules, line.at(number)) }
       }
     } by {
-      prove can_break(floor.condition, line)
       some_number_is_low_for_all(ceilings, floor.condition, line)
       prove every number: Ratio {
         if floor.condition.holds(line.at(number))

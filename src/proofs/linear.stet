@@ -15,22 +15,6 @@ pub proof fn slope_is_coefficient(expression: Linear, field: FieldId) {
   }
 
   claim expression.slope(field) == 0 or any term in expression.terms { term.field == field }
-
-  unit_picks_a_term(expression.terms, field)
-}
-
-proof fn unit_picks_a_term(terms: [Term], field: FieldId) {
-  require are_tidy(terms)
-  claim every term in terms {
-    if term.field == field { total_of(terms, unit(field)) == term.coefficient.value() }
-  }
-
-  claim total_of(terms, unit(field)) == 0 or any term in terms { term.field == field }
-
-  if terms.last() is some(last) {
-    unit_picks_a_term(terms[..terms.size - 1], field)
-    prove last.value(unit(field)) == if last.field == field { last.coefficient.value() } else { 0 }
-  }
 }
 
 proof fn one_more_term(weight: Int, terms: [Term], at: Int, product: Int) {
@@ -54,8 +38,5 @@ proof fn totals_are_in_proportion(terms: [Term], a: Valuation, b: Valuation) {
   require every term in terms { a.has_number_of(b, term.field) }
   claim total_of(terms, a) * b.denominator() == total_of(terms, b) * a.denominator()
 
-  if terms.last() is some(last) {
-    totals_are_in_proportion(terms[..terms.size - 1], a, b)
-    prove last.value(a) * b.denominator() == last.value(b) * a.denominator()
-  }
+  if terms.last() is some(last) { totals_are_in_proportion(terms[..terms.size - 1], a, b) }
 }
