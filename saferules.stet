@@ -17,7 +17,8 @@ import ./src/printer { client_text, condition_text }
 import ./src/rule { Derived, Rule, all_accept }
 import ./src/valuation { Valuation, values_at }
 import ./src/values {
-  agreeing_points_have_same_values, has_given, has_values, read_point, same_values_agree, value_of,
+  agreeing_points_have_same_values, has_given, has_values, read_point, same_values_agree, text_of,
+  value_of,
 }
 
 // Each field's value, by the field's name. A number is written as in "12", "-0.25" or "1/3".
@@ -52,7 +53,7 @@ pub fn Rules.check(self, entry: Values, facts: Values) -> List<Text> fails BadEn
     any _, field in @fields { field.name == bad.field and field.visibility == :public }
   }
 
-  claim if succeeds { @has_known_values(facts) }
+  claim fails == any _, field in @fields { value_of(field, text_of(field, entry, facts)) is none }
   claim if succeeds {
     any at: Valuation {
       at.fits(@fields)
