@@ -12,9 +12,12 @@
 1. The client never rejects an entry that the server could accept.
 2. The client's rules never mention a private field.
 3. The client's rules are the same whatever the private values are.
-4. Each client rule names original rules, and follows from those alone.
+4. Each client rule names original rules, and follows from those alone. Unless it's `false`, they're
+   linked by the private fields that they share.
 5. The client rejects every entry that no private values could make acceptable.
 6. An entry that passes the client's rules can only break a rule that's listed for the server.
+   Each rule that's listed can be broken by such an entry.
+7. A client can always read a split's text, and the rules that it reads say the same.
 
 ## Other rules that a user would notice
 - "Could accept" means for some private values, and a private number can be any fraction. There are
@@ -33,3 +36,5 @@
 - A name is ASCII letters, digits and `_`, and no two rules or fields can share one.
 - Text that's nested more than 500 levels deep is refused, to protect the stack. That goes for the
   client's text too. An `else if` doesn't add a level.
+- A client rule with more than 300 levels of `and` and `or` is rearranged to have fewer. It says the
+  same, but may be longer, and won't look like its sources.

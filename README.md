@@ -90,21 +90,38 @@ divided by a field. Inside a quoted option, write `""` for a quote.
 
 ## What's proved
 
-These are proved of the public calls, for all rules and values, whenever the calls return:
+These are **proved** of the public calls, for all rules and readable values, whenever the calls
+return. The first four also cover a client that read its rules from a split's text (proved.stet).
 - The client never rejects an entry that the server accepts.
 - If a client rule rejects an entry, then so does one of the original rules that it names.
+- The client accepts an entry only if some private values would meet all of the rules.
 - An entry that passes the client can only break the rules in `server_checks`.
+- Each rule in `server_checks` is needed: some entry passes the client and, for some private values,
+  breaks that rule.
+- A client rule names only original rules. Unless it's the lone rule `false`, those are linked by
+  the private fields that they share, directly or through other rules. So a rule without private
+  fields is otherwise only named alone. The proof doesn't say that every named rule was needed.
 - A split is the same whatever the private values are.
+- `rules.check` names just the rules that are broken, and fails only if a value can't be read. Its
+  `BadEntry` only names a public field.
 
-That the client's rules mention only public fields is **checked on every call**. If a bug broke that,
-`split` would panic instead of returning them.
+The proofs start from the rules as `Rules.parse` read them, and from each value as it was read.
 
-These are **only tested**, the first three on random rules against a separate model:
-- The client rejects every entry that no private values could make acceptable.
-- The text of a rule or a number is read as it was meant.
-- The client's rules mean the same after they're written out and read back.
-- No client rule is implied by the others, and `server_checks` lists no rule needlessly.
-- A split finishes, and doesn't panic.
+These are **checked on every call** of `split`, by checks that are themselves proved. If a bug broke
+either, it would panic instead of returning the rules.
+- The client's rules mention only public fields.
+- Their text can be read back, as rules that have the same sources and reject the same entries. The
+  writer and the reader aren't proved, so this is what carries the proofs over to the text. It only
+  speaks for a client with the same version of this package.
+
+These are **only tested**:
+- The text of a rule or a number is read as it was meant. Random rules from the whole language, with
+  three private numbers and two private categories, are compared with a separate model.
+- A split finishes, and doesn't panic. test/deep_rules.stet tries that at the limit on nesting.
+- The client's rules come through JSON unchanged, and a `ClientRule`'s `text` describes its rule.
+- No client rule is implied by the others.
+- The rule `false` doesn't mix sets of rules that share no field, and a rule that comes from one row
+  of a table of prices names no other row.
 
 ## Speed
 
