@@ -135,3 +135,11 @@ test "a long else-if chain is split, and the client can read the result" {
   expect client.check(values_of("kilos=259.5,bid=19.99")) != []
   expect client.check(values_of("kilos=260.5,bid=100")) != []
 }
+
+test "a rule with many alternatives is split without trying every combination of them" {
+  fields = List.filled_by(40, i => "public id{i}: [yes, no] public valid{i}: [yes, no]").join(" ")
+  papers = List.filled_by(40, i => "id{i} is yes and valid{i} is yes").join(" or ")
+  split = Rules.parse("{fields} rule papers: {papers}").split(Values())
+  expect split.client.rules().map(each => each.sources) == [["papers"]]
+  expect split.server_checks == []
+}
