@@ -1,7 +1,7 @@
 // Decides whether two lists of rules say the same, as the client's have to once they've been
 // written out and read back.
 
-import ./condition { Condition }
+import ./condition { Condition, plainly_implies }
 import ./point { Fields }
 import ./rule { Derived }
 import ./solver { Solver }
@@ -42,20 +42,4 @@ fn implies(fields: Fields, premise: Condition, goal: Condition) -> Bool {
   if plainly_implies(premise, goal) { return true }
   var assumed = premise.parts(:all)
   Solver { fields }.implies(edit assumed, goal)
-}
-
-fn plainly_implies(premise: Condition, goal: Condition) -> Bool {
-  claim every point: Valuation {
-    if result and premise.holds(point) { goal.holds(point) }
-  }
-
-  match (premise, goal) {
-    (:compare(a), :compare(b)) => a == b
-    (:member(a), :member(b)) => a == b
-    (:group(:all, given), :group(:all, wanted)) =>
-      wanted.all(part => given.any(each => plainly_implies(each, part)))
-    (:group(:any, given), :group(:any, wanted)) =>
-      given.all(each => wanted.any(part => plainly_implies(each, part)))
-    else => false
-  }
 }

@@ -234,6 +234,23 @@ pub fn Condition.accepts(self, point: Point) -> Bool {
   }
 }
 
+// Whether the goal follows from the premise by its shape alone, as a reordered copy of it does.
+pub fn plainly_implies(premise: Condition, goal: Condition) -> Bool {
+  claim every point: Valuation {
+    if result and premise.holds(point) { goal.holds(point) }
+  }
+
+  match (premise, goal) {
+    (:compare(a), :compare(b)) => a == b
+    (:member(a), :member(b)) => a == b
+    (:group(:all, given), :group(:all, wanted)) =>
+      wanted.all(part => given.any(each => plainly_implies(each, part)))
+    (:group(:any, given), :group(:any, wanted)) =>
+      given.all(each => wanted.any(part => plainly_implies(each, part)))
+    else => false
+  }
+}
+
 pub fn Condition.mentions(self, field: FieldId) -> Bool {
   claim result == not @ignores(field)
 

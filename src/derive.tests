@@ -41,6 +41,8 @@ test "an equation survives a chain of private numbers" {
 test "rules that nothing can meet become one that names the conflict" {
   expect derived_from("rule a: y > 0 rule b: p < k rule c: p > q > 0") == ["b,c: false"]
   expect derived_from("rule a: y > 0 rule b: k > 0") == ["b: false"]
+  expect derived_from("rule a: k > 0 rule b: x = 1 or x = 2 or x = 3 or x = 4 or x = 5")
+    == ["a: false"]
 }
 
 test "every client rule has a source, and rejects something that the others accept" (seed: u64) {

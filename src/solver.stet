@@ -3,7 +3,7 @@
 // The search keeps a point, and only looks into the conditions that the point breaks. It moves the
 // point to meet a comparison or a category test, and tries each alternative of an "or" in turn.
 
-import ./condition { Condition, all_hold, any_holds }
+import ./condition { Condition, all_hold, any_holds, plainly_implies }
 import ./fraction { one, zero }
 import ./linear { Inequality, Linear, weighted_sum }
 import ./point { FieldId, Fields, Point, option_count }
@@ -70,6 +70,9 @@ pub fn Solver.implies(self, edit assumed: List<Condition>, goal: Condition) -> B
 // distances from the solver's start, so a field that it leaves at 0 stays where it started.
 type Attempt { point: Point, tableau: Tableau }
 
+// With fewer alternatives than this, it's quicker to try them than to call `find_denial`.
+const long_list = 5
+
 fn Solver.search(
   self,
   edit assumed: List<Condition>,
@@ -97,6 +100,11 @@ fn Solver.search(
       }
     }
 
+    if alternatives.size >= long_list and find_denial(assumed, alternative) is some(denial) {
+      blamed.add(denial)
+      continue
+    }
+
     assumed.append(alternative.parts(:all))
 
     // allow(may-not-terminate): Each level opens a group that no level above it has opened.
@@ -111,6 +119,22 @@ fn Solver.search(
 
   agenda.suspect(at)
   :impossible(blamed)
+}
+
+// Finds "not a or not b", given the alternative "a and b". The search would reject the alternative
+// anyway, but would blame its own choice between "not a" and "not b". With a long list of those, it
+// would then go back and try every combination of its choices.
+fn find_denial(assumed: [Condition], alternative: Condition) -> Size? {
+  claim if result is some(at) {
+    at < assumed.size
+      and every point: Valuation { not (assumed[at].holds(point) and alternative.holds(point)) }
+  }
+
+  if alternative is not :group(_, _) { return none }
+  opposite = alternative.negated()
+
+  // This skips `false`, which denies everything, and so would get unrelated rules blamed with it.
+  assumed.find_where(each => each is :group(:any, [_, ..]) and plainly_implies(each, opposite))
 }
 
 // Moves the point until it meets every condition that's a single comparison or category test.
