@@ -89,6 +89,12 @@ test "deep nesting is refused before the stack overflows" {
   expect condition_error(text).ends_with("this rule is nested too deeply")
 }
 
+test "a short rule that would double in size at each level is refused" {
+  var text = "x < 0"
+  for level in 0..14 { text = "if ({text}) then y < {level} else y > {level} * x" }
+  expect condition_error(text).ends_with("too many elses are nested between this if and its then")
+}
+
 const tokens: List<Text> = [
   "if", "then", "else", "and", "or", "not", "is", "in", "x", "y", "plan", "pro", "0", "1.5", "(",
   ")", "[", "]", ",", "+", "-", "*", "/", "<", "=", "!=", "\"", "é",
