@@ -1,3 +1,4 @@
+import random
 import ./samples { condition_of }
 
 fn is_same(a: Str, b: Str) -> Bool { condition_of(a) == condition_of(b) }
@@ -93,6 +94,37 @@ test "a short rule that would double in size at each level is refused" {
   var text = "x < 0"
   for level in 0..14 { text = "if ({text}) then y < {level} else y > {level} * x" }
   expect condition_error(text).ends_with("too many elses are nested between this if and its then")
+}
+
+// Every place where one condition can stand in another, with the premises of an "else" first. N is
+// a number that's new at each level, so that no two tests merge.
+const places: List<Text> = [
+  "if (HOLE) then y < N * x else z < N * x",
+  "if y < N * x then z < N * x else if (HOLE) then y = N * z else false",
+  "if (HOLE) then y < N * x",
+  "if y = N * x then (HOLE) else z < N * x",
+  "if y != N * x != z then z < N * x else HOLE",
+  "not (HOLE) or x = N * y = z",
+  "(HOLE) and y < N * x",
+]
+
+test "a rule grows by at most its length for each else, and only a nested premise is refused" (
+  seed: u64,
+) {
+  var rng = random.new(seed), text = "x < 0", premises = 0
+  place_count = 1 + rng.below(places.size)
+  for level in 2..=2 + rng.below(16) {
+    place = rng.below(place_count)
+    if place < 2 { premises += 1 }
+    text = places[place].replace("N", "{level}").replace("HOLE", text)
+  }
+
+  condition = condition_of(text) catch _ {
+    expect premises >= 3
+    return
+  }
+
+  expect condition.test_count() <= text.size * (1 + text.count("else"))
 }
 
 const tokens: List<Text> = [
