@@ -36,5 +36,7 @@
 - A name is ASCII letters, digits and `_`, and no two rules or fields can share one.
 - Text that's nested more than 500 levels deep is refused, to protect the stack. That goes for the
   client's text too. An `else if` doesn't add a level.
+- Each `else` repeats the premises before it. An `if` with an `else` is refused if other `else`s inside
+  its premises give those more tests than it has bytes of text, as about eight nested levels do.
 - A client rule with more than 300 levels of `and` and `or` is rearranged to have fewer. It says the
   same, but may be longer, and won't look like its sources.

@@ -18,12 +18,19 @@ fn Parser.condition(edit self) -> Condition {
   // Each branch of an "else if" chain becomes a separate requirement. Nested, a long chain would be
   // far slower to eliminate from, and too deep for a client to read.
   var branches = List<Condition>(), earlier_applies = constant(false)
+  start = @token_start()
   while @eat_keyword("if") {
     premise = @alternatives()
     if not @eat_keyword("then") { fail @input.error("expected then") }
     branches.push(join(:any, [copy earlier_applies, premise.negated(), @condition()]))
     if not @eat_keyword("else") { return join(:all, branches) }
     earlier_applies = either(earlier_applies, premise)
+
+    // Each later branch copies the premises. They can only have more tests than bytes if they hold
+    // such copies already, and nesting those would double the rule's size at each level.
+    if earlier_applies.test_count() > @input.offset() - start {
+      fail @input.error_at(start, "too many elses are nested between this if and its then")
+    }
   }
 
   branches.push(either(earlier_applies, @alternatives()))
