@@ -118,6 +118,17 @@ test "they read back as the same value, wherever the other fields were declared"
   expect ClientRules.parse("{client}") == client
 }
 
+test "rules that a client has read can be passed on, however deeply they were nested" {
+  openings = List.filled_by(260, i => "x < {4 * i + 1} or x > {4 * i + 3} and (").join("")
+  client = ClientRules.parse("public x: number from a: {openings} x < 2000 {")".repeat(260)}")
+  passed_on = json.decode<ClientRules>(json.encode(client))
+  expect passed_on.rules() == client.rules()
+  for x in [0, 1, 1036, 1039, 1999, 2000] {
+    expect passed_on.check(values_of("x={x}")).is_empty()
+      == if x < 4 * 260 { x % 4 == 0 } else { x < 2000 }
+  }
+}
+
 test "a client refuses the server's full rules" {
   expect ClientRules.parse(loan) fails ParseError { line: 3, column: 1, .. }
 }
