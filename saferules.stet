@@ -15,6 +15,7 @@ import ./src/parser { parse_client, parse_rules }
 import ./src/point { Fields, Point, fields_with }
 import ./src/printer { client_text, condition_text }
 import ./src/rule { Derived, Rule, all_accept }
+import ./src/shallow { depth, readable_depth }
 import ./src/valuation { Valuation, values_at }
 import ./src/values {
   agreeing_points_have_same_values, has_given, has_values, read_point, same_values_agree, text_of,
@@ -122,6 +123,8 @@ pub fn Rules.split(self, facts: Values) -> Split fails BadFact {
 
 // The rules that a client can run, which are about public fields alone.
 pub type ClientRules { fields: Fields, derived: List<Derived> }
+  // However they were made, their text is shallow enough to be read back.
+  where derived.all(each => depth(each.condition) <= readable_depth)
   // They never mention a private field.
   claim every _, field in @fields { field.visibility == :public }
   claim every each in @derived { each.condition.is_about(@fields) }

@@ -31,7 +31,7 @@ pub fn shallow(condition: Condition, limit: Int) -> Condition {
   )
 }
 
-fn depth(condition: Condition) -> Int {
+pub fn depth(condition: Condition) -> Int {
   if condition is :group(_, parts) { 1 + (parts.map(part => depth(part)).max() else 0) } else { 0 }
 }
 
