@@ -38,5 +38,5 @@
   client's text too. An `else if` doesn't add a level.
 - Each `else` repeats the premises before it. An `if` with an `else` is refused if other `else`s inside
   its premises give those more tests than it has bytes of text, as about eight nested levels do.
-- A client rule with more than 300 levels of `and` and `or` is rearranged to have fewer. It says the
-  same, but may be longer, and won't look like its sources.
+- A client rule with more than 300 levels of `and` and `or` is rearranged to have fewer, whether it
+  was derived or read. It says the same, but may be longer, and won't look like its sources.

@@ -9,7 +9,7 @@ import ./src/compare { are_equivalent, say_the_same }
 import ./src/condition { other_fields_dont_matter }
 import ./src/derive {
   Derivation, all_pass, blames_rightly, breaks_exactly, breaks_only, could_pass, derive,
-  is_possible, look_the_same, names_fairly,
+  is_possible, look_the_same, names_fairly, readable,
 }
 import ./src/parser { parse_client, parse_rules }
 import ./src/point { Fields, Point, fields_with }
@@ -194,7 +194,7 @@ pub ClientRules is Shown, FromText {
 // Reads the text that a ClientRules prints as.
 pub fn ClientRules.parse(text: Str) -> ClientRules fails ParseError {
   (fields, derived) = parse_client(text)
-  ClientRules.checked(fields, derived)
+  ClientRules.checked(fields, readable(derived))
 }
 
 // One of the client's rules, such as "amount <= 5000", with the names of the original rules that it

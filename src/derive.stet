@@ -385,7 +385,7 @@ fn merged_by_sources(pieces: [Derived]) -> List<Derived> {
 }
 
 // Makes each rule shallow enough for a client to read.
-fn readable(rules: [Derived]) -> List<Derived> {
+pub fn readable(rules: [Derived]) -> List<Derived> {
   claim every point: Valuation { all_accept(result, point) == all_accept(rules, point) }
   claim every scenario: Scenario {
     if all_right(rules, scenario) { all_right(result, scenario) }

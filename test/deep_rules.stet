@@ -30,9 +30,12 @@ fn deepest_rule() {
     panic("the limit has moved, so this no longer tries its edge")
   }
 
-  client = received("public x: number rule a: {nest("x", 499, "x < 2010")}")
-  for x in [0, 1, 996, 999, 1000, 1992, 1993, 1997, 2009, 2010] {
-    confirm(client, x, 0, if x < 4 * 499 { x % 4 == 0 } else { x < 2010 })
+  rule = nest("x", 499, "x < 2010")
+  by_hand = ClientRules.parse("public x: number from a: {rule}")
+  for client in [received("public x: number rule a: {rule}"), ClientRules.parse("{by_hand}")] {
+    for x in [0, 1, 996, 999, 1000, 1992, 1993, 1997, 2009, 2010] {
+      confirm(client, x, 0, if x < 4 * 499 { x % 4 == 0 } else { x < 2010 })
+    }
   }
 }
 
