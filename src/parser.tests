@@ -33,6 +33,11 @@ test "fields and rules are read in order" {
   ]
 }
 
+test "a comment that ends in a carriage return doesn't hide the rules after it" {
+  (_, rules) = parse_rules("public x: number\r# The cap.\rrule cap: x <= 5\r")
+  expect rules.map(rule => rule.name) == ["cap"]
+}
+
 test "arithmetic is exact, and has the usual precedence" {
   expect is_same("x + 2 * y <= 1 - z - 3", "y + x + y + z + 2 <= 0")
   expect is_same("x / 2 / 3 < 1/3 * y", "x < 2 * y")
