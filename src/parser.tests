@@ -38,6 +38,32 @@ test "a comment that ends in a carriage return doesn't hide the rules after it" 
   expect rules.map(rule => rule.name) == ["cap"]
 }
 
+table Ending | bytes: Str {
+  lf         | "\n"
+  cr_lf      | "\r\n"
+  cr         | "\r"
+}
+
+// A comment has a quote in it, and an option has a comment's sign and a line break of its own.
+const sample_lines: List<Text> = [
+  "public x: number # 15\" wide",
+  "public kind: [\"#1\", \"a\rb\", \"say \"\"hi\"\"\"] # three",
+  "rule low: (x # a stray )",
+  "  ) < 1",
+  "# Only a comment.",
+  "rule odd: kind is \"a\rb\"",
+]
+
+test "rules, and the line of a mistake, are the same however each line ends" (
+  endings: [Ending; 6],
+) {
+  text = List.filled_by(6, at => sample_lines[at] + endings[at].bytes).join("")
+  (fields, rules) = parse_rules(text)
+  expect (fields, rules) == parse_rules(sample_lines.join("\n"))
+  expect fields[1].kind == :category(["#1", "a\rb", `say "hi"`]) and rules.size == 2
+  expect error_of("{text}oops") == "7:1: expected public, known, private or rule"
+}
+
 test "arithmetic is exact, and has the usual precedence" {
   expect is_same("x + 2 * y <= 1 - z - 3", "y + x + y + z + 2 <= 0")
   expect is_same("x / 2 / 3 < 1/3 * y", "x < 2 * y")
