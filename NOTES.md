@@ -33,6 +33,7 @@
 - Derived conditions with the same sources are joined into one client rule.
 - A client rule's sources are enough to imply it, but may not be the fewest that would.
 - `server_checks` includes rules about private fields alone, since no entry can guarantee those.
+- A line, and so a comment, ends at LF, CR LF or CR. Inside quotes, those are part of the option.
 - A name is ASCII letters, digits and `_`, and no two rules or fields can share one.
 - Text that's nested more than 500 levels deep is refused, to protect the stack. That goes for the
   client's text too. An `else if` doesn't add a level.

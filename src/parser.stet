@@ -33,8 +33,29 @@ fn Parser.new(text: Str) -> Parser {
   Parser { input: scan.new(text, scan.Comments { line: "#" }) }
 }
 
+type Place = code | comment | quotes
+
+// The scanner only ends a comment or a line at LF, so this puts one in place of each lone CR that's
+// outside quotes. Everything keeps its offset.
+fn with_line_feeds(text: Str) -> Text {
+  var bytes = copy text.bytes, place = Place.code
+  for at, byte in text.bytes {
+    place = match (place, byte) {
+      (:code, '#') => :comment
+      (:code, '"') => :quotes
+      (:comment, '\r' | '\n') | (:quotes, '"') => :code
+      else => place
+    }
+
+    if place == :code and byte == '\r' and text.get(at + 1) != '\n' { bytes[at] = '\n' }
+  }
+
+  bytes.into_text() else panic("only ASCII was replaced")
+}
+
 pub fn parse_rules(text: Str) -> (Fields, List<Rule>) fails ParseError {
-  var parser = Parser.new(text), rules = List<Rule>()
+  source = with_line_feeds(text)
+  var parser = Parser.new(source), rules = List<Rule>()
   while parser.input.skip_to_token() is not none {
     start = parser.input.offset()
     word = parser.input.eat_word(word_bytes)
@@ -54,7 +75,8 @@ pub fn parse_rules(text: Str) -> (Fields, List<Rule>) fails ParseError {
 // Reads what `printer.client_text` writes. It refuses a server's full rules, so that a client which
 // is sent those by mistake doesn't seem to work.
 pub fn parse_client(text: Str) -> (Fields, List<Derived>) fails ParseError {
-  var parser = Parser.new(text), rules = List<Derived>()
+  source = with_line_feeds(text)
+  var parser = Parser.new(source), rules = List<Derived>()
   while parser.input.skip_to_token() is not none {
     if parser.eat_keyword("public") {
       parser.declare_field(:public)
