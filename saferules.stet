@@ -18,8 +18,8 @@ import ./src/rule { Derived, Rule, all_accept }
 import ./src/shallow { depth, readable_depth }
 import ./src/valuation { Valuation, values_at }
 import ./src/values {
-  agreeing_points_have_same_values, has_given, has_values, read_point, same_values_agree, text_of,
-  value_of,
+  agreeing_points_have_same_values, has_given, has_values, is_unreadable, read_point,
+  same_values_agree, text_of, value_of,
 }
 
 // Each field's value, by the field's name. A number is written as in "12", "-0.25" or "1/3".
@@ -49,16 +49,30 @@ pub fn Rules.parse(text: Str) -> Rules fails ParseError {
 // Returns the names of the rules that an entry breaks, so an empty list accepts it. `entry` has the
 // public fields, and `facts` the known and private ones. Any other value in either is ignored.
 pub fn Rules.check(self, entry: Values, facts: Values) -> List<Text> fails BadEntry | BadFact {
-  // The failure that's safe to show never names one of the server's fields.
+  // The failure that's safe to show never names one of the server's fields, and each failure blames
+  // whoever gave a value that can't be read.
   claim if fails BadEntry(bad) {
-    any _, field in @fields { field.name == bad.field and field.visibility == :public }
+    any _, field in @fields {
+      field.name == bad.field and field.visibility == :public and is_unreadable(field, entry)
+    }
+  }
+
+  claim if fails BadFact(bad) {
+    any _, field in @fields {
+      field.name == bad.field and field.visibility != :public and is_unreadable(field, facts)
+    }
   }
 
   claim fails == any _, field in @fields { value_of(field, text_of(field, entry, facts)) is none }
+
+  // `has_given` spells out where each value is from, so a visitor can't supply one of the server's.
   claim if succeeds {
     any at: Valuation {
       at.fits(@fields)
         and has_values(at, @fields, entry, facts)
+        and has_given(at, @fields, :public, entry)
+        and has_given(at, @fields, :known, facts)
+        and has_given(at, @fields, :private, facts)
         and breaks_exactly(@rules, result, at)
     }
   }

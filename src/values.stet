@@ -38,7 +38,9 @@ pub fn Unreadable.in_facts(self) -> BadFact { BadFact { field: @field.name, prob
 pub fn read_point(fields: Fields, entry: Values, facts: Values) -> Point fails Unreadable {
   claim fails == any _, field in fields { value_of(field, text_of(field, entry, facts)) is none }
   claim if fails Unreadable(bad) {
-    any _, field in fields { field == bad.field }
+    any _, field in fields {
+      field == bad.field and value_of(field, text_of(field, entry, facts)) is none
+    }
   }
 
   claim if succeeds {
@@ -84,7 +86,9 @@ fn point_of(fields: Fields, texts: [Text?]) -> Point fails Unreadable {
   }
 
   claim if fails Unreadable(bad) {
-    any _, field in fields { field == bad.field }
+    any at, each in fields.entry_list() {
+      each.value == bad.field and value_of(each.value, texts[at]) is none
+    }
   }
 
   claim if succeeds {
@@ -121,6 +125,10 @@ fn point_of(fields: Fields, texts: [Text?]) -> Point fails Unreadable {
 fn unreadable(field: Field, given: Text?) -> Unreadable {
   if given is none { return Unreadable { field, problem: :missing } }
   Unreadable { field, problem: if field.kind is :number { :not_a_number } else { :not_an_option } }
+}
+
+pub spec fn is_unreadable(field: Field, given: Values) -> Bool {
+  value_of(field, given.get(field.name)) is none
 }
 
 // Whether the point has the values that were given for these fields.
