@@ -225,12 +225,26 @@ pub fn ClientRules.rules(self) -> List<ClientRule> {
 
 // Returns the rules that an entry breaks. If there are any, the server would refuse it too.
 pub fn ClientRules.check(self, entry: Values) -> List<ClientRule> fails BadEntry {
+  claim fails == any _, field in @fields { is_unreadable(field, entry) }
+  claim if fails BadEntry(bad) {
+    any _, field in @fields { field.name == bad.field and is_unreadable(field, entry) }
+  }
+
   claim every whole: Valuation {
     if has_values(whole, @fields, entry, entry) {
       succeeds and result.is_empty() == all_accept(@derived, whole) and every broken in result {
         any each in @derived {
           not each.condition.holds(whole) and lists_sources(broken, each)
         }
+      }
+    }
+  }
+
+  // No broken rule is left out.
+  claim every whole: Valuation {
+    if succeeds and has_values(whole, @fields, entry, entry) {
+      every each in @derived {
+        each.condition.holds(whole) or any broken in result { lists_sources(broken, each) }
       }
     }
   }
