@@ -4,6 +4,13 @@
 - **Does "smaller" mean fewer rules?** It can't always, if the client is to keep all that the rules
   imply: three lower and three upper bounds on one private number imply nine comparisons. We keep
   everything, and take "smaller" to mean fewer fields and no rule that the others imply.
+- **May a split give up some rejections to stay small and quick?** We assume not, so it has no limit.
+  Twelve yes-or-no extras, each with a private surcharge, turn 1 KB of rules into 750 KB in 20 s. The
+  alternative is a budget, past which more is left to the server. That would break rule 5.
+- **Must a client rule name only the sources that it needs?** We name those that went into it. On
+  random rules, about one in ten with several sources has one to spare. For a private `t`,
+  `if t is gold then x < 1` and `if t is not gold then x < 2` give `x < 2`, which also names
+  `if t is silver then x < 1`. Dropping spares would cost a search for each source.
 - **Are the rules themselves secret?** We assume that only the private fields are. A rule's name and
   its numbers can reach the client: `amount <= limit` and `limit <= 5000` give `amount <= 5000`. A
   secret threshold has to be a private field.
@@ -31,7 +38,6 @@
 - A rule that the others imply is dropped, even if it's all public, so a rejection may name the
   others instead.
 - Derived conditions with the same sources are joined into one client rule.
-- A client rule's sources are enough to imply it, but may not be the fewest that would.
 - `server_checks` includes rules about private fields alone, since no entry can guarantee those.
 - A line, and so a comment, ends at LF, CR LF or CR. Inside quotes, those are part of the option.
 - A name is ASCII letters, digits and `_`, and no two rules or fields can share one.

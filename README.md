@@ -102,8 +102,12 @@ return. The first four also cover a client that read its rules from a split's te
   the private fields that they share, directly or through other rules. So a rule without private
   fields is otherwise only named alone. The proof doesn't say that every named rule was needed.
 - A split is the same whatever the private values are.
-- `rules.check` names just the rules that are broken, and fails only if a value can't be read. Its
-  `BadEntry` only names a public field.
+- `rules.check` names just the rules that are broken. It takes the public values from the entry, and
+  the others from the facts alone.
+- `client.check` lists the sources of just the client rules that are broken.
+
+It's also proved that both checks fail just when a value can't be read, and then name such a field.
+`BadEntry` only names a public one, and `rules.check` never gives `BadFact` for one of those.
 
 The proofs start from the rules as `Rules.parse` read them, and from each value as it was read.
 
@@ -117,7 +121,9 @@ either, it would panic instead of returning the rules.
 These are **only tested**:
 - The text of a rule or a number is read as it was meant. Random rules from the whole language, with
   three private numbers and two private categories, are compared with a separate model.
-- A split finishes, and doesn't panic. test/deep_rules.stet tries that at the limit on nesting.
+- A split finishes, and doesn't panic. test/deep_rules.stet tries that at the limit on nesting, and
+  tests/long_lists.tests on rules with many alternatives.
+- Reading a rule gives at most as many tests as it has bytes, and as many again for each `else`.
 - The client's rules come through JSON unchanged, and a `ClientRule`'s `text` describes its rule.
 - No client rule is implied by the others.
 - The rule `false` doesn't mix sets of rules that share no field, and a rule that comes from one row
@@ -125,8 +131,9 @@ These are **only tested**:
 
 ## Speed
 
-Checking an entry only evaluates the rules. Splitting does the hard work, and depends only on the
-known values, so keep the result if it's slow. These times are from bench/main.stet:
+Checking an entry only evaluates the rules, and on the client writes out those that it breaks.
+Splitting does the hard work, and depends only on the known values, so keep the result if it's slow.
+These times are from bench/main.stet:
 
 | Rules | Time to split |
 |-|-|
@@ -137,6 +144,17 @@ known values, so keep the result if it's slow. These times are from bench/main.s
 | 100 such bands | 6 s |
 | 30 that each mention three public and three private numbers | 4 s |
 
-Exact elimination takes exponential time at worst, and nothing here cuts it short. So don't split
-rules from someone you don't trust without a CPU limit, and limit the size of an entry as you would
-any request.
+A split takes exponential time at worst, and nothing here cuts it short. So try your rules before you
+rely on them. These are known to be slow:
+- A total of many private amounts that each depend on a public choice. The client's rules then grow
+  exponentially too.
+- A dozen or more rules that mix `or` or `if` with several private numbers. Most take a moment, but a
+  few take a minute.
+- A list of 20 or more alternatives, such as `a and b or c and d or …`, if the split meets it again
+  in other words. That happens if another rule has the list with wider limits, if each alternative
+  has a needless test, or sometimes if the list decides a private category.
+
+Reading an `else if` chain takes time and memory that can grow with the square of its length, such
+as 4 s for 2,000 branches. So don't read or split rules from someone you don't trust without limits
+on CPU and memory. Limit the size of an entry too, since 100 KB of fractions can take 0.2 s to check,
+and 1 MB takes seconds.
