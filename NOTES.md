@@ -1,41 +1,42 @@
 # Notes
 
 ## Open questions
-- **Does "smaller" mean fewer rules?** It can't always, if the client is to keep all that the rules
-  imply: three lower and three upper bounds on one private number imply nine comparisons. We keep
-  everything, and take "smaller" to mean fewer fields and no rule that the others imply.
-- **May a split give up some rejections to stay small and quick?** We assume not, so it has no limit.
-  Twelve yes-or-no extras, each with a private surcharge, turn 1 KB of rules into 750 KB in 20 s. The
-  alternative is a budget, past which more is left to the server. That would break rule 5.
-- **Must a client rule name only the sources that it needs?** We name those that went into it. On
-  random rules, about one in ten with several sources has one to spare. For a private `t`,
-  `if t is gold then x < 1` and `if t is not gold then x < 2` give `x < 2`, which also names
-  `if t is silver then x < 1`. Dropping spares would cost a search for each source.
-- **Are the rules themselves secret?** We assume that only the private fields are. A rule's name and
-  its numbers can reach the client: `amount <= limit` and `limit <= 5000` give `amount <= 5000`. A
-  secret threshold has to be a private field.
+- **Is it right that each set of rules gets the whole limit to itself?** A set can only keep its
+  rejections whatever else is written if it does. So ten hard sets that share no private field take
+  ten times as long as one. Sharing one limit would cap the total, and break rule 9.
 
 ## Rules that must always hold
+These hold with any limit, or none. A split without a limit is always complete.
 1. The client never rejects an entry that the server could accept.
 2. The client's rules never mention a private field.
-3. The client's rules are the same whatever the private values are.
+3. A split's result depends only on the rules, the known values and the limit.
 4. Each client rule names original rules, and follows from those alone. Unless it's `false`, they're
    linked by the private fields that they share.
-5. The client rejects every entry that no private values could make acceptable.
-6. An entry that passes the client's rules can only break a rule that's listed for the server.
-   Each rule that's listed can be broken by such an entry.
+5. If the result is complete, the client rejects every entry that no private values could make
+   acceptable, and has no rule that its others imply.
+6. An entry that passes the client's rules can only break a rule that's listed for the server. If
+   the result is complete, each rule that's listed can be broken by such an entry.
 7. A client can always read a split's text, and the rules that it reads say the same.
+8. The client enforces every rule that mentions no private field, and none of those is listed for
+   the server.
+9. A set of rules that shares no private field with the rest, and splits completely on its own under
+   some limit, keeps all of its rejections under that limit.
+10. Under a given limit, no rules make a split's time, memory or text grow exponentially.
 
 ## Other rules that a user would notice
+- "Smaller" means fewer fields, and no rule that the others imply. It needn't mean fewer rules: three
+  lower and three upper bounds on one private number imply nine comparisons.
+- A client rule names the rules that went into it, even if one could have been spared.
+- Only private fields are secret. The names and numbers that are written in rules aren't.
 - "Could accept" means for some private values, and a private number can be any fraction. There are
   no whole-number fields.
 - A known field can't multiply another field, though the product would be linear once it's substituted.
 - Every declared field needs a value, even if no rule mentions it. A split needs only the known ones.
 - Other keys in an entry or in the facts are ignored, including a private field's name in an entry.
 - Spaces around a number are ignored. An option has to match exactly.
-- If nothing can meet the rules, given the known values, the client gets the one rule `false`, which
-  names some rules that conflict, and no checks are left for the server.
-- A rule that the others imply is dropped, even if it's all public, so a rejection may name the
+- If nothing can meet the rules, given the known values, a complete result has the one client rule
+  `false`, which names some rules that conflict, and no checks are left for the server.
+- A rule that the others imply may be dropped, even if it's all public, so a rejection may name the
   others instead.
 - Derived conditions with the same sources are joined into one client rule.
 - `server_checks` includes rules about private fields alone, since no entry can guarantee those.
