@@ -1,6 +1,7 @@
 // Decides whether two lists of rules say the same, as the client's have to once they've been
 // written out and read back.
 
+import ./budget { Budget }
 import ./condition { Condition, plainly_implies }
 import ./point { Fields }
 import ./rule { Derived }
@@ -40,6 +41,6 @@ fn implies(fields: Fields, premise: Condition, goal: Condition) -> Bool {
   }
 
   if plainly_implies(premise, goal) { return true }
-  var assumed = premise.parts(:all)
-  Solver { fields }.implies(edit assumed, goal)
+  var assumed = premise.parts(:all), budget = Budget()
+  Solver { fields }.implies(edit budget, edit assumed, goal)
 }

@@ -304,6 +304,15 @@ pub fn Condition.test_count(self) -> Int {
   if self is :group(_, parts) { parts.sum(part => part.test_count()) } else { 1 }
 }
 
+// The steps that it takes to evaluate or copy.
+pub fn Condition.steps(self) -> Int {
+  match self {
+    :compare(inequality) => inequality.excess.steps()
+    :member(membership) => 1 + membership.options.size
+    :group(_, parts) => 1 + parts.sum(part => part.steps())
+  }
+}
+
 pub spec fn Condition.inequalities(self) -> [Inequality] {
   claim every mention: Mention {
     mention.role == :category or @lacks(mention) == every each in result { each.lacks(mention) }

@@ -3,6 +3,7 @@
 
 part proofs/derive
 
+import ./budget { Budget }
 import ./condition { Condition, constant, ignored_fields_dont_matter }
 import ./eliminate_category { without_category }
 import ./eliminate_number { without_number }
@@ -194,16 +195,17 @@ fn without_private(fields: Fields, rules: [Rule]) -> Derivation {
   }
 
   pieces = pieces_of(rules)
-  var assumed = pieces.map(piece => piece.condition)
-  match Solver { fields }.solve(edit assumed) {
+  var assumed = pieces.map(piece => piece.condition), budget = Budget()
+  match Solver { fields }.solve(edit budget, edit assumed) {
     :impossible(conflict) => Derivation {
       client_rules: [refusal(pieces, conflict)],
       server_checks: [],
     }
+    :unknown => panic("a budget without a limit is never spent")
     :possible(start) => {
       // This point meets all that can be derived too, so it's a good start for every later search.
       solver = Solver { fields, start }
-      public = public_part(solver, pieces)
+      public = public_part(solver, edit budget, pieces)
       prove every divide: Divide {
         if divide.separates(fields, rules) { divide.splits_sources_of(public) }
       } by {
@@ -211,7 +213,7 @@ fn without_private(fields: Fields, rules: [Rule]) -> Derivation {
       }
 
       client_rules = merged_by_sources(public)
-      server_checks = undecided(solver, rules, client_rules)
+      server_checks = undecided(solver, edit budget, rules, client_rules)
       Derivation { client_rules: readable(client_rules), server_checks }
     }
   }
@@ -285,7 +287,7 @@ fn refusal(pieces: [Derived], conflict: Conflict) -> Derived {
 }
 
 // Eliminates one field at a time, until only public ones are left.
-fn public_part(solver: Solver, take rules: List<Derived>) -> List<Derived> {
+fn public_part(solver: Solver, edit budget: Budget, take rules: List<Derived>) -> List<Derived> {
   claim entails(solver.fields, old rules, result) and adds_nothing(old rules, result)
   claim keeps_all(solver.fields, old rules, result)
   claim every divide: Divide {
@@ -303,7 +305,7 @@ fn public_part(solver: Solver, take rules: List<Derived>) -> List<Derived> {
     invariant keeps_all(solver.fields, old rules, rules)
 
     involved = rules.filter(each => each.condition.mentions(field))
-    implied = without_field(solver, involved, field)
+    implied = without_field(solver, edit budget, involved, field)
     prove every divide: Divide {
       if divide.is_kept_by(solver.fields, rules) { divide.is_kept_by(solver.fields, implied) }
     } by {
@@ -317,17 +319,22 @@ fn public_part(solver: Solver, take rules: List<Derived>) -> List<Derived> {
     proof one_more_field(solver.fields, field, old rules, before, rules)
   }
 
-  minimized(solver, rules)
+  minimized(solver, edit budget, rules)
 }
 
-fn without_field(solver: Solver, rules: [Derived], field: FieldId) -> List<Derived> {
+fn without_field(
+  solver: Solver,
+  edit budget: Budget,
+  rules: [Derived],
+  field: FieldId,
+) -> List<Derived> {
   claim entails(solver.fields, rules, result) and adds_nothing(rules, result)
   claim loses_nothing(solver.fields, rules, field, result)
 
-  needed = without_redundant(solver, rules)
+  needed = without_redundant(solver, edit budget, rules)
   match solver.fields[field].kind {
-    :number => without_number(solver, needed, field)
-    :category(_) => without_category(solver, needed, field)
+    :number => without_number(solver, edit budget, needed, field)
+    :category(_) => without_category(solver, edit budget, needed, field)
   }
 }
 
@@ -400,14 +407,19 @@ pub fn readable(rules: [Derived]) -> List<Derived> {
 }
 
 // Names the rules that an entry could still break after passing the client's.
-fn undecided(solver: Solver, rules: [Rule], client_rules: [Derived]) -> List<Text> {
+fn undecided(
+  solver: Solver,
+  edit budget: Budget,
+  rules: [Rule],
+  client_rules: [Derived],
+) -> List<Text> {
   claim every point: Valuation {
     if point.fits(solver.fields) and all_accept(client_rules, point) {
       breaks_only(rules, result, point)
     }
   }
 
-  claim if solver.can_start() {
+  claim if solver.can_start() and not budget.is_spent() {
     every name in result {
       any each in rules {
         each.name == name and is_undecided(each, client_rules, solver.fields)
@@ -417,7 +429,7 @@ fn undecided(solver: Solver, rules: [Rule], client_rules: [Derived]) -> List<Tex
 
   var assumed = client_rules.map(each => each.condition), names = List<Text>()
   for each in rules {
-    if not solver.implies(edit assumed, each.condition) { names.push(each.name) }
+    if not solver.implies(edit budget, edit assumed, each.condition) { names.push(each.name) }
   }
 
   names

@@ -53,8 +53,8 @@ test "every client rule has a source, and rejects something that the others acce
   client_rules = derive(fields, rules, Point {}).client_rules
   for at, each in client_rules {
     expect not each.sources.is_empty()
-    var assumed = client_rules.map(other => other.condition)
+    var assumed = client_rules.map(other => other.condition), budget = Budget()
     assumed[at] = each.condition.negated()
-    expect Solver { fields }.solve(edit assumed) is :possible(_)
+    expect Solver { fields }.solve(edit budget, edit assumed) is :possible(_)
   }
 }

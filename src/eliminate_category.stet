@@ -2,6 +2,7 @@
 //
 // Each option turns the rules into one *case*, and all the rules of some case have to hold.
 
+import ./budget { Budget }
 import ./condition { constant, ignored_fields_dont_matter }
 import ./point { FieldId, option_count }
 import ./rule {
@@ -25,7 +26,12 @@ spec fn no_case_has(cases: [List<Derived>], ingredient: Ingredient) -> Bool {
   every case in cases { none_has(case, ingredient) }
 }
 
-pub fn without_category(solver: Solver, rules: [Derived], field: FieldId) -> List<Derived> {
+pub fn without_category(
+  solver: Solver,
+  edit budget: Budget,
+  rules: [Derived],
+  field: FieldId,
+) -> List<Derived> {
   claim entails(solver.fields, rules, result) and adds_nothing(rules, result)
   claim loses_nothing(solver.fields, rules, field, result)
 
@@ -41,13 +47,20 @@ pub fn without_category(solver: Solver, rules: [Derived], field: FieldId) -> Lis
       if none_has(rules, ingredient) { no_case_has(cases, ingredient) }
     }
 
-    cases.push(case_of(solver, rules, field, option))
+    cases.push(case_of(solver, edit budget, rules, field, option))
   }
 
-  multiplied_out(solver, cases) else minimized(solver, [as_one_rule(cases)])
+  multiplied_out(solver, edit budget, cases)
+    else minimized(solver, edit budget, [as_one_rule(cases)])
 }
 
-fn case_of(solver: Solver, rules: [Derived], field: FieldId, option: Size) -> List<Derived> {
+fn case_of(
+  solver: Solver,
+  edit budget: Budget,
+  rules: [Derived],
+  field: FieldId,
+  option: Size,
+) -> List<Derived> {
   proved require solver.fields.get(field) is some(found)
     and found.kind is :category(options)
     and option < options.size
@@ -74,13 +87,13 @@ fn case_of(solver: Solver, rules: [Derived], field: FieldId, option: Size) -> Li
     }
   }
 
-  minimized(solver, settled)
+  minimized(solver, edit budget, settled)
 }
 
 // Turns "(a and b) or c" into "a or c" and "b or c". Short rules tell a visitor more, and each
 // names fewer sources. But their number can multiply with each case, so this returns none once
 // there are more than the cases have together.
-fn multiplied_out(solver: Solver, cases: [List<Derived>]) -> List<Derived>? {
+fn multiplied_out(solver: Solver, edit budget: Budget, cases: [List<Derived>]) -> List<Derived>? {
   claim every scenario: Scenario {
     if scenario.point.fits(solver.fields) and some_case_is_right(cases, scenario) {
       if result is some(rules) { all_right(rules, scenario) }
@@ -100,7 +113,7 @@ fn multiplied_out(solver: Solver, cases: [List<Derived>]) -> List<Derived>? {
   limit = cases.sum(case => case.size)
   var so_far: List<Derived> = [Derived { condition: constant(false), sources: Set() }]
   for case in cases {
-    so_far = minimized(solver, each_pair(so_far, case))
+    so_far = minimized(solver, edit budget, each_pair(so_far, case))
     if so_far.size > limit { return none }
   }
 

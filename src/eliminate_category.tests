@@ -4,7 +4,8 @@ import ./samples { listed, numbered, sample_fields }
 
 fn without_size(texts: [Str]) -> List<Text> {
   fields = sample_fields()
-  listed(without_category(Solver { fields }, numbered(texts), 4))
+  var budget = Budget()
+  listed(without_category(Solver { fields }, edit budget, numbered(texts), 4))
 }
 
 test "the loosest option's limit is kept" {
@@ -29,7 +30,8 @@ test "cases with nothing in common become one rule, and not one for each pair" {
     """)
 
   needs = Derived { condition: rules[0].condition, sources: Set() }
-  derived = without_category(Solver { fields }, [needs], fields.keys()[0])
+  var budget = Budget()
+  derived = without_category(Solver { fields }, edit budget, [needs], fields.keys()[0])
   expect derived.map(each => condition_text(fields, each.condition))
     == ["(a > 0 and b > 0 and c > 0) or (d > 0 and e > 0)"]
 }

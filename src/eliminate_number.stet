@@ -9,6 +9,7 @@
 
 part proofs/eliminate_number
 
+import ./budget { Budget }
 import ./condition {
   Condition, Joiner, all_hold, comparison, constant, group_holds, join, weaker_parts,
 }
@@ -26,7 +27,12 @@ import ./simplify { additions, minimized }
 import ./solver { Solver }
 import ./valuation { Ratio, Valuation }
 
-pub fn without_number(solver: Solver, rules: [Derived], field: FieldId) -> List<Derived> {
+pub fn without_number(
+  solver: Solver,
+  edit budget: Budget,
+  rules: [Derived],
+  field: FieldId,
+) -> List<Derived> {
   claim entails(solver.fields, rules, result) and adds_nothing(rules, result)
   claim loses_nothing(solver.fields, rules, field, result)
 
@@ -53,8 +59,8 @@ pub fn without_number(solver: Solver, rules: [Derived], field: FieldId) -> List<
       }
     }
 
-    added = additions(solver, floors, candidates)
-    candidates = all_next_floors(solver, added, ceilings, field)
+    added = additions(solver, edit budget, floors, candidates)
+    candidates = all_next_floors(solver, edit budget, added, ceilings, field)
     floors.append(added)
   }
 
@@ -72,11 +78,12 @@ pub fn without_number(solver: Solver, rules: [Derived], field: FieldId) -> List<
     floors_are_enough(rules, ceilings, no_floor.condition, floors, line)
   }
 
-  minimized(solver, limits)
+  minimized(solver, edit budget, limits)
 }
 
 fn all_next_floors(
   solver: Solver,
+  edit budget: Budget,
   floors: [Derived],
   rules: [Derived],
   field: FieldId,
@@ -103,13 +110,22 @@ fn all_next_floors(
   }
 
   var next = List<Derived>()
-  for floor in floors { next.append(next_floors(solver, floor, rules, field)) }
+  for floor in floors {
+    next.append(next_floors(solver, edit budget, floor, rules, field))
+  }
+
   next
 }
 
 // A rule can't raise a floor if it already holds everywhere above the floor's bounds. Skipping
 // those saves most of the work on a table of bands.
-fn next_floors(solver: Solver, floor: Derived, rules: [Derived], field: FieldId) -> List<Derived> {
+fn next_floors(
+  solver: Solver,
+  edit budget: Budget,
+  floor: Derived,
+  rules: [Derived],
+  field: FieldId,
+) -> List<Derived> {
   claim if is_floor(floor.condition, field) { are_floors(result, field) }
   claim every line: Line {
     every number: Ratio {
@@ -149,7 +165,9 @@ fn next_floors(solver: Solver, floor: Derived, rules: [Derived], field: FieldId)
 
   var floors = List<Derived>()
   for each in rules {
-    if not solver.implies(edit above, each.condition) { floors.push(raised(floor, each, field)) }
+    if not solver.implies(edit budget, edit above, each.condition) {
+      floors.push(raised(floor, each, field))
+    }
   }
 
   floors

@@ -2,7 +2,8 @@ import ./samples { listed, numbered, sample_fields }
 
 fn without_x(texts: [Str]) -> List<Text> {
   fields = sample_fields()
-  listed(without_number(Solver { fields }, numbered(texts), 0))
+  var budget = Budget()
+  listed(without_number(Solver { fields }, edit budget, numbered(texts), 0))
 }
 
 test "each lower bound meets each upper bound" {

@@ -53,6 +53,10 @@ pub Fraction is Shown {
   }
 }
 
+// The steps that arithmetic on a number takes. Multiplying and dividing are quadratic in its
+// length.
+pub fn steps_for(number: Integer) -> Int { max(1, number.magnitude.limbs.size.pow(2)) }
+
 pub fn gcd(a: Integer, b: Integer) -> Integer { a.magnitude.gcd(b.magnitude).to_integer() }
 
 pub fn lcm(a: Positive, b: Positive) -> Positive { a.mul(divide_exactly(b, gcd(a, b))) }

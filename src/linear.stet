@@ -3,7 +3,7 @@
 part proofs/linear
 
 import big { Integer }
-import ./fraction { Positive, divide_exactly, gcd, one, zero }
+import ./fraction { Positive, divide_exactly, gcd, one, steps_for, zero }
 import ./line { Line, can_meet_both, room_is_enough }
 import ./point { FieldId, Mention, Point }
 import ./valuation { Valuation, unit, values_at }
@@ -82,6 +82,11 @@ pub fn Linear.numerator_at(self, point: Point) -> Integer {
   }
 
   total
+}
+
+// The steps that it takes to evaluate or copy.
+pub fn Linear.steps(self) -> Int {
+  steps_for(@constant) + @terms.sum(term => steps_for(term.coefficient))
 }
 
 pub fn Linear.times(self, factor: Integer) -> Linear {
@@ -232,6 +237,9 @@ pub fn Linear.cancel(self, field: FieldId, other: Linear) -> Linear {
   other_weight = if theirs.negative { ours } else { ours.neg() }
   weighted_sum(weight, self, other_weight, other).reduced()
 }
+
+// Canceling multiplies and adds every number, and then divides out their common factor.
+pub fn cancel_steps(a: Linear, b: Linear) -> Int { 3 * (a.steps() + b.steps()) }
 
 // Says that `excess` is at least 0, or above 0 if it's strict.
 pub data Inequality { excess: Linear, is_strict: Bool }

@@ -1,7 +1,7 @@
 // Fields, and points, which give every field a value.
 
 import big { Integer }
-import ./fraction { Fraction, Positive, divide_exactly, lcm, one, zero }
+import ./fraction { Fraction, Positive, divide_exactly, lcm, one, steps_for, zero }
 import ./valuation { Valuation }
 
 pub type FieldId = Int
@@ -87,6 +87,9 @@ pub fn Point.number(self, field: FieldId) -> Fraction {
 }
 
 pub fn Point.option(self, field: FieldId) -> Size { @options.get(field) else 0 }
+
+// The steps that it takes to copy or move.
+pub fn Point.steps(self) -> Int { @numerators.size * steps_for(@denominator) + @options.size }
 
 // Sets the numbers to those of `start`, with these distances added to their numerators.
 pub fn Point.place(edit self, start: Point, distances: Map<FieldId, Fraction>) {

@@ -5,8 +5,9 @@
 // one's slack is less by epsilon, which stands for a positive number that's as small as need be.
 // These variables have negative ids, so that they can share a Linear with the fields.
 
+import ./budget { Budget }
 import ./fraction { Fraction, Positive, one }
-import ./linear { Inequality, Linear, Term, weighted_sum }
+import ./linear { Inequality, Linear, Term, cancel_steps, weighted_sum }
 import ./point { FieldId }
 
 const epsilon = -1
@@ -33,7 +34,13 @@ pub data Multiple { label: Size, weight: Positive }
 
 // Adds an inequality, under a label that no other has. If they can't all be met, this returns
 // multiples of them that add up to a contradiction, and the tableau is of no further use.
-pub fn Tableau.add(edit self, label: Size, inequality: Inequality) -> List<Multiple>? {
+// Nor is it if the budget runs out, and then this returns none.
+pub fn Tableau.add(
+  edit self,
+  edit budget: Budget,
+  label: Size,
+  inequality: Inequality,
+) -> List<Multiple>? {
   var slack = Linear.of_term(slack_of(label), one)
   if inequality.is_strict {
     slack = weighted_sum(one, slack, one, Linear.of_term(epsilon, one))
@@ -41,7 +48,9 @@ pub fn Tableau.add(edit self, label: Size, inequality: Inequality) -> List<Multi
 
   var equation = weighted_sum(one, slack, one.neg(), inequality.excess)
   for row in @rows {
-    if equation.mentions(row.basic) { equation = equation.cancel(row.basic, row.equation) }
+    if not equation.mentions(row.basic) { continue }
+    if not budget.spend(() => cancel_steps(equation, row.equation)) { return none }
+    equation = equation.cancel(row.basic, row.equation)
   }
 
   @rows.push(Frozen.of(Row { basic: slack_of(label), equation }))
@@ -50,6 +59,7 @@ pub fn Tableau.add(edit self, label: Size, inequality: Inequality) -> List<Multi
   while @find_negative_slack() is some(at) {
     terms = @rows[at].equation.terms
     entering = terms.last_where(can_raise_basic)?.field else return multiples(terms)
+    if not budget.spend(() => @pivot_steps(at, entering)) { return none }
     @pivot(at, entering)
   }
 
@@ -81,6 +91,12 @@ fn multiples(terms: [Term]) -> List<Multiple> {
   terms
     .filter(term => is_slack(term.field))
     .map(term => Multiple { label: label_of(term.field), weight: term.coefficient })
+}
+
+fn Tableau.pivot_steps(self, at: Size, entering: FieldId) -> Int {
+  @rows.sum(row => {
+    if row.equation.mentions(entering) { cancel_steps(row.equation, @rows[at].equation) } else { 1 }
+  })
 }
 
 fn Tableau.pivot(edit self, at: Size, entering: FieldId) {

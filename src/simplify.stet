@@ -1,5 +1,7 @@
-// Makes rules shorter and fewer, without changing what they accept.
+// Makes rules shorter and fewer, without changing what they accept. Once the budget is spent, the
+// rest are left as they are.
 
+import ./budget { Budget }
 import ./condition { Condition, all_hold, all_lack, constant, join }
 import ./point { Mention }
 import ./rule { Derived, all_accept, entails, is_as_strict, mixes_nothing }
@@ -7,20 +9,21 @@ import ./solver { Solver }
 import ./valuation { Valuation }
 
 // Drops each test that can't affect a condition's answer, so "x < 1/2 or x < 2" becomes "x < 2".
-pub fn simplified(solver: Solver, condition: Condition) -> Condition {
+pub fn simplified(solver: Solver, edit budget: Budget, condition: Condition) -> Condition {
   claim result.is_within(condition)
   claim every point: Valuation {
     if point.fits(solver.fields) { result.holds(point) == condition.holds(point) }
   }
 
-  if condition is :compare(_) { return condition }
+  if condition is :compare(_) or budget.is_spent() { return condition }
   var context = List<Condition>()
-  simplified_within(solver, edit context, condition)
+  simplified_within(solver, edit budget, edit context, condition)
 }
 
 // The result only has to agree with the condition where all of the context holds.
 fn simplified_within(
   solver: Solver,
+  edit budget: Budget,
   edit context: List<Condition>,
   condition: Condition,
 ) -> Condition {
@@ -50,15 +53,16 @@ fn simplified_within(
         part = replace(edit context[at], constant(true))
 
         // allow(may-not-terminate): A part is smaller than its group, and negating keeps the size.
-        simpler = simplified_within(solver, edit context, part)
+        simpler = simplified_within(solver, edit budget, edit context, part)
         context[at] = simpler
       }
 
       join(:all, context.split_off(count))
     }
-    :group(:any, _) => simplified_within(solver, edit context, condition.negated()).negated()
-    _ if solver.implies(edit context, condition) => constant(true)
-    _ if solver.implies(edit context, condition.negated()) => constant(false)
+    :group(:any, _) =>
+      simplified_within(solver, edit budget, edit context, condition.negated()).negated()
+    _ if solver.implies(edit budget, edit context, condition) => constant(true)
+    _ if solver.implies(edit budget, edit context, condition.negated()) => constant(false)
     else => condition
   }
 }
@@ -66,6 +70,7 @@ fn simplified_within(
 // Returns what the candidates add to the rules that are already known, simplified and in pieces.
 pub fn additions(
   solver: Solver,
+  edit budget: Budget,
   known: [Derived],
   take candidates: List<Derived>,
 ) -> List<Derived> {
@@ -88,8 +93,12 @@ pub fn additions(
       }
     }
 
-    if solver.implies(edit assumed, candidate.condition) { continue }
-    simpler = Derived { ..candidate, condition: simplified(solver, candidate.condition) }
+    if solver.implies(edit budget, edit assumed, candidate.condition) { continue }
+    simpler = Derived {
+      ..candidate,
+      condition: simplified(solver, edit budget, candidate.condition),
+    }
+
     added.append(simpler.pieces())
     assumed.append(simpler.condition.parts(:all))
   }
@@ -98,7 +107,7 @@ pub fn additions(
 }
 
 // Drops each rule that the rest imply. Of two that say the same, the earlier one stays.
-pub fn without_redundant(solver: Solver, rules: [Derived]) -> List<Derived> {
+pub fn without_redundant(solver: Solver, edit budget: Budget, rules: [Derived]) -> List<Derived> {
   claim entails(solver.fields, rules, result) and mixes_nothing(rules, result)
   claim is_as_strict(solver.fields, rules, result)
 
@@ -113,7 +122,7 @@ pub fn without_redundant(solver: Solver, rules: [Derived]) -> List<Derived> {
     }
 
     assumed[at] = constant(true)
-    if solver.implies(edit assumed, each.condition) { continue }
+    if solver.implies(edit budget, edit assumed, each.condition) { continue }
     assumed[at] = each.condition
     kept.push(each)
   }
@@ -123,9 +132,9 @@ pub fn without_redundant(solver: Solver, rules: [Derived]) -> List<Derived> {
 }
 
 // Returns simple rules that say the same as these, and of which none is implied by the rest.
-pub fn minimized(solver: Solver, take rules: List<Derived>) -> List<Derived> {
+pub fn minimized(solver: Solver, edit budget: Budget, take rules: List<Derived>) -> List<Derived> {
   claim entails(solver.fields, old rules, result) and mixes_nothing(old rules, result)
   claim is_as_strict(solver.fields, old rules, result)
 
-  without_redundant(solver, additions(solver, [], rules))
+  without_redundant(solver, edit budget, additions(solver, edit budget, [], rules))
 }

@@ -3,6 +3,7 @@
 // The search keeps a point, and only looks into the conditions that the point breaks. It moves the
 // point to meet a comparison or a category test, and tries each alternative of an "or" in turn.
 
+import ./budget { Budget }
 import ./condition { Condition, all_hold, any_holds, plainly_implies }
 import ./fraction { one, zero }
 import ./linear { Inequality, Linear, weighted_sum }
@@ -12,7 +13,9 @@ import ./valuation { Valuation, values_at }
 
 // A conflict has the positions of some conditions that can't all be met.
 pub type Conflict = Set<Size>
-pub type Outcome = possible(Point) | impossible(Conflict)
+
+// The outcome is only unknown if the budget ran out.
+pub type Outcome = possible(Point) | impossible(Conflict) | unknown
 
 pub spec fn chosen_hold(assumed: [Condition], chosen: Conflict, point: Valuation) -> Bool {
   every at in chosen {
@@ -39,29 +42,45 @@ pub data Solver { fields: read Fields, start: Point = Point {} }
 pub spec fn Solver.can_start(self) -> Bool { values_at(@start).fits(@fields) }
 
 // The search uses the end of `assumed` as its stack, and leaves the list as it was.
-pub fn Solver.solve(self, edit assumed: List<Condition>) -> Outcome {
+pub fn Solver.solve(self, edit budget: Budget, edit assumed: List<Condition>) -> Outcome {
   claim identical(assumed, old assumed)
+  claim if result is :unknown { budget.is_spent() }
   claim if result is :impossible(conflict) { is_conflict(@fields, assumed, conflict) }
   claim if @can_start() and result is :possible(found) {
     values_at(found).fits(@fields) and all_hold(assumed, values_at(found))
   }
 
   var agenda = Agenda { given_count: assumed.size }
-  @search(edit assumed, edit agenda, Attempt { point: @start, tableau: Tableau.new() })
+  @search(edit budget, edit assumed, edit agenda, Attempt { point: @start, tableau: Tableau.new() })
 }
 
-pub fn Solver.implies(self, edit assumed: List<Condition>, goal: Condition) -> Bool {
+// Once the budget is spent, this returns false, since nothing more can be shown.
+pub fn Solver.implies(
+  self,
+  edit budget: Budget,
+  edit assumed: List<Condition>,
+  goal: Condition,
+) -> Bool {
   claim identical(assumed, old assumed)
   claim every point: Valuation {
     if result and point.fits(@fields) and all_hold(assumed, point) { goal.holds(point) }
   }
 
-  claim if @can_start() and not result { has_exception(@fields, assumed, goal) }
+  claim if @can_start() and not result and not budget.is_spent() {
+    has_exception(@fields, assumed, goal)
+  }
 
+  claim if (old budget).is_spent() { budget.is_spent() }
+
+  if not budget.spend(() => goal.steps()) { return false }
   count = assumed.size
   var agenda = Agenda { given_count: count }
   assumed.append(goal.negated().parts(:all))
-  outcome = @search(edit assumed, edit agenda, Attempt { point: @start, tableau: Tableau.new() })
+  outcome = @search(edit budget, edit assumed, edit agenda, Attempt {
+    point: @start,
+    tableau: Tableau.new(),
+  })
+
   assumed.truncate(count)
   outcome is :impossible(_)
 }
@@ -75,18 +94,24 @@ const long_list = 5
 
 fn Solver.search(
   self,
+  edit budget: Budget,
   edit assumed: List<Condition>,
   edit agenda: Agenda,
   take attempt: Attempt,
 ) -> Outcome {
   claim identical(assumed, old assumed)
+  claim if result is :unknown { budget.is_spent() }
   claim if result is :impossible(conflict) { is_conflict(@fields, assumed, conflict) }
   claim if result is :possible(found) { all_hold(assumed, values_at(found)) }
   claim if values_at((old attempt).point).fits(@fields) and result is :possible(found) {
     values_at(found).fits(@fields)
   }
 
-  if @meet_tests(assumed, edit attempt) is some(conflict) { return :impossible(conflict) }
+  if @meet_tests(edit budget, assumed, edit attempt) is some(conflict) {
+    return :impossible(conflict)
+  }
+
+  if not budget.spend(() => assumed.sum(each => each.steps())) { return :unknown }
   at = agenda.find_broken(assumed, attempt.point) else return :possible(attempt.point)
 
   count = assumed.size
@@ -100,7 +125,8 @@ fn Solver.search(
       }
     }
 
-    if alternatives.size >= long_list and find_denial(assumed, alternative) is some(denial) {
+    if alternatives.size >= long_list
+        and find_denial(edit budget, assumed, alternative) is some(denial) {
       blamed.add(denial)
       continue
     }
@@ -108,7 +134,7 @@ fn Solver.search(
     assumed.append(alternative.parts(:all))
 
     // allow(may-not-terminate): Each level opens a group that no level above it has opened.
-    outcome = @search(edit assumed, edit agenda, copy attempt)
+    outcome = @search(edit budget, edit assumed, edit agenda, copy attempt)
     assumed.truncate(count)
     :impossible(conflict) = outcome else return outcome
 
@@ -124,40 +150,56 @@ fn Solver.search(
 // Finds "not a or not b", given the alternative "a and b". The search would reject the alternative
 // anyway, but would blame its own choice between "not a" and "not b". With a long list of those, it
 // would then go back and try every combination of its choices.
-fn find_denial(assumed: [Condition], alternative: Condition) -> Size? {
+fn find_denial(edit budget: Budget, assumed: [Condition], alternative: Condition) -> Size? {
   claim if result is some(at) {
     at < assumed.size
       and every point: Valuation { not (assumed[at].holds(point) and alternative.holds(point)) }
   }
 
   if alternative is not :group(_, _) { return none }
+  if not budget.spend(() => alternative.steps() + assumed.size) { return none }
   opposite = alternative.negated()
 
   // This skips `false`, which denies everything, and so would get unrelated rules blamed with it.
   assumed.find_where(each => each is :group(:any, [_, ..]) and plainly_implies(each, opposite))
 }
 
-// Moves the point until it meets every condition that's a single comparison or category test.
-fn Solver.meet_tests(self, assumed: [Condition], edit attempt: Attempt) -> Conflict? {
+// Moves the point until it meets every condition that's a single comparison or category test, or
+// the budget is spent.
+fn Solver.meet_tests(
+  self,
+  edit budget: Budget,
+  assumed: [Condition],
+  edit attempt: Attempt,
+) -> Conflict? {
   claim if result is some(found) { is_conflict(@fields, assumed, found) }
   claim if values_at((old attempt).point).fits(@fields) { values_at(attempt.point).fits(@fields) }
 
-  loop {
+  while budget.spend(() => attempt.point.steps() + test_steps(assumed)) {
     at = try assumed.find_last_where(
       each => each is not :group(_, _) and not each.accepts(attempt.point)
     )
     conflict = match assumed[at] {
-      :compare(inequality) => @move_numbers(assumed, at, inequality, edit attempt)
-      :member(membership) => @choose_option(assumed, membership.field, edit attempt.point)
+      :compare(inequality) => @move_numbers(edit budget, assumed, at, inequality, edit attempt)
+      :member(membership) =>
+        @choose_option(edit budget, assumed, membership.field, edit attempt.point)
       :group(_, _) => panic("groups were skipped")
     }
 
     if conflict is not none { return conflict }
   }
+
+  none
+}
+
+// The steps that it takes to look through the conditions, if the groups are skipped.
+fn test_steps(assumed: [Condition]) -> Int {
+  assumed.sum(each => if each is :group(_, _) { 1 } else { each.steps() })
 }
 
 fn Solver.move_numbers(
   self,
+  edit budget: Budget,
   assumed: [Condition],
   at: Size,
   inequality: Inequality,
@@ -167,10 +209,11 @@ fn Solver.move_numbers(
   claim identical(attempt.point.options, (old attempt).point.options)
 
   excess = inequality.excess.with_constant(inequality.excess.numerator_at(@start))
-  if attempt.tableau.add(at, Inequality { ..inequality, excess }) is some(multiples) {
+  if attempt.tableau.add(edit budget, at, Inequality { ..inequality, excess }) is some(multiples) {
     return checked_conflict(assumed, multiples)
   }
 
+  if budget.is_spent() { return none }
   attempt.point.place(@start, attempt.tableau.solution())
   none
 }
@@ -205,6 +248,7 @@ fn checked_conflict(assumed: [Condition], multiples: [Multiple]) -> Conflict {
 // Gives a category the first option that all of its tests allow.
 fn Solver.choose_option(
   self,
+  edit budget: Budget,
   assumed: [Condition],
   field: FieldId,
   edit chosen: Point,
@@ -218,6 +262,7 @@ fn Solver.choose_option(
       if chosen_hold(assumed, conflict, point) { point.option(field) >= option }
     }
 
+    if not budget.spend(() => 1) { return none }
     refusal = assumed.find_last_where(each => {
       each is :member(membership) and membership.field == field and not membership.allows(option)
     })

@@ -6,8 +6,8 @@ import ./samples { condition_of, sample_fields }
 
 fn implies(premises: [Str], goal: Str) -> Bool {
   fields = sample_fields()
-  var assumed = premises.map(condition_of)
-  Solver { fields }.implies(edit assumed, condition_of(goal))
+  var assumed = premises.map(condition_of), budget = Budget()
+  Solver { fields }.implies(edit budget, edit assumed, condition_of(goal))
 }
 
 test "strictness is kept along a chain" {
@@ -24,8 +24,8 @@ test "choices that have nothing to do with a conflict aren't tried in every comb
   var text = "public x: number rule a: x < 1 or x < 2 rule b: x > 3 or x > 4"
   for i in 0..60 { text += " public v{i}: number rule r{i}: v{i} != 0" }
   (fields, rules) = parse_rules(text)
-  var assumed = rules.map(rule => rule.condition)
-  expect Solver { fields }.solve(edit assumed) == :impossible(Set.of([Size(0), 1]))
+  var assumed = rules.map(rule => rule.condition), budget = Budget()
+  expect Solver { fields }.solve(edit budget, edit assumed) == :impossible(Set.of([Size(0), 1]))
 }
 
 test "the solver agrees with the model" (seed: u64) {
@@ -35,14 +35,46 @@ test "the solver agrees with the model" (seed: u64) {
   for i, formula in formulas { text += " rule r{i}: {formula.source()}" }
 
   (fields, rules) = parse_rules(text)
-  var assumed = rules.map(rule => rule.condition)
-  match Solver { fields }.solve(edit assumed) {
+  var assumed = rules.map(rule => rule.condition), budget = Budget()
+  match Solver { fields }.solve(edit budget, edit assumed) {
     :possible(found) => {
       expect could_accept(formulas, World {})
       expect assumed.all(each => each.accepts(found))
     }
+    :unknown => panic("there was no limit")
     :impossible(conflict) => {
       expect not could_accept(conflict.filter(at => at > 0).map(at => formulas[at - 1]), World {})
     }
   }
+}
+
+test "under a limit, a search gives the same answer or none" (seed: u64, limit: u8) {
+  var rng = random.new(seed), text = "{model.declarations}"
+  for i in 0..6 { text += " rule r{i}: {draw_formula(edit rng, 2).source()}" }
+  (fields, rules) = parse_rules(text)
+  solver = Solver { fields }
+
+  var assumed = rules.map(rule => rule.condition)
+  var endless = Budget()
+  var budget = Budget(4 * Int(limit))
+  outcome = solver.solve(edit budget, edit assumed)
+  expect outcome
+    == if budget.is_spent() { :unknown } else { solver.solve(edit endless, edit assumed) }
+  expect assumed == rules.map(rule => rule.condition)
+}
+
+test "a search gives up on fitting 13 guests into 12 rooms" {
+  rooms = List.filled_by(12, room => "r{room}")
+  var text = ""
+  for guest in 0..13 {
+    text += " public g{guest}: [{rooms.join(", ")}]"
+    for other in 0..guest {
+      apart = rooms.map(room => "not (g{guest} is {room} and g{other} is {room})")
+      text += " rule apart{guest}_{other}: {apart.join(" and ")}"
+    }
+  }
+
+  (fields, rules) = parse_rules(text)
+  var assumed = rules.map(rule => rule.condition), budget = Budget(1_000_000)
+  expect Solver { fields }.solve(edit budget, edit assumed) == :unknown
 }
