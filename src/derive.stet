@@ -329,7 +329,7 @@ fn without_field(
   field: FieldId,
 ) -> List<Derived> {
   claim entails(solver.fields, rules, result) and adds_nothing(rules, result)
-  claim loses_nothing(solver.fields, rules, field, result)
+  claim budget.is_spent() or loses_nothing(solver.fields, rules, field, result)
 
   needed = without_redundant(solver, edit budget, rules)
   match solver.fields[field].kind {

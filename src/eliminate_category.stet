@@ -26,6 +26,7 @@ spec fn no_case_has(cases: [List<Derived>], ingredient: Ingredient) -> Bool {
   every case in cases { none_has(case, ingredient) }
 }
 
+// If the budget is spent, the result still follows from the rules, but may say less.
 pub fn without_category(
   solver: Solver,
   edit budget: Budget,
@@ -33,7 +34,7 @@ pub fn without_category(
   field: FieldId,
 ) -> List<Derived> {
   claim entails(solver.fields, rules, result) and adds_nothing(rules, result)
-  claim loses_nothing(solver.fields, rules, field, result)
+  claim budget.is_spent() or loses_nothing(solver.fields, rules, field, result)
 
   var cases = List<List<Derived>>()
   for option in 0..option_count(solver.fields, field) {
@@ -47,6 +48,7 @@ pub fn without_category(
       if none_has(rules, ingredient) { no_case_has(cases, ingredient) }
     }
 
+    if not budget.spend(() => rules.sum(each => each.steps())) { return [] }
     cases.push(case_of(solver, edit budget, rules, field, option))
   }
 
@@ -92,7 +94,7 @@ fn case_of(
 
 // Turns "(a and b) or c" into "a or c" and "b or c". Short rules tell a visitor more, and each
 // names fewer sources. But their number can multiply with each case, so this returns none once
-// there are more than the cases have together.
+// there are more than the cases have together, or the budget is spent.
 fn multiplied_out(solver: Solver, edit budget: Budget, cases: [List<Derived>]) -> List<Derived>? {
   claim every scenario: Scenario {
     if scenario.point.fits(solver.fields) and some_case_is_right(cases, scenario) {
@@ -113,11 +115,17 @@ fn multiplied_out(solver: Solver, edit budget: Budget, cases: [List<Derived>]) -
   limit = cases.sum(case => case.size)
   var so_far: List<Derived> = [Derived { condition: constant(false), sources: Set() }]
   for case in cases {
+    if not budget.spend(() => pairing_steps(so_far, case)) { return none }
     so_far = minimized(solver, edit budget, each_pair(so_far, case))
     if so_far.size > limit { return none }
   }
 
   so_far
+}
+
+fn pairing_steps(left: [Derived], right: [Derived]) -> i128 {
+  i128(left.size) * right.sum(each => each.steps())
+    + i128(right.size) * left.sum(each => each.steps())
 }
 
 fn each_pair(left: [Derived], right: [Derived]) -> List<Derived> {

@@ -2,9 +2,9 @@ import ./parser { parse_rules }
 import ./printer { condition_text }
 import ./samples { listed, numbered, sample_fields }
 
-fn without_size(texts: [Str]) -> List<Text> {
+fn without_size(texts: [Str], limit: Int? = none) -> List<Text> {
   fields = sample_fields()
-  var budget = Budget()
+  var budget = Budget(limit)
   listed(without_category(Solver { fields }, edit budget, numbered(texts), 4))
 }
 
@@ -34,4 +34,10 @@ test "cases with nothing in common become one rule, and not one for each pair" {
   derived = without_category(Solver { fields }, edit budget, [needs], fields.keys()[0])
   expect derived.map(each => condition_text(fields, each.condition))
     == ["(a > 0 and b > 0 and c > 0) or (d > 0 and e > 0)"]
+}
+
+test "wherever the budget runs out, no option is overlooked" {
+  rules: List<Str> = ["if size is small then x < 1", "if size is large then x < 9"]
+  for limit in 0..300 { expect without_size(rules, limit) is [] | ["0,1: x < 9"] }
+  expect without_size(rules, 0) == [] and without_size(rules, 300) == without_size(rules)
 }

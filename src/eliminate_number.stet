@@ -27,6 +27,7 @@ import ./simplify { additions, minimized }
 import ./solver { Solver }
 import ./valuation { Ratio, Valuation }
 
+// If the budget is spent, the result still follows from the rules, but may say less.
 pub fn without_number(
   solver: Solver,
   edit budget: Budget,
@@ -34,7 +35,7 @@ pub fn without_number(
   field: FieldId,
 ) -> List<Derived> {
   claim entails(solver.fields, rules, result) and adds_nothing(rules, result)
-  claim loses_nothing(solver.fields, rules, field, result)
+  claim budget.is_spent() or loses_nothing(solver.fields, rules, field, result)
 
   ceilings =
     rules.filter(each => each.condition.comparisons().any(bound => bound.is_upper_bound(field)))
@@ -61,6 +62,7 @@ pub fn without_number(
 
     added = additions(solver, edit budget, floors, candidates)
     candidates = all_next_floors(solver, edit budget, added, ceilings, field)
+    if budget.is_spent() { return [] }
     floors.append(added)
   }
 
@@ -92,7 +94,8 @@ fn all_next_floors(
   claim are_floors(result, field)
   claim every line: Line {
     every number: Ratio {
-      if line.field == field
+      if not budget.is_spent()
+          and line.field == field
           and line.point.fits(solver.fields)
           and all_accept(floors, line.at(number))
           and all_accept(result, line.at(number)) {
@@ -112,6 +115,7 @@ fn all_next_floors(
   var next = List<Derived>()
   for floor in floors {
     next.append(next_floors(solver, edit budget, floor, rules, field))
+    if budget.is_spent() { return [] }
   }
 
   next
@@ -129,7 +133,8 @@ fn next_floors(
   claim if is_floor(floor.condition, field) { are_floors(result, field) }
   claim every line: Line {
     every number: Ratio {
-      if rises_along(floor.condition, field, line)
+      if not budget.is_spent()
+          and rises_along(floor.condition, field, line)
           and line.point.fits(solver.fields)
           and all_accept(result, line.at(number)) {
         if floor.condition.holds(line.at(number)) and can_break(floor.condition, line) {
@@ -165,12 +170,21 @@ fn next_floors(
 
   var floors = List<Derived>()
   for each in rules {
-    if not solver.implies(edit budget, edit above, each.condition) {
-      floors.push(raised(floor, each, field))
-    }
+    if solver.implies(edit budget, edit above, each.condition) { continue }
+    if not budget.spend(() => raising_steps(floor, each, field)) { return [] }
+    floors.push(raised(floor, each, field))
   }
 
   floors
+}
+
+// Each upper bound becomes a copy of the floor. The copies' tests may all end up in one group, and
+// then `join` takes a quick look at each pair of them.
+fn raising_steps(floor: Derived, by_rule: Derived, field: FieldId) -> i128 {
+  copies = i128(by_rule.condition.comparisons().count(bound => bound.is_upper_bound(field)))
+  floor_tests = i128(floor.condition.test_count())
+  tests = copies * floor_tests
+  copies * floor.steps() + floor_tests * by_rule.steps() + tests * tests / 8
 }
 
 fn raised(floor: Derived, by_rule: Derived, field: FieldId) -> Derived {

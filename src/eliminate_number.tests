@@ -1,8 +1,8 @@
 import ./samples { listed, numbered, sample_fields }
 
-fn without_x(texts: [Str]) -> List<Text> {
+fn without_x(texts: [Str], limit: Int? = none) -> List<Text> {
   fields = sample_fields()
-  var budget = Budget()
+  var budget = Budget(limit)
   listed(without_number(Solver { fields }, edit budget, numbered(texts), 0))
 }
 
@@ -30,4 +30,15 @@ test "forbidden bands join up, unless there's a gap between them" {
 
 test "ruling out one value makes a bound strict" {
   expect without_x(["y <= x", "x <= 5", "x != 5"]) == ["0,1,2: y < 5"]
+}
+
+// Without the solver to say that a floor is nothing new, these would raise each other forever.
+test "wherever the budget runs out, the elimination ends, and gives only what follows" {
+  rules: List<Str> = ["x >= 0", "not 0 <= x < 1", "not 1 <= x < 2", "x <= y"]
+  for limit in 0..20_000 by 37 {
+    expect without_x(rules, limit)
+      .all(line => { line.cut(':').1 is some(" y >= 0" | " y >= 1" | " y >= 2") })
+  }
+
+  expect without_x(rules, 0) == [] and without_x(rules, 20_000) == without_x(rules)
 }

@@ -100,6 +100,9 @@ pub fn Derived.source_names(self) -> List<Text> {
   @sources.keys().sorted()
 }
 
+// The steps that it takes to copy.
+pub fn Derived.steps(self) -> Int { @condition.steps() + @sources.size }
+
 // Splits "a and b" in two, so that each half can be combined or dropped by itself.
 pub fn Derived.pieces(self) -> List<Derived> {
   claim every scenario: Scenario {
