@@ -234,6 +234,31 @@ pub fn Condition.accepts(self, point: Point) -> Bool {
   }
 }
 
+// Joining "plan is basic" and "plan is pro" gives a test that lists no option, which is written as
+// `true` or `false`. This works those out, so that the text reads back in the same shape.
+pub fn without_empty_tests(condition: Condition) -> Condition {
+  claim every point: Valuation { result.holds(point) == condition.holds(point) }
+  claim result.is_within(condition)
+
+  match condition {
+    :member(membership) if membership.options.is_empty() => constant(membership.is_negated)
+    :group(joiner, parts) => {
+      whole = join(joiner, parts.map(part => without_empty_tests(part)))
+
+      // Joining the parts again can make another, and that one decides the whole group.
+      truth = joiner == :any
+      is_decided = whole.parts(joiner).any(part => {
+        part is :member(membership)
+          and membership.options.is_empty()
+          and membership.is_negated == truth
+      })
+
+      if is_decided { constant(truth) } else { whole }
+    }
+    else => condition
+  }
+}
+
 // Whether the goal follows from the premise by its shape alone, as a reordered copy of it does.
 pub fn plainly_implies(premise: Condition, goal: Condition) -> Bool {
   claim every point: Valuation {

@@ -4,7 +4,7 @@
 part proofs/derive
 
 import ./budget { Budget }
-import ./condition { Condition, constant, ignored_fields_dont_matter }
+import ./condition { Condition, constant, ignored_fields_dont_matter, without_empty_tests }
 import ./eliminate_category { without_category }
 import ./eliminate_number { without_number }
 import ./point { FieldId, Fields, Mention, Point }
@@ -214,7 +214,7 @@ fn without_private(fields: Fields, rules: [Rule]) -> Derivation {
 
       client_rules = merged_by_sources(public)
       server_checks = undecided(solver, edit budget, rules, client_rules)
-      Derivation { client_rules: readable(client_rules), server_checks }
+      Derivation { client_rules: writable(readable(client_rules)), server_checks }
     }
   }
 }
@@ -404,6 +404,22 @@ pub fn readable(rules: [Derived]) -> List<Derived> {
   }
 
   rules.map(each => Derived { ..each, condition: shallow(each.condition, readable_depth) })
+}
+
+// Gives each rule the shape that its text will be read as, so that comparing the two takes no
+// search.
+fn writable(rules: [Derived]) -> List<Derived> {
+  claim every point: Valuation { all_accept(result, point) == all_accept(rules, point) }
+  claim every scenario: Scenario {
+    if all_right(rules, scenario) { all_right(result, scenario) }
+  }
+
+  claim adds_nothing(rules, result)
+  claim every divide: Divide {
+    if divide.splits_sources_of(rules) { divide.splits_sources_of(result) }
+  }
+
+  rules.map(each => Derived { ..each, condition: without_empty_tests(each.condition) })
 }
 
 // Names the rules that an entry could still break after passing the client's.

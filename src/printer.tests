@@ -1,3 +1,7 @@
+import random
+import ./condition { plainly_implies, without_empty_tests }
+import ./model { draw_formula }
+import ./parser { parse_rules }
 import ./samples { condition_of, sample_fields }
 
 fn printed(text: Str) -> Text { condition_text(sample_fields(), condition_of(text)) }
@@ -32,4 +36,30 @@ test "any other is tidied" {
   expect printed("0 = x + y") == "x + y = 0"
   expect printed("plan is pro and plan is basic") == "false"
   expect printed("plan is pro or plan is not pro") == "true"
+}
+
+fn printed_without_empty_tests(text: Str) -> Text {
+  condition_text(sample_fields(), without_empty_tests(condition_of(text)))
+}
+
+test "a test that lists no option is worked out, and so is any that this leaves" {
+  never_true = "plan is pro and plan is basic"
+  expect printed_without_empty_tests("x < 1 or {never_true}") == "x < 1"
+  expect printed_without_empty_tests("x < 1 and not ({never_true})") == "x < 1"
+  expect printed_without_empty_tests(
+    "x < 1 or y < 1 and size is small and (size is large or {never_true})"
+  ) == "x < 1"
+}
+
+// A split that's cut short sends rules that weren't simplified, and can't search to confirm them.
+test "any condition then reads back in the same shape" (seed: u64) {
+  var rng = random.new(seed)
+  for _ in 0..10 {
+    (fields, rules) =
+      parse_rules("{model.declarations} rule a: {draw_formula(edit rng, 5).source()}")
+    sent = without_empty_tests(rules[0].condition)
+    (_, received) = parse_rules("{model.declarations} rule a: {condition_text(fields, sent)}")
+    expect plainly_implies(sent, received[0].condition)
+      and plainly_implies(received[0].condition, sent)
+  }
 }
