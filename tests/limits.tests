@@ -1,0 +1,41 @@
+// Splits that have to come back promptly, with rules that are fit to send.
+
+import saferules { ClientRules, Rules, Split, Values }
+import ./hard_rules { cart, extras, numbered, two_lists }
+
+fn split_of(text: Str, facts: Values = Values()) -> Split {
+  split = Rules.parse(text).split(facts)
+  expect "{split.client}".size < 100_000
+  split
+}
+
+// Returns the sources of each rule that the entry breaks, for a client that was sent the text.
+fn rejections(split: Split, entry: Values) -> List<List<Text>> {
+  ClientRules.parse("{split.client}").check(entry).map(each => each.sources)
+}
+
+fn with_values(take values: Values, more: Values) -> Values {
+  for name, value in more { values[name] = value }
+  values
+}
+
+test "two long lists are enforced by the client" {
+  split = split_of(two_lists(24))
+  ids = with_values(numbered("id", 24, "no"), Map.of_pairs([("id7", "yes")]))
+  expect rejections(split, with_values(ids, numbered("age", 24, "17"))) == []
+  expect rejections(split, with_values(ids, numbered("age", 24, "19"))) == [["child"]]
+  expect split.server_checks == []
+}
+
+test "a cart's total is left for the server" {
+  split = split_of(cart(20, each(true, false)))
+  expect rejections(split, numbered("q", 20, "1")) == []
+  expect split.server_checks.has("total")
+}
+
+test "thirty extras are left for the server" {
+  split = split_of(extras(30))
+  entry = with_values(numbered("e", 30, "no"), Map.of_pairs([("amount", "1000")]))
+  expect rejections(split, entry) == []
+  expect split.server_checks == ["top"] + numbered("x", 30, "").keys() + ["total"]
+}
