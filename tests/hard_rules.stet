@@ -1,5 +1,6 @@
 // Rules that take exponential time to split in full, for tests and scripts.
 
+import random { Rng }
 import saferules { Values }
 
 fn listed(count: Size, separator: Str, item: fn(Int) -> Text) -> Text {
@@ -47,4 +48,69 @@ pub fn extras(count: Size) -> Text {
     {listed(count, " ", n => "rule x{n}: if e{n} is yes then s{n} >= {2.pow(n - 1)} else s{n} = 0")}
     rule total: amount + {listed(count, " + ", n => "s{n}")} <= credit
     """
+}
+
+// More guests than rooms, and no two may share. Only trying every way shows that it's impossible.
+pub fn crowded_rooms(rooms: Size, visibility: Str) -> Text {
+  listed(rooms + 1, " ", guest => {
+    "{visibility} guest{guest}: [{listed(rooms, ", ", room => "r{room}")}] "
+      + listed(guest - 1, " ", other => {
+        "rule apart{guest}_{other}: "
+          + listed(rooms, " and ", room => "not (guest{guest} is r{room} and guest{other} is r{room})")
+      })
+  })
+}
+
+// Each alternative has a test that can't matter, and that's written back in other words.
+pub fn needless_tests(count: Size) -> Text {
+  """
+    {listed(count, " ", n => "public id{n}: [yes, no] public age{n}: number public kind{n}: [a, b]")}
+    rule papers: {listed(count, " or ", n => "id{n} is yes and (age{n} < 3 or kind{n} is a and kind{n} is b)")}
+    """
+}
+
+// Private categories that each choose one of two public amounts for a total.
+pub fn private_choices(count: Size) -> Text {
+  """
+    {listed(count, " ", n => "private way{n}: [a, b] private part{n}: number public a{n}: number public b{n}: number")}
+    {listed(count, " ", n => "rule choice{n}: if way{n} is a then part{n} >= a{n} else part{n} >= b{n}")}
+    rule sum: {listed(count, " + ", n => "part{n}")} <= 100
+    """
+}
+
+// Comparisons that each mention every field, so that eliminating one multiplies them, and lengthens
+// their numbers.
+pub fn dense(count: Size, edit rng: Rng) -> Text {
+  listed(count, " ", n => "{if n % 2 == 0 { "public" } else { "private" }} v{n}: number ")
+    + listed(3 * count, " ", n => {
+      "rule dense{n}: {listed(count, " + ", v => "{rng.below(1999) - 999} * v{v}")} <= 100"
+    })
+}
+
+// Rules that each have three alternatives, about a few numbers of which half are private.
+pub fn tangle(count: Size, edit rng: Rng) -> Text {
+  listed(8, " ", n => "{if n % 2 == 0 { "public" } else { "private" }} t{n}: number ")
+    + listed(count, " ", n => {
+      "rule tangle{n}: " + listed(3, " or ", _ => {
+        "{listed(3, " + ", _ => "{rng.below(19) - 9} * t{rng.below(8) + 1}")} <= {rng.below(19) - 9}"
+      })
+    })
+}
+
+// Between them, these make each part of a split blow up: its searches, both kinds of elimination,
+// its numbers, and reading its text back.
+pub type Hardship = lists | cart | extras | public_rooms | private_rooms | needless | choices | dense | tangle
+
+pub fn Hardship.rules(self, count: Size, edit rng: Rng) -> Text {
+  match self {
+    :lists => two_lists(count)
+    :cart => cart(count)
+    :extras => extras(count)
+    :public_rooms => crowded_rooms(count / 2, "public")
+    :private_rooms => crowded_rooms(count / 2, "private")
+    :needless => needless_tests(count)
+    :choices => private_choices(count)
+    :dense => dense(count / 2, edit rng)
+    :tangle => tangle(count, edit rng)
+  }
 }

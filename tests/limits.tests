@@ -1,7 +1,8 @@
 // Splits that have to come back promptly, with rules that are fit to send.
 
+import random
 import saferules { ClientRules, Rules, Split, Values }
-import ./hard_rules { cart, extras, numbered, two_lists }
+import ./hard_rules { Hardship, cart, extras, numbered, two_lists }
 
 fn split_of(text: Str, facts: Values = Values()) -> Split {
   split = Rules.parse(text).split(facts)
@@ -38,4 +39,18 @@ test "thirty extras are left for the server" {
   entry = with_values(numbered("e", 30, "no"), Map.of_pairs([("amount", "1000")]))
   expect rejections(split, entry) == []
   expect split.server_checks == ["top"] + numbered("x", 30, "").keys() + ["total"]
+}
+
+type Count = Int where 20 <= it <= 32
+
+test "whatever makes rules hard, a split comes back with text in proportion to them" (
+  hardship: Hardship,
+  count: Count,
+  seed: u64,
+) {
+  var rng = random.new(seed)
+  text = hardship.rules(count, edit rng)
+  sent = "{Rules.parse(text).split(Values()).client}"
+  expect sent.size <= 2 * text.size
+  expect "{ClientRules.parse(sent)}".size == sent.size
 }
