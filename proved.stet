@@ -2,7 +2,7 @@
 // true. This file has no "pub module" line, so the package's users can't import it.
 
 import ./saferules {
-  ClientRules, Rules, Values, equivalent_rules_stand_in, passing_entry_is_acceptable,
+  ClientRules, Limit, Rules, Split, Values, equivalent_rules_stand_in, passing_entry_is_acceptable,
 }
 
 // A client may run a split's rules as they are, or after reading them from their text.
@@ -14,28 +14,33 @@ pub fn client_only_rejects_what_its_sources_do(
   rules: Rules,
   entry: Values,
   facts: Values,
+  limit: Limit?,
   delivery: Delivery,
 ) -> Bool {
   claim succeeds and result
 
   broken = rules.check(entry, facts) catch _ { return true }
-  (client, _) = delivered(rules, facts, delivery)
-  client.check(entry).all(each => each.sources.any(name => broken.has(name)))
+  delivered(rules, facts, limit, delivery).client
+    .check(entry)
+    .all(each => each.sources.any(name => broken.has(name)))
 }
 
-// If the client accepts an entry, so would the server, for some private values.
+// If the client accepts an entry, so would the server, for some private values. That goes for any
+// split that says it's complete, and for any without a limit.
 pub fn client_keeps_all_that_is_implied(
   rules: Rules,
   entry: Values,
   facts: Values,
+  limit: Limit?,
   delivery: Delivery,
 ) -> ProofOnly<Bool> {
   claim succeeds and result
 
   _ = rules.check(entry, facts) catch _ { return proof_only(true) }
-  (client, server_checks) = delivered(rules, facts, delivery)
-  is_accepted = client.check(entry).is_empty()
-  proof passing_entry_is_acceptable(rules, entry, facts, client, server_checks)
+  split = delivered(rules, facts, limit, delivery)
+  if limit is not none and not split.is_complete { return proof_only(true) }
+  is_accepted = split.client.check(entry).is_empty()
+  proof passing_entry_is_acceptable(rules, entry, facts, split.client, split.server_checks)
   proof_only(not is_accepted or rules.could_accept(entry, facts))
 }
 
@@ -44,25 +49,28 @@ pub fn server_checks_cover_the_rest(
   rules: Rules,
   entry: Values,
   facts: Values,
+  limit: Limit?,
   delivery: Delivery,
 ) -> Bool {
   claim succeeds and result
 
   broken = rules.check(entry, facts) catch _ { return true }
-  (client, server_checks) = delivered(rules, facts, delivery)
-  if not client.check(entry).is_empty() { return true }
-  broken.all(name => server_checks.has(name))
+  split = delivered(rules, facts, limit, delivery)
+  if not split.client.check(entry).is_empty() { return true }
+  broken.all(name => split.server_checks.has(name))
 }
 
-// Returns the client's rules and the server's checks.
-fn delivered(rules: Rules, facts: Values, delivery: Delivery) -> (ClientRules, List<Text>) {
+// Returns the split, with its client's rules as the client has them.
+fn delivered(rules: Rules, facts: Values, limit: Limit?, delivery: Delivery) -> Split {
   claim if rules.has_known_values(facts) {
-    succeeds and result.0.stands_in_for(rules, facts, result.1)
+    succeeds
+      and result.client.stands_in_for(rules, facts, result.server_checks, result.is_complete)
+      and (limit is not none or result.is_complete)
   }
 
-  split = rules.split(facts)
-  if delivery == :in_memory { return (split.client, split.server_checks) }
+  split = rules.split(facts, limit)
+  if delivery == :in_memory { return split }
   received = ClientRules.parse("{split.client}")
   proof equivalent_rules_stand_in(rules, facts, split, received)
-  (received, split.server_checks)
+  Split { ..split, client: received }
 }

@@ -5,11 +5,12 @@ pub module
 part proofs/promises
 
 import scan
+import ./src/budget { Budget }
 import ./src/compare { are_equivalent, say_the_same }
 import ./src/condition { other_fields_dont_matter }
 import ./src/derive {
   Derivation, all_pass, blames_rightly, breaks_exactly, breaks_only, could_pass, derive,
-  is_possible, look_the_same, names_fairly, readable,
+  is_possible, look_the_same, names_fairly, names_no_public_rule, passes_public, readable,
 }
 import ./src/parser { parse_client, parse_rules }
 import ./src/point { Fields, Point, fields_with }
@@ -36,6 +37,12 @@ pub type BadFact = values.BadFact
 
 // Why a value can't be read.
 pub type Problem = values.Problem
+
+// How much work a split may do on each set of rules, in steps that are counted and not timed.
+pub type Limit = budget.Limit
+
+// This is enough for most forms, and is used up in well under a second.
+pub const recommended_limit: Limit = 5_000_000
 
 // The full rules, which stay on the server.
 pub type Rules { fields: Fields, rules: List<Rule> }
@@ -94,18 +101,26 @@ pub spec fn Rules.has_known_values(self, facts: Values) -> Bool {
 
 // `client` is safe to send. `server_checks` names the original rules that an entry could still
 // break after passing those, in the order that they were written.
-pub data Split { client: ClientRules, server_checks: List<Text> }
+//
+// A split that was cut short by its limit isn't complete. Its client may then accept an entry that
+// no private values could save, or have a rule that its others imply, and a server check may be
+// needless.
+pub data Split { client: ClientRules, server_checks: List<Text>, is_complete: Bool }
 
 // Substitutes the known fields and eliminates the private ones. It reads only the known fields from
-// `facts`, so it makes no difference whether the private ones are there.
-pub fn Rules.split(self, facts: Values) -> Split fails BadFact {
+// `facts`, so it makes no difference whether the private ones are there. Without a limit, this
+// can take exponential time.
+pub fn Rules.split(self, facts: Values, limit: Limit? = none) -> Split fails BadFact {
   claim succeeds == @has_known_values(facts)
   claim if succeeds {
-    result.client.stands_in_for(self, facts, result.server_checks)
+    result.client.stands_in_for(self, facts, result.server_checks, result.is_complete)
   }
 
+  claim if succeeds and limit is none { result.is_complete }
+  claim if succeeds { names_no_public_rule(result.server_checks, @rules, @fields) }
+
   // No rule is left for the server unless some entry and private values could still break it.
-  claim if succeeds {
+  claim if succeeds and result.is_complete {
     every name in result.server_checks {
       any each in @rules {
         each.name == name and any at: Valuation {
@@ -128,11 +143,11 @@ pub fn Rules.split(self, facts: Values) -> Split fails BadFact {
 
   known = read_point(fields_with(@fields, :known), Values(), facts) catch e { fail e.in_facts() }
   proof known_point_has_the_facts(@fields, facts, known)
-  Derivation { client_rules, server_checks } = derive(@fields, @rules, known)
+  Derivation { client_rules, server_checks, is_complete } = derive(@fields, @rules, known, limit)
   client = ClientRules.checked(@fields, client_rules)
-  proof derived_rules_stand_in(self, facts, known, client, server_checks)
-  client.confirm_text()
-  Split { client, server_checks }
+  proof derived_rules_stand_in(self, facts, known, client, server_checks, is_complete)
+  client.confirm_text(limit)
+  Split { client, server_checks, is_complete }
 }
 
 // The rules that a client can run, which are about public fields alone.
@@ -144,12 +159,14 @@ pub type ClientRules { fields: Fields, derived: List<Derived> }
   claim every each in @derived { each.condition.is_about(@fields) }
 
 // Whatever the entry and the private values, these rules only reject what their sources do. If they
-// accept it, so would the full rules for some private values, and only the listed ones can break.
+// accept it, so does each rule without private fields, and only the listed ones can break. If
+// they're also complete, the full rules would accept it for some private values.
 pub spec fn ClientRules.stands_in_for(
   self,
   full: Rules,
   facts: Values,
   server_checks: [Text],
+  is_complete: Bool,
 ) -> Bool {
   opaque
 
@@ -159,7 +176,9 @@ pub spec fn ClientRules.stands_in_for(
         has_values(at, @fields, entry, entry)
           and blames_rightly(@derived, full.rules, at)
           and if all_accept(@derived, at) {
-            breaks_only(full.rules, server_checks, at) and could_pass(full.rules, full.fields, at)
+            breaks_only(full.rules, server_checks, at)
+              and passes_public(full.rules, full.fields, at)
+              and (not is_complete or could_pass(full.rules, full.fields, at))
           }
       }
     }
@@ -181,11 +200,13 @@ fn ClientRules.checked(all_fields: Fields, take derived: List<Derived>) -> Clien
 
 // Writing and reading aren't proved. If a bug in either changed what these rules say, a panic here
 // is better than a client that turns good entries away.
-fn ClientRules.confirm_text(self) {
+fn ClientRules.confirm_text(self, limit: Limit?) {
   claim ClientRules.parse("{self}") returns received and received.is_equivalent_to(self)
 
   received = ClientRules.parse("{self}") catch _ { panic("a client can read its rules") }
-  if received.fields != @fields or not say_the_same(@fields, received.derived, @derived) {
+  var work = Budget(limit)
+  if received.fields != @fields
+      or not say_the_same(@fields, edit work, received.derived, @derived) {
     panic("a client's rules say the same when they're read back")
   }
 }

@@ -55,10 +55,13 @@ test "a value that can't be read is blamed on whoever gave it" {
     == "the server's value for fee isn't a number"
 }
 
-fn split_loan(facts: Str = "fee=24.50") -> Split { Rules.parse(loan).split(values_of(facts)) }
+fn split_loan(facts: Str = "fee=24.50", limit: Limit? = none) -> Split {
+  Rules.parse(loan).split(values_of(facts), limit)
+}
 
 test "the client gets what the rules imply, and the server keeps the rest" {
-  split = split_loan()
+  split = split_loan(limit: each(none, some(recommended_limit), some(Int.max_value())))
+  expect split.is_complete
   expect split.client.rules() == [
     ClientRule { text: "amount >= 100", sources: ["minimum"] },
     ClientRule { text: "amount <= 4975.5", sources: ["cap", "within"] },
@@ -69,6 +72,22 @@ test "the client gets what the rules imply, and the server keeps the rest" {
   ]
 
   expect split.server_checks == ["within", "cap", "long_loans"]
+}
+
+test "with a limit of 0, the client still enforces the rules without private fields" {
+  split = split_loan(limit: 0)
+  expect not split.is_complete
+  expect split.client.check(values_of("amount=99,term=short")).map(each => each.sources)
+    == [["minimum"]]
+  expect split.client.check(values_of("amount=3000,term=short")) == []
+  expect split.server_checks == ["within", "cap", "long_loans"]
+}
+
+test "that includes a rule which the known values break" {
+  split =
+    Rules.parse("public x: number known k: number rule open: k > 0").split(values_of("k=0"), 0)
+  expect split.client.check(values_of("x=1")) == [ClientRule { text: "false", sources: ["open"] }]
+  expect split.server_checks == []
 }
 
 test "the client names each rule that an entry breaks" {

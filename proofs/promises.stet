@@ -4,12 +4,18 @@
 part of saferules
 
 // A split depends on no fact but the known ones.
-pub proof fn private_values_make_no_difference(rules: Rules, facts: Values, other_facts: Values) {
+pub proof fn private_values_make_no_difference(
+  rules: Rules,
+  facts: Values,
+  other_facts: Values,
+  limit: Limit?,
+) {
   require every _, field in rules.fields {
     field.visibility != :known or facts.get(field.name) == other_facts.get(field.name)
   }
 
-  claim if rules.split(facts) returns split and rules.split(other_facts) returns other {
+  claim if rules.split(facts, limit) returns split
+      and rules.split(other_facts, limit) returns other {
     identical(split, other)
   }
 
@@ -33,9 +39,9 @@ pub proof fn equivalent_rules_stand_in(
   split: Split,
   received: ClientRules,
 ) {
-  require split.client.stands_in_for(rules, facts, split.server_checks),
+  require split.client.stands_in_for(rules, facts, split.server_checks, split.is_complete),
     received.is_equivalent_to(split.client)
-  claim received.stands_in_for(rules, facts, split.server_checks)
+  claim received.stands_in_for(rules, facts, split.server_checks, split.is_complete)
 
   unfold received.is_equivalent_to(split.client)
   prove every entry: Values {
@@ -71,6 +77,7 @@ proof fn derived_rules_stand_in(
   known: Point,
   client: ClientRules,
   server_checks: [Text],
+  is_complete: Bool,
 ) {
   require has_given(values_at(known), rules.fields, :known, facts)
   require every id, field in client.fields { rules.fields.get(id) == field }
@@ -78,12 +85,14 @@ proof fn derived_rules_stand_in(
     if is_possible(at, rules.fields, known) {
       blames_rightly(client.derived, rules.rules, at)
         and if all_accept(client.derived, at) {
-          breaks_only(rules.rules, server_checks, at) and could_pass(rules.rules, rules.fields, at)
+          breaks_only(rules.rules, server_checks, at)
+            and passes_public(rules.rules, rules.fields, at)
+            and (not is_complete or could_pass(rules.rules, rules.fields, at))
         }
     }
   }
 
-  claim client.stands_in_for(rules, facts, server_checks)
+  claim client.stands_in_for(rules, facts, server_checks, is_complete)
 
   known_point_has_the_facts(rules.fields, facts, known)
   prove every entry: Values {
@@ -95,7 +104,7 @@ proof fn derived_rules_stand_in(
   }
 }
 
-// A client only accepts an entry if some private values would have the server accept it.
+// A complete client only accepts an entry if some private values would have the server accept it.
 pub proof fn passing_entry_is_acceptable(
   rules: Rules,
   entry: Values,
@@ -103,7 +112,7 @@ pub proof fn passing_entry_is_acceptable(
   client: ClientRules,
   server_checks: [Text],
 ) {
-  require client.stands_in_for(rules, facts, server_checks)
+  require client.stands_in_for(rules, facts, server_checks, true)
   claim if rules.check(entry, facts) returns _
       and client.check(entry) returns broken
       and broken.is_empty() {

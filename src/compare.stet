@@ -19,15 +19,20 @@ pub spec fn are_equivalent(fields: Fields, ours: [Derived], theirs: [Derived]) -
   }
 }
 
-pub fn say_the_same(fields: Fields, ours: [Derived], theirs: [Derived]) -> Bool {
+pub fn say_the_same(
+  fields: Fields,
+  edit budget: Budget,
+  ours: [Derived],
+  theirs: [Derived],
+) -> Bool {
   claim if result { are_equivalent(fields, ours, theirs) }
 
   if ours.size != theirs.size { return false }
   for at, each in ours {
     other = theirs[at]
     if each.sources != other.sources { return false }
-    if not implies(fields, each.condition, other.condition) { return false }
-    if not implies(fields, other.condition, each.condition) { return false }
+    if not implies(fields, edit budget, each.condition, other.condition) { return false }
+    if not implies(fields, edit budget, other.condition, each.condition) { return false }
   }
 
   true
@@ -35,12 +40,12 @@ pub fn say_the_same(fields: Fields, ours: [Derived], theirs: [Derived]) -> Bool 
 
 // The text seldom changes more than the order of a group's parts. It's worth looking for that
 // first, since the solver can take exponential time even to compare a condition with itself.
-fn implies(fields: Fields, premise: Condition, goal: Condition) -> Bool {
+fn implies(fields: Fields, edit budget: Budget, premise: Condition, goal: Condition) -> Bool {
   claim every point: Valuation {
     if result and point.fits(fields) and premise.holds(point) { goal.holds(point) }
   }
 
   if plainly_implies(premise, goal) { return true }
-  var assumed = premise.parts(:all), budget = Budget()
+  var assumed = premise.parts(:all)
   Solver { fields }.implies(edit budget, edit assumed, goal)
 }

@@ -1,7 +1,8 @@
 import ./samples { condition_of, numbered, sample_fields }
 
 fn is_same(ours: [Str], theirs: [Str]) -> Bool {
-  say_the_same(sample_fields(), numbered(ours), numbered(theirs))
+  var budget = Budget()
+  say_the_same(sample_fields(), edit budget, numbered(ours), numbered(theirs))
 }
 
 test "a change of order is seen without the solver" {
@@ -35,5 +36,6 @@ test "so is a rule that's lost, or that names other sources" {
   expect not is_same(["x < 1", "y < 1"], ["x < 1"]) and not is_same(["x < 1"], ["x < 1", "y < 1"])
 
   rules = numbered(["x < 1", "x < 1"])
-  expect not say_the_same(sample_fields(), rules[..1], rules[1..])
+  var budget = Budget()
+  expect not say_the_same(sample_fields(), edit budget, rules[..1], rules[1..])
 }

@@ -286,6 +286,20 @@ pub fn Condition.mentions(self, field: FieldId) -> Bool {
   }
 }
 
+pub spec fn Condition.ignores_all(self, fields: Set<FieldId>) -> Bool {
+  every mention: Mention { not fields.has(mention.field) or @lacks(mention) }
+}
+
+pub fn Condition.mentions_any(self, fields: Set<FieldId>) -> Bool {
+  claim result == not @ignores_all(fields)
+
+  match self {
+    :compare(inequality) => inequality.excess.terms.any(term => fields.has(term.field))
+    :member(membership) => fields.has(membership.field)
+    :group(_, parts) => parts.any(part => part.mentions_any(fields))
+  }
+}
+
 pub fn Condition.fields(self) -> Set<FieldId> {
   claim every mention: Mention { result.has(mention.field) or @lacks(mention) }
 

@@ -3,11 +3,11 @@
 
 part proofs/derive
 
-import ./budget { Budget }
+import ./budget { Budget, Limit }
 import ./condition { Condition, constant, ignored_fields_dont_matter, without_empty_tests }
 import ./eliminate_category { without_category }
 import ./eliminate_number { without_number }
-import ./point { FieldId, Fields, Mention, Point }
+import ./point { FieldId, Fields, Mention, Point, fields_with }
 import ./rule {
   Derived, Rule, Scenario, adds_nothing, all_accept, all_right, entails, joined, loses_nothing,
   none_has,
@@ -19,7 +19,7 @@ import ./sources { Divide, is_private, kept_divide_splits_sources, names_only, s
 import ./substitute { with_number, with_option }
 import ./valuation { Valuation, values_at }
 
-pub data Derivation { client_rules: List<Derived>, server_checks: List<Text> }
+pub data Derivation { client_rules: List<Derived>, server_checks: List<Text>, is_complete: Bool }
 
 // The points that could really occur, once the known fields have their values.
 pub spec fn is_possible(point: Valuation, fields: Fields, known: Point) -> Bool {
@@ -85,8 +85,30 @@ pub spec fn could_pass(rules: [Rule], fields: Fields, point: Valuation) -> Bool 
   }
 }
 
+pub spec fn ignores_private(condition: Condition, fields: Fields) -> Bool {
+  every mention: Mention {
+    if is_private(fields, mention.field) { condition.lacks(mention) }
+  }
+}
+
+// Whether the point passes each of these rules that mentions no private field.
+pub spec fn passes_public(rules: [Rule], fields: Fields, point: Valuation) -> Bool {
+  every each in rules {
+    not ignores_private(each.condition, fields) or each.condition.holds(point)
+  }
+}
+
+// Whether each name is that of a rule which mentions a private field.
+pub spec fn names_no_public_rule(names: [Text], rules: [Rule], fields: Fields) -> Bool {
+  every name in names {
+    any each in rules {
+      each.name == name and not ignores_private(each.condition, fields)
+    }
+  }
+}
+
 // `known` has the values of the known fields.
-pub fn derive(fields: Fields, originals: [Rule], known: Point) -> Derivation {
+pub fn derive(fields: Fields, originals: [Rule], known: Point, limit: Limit? = none) -> Derivation {
   proved require values_at(known).fits(fields)
 
   // Values that pass a client rule's sources pass that rule.
@@ -98,22 +120,29 @@ pub fn derive(fields: Fields, originals: [Rule], known: Point) -> Derivation {
   claim every point: Valuation {
     if is_possible(point, fields, known) and all_accept(result.client_rules, point) {
       breaks_only(originals, result.server_checks, point)
+        and passes_public(originals, fields, point)
     }
   }
 
   // Values that pass the client's rules pass the originals, given the right private values.
   claim every point: Valuation {
-    if is_possible(point, fields, known) and all_accept(result.client_rules, point) {
+    if result.is_complete
+        and is_possible(point, fields, known)
+        and all_accept(result.client_rules, point) {
       could_pass(originals, fields, point)
     }
   }
 
-  claim every name in result.server_checks {
-    any each in originals {
-      each.name == name and can_still_break(each, result.client_rules, fields, known)
+  claim if result.is_complete {
+    every name in result.server_checks {
+      any each in originals {
+        each.name == name and can_still_break(each, result.client_rules, fields, known)
+      }
     }
   }
 
+  claim names_no_public_rule(result.server_checks, originals, fields)
+  claim if limit is none { result.is_complete }
   claim names_fairly(result.client_rules, fields, originals)
 
   var rules = List<Rule>()
@@ -135,7 +164,7 @@ pub fn derive(fields: Fields, originals: [Rule], known: Point) -> Derivation {
     rules.push(Rule { name: each.name, condition: with_known(each.condition, fields, known) })
   }
 
-  derivation = without_private(fields, rules)
+  derivation = without_private(fields, rules, limit)
 
   // The solver's example of a broken rule has any known values, so they're replaced by the real
   // ones.
@@ -162,7 +191,7 @@ pub fn derive(fields: Fields, originals: [Rule], known: Point) -> Derivation {
   derivation
 }
 
-fn without_private(fields: Fields, rules: [Rule]) -> Derivation {
+fn without_private(fields: Fields, rules: [Rule], limit: Limit?) -> Derivation {
   claim every scenario: Scenario {
     if scenario.point.fits(fields) and passes(rules, scenario) {
       all_right(result.client_rules, scenario)
@@ -171,22 +200,26 @@ fn without_private(fields: Fields, rules: [Rule]) -> Derivation {
 
   claim every point: Valuation {
     if point.fits(fields) and all_accept(result.client_rules, point) {
-      breaks_only(rules, result.server_checks, point)
+      breaks_only(rules, result.server_checks, point) and passes_public(rules, fields, point)
     }
   }
 
   claim every point: Valuation {
-    if point.fits(fields) and all_accept(result.client_rules, point) {
+    if result.is_complete and point.fits(fields) and all_accept(result.client_rules, point) {
       could_pass(rules, fields, point)
     }
   }
 
-  claim every name in result.server_checks {
-    any each in rules {
-      each.name == name and is_undecided(each, result.client_rules, fields)
+  claim if result.is_complete {
+    every name in result.server_checks {
+      any each in rules {
+        each.name == name and is_undecided(each, result.client_rules, fields)
+      }
     }
   }
 
+  claim names_no_public_rule(result.server_checks, rules, fields)
+  claim if limit is none { result.is_complete }
   claim names_fairly(result.client_rules, fields, rules)
   claim every mention: Mention {
     if every each in rules { each.condition.lacks(mention) } {
@@ -195,28 +228,57 @@ fn without_private(fields: Fields, rules: [Rule]) -> Derivation {
   }
 
   pieces = pieces_of(rules)
-  var assumed = pieces.map(piece => piece.condition), budget = Budget()
-  match Solver { fields }.solve(edit budget, edit assumed) {
-    :impossible(conflict) => Derivation {
-      client_rules: [refusal(pieces, conflict)],
-      server_checks: [],
-    }
-    :unknown => panic("a budget without a limit is never spent")
-    :possible(start) => {
-      // This point meets all that can be derived too, so it's a good start for every later search.
-      solver = Solver { fields, start }
-      public = public_part(solver, edit budget, pieces)
-      prove every divide: Divide {
-        if divide.separates(fields, rules) { divide.splits_sources_of(public) }
-      } by {
-        kept_divide_splits_sources(divide, fields, public)
-      }
-
-      client_rules = merged_by_sources(public)
-      server_checks = undecided(solver, edit budget, rules, client_rules)
-      Derivation { client_rules: writable(readable(client_rules)), server_checks }
-    }
+  var budget = Budget(limit)
+  solver = match find_start(fields, edit budget, pieces) {
+    :at(start) => Solver { fields, start }
+    :refused(rule) => return Derivation.of_refusal(rule)
   }
+
+  implied = without_fields(solver, edit budget, pieces, private_ids(fields))
+  public = minimized(solver, edit budget, implied)
+  prove every divide: Divide {
+    if divide.separates(fields, rules) { divide.splits_sources_of(public) }
+  } by {
+    kept_divide_splits_sources(divide, fields, public)
+  }
+
+  client_rules = merged_by_sources(public)
+  server_checks = undecided(solver, edit budget, rules, client_rules)
+  Derivation {
+    client_rules: writable(readable(client_rules)),
+    server_checks,
+    is_complete: not budget.is_spent(),
+  }
+}
+
+// A point that meets all of the pieces meets all that can be derived from them too, so it's a good
+// start for every later search.
+type Start = at(Point) | refused(Derived)
+
+fn find_start(fields: Fields, edit budget: Budget, pieces: [Derived]) -> Start {
+  claim if result is :at(start) { values_at(start).fits(fields) }
+  claim if result is :refused(rule) {
+    rule.condition is :group(:any, [])
+      and entails(fields, pieces, [rule])
+      and adds_nothing(pieces, [rule])
+  }
+
+  var assumed = pieces.map(piece => piece.condition)
+  match Solver { fields }.solve(edit budget, edit assumed) {
+    :possible(start) => :at(start)
+    :impossible(conflict) => :refused(refusal(pieces, conflict))
+    :unknown => :at(Point {})
+  }
+}
+
+fn Derivation.of_refusal(take rule: Derived) -> Derivation {
+  Derivation { client_rules: [rule], server_checks: [], is_complete: true }
+}
+
+fn private_ids(fields: Fields) -> Set<FieldId> {
+  claim every id: FieldId { result.has(id) == is_private(fields, id) }
+
+  Set.of(fields_with(fields, :private).keys())
 }
 
 fn with_known(original: Condition, fields: Fields, known: Point) -> Condition {
@@ -286,15 +348,23 @@ fn refusal(pieces: [Derived], conflict: Conflict) -> Derived {
   Derived { condition: constant(false), sources }
 }
 
-// Eliminates one field at a time, until only public ones are left.
-fn public_part(solver: Solver, edit budget: Budget, take rules: List<Derived>) -> List<Derived> {
+// Eliminates these private fields one at a time. If the budget runs out, the rules that still
+// mention one are dropped.
+fn without_fields(
+  solver: Solver,
+  edit budget: Budget,
+  take rules: List<Derived>,
+  hidden: Set<FieldId>,
+) -> List<Derived> {
+  proved require are_private(solver.fields, hidden)
   claim entails(solver.fields, old rules, result) and adds_nothing(old rules, result)
-  claim keeps_all(solver.fields, old rules, result)
+  claim budget.is_spent() or keeps_all(solver.fields, old rules, result)
+  claim keeps_public(solver.fields, old rules, result)
   claim every divide: Divide {
     if divide.is_kept_by(solver.fields, old rules) { divide.is_kept_by(solver.fields, result) }
   }
 
-  while next_to_eliminate(solver.fields, rules) is some(field) {
+  while next_to_eliminate(edit budget, rules, hidden) is some(field) {
     invariant entails(solver.fields, old rules, rules) and adds_nothing(old rules, rules)
     invariant every divide: Divide {
       if divide.is_kept_by(solver.fields, old rules) { divide.is_kept_by(solver.fields, rules) }
@@ -302,7 +372,8 @@ fn public_part(solver: Solver, edit budget: Budget, take rules: List<Derived>) -
 
     // Wherever the rules so far pass, the fields that are gone have values that pass the first
     // ones.
-    invariant keeps_all(solver.fields, old rules, rules)
+    invariant budget.is_spent() or keeps_all(solver.fields, old rules, rules)
+    invariant keeps_public(solver.fields, old rules, rules)
 
     involved = rules.filter(each => each.condition.mentions(field))
     implied = without_field(solver, edit budget, involved, field)
@@ -319,7 +390,11 @@ fn public_part(solver: Solver, edit budget: Budget, take rules: List<Derived>) -
     proof one_more_field(solver.fields, field, old rules, before, rules)
   }
 
-  minimized(solver, edit budget, rules)
+  if budget.is_spent() {
+    rules.retain(each => not each.condition.mentions_any(hidden))
+  }
+
+  rules
 }
 
 fn without_field(
@@ -340,25 +415,33 @@ fn without_field(
 
 // Eliminating a field ties together all the fields that share a rule with it, so this picks the one
 // with the fewest such neighbors. The order only affects the time, and how the result is worded.
-fn next_to_eliminate(fields: Fields, rules: [Derived]) -> FieldId? {
-  claim if result is some(field) { is_private(fields, field) }
+fn next_to_eliminate(edit budget: Budget, rules: [Derived], hidden: Set<FieldId>) -> FieldId? {
+  claim if result is some(field) { hidden.has(field) and not (old budget).is_spent() }
+  claim if (old budget).is_spent() { budget.is_spent() }
+
+  if not budget.spend(() => rules.sum(each => neighbor_steps(each.condition, hidden))) {
+    return none
+  }
 
   var neighbors = Map<FieldId, Set<FieldId>>()
   for each in rules {
     // This and the next are stated because the prover is slow to find them.
-    invariant every id, _ in neighbors { is_private(fields, id) }
+    invariant every id, _ in neighbors { hidden.has(id) }
 
     mentioned = each.condition.fields()
     for field in mentioned {
-      invariant every id, _ in neighbors { is_private(fields, id) }
+      invariant every id, _ in neighbors { hidden.has(id) }
 
-      if fields[field].visibility == :private {
-        neighbors.get_or_insert(field, Set()).add_all(mentioned)
-      }
+      if hidden.has(field) { neighbors.get_or_insert(field, Set()).add_all(mentioned) }
     }
   }
 
   neighbors.keys().min_by(field => neighbors[field].size)
+}
+
+fn neighbor_steps(condition: Condition, hidden: Set<FieldId>) -> Int {
+  mentioned = condition.fields()
+  condition.steps() + mentioned.size * mentioned.count(field => hidden.has(field))
 }
 
 // Puts pieces with the same sources back together, so that "1 <= x <= 9" is still one rule.
@@ -422,15 +505,21 @@ fn writable(rules: [Derived]) -> List<Derived> {
   rules.map(each => Derived { ..each, condition: without_empty_tests(each.condition) })
 }
 
-// Names the rules that an entry could still break after passing the client's.
+// Names the rules that an entry could still break after passing the client's, and those that
+// there's no budget to ask about. The client enforces every rule without a private field, so it
+// skips those.
 fn undecided(
   solver: Solver,
   edit budget: Budget,
   rules: [Rule],
   client_rules: [Derived],
 ) -> List<Text> {
+  claim names_no_public_rule(result, rules, solver.fields)
+  claim if (old budget).is_spent() { budget.is_spent() }
   claim every point: Valuation {
-    if point.fits(solver.fields) and all_accept(client_rules, point) {
+    if point.fits(solver.fields)
+        and all_accept(client_rules, point)
+        and passes_public(rules, solver.fields, point) {
       breaks_only(rules, result, point)
     }
   }
@@ -443,8 +532,10 @@ fn undecided(
     }
   }
 
+  hidden = private_ids(solver.fields)
   var assumed = client_rules.map(each => each.condition), names = List<Text>()
   for each in rules {
+    if not each.condition.mentions_any(hidden) { continue }
     if not solver.implies(edit budget, edit assumed, each.condition) { names.push(each.name) }
   }
 

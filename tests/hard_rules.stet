@@ -55,8 +55,11 @@ pub fn crowded_rooms(rooms: Size, visibility: Str) -> Text {
   listed(rooms + 1, " ", guest => {
     "{visibility} guest{guest}: [{listed(rooms, ", ", room => "r{room}")}] "
       + listed(guest - 1, " ", other => {
-        "rule apart{guest}_{other}: "
-          + listed(rooms, " and ", room => "not (guest{guest} is r{room} and guest{other} is r{room})")
+        "rule apart{guest}_{other}: " + listed(
+          rooms,
+          " and ",
+          room => "not (guest{guest} is r{room} and guest{other} is r{room})",
+        )
       })
   })
 }
@@ -99,7 +102,16 @@ pub fn tangle(count: Size, edit rng: Rng) -> Text {
 
 // Between them, these make each part of a split blow up: its searches, both kinds of elimination,
 // its numbers, and reading its text back.
-pub type Hardship = lists | cart | extras | public_rooms | private_rooms | needless | choices | dense | tangle
+pub type Hardship =
+  | lists
+  | cart
+  | extras
+  | public_rooms
+  | private_rooms
+  | needless
+  | choices
+  | dense
+  | tangle
 
 pub fn Hardship.rules(self, count: Size, edit rng: Rng) -> Text {
   match self {

@@ -1,11 +1,11 @@
 // Splits that have to come back promptly, with rules that are fit to send.
 
 import random
-import saferules { ClientRules, Rules, Split, Values }
+import saferules { ClientRules, Rules, Split, Values, recommended_limit }
 import ./hard_rules { Hardship, cart, extras, numbered, two_lists }
 
 fn split_of(text: Str, facts: Values = Values()) -> Split {
-  split = Rules.parse(text).split(facts)
+  split = Rules.parse(text).split(facts, recommended_limit)
   expect "{split.client}".size < 100_000
   split
 }
@@ -37,7 +37,7 @@ test "a cart's total is left for the server" {
 test "thirty extras are left for the server" {
   split = split_of(extras(30))
   entry = with_values(numbered("e", 30, "no"), Map.of_pairs([("amount", "1000")]))
-  expect rejections(split, entry) == []
+  expect not split.is_complete and rejections(split, entry) == []
   expect split.server_checks == ["top"] + numbered("x", 30, "").keys() + ["total"]
 }
 
@@ -46,11 +46,30 @@ type Count = Int where 20 <= it <= 32
 test "whatever makes rules hard, a split comes back with text in proportion to them" (
   hardship: Hardship,
   count: Count,
+  limit: u16,
   seed: u64,
 ) {
   var rng = random.new(seed)
   text = hardship.rules(count, edit rng)
-  sent = "{Rules.parse(text).split(Values()).client}"
+  sent = "{Rules.parse(text).split(Values(), limit).client}"
   expect sent.size <= 2 * text.size
   expect "{ClientRules.parse(sent)}".size == sent.size
+}
+
+test "a split that's cut short doesn't change with the private values" {
+  set_time_limit(120s)
+  bare = split_of(extras(30))
+  for credit in ["5", "900"] {
+    split =
+      split_of(extras(30), with_values(numbered("s", 30, "0"), Map.of_pairs([("credit", credit)])))
+    expect split == bare and "{split.client}" == "{bare.client}"
+  }
+}
+
+test "six extras are split completely" {
+  split = split_of(extras(6))
+  all_yes = numbered("e", 6, "yes")
+  expect split.is_complete
+  expect rejections(split, with_values(all_yes, Map.of_pairs([("amount", "937")]))) == []
+  expect rejections(split, with_values(all_yes, Map.of_pairs([("amount", "938")]))) != []
 }

@@ -81,6 +81,23 @@ spec fn keeps_all(fields: Fields, inputs: [Derived], results: [Derived]) -> Bool
   }
 }
 
+spec fn are_private(fields: Fields, ids: Set<FieldId>) -> Bool {
+  every id in ids { is_private(fields, id) }
+}
+
+spec fn public_ones_accept(rules: [Derived], fields: Fields, point: Valuation) -> Bool {
+  every each in rules {
+    not ignores_private(each.condition, fields) or each.condition.holds(point)
+  }
+}
+
+// Whether the results without private fields reject all that the inputs without them do.
+spec fn keeps_public(fields: Fields, inputs: [Derived], results: [Derived]) -> Bool {
+  every point: Valuation {
+    if public_ones_accept(results, fields, point) { public_ones_accept(inputs, fields, point) }
+  }
+}
+
 // The value that suits the rules which mention a field makes no difference to the others.
 proof fn other_rules_still_pass(
   fields: Fields,
