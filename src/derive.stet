@@ -227,7 +227,24 @@ fn without_private(fields: Fields, rules: [Rule], limit: Limit?) -> Derivation {
     }
   }
 
-  pieces = pieces_of(rules)
+  var pieces = pieces_of(rules), lost_nothing = true
+
+  // With a limit, each set of linked rules first has its private fields eliminated by itself, on a
+  // budget of its own. So neither its work nor its result depends on the other sets.
+  sets = if limit is none { List() } else { linked_fields(pieces, private_ids(fields)) }
+  for hidden in sets {
+    var budget = Budget(limit)
+    linked = pieces.filter(each => each.condition.mentions_any(hidden))
+    solver = match find_start(fields, edit budget, linked) {
+      :at(start) => Solver { fields, start }
+      :refused(rule) => return Derivation.of_refusal(rule)
+    }
+
+    pieces.retain(each => not each.condition.mentions_any(hidden))
+    pieces.append(without_fields(solver, edit budget, linked, hidden))
+    if budget.is_spent() { lost_nothing = false }
+  }
+
   var budget = Budget(limit)
   solver = match find_start(fields, edit budget, pieces) {
     :at(start) => Solver { fields, start }
@@ -247,7 +264,7 @@ fn without_private(fields: Fields, rules: [Rule], limit: Limit?) -> Derivation {
   Derivation {
     client_rules: writable(readable(client_rules)),
     server_checks,
-    is_complete: not budget.is_spent(),
+    is_complete: lost_nothing and not budget.is_spent(),
   }
 }
 
@@ -279,6 +296,27 @@ fn private_ids(fields: Fields) -> Set<FieldId> {
   claim every id: FieldId { result.has(id) == is_private(fields, id) }
 
   Set.of(fields_with(fields, :private).keys())
+}
+
+// Sorts the hidden fields that the rules mention into the smallest sets that no rule spans two of.
+fn linked_fields(rules: [Derived], hidden: Set<FieldId>) -> List<Set<FieldId>> {
+  claim every set in result { hidden.has_all(set) }
+
+  var sets = List<Set<FieldId>>()
+  for each in rules {
+    own = each.condition.fields().intersection(hidden)
+    if own.is_empty() { continue }
+
+    var linked = copy own
+    for set in sets {
+      if own.has_any(set) { linked.add_all(set) }
+    }
+
+    sets.retain(set => not own.has_any(set))
+    sets.push(linked)
+  }
+
+  sets
 }
 
 fn with_known(original: Condition, fields: Fields, known: Point) -> Condition {

@@ -12,6 +12,11 @@ pub fn numbered(prefix: Str, count: Size, value: Str) -> Values {
   Map.of_pairs(List.filled_by(count, i => ("{prefix}{i + 1}", "{value}")))
 }
 
+pub fn with_values(take values: Values, more: Values) -> Values {
+  for name, value in more { values[name] = value }
+  values
+}
+
 // Two lists of alternatives that differ only in their limits.
 pub fn two_lists(count: Size) -> Text {
   """

@@ -2,7 +2,7 @@
 
 import random
 import saferules { ClientRules, Rules, Split, Values, recommended_limit }
-import ./hard_rules { Hardship, cart, extras, numbered, two_lists }
+import ./hard_rules { Hardship, cart, extras, numbered, two_lists, with_values }
 
 fn split_of(text: Str, facts: Values = Values()) -> Split {
   split = Rules.parse(text).split(facts, recommended_limit)
@@ -15,11 +15,6 @@ fn rejections(split: Split, entry: Values) -> List<List<Text>> {
   ClientRules.parse("{split.client}").check(entry).map(each => each.sources)
 }
 
-fn with_values(take values: Values, more: Values) -> Values {
-  for name, value in more { values[name] = value }
-  values
-}
-
 test "two long lists are enforced by the client" {
   split = split_of(two_lists(24))
   ids = with_values(numbered("id", 24, "no"), Map.of_pairs([("id7", "yes")]))
@@ -28,8 +23,10 @@ test "two long lists are enforced by the client" {
   expect split.server_checks == []
 }
 
-test "a cart's total is left for the server" {
+test "a cart's total is left for the server, and its stock is still checked by the client" {
   split = split_of(cart(20, each(true, false)))
+  too_many = with_values(numbered("q", 20, "0"), Map.of_pairs([("q3", "101")]))
+  expect rejections(split, too_many) == [["have3"]]
   expect rejections(split, numbered("q", 20, "1")) == []
   expect split.server_checks.has("total")
 }

@@ -5,6 +5,7 @@ import random { Rng }
 import saferules { ClientRules, Rules, Values }
 import ../src/model { Formula, World, draw_formula, draw_link, unit }
 import ../src/model_search { could_accept, could_still_break }
+import ./hard_rules { extras, numbered, two_lists, with_values }
 
 // Draws the public and the known values, mostly in halves so that ties are common.
 fn draw_visible(edit rng: Rng, known: World? = none) -> World {
@@ -63,6 +64,9 @@ fn draw_sample(edit rng: Rng) -> Sample {
 
   Sample { formulas, text, rules: Rules.parse(text), known }
 }
+
+// Small limits are as likely as large ones, so that a split is cut short at every stage.
+fn draw_limit(edit rng: Rng) -> Int { rng.below(1 << rng.below(20)) }
 
 test "the client accepts exactly the entries that some private values would" (seed: u64) {
   var rng = random.new(seed)
@@ -151,5 +155,75 @@ test "what's sent has no private name, and doesn't change with the private value
   expect sent == "{sample.rules.split(values_in(draw_secrets(edit rng, sample.known))).client}"
   for word in sent.split_in(ascii_set(" \n():,")) {
     expect word is not "p" | "q" | "s" | "tier" | "grade" | "k" | "region"
+  }
+}
+
+fn mentions_private(formula: Formula) -> Bool {
+  formula.source()
+    .split_in(ascii_set(" ()-"))
+    .any(word => word is "p" | "q" | "s" | "tier" | "grade")
+}
+
+test "a limit costs some rejections and needless checks at most, and the result says so" (
+  seed: u64,
+) {
+  var rng = random.new(seed)
+  sample = draw_sample(edit rng)
+  limit = draw_limit(edit rng)
+  split = sample.rules.split(values_in(sample.known), limit)
+  expect split == sample.rules.split(values_in(draw_secrets(edit rng, sample.known)), limit)
+  expect split.server_checks.all(name => mentions_private(sample.formulas[name]))
+  if split.is_complete {
+    expect split.server_checks == sample.rules.split(values_in(sample.known)).server_checks
+  }
+
+  received = ClientRules.parse("{split.client}")
+  for _ in 0..20 {
+    world = draw_secrets(edit rng, draw_visible(edit rng, sample.known))
+    broken = received.check(values_in(world))
+    for each in broken {
+      expect not could_accept(each.sources.map(name => sample.formulas[name]), world)
+    }
+
+    if not broken.is_empty() { continue }
+    expect sample.formulas.all(
+      (name, formula) => formula.is_true(world) or split.server_checks.has(name)
+    )
+    if split.is_complete { expect could_accept(sample.formulas.values(), world) }
+  }
+}
+
+// Finds the smallest limit that the rules split completely under, unless it's a large one.
+fn least_limit(rules: Rules, facts: Values) -> Int? {
+  var low = 0, high = 1 << 16
+  if not rules.split(facts, high).is_complete { return none }
+  while low < high {
+    middle = (low + high) / 2
+    if rules.split(facts, middle).is_complete { high = middle } else { low = middle + 1 }
+  }
+
+  high
+}
+
+test "rules keep their rejections beside hard ones, even with no step to spare" (seed: u64) {
+  set_time_limit(120s)
+  var rng = random.new(seed)
+  sample = draw_sample(edit rng)
+  facts = values_in(sample.known)
+  limit = least_limit(sample.rules, facts) else return
+
+  // The hard rules share the public field x with the sample, and accept each entry that's tried.
+  hard = "{extras(12)} {two_lists(12)}"
+  both = if rng.below(2) == 0 { "{hard} {sample.text}" } else { "{sample.text} {hard}" }
+  client = Rules.parse("{both} rule shared: x <= credit").split(facts, limit).client
+  others = with_values(
+    numbered("e", 12, "no"),
+    with_values(numbered("id", 12, "yes"), numbered("age", 12, "1")),
+  )
+  for _ in 0..20 {
+    world = draw_visible(edit rng, sample.known)
+    var entry = with_values(values_in(world), others)
+    entry["amount"] = "0"
+    expect client.check(entry).is_empty() == could_accept(sample.formulas.values(), world)
   }
 }
