@@ -90,6 +90,13 @@ test "that includes a rule which the known values break" {
   expect split.server_checks == []
 }
 
+test "under a limit, it makes no difference which known field was declared first" {
+  rule = "public x: number rule a: 4 * x + 2 * k + j >= 1 and 2 * x + k >= 1"
+  facts = values_of("j=1,k=2")
+  expect Rules.parse("known j: number known k: number {rule}").split(facts, 0)
+    == Rules.parse("known k: number known j: number {rule}").split(facts, 0)
+}
+
 test "the client names each rule that an entry breaks" {
   client = split_loan().client
   expect client.check(values_of("amount=4975.5,term=short")) == []

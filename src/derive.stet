@@ -161,7 +161,10 @@ pub fn derive(fields: Fields, originals: [Rule], known: Point, limit: Limit? = n
       }
     }
 
-    rules.push(Rule { name: each.name, condition: with_known(each.condition, fields, known) })
+    rules.push(Rule {
+      name: each.name,
+      condition: with_known(each.condition, fields, known, limit),
+    })
   }
 
   derivation = without_private(fields, rules, limit)
@@ -319,14 +322,20 @@ fn linked_fields(rules: [Derived], hidden: Set<FieldId>) -> List<Set<FieldId>> {
   sets
 }
 
-fn with_known(original: Condition, fields: Fields, known: Point) -> Condition {
+fn with_known(original: Condition, fields: Fields, known: Point, limit: Limit?) -> Condition {
   claim every point: Valuation {
     if is_possible(point, fields, known) { result.holds(point) == original.holds(point) }
   }
 
   claim result.is_within(original) and ignores_known(result, fields)
 
-  mentioned = original.fields()
+  // The order can decide which tests are joined, and so how much work follows. Under a limit, that
+  // mustn't depend on where the fields were declared.
+  var mentioned = original.fields()
+  if limit is not none {
+    mentioned = Set.of(mentioned.keys().sorted_by(id => fields[id].name[..]))
+  }
+
   var condition = copy original
   for id in mentioned {
     invariant condition.is_within(original)

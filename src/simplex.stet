@@ -8,7 +8,7 @@
 import ./budget { Budget }
 import ./fraction { Fraction, Positive, one }
 import ./linear { Inequality, Linear, Term, cancel_steps, weighted_sum }
-import ./point { FieldId }
+import ./point { FieldId, Fields }
 
 const epsilon = -1
 
@@ -38,6 +38,7 @@ pub data Multiple { label: Size, weight: Positive }
 pub fn Tableau.add(
   edit self,
   edit budget: Budget,
+  fields: Fields,
   label: Size,
   inequality: Inequality,
 ) -> List<Multiple>? {
@@ -58,7 +59,15 @@ pub fn Tableau.add(
   // Both choices take the highest id that will do. That's Bland's rule, which can't go in circles.
   while @find_negative_slack() is some(at) {
     terms = @rows[at].equation.terms
-    entering = terms.last_where(can_raise_basic)?.field else return multiples(terms)
+    var entering = terms.last_where(can_raise_basic)?.field else return multiples(terms)
+
+    // Any field will do, since one that enters never leaves. Under a limit they go by name, so that
+    // the work doesn't depend on where they were declared.
+    if budget.limit is not none {
+      candidates = terms.map(term => term.field).filter(is_field)
+      entering = candidates.max_by(id => fields[id].name[..]) else entering
+    }
+
     if not budget.spend(() => @pivot_steps(at, entering)) { return none }
     @pivot(at, entering)
   }

@@ -209,7 +209,8 @@ fn Solver.move_numbers(
   claim identical(attempt.point.options, (old attempt).point.options)
 
   excess = inequality.excess.with_constant(inequality.excess.numerator_at(@start))
-  if attempt.tableau.add(edit budget, at, Inequality { ..inequality, excess }) is some(multiples) {
+  if attempt.tableau.add(edit budget, @fields, at, Inequality { ..inequality, excess })
+      is some(multiples) {
     return checked_conflict(assumed, multiples)
   }
 

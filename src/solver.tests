@@ -48,18 +48,23 @@ test "the solver agrees with the model" (seed: u64) {
   }
 }
 
-test "under a limit, a search gives the same answer or none" (seed: u64, limit: u8) {
+test "under a smaller limit, a search gives the same answer or none" (seed: u64, limit: u8) {
   var rng = random.new(seed), text = "{model.declarations}"
   for i in 0..6 { text += " rule r{i}: {draw_formula(edit rng, 2).source()}" }
   (fields, rules) = parse_rules(text)
   solver = Solver { fields }
 
   var assumed = rules.map(rule => rule.condition)
-  var endless = Budget()
+  var endless = Budget(Int.max_value())
   var budget = Budget(4 * Int(limit))
   outcome = solver.solve(edit budget, edit assumed)
   expect outcome
     == if budget.is_spent() { :unknown } else { solver.solve(edit endless, edit assumed) }
+  var unlimited = Budget()
+  if outcome is not :unknown {
+    expect (outcome is :possible(_)) == (solver.solve(edit unlimited, edit assumed) is :possible(_))
+  }
+
   expect assumed == rules.map(rule => rule.condition)
 }
 

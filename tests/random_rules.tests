@@ -205,16 +205,22 @@ fn least_limit(rules: Rules, facts: Values) -> Int? {
   high
 }
 
-test "rules keep their rejections beside hard ones, even with no step to spare" (seed: u64) {
-  set_time_limit(120s)
+fn expect_rejections_are_kept(seed: u64) {
   var rng = random.new(seed)
   sample = draw_sample(edit rng)
   facts = values_in(sample.known)
   limit = least_limit(sample.rules, facts) else return
 
-  // The hard rules share the public field x with the sample, and accept each entry that's tried.
+  // The hard rules share public fields with the sample, and accept each entry that's tried.
   hard = "{extras(12)} {two_lists(12)}"
-  both = if rng.below(2) == 0 { "{hard} {sample.text}" } else { "{sample.text} {hard}" }
+  var both = "{sample.text} {hard}"
+
+  // Rules that are written first may need some of the sample's declarations to be moved above them.
+  if rng.below(2) == 0 {
+    moved = "public y: number"
+    both = "{moved} {hard} rule early: y <= credit {sample.text.replace(moved, "")}"
+  }
+
   client = Rules.parse("{both} rule shared: x <= credit").split(facts, limit).client
   others = with_values(
     numbered("e", 12, "no"),
@@ -226,4 +232,13 @@ test "rules keep their rejections beside hard ones, even with no step to spare" 
     entry["amount"] = "0"
     expect client.check(entry).is_empty() == could_accept(sample.formulas.values(), world)
   }
+}
+
+test "rules keep their rejections beside hard ones, even with no step to spare" (seed: u64) {
+  set_time_limit(120s)
+  expect_rejections_are_kept(seed)
+}
+
+test "so do rules whose search could go by the order of their declarations" {
+  expect_rejections_are_kept(16023757112846296135)
 }
