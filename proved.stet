@@ -3,6 +3,7 @@
 
 import ./saferules {
   ClientRules, Limit, Rules, Split, Values, equivalent_rules_stand_in, passing_entry_is_acceptable,
+  rejection_names_a_broken_rule,
 }
 
 // A client may run a split's rules as they are, or after reading them from their text.
@@ -20,9 +21,9 @@ pub fn client_only_rejects_what_its_sources_do(
   claim succeeds and result
 
   broken = rules.check(entry, facts) catch _ { return true }
-  delivered(rules, facts, limit, delivery).client
-    .check(entry)
-    .all(each => each.sources.any(name => broken.has(name)))
+  split = delivered(rules, facts, limit, delivery)
+  proof rejection_names_a_broken_rule(rules, entry, facts, split)
+  split.client.check(entry).all(each => each.sources.any(name => broken.has(name)))
 }
 
 // If the client accepts an entry, so would the server, for some private values. That goes for any

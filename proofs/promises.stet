@@ -104,6 +104,36 @@ proof fn derived_rules_stand_in(
   }
 }
 
+pub proof fn rejection_names_a_broken_rule(
+  rules: Rules,
+  entry: Values,
+  facts: Values,
+  split: Split,
+) {
+  require split.client.stands_in_for(rules, facts, split.server_checks, split.is_complete)
+  claim if rules.check(entry, facts) returns broken
+      and split.client.check(entry) returns rejections {
+    every each in rejections {
+      any name in each.sources { broken.has(name) }
+    }
+  }
+
+  if rules.check(entry, facts) returns broken and split.client.check(entry) returns rejections {
+    prove every at: Valuation {
+      if at.fits(rules.fields)
+          and has_values(at, rules.fields, entry, facts)
+          and breaks_only(rules.rules, broken, at) {
+        every each in rejections {
+          any name in each.sources { broken.has(name) }
+        }
+      }
+    } by {
+      prove has_values(at, split.client.fields, entry, entry)
+      prove blames_rightly(split.client.derived, rules.rules, at)
+    }
+  }
+}
+
 // A complete client only accepts an entry if some private values would have the server accept it.
 pub proof fn passing_entry_is_acceptable(
   rules: Rules,

@@ -243,20 +243,32 @@ pub fn without_empty_tests(condition: Condition) -> Condition {
   match condition {
     :member(membership) if membership.options.is_empty() => constant(membership.is_negated)
     :group(joiner, parts) => {
-      whole = join(joiner, parts.map(part => without_empty_tests(part)))
+      settled = parts.map(part => without_empty_tests(part))
 
-      // Joining the parts again can make another, and that one decides the whole group.
-      truth = joiner == :any
-      is_decided = whole.parts(joiner).any(part => {
-        part is :member(membership)
-          and membership.options.is_empty()
-          and membership.is_negated == truth
-      })
+      // Each part keeps its meaning, so the group does too.
+      prove every point: Valuation {
+        group_holds(joiner, settled, point) == group_holds(joiner, parts, point)
+      }
 
-      if is_decided { constant(truth) } else { whole }
+      decided_by_empty_test(joiner, join(joiner, settled))
     }
     else => condition
   }
+}
+
+// Joining parts can make a new test that lists no option, and that one decides the whole group.
+fn decided_by_empty_test(joiner: Joiner, whole: Condition) -> Condition {
+  claim every point: Valuation { result.holds(point) == whole.holds(point) }
+  claim result.is_within(whole)
+
+  truth = joiner == :any
+  for part in whole.parts(joiner) {
+    if part is :member(test) and test.options.is_empty() and test.is_negated == truth {
+      return constant(truth)
+    }
+  }
+
+  whole
 }
 
 // Whether the goal follows from the premise by its shape alone, as a reordered copy of it does.
@@ -294,8 +306,17 @@ pub fn Condition.mentions_any(self, fields: Set<FieldId>) -> Bool {
   claim result == not @ignores_all(fields)
 
   match self {
-    :compare(inequality) => inequality.excess.terms.any(term => fields.has(term.field))
-    :member(membership) => fields.has(membership.field)
+    :compare(inequality) => {
+      prove every term in inequality.excess.terms { not @ignores(term.field) } by {
+        slope_is_coefficient(inequality.excess, term.field)
+      }
+
+      inequality.excess.terms.any(term => fields.has(term.field))
+    }
+    :member(membership) => {
+      prove not @ignores(membership.field)
+      fields.has(membership.field)
+    }
     :group(_, parts) => parts.any(part => part.mentions_any(fields))
   }
 }

@@ -230,22 +230,26 @@ fn without_private(fields: Fields, rules: [Rule], limit: Limit?) -> Derivation {
     }
   }
 
+  private = private_ids(fields)
   var pieces = pieces_of(rules), lost_nothing = true
+  spec first = pieces
 
   // With a limit, each set of linked rules first has its private fields eliminated by itself, on a
   // budget of its own. So neither its work nor its result depends on the other sets.
-  sets = if limit is none { List() } else { linked_fields(pieces, private_ids(fields)) }
+  sets = if limit is none { List() } else { linked_fields(pieces, private) }
   for hidden in sets {
+    invariant follows_from(fields, first, pieces) and keeps_public(fields, first, pieces)
+    invariant not lost_nothing or keeps_all(fields, private, first, pieces)
+    invariant limit is not none or lost_nothing
+
     var budget = Budget(limit)
-    linked = pieces.filter(each => each.condition.mentions_any(hidden))
-    solver = match find_start(fields, edit budget, linked) {
-      :at(start) => Solver { fields, start }
-      :refused(rule) => return Derivation.of_refusal(rule)
+    spec before = pieces
+    if eliminate_set(fields, edit budget, edit pieces, hidden) is some(rule) {
+      return Derivation.of_refusal(rule)
     }
 
-    pieces.retain(each => not each.condition.mentions_any(hidden))
-    pieces.append(without_fields(solver, edit budget, linked, hidden))
     if budget.is_spent() { lost_nothing = false }
+    proof more_fields(fields, private, hidden, first, before, pieces)
   }
 
   var budget = Budget(limit)
@@ -254,7 +258,9 @@ fn without_private(fields: Fields, rules: [Rule], limit: Limit?) -> Derivation {
     :refused(rule) => return Derivation.of_refusal(rule)
   }
 
-  implied = without_fields(solver, edit budget, pieces, private_ids(fields))
+  spec before = pieces
+  implied = without_fields(solver, edit budget, pieces, private)
+  proof more_fields(fields, private, private, first, before, implied)
   public = minimized(solver, edit budget, implied)
   prove every divide: Divide {
     if divide.separates(fields, rules) { divide.splits_sources_of(public) }
@@ -263,6 +269,15 @@ fn without_private(fields: Fields, rules: [Rule], limit: Limit?) -> Derivation {
   }
 
   client_rules = merged_by_sources(public)
+  prove every point: Valuation {
+    if point.fits(fields) and all_accept(client_rules, point) {
+      passes_public(rules, fields, point)
+    }
+  } by {
+    prove all_accept(public, point)
+    prove public_ones_accept(first, fields, point)
+  }
+
   server_checks = undecided(solver, edit budget, rules, client_rules)
   Derivation {
     client_rules: writable(readable(client_rules)),
@@ -271,17 +286,41 @@ fn without_private(fields: Fields, rules: [Rule], limit: Limit?) -> Derivation {
   }
 }
 
+// Replaces the pieces that mention these private fields with what they imply about the others. If
+// those pieces conflict, this returns the rule that rejects every entry instead.
+fn eliminate_set(
+  fields: Fields,
+  edit budget: Budget,
+  edit pieces: List<Derived>,
+  hidden: Set<FieldId>,
+) -> Derived? {
+  proved require are_private(fields, hidden)
+  claim if result is some(rule) { is_refusal(rule, fields, old pieces) }
+  claim follows_from(fields, old pieces, pieces) and keeps_public(fields, old pieces, pieces)
+  claim budget.is_spent() or keeps_all(fields, hidden, old pieces, pieces)
+
+  linked = pieces.filter(each => each.condition.mentions_any(hidden))
+  solver = match find_start(fields, edit budget, linked) {
+    :at(start) => Solver { fields, start }
+    :refused(rule) => return rule
+  }
+
+  spec involved = linked
+  implied = without_fields(solver, edit budget, linked, hidden)
+  spec added = implied
+  pieces.retain(each => not each.condition.mentions_any(hidden))
+  pieces.append(implied)
+  proof other_sets_still_pass(fields, hidden, old pieces, involved, added, pieces)
+  none
+}
+
 // A point that meets all of the pieces meets all that can be derived from them too, so it's a good
 // start for every later search.
 type Start = at(Point) | refused(Derived)
 
 fn find_start(fields: Fields, edit budget: Budget, pieces: [Derived]) -> Start {
   claim if result is :at(start) { values_at(start).fits(fields) }
-  claim if result is :refused(rule) {
-    rule.condition is :group(:any, [])
-      and entails(fields, pieces, [rule])
-      and adds_nothing(pieces, [rule])
-  }
+  claim if result is :refused(rule) { is_refusal(rule, fields, pieces) }
 
   var assumed = pieces.map(piece => piece.condition)
   match Solver { fields }.solve(edit budget, edit assumed) {
@@ -367,6 +406,12 @@ fn pieces_of(rules: [Rule]) -> List<Derived> {
     if all_accept(result, point) { all_pass(rules, point) }
   }
 
+  claim every point: Valuation {
+    every fields: Fields {
+      if public_ones_accept(result, fields, point) { passes_public(rules, fields, point) }
+    }
+  }
+
   claim names_only(result, rules)
   claim every divide: Divide {
     every fields: Fields {
@@ -404,22 +449,16 @@ fn without_fields(
   hidden: Set<FieldId>,
 ) -> List<Derived> {
   proved require are_private(solver.fields, hidden)
-  claim entails(solver.fields, old rules, result) and adds_nothing(old rules, result)
-  claim budget.is_spent() or keeps_all(solver.fields, old rules, result)
+  claim follows_from(solver.fields, old rules, result)
+  claim budget.is_spent() or keeps_all(solver.fields, hidden, old rules, result)
   claim keeps_public(solver.fields, old rules, result)
-  claim every divide: Divide {
-    if divide.is_kept_by(solver.fields, old rules) { divide.is_kept_by(solver.fields, result) }
-  }
 
   while next_to_eliminate(edit budget, rules, hidden) is some(field) {
-    invariant entails(solver.fields, old rules, rules) and adds_nothing(old rules, rules)
-    invariant every divide: Divide {
-      if divide.is_kept_by(solver.fields, old rules) { divide.is_kept_by(solver.fields, rules) }
-    }
+    invariant follows_from(solver.fields, old rules, rules)
 
     // Wherever the rules so far pass, the fields that are gone have values that pass the first
     // ones.
-    invariant budget.is_spent() or keeps_all(solver.fields, old rules, rules)
+    invariant budget.is_spent() or keeps_all(solver.fields, hidden, old rules, rules)
     invariant keeps_public(solver.fields, old rules, rules)
 
     involved = rules.filter(each => each.condition.mentions(field))
@@ -434,7 +473,7 @@ fn without_fields(
     rules.retain(each => not each.condition.mentions(field))
     rules.append(implied)
     proof other_rules_still_pass(solver.fields, field, before, involved, added, rules)
-    proof one_more_field(solver.fields, field, old rules, before, rules)
+    proof one_more_field(solver.fields, hidden, field, old rules, before, rules)
   }
 
   if budget.is_spent() {

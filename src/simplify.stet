@@ -28,6 +28,7 @@ fn simplified_within(
   condition: Condition,
 ) -> Condition {
   claim identical(context, old context) and result.is_within(condition)
+  claim if (old budget).is_spent() { budget.is_spent() }
   claim every point: Valuation {
     if point.fits(solver.fields) and all_hold(context, point) {
       result.holds(point) == condition.holds(point)
@@ -135,6 +136,7 @@ pub fn without_redundant(solver: Solver, edit budget: Budget, rules: [Derived]) 
 pub fn minimized(solver: Solver, edit budget: Budget, take rules: List<Derived>) -> List<Derived> {
   claim entails(solver.fields, old rules, result) and mixes_nothing(old rules, result)
   claim is_as_strict(solver.fields, old rules, result)
+  claim if (old budget).is_spent() { budget.is_spent() }
 
   without_redundant(solver, edit budget, additions(solver, edit budget, [], rules))
 }

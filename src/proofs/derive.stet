@@ -66,17 +66,45 @@ proof fn known_values_fit_in(
   }
 }
 
-spec fn could_be_accepted(rules: [Derived], fields: Fields, point: Valuation) -> Bool {
-  any other: Valuation {
-    other.fits(fields) and look_the_same(other, point, fields) and all_accept(rules, other)
+// Whether the results follow from the inputs, add nothing, and link no rules that weren't linked.
+spec fn follows_from(fields: Fields, inputs: [Derived], results: [Derived]) -> Bool {
+  entails(fields, inputs, results) and adds_nothing(inputs, results) and every divide: Divide {
+    if divide.is_kept_by(fields, inputs) { divide.is_kept_by(fields, results) }
   }
 }
 
-// Whether the results reject all that the inputs do for every choice of private values.
-spec fn keeps_all(fields: Fields, inputs: [Derived], results: [Derived]) -> Bool {
+// Whether the rule is `false`, and blames some of these pieces that conflict.
+spec fn is_refusal(rule: Derived, fields: Fields, pieces: [Derived]) -> Bool {
+  rule.condition is :group(:any, [])
+    and entails(fields, pieces, [rule])
+    and adds_nothing(pieces, [rule])
+}
+
+spec fn differ_only_among(a: Valuation, b: Valuation, hidden: Set<FieldId>) -> Bool {
+  every id: FieldId { hidden.has(id) or a.agrees_with(b, id) }
+}
+
+spec fn could_be_accepted(
+  rules: [Derived],
+  fields: Fields,
+  hidden: Set<FieldId>,
+  point: Valuation,
+) -> Bool {
+  any other: Valuation {
+    other.fits(fields) and differ_only_among(other, point, hidden) and all_accept(rules, other)
+  }
+}
+
+// Whether the results reject all that the inputs do for every choice of the hidden values.
+spec fn keeps_all(
+  fields: Fields,
+  hidden: Set<FieldId>,
+  inputs: [Derived],
+  results: [Derived],
+) -> Bool {
   every point: Valuation {
     if point.fits(fields) and all_accept(results, point) {
-      could_be_accepted(inputs, fields, point)
+      could_be_accepted(inputs, fields, hidden, point)
     }
   }
 }
@@ -107,7 +135,6 @@ proof fn other_rules_still_pass(
   implied: [Derived],
   after: [Derived],
 ) {
-  require loses_nothing(fields, involved, field, implied)
   require every point: Valuation {
     if all_accept(after, point) { all_accept(implied, point) }
   }
@@ -120,7 +147,9 @@ proof fn other_rules_still_pass(
     }
   }
 
-  claim loses_nothing(fields, before, field, after)
+  claim if loses_nothing(fields, involved, field, implied) {
+    loses_nothing(fields, before, field, after)
+  }
 
   prove every point: Valuation {
     every other: Valuation {
@@ -137,23 +166,87 @@ proof fn other_rules_still_pass(
   }
 }
 
+// The same goes for the values that suit a set of linked rules.
+proof fn other_sets_still_pass(
+  fields: Fields,
+  hidden: Set<FieldId>,
+  before: [Derived],
+  linked: [Derived],
+  implied: [Derived],
+  after: [Derived],
+) {
+  require every point: Valuation {
+    if all_accept(after, point) { all_accept(implied, point) }
+  }
+
+  require every each in before {
+    if each.condition.ignores_all(hidden) {
+      any kept in after { identical(kept, each) }
+    } else {
+      any used in linked { identical(used, each) }
+    }
+  }
+
+  claim if keeps_all(fields, hidden, linked, implied) { keeps_all(fields, hidden, before, after) }
+
+  prove every point: Valuation {
+    every other: Valuation {
+      if all_accept(after, point)
+          and differ_only_among(other, point, hidden)
+          and all_accept(linked, other) {
+        all_accept(before, other)
+      }
+    }
+  } by {
+    prove every each in before { each.condition.holds(other) } by {
+      if each.condition.ignores_all(hidden) {
+        ignored_fields_dont_matter(each.condition, other, point)
+      }
+    }
+  }
+}
+
 proof fn one_more_field(
   fields: Fields,
+  hidden: Set<FieldId>,
   field: FieldId,
   first: [Derived],
   before: [Derived],
   after: [Derived],
 ) {
-  require is_private(fields, field),
-    keeps_all(fields, first, before),
-    loses_nothing(fields, before, field, after)
-  claim keeps_all(fields, first, after)
+  require hidden.has(field), keeps_all(fields, hidden, first, before)
+  claim if loses_nothing(fields, before, field, after) { keeps_all(fields, hidden, first, after) }
 
   prove every point: Valuation {
     every changed: Valuation {
       every other: Valuation {
-        if changed.differs_only_in(point, field) and look_the_same(other, changed, fields) {
-          look_the_same(other, point, fields)
+        if changed.differs_only_in(point, field) and differ_only_among(other, changed, hidden) {
+          differ_only_among(other, point, hidden)
+        }
+      }
+    }
+  }
+}
+
+proof fn more_fields(
+  fields: Fields,
+  private: Set<FieldId>,
+  hidden: Set<FieldId>,
+  first: [Derived],
+  before: [Derived],
+  after: [Derived],
+) {
+  require private.has_all(hidden)
+  claim if keeps_all(fields, private, first, before) and keeps_all(fields, hidden, before, after) {
+    keeps_all(fields, private, first, after)
+  }
+
+  prove every point: Valuation {
+    every changed: Valuation {
+      every other: Valuation {
+        if differ_only_among(changed, point, hidden)
+            and differ_only_among(other, changed, private) {
+          differ_only_among(other, point, private)
         }
       }
     }
