@@ -50,9 +50,12 @@ test "every client rule has a source, and rejects something that the others acce
   for i in 0..6 { text += " rule r{i}: {draw_formula(edit rng, 2).source()}" }
   (fields, rules) = parse_rules(text)
 
-  client_rules = derive(fields, rules, Point {}).client_rules
+  // A complete result keeps that promise, however little of its limit is left.
+  limit = if each(false, true) { some(rng.below(1 << rng.below(20))) } else { none }
+  Derivation { client_rules, is_complete, .. } = derive(fields, rules, Point {}, limit)
   for at, each in client_rules {
     expect not each.sources.is_empty()
+    if not is_complete { continue }
     var assumed = client_rules.map(other => other.condition), budget = Budget()
     assumed[at] = each.condition.negated()
     expect Solver { fields }.solve(edit budget, edit assumed) is :possible(_)

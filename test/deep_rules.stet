@@ -1,6 +1,6 @@
 // Splits rules that are nested as deeply as the parser allows, and has a client read them back.
 
-import saferules { ClientRules, Rules, Values }
+import saferules { ClientRules, Limit, Rules, Values }
 
 // Refuses the numbers from 4i + 1 to 4i + 3 at each level i, and leaves those beyond the last level
 // to the innermost test. Nothing here can be simplified, and each level is written out as two.
@@ -14,8 +14,8 @@ fn is_readable(text: Str) -> Bool {
   true
 }
 
-fn received(text: Str) -> ClientRules {
-  ClientRules.parse("{Rules.parse(text).split(Values()).client}")
+fn received(text: Str, limit: Limit? = none) -> ClientRules {
+  ClientRules.parse("{Rules.parse(text).split(Values(), limit).client}")
 }
 
 fn confirm(client: ClientRules, x: Int, y: Int, is_accepted: Bool) {
@@ -32,7 +32,8 @@ fn deepest_rule() {
 
   rule = nest("x", 499, "x < 2010")
   by_hand = ClientRules.parse("public x: number from a: {rule}")
-  for client in [received("public x: number rule a: {rule}"), ClientRules.parse("{by_hand}")] {
+  text = "public x: number rule a: {rule}"
+  for client in [received(text), received(text, 0), ClientRules.parse("{by_hand}")] {
     for x in [0, 1, 996, 999, 1000, 1992, 1993, 1997, 2009, 2010] {
       confirm(client, x, 0, if x < 4 * 499 { x % 4 == 0 } else { x < 2010 })
     }

@@ -124,7 +124,8 @@ test "no client rule mixes two sets of rules that share no field" (seed: u64) {
     rule after: secret < 5 or secret = 7
     """)
 
-  for each in rules.split(values_in(sample.known)).client.rules() {
+  limit = each(none, some(draw_limit(edit rng)))
+  for each in rules.split(values_in(sample.known), limit).client.rules() {
     expect each.sources == ["after", "before"]
       or each.sources.all(name => sample.formulas.has(name))
     expect not each.sources.is_empty()
