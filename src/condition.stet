@@ -307,10 +307,7 @@ pub fn Condition.mentions_any(self, fields: Set<FieldId>) -> Bool {
 
   match self {
     :compare(inequality) => {
-      prove every term in inequality.excess.terms { not @ignores(term.field) } by {
-        slope_is_coefficient(inequality.excess, term.field)
-      }
-
+      prove every term in inequality.excess.terms { not @ignores(term.field) }
       inequality.excess.terms.any(term => fields.has(term.field))
     }
     :member(membership) => {

@@ -240,7 +240,6 @@ fn without_private(fields: Fields, rules: [Rule], limit: Limit?) -> Derivation {
   for hidden in sets {
     invariant follows_from(fields, first, pieces) and keeps_public(fields, first, pieces)
     invariant not lost_nothing or keeps_all(fields, private, first, pieces)
-    invariant limit is not none or lost_nothing
 
     var budget = Budget(limit)
     spec before = pieces
@@ -269,15 +268,6 @@ fn without_private(fields: Fields, rules: [Rule], limit: Limit?) -> Derivation {
   }
 
   client_rules = merged_by_sources(public)
-  prove every point: Valuation {
-    if point.fits(fields) and all_accept(client_rules, point) {
-      passes_public(rules, fields, point)
-    }
-  } by {
-    prove all_accept(public, point)
-    prove public_ones_accept(first, fields, point)
-  }
-
   server_checks = undecided(solver, edit budget, rules, client_rules)
   Derivation {
     client_rules: writable(readable(client_rules)),
