@@ -38,6 +38,9 @@ These hold with any limit, or none. A split without a limit is always complete.
   `false`, which names some rules that conflict, and no checks are left for the server.
 - A rule that the others imply may be dropped, even if it's all public, so a rejection may name the
   others instead.
+- A limited split that runs out of work while tidying up is cut short, even if it lost no rejection.
+- A complete result with a limit may be worded or ordered differently from the one without, and its
+  `false` may name another conflict.
 - Derived conditions with the same sources are joined into one client rule.
 - `server_checks` includes rules about private fields alone, since no entry can guarantee those.
 - A line, and so a comment, ends at LF, CR LF or CR. Inside quotes, those are part of the option.

@@ -26,14 +26,14 @@ rule long_loans: if term is long then tier is silver
 ```
 
 ```stet
-import forms/saferules { ClientRules, Rules, Values }
+import forms/saferules { ClientRules, Rules, Values, recommended_limit }
 
 const rules_text: Str = embed "loan.rules"
 
 fn main() {
   rules = Rules.parse(rules_text)
   facts: Values = Map.of_pairs([("fee", "24.50"), ("limit", "2000"), ("tier", "gold")])
-  sent = "{rules.split(facts).client}"
+  sent = "{rules.split(facts, recommended_limit).client}"
   Console.print(sent)
 
   entry: Values = Map.of_pairs([("amount", "3000"), ("term", "short")])
@@ -57,7 +57,7 @@ from cap, long_loans, within: if term is long then amount <= 975.5
 | Call | What it returns |
 |-|-|
 | `Rules.parse(text)` | The full rules. It fails with a `ParseError`, which has a line and a column. |
-| `rules.split(facts)` | `client`, the rules to send, and `server_checks`, the names of the rules that an entry could still break after passing those. |
+| `rules.split(facts)`, `rules.split(facts, limit)` | `client`, the rules to send; `server_checks`, the names of the rules that an entry could still break after passing those; and `is_complete`, which is false if the limit cut it short. |
 | `"{client}"`, `ClientRules.parse(text)` | The client's rules as text, and back. They can also be part of a JSON message. |
 | `client.rules()` | Each client rule's `text` and `sources`. |
 | `client.check(entry)` | The client rules that an entry breaks. |
@@ -70,6 +70,33 @@ and a number is written as in `12`, `-0.25` or `1/3`. A value that's missing or 
 **Always call `rules.check` on the server,** since a visitor can skip the client. Its answer does
 depend on private values, so show no more of it than you mean to. Rule names, known values and the
 numbers written in rules can all reach the client, so make a secret threshold a private field.
+
+## Limiting the work
+
+Without a limit, a split is always complete, but some small rules take exponential time. So give it
+one if anyone is waiting:
+
+```stet
+split = rules.split(facts, recommended_limit)
+if not split.is_complete { Log.line("some checks were left for the server") }
+```
+
+A limit is a whole number of steps, from 0 up. They're counted and not timed, so the same rules, known
+values and limit always give the same result. `recommended_limit` is 5,000,000, which takes about
+0.1 s to use up.
+
+A result that was cut short is sent and used like any other. It gives up just three promises:
+- The client may accept an entry that no private values could save.
+- The client may have a rule that its others imply.
+- A rule may be in `server_checks` needlessly.
+
+Even with a limit of 0, the client enforces every rule that mentions no private field, and none of
+those is in `server_checks`.
+
+Each set of rules that are linked by private fields gets the whole limit to itself, and so does the
+tidying up at the end. So a set that splits completely on its own keeps all of its rejections,
+whatever else is written, and ten hard sets take ten times as long as one. A set that's cut short may
+give the client nothing but its parts that have no private field.
 
 ## The rule language
 
@@ -90,18 +117,22 @@ divided by a field. Inside a quoted option, write `""` for a quote.
 
 ## What's proved
 
-These are **proved** of the public calls, for all rules and readable values, whenever the calls
-return. The first four also cover a client that read its rules from a split's text (proved.stet).
+These are **proved** of the public calls, for all rules, limits and readable values, whenever the
+calls return. The first five also cover a client that read its rules from a split's text (proved.stet).
 - The client never rejects an entry that the server accepts.
 - If a client rule rejects an entry, then so does one of the original rules that it names.
-- The client accepts an entry only if some private values would meet all of the rules.
+- If the result is **complete**, the client accepts an entry only if some private values would meet
+  all of the rules.
+- The client accepts an entry only if it meets each rule that mentions no private field.
 - An entry that passes the client can only break the rules in `server_checks`.
-- Each rule in `server_checks` is needed: some entry passes the client and, for some private values,
-  breaks that rule.
+- Each rule in `server_checks` mentions a private field.
+- If the result is **complete**, each of those is needed: some entry passes the client and, for some
+  private values, breaks that rule.
+- A split without a limit is complete.
 - A client rule names only original rules. Unless it's the lone rule `false`, those are linked by
   the private fields that they share, directly or through other rules. So a rule without private
   fields is otherwise only named alone. The proof doesn't say that every named rule was needed.
-- A split is the same whatever the private values are.
+- A split with a given limit, or none, is the same whatever the private values are.
 - `rules.check` names just the rules that are broken. It takes the public values from the entry, and
   the others from the facts alone.
 - `client.check` lists the sources of just the client rules that are broken.
@@ -123,9 +154,14 @@ These are **only tested**:
   three private numbers and two private categories, are compared with a separate model.
 - A split finishes, and doesn't panic. test/deep_rules.stet tries that at the limit on nesting, and
   tests/long_lists.tests on rules with many alternatives.
+- A limit keeps a split's time and text small. tests/hard_rules.stet has rules that are hard for each
+  part of it, and test/prompt_splits.stet times them. Memory was only measured by hand.
+- Easy rules split completely under the recommended limit. The proofs would allow any split that has
+  a limit to be cut short.
+- A set of rules that splits completely on its own keeps its rejections beside hard ones.
 - Reading a rule gives at most as many tests as it has bytes, and as many again for each `else`.
 - The client's rules come through JSON unchanged, and a `ClientRule`'s `text` describes its rule.
-- No client rule is implied by the others.
+- If the result is **complete**, no client rule is implied by the others.
 - The rule `false` doesn't mix sets of rules that share no field, and a rule that comes from one row
   of a table of prices names no other row.
 
@@ -135,17 +171,17 @@ Checking an entry only evaluates the rules, and on the client writes out those t
 Splitting does the hard work, and depends only on the known values, so keep the result if it's slow.
 These times are from bench/main.stet:
 
-| Rules | Time to split |
-|-|-|
-| 250, with a private limit for each field | 0.06 s |
-| 2,000 of the same | 4 s |
-| A list of 250 private prices | 0.8 s |
-| 20 bands of a private score, each limiting two fields | 0.03 s |
-| 100 such bands | 6 s |
-| 30 that each mention three public and three private numbers | 4 s |
+| Rules | Without a limit | With the recommended limit |
+|-|-|-|
+| 250, with a private limit for each field | 0.06 s | 0.03 s |
+| 2,000 of the same | 4 s | 0.3 s, cut short |
+| A list of 250 private prices | 0.8 s | 0.1 s, cut short |
+| 20 bands of a private score, each limiting two fields | 0.03 s | 0.03 s |
+| 100 such bands | 6 s | 0.1 s, cut short |
+| 30 that each mention three public and three private numbers | 4 s | 0.1 s, cut short |
 
-A split takes exponential time at worst, and nothing here cuts it short. So try your rules before you
-rely on them. These are known to be slow:
+Without a limit, a split takes exponential time at worst, so try your rules before you rely on them.
+These are known to be slow:
 - A total of many private amounts that each depend on a public choice. The client's rules then grow
   exponentially too.
 - A dozen or more rules that mix `or` or `if` with several private numbers. Most take a moment, but a
@@ -155,6 +191,7 @@ rely on them. These are known to be slow:
   has a needless test, or sometimes if the list decides a private category.
 
 Reading an `else if` chain takes time and memory that can grow with the square of its length, such
-as 4 s for 2,000 branches. So don't read or split rules from someone you don't trust without limits
-on CPU and memory. Limit the size of an entry too, since 100 KB of fractions can take 0.2 s to check,
-and 1 MB takes seconds.
+as 4 s for 2,000 branches. A split's limit doesn't cut that short, or the work that a split needs
+just to write out the rules and read them back, though neither grows exponentially. So don't read or
+split rules from someone you don't trust without limits on CPU and memory. Limit the size of an
+entry too, since 100 KB of fractions can take 0.2 s to check, and 1 MB takes seconds.

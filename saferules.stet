@@ -38,10 +38,11 @@ pub type BadFact = values.BadFact
 // Why a value can't be read.
 pub type Problem = values.Problem
 
-// How much work a split may do on each set of rules, in steps that are counted and not timed.
+// How much work a split may do on each set of linked rules, in steps that are counted and not
+// timed.
 pub type Limit = budget.Limit
 
-// This is enough for most forms, and is used up in well under a second.
+// This takes about a tenth of a second to use up.
 pub const recommended_limit: Limit = 5_000_000
 
 // The full rules, which stay on the server.

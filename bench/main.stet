@@ -1,7 +1,7 @@
 // Times a split of large or awkward rule sets.
 
 import random
-import saferules { Rules, Values }
+import saferules { Limit, Rules, Values, recommended_limit }
 
 fn repeated(count: Size, line: fn(Int) -> Text) -> Text {
   List.filled_by(count, i => line(i)).join("\n") + "\n"
@@ -65,14 +65,17 @@ fn dense(count: Size) -> Text {
     })
 }
 
+fn timed(rules: Rules, limit: Limit?) -> Text {
+  started = Clock.monotonic()
+  split = rules.split(Values(), limit)
+  elapsed = Clock.monotonic() - started
+  "{split.client.rules().size} in {elapsed.ms()} ms{if split.is_complete { "" } else { ", cut short" }}"
+}
+
 fn time_split(title: Str, text: Str) {
   rules = Rules.parse(text)
-  started = Clock.monotonic()
-  client = rules.split(Values()).client
-  elapsed = Clock.monotonic() - started
-  Console.print(
-    "{title}: {text.count("rule ")} rules became {client.rules().size} in {elapsed.ms()} ms"
-  )
+  Console.print("{title}: {text.count("rule ")} rules became {timed(rules, none)}")
+  Console.print("  with the recommended limit, {timed(rules, recommended_limit)}")
 }
 
 fn main() {

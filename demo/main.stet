@@ -1,6 +1,6 @@
 // A loan form. The server knows each customer's credit limit and tier, and the client mustn't.
 
-import saferules { ClientRules, Rules, Values }
+import saferules { ClientRules, Rules, Values, recommended_limit }
 
 const rules_text: Str = embed "loan.rules"
 
@@ -8,7 +8,7 @@ fn main() {
   // On the server, before the form is shown.
   rules = Rules.parse(rules_text)
   facts: Values = Map.of_pairs([("fee", "24.50"), ("limit", "2000"), ("tier", "gold")])
-  split = rules.split(facts)
+  split = rules.split(facts, recommended_limit)
   sent = "{split.client}"
   Console.print("Sent to the client:\n{sent}")
   Console.print("Left for the server: {split.server_checks.join(", ")}\n")
