@@ -1,12 +1,13 @@
 # Notes
 
 ## Open questions
-- **Is it right that each set of rules gets the whole limit to itself?** A set can only keep its
-  rejections whatever else is written if it does. So ten hard sets that share no private field take
-  ten times as long as one. Sharing one limit would cap the total, and break rule 9.
+- **Should guidance give each set of rules the whole limit too?** It doesn't, since it runs on every
+  keystroke, and a hundred hard sets would take a hundred times as long as one. The search for
+  mistakes gets the limit once, and so does the search for choices. Each takes the smallest sets
+  first, so a hard set only costs those that are at least as large their exact answers.
 
 ## Rules that must always hold
-These hold with any limit, or none. A split without a limit is always complete.
+These hold with any limit, or none. A split or guidance without a limit is always complete.
 1. The client never rejects an entry that the server could accept.
 2. The client's rules never mention a private field.
 3. A split's result depends only on the rules, the known values and the limit.
@@ -19,9 +20,18 @@ These hold with any limit, or none. A split without a limit is always complete.
 7. A client can always read a split's text, and the rules that it reads say the same.
 8. The client enforces every rule that mentions no private field, and none of those is listed for
    the server.
-9. A set of rules that shares no private field with the rest, and splits completely on its own under
-   some limit, keeps all of its rejections under that limit.
-10. Under a given limit, no rules make a split's time, memory or text grow exponentially.
+9. In a split, each set of rules that shares no private field with the rest gets the whole limit. So
+   if it splits completely on its own under some limit, it keeps all of its rejections under that limit.
+10. Under a given limit, no rules make the time, memory or text of a split or of guidance grow
+    exponentially.
+11. Guidance never rules out an entry that the server could accept. No draft made from its values is
+    a dead end, and each of its values is among that field's choices.
+12. If guidance is complete and finds no dead end, then after taking any one choice, the draft can
+    still be finished so that it passes the client's rules.
+13. Guidance never fails. It lists the unreadable and the blank fields, and reports each broken rule
+    that has no blank field.
+14. Guidance depends only on the client's rules, the draft and the limit, and is the same after the
+    rules have been sent as text.
 
 ## Other rules that a user would notice
 - "Smaller" means fewer fields, and no rule that the others imply. It needn't mean fewer rules: three
@@ -31,7 +41,8 @@ These hold with any limit, or none. A split without a limit is always complete.
 - "Could accept" means for some private values, and a private number can be any fraction. There are
   no whole-number fields.
 - A known field can't multiply another field, though the product would be linear once it's substituted.
-- Every declared field needs a value, even if no rule mentions it. A split needs only the known ones.
+- Both checks need a value for every field, even if no rule mentions it. A split needs only the known
+  ones.
 - Other keys in an entry or in the facts are ignored, including a private field's name in an entry.
 - Spaces around a number are ignored. An option has to match exactly.
 - If nothing can meet the rules, given the known values, a complete result has the one client rule
@@ -51,3 +62,10 @@ These hold with any limit, or none. A split without a limit is always complete.
   its premises give those more tests than it has bytes of text, as about eight nested levels do.
 - A client rule with more than 300 levels of `and` and `or` is rearranged to have fewer, whether it
   was derived or read. It says the same, but may be longer, and won't look like its sources.
+- The spaces that leave a draft's field blank are those that are ignored around a number: ASCII
+  spaces, tabs and line breaks. A no-break space is unreadable.
+- Guidance links rules by the fields in their text, even if the draft's values have made one of those
+  irrelevant. Conditions that were joined into one client rule count as one.
+- If a set has several conflicts, and none is a single rule, guidance reports just one of them.
+- Guidance that's cut short says that a draft is a dead end only if it reports a rule. A field that it
+  had no work left for is still kept to the rules that mention no other field.
