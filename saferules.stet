@@ -12,6 +12,7 @@ import ./src/derive {
   Derivation, all_pass, blames_rightly, breaks_exactly, breaks_only, could_pass, derive,
   is_possible, look_the_same, names_fairly, names_no_public_rule, passes_public, readable,
 }
+import ./src/draft { Draft }
 import ./src/parser { parse_client, parse_rules }
 import ./src/point { Fields, Point, fields_with }
 import ./src/printer { client_text, condition_text }
@@ -289,4 +290,22 @@ fn ClientRules.describe(self, derived: Derived) -> ClientRule {
   claim lists_sources(result, derived)
 
   ClientRule { text: condition_text(@fields, derived.condition), sources: derived.source_names() }
+}
+
+// What a page can tell a visitor who is still filling in the form. Fields are in their declared
+// order.
+pub data Guidance {
+  // These count as blank, but aren't listed as blank.
+  unreadable: List<BadEntry>,
+  blank: List<Text>,
+}
+
+// Guides a draft, which is an entry with any of its fields filled in. A field is blank if it's
+// missing, empty or only spaces, unless that text is one of its options.
+pub fn ClientRules.guide(self, given: Values) -> Guidance {
+  draft = Draft.read(@fields, given)
+  Guidance {
+    unreadable: draft.unreadable_fields(@fields, given),
+    blank: draft.blank_fields(@fields, given),
+  }
 }

@@ -122,7 +122,7 @@ fn point_of(fields: Fields, texts: [Text?]) -> Point fails Unreadable {
   Point.of(numbers, options)
 }
 
-fn unreadable(field: Field, given: Text?) -> Unreadable {
+pub fn unreadable(field: Field, given: Text?) -> Unreadable {
   if given is none { return Unreadable { field, problem: :missing } }
   Unreadable { field, problem: if field.kind is :number { :not_a_number } else { :not_an_option } }
 }

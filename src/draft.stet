@@ -1,0 +1,33 @@
+// Reads a draft, which is an entry with any of its fields filled in.
+
+import ./point { Field, FieldId, Fields, Point }
+import ./values { BadEntry, Values, read_point, unreadable, value_of }
+
+// The point has the values of the filled fields. A field that can't be read counts as blank.
+pub data Draft { filled: Set<FieldId>, point: Point }
+
+pub fn Draft.read(fields: Fields, given: Values) -> Draft {
+  filled = fields.filter((_, field) => value_of(field, given.get(field.name)) is not none)
+  point = read_point(filled, given, given) catch _ { panic("these values were just read") }
+  Draft { filled: Set.of(filled.keys()), point }
+}
+
+// Returns the names of the fields that really are blank.
+pub fn Draft.blank_fields(self, fields: Fields, given: Values) -> List<Text> {
+  @unfilled(fields).filter(field => has_no_text(field, given)).map(field => field.name)
+}
+
+pub fn Draft.unreadable_fields(self, fields: Fields, given: Values) -> List<BadEntry> {
+  @unfilled(fields)
+    .filter(field => not has_no_text(field, given))
+    .map(field => unreadable(field, given.get(field.name)).in_entry())
+}
+
+fn Draft.unfilled(self, fields: Fields) -> List<Field> {
+  fields.filter((id, _) => not @filled.has(id)).values()
+}
+
+fn has_no_text(field: Field, given: Values) -> Bool {
+  text = given.get(field.name) else return true
+  text.trim().is_empty()
+}
