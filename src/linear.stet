@@ -84,6 +84,20 @@ pub fn Linear.numerator_at(self, point: Point) -> Integer {
   total
 }
 
+// Puts the point's numbers in place of these fields, and multiplies by its denominator.
+pub fn Linear.with_values(self, point: Point, fixed: Set<FieldId>) -> Linear {
+  var terms = List<Term>(), constant = @constant.mul(point.denominator)
+  for term in @terms {
+    if fixed.has(term.field) {
+      constant = constant.add(term.coefficient.mul(point.number(term.field).numerator))
+    } else {
+      terms.push(Term { field: term.field, coefficient: term.coefficient.mul(point.denominator) })
+    }
+  }
+
+  Linear { terms, constant }
+}
+
 // The steps that it takes to evaluate or copy.
 pub fn Linear.steps(self) -> Int {
   steps_for(@constant) + @terms.sum(term => steps_for(term.coefficient))

@@ -4,7 +4,7 @@ import ./condition { Condition, comparison, constant, group_holds, join }
 import ./fraction { Fraction }
 import ./line { is_unbounded }
 import ./linear { Inequality, Linear }
-import ./point { FieldId, Mention }
+import ./point { FieldId, Mention, Point }
 import ./valuation { Valuation }
 
 pub fn with_option(condition: Condition, field: FieldId, option: Size) -> Condition {
@@ -66,5 +66,20 @@ fn with_equation(condition: Condition, field: FieldId, equation: Linear) -> Cond
       join(joiner, settled)
     }
     else => condition
+  }
+}
+
+// Puts the point's values in place of all of these fields. That takes one pass, where doing them
+// one at a time would be quadratic in the length of a sum.
+pub fn with_values(condition: Condition, point: Point, fixed: Set<FieldId>) -> Condition {
+  match condition {
+    :compare(inequality) => comparison(Inequality {
+      ..inequality,
+      excess: inequality.excess.with_values(point, fixed).reduced(),
+    })
+    :member(membership) if fixed.has(membership.field) =>
+      constant(membership.allows(point.option(membership.field)))
+    :member(_) => condition
+    :group(joiner, parts) => join(joiner, parts.map(part => with_values(part, point, fixed)))
   }
 }
