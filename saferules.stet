@@ -13,8 +13,10 @@ import ./src/derive {
   is_possible, look_the_same, names_fairly, names_no_public_rule, passes_public, readable,
 }
 import ./src/draft { Draft }
+import ./src/form { Form }
+import ./src/mistakes { find_mistakes }
 import ./src/parser { parse_client, parse_rules }
-import ./src/point { Fields, Point, fields_with }
+import ./src/point { FieldId, Fields, Point, fields_with }
 import ./src/printer { client_text, condition_text }
 import ./src/rule { Derived, Rule, all_accept }
 import ./src/shallow { depth, readable_depth }
@@ -39,8 +41,8 @@ pub type BadFact = values.BadFact
 // Why a value can't be read.
 pub type Problem = values.Problem
 
-// How much work a split may do on each set of linked rules, in steps that are counted and not
-// timed.
+// How much work a split may do on each set of linked rules, or guidance on each of its searches, in
+// steps that are counted and not timed.
 pub type Limit = budget.Limit
 
 // This takes about a tenth of a second to use up.
@@ -294,18 +296,43 @@ fn ClientRules.describe(self, derived: Derived) -> ClientRule {
 
 // What a page can tell a visitor who is still filling in the form. Fields are in their declared
 // order.
+//
+// Guidance that was cut short by its limit isn't complete. It may then miss a dead end or a
+// mistake, or report a rule that could be spared.
 pub data Guidance {
   // These count as blank, but aren't listed as blank.
   unreadable: List<BadEntry>,
   blank: List<Text>,
+  // Whether no way of filling the blanks passes the client's rules.
+  is_dead_end: Bool,
+  // Rules that share a blank field are linked. For each linked set that can't be met, this has
+  // every rule that can't be met on its own, or else some that can't be met together, with none to
+  // spare.
+  mistakes: List<Mistake>,
+  is_complete: Bool,
 }
 
+// A client rule that makes a draft a dead end, with the filled fields that it mentions.
+pub data Mistake { text: Text, sources: List<Text>, fields: List<Text> }
+
 // Guides a draft, which is an entry with any of its fields filled in. A field is blank if it's
-// missing, empty or only spaces, unless that text is one of its options.
-pub fn ClientRules.guide(self, given: Values) -> Guidance {
+// missing, empty or only spaces, unless that text is one of its options. Without a limit, this can
+// take exponential time.
+pub fn ClientRules.guide(self, given: Values, limit: Limit? = none) -> Guidance {
   draft = Draft.read(@fields, given)
+  form = Form.new(@fields, draft, @derived.map(each => each.condition))
+  var budget = Budget(limit)
+  blamed = find_mistakes(form, edit budget)
   Guidance {
     unreadable: draft.unreadable_fields(@fields, given),
     blank: draft.blank_fields(@fields, given),
+    is_dead_end: not blamed.is_empty(),
+    mistakes: blamed.map(rule => @mistake(rule, form.filled_fields(rule))),
+    is_complete: not budget.is_spent(),
   }
+}
+
+fn ClientRules.mistake(self, rule: Size, filled: Set<FieldId>) -> Mistake {
+  ClientRule { text, sources } = @describe(@derived[rule])
+  Mistake { text, sources, fields: filled.keys().sorted().map(id => @fields[id].name) }
 }

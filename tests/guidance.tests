@@ -1,6 +1,6 @@
 // Guides drafts through the package's public calls.
 
-import saferules { BadEntry, ClientRules, Guidance, Rules, Values, recommended_limit }
+import saferules { BadEntry, ClientRules, Guidance, Mistake, Rules, Values, recommended_limit }
 
 const loan: Str = embed "../demo/loan.rules"
 
@@ -20,7 +20,16 @@ fn client_of(rules: Str) -> ClientRules {
   split.client
 }
 
-fn guide(rules: Str, draft: Str) -> Guidance { client_of(rules).guide(draft_of(draft)) }
+fn guide(rules: Str, draft: Str) -> Guidance {
+  guidance = client_of(rules).guide(draft_of(draft), recommended_limit)
+  expect guidance.is_complete and guidance.is_dead_end != guidance.mistakes.is_empty()
+  guidance
+}
+
+// Writes each reported rule's sources, and then its fields.
+fn reported(guidance: Guidance) -> List<Text> {
+  guidance.mistakes.map(each => "{each.sources.join(" ")}({each.fields.join(" ")})")
+}
 
 test "a field that's missing, empty or only spaces is blank" {
   guidance = guide(loan, each("", "term=,amount=", "amount=  ", "term= \t,amount=\n"))
@@ -41,4 +50,65 @@ test "each unreadable field is listed with its problem, and other keys are ignor
     BadEntry { field: "amount", problem: :not_a_number },
     BadEntry { field: "term", problem: :not_an_option },
   ]
+
+  expect not guidance.is_dead_end
+}
+
+test "a draft that can still be finished is no dead end" {
+  expect not guide(loan, each("", "term=long", "amount=975.5", "amount=3000")).is_dead_end
+}
+
+test "a dead end reports the rule that's broken, with its filled fields" {
+  expect guide(loan, "term=long,amount=3000").mistakes == [
+    Mistake {
+      text: "if term is long then amount <= 975.5",
+      sources: ["cap", "long_loans", "within"],
+      fields: ["amount", "term"],
+    },
+  ]
+
+  expect guide(loan, "amount=6000").mistakes
+    == [Mistake { text: "amount <= 4975.5", sources: ["cap", "within"], fields: ["amount"] }]
+}
+
+const mortgage = """
+  public price: number public deposit: number public years: number
+  rule loan: price - deposit <= 200000
+  rule cash: deposit <= 50000
+  rule length: 5 <= years <= 40
+  """
+
+test "rules that can't be met together are reported together, beside separate mistakes" {
+  expect reported(guide(mortgage, "price=300000")) == ["loan(price)", "cash()"]
+  expect reported(guide(mortgage, "price=300000,years=50"))
+    == ["loan(price)", "cash()", "length(years)"]
+}
+
+// The rules stay as they're written, with none simplified or dropped.
+fn guide_as_written(rules: Str, draft: Str) -> Guidance {
+  ClientRules.parse("public x: number public y: number public z: number {rules}")
+    .guide(draft_of(draft))
+}
+
+test "rules that can't be met on their own hide a conflict in the same set" {
+  rules = "from a: y > 1 from b: y < 0 from c: x < y < 5 from d: x < 1 and y < 7"
+  expect reported(guide_as_written(rules, "x=5")) == ["c(x)", "d(x)"]
+  expect reported(guide_as_written(rules, "x=-1")) == ["a()", "b()"]
+}
+
+test "a filled field doesn't link rules" {
+  rules = "from a: y > x from b: z > x from c: y < 0 from d: z < 0"
+  expect reported(guide_as_written(rules, "x=1")) == ["a(x)", "b(x)", "c()", "d()"]
+}
+
+test "no rule is reported that could be spared" {
+  rules = "from a: x > 5 from b: x < 0 or x > 9 and y < x and y > 20 and x < 15 from c: x > 2"
+  expect reported(guide_as_written(rules, "")) is ["a()", "b()"] | ["b()", "c()"]
+}
+
+test "with a limit of 0, only the rules that have no blank field are reported" {
+  guidance = client_of(mortgage).guide(draft_of("price=300000,deposit=x,years=50"), 0)
+  expect not guidance.is_complete and guidance.is_dead_end
+  expect reported(guidance) == ["length(years)"]
+  expect guidance.unreadable == [BadEntry { field: "deposit", problem: :not_a_number }]
 }

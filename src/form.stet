@@ -1,0 +1,84 @@
+// The client's rules beside a draft: which of them are linked, and what they ask of its blanks.
+
+import ./budget { Budget }
+import ./condition { Condition }
+import ./draft { Draft }
+import ./fraction { steps_for }
+import ./point { FieldId, Fields }
+import ./substitute { with_values }
+
+// A rule goes by its position among the client's.
+pub type Form {
+  pub readonly fields: read Fields,
+  pub readonly draft: read Draft,
+  pub readonly rules: List<Condition>,
+  // The fields that each rule mentions, and the rules that mention each field.
+  mentioned: List<Set<FieldId>>,
+  users: Map<FieldId, List<Size>>,
+}
+
+pub fn Form.new(fields: Fields, draft: Draft, take rules: List<Condition>) -> Form {
+  mentioned = rules.map(rule => rule.fields())
+  var users = Map<FieldId, List<Size>>()
+  for at, ids in mentioned {
+    for id in ids { users.get_or_insert(id, []).push(at) }
+  }
+
+  Form { fields, draft, rules, mentioned, users }
+}
+
+pub fn Form.rules_about(self, field: FieldId) -> List<Size> { @users.get(field) else [] }
+
+pub fn Form.filled_fields(self, rule: Size) -> Set<FieldId> {
+  @mentioned[rule].intersection(@draft.filled)
+}
+
+pub fn Form.has_blank(self, rule: Size) -> Bool { not @draft.filled.has_all(@mentioned[rule]) }
+
+// Returns these rules, and those that share a blank field with them, directly or through others.
+pub fn Form.linked_to(self, first: [Size]) -> List<Size> {
+  var linked = Set.of(first), followed = Set<FieldId>(), done: Size = 0
+  while done < linked.size {
+    for field in @mentioned[linked.key_at(done)] {
+      if not @draft.filled.has(field) and followed.add(field) { linked.extend(@rules_about(field)) }
+    }
+
+    done += 1
+  }
+
+  linked.keys().sorted()
+}
+
+// Sorts the rules into linked sets. The smallest come first, so that a hard one doesn't use up the
+// budget before the easy ones have had their turn.
+pub fn Form.linked_sets(self) -> List<List<Size>> {
+  var sets = List<List<Size>>(), placed = Set<Size>()
+  for rule in 0..@rules.size {
+    if placed.has(rule) { continue }
+    set = @linked_to([rule])
+    placed.extend(set)
+    sets.push(set)
+  }
+
+  sets.sorted_by(set => set.sum(rule => @rules[rule].steps()))
+}
+
+// Returns what each of these rules asks of the blank fields, or none if the budget runs out.
+pub fn Form.demands(self, edit budget: Budget, set: [Size]) -> List<Condition>? {
+  var demands = List<Condition>()
+  for rule in set {
+    fixed = @filled_fields(rule)
+    if not budget.spend(() => @substitution_steps(@rules[rule], fixed)) { return none }
+    demands.push(with_values(@rules[rule], @draft.point, fixed))
+  }
+
+  demands
+}
+
+// A visitor's numbers can be of any length. `join` also takes a quick look at each pair of tests.
+fn Form.substitution_steps(self, rule: Condition, fixed: Set<FieldId>) -> i128 {
+  point = @draft.point
+  longest = fixed.map(field => steps_for(point.number(field).numerator)).max() else 0
+  tests = i128(rule.test_count())
+  i128(rule.steps()) * (longest + steps_for(point.denominator)) + tests * tests / 8
+}
