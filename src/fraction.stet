@@ -34,6 +34,10 @@ pub fn Fraction.inverse(self) -> Fraction? {
   }
 }
 
+pub fn Fraction.is_below(self, other: Fraction) -> Bool {
+  @numerator.mul(other.denominator).compare(other.numerator.mul(@denominator)) < 0
+}
+
 // Writes a decimal if that's exact, and otherwise a fraction in its lowest terms.
 pub Fraction is Shown {
   fn text(self) -> Text {
