@@ -6,6 +6,7 @@ part proofs/promises
 
 import scan
 import ./src/budget { Budget }
+import ./src/choices { Allowed, find_choices }
 import ./src/compare { are_equivalent, say_the_same }
 import ./src/condition { other_fields_dont_matter }
 import ./src/derive {
@@ -16,7 +17,7 @@ import ./src/draft { Draft }
 import ./src/form { Form }
 import ./src/mistakes { find_mistakes }
 import ./src/parser { parse_client, parse_rules }
-import ./src/point { FieldId, Fields, Point, fields_with }
+import ./src/point { Field, FieldId, Fields, Point, fields_with }
 import ./src/printer { client_text, condition_text }
 import ./src/rule { Derived, Rule, all_accept }
 import ./src/shallow { depth, readable_depth }
@@ -297,8 +298,8 @@ fn ClientRules.describe(self, derived: Derived) -> ClientRule {
 // What a page can tell a visitor who is still filling in the form. Fields are in their declared
 // order.
 //
-// Guidance that was cut short by its limit isn't complete. It may then miss a dead end or a
-// mistake, or report a rule that could be spared.
+// Guidance that was cut short by its limit isn't complete. It may then offer too many choices, miss
+// a dead end or a mistake, or report a rule that could be spared.
 pub data Guidance {
   // These count as blank, but aren't listed as blank.
   unreadable: List<BadEntry>,
@@ -309,11 +310,17 @@ pub data Guidance {
   // every rule that can't be met on its own, or else some that can't be met together, with none to
   // spare.
   mistakes: List<Mistake>,
+  // For each field, blank or filled, the values with which the rules that mention it can still be
+  // met, along with those that are linked to them.
+  choices: Map<Text, Choices>,
   is_complete: Bool,
 }
 
 // A client rule that makes a draft a dead end, with the filled fields that it mentions.
 pub data Mistake { text: Text, sources: List<Text>, fields: List<Text> }
+
+// A category's options, in their declared order.
+pub type Choices = options(List<Text>)
 
 // Guides a draft, which is an entry with any of its fields filled in. A field is blank if it's
 // missing, empty or only spaces, unless that text is one of its options. Without a limit, this can
@@ -321,18 +328,31 @@ pub data Mistake { text: Text, sources: List<Text>, fields: List<Text> }
 pub fn ClientRules.guide(self, given: Values, limit: Limit? = none) -> Guidance {
   draft = Draft.read(@fields, given)
   form = Form.new(@fields, draft, @derived.map(each => each.condition))
-  var budget = Budget(limit)
-  blamed = find_mistakes(form, edit budget)
+  var for_mistakes = Budget(limit), for_choices = Budget(limit)
+  blamed = find_mistakes(form, edit for_mistakes)
+  allowed = find_choices(form, edit for_choices)
+  var choices = Map<Text, Choices>()
+  for id, field in @fields {
+    if allowed.get(id) is some(values) { choices[field.name] = Choices.of(field, values) }
+  }
+
   Guidance {
     unreadable: draft.unreadable_fields(@fields, given),
     blank: draft.blank_fields(@fields, given),
     is_dead_end: not blamed.is_empty(),
     mistakes: blamed.map(rule => @mistake(rule, form.filled_fields(rule))),
-    is_complete: not budget.is_spent(),
+    choices,
+    is_complete: not for_mistakes.is_spent() and not for_choices.is_spent(),
   }
 }
 
 fn ClientRules.mistake(self, rule: Size, filled: Set<FieldId>) -> Mistake {
   ClientRule { text, sources } = @describe(@derived[rule])
   Mistake { text, sources, fields: filled.keys().sorted().map(id => @fields[id].name) }
+}
+
+fn Choices.of(field: Field, allowed: Allowed) -> Choices {
+  :options(open) = allowed
+  :category(declared) = field.kind else panic("only a category has options")
+  :options(open.map(option => declared[option]))
 }

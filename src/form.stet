@@ -1,7 +1,7 @@
 // The client's rules beside a draft: which of them are linked, and what they ask of its blanks.
 
 import ./budget { Budget }
-import ./condition { Condition }
+import ./condition { Condition, join }
 import ./draft { Draft }
 import ./fraction { steps_for }
 import ./point { FieldId, Fields }
@@ -27,7 +27,7 @@ pub fn Form.new(fields: Fields, draft: Draft, take rules: List<Condition>) -> Fo
   Form { fields, draft, rules, mentioned, users }
 }
 
-pub fn Form.rules_about(self, field: FieldId) -> List<Size> { @users.get(field) else [] }
+fn Form.rules_about(self, field: FieldId) -> List<Size> { @users.get(field) else [] }
 
 pub fn Form.filled_fields(self, rule: Size) -> Set<FieldId> {
   @mentioned[rule].intersection(@draft.filled)
@@ -35,8 +35,14 @@ pub fn Form.filled_fields(self, rule: Size) -> Set<FieldId> {
 
 pub fn Form.has_blank(self, rule: Size) -> Bool { not @draft.filled.has_all(@mentioned[rule]) }
 
+// Joins the rules that mention this field and no other.
+pub fn Form.own_rules(self, field: FieldId) -> Condition {
+  own = @rules_about(field).filter(rule => @mentioned[rule].size == 1)
+  join(:all, own.map(rule => @rules[rule]))
+}
+
 // Returns these rules, and those that share a blank field with them, directly or through others.
-pub fn Form.linked_to(self, first: [Size]) -> List<Size> {
+fn Form.linked_to(self, first: [Size]) -> List<Size> {
   var linked = Set.of(first), followed = Set<FieldId>(), done: Size = 0
   while done < linked.size {
     for field in @mentioned[linked.key_at(done)] {
@@ -63,11 +69,36 @@ pub fn Form.linked_sets(self) -> List<List<Size>> {
   sets.sorted_by(set => set.sum(rule => @rules[rule].steps()))
 }
 
-// Returns what each of these rules asks of the blank fields, or none if the budget runs out.
-pub fn Form.demands(self, edit budget: Budget, set: [Size]) -> List<Condition>? {
+// For the same reason, this orders the fields by the largest set that mentions each.
+pub fn Form.easiest_fields_first(self) -> List<FieldId> {
+  var ranks = Map.of(@fields.keys(), field => (field, 0))
+  for rank, set in @linked_sets() {
+    for rule in set {
+      for field in @mentioned[rule] { ranks[field] = rank }
+    }
+  }
+
+  @fields.keys().sorted_by(field => ranks[field])
+}
+
+// Returns the demands of the rules that would be linked by this field if it were blank, in pieces.
+pub fn Form.demands_on(self, edit budget: Budget, field: FieldId) -> List<Condition>? {
+  if budget.is_spent() { return none }
+  demands = try @demands(edit budget, @linked_to(@rules_about(field)), freed: field)
+  demands.flat_map(each => each.parts(:all))
+}
+
+// Returns what each of these rules asks of the blank fields, or none if the budget runs out. A
+// field that's freed counts as blank.
+pub fn Form.demands(
+  self,
+  edit budget: Budget,
+  set: [Size],
+  freed: FieldId? = none,
+) -> List<Condition>? {
   var demands = List<Condition>()
   for rule in set {
-    fixed = @filled_fields(rule)
+    fixed = @filled_fields(rule).filter(field => field != freed)
     if not budget.spend(() => @substitution_steps(@rules[rule], fixed)) { return none }
     demands.push(with_values(@rules[rule], @draft.point, fixed))
   }

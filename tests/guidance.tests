@@ -1,6 +1,7 @@
 // Guides drafts through the package's public calls.
 
 import saferules { BadEntry, ClientRules, Guidance, Mistake, Rules, Values, recommended_limit }
+import ./hard_rules { extras }
 
 const loan: Str = embed "../demo/loan.rules"
 
@@ -29,6 +30,12 @@ fn guide(rules: Str, draft: Str) -> Guidance {
 // Writes each reported rule's sources, and then its fields.
 fn reported(guidance: Guidance) -> List<Text> {
   guidance.mistakes.map(each => "{each.sources.join(" ")}({each.fields.join(" ")})")
+}
+
+fn choices(guidance: Guidance, field: Str) -> Text {
+  match guidance.choices[field] {
+    :options(options) => options.join(" ")
+  }
 }
 
 test "a field that's missing, empty or only spaces is blank" {
@@ -111,4 +118,30 @@ test "with a limit of 0, only the rules that have no blank field are reported" {
   expect not guidance.is_complete and guidance.is_dead_end
   expect reported(guidance) == ["length(years)"]
   expect guidance.unreadable == [BadEntry { field: "deposit", problem: :not_a_number }]
+}
+
+test "a category's choices are the options that the other values leave open" {
+  expect choices(guide(loan, each("", "term=long", "amount=975.5")), "term") == "short long"
+  expect choices(guide(loan, each("amount=3000", "amount=3000,term=long")), "term") == "short"
+}
+
+test "an unrelated mistake doesn't empty them" {
+  expect choices(guide(loan, "amount=6000"), "term") == "short"
+  expect choices(guide(loan, "amount=1"), "term") == "short long"
+}
+
+test "an extra can't be chosen once it would take the total over the top" {
+  for (draft, count) in [("amount=990", 4), ("amount=990,e4=yes", 2)] {
+    guidance = guide(extras(6), draft)
+    for n in 1..=6 {
+      expect choices(guidance, "e{n}") == if n <= count or n == 4 { "yes no" } else { "no" }
+    }
+  }
+}
+
+test "if a client rule is false, no field has any choice, whatever the limit" {
+  client = client_of("public c: [a, b] public x: number known fee: number rule open: fee < 0")
+  guidance = client.guide(draft_of(each("", "c=a,x=1")), each(none, some(0)))
+  expect guidance.mistakes == [Mistake { text: "false", sources: ["open"], fields: [] }]
+  expect choices(guidance, "c") == ""
 }

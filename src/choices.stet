@@ -1,0 +1,37 @@
+// Finds the values that each field can still take.
+
+import ./budget { Budget }
+import ./condition { Condition, Membership }
+import ./form { Form }
+import ./point { FieldId }
+import ./solver { Solver }
+import ./substitute { with_option }
+
+pub type Allowed = options(List<Size>)
+
+// Once the budget is spent, a field is only kept to the rules that mention no other.
+pub fn find_choices(form: Form, edit budget: Budget) -> Map<FieldId, Allowed> {
+  is_closed = form.rules.any(rule => rule is :group(:any, []))
+  var found = Map<FieldId, Allowed>()
+  for field in form.easiest_fields_first() {
+    :category(options) = form.fields[field].kind else continue
+    found[field] =
+      :options(if is_closed { [] } else { open_options(form, edit budget, field, options.size) })
+  }
+
+  found
+}
+
+fn open_options(form: Form, edit budget: Budget, field: FieldId, count: Size) -> List<Size> {
+  own = form.own_rules(field)
+  solver = Solver { fields: form.fields }
+  var assumed = form.demands_on(edit budget, field) else List(), open = List<Size>()
+  for option in 0..count {
+    if with_option(own, field, option) is :group(:any, []) { continue }
+    is_another: Condition =
+      :member(Membership { field, options: Set.of([option]), is_negated: true })
+    if not solver.implies(edit budget, edit assumed, is_another) { open.push(option) }
+  }
+
+  open
+}
