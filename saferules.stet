@@ -21,6 +21,7 @@ import ./src/point { Field, FieldId, Fields, Point, fields_with }
 import ./src/printer { client_text, condition_text }
 import ./src/rule { Derived, Rule, all_accept }
 import ./src/shallow { depth, readable_depth }
+import ./src/span { Cut }
 import ./src/valuation { Valuation, values_at }
 import ./src/values {
   agreeing_points_have_same_values, has_given, has_values, is_unreadable, read_point,
@@ -319,8 +320,15 @@ pub data Guidance {
 // A client rule that makes a draft a dead end, with the filled fields that it mentions.
 pub data Mistake { text: Text, sources: List<Text>, fields: List<Text> }
 
-// A category's options, in their declared order.
-pub type Choices = options(List<Text>)
+// A category's options are in their declared order. A number's ranges are in rising order, none is
+// empty, and no two could be joined.
+pub type Choices = options(List<Text>) | ranges(List<Range>)
+
+// A single value is a range with both ends included.
+pub data Range { low: End, high: End }
+
+// An end is exact, and written as an entry can give it, as in "975.5" or "10/3".
+pub type End = included(Text) | excluded(Text) | absent
 
 // Guides a draft, which is an entry with any of its fields filled in. A field is blank if it's
 // missing, empty or only spaces, unless that text is one of its options. Without a limit, this can
@@ -331,17 +339,12 @@ pub fn ClientRules.guide(self, given: Values, limit: Limit? = none) -> Guidance 
   var for_mistakes = Budget(limit), for_choices = Budget(limit)
   blamed = find_mistakes(form, edit for_mistakes)
   allowed = find_choices(form, edit for_choices)
-  var choices = Map<Text, Choices>()
-  for id, field in @fields {
-    if allowed.get(id) is some(values) { choices[field.name] = Choices.of(field, values) }
-  }
-
   Guidance {
     unreadable: draft.unreadable_fields(@fields, given),
     blank: draft.blank_fields(@fields, given),
     is_dead_end: not blamed.is_empty(),
     mistakes: blamed.map(rule => @mistake(rule, form.filled_fields(rule))),
-    choices,
+    choices: Map.of_pairs(@fields.map((id, field) => (field.name, Choices.of(field, allowed[id])))),
     is_complete: not for_mistakes.is_spent() and not for_choices.is_spent(),
   }
 }
@@ -352,7 +355,30 @@ fn ClientRules.mistake(self, rule: Size, filled: Set<FieldId>) -> Mistake {
 }
 
 fn Choices.of(field: Field, allowed: Allowed) -> Choices {
-  :options(open) = allowed
-  :category(declared) = field.kind else panic("only a category has options")
-  :options(open.map(option => declared[option]))
+  match allowed {
+    :options(open) => {
+      :category(declared) = field.kind else panic("only a category has options")
+      :options(open.map(option => declared[option]))
+    }
+    :spans(spans) =>
+      :ranges(spans.map(span => Range { low: low_end(span.low), high: high_end(span.high) }))
+  }
+}
+
+fn low_end(cut: Cut) -> End {
+  match cut {
+    :bottom => :absent
+    :below(number) => :included("{number}")
+    :above(number) => :excluded("{number}")
+    :top => panic("no span is empty")
+  }
+}
+
+fn high_end(cut: Cut) -> End {
+  match cut {
+    :bottom => panic("no span is empty")
+    :below(number) => :excluded("{number}")
+    :above(number) => :included("{number}")
+    :top => :absent
+  }
 }

@@ -430,9 +430,9 @@ fn refusal(pieces: [Derived], conflict: Conflict) -> Derived {
   Derived { condition: constant(false), sources }
 }
 
-// Eliminates these private fields one at a time. If the budget runs out, the rules that still
+// Eliminates these fields one at a time. If the budget runs out, the rules that still
 // mention one are dropped.
-fn without_fields(
+pub fn without_fields(
   solver: Solver,
   edit budget: Budget,
   take rules: List<Derived>,

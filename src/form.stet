@@ -5,6 +5,7 @@ import ./condition { Condition, join }
 import ./draft { Draft }
 import ./fraction { steps_for }
 import ./point { FieldId, Fields }
+import ./solver { Solver }
 import ./substitute { with_values }
 
 // A rule goes by its position among the client's.
@@ -26,6 +27,8 @@ pub fn Form.new(fields: Fields, draft: Draft, take rules: List<Condition>) -> Fo
 
   Form { fields, draft, rules, mentioned, users }
 }
+
+pub fn Form.solver(self) -> Solver { Solver { fields: @fields, is_exclusive: true } }
 
 fn Form.rules_about(self, field: FieldId) -> List<Size> { @users.get(field) else [] }
 
@@ -106,10 +109,15 @@ pub fn Form.demands(
   demands
 }
 
-// A visitor's numbers can be of any length. `join` also takes a quick look at each pair of tests.
+// A visitor's numbers can be of any length.
 fn Form.substitution_steps(self, rule: Condition, fixed: Set<FieldId>) -> i128 {
   point = @draft.point
   longest = fixed.map(field => steps_for(point.number(field).numerator)).max() else 0
-  tests = i128(rule.test_count())
-  i128(rule.steps()) * (longest + steps_for(point.denominator)) + tests * tests / 8
+  i128(rule.steps()) * (longest + steps_for(point.denominator)) + joining_steps(rule)
+}
+
+// `join` takes a quick look at each pair of a group's parts.
+fn joining_steps(condition: Condition) -> i128 {
+  :group(_, parts) = condition else return 0
+  i128(parts.size) * parts.size / 8 + parts.sum(part => joining_steps(part))
 }

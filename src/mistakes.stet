@@ -19,7 +19,7 @@ fn mistakes_in(form: Form, edit budget: Budget, set: [Size]) -> List<Size> {
   }
 
   demands = form.demands(edit budget, set) else return []
-  to_blame(Solver { fields: form.fields }, edit budget, demands).map(at => set[at])
+  to_blame(form.solver(), edit budget, demands).map(at => set[at])
 }
 
 // Returns each demand that can't be met on its own, or else some that can't be met together.

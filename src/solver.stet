@@ -37,7 +37,11 @@ pub spec fn has_exception(fields: Fields, assumed: [Condition], goal: Condition)
 }
 
 // Any start will do, but a search is quicker from one that already meets most of the conditions.
-pub data Solver { fields: read Fields, start: Point = Point {} }
+//
+// An exclusive solver assumes that each category test which it has given up on is false.
+// Rules that list every combination of n options then take 2^n tries, and not n!. A split doesn't
+// ask for that, since it would change which conflicts are named, and what a limit allows.
+pub data Solver { fields: read Fields, start: Point = Point {}, is_exclusive: Bool = false }
 
 pub spec fn Solver.can_start(self) -> Bool { values_at(@start).fits(@fields) }
 
@@ -131,6 +135,7 @@ fn Solver.search(
       continue
     }
 
+    if @is_exclusive { assumed.append(opposite_tests(alternatives[..tried])) }
     assumed.append(alternative.parts(:all))
 
     // allow(may-not-terminate): Each level opens a group that no level above it has opened.
@@ -145,6 +150,11 @@ fn Solver.search(
 
   agenda.suspect(at)
   :impossible(blamed)
+}
+
+// Returns the opposites of those alternatives that are category tests.
+fn opposite_tests(alternatives: [Condition]) -> List<Condition> {
+  alternatives.filter(each => each is :member(_)).map(each => each.negated())
 }
 
 // Finds "not a or not b", given the alternative "a and b". The search would reject the alternative

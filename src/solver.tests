@@ -28,7 +28,20 @@ test "choices that have nothing to do with a conflict aren't tried in every comb
   expect Solver { fields }.solve(edit budget, edit assumed) == :impossible(Set.of([Size(0), 1]))
 }
 
-test "the solver agrees with the model" (seed: u64) {
+test "an exclusive solver doesn't try the same options in every order" {
+  var text = List.filled_by(7, i => "public e{i}: [yes, no]").join(" ")
+  for combination in 0..128 {
+    tests =
+      List.filled_by(7, i => "e{i} is {if (combination >> i) % 2 == 0 { "yes" } else { "no" }}")
+    text += " rule r{combination}: {tests.join(" or ")}"
+  }
+
+  (fields, rules) = parse_rules(text)
+  var assumed = rules.map(rule => rule.condition), budget = Budget(1_000_000)
+  expect Solver { fields, is_exclusive: true }.solve(edit budget, edit assumed) is :impossible(_)
+}
+
+test "the solver agrees with the model" (seed: u64, is_exclusive: Bool) {
   var rng = random.new(seed)
   var text = "{model.declarations} rule origin: x = y = k = 0 and plan is a and region is a"
   formulas = List.filled_by(6, _ => draw_formula(edit rng, 2))
@@ -36,7 +49,7 @@ test "the solver agrees with the model" (seed: u64) {
 
   (fields, rules) = parse_rules(text)
   var assumed = rules.map(rule => rule.condition), budget = Budget()
-  match Solver { fields }.solve(edit budget, edit assumed) {
+  match Solver { fields, is_exclusive }.solve(edit budget, edit assumed) {
     :possible(found) => {
       expect could_accept(formulas, World {})
       expect assumed.all(each => each.accepts(found))

@@ -1,7 +1,9 @@
 // Guides drafts through the package's public calls.
 
-import saferules { BadEntry, ClientRules, Guidance, Mistake, Rules, Values, recommended_limit }
-import ./hard_rules { extras }
+import saferules {
+  BadEntry, ClientRules, End, Guidance, Mistake, Range, Rules, Values, recommended_limit,
+}
+import ./hard_rules { extras, sums }
 
 const loan: Str = embed "../demo/loan.rules"
 
@@ -32,9 +34,27 @@ fn reported(guidance: Guidance) -> List<Text> {
   guidance.mistakes.map(each => "{each.sources.join(" ")}({each.fields.join(" ")})")
 }
 
+// Writes ranges as in "[0, 1) (2, ..".
 fn choices(guidance: Guidance, field: Str) -> Text {
   match guidance.choices[field] {
     :options(options) => options.join(" ")
+    :ranges(ranges) => ranges.map(range => "{opening(range.low)}, {closing(range.high)}").join(" ")
+  }
+}
+
+fn opening(end: End) -> Text {
+  match end {
+    :included(number) => "[{number}"
+    :excluded(number) => "({number}"
+    :absent => ".."
+  }
+}
+
+fn closing(end: End) -> Text {
+  match end {
+    :included(number) => "{number}]"
+    :excluded(number) => "{number})"
+    :absent => ".."
   }
 }
 
@@ -58,7 +78,7 @@ test "each unreadable field is listed with its problem, and other keys are ignor
     BadEntry { field: "term", problem: :not_an_option },
   ]
 
-  expect not guidance.is_dead_end
+  expect not guidance.is_dead_end and guidance.choices == guide(loan, "").choices
 }
 
 test "a draft that can still be finished is no dead end" {
@@ -131,8 +151,9 @@ test "an unrelated mistake doesn't empty them" {
 }
 
 test "an extra can't be chosen once it would take the total over the top" {
-  for (draft, count) in [("amount=990", 4), ("amount=990,e4=yes", 2)] {
+  for (draft, count, most) in [("amount=990", 4, 1000), ("amount=990,e4=yes", 2, 992)] {
     guidance = guide(extras(6), draft)
+    expect choices(guidance, "amount") == ".., {most}]"
     for n in 1..=6 {
       expect choices(guidance, "e{n}") == if n <= count or n == 4 { "yes no" } else { "no" }
     }
@@ -143,5 +164,50 @@ test "if a client rule is false, no field has any choice, whatever the limit" {
   client = client_of("public c: [a, b] public x: number known fee: number rule open: fee < 0")
   guidance = client.guide(draft_of(each("", "c=a,x=1")), each(none, some(0)))
   expect guidance.mistakes == [Mistake { text: "false", sources: ["open"], fields: [] }]
-  expect choices(guidance, "c") == ""
+  expect choices(guidance, "c") == "" and choices(guidance, "x") == ""
+}
+
+test "a number's choices are the ranges that the other values leave open" {
+  expect guide(loan, "").choices.keys() == ["amount", "term"]
+  expect guide(loan, "").choices["amount"]
+    == :ranges([Range { low: :included("100"), high: :included("4975.5") }])
+  expect choices(guide(loan, each("term=long", "amount=3000,term=long")), "amount")
+    == "[100, 975.5]"
+}
+
+test "a blank field in a conflict has no choice, and a filled one shows the way out" {
+  guidance = guide(mortgage, each("price=300000", "price=300000,years=50"))
+  expect choices(guidance, "price") == ".., 250000]"
+  expect choices(guidance, "deposit") == ""
+  expect choices(guidance, "years") == "[5, 40]"
+}
+
+test "ends are exact, and may be excluded" {
+  rules = "public x: number public y: number rule a: 0 < 3 * x <= y rule b: y <= 10 rule c: x != 2"
+  expect choices(guide(rules, ""), "x") == "(0, 2) (2, 10/3]"
+  expect choices(guide(rules, ""), "y") == "(0, 10]"
+  expect choices(guide(rules, "x=1"), "y") == "[3, 10]"
+  expect choices(guide(rules, "x=2/12,y=0.75"), "y") == "[0.5, 10]"
+}
+
+test "ranges are joined, and a field that no rule mentions may be anything" {
+  guidance = guide("public x: number public y: number rule a: x <= 1 or 1 < x <= 2 or x = 5", "")
+  expect choices(guidance, "x") == ".., 2] [5, 5]"
+  expect choices(guidance, "y") == ".., .."
+}
+
+test "a total may be just the sums of its parts" {
+  expect choices(guide(sums(3), ""), "total")
+    == List.filled_by(8, i => "[{2 * i}, {2 * i}]").join(" ")
+  expect ["a1", "a2", "a3"].map(part => choices(guide(sums(3), "total=6"), part))
+    == ["[2, 2]", "[4, 4]", "[0, 0]"]
+  expect guide(sums(3), "total=7").is_dead_end
+}
+
+test "guidance that's cut short keeps a field to its own rules, and doesn't starve an easy set" {
+  guidance = client_of("{sums(30)} {mortgage}").guide(draft_of("deposit=0"), recommended_limit)
+  expect not guidance.is_complete and not guidance.is_dead_end
+  expect choices(guidance, "total") == ".., .."
+  expect choices(guidance, "a3") == "[0, 0] [8, 8]"
+  expect choices(guidance, "price") == ".., 200000]"
 }

@@ -55,6 +55,15 @@ pub fn extras(count: Size) -> Text {
     """
 }
 
+// Amounts that are each nothing or a different power of two, so that every even total is possible.
+pub fn sums(count: Size) -> Text {
+  """
+    public total: number
+    {listed(count, " ", n => "public a{n}: number rule p{n}: a{n} = 0 or a{n} = {2.pow(n)}")}
+    rule sum: total = {listed(count, " + ", n => "a{n}")}
+    """
+}
+
 // More guests than rooms, and no two may share. Only trying every way shows that it's impossible.
 pub fn crowded_rooms(rooms: Size, visibility: Str) -> Text {
   listed(rooms + 1, " ", guest => {
