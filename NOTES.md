@@ -66,6 +66,8 @@ These hold with any limit, or none. A split or guidance without a limit is alway
   spaces, tabs and line breaks. A no-break space is unreadable.
 - Guidance links rules by the fields in their text, even if the draft's values have made one of those
   irrelevant. Conditions that were joined into one client rule count as one.
+- In client text that was written by hand, `c is a and c is b` counts as `false`, which is how it's
+  sent on. A reported rule's text is the check's, so it may lose such a `false` when it's sent.
 - If a set has several conflicts, and none is a single rule, guidance reports just one of them.
 - Guidance that's cut short says that a draft is a dead end only if it reports a rule. A field that it
   had no work left for is still kept to the rules that mention no other field.

@@ -1,7 +1,7 @@
 // The client's rules beside a draft: which of them are linked, and what they ask of its blanks.
 
 import ./budget { Budget }
-import ./condition { Condition, join }
+import ./condition { Condition, join, without_empty_tests }
 import ./draft { Draft }
 import ./fraction { steps_for }
 import ./point { FieldId, Fields }
@@ -18,7 +18,8 @@ pub type Form {
   users: Map<FieldId, List<Size>>,
 }
 
-pub fn Form.new(fields: Fields, draft: Draft, take rules: List<Condition>) -> Form {
+pub fn Form.new(fields: Fields, draft: Draft, written: [Condition]) -> Form {
+  rules = written.map(rule => in_standard_order(without_empty_tests(rule)))
   mentioned = rules.map(rule => rule.fields())
   var users = Map<FieldId, List<Size>>()
   for at, ids in mentioned {
@@ -26,6 +27,22 @@ pub fn Form.new(fields: Fields, draft: Draft, take rules: List<Condition>) -> Fo
   }
 
   Form { fields, draft, rules, mentioned, users }
+}
+
+// Sending a rule as text can reorder the tests in a group, and a search's work depends on their
+// order. No two tests in a group have the same key, and the text never reorders its inner groups.
+fn in_standard_order(condition: Condition) -> Condition {
+  :group(joiner, parts) = condition else return condition
+  :group(joiner, parts.map(part => in_standard_order(part)).sorted_by(sort_key))
+}
+
+fn sort_key(part: Condition) -> (Int, List<(FieldId, List<u8>)>) {
+  match part {
+    :member(membership) => (0, [(membership.field, [])])
+    :compare(inequality) =>
+      (1, inequality.excess.terms.map(term => (term.field, term.coefficient.signed_bytes())))
+    :group(_, _) => (2, [])
+  }
 }
 
 pub fn Form.solver(self) -> Solver { Solver { fields: @fields, is_exclusive: true } }

@@ -32,6 +32,20 @@ pub fn could_still_break(formula: Formula, formulas: [Formula], known: World) ->
   can_meet([goal_of(formula, false, unlucky)] + formulas.map(each => goal_of(each, true, lucky)))
 }
 
+// Whether some values of the fields with these names make all the formulas true.
+pub fn could_finish(formulas: [Formula], draft: World, blank: [Text]) -> Bool {
+  var setting = Setting { given: draft, numbers: [none; 6], categories: [none; 4] }
+  for i, name in model.number_names {
+    if blank.has(name) { setting.numbers[i] = i + 1 }
+  }
+
+  for i, name in model.category_names {
+    if blank.has(name) { setting.categories[i] = i }
+  }
+
+  can_meet(formulas.map(formula => goal_of(formula, true, setting)))
+}
+
 // The goal that the formula has this truth.
 fn goal_of(formula: Formula, truth: Bool, setting: Setting) -> Goal {
   match formula {

@@ -243,3 +243,26 @@ test "rules keep their rejections beside hard ones, even with no step to spare" 
 test "so do rules whose search could go by the order of their declarations" {
   expect_rejections_are_kept(16023757112846296135)
 }
+
+// Finds the smallest limit that guidance is complete under, where any change to its work would
+// show.
+fn least_guidance_limit(client: ClientRules, draft: Values) -> Int {
+  var low = 0, high = 1 << 16
+  while low < high {
+    middle = (low + high) / 2
+    if client.guide(draft, middle).is_complete { high = middle } else { low = middle + 1 }
+  }
+
+  high
+}
+
+test "guidance is the same from a split's text, even with no step to spare" (seed: u64) {
+  var rng = random.new(seed)
+  sample = draw_sample(edit rng)
+  sent = sample.rules.split(values_in(sample.known), draw_limit(edit rng)).client
+  draft = values_in(draw_visible(edit rng)).filter((_, _) => rng.below(2) == 0)
+  least = least_guidance_limit(sent, draft)
+  for limit in [least / 2, max(least - 1, 0), least] {
+    expect ClientRules.parse("{sent}").guide(draft, limit) == sent.guide(draft, limit)
+  }
+}
