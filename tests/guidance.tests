@@ -3,7 +3,7 @@
 import saferules {
   BadEntry, ClientRules, End, Guidance, Mistake, Range, Rules, Values, recommended_limit,
 }
-import ./hard_rules { extras, sums }
+import ./hard_rules { extras, long_form, numbered, sums, with_values }
 
 const loan: Str = embed "../demo/loan.rules"
 
@@ -210,4 +210,14 @@ test "guidance that's cut short keeps a field to its own rules, and doesn't star
   expect choices(guidance, "total") == ".., .."
   expect choices(guidance, "a3") == "[0, 0] [8, 8]"
   expect choices(guidance, "price") == ".., 200000]"
+}
+
+test "a long form reports each of its mistakes, even with a limit of 0" {
+  client = client_of(long_form(200))
+  draft = with_values(numbered("x", 100, "5"), draft_of("x7=1001,x9=-1"))
+  limit = each(recommended_limit, 0)
+  guidance = client.guide(draft, limit)
+  expect guidance.is_complete == (limit > 0)
+  expect reported(guidance) == ["r7(x7)", "r9(x9)"] and guidance.blank.size == 100
+  for n in 1..=200 { expect choices(guidance, "x{n}") == "[0, 1000]" }
 }

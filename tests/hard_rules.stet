@@ -64,6 +64,13 @@ pub fn sums(count: Size) -> Text {
     """
 }
 
+// Fields that have nothing to do with each other, each with a private limit.
+pub fn long_form(count: Size) -> Text {
+  listed(count, " ", n => {
+    "public x{n}: number private m{n}: number rule r{n}: 0 <= x{n} <= m{n} <= 1000"
+  })
+}
+
 // More guests than rooms, and no two may share. Only trying every way shows that it's impossible.
 pub fn crowded_rooms(rooms: Size, visibility: Str) -> Text {
   listed(rooms + 1, " ", guest => {

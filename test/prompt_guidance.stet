@@ -1,0 +1,38 @@
+// Times guidance on hard and long forms under the recommended limit, on the real clock.
+
+import random
+import saferules { ClientRules, Guidance, Rules, Values, recommended_limit }
+import ../tests/hard_rules { Hardship, long_form, numbered, sums, with_values }
+
+fn prompt_guidance(title: Str, text: Str, draft: Values, time: Duration) -> Guidance {
+  client = ClientRules.parse("{Rules.parse(text).split(Values(), recommended_limit).client}")
+  started = Clock.monotonic()
+  guidance = client.guide(draft, recommended_limit)
+  elapsed = Clock.monotonic() - started
+  Console.print("{title}: {elapsed.ms()} ms{if guidance.is_complete { "" } else { ", cut short" }}")
+  if elapsed >= time { panic("{title} took too long") }
+  guidance
+}
+
+fn main() {
+  total = prompt_guidance("thirty sums", sums(30), Values(), 2s)
+  if total.is_complete or total.is_dead_end { panic("thirty sums are cut short, and can be met") }
+
+  mistakes: Values = Map.of_pairs([("x7", "1001"), ("x9", "-1")])
+  draft = with_values(numbered("x", 100, "5"), mistakes)
+  for count in [200, 2000] {
+    long = prompt_guidance("{count} fields", long_form(count), draft, 500ms)
+    if not long.is_complete or long.mistakes.size != 2 { panic("a long form has two mistakes") }
+  }
+
+  // Each filled field's choices are a hard problem of their own.
+  _ = prompt_guidance("half of sixty sums", sums(60), numbered("a", 30, "0"), 2s)
+  _ = prompt_guidance("an odd total", sums(60), Map.of_pairs([("total", "{2.pow(60) + 1}")]), 2s)
+  _ = prompt_guidance("long numbers", sums(30), numbered("a", 10, "1/{"7".repeat(2000)}"), 2s)
+
+  var rng = random.new(1)
+  for hardship in Hardship.all {
+    text = hardship.rules(60, edit rng).replace("private ", "public ")
+    _ = prompt_guidance("{hardship.name}", text, Values(), 2s)
+  }
+}
