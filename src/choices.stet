@@ -3,8 +3,9 @@
 import ./budget { Budget }
 import ./condition { Condition, Membership }
 import ./form { Form }
-import ./point { FieldId }
+import ./point { FieldId, Point }
 import ./project { projected }
+import ./solver { Solver }
 import ./span { Span, spans_of }
 import ./substitute { with_option }
 
@@ -27,12 +28,14 @@ pub fn find_choices(form: Form, edit budget: Budget) -> Map<FieldId, Allowed> {
 
 fn open_options(form: Form, edit budget: Budget, field: FieldId, count: Size) -> List<Size> {
   own = form.own_rules(field)
-  solver = form.solver()
   var assumed = form.demands_on(edit budget, field) else List(), open = List<Size>()
   for option in 0..count {
     if with_option(own, field, option) is :group(:any, []) { continue }
     is_another: Condition =
       :member(Membership { field, options: Set.of([option]), is_negated: true })
+
+    // Starting at the option saves the solver from trying each of those before it.
+    solver = Solver { ..form.solver(), start: Point { options: Map.of_pairs([(field, option)]) } }
     if not solver.implies(edit budget, edit assumed, is_another) { open.push(option) }
   }
 

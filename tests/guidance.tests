@@ -221,3 +221,9 @@ test "a long form reports each of its mistakes, even with a limit of 0" {
   expect reported(guidance) == ["r7(x7)", "r9(x9)"] and guidance.blank.size == 100
   for n in 1..=200 { expect choices(guidance, "x{n}") == "[0, 1000]" }
 }
+
+test "a long list of options doesn't use up the limit" {
+  cities = List.filled_by(5000, i => "c{i}")
+  guidance = guide("public city: [{cities.join(", ")}] rule served: city is not c0", "")
+  expect guidance.choices["city"] == :options(cities[1..])
+}
