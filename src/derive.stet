@@ -438,23 +438,26 @@ pub fn without_fields(
   take rules: List<Derived>,
   hidden: Set<FieldId>,
 ) -> List<Derived> {
-  proved require are_private(solver.fields, hidden)
-  claim follows_from(solver.fields, old rules, result)
+  spec all_private = are_private(solver.fields, hidden)
+
+  claim if all_private { follows_from(solver.fields, old rules, result) }
   claim budget.is_spent() or keeps_all(solver.fields, hidden, old rules, result)
-  claim keeps_public(solver.fields, old rules, result)
+  claim if all_private { keeps_public(solver.fields, old rules, result) }
 
   while next_to_eliminate(edit budget, rules, hidden) is some(field) {
-    invariant follows_from(solver.fields, old rules, rules)
+    invariant if all_private { follows_from(solver.fields, old rules, rules) }
 
     // Wherever the rules so far pass, the fields that are gone have values that pass the first
     // ones.
     invariant budget.is_spent() or keeps_all(solver.fields, hidden, old rules, rules)
-    invariant keeps_public(solver.fields, old rules, rules)
+    invariant if all_private { keeps_public(solver.fields, old rules, rules) }
 
     involved = rules.filter(each => each.condition.mentions(field))
     implied = without_field(solver, edit budget, involved, field)
     prove every divide: Divide {
-      if divide.is_kept_by(solver.fields, rules) { divide.is_kept_by(solver.fields, implied) }
+      if all_private and divide.is_kept_by(solver.fields, rules) {
+        divide.is_kept_by(solver.fields, implied)
+      }
     } by {
       stays_on_its_side(divide, solver.fields, field, involved, implied)
     }

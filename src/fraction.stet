@@ -35,6 +35,10 @@ pub fn Fraction.inverse(self) -> Fraction? {
 }
 
 pub fn Fraction.is_below(self, other: Fraction) -> Bool {
+  claim result
+    == (@numerator.value() * other.denominator.value()
+      < other.numerator.value() * @denominator.value())
+
   @numerator.mul(other.denominator).compare(other.numerator.mul(@denominator)) < 0
 }
 

@@ -86,16 +86,49 @@ pub fn Linear.numerator_at(self, point: Point) -> Integer {
 
 // Puts the point's numbers in place of these fields, and multiplies by its denominator.
 pub fn Linear.with_values(self, point: Point, fixed: Set<FieldId>) -> Linear {
-  var terms = List<Term>(), constant = @constant.mul(point.denominator)
-  for term in @terms {
-    if fixed.has(term.field) {
-      constant = constant.add(term.coefficient.mul(point.number(term.field).numerator))
-    } else {
-      terms.push(Term { field: term.field, coefficient: term.coefficient.mul(point.denominator) })
+  claim every other: Valuation {
+    if other.has_values_of(point, fixed) {
+      result.value(other) == @value(other) * point.denominator.value()
     }
   }
 
-  Linear { terms, constant }
+  claim every field in fixed { result.slope(field) == 0 }
+
+  var terms = List<Term>(), constant = @constant.mul(point.denominator)
+  spec scaled = constant.value()
+  for at, term in @terms {
+    invariant are_tidy(terms) and all_precede(terms, @terms, at)
+    invariant every kept in terms { not fixed.has(kept.field) }
+    invariant every other: Valuation {
+      if other.has_values_of(point, fixed) {
+        total_of(terms, other) + constant.value() * other.denominator()
+          == point.denominator.value() * total_of(@terms[..at], other)
+            + scaled * other.denominator()
+      }
+    }
+
+    spec so_far = constant.value()
+    if fixed.has(term.field) {
+      product = term.coefficient.mul(point.number(term.field).numerator)
+      proof one_more_value(@terms, at, point, product.value())
+      constant = constant.add(product)
+      prove every other: Valuation {
+        constant.value() * other.denominator()
+          == so_far * other.denominator() + product.value() * other.denominator()
+      }
+    } else {
+      coefficient = term.coefficient.mul(point.denominator)
+      proof one_more_term(point.denominator.value(), @terms, at, coefficient.value())
+      terms.push(Term { field: term.field, coefficient })
+    }
+  }
+
+  settled = Linear { terms, constant }
+  prove every field in fixed { settled.slope(field) == 0 } by {
+    slope_is_coefficient(settled, field)
+  }
+
+  settled
 }
 
 // The steps that it takes to evaluate or copy.

@@ -154,6 +154,8 @@ fn Solver.search(
 
 // Returns the opposites of those alternatives that are category tests.
 fn opposite_tests(alternatives: [Condition]) -> List<Condition> {
+  claim every point: Valuation { any_holds(alternatives, point) or all_hold(result, point) }
+
   alternatives.filter(each => each is :member(_)).map(each => each.negated())
 }
 

@@ -72,6 +72,11 @@ fn with_equation(condition: Condition, field: FieldId, equation: Linear) -> Cond
 // Puts the point's values in place of all of these fields. That takes one pass, where doing them
 // one at a time would be quadratic in the length of a sum.
 pub fn with_values(condition: Condition, point: Point, fixed: Set<FieldId>) -> Condition {
+  claim result.ignores_all(fixed)
+  claim every other: Valuation {
+    if other.has_values_of(point, fixed) { result.holds(other) == condition.holds(other) }
+  }
+
   match condition {
     :compare(inequality) => comparison(Inequality {
       ..inequality,
@@ -80,6 +85,17 @@ pub fn with_values(condition: Condition, point: Point, fixed: Set<FieldId>) -> C
     :member(membership) if fixed.has(membership.field) =>
       constant(membership.allows(point.option(membership.field)))
     :member(_) => condition
-    :group(joiner, parts) => join(joiner, parts.map(part => with_values(part, point, fixed)))
+    :group(joiner, parts) => {
+      settled = parts.map(part => with_values(part, point, fixed))
+
+      // Each part keeps its meaning, so the group does too.
+      prove every other: Valuation {
+        if other.has_values_of(point, fixed) {
+          group_holds(joiner, settled, other) == group_holds(joiner, parts, other)
+        }
+      }
+
+      join(joiner, settled)
+    }
   }
 }

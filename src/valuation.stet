@@ -98,6 +98,10 @@ pub spec fn unit(field: FieldId) -> Valuation {
   :number_changed(values_at(Point {}), field, Ratio { numerator: 1, denominator: 1 })
 }
 
+pub spec fn Valuation.number(self, field: FieldId) -> Ratio {
+  Ratio { numerator: @numerator(field), denominator: @denominator() }
+}
+
 pub spec fn Valuation.has_number(self, field: FieldId, number: Fraction) -> Bool {
   @numerator(field) * number.denominator.value() == number.numerator.value() * @denominator()
 }
@@ -115,6 +119,10 @@ pub spec fn Valuation.agrees_with(self, other: Valuation, field: FieldId) -> Boo
 
 pub spec fn Valuation.has_number_of(self, other: Valuation, field: FieldId) -> Bool {
   @numerator(field) * other.denominator() == other.numerator(field) * @denominator()
+}
+
+pub spec fn Valuation.has_values_of(self, point: Point, fields: Set<FieldId>) -> Bool {
+  every field in fields { @agrees_with(values_at(point), field) }
 }
 
 pub spec fn Valuation.differs_only_in(self, other: Valuation, field: FieldId) -> Bool {

@@ -80,11 +80,11 @@ spec fn is_refusal(rule: Derived, fields: Fields, pieces: [Derived]) -> Bool {
     and adds_nothing(pieces, [rule])
 }
 
-spec fn differ_only_among(a: Valuation, b: Valuation, hidden: Set<FieldId>) -> Bool {
+pub spec fn differ_only_among(a: Valuation, b: Valuation, hidden: Set<FieldId>) -> Bool {
   every id: FieldId { hidden.has(id) or a.agrees_with(b, id) }
 }
 
-spec fn could_be_accepted(
+pub spec fn could_be_accepted(
   rules: [Derived],
   fields: Fields,
   hidden: Set<FieldId>,
@@ -96,7 +96,7 @@ spec fn could_be_accepted(
 }
 
 // Whether the results reject all that the inputs do for every choice of the hidden values.
-spec fn keeps_all(
+pub spec fn keeps_all(
   fields: Fields,
   hidden: Set<FieldId>,
   inputs: [Derived],

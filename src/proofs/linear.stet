@@ -25,6 +25,17 @@ proof fn one_more_term(weight: Int, terms: [Term], at: Int, product: Int) {
   }
 }
 
+proof fn one_more_value(terms: [Term], at: Int, point: Point, product: Int) {
+  require 0 <= at < terms.size
+  require product == terms[at].coefficient.value() * point.numerator(terms[at].field)
+  claim every other: Valuation {
+    if other.has_number_of(values_at(point), terms[at].field) {
+      point.denominator.value() * total_of(terms[..at + 1], other)
+        == point.denominator.value() * total_of(terms[..at], other) + product * other.denominator()
+    }
+  }
+}
+
 // Two points can have the same numbers over different denominators.
 pub proof fn same_sign(expression: Linear, a: Valuation, b: Valuation) {
   require every term in expression.terms { a.has_number_of(b, term.field) }
