@@ -1,12 +1,28 @@
 // Reads a draft, which is an entry with any of its fields filled in.
 
 import ./point { Field, FieldId, Fields, Point }
-import ./values { BadEntry, Values, read_point, unreadable, value_of }
+import ./valuation { Valuation, values_at }
+import ./values { BadEntry, Values, has_value, read_point, unreadable, value_of }
 
 // The point has the values of the filled fields. A field that can't be read counts as blank.
 pub data Draft { filled: Set<FieldId>, point: Point }
 
+// Whether the point has the draft's values, except in the field that's freed.
+pub spec fn Draft.is_kept_by(self, other: Valuation, freed: FieldId?) -> Bool {
+  every id in @filled { id == freed or other.agrees_with(values_at(@point), id) }
+}
+
 pub fn Draft.read(fields: Fields, given: Values) -> Draft {
+  claim values_at(result.point).fits(fields)
+  claim every id in result.filled { fields.has(id) }
+  claim every id, field in fields {
+    if result.filled.has(id) {
+      has_value(values_at(result.point), id, value_of(field, given.get(field.name)))
+    } else {
+      value_of(field, given.get(field.name)) is none
+    }
+  }
+
   filled = fields.filter((_, field) => value_of(field, given.get(field.name)) is not none)
   point = read_point(filled, given, given) catch _ { panic("these values were just read") }
   Draft { filled: Set.of(filled.keys()), point }

@@ -92,13 +92,19 @@ pub fn Linear.with_values(self, point: Point, fixed: Set<FieldId>) -> Linear {
     }
   }
 
-  claim every field in fixed { result.slope(field) == 0 }
+  claim every field: FieldId {
+    result.slope(field) == 0
+      or (not fixed.has(field) and result.slope(field).sign() == @slope(field).sign())
+  }
 
   var terms = List<Term>(), constant = @constant.mul(point.denominator)
   spec scaled = constant.value()
   for at, term in @terms {
     invariant are_tidy(terms) and all_precede(terms, @terms, at)
-    invariant every kept in terms { not fixed.has(kept.field) }
+    invariant every kept in terms {
+      not fixed.has(kept.field) and kept.coefficient.value().sign() == @slope(kept.field).sign()
+    }
+
     invariant every other: Valuation {
       if other.has_values_of(point, fixed) {
         total_of(terms, other) + constant.value() * other.denominator()
@@ -119,12 +125,16 @@ pub fn Linear.with_values(self, point: Point, fixed: Set<FieldId>) -> Linear {
     } else {
       coefficient = term.coefficient.mul(point.denominator)
       proof one_more_term(point.denominator.value(), @terms, at, coefficient.value())
+      proof slope_is_coefficient(self, term.field)
       terms.push(Term { field: term.field, coefficient })
     }
   }
 
   settled = Linear { terms, constant }
-  prove every field in fixed { settled.slope(field) == 0 } by {
+  prove every field: FieldId {
+    settled.slope(field) == 0
+      or (not fixed.has(field) and settled.slope(field).sign() == @slope(field).sign())
+  } by {
     slope_is_coefficient(settled, field)
   }
 

@@ -36,6 +36,10 @@ pub spec fn has_exception(fields: Fields, assumed: [Condition], goal: Condition)
   }
 }
 
+pub spec fn can_all_hold(fields: Fields, conditions: [Condition]) -> Bool {
+  any point: Valuation { point.fits(fields) and all_hold(conditions, point) }
+}
+
 // Any start will do, but a search is quicker from one that already meets most of the conditions.
 //
 // An exclusive solver assumes that each category test which it has given up on is false.
@@ -48,7 +52,7 @@ pub spec fn Solver.can_start(self) -> Bool { values_at(@start).fits(@fields) }
 // The search uses the end of `assumed` as its stack, and leaves the list as it was.
 pub fn Solver.solve(self, edit budget: Budget, edit assumed: List<Condition>) -> Outcome {
   claim identical(assumed, old assumed)
-  claim if result is :unknown { budget.is_spent() }
+  claim if result is :unknown or (old budget).is_spent() { budget.is_spent() }
   claim if result is :impossible(conflict) { is_conflict(@fields, assumed, conflict) }
   claim if @can_start() and result is :possible(found) {
     values_at(found).fits(@fields) and all_hold(assumed, values_at(found))
@@ -104,7 +108,7 @@ fn Solver.search(
   take attempt: Attempt,
 ) -> Outcome {
   claim identical(assumed, old assumed)
-  claim if result is :unknown { budget.is_spent() }
+  claim if result is :unknown or (old budget).is_spent() { budget.is_spent() }
   claim if result is :impossible(conflict) { is_conflict(@fields, assumed, conflict) }
   claim if result is :possible(found) { all_hold(assumed, values_at(found)) }
   claim if values_at((old attempt).point).fits(@fields) and result is :possible(found) {
@@ -186,6 +190,7 @@ fn Solver.meet_tests(
 ) -> Conflict? {
   claim if result is some(found) { is_conflict(@fields, assumed, found) }
   claim if values_at((old attempt).point).fits(@fields) { values_at(attempt.point).fits(@fields) }
+  claim if (old budget).is_spent() { budget.is_spent() }
 
   while budget.spend(() => attempt.point.steps() + test_steps(assumed)) {
     at = try assumed.find_last_where(

@@ -72,7 +72,7 @@ fn with_equation(condition: Condition, field: FieldId, equation: Linear) -> Cond
 // Puts the point's values in place of all of these fields. That takes one pass, where doing them
 // one at a time would be quadratic in the length of a sum.
 pub fn with_values(condition: Condition, point: Point, fixed: Set<FieldId>) -> Condition {
-  claim result.ignores_all(fixed)
+  claim result.is_within(condition) and result.ignores_all(fixed)
   claim every other: Valuation {
     if other.has_values_of(point, fixed) { result.holds(other) == condition.holds(other) }
   }
