@@ -443,6 +443,7 @@ pub fn without_fields(
   claim if all_private { follows_from(solver.fields, old rules, result) }
   claim budget.is_spent() or keeps_all(solver.fields, hidden, old rules, result)
   claim if all_private { keeps_public(solver.fields, old rules, result) }
+  claim if (old budget).is_spent() { budget.is_spent() }
 
   while next_to_eliminate(edit budget, rules, hidden) is some(field) {
     invariant if all_private { follows_from(solver.fields, old rules, rules) }

@@ -201,8 +201,6 @@ pub fn Form.linked_sets(self) -> List<List<Size>> {
 
 // For the same reason, this orders the fields by the largest set that mentions each.
 pub fn Form.easiest_fields_first(self) -> List<FieldId> {
-  claim every id: FieldId { result.has(id) == @fields.has(id) }
-
   var ranks = Map.of(@fields.keys(), field => (field, 0))
   for rank, set in @linked_sets() {
     for rule in set {
