@@ -3,7 +3,7 @@
 
 import ./saferules {
   ClientRules, Limit, Rules, Split, Values, equivalent_rules_stand_in, passing_entry_is_acceptable,
-  rejection_names_a_broken_rule,
+  rejection_names_a_broken_rule, accepted_entry_is_left_open,
 }
 
 // A client may run a split's rules as they are, or after reading them from their text.
@@ -59,6 +59,30 @@ pub fn server_checks_cover_the_rest(
   split = delivered(rules, facts, limit, delivery)
   if not split.client.check(entry).is_empty() { return true }
   broken.all(name => split.server_checks.has(name))
+}
+
+// If the server accepts an entry, then no draft that's made from its values is a dead end, and each
+// of its values is among that field's choices.
+pub fn guidance_rules_out_no_accepted_entry(
+  rules: Rules,
+  entry: Values,
+  facts: Values,
+  draft: Values,
+  split_limit: Limit?,
+  guide_limit: Limit?,
+  delivery: Delivery,
+) -> ProofOnly<Bool> {
+  claim succeeds and result
+
+  broken = rules.check(entry, facts) catch _ { return proof_only(true) }
+  if not broken.is_empty() or not draft.all((name, value) => entry.get(name) == value) {
+    return proof_only(true)
+  }
+
+  split = delivered(rules, facts, split_limit, delivery)
+  guidance = split.client.guide(draft, guide_limit)
+  proof accepted_entry_is_left_open(rules, entry, facts, split, draft, guide_limit)
+  proof_only(guidance.leaves_open(entry))
 }
 
 // Returns the split, with its client's rules as the client has them.

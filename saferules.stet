@@ -2,30 +2,33 @@
 
 pub module
 
-part proofs/promises
+part src/offers, proofs/promises, proofs/guidance
 
 import scan
 import ./src/budget { Budget }
 import ./src/choices { Allowed, find_choices }
 import ./src/compare { are_equivalent, say_the_same }
-import ./src/condition { other_fields_dont_matter }
+import ./src/condition { all_hold, other_fields_dont_matter }
 import ./src/derive {
   Derivation, all_pass, blames_rightly, breaks_exactly, breaks_only, could_pass, derive,
   is_possible, look_the_same, names_fairly, names_no_public_rule, passes_public, readable,
 }
 import ./src/draft { Draft }
 import ./src/form { Form }
+import ./src/fraction { Fraction }
 import ./src/mistakes { find_mistakes }
 import ./src/parser { parse_client, parse_rules }
 import ./src/point { Field, FieldId, Fields, Point, fields_with }
 import ./src/printer { client_text, condition_text }
 import ./src/rule { Derived, Rule, all_accept }
 import ./src/shallow { depth, readable_depth }
-import ./src/span { Cut }
-import ./src/valuation { Valuation, values_at }
+import ./src/span {
+  Cut, Span, covers, equal_numbers_are_covered_alike, excess_over, lower_edge_has_more_excess,
+}
+import ./src/valuation { Ratio, Valuation, values_at }
 import ./src/values {
-  agreeing_points_have_same_values, has_given, has_values, is_unreadable, read_point,
-  same_values_agree, text_of, value_of,
+  Value, agreeing_points_have_same_values, has_given, has_value, has_values, is_unreadable,
+  read_point, same_values_agree, text_of, value_of,
 }
 
 // Each field's value, by the field's name. A number is written as in "12", "-0.25" or "1/3".
@@ -334,17 +337,51 @@ pub type End = included(Text) | excluded(Text) | absent
 // missing, empty or only spaces, unless that text is one of its options. Without a limit, this can
 // take exponential time.
 pub fn ClientRules.guide(self, given: Values, limit: Limit? = none) -> Guidance {
+  // Whatever the limit, no entry that passes is ruled out for a draft that's made from its values.
+  claim every entry: Values {
+    every whole: Valuation {
+      if @leads_to(given, entry, whole) { result.leaves_open(entry) }
+    }
+  }
+
+  claim if result.is_dead_end {
+    not @can_finish(given)
+  } else {
+    not result.is_complete or @can_finish(given)
+  }
+
+  // After taking any one choice, the draft can still be finished.
+  claim if result.is_complete and not result.is_dead_end {
+    every name, choices in result.choices { @can_take_any(given, name, choices) }
+  }
+
+  claim every _, field in @fields { result.choices.has(field.name) }
+  claim if limit is none { result.is_complete }
+
   draft = Draft.read(@fields, given)
   form = Form.new(@fields, draft, @derived.map(each => each.condition))
   var for_mistakes = Budget(limit), for_choices = Budget(limit)
   blamed = find_mistakes(form, edit for_mistakes)
   allowed = find_choices(form, edit for_choices)
+  spec is_exact = blamed.is_empty() and not for_mistakes.is_spent() and not for_choices.is_spent()
+  proof form_stands_in(self, given, form)
+  var choices = Map<Text, Choices>()
+  for id, field in @fields {
+    invariant every name, each in choices {
+      @rules_no_value_out(given, name, each) and (not is_exact or @can_take_any(given, name, each))
+    }
+
+    offered = Choices.of(field, allowed[id])
+    proof choices_are_right(self, given, form, id, field, allowed[id], offered, is_exact)
+    choices[field.name] = offered
+  }
+
   Guidance {
     unreadable: draft.unreadable_fields(@fields, given),
     blank: draft.blank_fields(@fields, given),
     is_dead_end: not blamed.is_empty(),
     mistakes: blamed.map(rule => @mistake(rule, form.filled_fields(rule))),
-    choices: Map.of_pairs(@fields.map((id, field) => (field.name, Choices.of(field, allowed[id])))),
+    choices,
     is_complete: not for_mistakes.is_spent() and not for_choices.is_spent(),
   }
 }
@@ -352,33 +389,4 @@ pub fn ClientRules.guide(self, given: Values, limit: Limit? = none) -> Guidance 
 fn ClientRules.mistake(self, rule: Size, filled: Set<FieldId>) -> Mistake {
   ClientRule { text, sources } = @describe(@derived[rule])
   Mistake { text, sources, fields: filled.keys().sorted().map(id => @fields[id].name) }
-}
-
-fn Choices.of(field: Field, allowed: Allowed) -> Choices {
-  match allowed {
-    :options(open) => {
-      :category(declared) = field.kind else panic("only a category has options")
-      :options(open.map(option => declared[option]))
-    }
-    :spans(spans) =>
-      :ranges(spans.map(span => Range { low: low_end(span.low), high: high_end(span.high) }))
-  }
-}
-
-fn low_end(cut: Cut) -> End {
-  match cut {
-    :bottom => :absent
-    :below(number) => :included("{number}")
-    :above(number) => :excluded("{number}")
-    :top => panic("no span is empty")
-  }
-}
-
-fn high_end(cut: Cut) -> End {
-  match cut {
-    :bottom => panic("no span is empty")
-    :below(number) => :excluded("{number}")
-    :above(number) => :included("{number}")
-    :top => :absent
-  }
 }

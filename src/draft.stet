@@ -12,16 +12,19 @@ pub spec fn Draft.is_kept_by(self, other: Valuation, freed: FieldId?) -> Bool {
   every id in @filled { id == freed or other.agrees_with(values_at(@point), id) }
 }
 
-pub fn Draft.read(fields: Fields, given: Values) -> Draft {
-  claim values_at(result.point).fits(fields)
-  claim every id in result.filled { fields.has(id) }
-  claim every id, field in fields {
-    if result.filled.has(id) {
-      has_value(values_at(result.point), id, value_of(field, given.get(field.name)))
+// Whether the filled fields are just those that can be read, and have the values that were given.
+pub spec fn Draft.is_read_from(self, fields: Fields, given: Values) -> Bool {
+  (every id in @filled { fields.has(id) }) and every id, field in fields {
+    if @filled.has(id) {
+      has_value(values_at(@point), id, value_of(field, given.get(field.name)))
     } else {
       value_of(field, given.get(field.name)) is none
     }
   }
+}
+
+pub fn Draft.read(fields: Fields, given: Values) -> Draft {
+  claim values_at(result.point).fits(fields) and result.is_read_from(fields, given)
 
   filled = fields.filter((_, field) => value_of(field, given.get(field.name)) is not none)
   point = read_point(filled, given, given) catch _ { panic("these values were just read") }

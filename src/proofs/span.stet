@@ -68,7 +68,7 @@ proof fn order_fits_numbers(a: Cut, b: Cut, number: Ratio) {
   }
 }
 
-proof fn lower_edge_has_more_excess(low: Fraction, high: Fraction, number: Ratio) {
+pub proof fn lower_edge_has_more_excess(low: Fraction, high: Fraction, number: Ratio) {
   claim if not is_less(high, low) {
     excess_over(number, low).sign() >= excess_over(number, high).sign()
   }
@@ -81,4 +81,13 @@ proof fn lower_edge_has_more_excess(low: Fraction, high: Fraction, number: Ratio
       high.numerator.value() * low.denominator.value()
         - low.numerator.value() * high.denominator.value()
     ) * number.denominator
+}
+
+pub proof fn equal_numbers_are_covered_alike(spans: [Span], a: Ratio, b: Ratio) {
+  require a.numerator * b.denominator == b.numerator * a.denominator
+  claim covers(spans, a) == covers(spans, b)
+
+  prove every edge: Fraction { excess_over(a, edge).sign() == excess_over(b, edge).sign() } by {
+    prove excess_over(a, edge) * b.denominator == excess_over(b, edge) * a.denominator
+  }
 }
