@@ -148,8 +148,6 @@ proof fn value_is_offered(
   require form.is_finished_by(whole, none), has_value(whole, id, value_of(field, value))
   claim choices.offers(value)
 
-  prove form.is_finished_by(whole, id)
-
   if allowed is :spans(spans) and Fraction.parse(value.trim()) is some(number) {
     equal_numbers_are_covered_alike(spans, whole.number(id), ratio_of(number))
   }
@@ -269,7 +267,6 @@ pub proof fn accepted_entry_is_left_open(
   if rules.check(entry, facts) returns broken
       and broken.is_empty()
       and split.client.guide(draft, limit) returns guidance {
-    prove is_draft_of(split.client.fields, draft, entry)
     prove every at: Valuation {
       if at.fits(rules.fields)
           and has_values(at, rules.fields, entry, facts)
@@ -277,7 +274,6 @@ pub proof fn accepted_entry_is_left_open(
         guidance.leaves_open(entry)
       }
     } by {
-      prove has_values(at, split.client.fields, entry, entry)
       prove blames_rightly(split.client.derived, rules.rules, at)
       prove all_accept(split.client.derived, at)
       prove split.client.leads_to(draft, entry, at)

@@ -64,8 +64,6 @@ fn users_of(mentioned: [Set<FieldId>]) -> Map<FieldId, List<Size>> {
 
   var users = Map<FieldId, List<Size>>()
   for at, ids in mentioned {
-    invariant lists_all(users, mentioned[..at])
-
     for id in ids {
       invariant lists_all(users, mentioned[..at])
       invariant every done in ids { _rest.has(done) or is_listed(users, done, at) }
@@ -183,12 +181,9 @@ pub fn Form.linked_sets(self) -> List<List<Size>> {
 
   var sets = List<List<Size>>(), placed = Set<Size>()
   for rule in 0..@rules.size {
-    invariant every set in sets { @is_closed(set) }
     invariant every each in placed {
       any set in sets { set.has(each) }
     }
-
-    invariant every earlier in 0..rule { placed.has(earlier) }
 
     if placed.has(rule) { continue }
     set = @linked_to([rule])

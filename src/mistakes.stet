@@ -15,7 +15,6 @@ pub fn find_mistakes(form: Form, edit budget: Budget) -> List<Size> {
   sets = form.linked_sets()
   var found = List<Size>()
   for at, set in sets {
-    invariant found.is_empty() or not form.can_be_finished()
     invariant not found.is_empty() or budget.is_spent() or form.can_meet_each(sets[..at])
 
     found.append(mistakes_in(form, edit budget, set))
@@ -58,8 +57,6 @@ fn to_blame(solver: Solver, edit budget: Budget, take demands: List<Condition>) 
   // The solver may blame more than it needs to.
   var needed = conflict.keys().sorted()
   for suspect in reverse copy needed {
-    invariant not needed.is_empty()
-
     others = needed.filter(at => at != suspect)
     if conflict_among(solver, edit budget, demands, others) { needed = others }
   }

@@ -139,8 +139,6 @@ fn span_around_start(
   } by {
     moved = point.overlaid(values_at(solver.start), categories.keys())
     prove every id: FieldId { categories.keys().has(id) == categories.has(id) }
-    prove differ_only_among(moved, point, categories)
-    prove moved.has_values_of(solver.start, categories)
     ignored_fields_dont_matter(span, moved, point)
     prove moved.fits(solver.fields) and all_accept(implied, moved)
     numbers_move_too(point, moved, solver.start, categories, numbers, others)
@@ -181,8 +179,5 @@ proof fn numbers_move_too(
     if differ_only_among(other, moved, numbers) {
       other.has_values_of(start, categories) and differ_only_among(other, point, others)
     }
-  } by {
-    agreement_carries(other, moved, values_at(start))
-    agreement_carries(other, moved, point)
   }
 }

@@ -64,7 +64,6 @@ pub fn spans_of(condition: Condition, field: FieldId) -> List<Span> {
     :group(:any, parts) => {
       var met = List<Span>()
       for at, part in parts {
-        invariant none_is_empty(met)
         invariant every point: Valuation {
           covers(met, point.number(field)) == any_holds(parts[..at], point)
         }
@@ -77,7 +76,6 @@ pub fn spans_of(condition: Condition, field: FieldId) -> List<Span> {
     :group(:all, parts) => {
       var broken = List<Span>()
       for at, part in parts {
-        invariant none_is_empty(broken)
         invariant every point: Valuation {
           covers(broken, point.number(field)) != all_hold(parts[..at], point)
         }

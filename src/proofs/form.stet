@@ -171,7 +171,6 @@ proof fn choice_can_be_finished(
   } by {
     splicing_disturbs_nothing(form, set, inside, outside, field)
     both = form.spliced(set, inside, outside, field)
-    agreement_carries(both, inside, chosen)
     prove form.is_finished_by(both, field) and both.agrees_with(chosen, field)
   }
 }
@@ -180,10 +179,6 @@ pub proof fn demands_stand_in(form: Form, set: [Size], demands: [Condition]) {
   require form.are_demands(demands, set, none)
   claim if form.can_be_finished() { can_all_hold(form.fields, demands) }
   claim if can_all_hold(form.fields, demands) { form.can_meet(set) }
-
-  prove every point: Valuation {
-    if form.is_finished_by(point, none) { all_hold(demands, point) }
-  }
 
   prove every point: Valuation {
     if point.fits(form.fields) and all_hold(demands, point) { form.can_meet(set) }
@@ -199,10 +194,9 @@ pub proof fn filled_rules_are_settled(form: Form, set: [Size]) {
     not set.has(at) or every id: FieldId { form.draft.filled.has(id) or rule.ignores(id) }
   }
 
-  claim form.can_be_finished() == false or form.is_met(set, drafted)
+  claim if form.can_be_finished() { form.is_met(set, drafted) }
   claim if form.is_met(set, drafted) { form.can_meet(set) }
 
-  prove form.draft.is_kept_by(drafted, none)
   prove every point: Valuation {
     if form.is_finished_by(point, none) { form.is_met(set, drafted) }
   } by {
@@ -246,6 +240,5 @@ pub proof fn sets_are_independent(form: Form, sets: [List<Size>]) {
     }
   } by {
     splicing_disturbs_nothing(form, last, inside, outside, none)
-    prove every set in sets { form.is_met(set, form.spliced(last, inside, outside, none)) }
   }
 }

@@ -37,8 +37,6 @@ proof fn cuts_are_ordered() {
     every b: Cut {
       every c: Cut { not a.is_before(c) or a.is_before(b) or b.is_before(c) }
     }
-  } by {
-    is_on_one_side(a, b, c)
   }
 
   claim every a: Cut {
@@ -54,10 +52,6 @@ proof fn cuts_are_ordered() {
   claim every cut: Cut {
     Cut.bottom.is_before(cut) == (cut is not :bottom) and cut.is_before(:top) == (cut is not :top)
   }
-}
-
-proof fn is_on_one_side(a: Cut, b: Cut, c: Cut) {
-  claim not a.is_before(c) or a.is_before(b) or b.is_before(c)
 }
 
 proof fn order_fits_numbers(a: Cut, b: Cut, number: Ratio) {
