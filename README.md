@@ -3,7 +3,7 @@
 A Stet package that derives the checks a client can run from rules that also mention private fields.
 It substitutes the values that are already known, eliminates the private fields, and keeps whatever
 the rules still imply. The client never sees a private value, and never rejects an entry that the
-server could accept.
+server could accept. The same rules can guide a visitor while they fill in the form.
 
 Add it to a project with `stet add PATH/TO/THIS/FOLDER forms/saferules`. demo/main.stet is a whole
 program that uses it, which you can try with `stet run demo/main.stet`.
@@ -61,6 +61,7 @@ from cap, long_loans, within: if term is long then amount <= 975.5
 | `"{client}"`, `ClientRules.parse(text)` | The client's rules as text, and back. They can also be part of a JSON message. |
 | `client.rules()` | Each client rule's `text` and `sources`. |
 | `client.check(entry)` | The client rules that an entry breaks. |
+| `client.guide(draft)`, `client.guide(draft, limit)` | What to tell a visitor who hasn't finished, as described below. |
 | `rules.check(entry, facts)` | The names of the original rules that it breaks. |
 
 An entry has the public values, and the facts have the known and private ones. Both are maps of text,
@@ -70,6 +71,46 @@ and a number is written as in `12`, `-0.25` or `1/3`. A value that's missing or 
 **Always call `rules.check` on the server,** since a visitor can skip the client. Its answer does
 depend on private values, so show no more of it than you mean to. Rule names, known values and the
 numbers written in rules can all reach the client, so make a secret threshold a private field.
+
+## Guiding a form
+
+A draft is an entry with any of its fields filled in. Guidance needs only the client's rules, and
+never fails. Here the visitor has asked the loan above for 3000:
+
+```stet
+draft: Values = Map.of_pairs([("amount", "3000"), ("term", "")])
+guidance = client.guide(draft, recommended_limit)
+expect guidance.blank == ["term"] and not guidance.is_dead_end
+expect guidance.choices["term"] == :options(["short"])
+expect guidance.choices["amount"]
+  == :ranges([Range { low: :included("100"), high: :included("4975.5") }])
+```
+
+If they choose a long term anyway, the draft is a dead end. Its one mistake is the rule `if term is
+long then amount <= 975.5`, with the fields `amount` and `term`. The choices show both ways out:
+`amount` may be 100 to 975.5, and `term` may be short.
+
+| In a `Guidance` | What it has |
+|-|-|
+| `blank` | The fields that are missing, empty or only spaces, unless that text is one of their options. |
+| `unreadable` | A `BadEntry` for each other field that can't be read. Those are then treated as blank. |
+| `is_dead_end` | Whether no way of filling the blanks passes the client's rules. |
+| `mistakes` | The client rules to blame, in their order. Each has its `text`, its `sources` and the filled `fields` that it mentions. |
+| `choices` | For every field, blank or filled, its `:options` or its `:ranges`. |
+| `is_complete` | False if the limit cut it short. |
+
+Client rules are *linked* if they share a blank field, directly or through other rules. For each
+linked set that can't be met, `mistakes` has every rule that can't be met on its own. If there's none,
+it has some that can't be met together, of which none could be spared. For a finished form, that's
+just what `client.check` gives.
+
+A field's choices treat it as blank, and are exactly the values with which the rules that mention it,
+and those that are linked to them, can still be met. So an unrelated mistake doesn't empty them. But
+if a client rule is `false`, no field has any choice.
+
+Fields and options are in their declared order. Ranges are in rising order, none is empty, and no two
+could be joined. Each end is `:included`, `:excluded` or `:absent`, and is written exactly, as in
+`975.5` or `10/3`. A single value is a range with both ends included.
 
 ## Limiting the work
 
@@ -97,6 +138,12 @@ Each set of rules that are linked by private fields gets the whole limit to itse
 tidying up at the end. So a set that splits completely on its own keeps all of its rejections,
 whatever else is written, and ten hard sets take ten times as long as one. A set that's cut short may
 give the client nothing but its parts that have no private field.
+
+Guidance takes a limit too, and a page should always give one. If it's cut short, it may offer too
+many choices, miss a dead end or a rule, or report a rule that could be spared. Even with a limit of
+0, it lists the blank and unreadable fields, reports each broken rule that has no blank field, and
+keeps each field to the rules that mention no other. The search for mistakes gets the whole limit
+once, and so does the search for choices, however many sets of rules there are.
 
 ## The rule language
 
@@ -140,6 +187,16 @@ calls return. The first five also cover a client that read its rules from a spli
 It's also proved that both checks fail just when a value can't be read, and then name such a field.
 `BadEntry` only names a public one, and `rules.check` never gives `BadFact` for one of those.
 
+These are **proved** of `client.guide`, for all client rules, drafts and limits, whenever it returns:
+- If an entry passes the client's rules, no draft made from its values is a dead end, and each of its
+  values is among that field's choices. The same goes for an entry that the server accepts, with the
+  client of any split, even one that was read from text (proved.stet).
+- A draft is called a dead end only if no values for its blanks pass the client's rules. If guidance
+  is **complete**, every such draft is.
+- If it's **complete** and finds no dead end, then after any one choice is taken, some values for the
+  other blanks pass the client's rules.
+- Every field has an entry in `choices`, and guidance without a limit is complete.
+
 The proofs start from the rules as `Rules.parse` read them, and from each value as it was read.
 
 These are **checked on every call** of `split`, by checks that are themselves proved. If a bug broke
@@ -149,7 +206,16 @@ either, it would panic instead of returning the rules.
   writer and the reader aren't proved, so this is what carries the proofs over to the text. It only
   speaks for a client with the same version of this package.
 
+It's also checked on every call of `guide` that each range's end reads back as the same number.
+
 These are **only tested**:
+- Which fields guidance lists as blank or unreadable, which rules it reports and with which fields,
+  and that it reports those without a blank field under any limit. tests/random_drafts.tests compares
+  random drafts with a separate model.
+- That choices are exact in a draft that's a dead end, the order of options and ranges, that ranges
+  are joined, and that their ends are in their shortest form.
+- Guidance is the same after the rules are sent as text, and doesn't panic. A limit keeps its time
+  short (test/prompt_guidance.stet), and easy forms are guided completely under the recommended one.
 - The text of a rule or a number is read as it was meant. Random rules from the whole language, with
   three private numbers and two private categories, are compared with a separate model.
 - A split finishes, and doesn't panic. test/deep_rules.stet tries that at the limit on nesting, and
@@ -189,6 +255,11 @@ These are known to be slow:
 - A list of 20 or more alternatives, such as `a and b or c and d or …`, if the split meets it again
   in other words. That happens if another rule has the list with wider limits, if each alternative
   has a needless test, or sometimes if the list decides a private category.
+
+Guidance for 2,000 fields that have nothing to do with each other takes 0.01 s. Under the recommended
+limit, the hardest forms that were tried take 0.1 to 0.5 s. Choices are cut short at about 45 blank
+numbers in one sum or chain, 70 bands, or six amounts that are each all or nothing and make up a
+total. They can be cut short by a value with thousands of digits too.
 
 Reading an `else if` chain takes time and memory that can grow with the square of its length, such
 as 4 s for 2,000 branches. A split's limit doesn't cut that short, or the work that a split needs

@@ -175,6 +175,13 @@ test "a number's choices are the ranges that the other values leave open" {
     == "[100, 975.5]"
 }
 
+test "README's draft of the loan" {
+  guidance = guide(loan, "amount=3000,term=")
+  expect guidance.blank == ["term"] and not guidance.is_dead_end
+  expect guidance.choices["term"] == :options(["short"])
+  expect choices(guidance, "amount") == "[100, 4975.5]"
+}
+
 test "a blank field in a conflict has no choice, and a filled one shows the way out" {
   guidance = guide(mortgage, each("price=300000", "price=300000,years=50"))
   expect choices(guidance, "price") == ".., 250000]"
@@ -202,6 +209,12 @@ test "a total may be just the sums of its parts" {
   expect ["a1", "a2", "a3"].map(part => choices(guide(sums(3), "total=6"), part))
     == ["[2, 2]", "[4, 4]", "[0, 0]"]
   expect guide(sums(3), "total=7").is_dead_end
+}
+
+test "thirty sums are cut short, and no total is ruled out" {
+  guidance = client_of(sums(30)).guide(Values(), recommended_limit)
+  expect not guidance.is_complete and not guidance.is_dead_end
+  expect choices(guidance, "total") == ".., .."
 }
 
 test "guidance that's cut short keeps a field to its own rules, and doesn't starve an easy set" {
