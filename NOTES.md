@@ -1,15 +1,15 @@
 # Notes
 
 ## Open questions
-- **Should guidance give each set of rules the whole limit too?** It doesn't, since it runs on every
-  keystroke, and a hundred hard sets would take a hundred times as long as one. The search for
-  mistakes gets the limit once, and so does the search for choices. Each takes the smallest sets
-  first, so a hard set only costs those that are at least as large their exact answers.
+- **May a message name a private field?** The ticket lets it name any field that's declared above, but
+  messages are for the visitor, and rules 2 and 3 keep private fields from them. So `Rules.parse`
+  refuses such a message, with a line and a column. The other safe way is to accept it and never show
+  it, which its author wouldn't notice.
 
 ## Rules that must always hold
 These hold with any limit, or none. A split or guidance without a limit is always complete.
 1. The client never rejects an entry that the server could accept.
-2. The client's rules never mention a private field.
+2. The client's rules never mention a private field, and nor does any message.
 3. A split's result depends only on the rules, the known values and the limit.
 4. Each client rule names original rules, and follows from those alone. Unless it's `false`, they're
    linked by the private fields that they share.
@@ -32,6 +32,11 @@ These hold with any limit, or none. A split or guidance without a limit is alway
     that has no blank field.
 14. Guidance depends only on the client's rules, the draft and the limit, and is the same after the
     rules have been sent as text.
+15. Guidance doesn't give each set of rules the whole limit, since it runs on every keystroke. The
+    search for mistakes gets it once, and so does the search for choices. Each takes the smallest sets
+    first, so a hard set only costs those that are at least as large their exact answers.
+16. Messages never change which entries pass, which rules are reported, or any field's choices.
+17. The client gives the same messages after its rules have been sent as text or JSON.
 
 ## Other rules that a user would notice
 - "Smaller" means fewer fields, and no rule that the others imply. It needn't mean fewer rules: three
@@ -54,7 +59,8 @@ These hold with any limit, or none. A split or guidance without a limit is alway
   `false` may name another conflict.
 - Derived conditions with the same sources are joined into one client rule.
 - `server_checks` includes rules about private fields alone, since no entry can guarantee those.
-- A line, and so a comment, ends at LF, CR LF or CR. Inside quotes, those are part of the option.
+- A line, and so a comment, ends at LF, CR LF or CR. Inside quotes, those are part of the option
+  or the message.
 - A name is ASCII letters, digits and `_`, and no two rules or fields can share one.
 - Text that's nested more than 500 levels deep is refused, to protect the stack. That goes for the
   client's text too. An `else if` doesn't add a level.
@@ -71,3 +77,7 @@ These hold with any limit, or none. A split or guidance without a limit is alway
 - If a set has several conflicts, and none is a single rule, guidance reports just one of them.
 - Guidance that's cut short says that a draft is a dead end only if it reports a rule. A field that it
   had no work left for is still kept to the rules that mention no other field.
+- Two rules whose messages read the same give that text twice, and `message ""` gives an empty one.
+- A space inside a message's braces, as in `{ amount }`, is an error.
+- A message needn't name the same fields as its rule. Those that only it names don't link rules, and
+  aren't among a mistake's `fields`.
