@@ -16,6 +16,7 @@ import ./src/derive {
 import ./src/draft { Draft }
 import ./src/form { Form }
 import ./src/fraction { Fraction }
+import ./src/message { Messages, filled_in, texts_of }
 import ./src/mistakes { find_mistakes }
 import ./src/parser { parse_client, parse_rules }
 import ./src/point { Field, FieldId, Fields, Point, fields_with }
@@ -54,12 +55,12 @@ pub type Limit = budget.Limit
 pub const recommended_limit: Limit = 5_000_000
 
 // The full rules, which stay on the server.
-pub type Rules { fields: Fields, rules: List<Rule> }
+pub type Rules { fields: Fields, rules: List<Rule>, wording: Messages }
 
 // Reads fields and rules, in the language that README.md describes.
 pub fn Rules.parse(text: Str) -> Rules fails ParseError {
-  (fields, rules) = parse_rules(text)
-  Rules { fields, rules }
+  (fields, rules, wording) = parse_rules(text)
+  Rules { fields, rules, wording }
 }
 
 // Returns the names of the rules that an entry breaks, so an empty list accepts it. `entry` has the
@@ -99,6 +100,13 @@ pub fn Rules.check(self, entry: Values, facts: Values) -> List<Text> fails BadEn
   }
 
   @rules.filter(each => not each.condition.accepts(at)).map(each => each.name)
+}
+
+// Returns the messages of the rules that an entry breaks, in the order that the rules were written.
+// A rule needn't have one, so only `check` says whether an entry is accepted.
+pub fn Rules.messages(self, entry: Values, facts: Values) -> List<Text> fails BadEntry | BadFact {
+  broken = @check(entry, facts)
+  texts_of(filled_in(@wording, broken, @fields, entry, facts), broken)
 }
 
 // Whether each known field has a value that can be read.

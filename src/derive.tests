@@ -5,7 +5,7 @@ import ./printer { condition_text }
 
 // Lists the client's rules, and then the server's checks. The known number k is 0.
 fn derived_from(text: Str) -> List<Text> {
-  (fields, rules) = parse_rules("""
+  (fields, rules, _) = parse_rules("""
     public x: number public y: number public plan: [basic, pro]
     known k: number private p: number private q: number
     {text}
@@ -48,7 +48,7 @@ test "rules that nothing can meet become one that names the conflict" {
 test "every client rule has a source, and rejects something that the others accept" (seed: u64) {
   var rng = random.new(seed), text = "{model.declarations}"
   for i in 0..6 { text += " rule r{i}: {draw_formula(edit rng, 2).source()}" }
-  (fields, rules) = parse_rules(text)
+  (fields, rules, _) = parse_rules(text)
 
   // A complete result keeps that promise, however little of its limit is left.
   limit = if each(false, true) { some(rng.below(1 << rng.below(20))) } else { none }

@@ -23,7 +23,7 @@ test "fields that need different options exclude each other" {
 }
 
 test "cases with nothing in common become one rule, and not one for each pair" {
-  (fields, rules) = parse_rules("""
+  (fields, rules, _) = parse_rules("""
     private route: [first, second]
     public a: number public b: number public c: number public d: number public e: number
     rule needs: if route is first then a > 0 and b > 0 and c > 0 else d > 0 and e > 0

@@ -1,11 +1,12 @@
 // Reads the rule language, which README.md describes.
 
-part parse_condition, parse_arithmetic
+part parse_condition, parse_arithmetic, parse_message
 
 import scan { ParseError, Scanner }
 import ./condition { Condition, Membership, both, comparison, constant, either, join }
 import ./fraction { Fraction, Positive, divide_exactly, lcm, one }
 import ./linear { Inequality, Linear, weighted_sum }
+import ./message { Message, Messages, Slot }
 import ./point { Field, FieldId, Fields, Kind, Options, Visibility }
 import ./rule { Derived, Rule }
 
@@ -53,9 +54,9 @@ fn with_line_feeds(text: Str) -> Text {
   bytes.into_text() else panic("only ASCII was replaced")
 }
 
-pub fn parse_rules(text: Str) -> (Fields, List<Rule>) fails ParseError {
+pub fn parse_rules(text: Str) -> (Fields, List<Rule>, Messages) fails ParseError {
   source = with_line_feeds(text)
-  var parser = Parser.new(source), rules = List<Rule>()
+  var parser = Parser.new(source), rules = List<Rule>(), messages = Messages()
   while parser.input.skip_to_token() is not none {
     start = parser.input.offset()
     word = parser.input.eat_word(word_bytes)
@@ -64,12 +65,15 @@ pub fn parse_rules(text: Str) -> (Fields, List<Rule>) fails ParseError {
     } else if word == "rule" {
       name = parser.new_name()
       rules.push(Rule { name, condition: parser.rule_body() })
+      if parser.eat_keyword("message") { messages[name] = parser.message() }
+    } else if word == "message" {
+      fail parser.input.error_at(start, "a message ends a rule, and a rule has only one")
     } else {
       fail parser.input.error_at(start, "expected public, known, private or rule")
     }
   }
 
-  (parser.fields, rules)
+  (parser.fields, rules, messages)
 }
 
 // Reads what `printer.client_text` writes. It refuses a server's full rules, so that a client which

@@ -14,7 +14,7 @@ fn error_of(text: Str) -> Text {
 }
 
 test "fields and rules are read in order" {
-  (fields, rules) = parse_rules("""
+  (fields, rules, _) = parse_rules("""
     known fee: number  # in euros
     private tier: [gold, "Old Gold"]
     rule first: true
@@ -34,7 +34,7 @@ test "fields and rules are read in order" {
 }
 
 test "a comment that ends in a carriage return doesn't hide the rules after it" {
-  (_, rules) = parse_rules("public x: number\r# The cap.\rrule cap: x <= 5\r")
+  (_, rules, _) = parse_rules("public x: number\r# The cap.\rrule cap: x <= 5\r")
   expect rules.map(rule => rule.name) == ["cap"]
 }
 
@@ -58,8 +58,8 @@ test "rules, and the line of a mistake, are the same however each line ends" (
   endings: [Ending; 6],
 ) {
   text = List.filled_by(6, at => sample_lines[at] + endings[at].bytes).join("")
-  (fields, rules) = parse_rules(text)
-  expect (fields, rules) == parse_rules(sample_lines.join("\n"))
+  (fields, rules, messages) = parse_rules(text)
+  expect (fields, rules, messages) == parse_rules(sample_lines.join("\n"))
   expect fields[1].kind == :category(["#1", "a\rb", `say "hi"`]) and rules.size == 2
   expect error_of("{text}oops") == "7:1: expected public, known, private or rule"
 }

@@ -55,10 +55,10 @@ test "a test that lists no option is worked out, and so is any that this leaves"
 test "any condition then reads back in the same shape" (seed: u64) {
   var rng = random.new(seed)
   for _ in 0..10 {
-    (fields, rules) =
+    (fields, rules, _) =
       parse_rules("{model.declarations} rule a: {draw_formula(edit rng, 5).source()}")
     sent = without_empty_tests(rules[0].condition)
-    (_, received) = parse_rules("{model.declarations} rule a: {condition_text(fields, sent)}")
+    (_, received, _) = parse_rules("{model.declarations} rule a: {condition_text(fields, sent)}")
     expect plainly_implies(sent, received[0].condition)
       and plainly_implies(received[0].condition, sent)
   }

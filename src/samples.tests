@@ -13,7 +13,7 @@ const declarations = `public x: number public y: number public z: number `
   + `public plan: [basic, pro, "15"" (wide"] public size: [small, large]`
 
 pub fn condition_of(text: Str) -> Condition {
-  (_, rules) = parse_rules("{declarations} rule sample:\n{text}")
+  (_, rules, _) = parse_rules("{declarations} rule sample:\n{text}")
   rules[0].condition
 }
 

@@ -23,7 +23,7 @@ test "a category has to have one of its options" {
 test "choices that have nothing to do with a conflict aren't tried in every combination" {
   var text = "public x: number rule a: x < 1 or x < 2 rule b: x > 3 or x > 4"
   for i in 0..60 { text += " public v{i}: number rule r{i}: v{i} != 0" }
-  (fields, rules) = parse_rules(text)
+  (fields, rules, _) = parse_rules(text)
   var assumed = rules.map(rule => rule.condition), budget = Budget()
   expect Solver { fields }.solve(edit budget, edit assumed) == :impossible(Set.of([Size(0), 1]))
 }
@@ -36,7 +36,7 @@ test "an exclusive solver doesn't try the same options in every order" {
     text += " rule r{combination}: {tests.join(" or ")}"
   }
 
-  (fields, rules) = parse_rules(text)
+  (fields, rules, _) = parse_rules(text)
   var assumed = rules.map(rule => rule.condition), budget = Budget(1_000_000)
   expect Solver { fields, is_exclusive: true }.solve(edit budget, edit assumed) is :impossible(_)
 }
@@ -47,7 +47,7 @@ test "the solver agrees with the model" (seed: u64, is_exclusive: Bool) {
   formulas = List.filled_by(6, _ => draw_formula(edit rng, 2))
   for i, formula in formulas { text += " rule r{i}: {formula.source()}" }
 
-  (fields, rules) = parse_rules(text)
+  (fields, rules, _) = parse_rules(text)
   var assumed = rules.map(rule => rule.condition), budget = Budget()
   match Solver { fields, is_exclusive }.solve(edit budget, edit assumed) {
     :possible(found) => {
@@ -64,7 +64,7 @@ test "the solver agrees with the model" (seed: u64, is_exclusive: Bool) {
 test "under a smaller limit, a search gives the same answer or none" (seed: u64, limit: u8) {
   var rng = random.new(seed), text = "{model.declarations}"
   for i in 0..6 { text += " rule r{i}: {draw_formula(edit rng, 2).source()}" }
-  (fields, rules) = parse_rules(text)
+  (fields, rules, _) = parse_rules(text)
   solver = Solver { fields }
 
   var assumed = rules.map(rule => rule.condition)
@@ -92,7 +92,7 @@ test "a search gives up on fitting 13 guests into 12 rooms" {
     }
   }
 
-  (fields, rules) = parse_rules(text)
+  (fields, rules, _) = parse_rules(text)
   var assumed = rules.map(rule => rule.condition), budget = Budget(1_000_000)
   expect Solver { fields }.solve(edit budget, edit assumed) == :unknown
 }

@@ -1,0 +1,137 @@
+// Gets rules' messages through the package's public calls.
+
+import saferules { BadEntry, BadFact, ParseError, Rules, Values }
+
+const loan = `
+  public amount: number
+  public term: [short, long]
+  known fee: number
+  private limit: number
+  private tier: [gold, silver]
+
+  rule minimum: amount >= 100 message "{amount} is too little. The least is 100."
+  rule within: amount + fee <= limit
+    message "With the fee of {fee}, {amount} is more than we can lend."
+  rule cap: if tier is gold then limit <= 5000 else limit <= 1000
+  rule long_loans: if term is long then tier is silver
+    message "A {term} term lowers what you can borrow."
+  `
+
+const loan_facts = "fee=24.50,limit=2000,tier=gold"
+const too_little = "99.5 is too little. The least is 100."
+const too_much = "With the fee of 24.5, 3000 is more than we can lend."
+const too_long = "A long term lowers what you can borrow."
+
+// Reads "a=1,b=2".
+fn values_of(text: Str) -> Values {
+  var all = Values()
+  for pair in text.split(',') {
+    if pair.cut('=') is (name, some(value)) { all[name] = value }
+  }
+
+  all
+}
+
+fn on_server(rules: Str, entry: Str, facts: Str = loan_facts) -> List<Text> {
+  Rules.parse(rules).messages(values_of(entry), values_of(facts))
+}
+
+test "the server gives the messages of the broken rules, in the order that they were written" {
+  expect on_server(loan, "amount=100,term=short") == []
+  expect on_server(loan, "amount=99.50,term=short") == [too_little]
+  expect on_server(loan, "amount=3000,term=short") == [too_much]
+  expect on_server(loan, "amount=3000,term=long") == [too_much, too_long]
+}
+
+test "a broken rule without a message is only named by the check" {
+  (entry, facts) = ("amount=3000,term=short", "fee=24.50,limit=6000,tier=gold")
+  expect Rules.parse(loan).check(values_of(entry), values_of(facts)) == ["cap"]
+  expect on_server(loan, entry, facts) == []
+}
+
+test "a value that can't be read fails as it does in the check" {
+  expect on_server(loan, "amount=1") fails BadEntry { field: "term", problem: :missing }
+  expect on_server(loan, "amount=1,term=long", "fee=1,limit=x") fails BadFact {
+    field: "limit",
+    problem: :not_a_number,
+  }
+}
+
+test "a visitor's value for a known field isn't shown, nor a fact for a public one" {
+  expect on_server(loan, "amount=3000,term=short,fee=0", "amount=1,{loan_facts}") == [too_much]
+}
+
+test "a number is written as a range's end is" {
+  (given, shown) = each(
+    (" 007.2500 ", "7.25"),
+    ("-0.0", "0"),
+    ("100.0", "100"),
+    ("-.5", "-0.5"),
+    ("3/12", "0.25"),
+    ("-20/6", "-10/3"),
+  )
+
+  expect on_server(`public x: number rule r: false message "{x}"`, "x={given}") == [shown]
+}
+
+const odd_marks = `
+  public x: number known city: [paris, "{x}"]
+  rule r: x >= 1 message "Say ""{x}"" in {city}, {{not}} #1"
+  `
+
+test "doubled quotes and braces stand for one, and an option is put in as it's spelled" {
+  expect on_server(odd_marks, "x=2/6", `city={x}`) == [`Say "1/3" in {x}, {not} #1`]
+  expect on_server(`public c: [" 1.50"] rule r: false message "{{{c}}}{{c}}"`, "c= 1.50")
+    == [`{ 1.50}{c}`]
+}
+
+test "a message may be empty, span lines, or be the same as another" {
+  rules =
+    "rule a: false message\"\" rule b: false message # why\r\"é\r\n#\r\" rule c: false message \"\""
+  expect on_server(rules, "") == ["", "é\r\n#\r", ""]
+}
+
+const named_message = "public message: number\nrule m: message > 0 message "
+
+test "a field, an option or a rule may still be called message" {
+  expect on_server(named_message + `"{message} is too small."`, "message=-1")
+    == ["-1 is too small."]
+  expect on_server(`public message: number rule m: 0 < message message "no"`, "message=0") == ["no"]
+
+  rules = `public c: [message, call] rule message: c is message rule m: c is not message`
+  expect Rules.parse(rules).check(values_of("c=call"), Values()) == ["message"]
+  expect on_server(rules + ` message "By {c}?"`, "c=message") == ["By message?"]
+}
+
+fn error_of(text: Str) -> Text {
+  _ = Rules.parse(text) catch e { return "{e.line}:{e.column}: {e.message}" }
+  "accepted"
+}
+
+test "a mistake in a message is reported where it is" {
+  stray = "a brace has to be doubled, or be around a field's name"
+  (ending, error) = each(
+    (`"{nope}"`, "2:31: nope isn't a field that's declared above"),
+    (`"{m}"`, "2:31: m isn't a field that's declared above"),
+    (`"{late}" public late: number`, "2:31: late isn't a field that's declared above"),
+    (`"{message"`, "2:30: {stray}"),
+    (`"a}"`, "2:31: {stray}"),
+    (`"{}"`, "2:30: {stray}"),
+    (`"{ message }"`, "2:30: {stray}"),
+    (`"{message}}"`, "2:39: {stray}"),
+    ("\"\"\"a\"\"\n\"\"é}\"", "3:4: {stray}"),
+    ("small", "2:29: expected a message in quotes"),
+    ("", "2:29: expected a message in quotes"),
+    (`"a""`, "2:29: this quote isn't closed"),
+    (`"a" "b"`, "2:33: expected public, known, private or rule"),
+    (`"a" message "b"`, "2:33: a message ends a rule, and a rule has only one"),
+  )
+
+  expect error_of(named_message + ending) == error
+}
+
+test "a message can't name a private field" {
+  name = each("limit", "tier")
+  expect error_of("{loan}\nrule r: amount < 9 message \"Yours is \{{name}}.\"")
+    .ends_with(":39: {name} is private, so a message can't show it")
+}
