@@ -161,19 +161,24 @@ pub fn Rules.split(self, facts: Values, limit: Limit? = none) -> Split fails Bad
   known = read_point(fields_with(@fields, :known), Values(), facts) catch e { fail e.in_facts() }
   proof known_point_has_the_facts(@fields, facts, known)
   Derivation { client_rules, server_checks, is_complete } = derive(@fields, @rules, known, limit)
-  client = ClientRules.checked(@fields, client_rules)
+
+  // The client is only sent the messages that it could show, with the known values in them.
+  sources = client_rules.flat_map(each => each.source_names())
+  wording = filled_in(@wording, sources, fields_with(@fields, :known), Values(), facts)
+  client = ClientRules.checked(@fields, client_rules, wording)
   proof derived_rules_stand_in(self, facts, known, client, server_checks, is_complete)
   client.confirm_text(limit)
   Split { client, server_checks, is_complete }
 }
 
 // The rules that a client can run, which are about public fields alone.
-pub type ClientRules { fields: Fields, derived: List<Derived> }
+pub type ClientRules { fields: Fields, derived: List<Derived>, wording: Messages }
   // However they were made, their text is shallow enough to be read back.
   where derived.all(each => depth(each.condition) <= readable_depth)
   // They never mention a private field.
   claim every _, field in @fields { field.visibility == :public }
   claim every each in @derived { each.condition.is_about(@fields) }
+  claim every _, message in @wording { message.mentions_only(@fields) }
 
 // Whatever the entry and the private values, these rules only reject what their sources do. If they
 // accept it, so does each rule without private fields, and only the listed ones can break. If
@@ -203,16 +208,21 @@ pub spec fn ClientRules.stands_in_for(
 }
 
 // Keeps only the public fields. If a bug left another in some rule, a panic is better than a leak.
-fn ClientRules.checked(all_fields: Fields, take derived: List<Derived>) -> ClientRules {
-  claim identical(result.derived, old derived)
+fn ClientRules.checked(
+  all_fields: Fields,
+  take derived: List<Derived>,
+  take wording: Messages,
+) -> ClientRules {
+  claim identical(result.derived, old derived) and identical(result.wording, old wording)
   claim every id, field in result.fields { all_fields.get(id) == field }
 
   fields = fields_with(all_fields, :public)
-  if not derived.all(each => each.condition.mentions_only(fields)) {
+  if not derived.all(each => each.condition.mentions_only(fields))
+      or not wording.all((_, message) => message.mentions_only(fields)) {
     panic("a client's rules mention only public fields")
   }
 
-  ClientRules { fields, derived }
+  ClientRules { fields, derived, wording }
 }
 
 // Writing and reading aren't proved. If a bug in either changed what these rules say, a panic here
@@ -223,6 +233,7 @@ fn ClientRules.confirm_text(self, limit: Limit?) {
   received = ClientRules.parse("{self}") catch _ { panic("a client can read its rules") }
   var work = Budget(limit)
   if received.fields != @fields
+      or received.wording != @wording
       or not say_the_same(@fields, edit work, received.derived, @derived) {
     panic("a client's rules say the same when they're read back")
   }
@@ -231,12 +242,14 @@ fn ClientRules.confirm_text(self, limit: Limit?) {
 pub spec fn ClientRules.is_equivalent_to(self, other: ClientRules) -> Bool {
   opaque
 
-  @fields == other.fields and are_equivalent(other.fields, @derived, other.derived)
+  @fields == other.fields
+    and @wording == other.wording
+    and are_equivalent(other.fields, @derived, other.derived)
 }
 
 // Send them to the client as their text, or in any format such as JSON, which writes that text.
 pub ClientRules is Shown, FromText {
-  fn text(self) -> Text { client_text(@fields, @derived) }
+  fn text(self) -> Text { client_text(@fields, @derived, @wording) }
 
   fn read(text: Str) -> ClientRules? {
     ClientRules.parse(text) catch _ { return none }
@@ -245,15 +258,15 @@ pub ClientRules is Shown, FromText {
 
 // Reads the text that a ClientRules prints as.
 pub fn ClientRules.parse(text: Str) -> ClientRules fails ParseError {
-  (fields, derived) = parse_client(text)
-  ClientRules.checked(fields, readable(derived))
+  (fields, derived, wording) = parse_client(text)
+  ClientRules.checked(fields, readable(derived), wording)
 }
 
 // One of the client's rules, such as "amount <= 5000", with the names of the original rules that it
-// came from, in alphabetical order.
-pub data ClientRule { text: Text, sources: List<Text> }
+// came from, in alphabetical order. If an entry broke it, it has their messages, in the same order.
+pub data ClientRule { text: Text, sources: List<Text>, messages: List<Text> = [] }
 
-// Lists all of the client's rules.
+// Lists all of the client's rules, without their messages.
 pub fn ClientRules.rules(self) -> List<ClientRule> {
   claim result.size == @derived.size
   claim every at, each in result { lists_sources(each, @derived[at]) }
@@ -298,7 +311,14 @@ pub fn ClientRules.check(self, entry: Values) -> List<ClientRule> fails BadEntry
     same_verdicts(self, entry, whole, values_at(at))
   }
 
-  @derived.filter(each => not each.condition.accepts(at)).map(each => @describe(each))
+  broken = @derived.filter(each => not each.condition.accepts(at))
+  @with_messages(broken.map(each => @describe(each)), entry)
+}
+
+// Gives each rule the messages of its sources, with the values of this entry or draft in them.
+fn ClientRules.with_messages(self, rules: [ClientRule], given: Values) -> List<ClientRule> {
+  filled = filled_in(@wording, rules.flat_map(each => each.sources), @fields, given, Values())
+  rules.map(each => ClientRule { ..each, messages: texts_of(filled, each.sources) })
 }
 
 fn ClientRules.describe(self, derived: Derived) -> ClientRule {
@@ -395,6 +415,6 @@ pub fn ClientRules.guide(self, given: Values, limit: Limit? = none) -> Guidance 
 }
 
 fn ClientRules.mistake(self, rule: Size, filled: Set<FieldId>) -> Mistake {
-  ClientRule { text, sources } = @describe(@derived[rule])
+  ClientRule { text, sources, messages: _ } = @describe(@derived[rule])
   Mistake { text, sources, fields: filled.keys().sorted().map(id => @fields[id].name) }
 }

@@ -1,6 +1,6 @@
 // What a rule tells the visitor, and how the fields' values are put into it.
 
-import ./point { Field, FieldId, Fields }
+import ./point { FieldId, Fields }
 import ./values { Values, text_of, value_of }
 
 // "{fee} is due" is an empty opening, and then a slot for the fee with " is due" after it. The
@@ -16,7 +16,11 @@ pub fn Message.add_words(edit self, words: Str) {
   if edit @slots.last() is some(slot) { slot.after += words } else { @opening += words }
 }
 
-// Returns the messages of these rules, with each value that's given and can be read put in.
+pub fn Message.mentions_only(self, fields: Fields) -> Bool {
+  @slots.all(slot => fields.has(slot.field))
+}
+
+// Returns the messages of these rules. Each of these fields that can be read has its value put in.
 pub fn filled_in(
   messages: Messages,
   names: [Text],
@@ -29,11 +33,12 @@ pub fn filled_in(
 
   // A long number is slow to write, so each is written once, however many slots it's in.
   needed = Set.of(chosen.values().flat_map(message => message.slots.map(slot => slot.field)))
-  shown = Map.of(needed.keys(), id => (id, shown_value(fields[id], entry, facts)))
+  shown = Map.of(needed.keys(), id => (id, shown_value(fields, id, entry, facts)))
   Map.of(chosen.keys(), name => (name, chosen[name].with_values(shown)))
 }
 
-fn shown_value(field: Field, entry: Values, facts: Values) -> Text? {
+fn shown_value(fields: Fields, id: FieldId, entry: Values, facts: Values) -> Text? {
+  field = try fields.get(id)
   given = try text_of(field, entry, facts)
   match try value_of(field, given) {
     :number(number) => "{number}"

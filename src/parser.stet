@@ -78,9 +78,9 @@ pub fn parse_rules(text: Str) -> (Fields, List<Rule>, Messages) fails ParseError
 
 // Reads what `printer.client_text` writes. It refuses a server's full rules, so that a client which
 // is sent those by mistake doesn't seem to work.
-pub fn parse_client(text: Str) -> (Fields, List<Derived>) fails ParseError {
+pub fn parse_client(text: Str) -> (Fields, List<Derived>, Messages) fails ParseError {
   source = with_line_feeds(text)
-  var parser = Parser.new(source), rules = List<Derived>()
+  var parser = Parser.new(source), rules = List<Derived>(), messages = Messages()
   while parser.input.skip_to_token() is not none {
     if parser.eat_keyword("public") {
       parser.declare_field(:public)
@@ -88,12 +88,21 @@ pub fn parse_client(text: Str) -> (Fields, List<Derived>) fails ParseError {
       var sources = Set.of([parser.name()])
       while parser.input.eat_token(",") { sources.add(parser.name()) }
       rules.push(Derived { condition: parser.rule_body(), sources })
+    } else if parser.eat_keyword("message") {
+      start = parser.token_start()
+      name = parser.name()
+      if messages.has(name) {
+        fail parser.input.error_at(start, "{name} already has a message")
+      }
+
+      parser.input.expect_token(":")
+      messages[name] = parser.message()
     } else {
-      fail parser.input.error("expected public or from")
+      fail parser.input.error("expected public, from or message")
     }
   }
 
-  (parser.fields, rules)
+  (parser.fields, rules, messages)
 }
 
 fn Parser.declare_field(edit self, visibility: Visibility) {

@@ -4,11 +4,12 @@ import big { Integer }
 import ./condition { Condition, Joiner, Membership }
 import ./fraction { Fraction, divide_exactly, gcd, one, zero }
 import ./linear { Inequality, Linear }
+import ./message { Message, Messages }
 import ./parser { word_bytes }
 import ./point { Fields }
 import ./rule { Derived }
 
-pub fn client_text(fields: Fields, rules: [Derived]) -> Text {
+pub fn client_text(fields: Fields, rules: [Derived], messages: Messages) -> Text {
   var text = ""
   for _, field in fields {
     kind = if field.kind is :category(options) { options_text(options) } else { "number" }
@@ -19,8 +20,19 @@ pub fn client_text(fields: Fields, rules: [Derived]) -> Text {
     text += "from {each.source_names().join(", ")}: {condition_text(fields, each.condition)}\n"
   }
 
+  // Many client rules can share a source, so each message is written once, under its rule's name.
+  for name, message in messages { text += "message {name}: {message_text(fields, message)}\n" }
   text
 }
+
+fn message_text(fields: Fields, message: Message) -> Text {
+  slots = message.slots.map(slot => `{` + fields[slot.field].name + `}` + escaped(slot.after))
+  quoted(escaped(message.opening) + slots.join(""))
+}
+
+fn escaped(words: Str) -> Text { words.replace(`{`, `{{`).replace(`}`, `}}`) }
+
+fn quoted(text: Str) -> Text { `"` + text.replace(`"`, `""`) + `"` }
 
 pub fn condition_text(fields: Fields, condition: Condition) -> Text {
   // "plan is not pro or seats > 1" is easier to read as "if plan is pro then seats > 1".
@@ -128,5 +140,5 @@ fn option_text(option: Str) -> Text {
   is_word = not option.is_empty() and option.bytes.all(byte => word_bytes.has(byte))
 
   // Without its quotes, `x is "not"` would read as the start of "x is not y".
-  if is_word and option != "not" { option } else { `"` + option.replace(`"`, `""`) + `"` }
+  if is_word and option != "not" { option } else { quoted(option) }
 }

@@ -1,6 +1,9 @@
 // Gets rules' messages through the package's public calls.
 
-import saferules { BadEntry, BadFact, ParseError, Rules, Values }
+import json
+import saferules {
+  BadEntry, BadFact, ClientRule, ClientRules, Limit, Rules, Values, recommended_limit,
+}
 
 const loan = `
   public amount: number
@@ -134,4 +137,85 @@ test "a message can't name a private field" {
   name = each("limit", "tier")
   expect error_of("{loan}\nrule r: amount < 9 message \"Yours is \{{name}}.\"")
     .ends_with(":39: {name} is private, so a message can't show it")
+}
+
+fn split_of(rules: Str, facts: Str = loan_facts, limit: Limit = recommended_limit) -> ClientRules {
+  Rules.parse(rules).split(values_of(facts), limit).client
+}
+
+// The client's rules as they are, and after they've been sent as text and as JSON.
+fn client_of(rules: Str, facts: Str = loan_facts, limit: Limit = recommended_limit) -> ClientRules {
+  client = split_of(rules, facts, limit)
+  each(client, ClientRules.parse("{client}"), json.decode<ClientRules>(json.encode(client)))
+}
+
+fn checked(client: ClientRules, entry: Str) -> List<List<Text>> {
+  client.check(values_of(entry)).map(each => each.messages)
+}
+
+test "each rule that the client reports has its sources' messages, in the sources' order" {
+  client = client_of(loan)
+  expect checked(client, "amount=99.50,term=short") == [[too_little]]
+  expect checked(client, "amount=3000,term=long,fee=0") == [[too_long, too_much]]
+  expect checked(client, "amount=3000,term=short") == []
+}
+
+test "a source's message comes with every rule that it went into" {
+  message = "With the fee of 24.5, 6000 is more than we can lend."
+  expect checked(client_of(loan), "amount=6000,term=long") == [[message], [too_long, message]]
+}
+
+test "a known value is only words to the client, whatever marks are in it" {
+  expect checked(client_of(odd_marks, `city={x}`), "x=2/6") == [[`Say "1/3" in {x}, {not} #1`]]
+
+  rules = `known c: ["""# }{"] public x: number rule r: x > 0 message "{{{c}{c}{x}}}"`
+  expect checked(client_of(rules, `c="# }{`), "x=0") == [[`{"# }{"# }{0}`]]
+}
+
+test "the client's text may have fields, options and rules that are called message" {
+  expect checked(client_of(named_message + `"{message} is too small."`), "message=-1")
+    == [["-1 is too small."]]
+  rules = `public c: [message, call] rule message: c is message message "Not by {c}."`
+  expect checked(client_of(rules), "c=call") == [["Not by call."]]
+}
+
+const plain_text = """
+  public amount: number
+  public term: [short, long]
+  from minimum: amount >= 100
+  from cap, within: amount <= 4975.5
+  from cap, long_loans, within: if term is long then amount <= 975.5
+
+  """
+
+test "rules without messages are sent as they were, and reported with none" {
+  plain = loan.lines().map(line => line.cut_text("message").0).join("\n")
+  expect "{split_of(plain)}" == plain_text
+  expect client_of(plain).check(values_of("amount=6000,term=short"))
+    == [ClientRule { text: "amount <= 4975.5", sources: ["cap", "within"], messages: [] }]
+}
+
+test "each message is sent once, after the rules, with the known values in it" {
+  expect "{split_of(loan)}".trim_prefix(plain_text).lines() == [
+    `message minimum: "{amount} is too little. The least is 100."`,
+    `message within: "With the fee of 24.5, {amount} is more than we can lend."`,
+    `message long_loans: "A {term} term lowers what you can borrow."`,
+  ]
+
+  expect client_of(loan) == split_of(loan)
+}
+
+test "a message isn't sent unless a client rule came from its rule" {
+  rules = `public x: number private risk: number rule low: risk < x message "You look risky."`
+  expect "{split_of(rules)}" == "public x: number\n"
+}
+
+fn client_error(text: Str) -> Text {
+  _ = ClientRules.parse(text) catch e { return "{e.line}:{e.column}: {e.message}" }
+  "accepted"
+}
+
+test "a mistake in the client's messages is reported where it is" {
+  expect client_error(`message a: "{fee}"`) == "1:14: fee isn't a field that's declared above"
+  expect client_error(`message a: "" message a: ""`) == "1:23: a already has a message"
 }
