@@ -348,8 +348,9 @@ pub data Guidance {
   is_complete: Bool,
 }
 
-// A client rule that makes a draft a dead end, with the filled fields that it mentions.
-pub data Mistake { text: Text, sources: List<Text>, fields: List<Text> }
+// A client rule that makes a draft a dead end, with the filled fields that it mentions. It has the
+// messages of its sources, except for those that name a blank or unreadable field.
+pub data Mistake { text: Text, sources: List<Text>, fields: List<Text>, messages: List<Text> = [] }
 
 // A category's options are in their declared order. A number's ranges are in rising order, none is
 // empty, and no two could be joined.
@@ -408,13 +409,17 @@ pub fn ClientRules.guide(self, given: Values, limit: Limit? = none) -> Guidance 
     unreadable: draft.unreadable_fields(@fields, given),
     blank: draft.blank_fields(@fields, given),
     is_dead_end: not blamed.is_empty(),
-    mistakes: blamed.map(rule => @mistake(rule, form.filled_fields(rule))),
+    mistakes: @mistakes(blamed, form, given),
     choices,
     is_complete: not for_mistakes.is_spent() and not for_choices.is_spent(),
   }
 }
 
-fn ClientRules.mistake(self, rule: Size, filled: Set<FieldId>) -> Mistake {
-  ClientRule { text, sources, messages: _ } = @describe(@derived[rule])
-  Mistake { text, sources, fields: filled.keys().sorted().map(id => @fields[id].name) }
+fn ClientRules.mistakes(self, blamed: [Size], form: Form, given: Values) -> List<Mistake> {
+  reported = @with_messages(blamed.map(rule => @describe(@derived[rule])), given)
+  List.filled_by(blamed.size, at => {
+    ClientRule { text, sources, messages } = reported[at]
+    fields = form.filled_fields(blamed[at]).keys().sorted().map(id => @fields[id].name)
+    Mistake { text, sources, fields, messages }
+  })
 }

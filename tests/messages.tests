@@ -219,3 +219,53 @@ test "a mistake in the client's messages is reported where it is" {
   expect client_error(`message a: "{fee}"`) == "1:14: fee isn't a field that's declared above"
   expect client_error(`message a: "" message a: ""`) == "1:23: a already has a message"
 }
+
+// Each reported rule's sources, and its messages.
+fn guided(
+  client: ClientRules,
+  draft: Str,
+  limit: Limit = recommended_limit,
+) -> List<(Text, List<Text>)> {
+  client.guide(values_of(draft), limit).mistakes
+    .map(each => (each.sources.join(" "), each.messages))
+}
+
+test "guidance gives the messages too, less those whose fields are blank" {
+  client = client_of(loan)
+  expect guided(client, "amount=3000,term=long")
+    == [("cap long_loans within", [too_long, too_much])]
+  expect guided(client, "amount=99.50") == [("minimum", [too_little])]
+}
+
+const mortgage = `
+  public price: number public deposit: number
+  rule loan: price - deposit <= 200000 message "{price} needs a bigger deposit."
+  rule cash: deposit <= 50000 message "{deposit} is over 50000."
+  `
+
+test "a message is left out while one of its fields is blank or unreadable" {
+  client = client_of(mortgage)
+  bigger = "300000 needs a bigger deposit."
+  expect guided(client, each("price=300000", "price=300000,deposit=12x", "price=300000,deposit= "))
+    == [("loan", [bigger]), ("cash", [])]
+  expect guided(client, "price=300000,deposit=60000")
+    == [("loan", [bigger]), ("cash", ["60000 is over 50000."])]
+}
+
+test "a rule that the known values break has its message, under any limit" {
+  rules = `
+    public x: number known seats: number
+    rule open: seats > 0 message "Sold out, with {seats} seats left."
+    `
+
+  limit = each(recommended_limit, 0)
+  expect guided(client_of(rules, "seats=0", limit), "", limit)
+    == [("open", ["Sold out, with 0 seats left."])]
+}
+
+test "a message may name a field that its rule doesn't, which isn't blamed" {
+  client = client_of(`public x: number public title: ["", dr] rule r: x > 0 message "No, {title}."`)
+  expect guided(client, "x=0") == [("r", [])]
+  expect guided(client, "x=0,title=") == [("r", ["No, ."])]
+  expect client.guide(values_of("x=0,title=dr")).mistakes.map(each => each.fields) == [["x"]]
+}
