@@ -215,3 +215,63 @@ pub fn Formula.is_true(self, world: World) -> Bool {
     :choice(a, b, c) => if a.is_true(world) { b.is_true(world) } else { c.is_true(world) }
   }
 }
+
+// A part of a message: some words as they're written and as they're shown, or a field's name.
+pub type Phrase = words(Text, Text) | value(Text)
+
+const phrases: List<Phrase> = [
+  :words(`""`, `"`),
+  :words(`{{`, `{`),
+  :words(`}}`, `}`),
+  :words("x", "x"),
+  :words(" # ", " # "),
+  :words("\r", "\r"),
+  :words("\n", "\n"),
+  :words(`\`, `\`),
+  :words("é\u{0}", "é\u{0}"),
+  :words(" message r0: ", " message r0: "),
+  :value("x"),
+  :value("y"),
+  :value("k"),
+  :value("plan"),
+  :value("region"),
+]
+
+pub fn draw_message(edit rng: Rng) -> List<Phrase> {
+  List.filled_by(rng.below(7), _ => phrases[rng.below(phrases.size)])
+}
+
+pub fn message_source(message: [Phrase]) -> Text {
+  parts = message.map(phrase => match phrase {
+    :words(written, _) => written
+    :value(name) => `{` + name + `}`
+  })
+
+  `message "` + parts.join("") + `"`
+}
+
+// Returns what the visitor is shown, unless the message needs one of the blank fields.
+pub fn shown(message: [Phrase], world: World, blank: [Text]) -> Text? {
+  var text = ""
+  for phrase in message {
+    match phrase {
+      :words(_, meant) => text += meant
+      :value(name) if blank.has(name) => return none
+      :value(name) => text += value_text(name, world)
+    }
+  }
+
+  text
+}
+
+fn value_text(name: Text, world: World) -> Text {
+  if category_names.find(name) is some(i) { return option_names[world.options[i]] }
+  sixths = world.numbers[number_names.find(name) else panic("it's a number")]
+  sign = if sixths < 0 { "-" } else { "" }
+  match sixths.abs() % unit {
+    0 => "{sixths / unit}"
+    3 => "{sign}{sixths.abs() / unit}.5"
+    2 | 4 => "{sixths / 2}/3"
+    else => "{sixths}/6"
+  }
+}

@@ -181,3 +181,18 @@ test "an else belongs to the nearest if" {
     "if x < 1 then (if y < 1 then z < 1 else z > 2)",
   )
 }
+
+const message_tokens: List<Text> = ["\"", `{`, `}`, "x", "p", " ", "é", "#", "\r", " message "]
+
+test "no message makes the parser panic, and none that it accepts has a private field" (
+  picks: List<u8>,
+) {
+  text = picks.map(pick => message_tokens[Int(pick) % message_tokens.size]).join("")
+  (fields, _, messages) = parse_rules(
+    "public x: number private p: number rule r: x > p message \"{text}\""
+  ) catch _ {
+    return
+  }
+
+  expect messages["r"].slots.all(slot => fields[slot.field].name == "x")
+}

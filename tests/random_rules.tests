@@ -2,8 +2,10 @@
 
 import json
 import random { Rng }
-import saferules { ClientRules, Rules, Values }
-import ../src/model { Formula, World, draw_formula, draw_link, unit }
+import saferules { ClientRule, ClientRules, Rules, Values }
+import ../src/model {
+  Formula, Phrase, World, draw_formula, draw_link, draw_message, message_source, unit,
+}
 import ../src/model_search { could_accept, could_still_break }
 import ./hard_rules { extras, numbered, two_lists, with_values }
 
@@ -264,5 +266,77 @@ test "guidance is the same from a split's text, even with no step to spare" (see
   least = least_guidance_limit(sent, draft)
   for limit in [least / 2, max(least - 1, 0), least] {
     expect ClientRules.parse("{sent}").guide(draft, limit) == sent.guide(draft, limit)
+  }
+}
+
+// A sample's rules again, most of them with a message.
+data Worded { rules: Rules, messages: Map<Text, List<Phrase>> }
+
+fn draw_worded(edit rng: Rng, sample: Sample) -> Worded {
+  var text = "{model.declarations}", messages = Map<Text, List<Phrase>>()
+  for name, formula in sample.formulas {
+    text += "\nrule {name}: {formula.source()} "
+    if rng.below(4) == 0 { continue }
+    messages[name] = draw_message(edit rng)
+    text += message_source(messages[name])
+  }
+
+  Worded { rules: Rules.parse(text), messages }
+}
+
+fn Worded.shown(self, names: [Text], world: World, blank: [Text] = []) -> List<Text> {
+  names.filter_map(name => model.shown(try @messages.get(name), world, blank))
+}
+
+test "the server gives the model's messages for the rules that are broken" (seed: u64) {
+  var rng = random.new(seed)
+  sample = draw_sample(edit rng)
+  worded = draw_worded(edit rng, sample)
+  for _ in 0..20 {
+    world = draw_secrets(edit rng, draw_visible(edit rng))
+    values = values_in(world)
+    broken = sample.formulas.filter((_, formula) => not formula.is_true(world)).keys()
+    expect worded.rules.check(values, values) == broken
+    expect worded.rules.messages(values, values) == worded.shown(broken, world)
+  }
+}
+
+test "the client adds the model's messages, however it got its rules, and changes nothing else" (
+  seed: u64,
+) {
+  var rng = random.new(seed)
+  sample = draw_sample(edit rng)
+  worded = draw_worded(edit rng, sample)
+  limit = if rng.below(2) == 0 { none } else { some(draw_limit(edit rng)) }
+  plain = sample.rules.split(values_in(sample.known), limit)
+  split = worded.rules.split(values_in(sample.known), limit)
+  expect split.server_checks == plain.server_checks and split.is_complete == plain.is_complete
+
+  sent = split.client
+  clients: List<ClientRules> = [
+    sent,
+    ClientRules.parse("{sent}"),
+    json.decode<ClientRules>(json.encode(sent)),
+  ]
+  for _ in 0..6 {
+    world = draw_visible(edit rng, sample.known)
+    entry = values_in(world)
+    broken = plain.client.check(entry)
+      .map(each => ClientRule { ..each, messages: worded.shown(each.sources, world) })
+
+    // Some fields are missing, and others can't be read.
+    blank = entry.keys().filter(name => name is "x" | "y" | "plan" and rng.below(3) == 0)
+    var draft = entry.filter((name, _) => not blank.has(name))
+    for name in blank {
+      if rng.below(2) == 0 { draft[name] = "?" }
+    }
+
+    steps = draw_limit(edit rng)
+    var guidance = plain.client.guide(draft, steps)
+    for edit each in guidance.mistakes { each.messages = worded.shown(each.sources, world, blank) }
+
+    for client in clients {
+      expect client.check(entry) == broken and client.guide(draft, steps) == guidance
+    }
   }
 }
