@@ -2,7 +2,7 @@
 
 pub module
 
-part src/offers, proofs/promises, proofs/guidance
+part src/offers, proofs/promises, proofs/guidance, proofs/messages
 
 import scan
 import ./src/budget { Budget }
@@ -16,7 +16,7 @@ import ./src/derive {
 import ./src/draft { Draft }
 import ./src/form { Form }
 import ./src/fraction { Fraction }
-import ./src/message { Messages, filled_in, texts_of }
+import ./src/message { Messages, filled_in, order_doesnt_show, other_facts_dont_show, texts_of }
 import ./src/mistakes { find_mistakes }
 import ./src/parser { parse_client, parse_rules }
 import ./src/point { Field, FieldId, Fields, Point, fields_with }
@@ -105,6 +105,8 @@ pub fn Rules.check(self, entry: Values, facts: Values) -> List<Text> fails BadEn
 // Returns the messages of the rules that an entry breaks, in the order that the rules were written.
 // A rule needn't have one, so only `check` says whether an entry is accepted.
 pub fn Rules.messages(self, entry: Values, facts: Values) -> List<Text> fails BadEntry | BadFact {
+  claim fails == any _, field in @fields { value_of(field, text_of(field, entry, facts)) is none }
+
   broken = @check(entry, facts)
   texts_of(filled_in(@wording, broken, @fields, entry, facts), broken)
 }
@@ -311,12 +313,20 @@ pub fn ClientRules.check(self, entry: Values) -> List<ClientRule> fails BadEntry
     same_verdicts(self, entry, whole, values_at(at))
   }
 
-  broken = @derived.filter(each => not each.condition.accepts(at))
-  @with_messages(broken.map(each => @describe(each)), entry)
+  @with_messages(@broken_at(at), entry)
+}
+
+fn ClientRules.broken_at(self, at: Point) -> List<ClientRule> {
+  @derived.filter(each => not each.condition.accepts(at)).map(each => @describe(each))
 }
 
 // Gives each rule the messages of its sources, with the values of this entry or draft in them.
 fn ClientRules.with_messages(self, rules: [ClientRule], given: Values) -> List<ClientRule> {
+  claim result.size == rules.size
+  claim every at, each in result {
+    each.text == rules[at].text and each.sources == rules[at].sources
+  }
+
   filled = filled_in(@wording, rules.flat_map(each => each.sources), @fields, given, Values())
   rules.map(each => ClientRule { ..each, messages: texts_of(filled, each.sources) })
 }
@@ -392,8 +402,34 @@ pub fn ClientRules.guide(self, given: Values, limit: Limit? = none) -> Guidance 
   var for_mistakes = Budget(limit), for_choices = Budget(limit)
   blamed = find_mistakes(form, edit for_mistakes)
   allowed = find_choices(form, edit for_choices)
-  spec is_exact = blamed.is_empty() and not for_mistakes.is_spent() and not for_choices.is_spent()
   proof form_stands_in(self, given, form)
+  choices = @offer(given, form, allowed)
+  Guidance {
+    unreadable: draft.unreadable_fields(@fields, given),
+    blank: draft.blank_fields(@fields, given),
+    is_dead_end: not blamed.is_empty(),
+    mistakes: @mistakes(blamed, form, given),
+    choices,
+    is_complete: not for_mistakes.is_spent() and not for_choices.is_spent(),
+  }
+}
+
+fn ClientRules.offer(
+  self,
+  given: Values,
+  form: Form,
+  allowed: Map<FieldId, Allowed>,
+) -> Map<Text, Choices> {
+  spec is_exact = every id, each in allowed { each.leads_on(form, id) }
+
+  proved require @is_form_of(given, form)
+  proved require every id, each in allowed { each.rules_nothing_out(form, id) }
+  claim every name, each in result {
+    @rules_no_value_out(given, name, each) and (not is_exact or @can_take_any(given, name, each))
+  }
+
+  claim every _, field in @fields { result.has(field.name) }
+
   var choices = Map<Text, Choices>()
   for id, field in @fields {
     invariant every name, each in choices {
@@ -405,14 +441,7 @@ pub fn ClientRules.guide(self, given: Values, limit: Limit? = none) -> Guidance 
     choices[field.name] = offered
   }
 
-  Guidance {
-    unreadable: draft.unreadable_fields(@fields, given),
-    blank: draft.blank_fields(@fields, given),
-    is_dead_end: not blamed.is_empty(),
-    mistakes: @mistakes(blamed, form, given),
-    choices,
-    is_complete: not for_mistakes.is_spent() and not for_choices.is_spent(),
-  }
+  choices
 }
 
 fn ClientRules.mistakes(self, blamed: [Size], form: Form, given: Values) -> List<Mistake> {

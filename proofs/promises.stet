@@ -20,6 +20,27 @@ pub proof fn private_values_make_no_difference(
   }
 
   values.other_facts_dont_matter(fields_with(rules.fields, :known), Values(), facts, other_facts)
+  prove every names: List<Text> {
+    if filled_in(rules.wording, names, fields_with(rules.fields, :known), Values(), facts) returns a
+        and filled_in(
+          rules.wording,
+          names,
+          fields_with(rules.fields, :known),
+          Values(),
+          other_facts,
+        ) returns b {
+      identical(a, b)
+    }
+  } by {
+    other_facts_dont_show(
+      rules.wording,
+      names,
+      fields_with(rules.fields, :known),
+      Values(),
+      facts,
+      other_facts,
+    )
+  }
 }
 
 // Whether some private values, with this entry and these known values, meet all of the rules.

@@ -1,6 +1,8 @@
 // What a rule tells the visitor, and how the fields' values are put into it.
 
-import ./point { FieldId, Fields }
+part proofs/message
+
+import ./point { Field, FieldId, Fields }
 import ./values { Values, text_of, value_of }
 
 // "{fee} is due" is an empty opening, and then a slot for the fee with " is due" after it. The
@@ -28,28 +30,54 @@ pub fn filled_in(
   entry: Values,
   facts: Values,
 ) -> Messages {
-  wanted = Set.of(names)
-  chosen = messages.filter((name, _) => wanted.has(name))
-
-  // A long number is slow to write, so each is written once, however many slots it's in.
-  needed = Set.of(chosen.values().flat_map(message => message.slots.map(slot => slot.field)))
-  shown = Map.of(needed.keys(), id => (id, shown_value(fields, id, entry, facts)))
-  Map.of(chosen.keys(), name => (name, chosen[name].with_values(shown)))
+  chosen = choose(messages, Set.of(names).keys())
+  fill_each(chosen, look_up(fields, named_fields(chosen), entry, facts))
 }
 
-fn shown_value(fields: Fields, id: FieldId, entry: Values, facts: Values) -> Text? {
+fn choose(messages: Messages, names: [Text]) -> List<(Text, Message)> {
+  found(names.map(name => (name, messages.get(name))))
+}
+
+fn found(looked_up: [(Text, Message?)]) -> List<(Text, Message)> {
+  looked_up.filter_map(((name, message)) => (name, try message))
+}
+
+fn named_fields(chosen: [(Text, Message)]) -> List<FieldId> {
+  Set.of(chosen.flat_map(((_, message)) => message.slots.map(slot => slot.field))).keys()
+}
+
+data Given { id: FieldId, field: Field, text: Text }
+
+fn look_up(fields: Fields, ids: [FieldId], entry: Values, facts: Values) -> List<Given?> {
+  ids.map(id => given_for(fields, id, entry, facts))
+}
+
+// The parser refuses a message that names a private field. This never reads one either, so keeping
+// them secret doesn't rest on the parser, which isn't proved.
+fn given_for(fields: Fields, id: FieldId, entry: Values, facts: Values) -> Given? {
   field = try fields.get(id)
-  given = try text_of(field, entry, facts)
-  match try value_of(field, given) {
+  if field.visibility == :private { return none }
+  Given { id, field, text: try text_of(field, entry, facts) }
+}
+
+// Writes the value for a visitor, unless it can't be read.
+fn Given.shown(self) -> Text? {
+  match try value_of(@field, @text) {
     :number(number) => "{number}"
-    :option(_) => given
+    :option(_) => @text
   }
 }
 
-fn Message.with_values(self, shown: Map<FieldId, Text?>) -> Message {
+fn fill_each(chosen: [(Text, Message)], given: [Given?]) -> Messages {
+  // A long number is slow to write, so each is written once, however many slots it's in.
+  shown = Map.of_pairs(given.filter_map(each => (try each?.id, try each?.shown())))
+  Map.of(chosen, ((name, message)) => (name, message.with_values(shown)))
+}
+
+fn Message.with_values(self, shown: Map<FieldId, Text>) -> Message {
   var filled = Message { opening: @opening }
   for slot in @slots {
-    if shown[slot.field] is some(value) {
+    if shown.get(slot.field) is some(value) {
       filled.add_words(value + slot.after)
     } else {
       filled.slots.push(slot)
