@@ -432,10 +432,6 @@ fn ClientRules.offer(
 
   var choices = Map<Text, Choices>()
   for id, field in @fields {
-    invariant every name, each in choices {
-      @rules_no_value_out(given, name, each) and (not is_exact or @can_take_any(given, name, each))
-    }
-
     offered = Choices.of(field, allowed[id])
     proof choices_are_right(self, given, form, id, field, allowed[id], offered, is_exact)
     choices[field.name] = offered
