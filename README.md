@@ -3,7 +3,8 @@
 A Stet package that derives the checks a client can run from rules that also mention private fields.
 It substitutes the values that are already known, eliminates the private fields, and keeps whatever
 the rules still imply. The client never sees a private value, and never rejects an entry that the
-server could accept. The same rules can guide a visitor while they fill in the form.
+server could accept. The same rules can guide a visitor while they fill in the form, and tell
+them what's wrong in your own words.
 
 Add it to a project with `stet add PATH/TO/THIS/FOLDER forms/saferules`. demo/main.stet is a whole
 program that uses it, which you can try with `stet run demo/main.stet`.
@@ -20,9 +21,12 @@ private limit: number
 private tier: [gold, silver]
 
 rule minimum: amount >= 100
+  message "{amount} is too little. The least is 100."
 rule within: amount + fee <= limit
+  message "With the fee of {fee}, {amount} is more than we can lend."
 rule cap: if tier is gold then limit <= 5000 else limit <= 1000
 rule long_loans: if term is long then tier is silver
+  message "A {term} term lowers what you can borrow."
 ```
 
 ```stet
@@ -39,6 +43,9 @@ fn main() {
   entry: Values = Map.of_pairs([("amount", "3000"), ("term", "short")])
   Console.print("{ClientRules.parse(sent).check(entry).size}")  // 0, since some limit would allow it
   Console.print("{rules.check(entry, facts)}")  // ["within"]
+  for message in rules.messages(entry, facts) {
+    Console.print(message)  // With the fee of 24.5, 3000 is more than we can lend.
+  }
 }
 ```
 
@@ -50,7 +57,12 @@ public term: [short, long]
 from minimum: amount >= 100
 from cap, within: amount <= 4975.5
 from cap, long_loans, within: if term is long then amount <= 975.5
+message minimum: "{amount} is too little. The least is 100."
+message within: "With the fee of 24.5, {amount} is more than we can lend."
+message long_loans: "A {term} term lowers what you can borrow."
 ```
+
+Without the messages, it's just the first five lines.
 
 ## Calls
 
@@ -59,18 +71,46 @@ from cap, long_loans, within: if term is long then amount <= 975.5
 | `Rules.parse(text)` | The full rules. It fails with a `ParseError`, which has a line and a column. |
 | `rules.split(facts)`, `rules.split(facts, limit)` | `client`, the rules to send; `server_checks`, the names of the rules that an entry could still break after passing those; and `is_complete`, which is false if the limit cut it short. |
 | `"{client}"`, `ClientRules.parse(text)` | The client's rules as text, and back. They can also be part of a JSON message. |
-| `client.rules()` | Each client rule's `text` and `sources`. |
-| `client.check(entry)` | The client rules that an entry breaks. |
+| `client.rules()` | Each client rule's `text` and `sources`. Its `messages` are empty here. |
+| `client.check(entry)` | The client rules that an entry breaks, each with its `messages`. |
 | `client.guide(draft)`, `client.guide(draft, limit)` | What to tell a visitor who hasn't finished, as described below. |
 | `rules.check(entry, facts)` | The names of the original rules that it breaks. |
+| `rules.messages(entry, facts)` | The messages of those rules, in the order that the rules were written. It fails as `rules.check` does. |
 
 An entry has the public values, and the facts have the known and private ones. Both are maps of text,
 and a number is written as in `12`, `-0.25` or `1/3`. A value that's missing or unreadable fails with
 `BadEntry`, which you can show to the visitor, or with `BadFact`, which is only for your log.
 
 **Always call `rules.check` on the server,** since a visitor can skip the client. Its answer does
-depend on private values, so show no more of it than you mean to. Rule names, known values and the
-numbers written in rules can all reach the client, so make a secret threshold a private field.
+depend on private values, so show no more of it than you mean to. Rule names, messages, known values and
+the numbers written in rules can all reach the client, so make a secret threshold a private field.
+
+## Messages
+
+A rule may end with `message` and one quoted text. In it, `{name}` stands for the value of a public or
+known field that's declared above, `{{` and `}}` stand for braces, and `""` for a quote. Any other
+brace or name is a `ParseError`. **That includes a private field,** since the visitor would see it.
+
+An option is put in exactly as it's spelled. A number is written as a range's end is, so `24.50`
+becomes `24.5`, and `2/6` becomes `1/3`.
+
+Each rule that `client.check` or `client.guide` reports has the messages of its sources, in the
+sources' order, which is alphabetical. On the loan above, `cap` has none:
+
+```stet
+entry: Values = Map.of_pairs([("amount", "3000"), ("term", "long")])
+expect client.check(entry)[0].messages == [
+  "A long term lowers what you can borrow.",
+  "With the fee of 24.5, 3000 is more than we can lend.",
+]
+```
+
+- A message that lacks a value is left out, as when a draft's field is blank or unreadable. So a
+  broken rule may have no messages, and an empty list of them doesn't mean that an entry passes.
+- The client only knows that a rule's sources can't all be met, so it gives the messages of them all.
+  The server gives just those of the rules that are broken, which tells the visitor which those are.
+- A message is sent to the client if its rule is a source of some client rule, even if that rule is
+  about private fields alone. Messages are plain text, so escape them before you put them in HTML.
 
 ## Guiding a form
 
@@ -95,7 +135,7 @@ long then amount <= 975.5`, with the fields `amount` and `term`. The choices sho
 | `blank` | The fields that are missing, empty or only spaces, unless that text is one of their options. |
 | `unreadable` | A `BadEntry` for each other field that can't be read. Those are then treated as blank. |
 | `is_dead_end` | Whether no way of filling the blanks passes the client's rules. |
-| `mistakes` | The client rules to blame, in their order. Each has its `text`, its `sources` and the filled `fields` that it mentions. |
+| `mistakes` | The client rules to blame, in their order. Each has its `text`, its `sources`, their `messages` and the filled `fields` that it mentions. |
 | `choices` | For every field, blank or filled, its `:options` or its `:ranges`. |
 | `is_complete` | False if the limit cut it short. |
 
@@ -155,6 +195,7 @@ Declare each field above the rules that use it. Line breaks don't matter, and `#
 | One that the server has, and may reveal | `known city: [paris, "New York"]` |
 | One that it mustn't reveal | `private tier: [gold, silver]` |
 | A rule | `rule minimum: amount >= 100` |
+| A rule with a message | `rule minimum: amount >= 100 message "{amount} is too little."` |
 | A category condition | `tier is gold`, `tier is not gold`, `tier in [gold, silver]`, `city not in [paris]` |
 | A comparison, by `<`, `<=`, `=`, `!=`, `>=` or `>` | `0 < amount <= 2/3 * (limit - fee) + 0.5` |
 | A combination | `not a`, `a and b`, `a or b`, `if a then b`, `if a then b else c`, `(a)`, `true`, `false` |
@@ -179,7 +220,8 @@ calls return. The first five also cover a client that read its rules from a spli
 - A client rule names only original rules. Unless it's the lone rule `false`, those are linked by
   the private fields that they share, directly or through other rules. So a rule without private
   fields is otherwise only named alone. The proof doesn't say that every named rule was needed.
-- A split with a given limit, or none, is the same whatever the private values are.
+- A split with a given limit, or none, is the same whatever the private values are. That includes its
+  messages.
 - `rules.check` names just the rules that are broken. It takes the public values from the entry, and
   the others from the facts alone.
 - `client.check` lists the sources of just the client rules that are broken.
@@ -197,18 +239,30 @@ These are **proved** of `client.guide`, for all client rules, drafts and limits,
   other blanks pass the client's rules.
 - Every field has an entry in `choices`, and guidance without a limit is complete.
 
+These are **proved** of messages, whenever the calls return (proofs/messages.stet):
+- Rules that differ only in their messages get the same answer from `rules.check`. Their splits, the
+  rules that their clients report, and their guidance differ only in messages too.
+- The server's messages show nothing of the private values but which rules are broken. Facts with the
+  same known values that break the same rules give the same messages.
+- For the same reported rules and the same entry or draft, a client that read a split's text gives the
+  same messages as the split's own client. That it reports the same rules, in the same order, is only
+  tested.
+- `rules.messages` fails just when a value can't be read.
+
 The proofs start from the rules as `Rules.parse` read them, and from each value as it was read.
 
 These are **checked on every call** of `split`, by checks that are themselves proved. If a bug broke
 either, it would panic instead of returning the rules.
-- The client's rules mention only public fields.
-- Their text can be read back, as rules that have the same sources and reject the same entries. The
-  writer and the reader aren't proved, so this is what carries the proofs over to the text. It only
-  speaks for a client with the same version of this package.
+- The client's rules and messages mention only public fields.
+- Their text can be read back, as rules that have the same sources and messages and reject the same
+  entries. The writer and the reader aren't proved, so this is what carries the proofs over to the
+  text. It only speaks for a client with the same version of this package.
 
 It's also checked on every call of `guide` that each range's end reads back as the same number.
 
 These are **only tested**:
+- What each message says, which ones are given and in what order, and which are refused.
+  tests/random_rules.tests compares random messages with a separate model, on the server and the client.
 - Which fields guidance lists as blank or unreadable, which rules it reports and with which fields,
   and that it reports those without a blank field under any limit. tests/random_drafts.tests compares
   random drafts with a separate model.
@@ -226,7 +280,8 @@ These are **only tested**:
   a limit to be cut short.
 - A set of rules that splits completely on its own keeps its rejections beside hard ones.
 - Reading a rule gives at most as many tests as it has bytes, and as many again for each `else`.
-- The client's rules come through JSON unchanged, and a `ClientRule`'s `text` describes its rule.
+- The client's rules and messages come through JSON unchanged, and a `ClientRule`'s `text` describes
+  its rule.
 - If the result is **complete**, no client rule is implied by the others.
 - The rule `false` doesn't mix sets of rules that share no field, and a rule that comes from one row
   of a table of prices names no other row.
@@ -266,3 +321,6 @@ as 4 s for 2,000 branches. A split's limit doesn't cut that short, or the work t
 just to write out the rules and read them back, though neither grows exponentially. So don't read or
 split rules from someone you don't trust without limits on CPU and memory. Limit the size of an
 entry too, since 100 KB of fractions can take 0.2 s to check, and 1 MB takes seconds.
+
+Messages take none of a limit, and aren't cut short by one. A number that they show is written once
+for each call, which takes up to 0.15 s for 100 KB of digits, and 9 s for 1 MB.

@@ -24,11 +24,13 @@ fn main() {
 
     if rejections.first() is some(broken) {
       Console.print("{amount}: the client needs {broken.text}")
+      for message in broken.messages { Console.print("  {message}") }
       continue
     }
 
     // Back on the server, which checks every rule, since a visitor can skip the client's.
     is_accepted = rules.check(entry, facts).is_empty()
     Console.print("{amount}: the server {if is_accepted { "accepts" } else { "refuses" }} it")
+    for message in rules.messages(entry, facts) { Console.print("  {message}") }
   }
 }

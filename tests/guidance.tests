@@ -91,11 +91,21 @@ test "a dead end reports the rule that's broken, with its filled fields" {
       text: "if term is long then amount <= 975.5",
       sources: ["cap", "long_loans", "within"],
       fields: ["amount", "term"],
+      messages: [
+        "A long term lowers what you can borrow.",
+        "With the fee of 24.5, 3000 is more than we can lend.",
+      ],
     },
   ]
 
-  expect guide(loan, "amount=6000").mistakes
-    == [Mistake { text: "amount <= 4975.5", sources: ["cap", "within"], fields: ["amount"] }]
+  expect guide(loan, "amount=6000").mistakes == [
+    Mistake {
+      text: "amount <= 4975.5",
+      sources: ["cap", "within"],
+      fields: ["amount"],
+      messages: ["With the fee of 24.5, 6000 is more than we can lend."],
+    },
+  ]
 }
 
 const mortgage = """

@@ -5,21 +5,7 @@ import saferules {
   BadEntry, BadFact, ClientRule, ClientRules, Limit, Rules, Values, recommended_limit,
 }
 
-const loan = `
-  public amount: number
-  public term: [short, long]
-  known fee: number
-  private limit: number
-  private tier: [gold, silver]
-
-  rule minimum: amount >= 100 message "{amount} is too little. The least is 100."
-  rule within: amount + fee <= limit
-    message "With the fee of {fee}, {amount} is more than we can lend."
-  rule cap: if tier is gold then limit <= 5000 else limit <= 1000
-  rule long_loans: if term is long then tier is silver
-    message "A {term} term lowers what you can borrow."
-  `
-
+const loan: Str = embed "../demo/loan.rules"
 const loan_facts = "fee=24.50,limit=2000,tier=gold"
 const too_little = "99.5 is too little. The least is 100."
 const too_much = "With the fee of 24.5, 3000 is more than we can lend."
