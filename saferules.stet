@@ -414,6 +414,7 @@ pub fn ClientRules.guide(self, given: Values, limit: Limit? = none) -> Guidance 
   }
 }
 
+// Writes each field's choices, under its name.
 fn ClientRules.offer(
   self,
   given: Values,

@@ -34,6 +34,8 @@ pub fn filled_in(
   fill_each(chosen, look_up(fields, named_fields(chosen), entry, facts))
 }
 
+// This and `look_up` use `map`, since the prover can compare two of those, but not two
+// `filter_map`s.
 fn choose(messages: Messages, names: [Text]) -> List<(Text, Message)> {
   found(names.map(name => (name, messages.get(name))))
 }
