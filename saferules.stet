@@ -321,12 +321,17 @@ fn ClientRules.broken_at(self, at: Point) -> List<ClientRule> {
 }
 
 // Gives each rule the messages of its sources, with the values of this entry or draft in them.
-fn ClientRules.with_messages(self, rules: [ClientRule], given: Values) -> List<ClientRule> {
-  claim result.size == rules.size
+fn ClientRules.with_messages(
+  self,
+  take rules: List<ClientRule>,
+  given: Values,
+) -> List<ClientRule> {
+  claim result.size == (old rules).size
   claim every at, each in result {
-    each.text == rules[at].text and each.sources == rules[at].sources
+    each.text == (old rules)[at].text and each.sources == (old rules)[at].sources
   }
 
+  if @wording.is_empty() { return rules }
   filled = filled_in(@wording, rules.flat_map(each => each.sources), @fields, given, Values())
   rules.map(each => ClientRule { ..each, messages: texts_of(filled, each.sources) })
 }

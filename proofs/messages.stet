@@ -81,7 +81,7 @@ pub proof fn messages_show_no_private_value(
 pub proof fn received_messages_are_the_same(
   sent: ClientRules,
   received: ClientRules,
-  rules: [ClientRule],
+  rules: List<ClientRule>,
   given: Values,
 ) {
   require received.is_equivalent_to(sent)
