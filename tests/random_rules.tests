@@ -304,6 +304,7 @@ test "the server gives the model's messages for the rules that are broken" (seed
 test "the client adds the model's messages, however it got its rules, and changes nothing else" (
   seed: u64,
 ) {
+  set_time_limit(120s)
   var rng = random.new(seed)
   sample = draw_sample(edit rng)
   worded = draw_worded(edit rng, sample)
