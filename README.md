@@ -205,8 +205,15 @@ divided by a field. Inside a quoted option, write `""` for a quote.
 
 ## What's proved
 
-These are **proved** of the public calls, for all rules, limits and readable values, whenever the
-calls return. The first five also cover a client that read its rules from a split's text (proved.stet).
+The proofs cover all rules and limits, but they share three gaps:
+- They start from the rules and values as they were read. Reading is only tested, and that includes
+  which fields are private, and that adding a message doesn't change how its rule is read.
+- They're about calls that return. That a call finishes, and doesn't panic, is only tested.
+- They'd let any split or guidance that has a limit be cut short. So a promise that needs a
+  **complete** result is only sure to apply without a limit, or when `is_complete` is true.
+
+These are **proved** of splits and checks, for values that can be read. The first five also cover a
+client that read its rules from a split's text (proved.stet).
 - The client never rejects an entry that the server accepts.
 - If a client rule rejects an entry, then so does one of the original rules that it names.
 - If the result is **complete**, the client accepts an entry only if some private values would meet
@@ -217,19 +224,19 @@ calls return. The first five also cover a client that read its rules from a spli
 - If the result is **complete**, each of those is needed: some entry passes the client and, for some
   private values, breaks that rule.
 - A split without a limit is complete.
-- A client rule names only original rules. Unless it's the lone rule `false`, those are linked by
-  the private fields that they share, directly or through other rules. So a rule without private
-  fields is otherwise only named alone. The proof doesn't say that every named rule was needed.
+- A client rule names only original rules. If it names several, they're linked by the private fields
+  that they share, directly or through other rules, unless the client's only rule is `false`. The
+  proof doesn't say that every named rule was needed.
 - A split with a given limit, or none, is the same whatever the private values are. That includes its
   messages.
 - `rules.check` names just the rules that are broken. It takes the public values from the entry, and
   the others from the facts alone.
 - `client.check` lists the sources of just the client rules that are broken.
 
-It's also proved that both checks fail just when a value can't be read, and then name such a field.
-`BadEntry` only names a public one, and `rules.check` never gives `BadFact` for one of those.
+It's also proved that both checks fail just when a value can't be read, and then name such a field:
+a public one in a `BadEntry`, and a known or private one in a `BadFact`.
 
-These are **proved** of `client.guide`, for all client rules, drafts and limits, whenever it returns:
+These are **proved** of `client.guide`, for all client rules and drafts:
 - If an entry passes the client's rules, no draft made from its values is a dead end, and each of its
   values is among that field's choices. The same goes for an entry that the server accepts, with the
   client of any split, even one that was read from text (proved.stet).
@@ -239,17 +246,16 @@ These are **proved** of `client.guide`, for all client rules, drafts and limits,
   other blanks pass the client's rules.
 - Every field has an entry in `choices`, and guidance without a limit is complete.
 
-These are **proved** of messages, whenever the calls return (proofs/messages.stet):
+These are **proved** of messages (proofs/messages.stet):
 - Rules that differ only in their messages get the same answer from `rules.check`. Their splits, the
   rules that their clients report, and their guidance differ only in messages too.
 - The server's messages show nothing of the private values but which rules are broken. Facts with the
   same known values that break the same rules give the same messages.
-- For the same reported rules and the same entry or draft, a client that read a split's text gives the
-  same messages as the split's own client. That it reports the same rules, in the same order, is only
-  tested.
-- `rules.messages` fails just when a value can't be read.
-
-The proofs start from the rules as `Rules.parse` read them, and from each value as it was read.
+- Sending a split as text doesn't change the messages that are filled in for a given rule and entry
+  or draft. That the client's check and guidance then report the same rules, with those messages and
+  in the same order, is only tested.
+- `rules.messages` fails just when a value can't be read. That it gives the same `BadEntry` or
+  `BadFact` as `rules.check` is only tested.
 
 These are **checked on every call** of `split`, by checks that are themselves proved. If a bug broke
 either, it would panic instead of returning the rules.
@@ -258,7 +264,8 @@ either, it would panic instead of returning the rules.
   entries. The writer and the reader aren't proved, so this is what carries the proofs over to the
   text. It only speaks for a client with the same version of this package.
 
-It's also checked on every call of `guide` that each range's end reads back as the same number.
+Two more things are checked as they happen, and would panic if they were wrong: the arithmetic that
+shows that some comparisons can't all be met, and that each range's end reads back as the same number.
 
 These are **only tested**:
 - What each message says, which ones are given and in what order, and which are refused.
@@ -275,9 +282,9 @@ These are **only tested**:
 - A split finishes, and doesn't panic. test/deep_rules.stet tries that at the limit on nesting, and
   tests/long_lists.tests on rules with many alternatives.
 - A limit keeps a split's time and text small. tests/hard_rules.stet has rules that are hard for each
-  part of it, and test/prompt_splits.stet times them. Memory was only measured by hand.
-- Easy rules split completely under the recommended limit. The proofs would allow any split that has
-  a limit to be cut short.
+  part of it, and test/prompt_splits.stet times them. Memory was only measured by hand. **It doesn't
+  hold for a long `else if` chain,** where 600 rows can take minutes and send megabytes (REVIEWS.md).
+- Easy rules split completely under the recommended limit.
 - A set of rules that splits completely on its own keeps its rejections beside hard ones.
 - Reading a rule gives at most as many tests as it has bytes, and as many again for each `else`.
 - The client's rules and messages come through JSON unchanged, and a `ClientRule`'s `text` describes
