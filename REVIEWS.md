@@ -72,3 +72,70 @@ Each of these is allowed by README.md or NOTES.md, or isn't ruled out, but could
 - **Guidance can take seconds on a keystroke.** With n rules such as `if zip is z7 then weight <= 17`,
   one for each option, and only a weight that's too much for them all, it takes 1 s for 1,000 rules and
   4 s for 4,000, under the recommended limit. README.md's slowest form takes 0.5 s.
+
+## 2027-01-09, at b7b96ed
+
+I looked where the review above didn't, again from a program that isn't committed. Its bugs are still
+open, since the code hasn't changed. These found no wrong answer and no panic:
+- I compared 64,000 random sets of rules with an exact model of my own: whether a client rule follows
+  from its sources or from the other client rules, `server_checks`, which rules guidance blames and
+  whether one could be spared, and each field's choices at and beside the ends of its ranges.
+- I sent 518,000 larger sets as text under small limits, and 7,800 rules that nest up to 480 times.
+  Those that were read gave the same text and guidance afterwards.
+- For rule 9 in NOTES.md, I put 73,000 sets beside a hard one, each under about the least limit that
+  it needs on its own. None lost a rejection.
+- I built the caller as JavaScript, and gave it the deepest rules and forms of up to 3,000 rules. Its
+  answers were the same, and it didn't run out of stack.
+- I ran README.md's example in a new project, after `stet add`.
+
+I also timed 23,000 random tables of 30 to 3,000 rows. Each that took over 8 s to split had thousands
+of known fields in one rule, which led to the bug.
+
+### Bug
+
+**1. A rule with many known fields takes minutes to split, whatever the limit.** There are the public
+numbers `weight` and `price`. For each i from 1 to n, there's a known number `ki`, with the value 10i,
+and a row in one rule:
+
+```
+rule rate: if weight < k1 then price >= 1
+  else if weight < k2 then price >= 2
+  else if …  # if weight < ki then price >= i
+```
+
+It needs no `else`, though it then takes more rows. With the same known fields, a public number
+`count`, and a public `item` with the options `o1` to `on`:
+
+```
+rule stock: item is o1 and count <= k1 or item is o2 and count <= k2 or …
+```
+
+| Rule | Rows | `split(facts, recommended_limit)` | The same, with `10`, `20`, … written for `k1`, `k2`, … |
+|-|-|-|-|
+| `rate` | 400 | 9 s | 0.04 s |
+| `rate` | 800 (46 KB) | 95 s | 0.05 s |
+| `stock` | 2,500 | 10 s | 0.13 s |
+| `stock` | 5,000 (310 KB) | 65 s | 0.4 s |
+
+It should take about as long as it does with the numbers written in, since the client gets the same
+text either way, to the byte. README.md says that a limit keeps a split's time small, and a server has
+to split again whenever a known value changes. A limit of 0 is no quicker: 93 s for 800 rows of `rate`,
+and 74 s for 5,000 of `stock`.
+
+This differs from bug 1 above, which a split without a limit escapes, and which swells the client's
+text. Here 800 rows of `rate` take 98 s without a limit too, and the text stays small. README.md's
+warning about `else if` chains doesn't cover `stock`, and its list of slow rules has neither.
+
+### For the owner to decide
+
+Neither of these breaks a promise, but README.md wouldn't lead a user to expect them.
+- **The recommended limit cuts guidance short on two ordinary lists.** Take the public categories
+  `country` and `city`, with a rule for each country, as in `if country is o3 then city in [c180, …]`.
+  With 50 countries of 60 cities each, choosing a country leaves 1,510 cities on offer, and not 60.
+  Guidance gives up after 0.02 s, and the exact answer takes 0.04 s without a limit. With just 20
+  countries of 25 cities, choosing a city leaves all 20 countries on offer if `city` is declared first,
+  and only the right one if `country` is. Guidance does say that it isn't complete. README.md's list
+  of where choices are cut short has nothing about options.
+- **Guidance is about ten times slower in JavaScript,** where a page may run it. With 600 rules such as
+  `x7 != m`, all about public numbers, an empty draft takes 1 s on Node under the recommended limit,
+  and 0.09 s natively. README.md doesn't say which kind of build its times are for.
