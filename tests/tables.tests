@@ -1,0 +1,40 @@
+// Splits long tables, and has a client read them back. test/prompt_tables.stet times them.
+
+import saferules { ClientRules, Limit, Rules, Values, recommended_limit }
+import ./table_rules { bands, plans }
+
+// Reads "a=1,b=2".
+fn values_of(text: Str) -> Values {
+  var all = Values()
+  for pair in text.split(',') {
+    if pair.cut('=') is (name, some(value)) { all[name] = value }
+  }
+
+  all
+}
+
+fn client_of(text: Str, limit: Limit, facts: Values = Values()) -> ClientRules {
+  split = Rules.parse(text).split(facts, limit)
+  sent = "{split.client}"
+  expect sent.size < 300_000 and split.server_checks == []
+  ClientRules.parse(sent)
+}
+
+fn rejections(client: ClientRules, entry: Str) -> List<List<Text>> {
+  client.check(values_of(entry)).map(each => each.sources)
+}
+
+test "600 bands are sent in little text, and enforced" {
+  client = client_of(bands(), each(recommended_limit, 0))
+  expect rejections(client, "weight=5995,price=608") == [["rate"]]
+  expect rejections(client, "weight=5995,price=609") == []
+  expect rejections(client, "weight=6000,price=0") == []
+}
+
+test "so are 120 countries with 5 plans each" {
+  client = client_of(plans(), each(recommended_limit, 0))
+  expect rejections(client, "country=c7,plan=p2,price=46") == [["rate"]]
+  expect rejections(client, "country=c7,plan=p2,price=47") == []
+  expect rejections(client, "country=c120,plan=p5,price=219") == [["rate"]]
+  expect rejections(client, "country=c120,plan=p5,price=220") == []
+}
