@@ -1,5 +1,7 @@
 // Long tables and lists, for tests and scripts.
 
+import saferules { Values }
+
 // Lists options, as in "[c1, c2, c3]".
 pub fn options(prefix: Str, first: Int, count: Size) -> Text {
   "[{List.filled_by(count, i => "{prefix}{first + i}").join(", ")}]"
@@ -22,4 +24,63 @@ pub fn plans() -> Text {
     public country: {options("c", 1, 120)} public plan: {options("p", 1, 5)} public price: number
     rule rate: {rows.join(" else ")}
     """
+}
+
+// An entry for a table whose rows have these shapes.
+pub data Parcel { weight: Int, size: Int, country: Int, plan: Int, price: Int }
+
+// Some of these exclude the earlier rows, some merge with them, and some do neither.
+pub type Shape = band | threshold | corner | stair | slope | either_side | country | plan | tier
+
+// The mark goes before each limit. It's "k" to use a known field, or "" to write the number in.
+pub fn Shape.premise(self, n: Int, mark: Str) -> Text {
+  match self {
+    :band => "{mark}{n} <= weight < {mark}{n + 1}"
+    :threshold => "weight < {mark}{n}"
+    :corner => "weight < {mark}{n} and size <= {mark}{n}"
+    :stair => "weight < {mark}{n} and size + {mark}{n} < 200"
+    :slope => "weight + {n} * size < {n} * {mark}{n}"
+    :either_side => "weight = {mark}{n} or size = {mark}{n}"
+    :country => "country is c{n}"
+    :plan => "country is c{n / 5} and plan is p{n % 5}"
+    :tier => "plan is not p{n % 5} and weight <= {mark}{n}"
+  }
+}
+
+pub fn Shape.applies(self, n: Int, parcel: Parcel) -> Bool {
+  Parcel { weight, size, country, plan, .. } = parcel
+  match self {
+    :band => weight == n
+    :threshold => weight < n
+    :corner => weight < n and size <= n
+    :stair => weight < n and size + n < 200
+    :slope => weight + n * size < n * n
+    :either_side => weight == n or size == n
+    :country => country == n
+    :plan => country == n / 5 and plan == n % 5
+    :tier => plan != n % 5 and weight <= n
+  }
+}
+
+// Declares a parcel's fields, for rows whose numbers are below the count.
+pub fn parcel_fields(count: Size) -> Text {
+  """
+    public weight: number public size: number public price: number
+    public country: {options("c", 0, count)} public plan: {options("p", 0, 5)}
+    """
+}
+
+// Declares the known fields k0 to k{last}.
+pub fn known_fields(last: Size) -> Text {
+  List.filled_by(last + 1, n => "known k{n}: number").join(" ")
+}
+
+// Gives each of those its own number, times the factor.
+pub fn known_values(last: Size, factor: Int = 1) -> Values {
+  Map.of_pairs(List.filled_by(last + 1, n => ("k{n}", "{factor * n}")))
+}
+
+// Rows of one shape. Row n needs a price of n.
+pub fn Shape.rows(self, count: Size, mark: Str = "") -> Text {
+  List.filled_by(count, n => "if {@premise(n, mark)} then price >= {n}").join(" else ")
 }
