@@ -130,17 +130,17 @@ pub fn join(joiner: Joiner, take conditions: List<Condition>) -> Condition {
       group_holds(joiner, parts, point) == group_holds(joiner, (old conditions)[..at], point)
     }
 
-    match condition {
+    match take condition {
       :group(inner, nested) if inner == joiner => add_parts(joiner, edit parts, nested)
       :group(inner, []) => return :group(inner, [])
-      else => add_part(joiner, edit parts, condition)
+      single => add_part(joiner, edit parts, single)
     }
   }
 
   if parts.size == 1 { parts.remove(0) } else { :group(joiner, parts) }
 }
 
-fn add_parts(joiner: Joiner, edit parts: List<Condition>, more: [Condition]) {
+fn add_parts(joiner: Joiner, edit parts: List<Condition>, take more: List<Condition>) {
   claim every point: Valuation {
     group_holds(joiner, parts, point) == group_holds(joiner, old parts + more, point)
   }
@@ -149,7 +149,13 @@ fn add_parts(joiner: Joiner, edit parts: List<Condition>, more: [Condition]) {
     if all_lack(old parts, mention) and all_lack(more, mention) { all_lack(parts, mention) }
   }
 
-  for part in more { add_part(joiner, edit parts, part) }
+  // The parts of one group have already been merged with each other.
+  if parts.is_empty() {
+    parts = more
+    return
+  }
+
+  for part in take more { add_part(joiner, edit parts, part) }
 }
 
 fn add_part(joiner: Joiner, edit parts: List<Condition>, take part: Condition) {
@@ -161,6 +167,8 @@ fn add_part(joiner: Joiner, edit parts: List<Condition>, take part: Condition) {
     if all_lack(old parts, mention) and (old part).lacks(mention) { all_lack(parts, mention) }
   }
 
+  // Only tests merge.
+  if part is :group(_, _) { return parts.push(part) }
   for at in 0..parts.size {
     if merged(joiner, parts[at], part) is some(single) {
       parts[at] = single

@@ -34,6 +34,12 @@ test "a group inside one of its own kind is flattened" {
   expect both(either(a, b), c) == :group(:all, [:group(:any, [a, b]), c])
 }
 
+test "its tests still merge with those before and after it" {
+  (wide, narrow, other) = (member(0, [0, 1]), member(0, [1]), member(1, [1]))
+  expect both(both(wide, other), narrow) == :group(:all, [narrow, other])
+  expect both(narrow, both(other, wide)) == :group(:all, [narrow, other])
+}
+
 test "a negation accepts just what the condition doesn't" (a: Small, b: Small, c: Small) {
   condition = both(either(member(0, [1]), member(1, [0, 2])), member(2, [1], is_negated: true))
   point = Point { options: Map.of_pairs([(0, Size(a)), (1, Size(b)), (2, Size(c))]) }
