@@ -7,6 +7,7 @@ import ./budget { Budget, Limit }
 import ./condition { Condition, constant, ignored_fields_dont_matter, without_empty_tests }
 import ./eliminate_category { without_category }
 import ./eliminate_number { without_number }
+import ./gather { gathered }
 import ./point { FieldId, Fields, Mention, Point, fields_with }
 import ./rule {
   Derived, Rule, Scenario, adds_nothing, all_accept, all_right, entails, joined, loses_nothing,
@@ -269,11 +270,9 @@ fn without_private(fields: Fields, rules: [Rule], limit: Limit?) -> Derivation {
 
   client_rules = merged_by_sources(public)
   server_checks = undecided(solver, edit budget, rules, client_rules)
-  Derivation {
-    client_rules: writable(readable(client_rules)),
-    server_checks,
-    is_complete: lost_nothing and not budget.is_spent(),
-  }
+  is_complete = lost_nothing and not budget.is_spent()
+  to_send = if is_complete { client_rules } else { compact(client_rules) }
+  Derivation { client_rules: writable(readable(to_send)), server_checks, is_complete }
 }
 
 // Replaces the pieces that mention these private fields with what they imply about the others. If
@@ -552,6 +551,21 @@ fn merged_by_sources(pieces: [Derived]) -> List<Derived> {
   }
 
   merged
+}
+
+// Keeps the rows of a table from each repeating the premises before them.
+fn compact(rules: [Derived]) -> List<Derived> {
+  claim every point: Valuation { all_accept(result, point) == all_accept(rules, point) }
+  claim every scenario: Scenario {
+    if all_right(rules, scenario) { all_right(result, scenario) }
+  }
+
+  claim adds_nothing(rules, result)
+  claim every divide: Divide {
+    if divide.splits_sources_of(rules) { divide.splits_sources_of(result) }
+  }
+
+  rules.map(each => Derived { ..each, condition: gathered(each.condition) })
 }
 
 // Makes each rule shallow enough for a client to read.
