@@ -23,7 +23,7 @@ These hold with any limit, or none. A split or guidance without a limit is alway
 9. In a split, each set of rules that shares no private field with the rest gets the whole limit. So
    if it splits completely on its own under some limit, it keeps all of its rejections under that limit.
 10. Under a given limit, no rules make the time, memory or text of a split or of guidance grow
-    exponentially.
+    exponentially. An `else if` table that's cut short is sent in text of its own order of size.
 11. Guidance never rules out an entry that the server could accept. No draft made from its values is
     a dead end, and each of its values is among that field's choices.
 12. If guidance is complete and finds no dead end, then after taking any one choice, the draft can
@@ -64,6 +64,10 @@ These hold with any limit, or none. A split or guidance without a limit is alway
 - A name is ASCII letters, digits and `_`, and no two rules or fields can share one.
 - Text that's nested more than 500 levels deep is refused, to protect the stack. That goes for the
   client's text too. An `else if` doesn't add a level.
+- An `else if` table of more than 32 rows may be sent without the earlier premises that a row plainly
+  excludes, or with many rows sharing one copy of them. That goes for one in client text that was
+  written by hand too. A split that's cut short may have the rows of a shorter table share them.
+- A long table that mentions a private field can lose its public rows too, if its set is cut short.
 - Each `else` repeats the premises before it. An `if` with an `else` is refused if other `else`s inside
   its premises give those more tests than it has bytes of text, as about eight nested levels do.
 - A client rule with more than 300 levels of `and` and `or` is rearranged to have fewer, whether it

@@ -282,8 +282,9 @@ These are **only tested**:
 - A split finishes, and doesn't panic. test/deep_rules.stet tries that at the limit on nesting, and
   tests/long_lists.tests on rules with many alternatives.
 - A limit keeps a split's time and text small. tests/hard_rules.stet has rules that are hard for each
-  part of it, and test/prompt_splits.stet times them. Memory was only measured by hand. **It doesn't
-  hold for a long `else if` chain,** where 600 rows can take minutes and send megabytes (REVIEWS.md).
+  part of it, and test/prompt_splits.stet times them. Memory was only measured by hand.
+- That goes for long `else if` tables too. tests/random_tables.tests compares tables of many shapes
+  with a plain lookup and bounds their text, and test/prompt_tables.stet times 2,000 rows of each.
 - Easy rules split completely under the recommended limit.
 - A set of rules that splits completely on its own keeps its rejections beside hard ones.
 - Reading a rule gives at most as many tests as it has bytes, and as many again for each `else`.
@@ -323,11 +324,15 @@ limit, the hardest forms that were tried take 0.1 to 0.5 s. Choices are cut shor
 numbers in one sum or chain, 70 bands, or six amounts that are each all or nothing and make up a
 total. They can be cut short by a value with thousands of digits too.
 
-Reading an `else if` chain takes time and memory that can grow with the square of its length, such
-as 4 s for 2,000 branches. A split's limit doesn't cut that short, or the work that a split needs
-just to write out the rules and read them back, though neither grows exponentially. So don't read or
-split rules from someone you don't trust without limits on CPU and memory. Limit the size of an
-entry too, since 100 KB of fractions can take 0.2 s to check, and 1 MB takes seconds.
+Under a limit, an `else if` table of 600 rows splits in about 0.1 s, and one of 2,000 in 0.1 to 1.2 s.
+If its rows exclude each other, as bands do, the client's text is about as long as the table's. If
+they overlap, it's usually 3 or 4 times as long. It can be 15 times, for about 100 rows of mixed kinds.
+
+Reading a table or a list, setting it out for a split, and writing the client's rules and reading
+them back all take time that can grow with the square of its length. A split's limit doesn't cut
+those short, though none grows exponentially. So don't read or split rules from someone you don't
+trust without limits on CPU and memory. Limit the size of an entry too, since 100 KB of fractions can
+take 0.2 s to check, and 1 MB takes seconds.
 
 Messages take none of a limit, and aren't cut short by one. A number that they show is written once
 for each call, which takes up to 0.15 s for 100 KB of digits, and 9 s for 1 MB.

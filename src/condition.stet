@@ -11,6 +11,15 @@ pub fn Membership.allows(self, option: Size) -> Bool { @options.has(option) != @
 
 fn Membership.negated(self) -> Membership { Membership { ..self, is_negated: not @is_negated } }
 
+pub fn Membership.is_subset_of(self, other: Membership) -> Bool {
+  claim every option: Size {
+    if result and @allows(option) { other.allows(option) }
+  }
+
+  if @is_negated { return other.is_negated and @options.has_all(other.options) }
+  @options.all(option => other.allows(option))
+}
+
 fn Membership.intersection(self, other: Membership) -> Membership {
   claim result.field == @field
   claim every option: Size {
@@ -42,7 +51,8 @@ pub type Joiner = all | any
 // Elimination relies on that.
 //
 // Build conditions with `comparison` and `join`, which work out whatever is constant, and never put
-// a group directly inside another with the same joiner.
+// a group directly inside another with the same joiner. Only a long table that has just been read
+// is built in another way, which tables.stet explains.
 pub type Condition = compare(Inequality) | member(Membership) | group(Joiner, List<Condition>)
 
 // What a condition means.

@@ -18,6 +18,7 @@ import ./simplify { minimized, without_redundant }
 import ./solver { Conflict, Solver }
 import ./sources { Divide, is_private, kept_divide_splits_sources, names_only, stays_on_its_side }
 import ./substitute { with_number, with_option }
+import ./tables { has_long_table, spread_out }
 import ./valuation { Valuation, values_at }
 
 pub data Derivation { client_rules: List<Derived>, server_checks: List<Text>, is_complete: Bool }
@@ -357,9 +358,12 @@ fn with_known(original: Condition, fields: Fields, known: Point, limit: Limit?) 
 
   claim result.is_within(original) and ignores_known(result, fields)
 
+  var mentioned = original.fields()
+  fixed = mentioned.filter(id => fields[id].visibility == :known)
+  if has_long_table(original) { return spread_out(original, known, fixed, limit) }
+
   // The order can decide which tests are joined, and so how much work follows. Under a limit, that
   // mustn't depend on where the fields were declared.
-  var mentioned = original.fields()
   if limit is not none {
     mentioned = Set.of(mentioned.keys().sorted_by(id => fields[id].name[..]))
   }

@@ -15,26 +15,26 @@ table Relation | symbol: Str {
 fn Parser.condition(edit self) -> Condition {
   max_depth 500  // This keeps the stack from overflowing.
 
-  // Each branch of an "else if" chain becomes a separate requirement. Nested, a long chain would be
-  // far slower to eliminate from, and too deep for a client to read.
-  var branches = List<Condition>(), earlier_applies = constant(false)
+  var rows = List<Row>(), earlier_applies = constant(false)
   start = @token_start()
   while @eat_keyword("if") {
     premise = @alternatives()
     if not @eat_keyword("then") { fail @input.error("expected then") }
-    branches.push(join(:any, [copy earlier_applies, premise.negated(), @condition()]))
-    if not @eat_keyword("else") { return join(:all, branches) }
+    rows.push(Row { premise, conclusion: @condition() })
+    if not @eat_keyword("else") { return table_of(rows, earlier_applies) }
     earlier_applies = either(earlier_applies, premise)
 
-    // Each later branch copies the premises. They can only have more tests than bytes if they hold
+    // Each later row copies the premises. They can only have more tests than bytes if they hold
     // such copies already, and nesting those would double the rule's size at each level.
     if earlier_applies.test_count() > @input.offset() - start {
       fail @input.error_at(start, "too many elses are nested between this if and its then")
     }
   }
 
-  branches.push(either(earlier_applies, @alternatives()))
-  join(:all, branches)
+  last = @alternatives()
+  if rows.is_empty() { return last }
+  rows.push(Row { premise: constant(true), conclusion: last })
+  table_of(rows, earlier_applies)
 }
 
 fn Parser.alternatives(edit self) -> Condition {

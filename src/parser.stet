@@ -7,8 +7,9 @@ import ./condition { Condition, Membership, both, comparison, constant, either, 
 import ./fraction { Fraction, Positive, divide_exactly, lcm, one }
 import ./linear { Inequality, Linear, weighted_sum }
 import ./message { Message, Messages, Slot }
-import ./point { Field, FieldId, Fields, Kind, Options, Visibility }
+import ./point { Field, FieldId, Fields, Kind, Options, Point, Visibility }
 import ./rule { Derived, Rule }
+import ./tables { Row, has_long_table, spread_out, table_of }
 
 pub const word_bytes = ascii_set_where(c => c is 'a'..='z' | 'A'..='Z' | '0'..='9' | '_')
 
@@ -87,7 +88,9 @@ pub fn parse_client(text: Str) -> (Fields, List<Derived>, Messages) fails ParseE
     } else if parser.eat_keyword("from") {
       var sources = Set.of([parser.name()])
       while parser.input.eat_token(",") { sources.add(parser.name()) }
-      rules.push(Derived { condition: parser.rule_body(), sources })
+      var condition = parser.rule_body()
+      if has_long_table(condition) { condition = spread_out(condition, Point {}, Set(), 0) }
+      rules.push(Derived { condition, sources })
     } else if parser.eat_keyword("message") {
       start = parser.token_start()
       name = parser.name()

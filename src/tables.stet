@@ -1,0 +1,184 @@
+// Tables of `else if` rows, where a row only applies if none of the premises before it does.
+//
+// *Spread out*, each row is a separate requirement, with those premises as its *excuses*. That's by
+// far the quickest form to eliminate a field from, but it can grow with the square of the rows.
+// *Nested*, the later half of the rows shares one copy of the earlier half's premises.
+//
+// A long table is read in nested form, and only spread out once the known values are there, since
+// those show which excuses a row can do without.
+
+import ./budget { Budget, Limit }
+import ./condition {
+  Condition, all_hold, all_lack, any_holds, both, constant, either, group_holds, join,
+}
+import ./point { FieldId, Mention, Point }
+import ./substitute { with_values }
+import ./valuation { Valuation }
+
+// A last `else` is a row whose premise is true.
+pub data Row { premise: Condition, conclusion: Condition }
+
+// A table is long if it has more rows than this, and its premises take more steps than this once
+// they're joined. Those of "if x < 1 … else if x < 2 …" become one test, however many there are.
+const short_table = 32
+
+// `premises` holds if any row before the last one applies.
+pub fn table_of(rows: [Row], premises: Condition) -> Condition {
+  if min(rows.size, premises.steps()) > short_table { nested(rows) } else { row_by_row(rows) }
+}
+
+fn row_by_row(rows: [Row]) -> Condition {
+  var spread = List<Condition>(), earlier_applies = constant(false)
+  for row in rows {
+    spread.push(join(:any, [copy earlier_applies, row.premise.negated(), copy row.conclusion]))
+    earlier_applies = either(earlier_applies, row.premise)
+  }
+
+  join(:all, spread)
+}
+
+// Each later half is marked by a group with just one part, which `join` never makes. That tells it
+// from a row's conclusion, which isn't to be spread out. No mark can be sent to a client, since its
+// text wouldn't read back in the same shape.
+fn nested(rows: [Row]) -> Condition {
+  if rows.size <= 1 { return row_by_row(rows) }
+  middle = rows.size / 2
+  excuses = join(:any, rows[..middle].map(row => row.premise))
+  later = nested(rows[middle..])
+  is_settled = excuses is :group(_, []) or later is :group(_, [])
+  both(
+    nested(rows[..middle]),
+    either(excuses, if is_settled { later } else { :group(:all, [later]) }),
+  )
+}
+
+pub fn has_long_table(condition: Condition) -> Bool {
+  condition is :group(_, parts) and (parts.size == 1 or parts.any(part => has_long_table(part)))
+}
+
+// A split has to search for each excuse that it keeps. In the tables that were measured, that used
+// up a limit before the excuses had one step for this many of the limit's.
+const tidying_cost = 128
+
+// Puts the point's values in place of these fields, and leaves no mark. Long tables are spread out
+// until that would double their size, and then for as long as the limit might pay for tidying them.
+pub fn spread_out(
+  condition: Condition,
+  point: Point,
+  fixed: Set<FieldId>,
+  limit: Limit?,
+) -> Condition {
+  var room = Budget(limit.map(steps => condition.steps() + steps / tidying_cost))
+  spread_within(edit room, condition, point, fixed)
+}
+
+fn spread_within(
+  edit room: Budget,
+  condition: Condition,
+  point: Point,
+  fixed: Set<FieldId>,
+) -> Condition {
+  claim result.is_within(condition) and result.ignores_all(fixed)
+  claim every other: Valuation {
+    if other.has_values_of(point, fixed) { result.holds(other) == condition.holds(other) }
+  }
+
+  :group(joiner, parts) = condition else return with_values(condition, point, fixed)
+  var settled = List<Condition>()
+  for at, part in parts {
+    invariant settled.size == at
+    invariant every i in 0..at {
+      settled[i].is_within(parts[i]) and settled[i].ignores_all(fixed)
+    }
+
+    invariant every other: Valuation {
+      if other.has_values_of(point, fixed) {
+        every i in 0..at { settled[i].holds(other) == parts[i].holds(other) }
+      }
+    }
+
+    settled.push(spread_within(edit room, part, point, fixed))
+  }
+
+  if joiner == :any
+      and parts.last() is some(:group(:all, [_]))
+      and distributed(edit room, settled) is some(spread) {
+    return spread
+  }
+
+  join(joiner, settled)
+}
+
+// Turns "a or b or (c and d)" into "(a or b or c) and (a or b or d)", less the needless excuses. It
+// returns none if there's no room for the excuses that are needed.
+fn distributed(edit room: Budget, alternatives: [Condition]) -> Condition? {
+  claim every point: Valuation {
+    if result is some(spread) { spread.holds(point) == any_holds(alternatives, point) }
+  }
+
+  claim every mention: Mention {
+    if result is some(spread) and all_lack(alternatives, mention) { spread.lacks(mention) }
+  }
+
+  later = try alternatives.last()
+  excuses = join(:any, alternatives[..alternatives.size - 1]).parts(:any)
+  rows = later.parts(:all)
+  prove every point: Valuation {
+    any_holds(alternatives, point) == (any_holds(excuses, point) or all_hold(rows, point))
+  }
+
+  prove every mention: Mention {
+    if all_lack(alternatives, mention) { all_lack(excuses, mention) and all_lack(rows, mention) }
+  }
+
+  var spread = List<Condition>()
+  for at, row in rows {
+    invariant every point: Valuation {
+      all_hold(spread, point) == (any_holds(excuses, point) or all_hold(rows[..at], point))
+    }
+
+    invariant every mention: Mention {
+      if all_lack(alternatives, mention) { all_lack(spread, mention) }
+    }
+
+    spread.push(try excused(edit room, row, excuses))
+  }
+
+  join(:all, spread)
+}
+
+fn excused(edit room: Budget, row: Condition, excuses: [Condition]) -> Condition? {
+  claim every point: Valuation {
+    if result is some(whole) {
+      whole.holds(point) == (any_holds(excuses, point) or row.holds(point))
+    }
+  }
+
+  claim every mention: Mention {
+    if result is some(whole) and all_lack(excuses, mention) and row.lacks(mention) {
+      whole.lacks(mention)
+    }
+  }
+
+  own = row.parts(:any)
+  needed = excuses.filter(excuse => not is_covered(excuse, own))
+  if not room.spend(() => needed.sum(excuse => excuse.steps())) { return none }
+  join(:any, needed + own)
+}
+
+// Whether it's plain to see that one of a row's own alternatives holds wherever the excuse does.
+// The row for "10 <= x < 20" has the alternative "x < 10", so it needs no excuse "0 <= x < 10".
+fn is_covered(excuse: Condition, own: [Condition]) -> Bool {
+  claim every point: Valuation {
+    if result and excuse.holds(point) { any_holds(own, point) }
+  }
+
+  match excuse {
+    :group(:all, parts) => parts.any(part => is_covered(part, own))
+    :group(:any, parts) => parts.all(part => is_covered(part, own))
+    :compare(a) => own.any(
+      each => each is :compare(b) and a.excess.terms == b.excess.terms and a.is_as_tight_as(b)
+    )
+    :member(a) => own.any(each => each is :member(b) and a.field == b.field and a.is_subset_of(b))
+  }
+}
