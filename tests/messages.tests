@@ -255,3 +255,26 @@ test "a message may name a field that its rule doesn't, which isn't blamed" {
   expect guided(client, "x=0,title=") == [("r", ["No, ."])]
   expect client.guide(values_of("x=0,title=dr")).mistakes.map(each => each.fields) == [["x"]]
 }
+
+fn score_rules(ending: Str) -> Text {
+  """
+    public a: number private score: number
+    rule ok: a <= score {ending}
+    rule flag: score <= 5 message "Your score is under review"
+    """
+}
+
+test "the client isn't sent the message of a rule that no entry can break" {
+  client = client_of(score_rules(""))
+  expect client.check(values_of("a=9")) == [ClientRule { text: "a <= 5", sources: ["flag", "ok"] }]
+  expect guided(client, "a=9") == [("flag ok", [])]
+  expect not "{client}".contains("review") and not json.encode(client).contains("review")
+}
+
+test "it still gives the other sources' messages, and the server still gives that one" {
+  rules = score_rules(`message "{a} is too much."`)
+  client = client_of(rules)
+  expect checked(client, "a=9") == [["9 is too much."]]
+  expect guided(client, "a=9") == [("flag ok", ["9 is too much."])]
+  expect on_server(rules, "a=3", "score=7") == ["Your score is under review"]
+}
