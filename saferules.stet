@@ -23,6 +23,7 @@ import ./src/point { Field, FieldId, Fields, Point, fields_with }
 import ./src/printer { client_text, condition_text }
 import ./src/rule { Derived, Rule, all_accept }
 import ./src/shallow { depth, readable_depth }
+import ./src/sources { is_about_secrets }
 import ./src/span {
   Cut, Span, covers, equal_numbers_are_covered_alike, excess_over, lower_edge_has_more_excess,
 }
@@ -153,6 +154,14 @@ pub fn Rules.split(self, facts: Values, limit: Limit? = none) -> Split fails Bad
   }
 
   claim if succeeds { names_fairly(result.client.derived, @fields, @rules) }
+
+  // No entry can break a rule that mentions a private field and no public one, so the client is
+  // never sent its message.
+  claim if succeeds {
+    every each in @rules {
+      if is_about_secrets(each.condition, @fields) { not result.client.wording.has(each.name) }
+    }
+  }
 
   // What's true of these rules is true of those that a client reads from their text.
   claim if succeeds {

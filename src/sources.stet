@@ -1,5 +1,6 @@
-// The words for claiming that a client rule names no original that it has nothing to do with.
+// The originals that a client rule may name, and those whose messages it mustn't give.
 
+import ./condition { Condition }
 import ./point { FieldId, Fields, Mention }
 import ./rule { Derived, Ingredient, Rule, adds_nothing, are_apart, none_has }
 
@@ -51,6 +52,13 @@ spec fn Divide.is_on(self, is_listed: Bool, fields: Fields, ingredient: Ingredie
 
 pub spec fn is_private(fields: Fields, id: FieldId) -> Bool {
   fields.get(id) is some(field) and field.visibility == :private
+}
+
+// Whether it mentions a private field, and no public one.
+pub spec fn is_about_secrets(condition: Condition, fields: Fields) -> Bool {
+  (any mention: Mention {
+    is_private(fields, mention.field) and not condition.lacks(mention)
+  }) and every id, field in fields { field.visibility != :public or condition.ignores(id) }
 }
 
 // Rules that share a private field are on one side, and so is whatever is made of them.

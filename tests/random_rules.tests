@@ -7,6 +7,7 @@ import ../src/model {
   Formula, Phrase, World, draw_formula, draw_link, draw_message, message_source, unit,
 }
 import ../src/model_search { could_accept, could_still_break }
+import ../src/parser { parse_rules }
 import ./hard_rules { extras, numbered, two_lists, with_values }
 
 // Draws the public and the known values, mostly in halves so that ties are common.
@@ -288,6 +289,21 @@ fn Worded.shown(self, names: [Text], world: World, blank: [Text] = []) -> List<T
   names.filter_map(name => model.shown(try @messages.get(name), world, blank))
 }
 
+// Leaves out the messages of the rules that mention a private field and no public one. That goes by
+// the rule as it was read, where "p - p" mentions nothing.
+fn Worded.for_client(self, sample: Sample) -> Worded {
+  (fields, rules, _) = parse_rules(sample.text)
+  var messages = copy @messages
+  for each in rules {
+    visibilities = each.condition.fields().map(id => fields[id].visibility)
+    if visibilities.has(:private) and not visibilities.has(:public) {
+      _ = messages.swap_remove(each.name)
+    }
+  }
+
+  Worded { ..self, messages }
+}
+
 test "the server gives the model's messages for the rules that are broken" (seed: u64) {
   var rng = random.new(seed)
   sample = draw_sample(edit rng)
@@ -307,7 +323,7 @@ test "the client adds the model's messages, however it got its rules, and change
   set_time_limit(120s)
   var rng = random.new(seed)
   sample = draw_sample(edit rng)
-  worded = draw_worded(edit rng, sample)
+  worded = draw_worded(edit rng, sample).for_client(sample)
   limit = if rng.below(2) == 0 { none } else { some(draw_limit(edit rng)) }
   plain = sample.rules.split(values_in(sample.known), limit)
   split = worded.rules.split(values_in(sample.known), limit)
