@@ -37,6 +37,7 @@ These hold with any limit, or none. A split or guidance without a limit is alway
     first, so a hard set only costs those that are at least as large their exact answers.
 16. Messages never change which entries pass, which rules are reported, or any field's choices.
 17. The client gives the same messages after its rules have been sent as text or JSON.
+18. The client is never sent the message of a rule that mentions a private field and no public one.
 
 ## Other rules that a user would notice
 - "Smaller" means fewer fields, and no rule that the others imply. It needn't mean fewer rules: three
@@ -81,6 +82,8 @@ These hold with any limit, or none. A split or guidance without a limit is alway
 - If a set has several conflicts, and none is a single rule, guidance reports just one of them.
 - Guidance that's cut short says that a draft is a dead end only if it reports a rule. A field that it
   had no work left for is still kept to the rules that mention no other field.
+- A rule's mentions are those of its condition as it's read, before the known values are put in. So
+  the `a` in `a - a`, or in `a > 0 and false`, doesn't count, and nor does one in its message.
 - Two rules whose messages read the same give that text twice, and `message ""` gives an empty one.
 - A space inside a message's braces, as in `{ amount }`, is an error.
 - A message needn't name the same fields as its rule. Those that only it names don't link rules, and

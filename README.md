@@ -107,10 +107,17 @@ expect client.check(entry)[0].messages == [
 
 - A message that lacks a value is left out, as when a draft's field is blank or unreadable. So a
   broken rule may have no messages, and an empty list of them doesn't mean that an entry passes.
-- The client only knows that a rule's sources can't all be met, so it gives the messages of them all.
-  The server gives just those of the rules that are broken, which tells the visitor which those are.
-- A message is sent to the client if its rule is a source of some client rule, even if that rule is
-  about private fields alone. Messages are plain text, so escape them before you put them in HTML.
+- No entry can break a rule whose condition mentions a private field and no public one, so the client
+  is never sent its message. It still names that rule as a source, and the server still gives the
+  message when the rule is broken. Any other message is sent if its rule is a source of a client rule.
+- **The client can still show the message of a rule that isn't broken,** since it only knows that
+  some rules can't all be met. That happens for a rule that mentions both a public and a private
+  field, if it's one of several sources, as `long_loans` is above for a visitor whose tier is silver.
+  It also happens for any of the sources of the rule `false`, and for any of the mistakes that
+  guidance reports because they can't be met together. So word those messages as advice.
+- The server gives just the messages of the rules that are broken, which tells the visitor which
+  those are.
+- Messages are plain text, so escape them before you put them in HTML.
 
 ## Guiding a form
 
@@ -246,7 +253,9 @@ These are **proved** of `client.guide`, for all client rules and drafts:
   other blanks pass the client's rules.
 - Every field has an entry in `choices`, and guidance without a limit is complete.
 
-These are **proved** of messages (proofs/messages.stet):
+These are **proved** of messages (saferules.stet and proofs/messages.stet):
+- A split's client has no message for a rule that mentions a private field and no public one. That it
+  does have the others that it needs is only tested.
 - Rules that differ only in their messages get the same answer from `rules.check`. Their splits, the
   rules that their clients report, and their guidance differ only in messages too.
 - The server's messages show nothing of the private values but which rules are broken. Facts with the

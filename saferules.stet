@@ -23,7 +23,7 @@ import ./src/point { Field, FieldId, Fields, Point, fields_with }
 import ./src/printer { client_text, condition_text }
 import ./src/rule { Derived, Rule, all_accept }
 import ./src/shallow { depth, readable_depth }
-import ./src/sources { is_about_secrets }
+import ./src/sources { is_about_secrets, names_about_secrets }
 import ./src/span {
   Cut, Span, covers, equal_numbers_are_covered_alike, excess_over, lower_edge_has_more_excess,
 }
@@ -174,7 +174,9 @@ pub fn Rules.split(self, facts: Values, limit: Limit? = none) -> Split fails Bad
   Derivation { client_rules, server_checks, is_complete } = derive(@fields, @rules, known, limit)
 
   // The client is only sent the messages that it could show, with the known values in them.
-  sources = client_rules.flat_map(each => each.source_names())
+  withheld = names_about_secrets(@rules, @fields)
+  sources =
+    client_rules.flat_map(each => each.source_names()).filter(name => not withheld.has(name))
   wording = filled_in(@wording, sources, fields_with(@fields, :known), Values(), facts)
   client = ClientRules.checked(@fields, client_rules, wording)
   proof derived_rules_stand_in(self, facts, known, client, server_checks, is_complete)
@@ -274,7 +276,8 @@ pub fn ClientRules.parse(text: Str) -> ClientRules fails ParseError {
 }
 
 // One of the client's rules, such as "amount <= 5000", with the names of the original rules that it
-// came from, in alphabetical order. If an entry broke it, it has their messages, in the same order.
+// came from, in alphabetical order. If an entry broke it, it has those of their messages that the
+// client was sent, in the same order.
 pub data ClientRule { text: Text, sources: List<Text>, messages: List<Text> = [] }
 
 // Lists all of the client's rules, without their messages.

@@ -30,6 +30,8 @@ pub fn filled_in(
   entry: Values,
   facts: Values,
 ) -> Messages {
+  claim every name, _ in result { names.has(name) }
+
   chosen = choose(messages, Set.of(names).keys())
   fill_each(chosen, look_up(fields, named_fields(chosen), entry, facts))
 }
