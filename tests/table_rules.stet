@@ -26,6 +26,21 @@ pub fn plans() -> Text {
     """
 }
 
+// The least price below each of 800 weights. `limit` writes the nth of those.
+pub fn thresholds(limit: fn(Int) -> Text) -> Text {
+  rows = List.filled_by(800, i => "if weight < {limit(i + 1)} then price >= {i + 1}")
+  "public weight: number public price: number {known_fields(800)} rule rate: {rows.join(" else ")}"
+}
+
+// The most that can be had of each of 5,000 items.
+pub fn stock(limit: fn(Int) -> Text) -> Text {
+  items = List.filled_by(5000, i => "item is o{i + 1} and count <= {limit(i + 1)}")
+  """
+    public count: number public item: {options("o", 1, 5000)} {known_fields(5000)}
+    rule stock: {items.join(" or ")}
+    """
+}
+
 // An entry for a table whose rows have these shapes.
 pub data Parcel { weight: Int, size: Int, country: Int, plan: Int, price: Int }
 
