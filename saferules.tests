@@ -97,6 +97,16 @@ test "under a limit, it makes no difference which known field was declared first
     == Rules.parse("known k: number known j: number {rule}").split(facts, 0)
 }
 
+test "a few known fields are put in one at a time, which decides the order of a rule's tests" {
+  rules = Rules.parse("""
+    known j: number known k: number public x: number public y: number
+    rule a: 4 * x + 2 * k + j >= 1 and y > 0 and 2 * x + k >= 1
+    """)
+
+  expect rules.split(values_of("j=1,k=2"), recommended_limit).client.rules()[0].text
+    == "x >= -0.5 and y > 0"
+}
+
 test "the client names each rule that an entry breaks" {
   client = split_loan().client
   expect client.check(values_of("amount=4975.5,term=short")) == []
