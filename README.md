@@ -294,6 +294,7 @@ These are **only tested**:
   part of it, and test/prompt_splits.stet times them. Memory was only measured by hand.
 - That goes for long `else if` tables too. tests/random_tables.tests compares tables of many shapes
   with a plain lookup and bounds their text, and test/prompt_tables.stet times 2,000 rows of each.
+- Known fields cost a split little more than numbers do (test/prompt_known.stet).
 - Easy rules split completely under the recommended limit.
 - A set of rules that splits completely on its own keeps its rejections beside hard ones.
 - Reading a rule gives at most as many tests as it has bytes, and as many again for each `else`.
@@ -336,6 +337,9 @@ total. They can be cut short by a value with thousands of digits too.
 Under a limit, an `else if` table of 600 rows splits in about 0.1 s, and one of 2,000 in 0.1 to 1.2 s.
 If its rows exclude each other, as bands do, the client's text is about as long as the table's. If
 they overlap, it's usually 3 or 4 times as long. It can be 15 times, for about 100 rows of mixed kinds.
+
+A rule with many known fields splits in about the same time as it would with their numbers written in,
+with any limit or none.
 
 Reading a table or a list, setting it out for a split, and writing the client's rules and reading
 them back all take time that can grow with the square of its length. A split's limit doesn't cut

@@ -351,6 +351,10 @@ fn linked_fields(rules: [Derived], hidden: Set<FieldId>) -> List<Set<FieldId>> {
   sets
 }
 
+// Up to this many known fields are put in one at a time. Doing more that way would be slow, but
+// doing these at once could change the order of the tests that a client is sent.
+const few_known = 8
+
 fn with_known(original: Condition, fields: Fields, known: Point, limit: Limit?) -> Condition {
   claim every point: Valuation {
     if is_possible(point, fields, known) { result.holds(point) == original.holds(point) }
@@ -360,7 +364,9 @@ fn with_known(original: Condition, fields: Fields, known: Point, limit: Limit?) 
 
   var mentioned = original.fields()
   fixed = mentioned.filter(id => fields[id].visibility == :known)
-  if has_long_table(original) { return spread_out(original, known, fixed, limit) }
+  if fixed.size > few_known or has_long_table(original) {
+    return spread_out(original, known, fixed, limit)
+  }
 
   // The order can decide which tests are joined, and so how much work follows. Under a limit, that
   // mustn't depend on where the fields were declared.
