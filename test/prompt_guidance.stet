@@ -3,6 +3,7 @@
 import random
 import saferules { ClientRules, Guidance, Rules, Values, recommended_limit }
 import ../tests/hard_rules { Hardship, long_form, numbered, sums, with_values }
+import ../tests/table_rules { cities }
 
 fn prompt_guidance(title: Str, text: Str, draft: Values, time: Duration) -> Guidance {
   client = ClientRules.parse("{Rules.parse(text).split(Values(), recommended_limit).client}")
@@ -29,6 +30,15 @@ fn main() {
   _ = prompt_guidance("half of sixty sums", sums(60), numbered("a", 30, "0"), 2s)
   _ = prompt_guidance("an odd total", sums(60), Map.of_pairs([("total", "{2.pow(60) + 1}")]), 2s)
   _ = prompt_guidance("long numbers", sums(30), numbered("a", 10, "1/{"7".repeat(2000)}"), 2s)
+
+  place: Values = Map.of_pairs([("country", "o4"), ("city", "c200")])
+  for is_city_first in [false, true] {
+    for blank in ["country", "city", "neither"] {
+      chosen = place.filter((name, _) => name != blank)
+      lists = prompt_guidance("cities, {blank} blank", cities(is_city_first), chosen, 500ms)
+      if not lists.is_complete { panic("two lists are guided completely") }
+    }
+  }
 
   var rng = random.new(1)
   for hardship in Hardship.all {

@@ -4,6 +4,7 @@ import saferules {
   BadEntry, ClientRules, End, Guidance, Mistake, Range, Rules, Values, recommended_limit,
 }
 import ./hard_rules { extras, long_form, numbered, sums, with_values }
+import ./table_rules { cities }
 
 const loan: Str = embed "../demo/loan.rules"
 
@@ -246,7 +247,28 @@ test "a long form reports each of its mistakes, even with a limit of 0" {
 }
 
 test "a long list of options doesn't use up the limit" {
-  cities = List.filled_by(5000, i => "c{i}")
-  guidance = guide("public city: [{cities.join(", ")}] rule served: city is not c0", "")
-  expect guidance.choices["city"] == :options(cities[1..])
+  names = List.filled_by(5000, i => "c{i}")
+  guidance = guide("public city: [{names.join(", ")}] rule served: city is not c0", "")
+  expect guidance.choices["city"] == :options(names[1..])
+}
+
+fn words(prefix: Str, first: Int, count: Size) -> Text {
+  List.filled_by(count, i => "{prefix}{first + i}").join(" ")
+}
+
+test "choosing a country narrows the cities, whichever is declared first" {
+  guidance = guide(cities(each(false, true)), "country=o3")
+  expect choices(guidance, "city") == words("c", 180, 60)
+  expect choices(guidance, "country") == words("o", 0, 50)
+}
+
+test "choosing a city narrows the countries" {
+  guidance = guide(cities(each(false, true)), "city=c200")
+  expect choices(guidance, "country") == "o3" and choices(guidance, "city") == words("c", 0, 3000)
+}
+
+test "a city in another country is a dead end, with both ways out" {
+  guidance = guide(cities(each(false, true)), "country=o4,city=c200")
+  expect guidance.mistakes.map(each => each.sources) == [["r4"]]
+  expect choices(guidance, "country") == "o3" and choices(guidance, "city") == words("c", 240, 60)
 }

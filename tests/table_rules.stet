@@ -41,6 +41,17 @@ pub fn stock(limit: fn(Int) -> Text) -> Text {
     """
 }
 
+// 50 countries with 60 cities each.
+pub fn cities(is_city_first: Bool) -> Text {
+  var fields: List<Text> = [
+    "public country: {options("o", 0, 50)}",
+    "public city: {options("c", 0, 3000)}",
+  ]
+  if is_city_first { fields.reverse() }
+  rules = List.filled_by(50, n => "rule r{n}: if country is o{n} then city in {options("c", 60 * n, 60)}")
+  (fields + rules).join("\n")
+}
+
 // An entry for a table whose rows have these shapes.
 pub data Parcel { weight: Int, size: Int, country: Int, plan: Int, price: Int }
 
