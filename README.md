@@ -286,6 +286,7 @@ These are **only tested**:
   are joined, and that their ends are in their shortest form.
 - Guidance is the same after the rules are sent as text, and doesn't panic. A limit keeps its time
   short (test/prompt_guidance.stet), and easy forms are guided completely under the recommended one.
+  tests/random_lists.tests checks that of lists that depend on each other.
 - The text of a rule or a number is read as it was meant. Random rules from the whole language, with
   three private numbers and two private categories, are compared with a separate model.
 - A split finishes, and doesn't panic. test/deep_rules.stet tries that at the limit on nesting, and
@@ -333,6 +334,12 @@ Guidance for 2,000 fields that have nothing to do with each other takes 0.01 s. 
 limit, the hardest forms that were tried take 0.1 to 0.5 s. Choices are cut short at about 45 blank
 numbers in one sum or chain, 70 bands, or six amounts that are each all or nothing and make up a
 total. They can be cut short by a value with thousands of digits too.
+
+One list that depends on another is guided exactly, whichever is declared first, and 50 countries of
+60 cities each take under 0.01 s. With a rule for each country, as in `if country is fr then city in
+[…]`, choices are cut short once the countries times all of the cities come to about 1.7 million, as
+170 countries of 60 cities do. If the rules go from the cities to the country, that's about 1 million.
+With a rule for each city, it's about 900 cities.
 
 Under a limit, an `else if` table of 600 rows splits in about 0.1 s, and one of 2,000 in 0.1 to 1.2 s.
 If its rows exclude each other, as bands do, the client's text is about as long as the table's. If

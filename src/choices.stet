@@ -1,9 +1,10 @@
 // Finds the values that each field can still take.
 
 import ./budget { Budget }
-import ./condition { Condition, Membership, all_hold }
+import ./condition { Condition, all_hold, ignored_fields_dont_matter }
 import ./form { Form }
-import ./point { FieldId, Point, option_count }
+import ./listing { Listing, Listings, alike_option_is_possible, is_possible_with }
+import ./point { FieldId, option_count }
 import ./project { projected }
 import ./solver { Solver }
 import ./span { Span, covers, spans_of }
@@ -73,11 +74,16 @@ fn open_options(form: Form, edit budget: Budget, field: FieldId) -> Allowed {
   claim if (old budget).is_spent() { budget.is_spent() }
 
   own = form.own_rules(field)
-  var assumed = form.demands_on(edit budget, field) else List(), open = List<Size>()
-  spec demands = assumed
+  demands = form.demands_on(edit budget, field) else List()
+  involved = demands.filter(each => each.mentions(field))
+  listings = Listings.new(demands, field)
+  var others = demands.filter(each => not each.mentions(field))
+  var verdicts = Map<Listing, Bool>(), open = List<Size>()
+  spec rest = others
   spec was_spent = budget.is_spent()
-  for option in 0..option_count(form.fields, field) {
-    invariant identical(assumed, demands) and (not was_spent or budget.is_spent())
+  count = option_count(form.fields, field)
+  for option in 0..count {
+    invariant identical(others, rest) and (not was_spent or budget.is_spent())
     invariant every point: Valuation {
       if form.is_finished_by(point, field) {
         point.option(field) >= option or open.has(point.option(field))
@@ -88,16 +94,84 @@ fn open_options(form: Form, edit budget: Budget, field: FieldId) -> Allowed {
       or not form.can_be_finished()
       or every each in open { is_open(form, field, each) }
 
-    if with_option(own, field, option) is :group(:any, []) { continue }
-    is_another: Condition =
-      :member(Membership { field, options: Set.of([option]), is_negated: true })
+    invariant every listing, verdict in verdicts {
+      every each: Size {
+        if listings.of(each) == listing and each < count {
+          if is_possible_with(form.fields, demands, field, each) {
+            verdict
+          } else {
+            not verdict or budget.is_spent()
+          }
+        }
+      }
+    }
 
-    // Starting at the option saves the solver from trying each of those before it.
-    solver = Solver { ..form.solver(), start: Point { options: Map.of_pairs([(field, option)]) } }
-    if not solver.implies(edit budget, edit assumed, is_another) { open.push(option) }
+    if with_option(own, field, option) is :group(:any, []) { continue }
+
+    // Options that are in all the same lists are open or closed together, so just one is tried.
+    listing = listings.of(option)
+    if not verdicts.has(listing) {
+      prove every each in 0..count {
+        if listings.of(each) == listing {
+          is_possible_with(form.fields, demands, field, each)
+            == is_possible_with(form.fields, demands, field, option)
+        }
+      } by {
+        alike_option_is_possible(form.fields, demands, field, each, option)
+        alike_option_is_possible(form.fields, demands, field, option, each)
+      }
+
+      verdicts[listing] = may_take(form.solver(), edit budget, edit others, involved, field, option)
+    }
+
+    if verdicts[listing] { open.push(option) }
   }
 
   :options(open)
+}
+
+// Putting the option in turns "if country is a then city is b" into a plain test, so the solver
+// doesn't have to search through such rules one by one.
+fn may_take(
+  solver: Solver,
+  edit budget: Budget,
+  edit others: List<Condition>,
+  involved: [Condition],
+  field: FieldId,
+  option: Size,
+) -> Bool {
+  spec demands = old others + involved
+
+  proved require solver.can_start() and every each in others { each.ignores(field) }
+  proved require option < option_count(solver.fields, field)
+  claim identical(others, old others)
+  claim if (old budget).is_spent() { budget.is_spent() }
+  claim if is_possible_with(solver.fields, demands, field, option) {
+    result
+  } else {
+    not result or budget.is_spent()
+  }
+
+  if not budget.spend(() => involved.sum(each => each.steps())) { return true }
+  count = others.size
+  others.append(involved.flat_map(each => with_option(each, field, option).parts(:all)))
+  prove every point: Valuation {
+    if point.fits(solver.fields) and all_hold(others, point) {
+      is_possible_with(solver.fields, demands, field, option)
+    }
+  } by {
+    chosen = point.with_option(field, option)
+    prove chosen.fits(solver.fields)
+    prove every each in others { each.holds(chosen) } by {
+      ignored_fields_dont_matter(each, chosen, point)
+    }
+
+    prove all_hold(demands, chosen)
+  }
+
+  outcome = solver.solve(edit budget, edit others)
+  others.truncate(count)
+  outcome is not :impossible(_)
 }
 
 fn open_spans(form: Form, edit budget: Budget, field: FieldId) -> Allowed {

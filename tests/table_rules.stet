@@ -48,7 +48,8 @@ pub fn cities(is_city_first: Bool) -> Text {
     "public city: {options("c", 0, 3000)}",
   ]
   if is_city_first { fields.reverse() }
-  rules = List.filled_by(50, n => "rule r{n}: if country is o{n} then city in {options("c", 60 * n, 60)}")
+  rules =
+    List.filled_by(50, n => "rule r{n}: if country is o{n} then city in {options("c", 60 * n, 60)}")
   (fields + rules).join("\n")
 }
 

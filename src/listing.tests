@@ -1,0 +1,12 @@
+import ./samples { condition_of }
+
+const plan = 3
+
+test "options are alike until some test lists one and not the other" {
+  either_plan = condition_of("x > 0 or size is large and plan not in [basic, pro]")
+  listings = Listings.new([copy either_plan], plan)
+  expect listings.of(0) == listings.of(1) and listings.of(0) != listings.of(2)
+
+  finer = Listings.new([either_plan, condition_of("if plan is pro then y > 0")], plan)
+  expect finer.of(0) != finer.of(1)
+}
