@@ -3,7 +3,7 @@
 import saferules {
   BadEntry, ClientRules, End, Guidance, Mistake, Range, Rules, Values, recommended_limit,
 }
-import ./hard_rules { extras, long_form, numbered, sums, with_values }
+import ./hard_rules { age_limits, extras, long_form, numbered, sums, with_values }
 import ./table_rules { cities }
 
 const loan: Str = embed "../demo/loan.rules"
@@ -271,4 +271,20 @@ test "a city in another country is a dead end, with both ways out" {
   guidance = guide(cities(each(false, true)), "country=o4,city=c200")
   expect guidance.mistakes.map(each => each.sources) == [["r4"]]
   expect choices(guidance, "country") == "o3" and choices(guidance, "city") == words("c", 240, 60)
+}
+
+test "filling in a field that links many rules leaves a small set its exact choices" {
+  client = client_of("""
+    {age_limits(100)}
+    public price: number public deposit: number
+    rule part: deposit <= price
+    rule most: price + deposit <= 1000
+    rule least: deposit >= 100
+    rule fifth: 5 * deposit >= price
+    rule third: 3 * deposit <= price + 900
+    """)
+
+  guidance = client.guide(draft_of(each("", "age=30")), recommended_limit)
+  expect choices(guidance, "price") == "[100, 2500/3]"
+  expect choices(guidance, "deposit") == "[100, 475]"
 }

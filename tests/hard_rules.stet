@@ -71,6 +71,13 @@ pub fn long_form(count: Size) -> Text {
   })
 }
 
+// Easy rules that share only an age, whose own choices depend on them all.
+pub fn age_limits(count: Size) -> Text {
+  "public age: number " + listed(count, " ", n => {
+    "public q{n}: number rule r{n}: if age < {n} then q{n} <= 1 else q{n} <= 5"
+  })
+}
+
 // More guests than rooms, and no two may share. Only trying every way shows that it's impossible.
 pub fn crowded_rooms(rooms: Size, visibility: Str) -> Text {
   listed(rooms + 1, " ", guest => {
