@@ -1,12 +1,13 @@
 // Compares guidance with the model, on random client rules and drafts.
 
 import random { Rng }
-import saferules { Choices, ClientRules, End, Guidance, Range, Values }
+import saferules { Choices, ClientRules, End, Guidance, Range, Rules, Values }
 import ../src/fraction { Fraction }
 import ../src/model {
   Formula, World, category_names, draw_formula, number_names, option_names, unit,
 }
 import ../src/model_search { could_finish }
+import ./hard_rules { age_limits }
 
 const field_names: List<Text> = ["p", "x", "k", "tier", "plan", "region", "q", "y", "grade", "s"]
 
@@ -162,6 +163,26 @@ test "choices are exact, and a limit can only add to them" (seed: u64) {
     expect offers(exact.choices[field], value) == sample.is_choice(field, world)
     expect offers(limited.choices[field], value) or not offers(exact.choices[field], value)
   }
+}
+
+test "a larger set costs these rules no choice, whichever of its fields are filled" (seed: u64) {
+  set_time_limit(120s)
+  var rng = random.new(seed)
+  sample = draw_sample(edit rng)
+  alone = sample.client.guide(sample.draft(), 100_000)
+  if not alone.is_complete { return }
+
+  hard = "{Rules.parse(age_limits(100)).split(Values(), 0).client}"
+  text = if rng.below(2) == 0 { "{hard} {sample.client}" } else { "{sample.client} {hard}" }
+  var draft = sample.draft()
+  if rng.below(4) > 0 { draft["age"] = "{rng.below(100)}" }
+  share = rng.below(5)
+  for n in 1..=100 {
+    if rng.below(4) < share { draft["q{n}"] = "{rng.below(6)}" }
+  }
+
+  beside = ClientRules.parse(text).guide(draft, 200_000)
+  for field in field_names { expect beside.choices[field] == alone.choices[field] }
 }
 
 test "ranges rise, and none is empty or could be joined to the next" (seed: u64) {
