@@ -34,7 +34,8 @@ These hold with any limit, or none. A split or guidance without a limit is alway
     rules have been sent as text.
 15. Guidance doesn't give each set of rules the whole limit, since it runs on every keystroke. The
     search for mistakes gets it once, and so does the search for choices. Each takes the smallest sets
-    first, so a hard set only costs those that are at least as large their exact answers.
+    first, so a hard set only costs those that are at least as large their exact answers. For a
+    filled field's choices, the set is all of the rules that it would link if it were blank.
 16. Messages never change which entries pass, which rules are reported, or any field's choices.
 17. The client gives the same messages after its rules have been sent as text or JSON.
 18. The client is never sent the message of a rule that mentions a private field and no public one.

@@ -190,7 +190,9 @@ Guidance takes a limit too, and a page should always give one. If it's cut short
 many choices, miss a dead end or a rule, or report a rule that could be spared. Even with a limit of
 0, it lists the blank and unreadable fields, reports each broken rule that has no blank field, and
 keeps each field to the rules that mention no other. The search for mistakes gets the whole limit
-once, and so does the search for choices, however many sets of rules there are.
+once, and so does the search for choices, however many sets of rules there are. Each takes the
+smallest sets first, counting their terms and listed options, so a hard set can only cost those that
+are at least as large their exact answers.
 
 ## The rule language
 
@@ -287,6 +289,7 @@ These are **only tested**:
 - Guidance is the same after the rules are sent as text, and doesn't panic. A limit keeps its time
   short (test/prompt_guidance.stet), and easy forms are guided completely under the recommended one.
   tests/random_lists.tests checks that of lists that depend on each other.
+- A hard set of rules costs no smaller one its exact choices, whichever fields are filled.
 - The text of a rule or a number is read as it was meant. Random rules from the whole language, with
   three private numbers and two private categories, are compared with a separate model.
 - A split finishes, and doesn't panic. test/deep_rules.stet tries that at the limit on nesting, and

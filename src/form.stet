@@ -191,19 +191,21 @@ pub fn Form.linked_sets(self) -> List<List<Size>> {
     sets.push(set)
   }
 
-  sets.sorted_by(set => set.sum(rule => @rules[rule].steps()))
+  sets.sorted_by(set => @size_of(set))
 }
 
-// For the same reason, this orders the fields by the largest set that mentions each.
+fn Form.size_of(self, set: [Size]) -> Int { set.sum(rule => @rules[rule].steps()) }
+
+// For the same reason, this orders the fields by the size of the rules that decide their choices.
+// A filled field counts as blank there, so it links all of the sets that mention it.
 pub fn Form.easiest_fields_first(self) -> List<FieldId> {
-  var ranks = Map.of(@fields.keys(), field => (field, 0))
-  for rank, set in @linked_sets() {
-    for rule in set {
-      for field in @mentioned[rule] { ranks[field] = rank }
-    }
+  var sizes = Map.of(@fields.keys(), field => (field, 0))
+  for set in @linked_sets() {
+    size = @size_of(set)
+    for field in Set.of(set.flat_map(rule => @mentioned[rule].keys())) { sizes[field] += size }
   }
 
-  @fields.keys().sorted_by(field => ranks[field])
+  @fields.keys().sorted_by(field => sizes[field])
 }
 
 // Returns the demands of the rules that would be linked by this field if it were blank, in pieces.
