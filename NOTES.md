@@ -1,10 +1,7 @@
 # Notes
 
 ## Open questions
-- **May a message name a private field?** The ticket lets it name any field that's declared above, but
-  messages are for the visitor, and rules 2 and 3 keep private fields from them. So `Rules.parse`
-  refuses such a message, with a line and a column. The other safe way is to accept it and never show
-  it, which its author wouldn't notice.
+None.
 
 ## Rules that must always hold
 These hold with any limit, or none. A split or guidance without a limit is always complete.
@@ -54,8 +51,6 @@ These hold with any limit, or none. A split or guidance without a limit is alway
 - Spaces around a number are ignored. An option has to match exactly.
 - If nothing can meet the rules, given the known values, a complete result has the one client rule
   `false`, which names some rules that conflict, and no checks are left for the server.
-- A rule that the others imply may be dropped, even if it's all public, so a rejection may name the
-  others instead.
 - A limited split that runs out of work while tidying up is cut short, even if it lost no rejection.
 - A complete result with a limit may be worded or ordered differently from the one without, and its
   `false` may name another conflict.

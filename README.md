@@ -64,6 +64,9 @@ message long_loans: "A {term} term lowers what you can borrow."
 
 Without the messages, it's just the first five lines.
 
+**Nothing marks the end of this text, so see that it arrives whole,** as it does inside JSON. If it's
+cut off, it may still be read, and `amount <= 49` would turn good entries away.
+
 ## Calls
 
 | Call | What it returns |
@@ -89,13 +92,15 @@ the numbers written in rules can all reach the client, so make a secret threshol
 
 A rule may end with `message` and one quoted text. In it, `{name}` stands for the value of a public or
 known field that's declared above, `{{` and `}}` stand for braces, and `""` for a quote. Any other
-brace or name is a `ParseError`. **That includes a private field,** since the visitor would see it.
+brace or name is a `ParseError`. **A message may not name a private field,** since the visitor would
+see its value.
 
 An option is put in exactly as it's spelled. A number is written as a range's end is, so `24.50`
 becomes `24.5`, and `2/6` becomes `1/3`.
 
 Each rule that `client.check` or `client.guide` reports has the messages of its sources, in the
-sources' order, which is alphabetical. On the loan above, `cap` has none:
+sources' order. That's ASCII order, where capitals come before small letters, so `Zone` comes before
+`age`. On the loan above, `cap` has none:
 
 ```stet
 entry: Values = Map.of_pairs([("amount", "3000"), ("term", "long")])
@@ -107,6 +112,8 @@ expect client.check(entry)[0].messages == [
 
 - A message that lacks a value is left out, as when a draft's field is blank or unreadable. So a
   broken rule may have no messages, and an empty list of them doesn't mean that an entry passes.
+- A public rule that others imply may be dropped, and its message with it. Beside `amount <= limit` and
+  `limit <= 5000`, a rejection names those two and never `amount <= 10000`, so give them messages too.
 - No entry can break a rule whose condition mentions a private field and no public one, so the client
   is never sent its message. It still names that rule as a source, and the server still gives the
   message when the rule is broken. Any other message is sent if its rule is a source of a client rule.
@@ -171,7 +178,7 @@ if not split.is_complete { Log.line("some checks were left for the server") }
 
 A limit is a whole number of steps, from 0 up. They're counted and not timed, so the same rules, known
 values and limit always give the same result. `recommended_limit` is 5,000,000, which takes about
-0.1 s to use up.
+0.1 s to use up in a native build.
 
 A result that was cut short is sent and used like any other. It gives up just three promises:
 - The client may accept an entry that no private values could save.
@@ -312,7 +319,10 @@ These are **only tested**:
 
 Checking an entry only evaluates the rules, and on the client writes out those that it breaks.
 Splitting does the hard work, and depends only on the known values, so keep the result if it's slow.
-These times are from bench/main.stet:
+
+All of the times here are for a native build. Guidance is about ten times slower in a page's script.
+It's also slower on tables of thousands of rules, where it can take seconds under the recommended
+limit. These times are from bench/main.stet:
 
 | Rules | Without a limit | With the recommended limit |
 |-|-|-|
@@ -334,7 +344,7 @@ These are known to be slow:
   has a needless test, or sometimes if the list decides a private category.
 
 Guidance for 2,000 fields that have nothing to do with each other takes 0.01 s. Under the recommended
-limit, the hardest forms that were tried take 0.1 to 0.5 s. Choices are cut short at about 45 blank
+limit, hard forms of up to a few hundred rules take 0.1 to 0.5 s. Choices are cut short at about 45 blank
 numbers in one sum or chain, 70 bands, or six amounts that are each all or nothing and make up a
 total. They can be cut short by a value with thousands of digits too.
 

@@ -1,5 +1,8 @@
 # Reviews
 
+The ticket "Long tables, an untrue message and lost choices" dealt with each bug and question in the
+two reviews below. README.md says what holds now.
+
 ## 2027-01-09, at adb4b38
 
 I called the package from a program that isn't committed. I compared 60,000 random sets of rules,

@@ -52,7 +52,7 @@ pub type Problem = values.Problem
 // steps that are counted and not timed.
 pub type Limit = budget.Limit
 
-// This takes about a tenth of a second to use up.
+// This takes about a tenth of a second to use up, in a native build.
 pub const recommended_limit: Limit = 5_000_000
 
 // The full rules, which stay on the server.
@@ -269,15 +269,15 @@ pub ClientRules is Shown, FromText {
   }
 }
 
-// Reads the text that a ClientRules prints as.
+// Reads the text that a ClientRules prints as. Nothing marks its end, so see that it arrives whole.
 pub fn ClientRules.parse(text: Str) -> ClientRules fails ParseError {
   (fields, derived, wording) = parse_client(text)
   ClientRules.checked(fields, readable(derived), wording)
 }
 
 // One of the client's rules, such as "amount <= 5000", with the names of the original rules that it
-// came from, in alphabetical order. If an entry broke it, it has those of their messages that the
-// client was sent, in the same order.
+// came from, in ASCII order, where capitals come before small letters. If an entry broke it, it has
+// those of their messages that the client was sent, in the same order.
 pub data ClientRule { text: Text, sources: List<Text>, messages: List<Text> = [] }
 
 // Lists all of the client's rules, without their messages.

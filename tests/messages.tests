@@ -249,6 +249,11 @@ test "a rule that the known values break has its message, under any limit" {
     == [("open", ["Sold out, with 0 seats left."])]
 }
 
+test "so does one that mentions no field but a known one" {
+  client = client_of(`known seats: number rule open: seats > 0 message "Sold out."`, "seats=0")
+  expect checked(client, "") == [["Sold out."]]
+}
+
 test "a message may name a field that its rule doesn't, which isn't blamed" {
   client = client_of(`public x: number public title: ["", dr] rule r: x > 0 message "No, {title}."`)
   expect guided(client, "x=0") == [("r", [])]
@@ -277,4 +282,21 @@ test "it still gives the other sources' messages, and the server still gives tha
   expect checked(client, "a=9") == [["9 is too much."]]
   expect guided(client, "a=9") == [("flag ok", ["9 is too much."])]
   expect on_server(rules, "a=3", "score=7") == ["Your score is under review"]
+}
+
+test "capitals come before small letters among the sources" {
+  rules = "public a: number private p: number rule Zone: p <= 5 rule age: a <= p"
+  expect client_of(rules).check(values_of("a=9")).map(each => each.sources) == [["Zone", "age"]]
+  expect error_of(rules + ` message "{p}"`) == "1:81: p is private, so a message can't show it"
+}
+
+test "a public rule that others imply is dropped with its message" {
+  client = client_of("""
+    public amount: number private limit: number
+    rule most: amount <= 10000 message "We lend up to 10000."
+    rule within: amount <= limit
+    rule cap: limit <= 5000
+    """)
+
+  expect guided(client, "amount=20000") == [("cap within", [])]
 }
