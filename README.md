@@ -356,7 +356,7 @@ With a rule for each city, it's about 900 cities.
 
 Under a limit, an `else if` table of 600 rows splits in about 0.1 s, and one of 2,000 in 0.1 to 1.2 s.
 If its rows exclude each other, as bands do, the client's text is about as long as the table's. If
-they overlap, it's usually 3 or 4 times as long. It can be 15 times, for about 100 rows of mixed kinds.
+they overlap, it's usually 3 to 5 times as long. It can be 15 times, for about 100 rows of mixed kinds.
 
 A rule with many known fields splits in about the same time as it would with their numbers written in,
 with any limit or none.

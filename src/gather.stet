@@ -16,6 +16,7 @@ pub fn gathered(condition: Condition) -> Condition {
   claim result.is_within(condition)
 
   :group(joiner, parts) = condition else return condition
+  if condition.test_count() <= few_rows * short_row { return condition }
   smaller = parts.map(part => gathered(part))
 
   // Each part keeps its meaning, so the group does too.
