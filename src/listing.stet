@@ -121,7 +121,6 @@ pub proof fn alike_option_is_possible(
     }
   } by {
     other = point.with_option(field, b)
-    prove other.fits(fields)
     prove every each in conditions { each.holds(other) } by {
       swap_doesnt_matter(each, field, other, point)
     }

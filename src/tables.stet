@@ -56,8 +56,9 @@ pub fn has_long_table(condition: Condition) -> Bool {
   condition is :group(_, parts) and (parts.size == 1 or parts.any(part => has_long_table(part)))
 }
 
-// A split has to search for each excuse that it keeps. In the tables that were measured, that used
-// up a limit before the excuses had one step for this many of the limit's.
+// A split has to search for each excuse that it keeps. Unless most of a table's rows can never
+// apply, that was measured to use up a limit before the excuses had one step for this many of the
+// limit's.
 const tidying_cost = 128
 
 // Puts the point's values in place of these fields, and leaves no mark. Long tables are spread out
@@ -123,13 +124,6 @@ fn distributed(edit room: Budget, alternatives: [Condition]) -> Condition? {
   later = try alternatives.last()
   excuses = join(:any, alternatives[..alternatives.size - 1]).parts(:any)
   rows = later.parts(:all)
-  prove every point: Valuation {
-    any_holds(alternatives, point) == (any_holds(excuses, point) or all_hold(rows, point))
-  }
-
-  prove every mention: Mention {
-    if all_lack(alternatives, mention) { all_lack(excuses, mention) and all_lack(rows, mention) }
-  }
 
   var spread = List<Condition>()
   for at, row in rows {
