@@ -344,12 +344,12 @@ These are known to be slow:
   has a needless test, or sometimes if the list decides a private category.
 
 Guidance for 2,000 fields that have nothing to do with each other takes 0.01 s. Under the recommended
-limit, hard forms of up to a few hundred rules take 0.1 to 0.5 s. Choices are cut short at about 45 blank
-numbers in one sum or chain, 70 bands, or six amounts that are each all or nothing and make up a
-total. They can be cut short by a value with thousands of digits too.
+limit, hard forms of up to a few hundred rules take 0.1 to 0.5 s. Choices are cut short at about 45
+blank numbers in one sum or chain, 70 bands, or six amounts that are each all or nothing and make up
+a total. They can be cut short by a value with thousands of digits too.
 
 One list that depends on another is guided exactly, whichever is declared first, and 50 countries of
-60 cities each take under 0.01 s. With a rule for each country, as in `if country is fr then city in
+60 cities each take about 0.01 s. With a rule for each country, as in `if country is fr then city in
 […]`, choices are cut short once the countries times all of the cities come to about 1.7 million, as
 170 countries of 60 cities do. If the rules go from the cities to the country, that's about 1 million.
 With a rule for each city, it's about 900 cities.
