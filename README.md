@@ -301,7 +301,7 @@ These are **only tested**:
   three private numbers and two private categories, are compared with a separate model.
 - A split finishes, and doesn't panic. test/deep_rules.stet tries that at the limit on nesting, and
   tests/long_lists.tests on rules with many alternatives.
-- A limit keeps a split's time and text small. tests/hard_rules.stet has rules that are hard for each
+- A limit keeps a split's time and text small. tests/support/hard_rules.stet has rules that are hard for each
   part of it, and test/prompt_splits.stet times them. Memory was only measured by hand.
 - That goes for long `else if` tables too. tests/random_tables.tests compares tables of many shapes
   with a plain lookup and bounds their text, and test/prompt_tables.stet times 2,000 rows of each.

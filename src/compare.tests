@@ -1,8 +1,8 @@
-import ./samples { condition_of, numbered, sample_fields }
+import ./samples { condition_of, numbered_rules, sample_fields }
 
 fn is_same(ours: [Str], theirs: [Str]) -> Bool {
   var budget = Budget()
-  say_the_same(sample_fields(), edit budget, numbered(ours), numbered(theirs))
+  say_the_same(sample_fields(), edit budget, numbered_rules(ours), numbered_rules(theirs))
 }
 
 test "a change of order is seen without the solver" {
@@ -35,7 +35,7 @@ test "a slip in either direction is noticed" {
 test "so is a rule that's lost, or that names other sources" {
   expect not is_same(["x < 1", "y < 1"], ["x < 1"]) and not is_same(["x < 1"], ["x < 1", "y < 1"])
 
-  rules = numbered(["x < 1", "x < 1"])
+  rules = numbered_rules(["x < 1", "x < 1"])
   var budget = Budget()
   expect not say_the_same(sample_fields(), edit budget, rules[..1], rules[1..])
 }

@@ -1,11 +1,11 @@
 import ./parser { parse_rules }
 import ./printer { condition_text }
-import ./samples { listed, numbered, sample_fields }
+import ./samples { numbered_rules, rule_lines, sample_fields }
 
 fn without_size(texts: [Str], limit: Int? = none) -> List<Text> {
   fields = sample_fields()
   var budget = Budget(limit)
-  listed(without_category(Solver { fields }, edit budget, numbered(texts), 4))
+  rule_lines(without_category(Solver { fields }, edit budget, numbered_rules(texts), 4))
 }
 
 test "the loosest option's limit is kept" {

@@ -1,9 +1,9 @@
-import ./samples { listed, numbered, sample_fields }
+import ./samples { numbered_rules, rule_lines, sample_fields }
 
 fn without_x(texts: [Str], limit: Int? = none) -> List<Text> {
   fields = sample_fields()
   var budget = Budget(limit)
-  listed(without_number(Solver { fields }, edit budget, numbered(texts), 0))
+  rule_lines(without_number(Solver { fields }, edit budget, numbered_rules(texts), 0))
 }
 
 test "each lower bound meets each upper bound" {

@@ -30,7 +30,7 @@ pub fn expression(coefficients: [Int], constant: Int) -> Linear {
 }
 
 // Each rule's source is its position.
-pub fn numbered(texts: [Str]) -> List<Derived> {
+pub fn numbered_rules(texts: [Str]) -> List<Derived> {
   var rules = List<Derived>()
   for at, text in texts {
     rules.push(Derived { condition: condition_of(text), sources: Set.of(["{at}"]) })
@@ -39,7 +39,8 @@ pub fn numbered(texts: [Str]) -> List<Derived> {
   rules
 }
 
-pub fn listed(rules: [Derived]) -> List<Text> {
+// Writes each rule after its sources, as in "0,2: x < 1".
+pub fn rule_lines(rules: [Derived]) -> List<Text> {
   rules.map(
     each => "{each.source_names().join(",")}: {condition_text(sample_fields(), each.condition)}"
   )

@@ -2,8 +2,10 @@
 
 import random
 import saferules { ClientRules, Guidance, Rules, Values, recommended_limit }
-import ../tests/hard_rules { Hardship, long_form, numbered, sums, with_values }
-import ../tests/table_rules { cities }
+import ../tests/support/easy_rules { long_form }
+import ../tests/support/hard_rules { Hardship, sums }
+import ../tests/support/inputs { numbered_values, with_values }
+import ../tests/support/table_rules { cities }
 
 fn prompt_guidance(title: Str, text: Str, draft: Values, time: Duration) -> Guidance {
   client = ClientRules.parse("{Rules.parse(text).split(Values(), recommended_limit).client}")
@@ -20,16 +22,21 @@ fn main() {
   if total.is_complete or total.is_dead_end { panic("thirty sums are cut short, and can be met") }
 
   mistakes: Values = Map.of_pairs([("x7", "1001"), ("x9", "-1")])
-  draft = with_values(numbered("x", 100, "5"), mistakes)
+  draft = with_values(numbered_values("x", 100, "5"), mistakes)
   for count in [200, 2000] {
     long = prompt_guidance("{count} fields", long_form(count), draft, 500ms)
     if not long.is_complete or long.mistakes.size != 2 { panic("a long form has two mistakes") }
   }
 
   // Each filled field's choices are a hard problem of their own.
-  _ = prompt_guidance("half of sixty sums", sums(60), numbered("a", 30, "0"), 2s)
+  _ = prompt_guidance("half of sixty sums", sums(60), numbered_values("a", 30, "0"), 2s)
   _ = prompt_guidance("an odd total", sums(60), Map.of_pairs([("total", "{2.pow(60) + 1}")]), 2s)
-  _ = prompt_guidance("long numbers", sums(30), numbered("a", 10, "1/{"7".repeat(2000)}"), 2s)
+  _ = prompt_guidance(
+    "long numbers",
+    sums(30),
+    numbered_values("a", 10, "1/{"7".repeat(2000)}"),
+    2s,
+  )
 
   place: Values = Map.of_pairs([("country", "o4"), ("city", "c200")])
   for is_city_first in [false, true] {

@@ -2,7 +2,7 @@
 // the real clock.
 
 import saferules { Limit, Rules, recommended_limit }
-import ../tests/table_rules { Shape, known_fields, known_values, parcel_fields }
+import ../tests/support/table_rules { Shape, known_fields, known_values, parcel_fields }
 
 // The ways in which one rule can have a known field for each of many rows.
 type Layout = table | short_tables | requirements | alternatives | total

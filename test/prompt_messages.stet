@@ -1,7 +1,7 @@
 // Times messages on long forms and with long numbers, on the real clock.
 
 import saferules { ClientRules, Rules, Values, recommended_limit }
-import ../tests/hard_rules { numbered, with_values }
+import ../tests/support/inputs { numbered_values, with_values }
 
 // Every rule is broken by the entry, and has a message.
 fn confirm_prompt(title: Str, text: Str, count: Size, entry: Values) {
@@ -30,7 +30,7 @@ fn form(count: Size, message: Str) -> Text {
 }
 
 fn entry_with(count: Size, long: Str) -> Values {
-  with_values(numbered("x", count, "0"), Map.of_pairs([("long", long)]))
+  with_values(numbered_values("x", count, "0"), Map.of_pairs([("long", long)]))
 }
 
 fn main() {

@@ -2,7 +2,7 @@
 
 import random
 import saferules { Rules, Values, recommended_limit }
-import ../tests/hard_rules { Hardship, cart, extras, two_lists }
+import ../tests/support/hard_rules { Hardship, cart, extras, two_lists }
 
 fn confirm_prompt(title: Str, text: Str, time: Duration, bytes: Size) {
   rules = Rules.parse(text)

@@ -1,7 +1,9 @@
 // Times long tables, from reading the rules to writing the client's, on the real clock.
 
 import saferules { Limit, Rules, Values, recommended_limit }
-import ../tests/table_rules { Shape, bands, known_values, parcel_fields, plans, stock, thresholds }
+import ../tests/support/table_rules {
+  Shape, bands, known_values, parcel_fields, plans, stock, thresholds,
+}
 
 fn confirm_prompt(title: Str, text: Str, facts: Values, limit: Limit, time: Duration) {
   started = Clock.monotonic()

@@ -3,8 +3,10 @@
 import saferules {
   BadEntry, ClientRules, End, Guidance, Mistake, Range, Rules, Values, recommended_limit,
 }
-import ./hard_rules { age_limits, extras, long_form, numbered, sums, with_values }
-import ./table_rules { cities }
+import ./support/easy_rules { age_limits, long_form }
+import ./support/hard_rules { extras, sums }
+import ./support/inputs { numbered_values, with_values }
+import ./support/table_rules { cities }
 
 const loan: Str = embed "../demo/loan.rules"
 
@@ -238,7 +240,7 @@ test "guidance that's cut short keeps a field to its own rules, and doesn't star
 
 test "a long form reports each of its mistakes, even with a limit of 0" {
   client = client_of(long_form(200))
-  draft = with_values(numbered("x", 100, "5"), draft_of("x7=1001,x9=-1"))
+  draft = with_values(numbered_values("x", 100, "5"), draft_of("x7=1001,x9=-1"))
   limit = each(recommended_limit, 0)
   guidance = client.guide(draft, limit)
   expect guidance.is_complete == (limit > 0)

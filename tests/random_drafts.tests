@@ -7,7 +7,7 @@ import ../src/model {
   Formula, World, category_names, draw_formula, number_names, option_names, unit,
 }
 import ../src/model_search { could_finish }
-import ./hard_rules { age_limits }
+import ./support/easy_rules { age_limits }
 
 const field_names: List<Text> = ["p", "x", "k", "tier", "plan", "region", "q", "y", "grade", "s"]
 

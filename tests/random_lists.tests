@@ -3,7 +3,7 @@
 
 import random { Rng }
 import saferules { Rules, Values, recommended_limit }
-import ./table_rules { options }
+import ./support/inputs { options }
 
 // The ways to say which cities each country has.
 type Style = forward | backward | table | alternatives

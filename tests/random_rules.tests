@@ -8,7 +8,8 @@ import ../src/model {
 }
 import ../src/model_search { could_accept, could_still_break }
 import ../src/parser { parse_rules }
-import ./hard_rules { extras, numbered, two_lists, with_values }
+import ./support/hard_rules { extras, two_lists }
+import ./support/inputs { numbered_values, with_values }
 
 // Draws the public and the known values, mostly in halves so that ties are common.
 fn draw_visible(edit rng: Rng, known: World? = none) -> World {
@@ -227,8 +228,8 @@ fn expect_rejections_are_kept(seed: u64) {
 
   client = Rules.parse("{both} rule shared: x <= credit").split(facts, limit).client
   others = with_values(
-    numbered("e", 12, "no"),
-    with_values(numbered("id", 12, "yes"), numbered("age", 12, "1")),
+    numbered_values("e", 12, "no"),
+    with_values(numbered_values("id", 12, "yes"), numbered_values("age", 12, "1")),
   )
   for _ in 0..20 {
     world = draw_visible(edit rng, sample.known)

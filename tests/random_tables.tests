@@ -2,7 +2,7 @@
 
 import random { Rng }
 import saferules { ClientRules, Limit, Rules, Values, recommended_limit }
-import ./table_rules { Parcel, Shape, known_fields, known_values, parcel_fields }
+import ./support/table_rules { Parcel, Shape, known_fields, known_values, parcel_fields }
 
 // A row without a least price allows any.
 data Row { shape: Shape, n: Int, least: Int? }

@@ -1,7 +1,7 @@
 // Splits long tables, and has a client read them back. test/prompt_tables.stet times them.
 
 import saferules { ClientRules, Limit, Rules, Values, recommended_limit }
-import ./table_rules { bands, known_values, plans, stock, thresholds }
+import ./support/table_rules { bands, known_values, plans, stock, thresholds }
 
 // Reads "a=1,b=2".
 fn values_of(text: Str) -> Values {

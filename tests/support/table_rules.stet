@@ -1,11 +1,7 @@
-// Long tables and lists, for tests and scripts.
+// Rules that are long tables and lists.
 
 import saferules { Values }
-
-// Lists options, as in "[c1, c2, c3]".
-pub fn options(prefix: Str, first: Int, count: Size) -> Text {
-  "[{List.filled_by(count, i => "{prefix}{first + i}").join(", ")}]"
-}
+import ./inputs { options }
 
 // The least price for each of 600 bands of weight.
 pub fn bands() -> Text {
