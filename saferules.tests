@@ -1,30 +1,9 @@
 import json
+import ./tests/support/inputs { values_of }
+import ./tests/support/loan { loan_facts, plain_loan }
 
-const loan = """
-  public amount: number
-  public term: [short, long]
-  known fee: number
-  private limit: number
-  private tier: [gold, silver]
-
-  rule minimum: amount >= 100
-  rule within: amount + fee <= limit
-  rule cap: if tier is gold then limit <= 5000 else limit <= 1000
-  rule long_loans: if term is long then tier is silver
-  """
-
-// Reads "a=1,b=2".
-fn values_of(text: Str) -> Values {
-  var all = Values()
-  for pair in text.split(',') {
-    if pair.cut('=') is (name, some(value)) { all[name] = value }
-  }
-
-  all
-}
-
-fn check_loan(entry: Str, facts: Str = "fee=24.50,limit=2000,tier=gold") -> List<Text> {
-  Rules.parse(loan).check(values_of(entry), values_of(facts))
+fn check_loan(entry: Str, facts: Str = loan_facts) -> List<Text> {
+  Rules.parse(plain_loan).check(values_of(entry), values_of(facts))
 }
 
 test "the server names each rule that an entry breaks" {
@@ -56,7 +35,7 @@ test "a value that can't be read is blamed on whoever gave it" {
 }
 
 fn split_loan(facts: Str = "fee=24.50", limit: Limit? = none) -> Split {
-  Rules.parse(loan).split(values_of(facts), limit)
+  Rules.parse(plain_loan).split(values_of(facts), limit)
 }
 
 test "the client gets what the rules imply, and the server keeps the rest" {
@@ -166,7 +145,7 @@ test "rules that a client has read can be passed on, however deeply they were ne
 }
 
 test "a client refuses the server's full rules" {
-  expect ClientRules.parse(loan) fails ParseError { line: 3, column: 1, .. }
+  expect ClientRules.parse(plain_loan) fails ParseError { line: 3, column: 1, .. }
 }
 
 test "a long else-if chain is split, and the client can read the result" {

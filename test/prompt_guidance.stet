@@ -2,13 +2,14 @@
 
 import random
 import saferules { ClientRules, Guidance, Rules, Values, recommended_limit }
+import ../tests/support/calls { client_of, split_of }
 import ../tests/support/easy_rules { long_form }
 import ../tests/support/hard_rules { Hardship, sums }
 import ../tests/support/inputs { numbered_values, with_values }
 import ../tests/support/table_rules { cities }
 
 fn prompt_guidance(title: Str, text: Str, draft: Values, time: Duration) -> Guidance {
-  client = ClientRules.parse("{Rules.parse(text).split(Values(), recommended_limit).client}")
+  client = client_of(split_of(text))
   started = Clock.monotonic()
   guidance = client.guide(draft, recommended_limit)
   elapsed = Clock.monotonic() - started

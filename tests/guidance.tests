@@ -3,31 +3,21 @@
 import saferules {
   BadEntry, ClientRules, End, Guidance, Mistake, Range, Rules, Values, recommended_limit,
 }
+import ./support/calls { split_of }
 import ./support/easy_rules { age_limits, long_form }
 import ./support/hard_rules { extras, sums }
-import ./support/inputs { numbered_values, with_values }
+import ./support/inputs { numbered_values, values_of, with_values }
+import ./support/loan { loan }
 import ./support/table_rules { cities }
 
-const loan: Str = embed "../demo/loan.rules"
-
-// Reads "a=1,b=2".
-fn draft_of(text: Str) -> Values {
-  var draft = Values()
-  for pair in text.split(',') {
-    if pair.cut('=') is (name, some(value)) { draft[name] = value }
-  }
-
-  draft
-}
-
-fn client_of(rules: Str) -> ClientRules {
-  split = Rules.parse(rules).split(draft_of("fee=24.50"), recommended_limit)
+fn complete_client(rules: Str) -> ClientRules {
+  split = split_of(rules, values_of("fee=24.50"))
   expect split.is_complete
   split.client
 }
 
 fn guide(rules: Str, draft: Str) -> Guidance {
-  guidance = client_of(rules).guide(draft_of(draft), recommended_limit)
+  guidance = complete_client(rules).guide(values_of(draft), recommended_limit)
   expect guidance.is_complete and guidance.is_dead_end != guidance.mistakes.is_empty()
   guidance
 }
@@ -127,7 +117,7 @@ test "rules that can't be met together are reported together, beside separate mi
 // The rules stay as they're written, with none simplified or dropped.
 fn guide_as_written(rules: Str, draft: Str) -> Guidance {
   ClientRules.parse("public x: number public y: number public z: number {rules}")
-    .guide(draft_of(draft))
+    .guide(values_of(draft))
 }
 
 test "rules that can't be met on their own hide a conflict in the same set" {
@@ -147,7 +137,7 @@ test "no rule is reported that could be spared" {
 }
 
 test "with a limit of 0, only the rules that have no blank field are reported" {
-  guidance = client_of(mortgage).guide(draft_of("price=300000,deposit=x,years=50"), 0)
+  guidance = complete_client(mortgage).guide(values_of("price=300000,deposit=x,years=50"), 0)
   expect not guidance.is_complete and guidance.is_dead_end
   expect reported(guidance) == ["length(years)"]
   expect guidance.unreadable == [BadEntry { field: "deposit", problem: :not_a_number }]
@@ -174,8 +164,8 @@ test "an extra can't be chosen once it would take the total over the top" {
 }
 
 test "if a client rule is false, no field has any choice, whatever the limit" {
-  client = client_of("public c: [a, b] public x: number known fee: number rule open: fee < 0")
-  guidance = client.guide(draft_of(each("", "c=a,x=1")), each(none, some(0)))
+  client = complete_client("public c: [a, b] public x: number known fee: number rule open: fee < 0")
+  guidance = client.guide(values_of(each("", "c=a,x=1")), each(none, some(0)))
   expect guidance.mistakes == [Mistake { text: "false", sources: ["open"], fields: [] }]
   expect choices(guidance, "c") == "" and choices(guidance, "x") == ""
 }
@@ -225,13 +215,14 @@ test "a total may be just the sums of its parts" {
 }
 
 test "thirty sums are cut short, and no total is ruled out" {
-  guidance = client_of(sums(30)).guide(Values(), recommended_limit)
+  guidance = complete_client(sums(30)).guide(Values(), recommended_limit)
   expect not guidance.is_complete and not guidance.is_dead_end
   expect choices(guidance, "total") == ".., .."
 }
 
 test "guidance that's cut short keeps a field to its own rules, and doesn't starve an easy set" {
-  guidance = client_of("{sums(30)} {mortgage}").guide(draft_of("deposit=0"), recommended_limit)
+  guidance =
+    complete_client("{sums(30)} {mortgage}").guide(values_of("deposit=0"), recommended_limit)
   expect not guidance.is_complete and not guidance.is_dead_end
   expect choices(guidance, "total") == ".., .."
   expect choices(guidance, "a3") == "[0, 0] [8, 8]"
@@ -239,8 +230,8 @@ test "guidance that's cut short keeps a field to its own rules, and doesn't star
 }
 
 test "a long form reports each of its mistakes, even with a limit of 0" {
-  client = client_of(long_form(200))
-  draft = with_values(numbered_values("x", 100, "5"), draft_of("x7=1001,x9=-1"))
+  client = complete_client(long_form(200))
+  draft = with_values(numbered_values("x", 100, "5"), values_of("x7=1001,x9=-1"))
   limit = each(recommended_limit, 0)
   guidance = client.guide(draft, limit)
   expect guidance.is_complete == (limit > 0)
@@ -276,7 +267,7 @@ test "a city in another country is a dead end, with both ways out" {
 }
 
 test "filling in a field that links many rules leaves a small set its exact choices" {
-  client = client_of("""
+  client = complete_client("""
     {age_limits(100)}
     public price: number public deposit: number
     rule part: deposit <= price
@@ -286,7 +277,7 @@ test "filling in a field that links many rules leaves a small set its exact choi
     rule third: 3 * deposit <= price + 900
     """)
 
-  guidance = client.guide(draft_of(each("", "age=30")), recommended_limit)
+  guidance = client.guide(values_of(each("", "age=30")), recommended_limit)
   expect choices(guidance, "price") == "[100, 2500/3]"
   expect choices(guidance, "deposit") == "[100, 475]"
 }

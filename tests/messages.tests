@@ -4,22 +4,13 @@ import json
 import saferules {
   BadEntry, BadFact, ClientRule, ClientRules, Limit, Rules, Values, recommended_limit,
 }
+import ./support/calls { split_of }
+import ./support/inputs { values_of }
+import ./support/loan { loan, loan_facts, plain_loan }
 
-const loan: Str = embed "../demo/loan.rules"
-const loan_facts = "fee=24.50,limit=2000,tier=gold"
 const too_little = "99.5 is too little. The least is 100."
 const too_much = "With the fee of 24.5, 3000 is more than we can lend."
 const too_long = "A long term lowers what you can borrow."
-
-// Reads "a=1,b=2".
-fn values_of(text: Str) -> Values {
-  var all = Values()
-  for pair in text.split(',') {
-    if pair.cut('=') is (name, some(value)) { all[name] = value }
-  }
-
-  all
-}
 
 fn on_server(rules: Str, entry: Str, facts: Str = loan_facts) -> List<Text> {
   Rules.parse(rules).messages(values_of(entry), values_of(facts))
@@ -125,13 +116,13 @@ test "a message can't name a private field" {
     .ends_with(":39: {name} is private, so a message can't show it")
 }
 
-fn split_of(rules: Str, facts: Str = loan_facts, limit: Limit = recommended_limit) -> ClientRules {
-  Rules.parse(rules).split(values_of(facts), limit).client
-}
-
 // The client's rules as they are, and after they've been sent as text and as JSON.
-fn client_of(rules: Str, facts: Str = loan_facts, limit: Limit = recommended_limit) -> ClientRules {
-  client = split_of(rules, facts, limit)
+fn each_client(
+  rules: Str,
+  facts: Str = loan_facts,
+  limit: Limit = recommended_limit,
+) -> ClientRules {
+  client = split_of(rules, values_of(facts), limit).client
   each(client, ClientRules.parse("{client}"), json.decode<ClientRules>(json.encode(client)))
 }
 
@@ -140,7 +131,7 @@ fn checked(client: ClientRules, entry: Str) -> List<List<Text>> {
 }
 
 test "each rule that the client reports has its sources' messages, in the sources' order" {
-  client = client_of(loan)
+  client = each_client(loan)
   expect checked(client, "amount=99.50,term=short") == [[too_little]]
   expect checked(client, "amount=3000,term=long,fee=0") == [[too_long, too_much]]
   expect checked(client, "amount=3000,term=short") == []
@@ -148,21 +139,21 @@ test "each rule that the client reports has its sources' messages, in the source
 
 test "a source's message comes with every rule that it went into" {
   message = "With the fee of 24.5, 6000 is more than we can lend."
-  expect checked(client_of(loan), "amount=6000,term=long") == [[message], [too_long, message]]
+  expect checked(each_client(loan), "amount=6000,term=long") == [[message], [too_long, message]]
 }
 
 test "a known value is only words to the client, whatever marks are in it" {
-  expect checked(client_of(odd_marks, `city={x}`), "x=2/6") == [[`Say "1/3" in {x}, {not} #1`]]
+  expect checked(each_client(odd_marks, `city={x}`), "x=2/6") == [[`Say "1/3" in {x}, {not} #1`]]
 
   rules = `known c: ["""# }{"] public x: number rule r: x > 0 message "{{{c}{c}{x}}}"`
-  expect checked(client_of(rules, `c="# }{`), "x=0") == [[`{"# }{"# }{0}`]]
+  expect checked(each_client(rules, `c="# }{`), "x=0") == [[`{"# }{"# }{0}`]]
 }
 
 test "the client's text may have fields, options and rules that are called message" {
-  expect checked(client_of(named_message + `"{message} is too small."`), "message=-1")
+  expect checked(each_client(named_message + `"{message} is too small."`), "message=-1")
     == [["-1 is too small."]]
   rules = `public c: [message, call] rule message: c is message message "Not by {c}."`
-  expect checked(client_of(rules), "c=call") == [["Not by call."]]
+  expect checked(each_client(rules), "c=call") == [["Not by call."]]
 }
 
 const plain_text = """
@@ -175,25 +166,24 @@ const plain_text = """
   """
 
 test "rules without messages are sent as they were, and reported with none" {
-  plain = loan.lines().map(line => line.cut_text("message").0).join("\n")
-  expect "{split_of(plain)}" == plain_text
-  expect client_of(plain).check(values_of("amount=6000,term=short"))
+  expect "{split_of(plain_loan, values_of(loan_facts)).client}" == plain_text
+  expect each_client(plain_loan).check(values_of("amount=6000,term=short"))
     == [ClientRule { text: "amount <= 4975.5", sources: ["cap", "within"], messages: [] }]
 }
 
 test "each message is sent once, after the rules, with the known values in it" {
-  expect "{split_of(loan)}".trim_prefix(plain_text).lines() == [
+  expect "{split_of(loan, values_of(loan_facts)).client}".trim_prefix(plain_text).lines() == [
     `message minimum: "{amount} is too little. The least is 100."`,
     `message within: "With the fee of 24.5, {amount} is more than we can lend."`,
     `message long_loans: "A {term} term lowers what you can borrow."`,
   ]
 
-  expect client_of(loan) == split_of(loan)
+  expect each_client(loan) == split_of(loan, values_of(loan_facts)).client
 }
 
 test "a message isn't sent unless a client rule came from its rule" {
   rules = `public x: number private risk: number rule low: risk < x message "You look risky."`
-  expect "{split_of(rules)}" == "public x: number\n"
+  expect "{split_of(rules, values_of(loan_facts)).client}" == "public x: number\n"
 }
 
 fn client_error(text: Str) -> Text {
@@ -217,7 +207,7 @@ fn guided(
 }
 
 test "guidance gives the messages too, less those whose fields are blank" {
-  client = client_of(loan)
+  client = each_client(loan)
   expect guided(client, "amount=3000,term=long")
     == [("cap long_loans within", [too_long, too_much])]
   expect guided(client, "amount=99.50") == [("minimum", [too_little])]
@@ -230,7 +220,7 @@ const mortgage = `
   `
 
 test "a message is left out while one of its fields is blank or unreadable" {
-  client = client_of(mortgage)
+  client = each_client(mortgage)
   bigger = "300000 needs a bigger deposit."
   expect guided(client, each("price=300000", "price=300000,deposit=12x", "price=300000,deposit= "))
     == [("loan", [bigger]), ("cash", [])]
@@ -245,17 +235,18 @@ test "a rule that the known values break has its message, under any limit" {
     `
 
   limit = each(recommended_limit, 0)
-  expect guided(client_of(rules, "seats=0", limit), "", limit)
+  expect guided(each_client(rules, "seats=0", limit), "", limit)
     == [("open", ["Sold out, with 0 seats left."])]
 }
 
 test "so does one that mentions no field but a known one" {
-  client = client_of(`known seats: number rule open: seats > 0 message "Sold out."`, "seats=0")
+  client = each_client(`known seats: number rule open: seats > 0 message "Sold out."`, "seats=0")
   expect checked(client, "") == [["Sold out."]]
 }
 
 test "a message may name a field that its rule doesn't, which isn't blamed" {
-  client = client_of(`public x: number public title: ["", dr] rule r: x > 0 message "No, {title}."`)
+  client =
+    each_client(`public x: number public title: ["", dr] rule r: x > 0 message "No, {title}."`)
   expect guided(client, "x=0") == [("r", [])]
   expect guided(client, "x=0,title=") == [("r", ["No, ."])]
   expect client.guide(values_of("x=0,title=dr")).mistakes.map(each => each.fields) == [["x"]]
@@ -270,7 +261,7 @@ fn score_rules(ending: Str) -> Text {
 }
 
 test "the client isn't sent the message of a rule that no entry can break" {
-  client = client_of(score_rules(""))
+  client = each_client(score_rules(""))
   expect client.check(values_of("a=9")) == [ClientRule { text: "a <= 5", sources: ["flag", "ok"] }]
   expect guided(client, "a=9") == [("flag ok", [])]
   expect not "{client}".contains("review") and not json.encode(client).contains("review")
@@ -278,7 +269,7 @@ test "the client isn't sent the message of a rule that no entry can break" {
 
 test "it still gives the other sources' messages, and the server still gives that one" {
   rules = score_rules(`message "{a} is too much."`)
-  client = client_of(rules)
+  client = each_client(rules)
   expect checked(client, "a=9") == [["9 is too much."]]
   expect guided(client, "a=9") == [("flag ok", ["9 is too much."])]
   expect on_server(rules, "a=3", "score=7") == ["Your score is under review"]
@@ -286,12 +277,12 @@ test "it still gives the other sources' messages, and the server still gives tha
 
 test "capitals come before small letters among the sources" {
   rules = "public a: number private p: number rule Zone: p <= 5 rule age: a <= p"
-  expect client_of(rules).check(values_of("a=9")).map(each => each.sources) == [["Zone", "age"]]
+  expect each_client(rules).check(values_of("a=9")).map(each => each.sources) == [["Zone", "age"]]
   expect error_of(rules + ` message "{p}"`) == "1:81: p is private, so a message can't show it"
 }
 
 test "a public rule that others imply is dropped with its message" {
-  client = client_of("""
+  client = each_client("""
     public amount: number private limit: number
     rule most: amount <= 10000 message "We lend up to 10000."
     rule within: amount <= limit

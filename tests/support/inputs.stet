@@ -12,6 +12,16 @@ pub fn options(prefix: Str, first: Int, count: Size) -> Text {
   "[{List.filled_by(count, i => "{prefix}{first + i}").join(", ")}]"
 }
 
+// Reads "a=1,b=2".
+pub fn values_of(text: Str) -> Values {
+  var all = Values()
+  for pair in text.split(',') {
+    if pair.cut('=') is (name, some(value)) { all[name] = value }
+  }
+
+  all
+}
+
 // Gives a value to each of the fields prefix1, prefix2 and so on.
 pub fn numbered_values(prefix: Str, count: Size, value: Str) -> Values {
   Map.of_pairs(List.filled_by(count, i => ("{prefix}{i + 1}", "{value}")))
