@@ -1,8 +1,6 @@
 // Guides drafts through the package's public calls.
 
-import saferules {
-  BadEntry, ClientRules, End, Guidance, Mistake, Range, Rules, Values, recommended_limit,
-}
+import saferules { BadEntry, ClientRules, End, Guidance, Mistake, Range, Values, recommended_limit }
 import ./support/calls { split_of }
 import ./support/easy_rules { age_limits, long_form }
 import ./support/hard_rules { extras, sums }

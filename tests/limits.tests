@@ -1,7 +1,7 @@
 // Splits that have to come back promptly, with rules that are fit to send.
 
 import random
-import saferules { ClientRules, Rules, Split, Values, recommended_limit }
+import saferules { ClientRules, Split, Values }
 import ./support/calls { client_of, rejections, split_of }
 import ./support/hard_rules { Hardship, cart, extras, two_lists }
 import ./support/inputs { numbered_values, values_of, with_values }

@@ -8,6 +8,7 @@ import ../src/model {
 }
 import ../src/model_search { could_finish }
 import ./support/easy_rules { age_limits }
+import ./support/limits { draw_limit }
 
 const field_names: List<Text> = ["p", "x", "k", "tier", "plan", "region", "q", "y", "grade", "s"]
 
@@ -97,15 +98,15 @@ fn offers(choices: Choices, value: Str) -> Bool {
   }
 }
 
-// Small limits are as likely as large ones, so that guidance is cut short at every stage.
-fn draw_limit(edit rng: Rng) -> Int { rng.below(1 << rng.below(16)) }
+// Guidance for these small samples needs fewer steps than a split does.
+const limit_bits = 16
 
 test "each linked set that can't be met reports its hopeless rules, or a least conflict" (
   seed: u64,
 ) {
   var rng = random.new(seed)
   sample = draw_sample(edit rng)
-  limit = each(none, some(draw_limit(edit rng)))
+  limit = each(none, some(draw_limit(edit rng, limit_bits)))
   guidance = sample.client.guide(sample.draft(), limit)
   blamed = reported(guidance)
   expect guidance.blank == sample.blank and blamed.is_sorted()
@@ -137,7 +138,7 @@ test "each linked set that can't be met reports its hopeless rules, or a least c
 test "a finished form reports just the rules that the check gives" (seed: u64) {
   var rng = random.new(seed)
   sample = Sample { ..draw_sample(edit rng), blank: [] }
-  guidance = sample.client.guide(sample.draft(), draw_limit(edit rng))
+  guidance = sample.client.guide(sample.draft(), draw_limit(edit rng, limit_bits))
   expect guidance.mistakes.map(each => (each.text, each.sources))
     == sample.client.check(sample.draft()).map(each => (each.text, each.sources))
 }
@@ -146,7 +147,7 @@ test "choices are exact, and a limit can only add to them" (seed: u64) {
   var rng = random.new(seed)
   sample = draw_sample(edit rng)
   exact = sample.client.guide(sample.draft())
-  limited = sample.client.guide(sample.draft(), draw_limit(edit rng))
+  limited = sample.client.guide(sample.draft(), draw_limit(edit rng, limit_bits))
   expect exact.choices.keys() == field_names and (not limited.is_complete or limited == exact)
   for _ in 0..30 {
     var world = copy sample.world
@@ -188,7 +189,7 @@ test "a larger set costs these rules no choice, whichever of its fields are fill
 test "ranges rise, and none is empty or could be joined to the next" (seed: u64) {
   var rng = random.new(seed)
   sample = draw_sample(edit rng)
-  guidance = sample.client.guide(sample.draft(), each(none, some(draw_limit(edit rng))))
+  guidance = sample.client.guide(sample.draft(), each(none, some(draw_limit(edit rng, limit_bits))))
   for _, choices in guidance.choices {
     :ranges(ranges) = choices else continue
     for i, range in ranges {
@@ -219,7 +220,7 @@ test "guidance is the same once the rules have been sent on, under any limit" (s
   sample = draw_sample(edit rng)
   received = ClientRules.parse("{sample.client}")
   for _ in 0..10 {
-    limit = draw_limit(edit rng)
+    limit = draw_limit(edit rng, limit_bits)
     ours = sample.client.guide(sample.draft(), limit)
     theirs = received.guide(sample.draft(), limit)
     expect reported(ours) == reported(theirs)

@@ -10,6 +10,7 @@ import ../src/model_search { could_accept, could_still_break }
 import ../src/parser { parse_rules }
 import ./support/hard_rules { extras, two_lists }
 import ./support/inputs { numbered_values, with_values }
+import ./support/limits { draw_limit, least_limit }
 
 // Draws the public and the known values, mostly in halves so that ties are common.
 fn draw_visible(edit rng: Rng, known: World? = none) -> World {
@@ -68,9 +69,6 @@ fn draw_sample(edit rng: Rng) -> Sample {
 
   Sample { formulas, text, rules: Rules.parse(text), known }
 }
-
-// Small limits are as likely as large ones, so that a split is cut short at every stage.
-fn draw_limit(edit rng: Rng) -> Int { rng.below(1 << rng.below(20)) }
 
 test "the client accepts exactly the entries that some private values would" (seed: u64) {
   var rng = random.new(seed)
@@ -198,23 +196,12 @@ test "a limit costs some rejections and needless checks at most, and the result 
   }
 }
 
-// Finds the smallest limit that the rules split completely under, unless it's a large one.
-fn least_limit(rules: Rules, facts: Values) -> Int? {
-  var low = 0, high = 1 << 16
-  if not rules.split(facts, high).is_complete { return none }
-  while low < high {
-    middle = (low + high) / 2
-    if rules.split(facts, middle).is_complete { high = middle } else { low = middle + 1 }
-  }
-
-  high
-}
-
 fn expect_rejections_are_kept(seed: u64) {
   var rng = random.new(seed)
   sample = draw_sample(edit rng)
   facts = values_in(sample.known)
-  limit = least_limit(sample.rules, facts) else return
+  limit = least_limit(steps => sample.rules.split(facts, steps).is_complete)
+  if not sample.rules.split(facts, limit).is_complete { return }
 
   // The hard rules share public fields with the sample, and accept each entry that's tried.
   hard = "{extras(12)} {two_lists(12)}"
@@ -248,24 +235,12 @@ test "so do rules whose search could go by the order of their declarations" {
   expect_rejections_are_kept(16023757112846296135)
 }
 
-// Finds the smallest limit that guidance is complete under, where any change to its work would
-// show.
-fn least_guidance_limit(client: ClientRules, draft: Values) -> Int {
-  var low = 0, high = 1 << 16
-  while low < high {
-    middle = (low + high) / 2
-    if client.guide(draft, middle).is_complete { high = middle } else { low = middle + 1 }
-  }
-
-  high
-}
-
 test "guidance is the same from a split's text, even with no step to spare" (seed: u64) {
   var rng = random.new(seed)
   sample = draw_sample(edit rng)
   sent = sample.rules.split(values_in(sample.known), draw_limit(edit rng)).client
   draft = values_in(draw_visible(edit rng)).filter((_, _) => rng.below(2) == 0)
-  least = least_guidance_limit(sent, draft)
+  least = least_limit(steps => sent.guide(draft, steps).is_complete)
   for limit in [least / 2, max(least - 1, 0), least] {
     expect ClientRules.parse("{sent}").guide(draft, limit) == sent.guide(draft, limit)
   }

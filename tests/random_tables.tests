@@ -1,7 +1,8 @@
 // Compares random `else if` tables, short and long, with looking up the first row that applies.
 
 import random { Rng }
-import saferules { ClientRules, Limit, Rules, Values, recommended_limit }
+import saferules { ClientRules, Rules, Values, recommended_limit }
+import ./support/limits { draw_limit }
 import ./support/table_rules { Parcel, Shape, known_fields, known_values, parcel_fields }
 
 // A row without a least price allows any.
@@ -76,9 +77,6 @@ fn entry_of(parcel: Parcel) -> Values {
   ])
 }
 
-// Small limits are as likely as large ones, so that a split is cut short at every stage.
-fn draw_limit(edit rng: Rng) -> Limit { min(rng.below(1 << rng.below(25)), recommended_limit) }
-
 test "under any limit, a table is sent in text of its own order of size, and enforced" (seed: u64) {
   set_time_limit(120s)
   var rng = random.new(seed)
@@ -88,7 +86,7 @@ test "under any limit, a table is sent in text of its own order of size, and enf
   facts = known_values(count)
   source = table.source(["", "k"][rng.below(2)])
   rules = Rules.parse("{fields} {known_fields(count)} rule rate: {source}")
-  split = rules.split(facts, draw_limit(edit rng))
+  split = rules.split(facts, min(draw_limit(edit rng, bits: 25), recommended_limit))
   sent = "{split.client}"
 
   // Most take less than 4 times their size, but rows of two shapes share less of their text.

@@ -1,6 +1,6 @@
 // Splits long tables, and has a client read them back. test/prompt_tables.stet times them.
 
-import saferules { ClientRules, Limit, Rules, Values, recommended_limit }
+import saferules { ClientRules, Limit, Values, recommended_limit }
 import ./support/calls { client_of, rejections, split_of }
 import ./support/inputs { values_of }
 import ./support/table_rules { bands, known_values, plans, stock, thresholds }
