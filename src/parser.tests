@@ -196,3 +196,8 @@ test "no message makes the parser panic, and none that it accepts has a private 
 
   expect messages["r"].slots.all(slot => fields[slot.field].name == "x")
 }
+
+test "a known field can't multiply another field" {
+  expect error_of("known price: number\npublic count: number\nrule a: price * count <= 100")
+    == "3:15: a field can't be multiplied by a field"
+}

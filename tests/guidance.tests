@@ -264,6 +264,26 @@ test "a city in another country is a dead end, with both ways out" {
   expect choices(guidance, "country") == "o3" and choices(guidance, "city") == words("c", 240, 60)
 }
 
+const shops = """
+  public country: [fr, de] public city: [paris, lyon, bonn] public shop: [s1, s2, s3, s4]
+  rule cities: if country is fr then city in [paris, lyon] else city is bonn
+  rule shops: if city is paris then shop in [s1, s2]
+    else if city is lyon then shop is s3 else shop is s4
+  """
+
+test "the first of three lists narrows both of the others" {
+  guidance = guide(shops, "country=fr")
+  expect choices(guidance, "country") == "fr de" and choices(guidance, "city") == "paris lyon"
+  expect choices(guidance, "shop") == "s1 s2 s3"
+}
+
+test "a conflict between the first and the last leaves the middle one no choice" {
+  guidance = guide(shops, "country=de,shop=s3")
+  expect guidance.is_dead_end and reported(guidance) == ["cities(country)", "shops(shop)"]
+  expect choices(guidance, "country") == "fr" and choices(guidance, "shop") == "s4"
+  expect choices(guidance, "city") == ""
+}
+
 test "filling in a field that links many rules leaves a small set its exact choices" {
   client = complete_client("""
     {age_limits(100)}

@@ -275,6 +275,17 @@ test "it still gives the other sources' messages, and the server still gives tha
   expect on_server(rules, "a=3", "score=7") == ["Your score is under review"]
 }
 
+test "a public field that cancels out doesn't count as a mention" {
+  rules =
+    `public x: number private p: number rule a: x <= p rule b: p + x - x <= 5 message "Not {x}."`
+  client = each_client(rules)
+  expect not "{client}".contains("Not")
+  expect client.check(values_of("x=9"))
+    == [ClientRule { text: "x <= 5", sources: ["a", "b"], messages: [] }]
+  expect client.check(values_of("x=3")) == []
+  expect on_server(rules, "x=3", "p=7") == ["Not 3."]
+}
+
 test "capitals come before small letters among the sources" {
   rules = "public a: number private p: number rule Zone: p <= 5 rule age: a <= p"
   expect each_client(rules).check(values_of("a=9")).map(each => each.sources) == [["Zone", "age"]]

@@ -43,3 +43,22 @@ test "so are 5,000 alternatives with a known stock each" {
   expect rejections(client, values_of("item=o7,count=70")) == []
   expect rejections(client, values_of("item=o7,count=71")) == [["stock"]]
 }
+
+test "a long table with a private last row is split completely" {
+  rows = List.filled_by(40, n => "if {10 * n} <= weight < {10 * n + 10} then price >= {n + 10}")
+  text = """
+    public weight: number public price: number private cost: number known zone: [home, away]
+    rule rate: {rows.join(" else ")} else if zone is away then price >= 2 * cost else price >= cost
+    rule floor: cost >= 100
+    """
+
+  (zone, least) = each(("away", 200), ("home", 100))
+  split = split_of(text, values_of("zone={zone}"))
+  expect split.is_complete and split.server_checks == ["rate", "floor"]
+
+  client = client_of(split)
+  expect rejections(client, values_of("weight=395,price=48")) == [["rate"]]
+  expect rejections(client, values_of("weight=395,price=49")) == []
+  expect rejections(client, values_of("weight=400,price={least - 1}")) == [["floor", "rate"]]
+  expect rejections(client, values_of("weight=400,price={least}")) == []
+}
