@@ -294,7 +294,7 @@ These are **only tested**:
 - That choices are exact in a draft that's a dead end, the order of options and ranges, that ranges
   are joined, and that their ends are in their shortest form.
 - Guidance is the same after the rules are sent as text, and doesn't panic. A limit keeps its time
-  short (test/prompt_guidance.stet), and easy forms are guided completely under the recommended one.
+  short (test/guidance_speed.stet), and easy forms are guided completely under the recommended one.
   tests/random_lists.tests checks that of lists that depend on each other.
 - A hard set of rules costs no smaller one its exact choices, whichever fields are filled.
 - The text of a rule or a number is read as it was meant. Random rules from the whole language, with
@@ -302,10 +302,10 @@ These are **only tested**:
 - A split finishes, and doesn't panic. test/deep_rules.stet tries that at the limit on nesting, and
   tests/long_lists.tests on rules with many alternatives.
 - A limit keeps a split's time and text small. tests/support/hard_rules.stet has rules that are hard for each
-  part of it, and test/prompt_splits.stet times them. Memory was only measured by hand.
+  part of it, and test/split_speed.stet times them. Memory was only measured by hand.
 - That goes for long `else if` tables too. tests/random_tables.tests compares tables of many shapes
-  with a plain lookup and bounds their text, and test/prompt_tables.stet times 2,000 rows of each.
-- Known fields cost a split little more than numbers do (test/prompt_known.stet).
+  with a plain lookup and bounds their text, and test/table_speed.stet times 2,000 rows of each.
+- Known fields cost a split little more than numbers do (test/known_fields_speed.stet).
 - Easy rules split completely under the recommended limit.
 - A set of rules that splits completely on its own keeps its rejections beside hard ones.
 - Reading a rule gives at most as many tests as it has bytes, and as many again for each `else`.

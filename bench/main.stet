@@ -2,6 +2,7 @@
 
 import random
 import saferules { Limit, Rules, Values, recommended_limit }
+import ../tests/support/stopwatch { timed }
 
 fn repeated(count: Size, line: fn(Int) -> Text) -> Text {
   List.filled_by(count, i => line(i)).join("\n") + "\n"
@@ -65,17 +66,15 @@ fn dense(count: Size) -> Text {
     })
 }
 
-fn timed(rules: Rules, limit: Limit?) -> Text {
-  started = Clock.monotonic()
-  split = rules.split(Values(), limit)
-  elapsed = Clock.monotonic() - started
+fn outcome_of(rules: Rules, limit: Limit?) -> Text {
+  (split, elapsed) = timed(() => rules.split(Values(), limit))
   "{split.client.rules().size} in {elapsed.ms()} ms{if split.is_complete { "" } else { ", cut short" }}"
 }
 
 fn time_split(title: Str, text: Str) {
   rules = Rules.parse(text)
-  Console.print("{title}: {text.count("rule ")} rules became {timed(rules, none)}")
-  Console.print("  with the recommended limit, {timed(rules, recommended_limit)}")
+  Console.print("{title}: {text.count("rule ")} rules became {outcome_of(rules, none)}")
+  Console.print("  with the recommended limit, {outcome_of(rules, recommended_limit)}")
 }
 
 fn main() {

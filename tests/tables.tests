@@ -1,4 +1,4 @@
-// Splits long tables, and has a client read them back. test/prompt_tables.stet times them.
+// Splits long tables, and has a client read them back. test/table_speed.stet times them.
 
 import saferules { ClientRules, Limit, Values, recommended_limit }
 import ./support/calls { client_of, rejections, split_of }

@@ -2,6 +2,7 @@
 // the real clock.
 
 import saferules { Limit, Rules, recommended_limit }
+import ../tests/support/stopwatch { confirm_time, timed }
 import ../tests/support/table_rules { Shape, known_fields, known_values, parcel_fields }
 
 // The ways in which one rule can have a known field for each of many rows.
@@ -21,27 +22,25 @@ fn Layout.condition(self, shape: Shape, count: Size, mark: Str) -> Text {
 fn time_to_split(condition: Str, count: Size, limit: Limit?) -> Duration {
   rules = Rules.parse("{parcel_fields(count)} {known_fields(count)} rule rate: {condition}")
   facts = known_values(count)
-  started = Clock.monotonic()
-  _ = rules.split(facts, limit)
-  Clock.monotonic() - started
+  (_, elapsed) = timed(() => rules.split(facts, limit))
+  elapsed
 }
 
-fn confirm_as_prompt(layout: Layout, shape: Shape, count: Size, limit: Limit?) {
+fn compare_times(layout: Layout, shape: Shape, count: Size, limit: Limit?) {
   known = time_to_split(layout.condition(shape, count, "k"), count, limit)
   written = time_to_split(layout.condition(shape, count, ""), count, limit)
-  title = "{layout.name} of {count} {shape.name} rows"
-  Console.print("{title}: {known.ms()} ms, and {written.ms()} ms if they're written in")
+  title = "{layout.name} of {count} {shape.name} rows ({written.ms()} ms if written in)"
 
   // The extra second allows for a busy machine.
-  if known > written * 3 + 1s { panic("{title} took too long") }
+  confirm_time(title, known, written * 3 + 1s)
 }
 
 fn main() {
   for layout in Layout.all {
     for shape in [Shape.band, :threshold, :corner, :plan] {
-      for limit in [0, recommended_limit] { confirm_as_prompt(layout, shape, 2000, limit) }
+      for limit in [0, recommended_limit] { compare_times(layout, shape, 2000, limit) }
     }
   }
 
-  for shape in [Shape.band, :threshold] { confirm_as_prompt(:table, shape, 800, none) }
+  for shape in [Shape.band, :threshold] { compare_times(:table, shape, 800, none) }
 }
