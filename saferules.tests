@@ -1,3 +1,6 @@
+// The basics of checking an entry, splitting rules and sending them, mostly on README.md's loan.
+// Each other subject has a file in tests/.
+
 import json
 import ./tests/support/inputs { values_of }
 import ./tests/support/loan { loan_facts, plain_loan }
@@ -69,23 +72,6 @@ test "that includes a rule which the known values break" {
   expect split.server_checks == []
 }
 
-test "under a limit, it makes no difference which known field was declared first" {
-  rule = "public x: number rule a: 4 * x + 2 * k + j >= 1 and 2 * x + k >= 1"
-  facts = values_of("j=1,k=2")
-  expect Rules.parse("known j: number known k: number {rule}").split(facts, 0)
-    == Rules.parse("known k: number known j: number {rule}").split(facts, 0)
-}
-
-test "a few known fields are put in one at a time, which decides the order of a rule's tests" {
-  rules = Rules.parse("""
-    known j: number known k: number public x: number public y: number
-    rule a: 4 * x + 2 * k + j >= 1 and y > 0 and 2 * x + k >= 1
-    """)
-
-  expect rules.split(values_of("j=1,k=2"), recommended_limit).client.rules()[0].text
-    == "x >= -0.5 and y > 0"
-}
-
 test "the client names each rule that an entry breaks" {
   client = split_loan().client
   expect client.check(values_of("amount=4975.5,term=short")) == []
@@ -146,26 +132,4 @@ test "rules that a client has read can be passed on, however deeply they were ne
 
 test "a client refuses the server's full rules" {
   expect ClientRules.parse(plain_loan) fails ParseError { line: 3, column: 1, .. }
-}
-
-test "a long else-if chain is split, and the client can read the result" {
-  set_time_limit(120s)
-  var text =
-    "public kilos: number public bid: number private price: number rule a: bid >= price rule b:"
-  for row in 1..=260 {
-    text += " if kilos <= {row} then price = {row * 7 % 100} else"
-  }
-
-  client = ClientRules.parse("{Rules.parse("{text} false").split(Values()).client}")
-  expect client.check(values_of("kilos=259.5,bid=20")) == []
-  expect client.check(values_of("kilos=259.5,bid=19.99")) != []
-  expect client.check(values_of("kilos=260.5,bid=100")) != []
-}
-
-test "a rule with many alternatives is split without trying every combination of them" {
-  fields = List.filled_by(40, i => "public id{i}: [yes, no] public valid{i}: [yes, no]").join(" ")
-  papers = List.filled_by(40, i => "id{i} is yes and valid{i} is yes").join(" or ")
-  split = Rules.parse("{fields} rule papers: {papers}").split(Values())
-  expect split.client.rules().map(each => each.sources) == [["papers"]]
-  expect split.server_checks == []
 }

@@ -1,4 +1,5 @@
-// Splits that have to come back promptly, with rules that are fit to send.
+// Splits hard rules under a limit, and expects rules that are fit to send. test/split_speed.stet
+// times them.
 
 import random
 import saferules { ClientRules, Split, Values }

@@ -48,3 +48,11 @@ test "a long list of alternatives is split like a single test, wherever it's use
     }
   }
 }
+
+test "a rule with many alternatives is split without trying every combination of them" {
+  fields = List.filled_by(40, i => "public id{i}: [yes, no] public valid{i}: [yes, no]").join(" ")
+  papers = List.filled_by(40, i => "id{i} is yes and valid{i} is yes").join(" or ")
+  split = Rules.parse("{fields} rule papers: {papers}").split(Values())
+  expect split.client.rules().map(each => each.sources) == [["papers"]]
+  expect split.server_checks == []
+}

@@ -165,7 +165,7 @@ const plain_text = """
 
   """
 
-test "rules without messages are sent as they were, and reported with none" {
+test "rules without messages are sent with no message lines, and reported with none" {
   expect "{split_of(plain_loan, values_of(loan_facts)).client}" == plain_text
   expect each_client(plain_loan).check(values_of("amount=6000,term=short"))
     == [ClientRule { text: "amount <= 4975.5", sources: ["cap", "within"], messages: [] }]

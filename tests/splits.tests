@@ -1,8 +1,25 @@
-// Splits small sets of rules that each show one corner of the package.
+// What a split makes of known fields, unused fields, and many bounds on one private number.
 
 import saferules { Range, Rules, recommended_limit }
 import ./support/calls { rejections, split_of }
 import ./support/inputs { numbered_values, series, values_of, with_values }
+
+test "under a limit, it makes no difference which known field was declared first" {
+  rule = "public x: number rule a: 4 * x + 2 * k + j >= 1 and 2 * x + k >= 1"
+  facts = values_of("j=1,k=2")
+  expect Rules.parse("known j: number known k: number {rule}").split(facts, 0)
+    == Rules.parse("known k: number known j: number {rule}").split(facts, 0)
+}
+
+test "a few known fields are put in one at a time, which decides the order of a rule's tests" {
+  rules = Rules.parse("""
+    known j: number known k: number public x: number public y: number
+    rule a: 4 * x + 2 * k + j >= 1 and y > 0 and 2 * x + k >= 1
+    """)
+
+  expect rules.split(values_of("j=1,k=2"), recommended_limit).client.rules()[0].text
+    == "x >= -0.5 and y > 0"
+}
 
 test "a ninth known field can change the order of a rule's tests" {
   (count, text) = each((6, "x >= -0.5 and y > 0"), (7, "y > 0 and x >= -0.5"))

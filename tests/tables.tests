@@ -1,6 +1,6 @@
 // Splits long tables, and has a client read them back. test/table_speed.stet times them.
 
-import saferules { ClientRules, Limit, Values, recommended_limit }
+import saferules { ClientRules, Limit, Rules, Values, recommended_limit }
 import ./support/calls { client_of, rejections, split_of }
 import ./support/inputs { values_of }
 import ./support/table_rules { bands, known_values, plans, stock, thresholds }
@@ -61,4 +61,18 @@ test "a long table with a private last row is split completely" {
   expect rejections(client, values_of("weight=395,price=49")) == []
   expect rejections(client, values_of("weight=400,price={least - 1}")) == [["floor", "rate"]]
   expect rejections(client, values_of("weight=400,price={least}")) == []
+}
+
+test "a long else-if chain is split, and the client can read the result" {
+  set_time_limit(120s)
+  var text =
+    "public kilos: number public bid: number private price: number rule a: bid >= price rule b:"
+  for row in 1..=260 {
+    text += " if kilos <= {row} then price = {row * 7 % 100} else"
+  }
+
+  client = ClientRules.parse("{Rules.parse("{text} false").split(Values()).client}")
+  expect client.check(values_of("kilos=259.5,bid=20")) == []
+  expect client.check(values_of("kilos=259.5,bid=19.99")) != []
+  expect client.check(values_of("kilos=260.5,bid=100")) != []
 }
