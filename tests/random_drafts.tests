@@ -8,7 +8,8 @@ import ../src/model {
 }
 import ../src/model_search { could_finish }
 import ./support/easy_rules { age_limits }
-import ./support/limits { draw_limit }
+import ./support/limits { draw_limit, least_limit }
+import ./support/rule_sets { draw_rule_set, draw_visible, values_in }
 
 const field_names: List<Text> = ["p", "x", "k", "tier", "plan", "region", "q", "y", "grade", "s"]
 
@@ -225,6 +226,17 @@ test "guidance is the same once the rules have been sent on, under any limit" (s
     theirs = received.guide(sample.draft(), limit)
     expect reported(ours) == reported(theirs)
     expect Guidance { ..ours, mistakes: [] } == Guidance { ..theirs, mistakes: [] }
+  }
+}
+
+test "guidance is the same from a split's text, even with no step to spare" (seed: u64) {
+  var rng = random.new(seed)
+  sample = draw_rule_set(edit rng)
+  sent = sample.rules.split(values_in(sample.known), draw_limit(edit rng)).client
+  draft = values_in(draw_visible(edit rng)).filter((_, _) => rng.below(2) == 0)
+  least = least_limit(steps => sent.guide(draft, steps).is_complete)
+  for limit in [least / 2, max(least - 1, 0), least] {
+    expect ClientRules.parse("{sent}").guide(draft, limit) == sent.guide(draft, limit)
   }
 }
 
