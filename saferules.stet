@@ -9,10 +9,7 @@ import ./src/budget { Budget }
 import ./src/choices { Allowed, find_choices }
 import ./src/compare { are_equivalent, say_the_same }
 import ./src/condition { all_hold, other_fields_dont_matter }
-import ./src/derive {
-  Derivation, all_pass, blames_rightly, breaks_exactly, breaks_only, could_pass, derive,
-  is_possible, look_the_same, names_fairly, names_no_public_rule, passes_public, readable,
-}
+import ./src/derive { Derivation, derive, readable }
 import ./src/draft { Draft }
 import ./src/form { Form }
 import ./src/fraction { Fraction }
@@ -31,6 +28,10 @@ import ./src/valuation { Ratio, Valuation, values_at }
 import ./src/values {
   Value, agreeing_points_have_same_values, has_given, has_value, has_values, is_unreadable,
   read_point, same_values_agree, text_of, value_of,
+}
+import ./src/vocabulary {
+  all_pass, blames_rightly, breaks_exactly, breaks_only, could_pass, is_possible, look_the_same,
+  names_fairly, names_no_public_rule, passes_public,
 }
 
 // Each field's value, by the field's name. A number is written as in "12", "-0.25" or "1/3".
