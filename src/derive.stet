@@ -8,6 +8,7 @@ import ./condition { Condition, constant, ignored_fields_dont_matter, without_em
 import ./eliminate_category { without_category }
 import ./eliminate_number { without_number }
 import ./gather { gathered }
+import ./known { is_undecided, known_values_fit_in, rules_with_known }
 import ./point { FieldId, Fields, Mention, Point, fields_with }
 import ./rule {
   Derived, Rule, Scenario, adds_nothing, all_accept, all_right, entails, joined, loses_nothing,
@@ -17,8 +18,6 @@ import ./shallow { readable_depth, shallow }
 import ./simplify { minimized, without_redundant }
 import ./solver { Conflict, Solver }
 import ./sources { Divide, is_private, kept_divide_splits_sources, names_only, stays_on_its_side }
-import ./substitute { with_number, with_option }
-import ./tables { has_long_table, spread_out }
 import ./valuation { Valuation, values_at }
 import ./vocabulary {
   all_pass, blames_rightly, breaks_only, can_still_break, could_pass, ignores_private, is_possible,
@@ -65,28 +64,7 @@ pub fn derive(fields: Fields, originals: [Rule], known: Point, limit: Limit? = n
   claim if limit is none { result.is_complete }
   claim names_fairly(result.client_rules, fields, originals)
 
-  var rules = List<Rule>()
-  for at, each in originals {
-    // Each rule keeps its name, and mentions nothing new.
-    invariant rules.size == at
-    invariant every i in 0..at { rules[i].name == originals[i].name }
-    invariant every i in 0..at { rules[i].condition.is_within(originals[i].condition) }
-
-    // It also keeps its meaning, wherever the known fields have their values.
-    invariant every point: Valuation {
-      if is_possible(point, fields, known) {
-        every i in 0..at {
-          rules[i].condition.holds(point) == originals[i].condition.holds(point)
-        }
-      }
-    }
-
-    rules.push(Rule {
-      name: each.name,
-      condition: with_known(each.condition, fields, known, limit),
-    })
-  }
-
+  rules = rules_with_known(originals, fields, known, limit)
   derivation = without_private(fields, rules, limit)
 
   // The solver's example of a broken rule has any known values, so they're replaced by the real
@@ -267,47 +245,6 @@ fn linked_fields(rules: [Derived], hidden: Set<FieldId>) -> List<Set<FieldId>> {
   }
 
   sets
-}
-
-// Up to this many known fields are put in one at a time. Doing more that way would be slow, but
-// doing these at once could change the order of the tests that a client is sent.
-const few_known = 8
-
-fn with_known(original: Condition, fields: Fields, known: Point, limit: Limit?) -> Condition {
-  claim every point: Valuation {
-    if is_possible(point, fields, known) { result.holds(point) == original.holds(point) }
-  }
-
-  claim result.is_within(original) and ignores_known(result, fields)
-
-  var mentioned = original.fields()
-  fixed = mentioned.filter(id => fields[id].visibility == :known)
-  if fixed.size > few_known or has_long_table(original) {
-    return spread_out(original, known, fixed, limit)
-  }
-
-  // The order can decide which tests are joined, and so how much work follows. Under a limit, that
-  // mustn't depend on where the fields were declared.
-  if limit is not none {
-    mentioned = Set.of(mentioned.keys().sorted_by(id => fields[id].name[..]))
-  }
-
-  var condition = copy original
-  for id in mentioned {
-    invariant condition.is_within(original)
-    invariant every mention: Mention {
-      if is_known(fields, mention.field) and not _rest.has(mention.field) {
-        condition.lacks(mention)
-      }
-    }
-
-    if fields[id].visibility != :known { continue }
-
-    // Only one of these can find anything, since a field is either a number or a category.
-    condition = with_option(with_number(condition, id, known.number(id)), id, known.option(id))
-  }
-
-  condition
 }
 
 fn pieces_of(rules: [Rule]) -> List<Derived> {

@@ -1,70 +1,6 @@
-// Lemmas about the known fields, which the solver never sees, and about eliminating one private
-// field after another.
+// Lemmas about eliminating one private field after another.
 
 part of derive
-
-spec fn is_known(fields: Fields, id: FieldId) -> Bool {
-  fields.get(id) is some(field) and field.visibility == :known
-}
-
-spec fn ignores_known(condition: Condition, fields: Fields) -> Bool {
-  every mention: Mention {
-    if is_known(fields, mention.field) { condition.lacks(mention) }
-  }
-}
-
-// The same as `can_still_break`, but with any values for the known fields.
-spec fn is_undecided(rule: Rule, derived: [Derived], fields: Fields) -> Bool {
-  any point: Valuation {
-    point.fits(fields) and all_accept(derived, point) and not rule.condition.holds(point)
-  }
-}
-
-spec fn with_known_values(point: Valuation, fields: Fields, known: Point) -> Valuation {
-  opaque
-
-  claim every id: FieldId {
-    if is_known(fields, id) {
-      result.agrees_with(values_at(known), id)
-    } else {
-      result.agrees_with(point, id)
-    }
-  }
-
-  point.overlaid(
-    values_at(known),
-    SpecMap.of(fields).filter((_, field) => field.visibility == :known).keys(),
-  )
-}
-
-// Rules that ignore the known fields give the same answers once those have their real values.
-proof fn known_values_fit_in(
-  rule: Rule,
-  original: Rule,
-  derived: [Derived],
-  fields: Fields,
-  known: Point,
-) {
-  require values_at(known).fits(fields), ignores_known(rule.condition, fields)
-  require every each in derived { ignores_known(each.condition, fields) }
-  require every point: Valuation {
-    if is_possible(point, fields, known) {
-      rule.condition.holds(point) == original.condition.holds(point)
-    }
-  }
-
-  claim if is_undecided(rule, derived, fields) { can_still_break(original, derived, fields, known) }
-
-  prove every point: Valuation {
-    if point.fits(fields) and all_accept(derived, point) and not rule.condition.holds(point) {
-      can_still_break(original, derived, fields, known)
-    }
-  } by {
-    real = with_known_values(point, fields, known)
-    prove is_possible(real, fields, known)
-    ignored_fields_dont_matter(rule.condition, real, point)
-  }
-}
 
 // Whether the results follow from the inputs, add nothing, and link no rules that weren't linked.
 spec fn follows_from(fields: Fields, inputs: [Derived], results: [Derived]) -> Bool {
