@@ -1,27 +1,26 @@
 // Works out the client's rules, and which of the original rules they leave undecided. Nothing here
 // is ever given a private value.
 
-part proofs/derive
-
 import ./budget { Budget, Limit }
-import ./condition { Condition, constant, ignored_fields_dont_matter, without_empty_tests }
-import ./eliminate_category { without_category }
-import ./eliminate_number { without_number }
+import ./condition { constant, without_empty_tests }
+import ./eliminate {
+  are_private, follows_from, keeps_all, keeps_public, more_fields, other_sets_still_pass,
+  public_ones_accept, without_fields,
+}
 import ./gather { gathered }
 import ./known { is_undecided, known_values_fit_in, rules_with_known }
 import ./point { FieldId, Fields, Mention, Point, fields_with }
 import ./rule {
-  Derived, Rule, Scenario, adds_nothing, all_accept, all_right, entails, joined, loses_nothing,
-  none_has,
+  Derived, Rule, Scenario, adds_nothing, all_accept, all_right, entails, joined, none_has,
 }
 import ./shallow { readable_depth, shallow }
-import ./simplify { minimized, without_redundant }
+import ./simplify { minimized }
 import ./solver { Conflict, Solver }
-import ./sources { Divide, is_private, kept_divide_splits_sources, names_only, stays_on_its_side }
+import ./sources { Divide, is_private, kept_divide_splits_sources, names_only }
 import ./valuation { Valuation, values_at }
 import ./vocabulary {
-  all_pass, blames_rightly, breaks_only, can_still_break, could_pass, ignores_private, is_possible,
-  look_the_same, names_fairly, names_no_public_rule, passes, passes_public,
+  all_pass, blames_rightly, breaks_only, can_still_break, could_pass, is_possible, look_the_same,
+  names_fairly, names_no_public_rule, passes, passes_public,
 }
 
 pub data Derivation { client_rules: List<Derived>, server_checks: List<Text>, is_complete: Bool }
@@ -278,6 +277,13 @@ fn pieces_of(rules: [Rule]) -> List<Derived> {
   )
 }
 
+// Whether the rule is `false`, and blames some of these pieces that conflict.
+spec fn is_refusal(rule: Derived, fields: Fields, pieces: [Derived]) -> Bool {
+  rule.condition is :group(:any, [])
+    and entails(fields, pieces, [rule])
+    and adds_nothing(pieces, [rule])
+}
+
 // Returns the rule that rejects every entry, and blames the pieces that conflict.
 fn refusal(pieces: [Derived], conflict: Conflict) -> Derived {
   claim result.condition is :group(:any, [])
@@ -292,100 +298,6 @@ fn refusal(pieces: [Derived], conflict: Conflict) -> Derived {
   var sources = Set<Text>()
   for at in conflict { sources.add_all(pieces[at].sources) }
   Derived { condition: constant(false), sources }
-}
-
-// Eliminates these fields one at a time. If the budget runs out, the rules that still
-// mention one are dropped.
-pub fn without_fields(
-  solver: Solver,
-  edit budget: Budget,
-  take rules: List<Derived>,
-  hidden: Set<FieldId>,
-) -> List<Derived> {
-  spec all_private = are_private(solver.fields, hidden)
-
-  claim if all_private { follows_from(solver.fields, old rules, result) }
-  claim budget.is_spent() or keeps_all(solver.fields, hidden, old rules, result)
-  claim if all_private { keeps_public(solver.fields, old rules, result) }
-  claim if (old budget).is_spent() { budget.is_spent() }
-
-  while next_to_eliminate(edit budget, rules, hidden) is some(field) {
-    invariant if all_private { follows_from(solver.fields, old rules, rules) }
-
-    // Wherever the rules so far pass, the fields that are gone have values that pass the first
-    // ones.
-    invariant budget.is_spent() or keeps_all(solver.fields, hidden, old rules, rules)
-    invariant if all_private { keeps_public(solver.fields, old rules, rules) }
-
-    involved = rules.filter(each => each.condition.mentions(field))
-    implied = without_field(solver, edit budget, involved, field)
-    prove every divide: Divide {
-      if all_private and divide.is_kept_by(solver.fields, rules) {
-        divide.is_kept_by(solver.fields, implied)
-      }
-    } by {
-      stays_on_its_side(divide, solver.fields, field, involved, implied)
-    }
-
-    spec (before, added) = (rules, implied)
-    rules.retain(each => not each.condition.mentions(field))
-    rules.append(implied)
-    proof other_rules_still_pass(solver.fields, field, before, involved, added, rules)
-    proof one_more_field(solver.fields, hidden, field, old rules, before, rules)
-  }
-
-  if budget.is_spent() {
-    rules.retain(each => not each.condition.mentions_any(hidden))
-  }
-
-  rules
-}
-
-fn without_field(
-  solver: Solver,
-  edit budget: Budget,
-  rules: [Derived],
-  field: FieldId,
-) -> List<Derived> {
-  claim entails(solver.fields, rules, result) and adds_nothing(rules, result)
-  claim budget.is_spent() or loses_nothing(solver.fields, rules, field, result)
-
-  needed = without_redundant(solver, edit budget, rules)
-  match solver.fields[field].kind {
-    :number => without_number(solver, edit budget, needed, field)
-    :category(_) => without_category(solver, edit budget, needed, field)
-  }
-}
-
-// Eliminating a field ties together all the fields that share a rule with it, so this picks the one
-// with the fewest such neighbors. The order only affects the time, and how the result is worded.
-fn next_to_eliminate(edit budget: Budget, rules: [Derived], hidden: Set<FieldId>) -> FieldId? {
-  claim if result is some(field) { hidden.has(field) and not (old budget).is_spent() }
-  claim if (old budget).is_spent() { budget.is_spent() }
-
-  if not budget.spend(() => rules.sum(each => neighbor_steps(each.condition, hidden))) {
-    return none
-  }
-
-  var neighbors = Map<FieldId, Set<FieldId>>()
-  for each in rules {
-    // This and the next are stated because the prover is slow to find them.
-    invariant every id, _ in neighbors { hidden.has(id) }
-
-    mentioned = each.condition.fields()
-    for field in mentioned {
-      invariant every id, _ in neighbors { hidden.has(id) }
-
-      if hidden.has(field) { neighbors.get_or_insert(field, Set()).add_all(mentioned) }
-    }
-  }
-
-  neighbors.keys().min_by(field => neighbors[field].size)
-}
-
-fn neighbor_steps(condition: Condition, hidden: Set<FieldId>) -> Int {
-  mentioned = condition.fields()
-  condition.steps() + mentioned.size * mentioned.count(field => hidden.has(field))
 }
 
 // Puts pieces with the same sources back together, so that "1 <= x <= 9" is still one rule.

@@ -6,7 +6,7 @@
 
 import ./budget { Budget }
 import ./condition { Condition, all_hold, any_holds, ignored_fields_dont_matter, join }
-import ./derive { differ_only_among, without_fields }
+import ./eliminate { differ_only_among, without_fields }
 import ./point { FieldId, Fields, Point }
 import ./rule { Derived, all_accept }
 import ./solver { Solver }

@@ -1,19 +1,12 @@
-// Lemmas about eliminating one private field after another.
+// The words for what an elimination keeps, and lemmas about making one after another.
 
-part of derive
+part of eliminate
 
 // Whether the results follow from the inputs, add nothing, and link no rules that weren't linked.
-spec fn follows_from(fields: Fields, inputs: [Derived], results: [Derived]) -> Bool {
+pub spec fn follows_from(fields: Fields, inputs: [Derived], results: [Derived]) -> Bool {
   entails(fields, inputs, results) and adds_nothing(inputs, results) and every divide: Divide {
     if divide.is_kept_by(fields, inputs) { divide.is_kept_by(fields, results) }
   }
-}
-
-// Whether the rule is `false`, and blames some of these pieces that conflict.
-spec fn is_refusal(rule: Derived, fields: Fields, pieces: [Derived]) -> Bool {
-  rule.condition is :group(:any, [])
-    and entails(fields, pieces, [rule])
-    and adds_nothing(pieces, [rule])
 }
 
 pub spec fn differ_only_among(a: Valuation, b: Valuation, hidden: Set<FieldId>) -> Bool {
@@ -45,18 +38,18 @@ pub spec fn keeps_all(
   }
 }
 
-spec fn are_private(fields: Fields, ids: Set<FieldId>) -> Bool {
+pub spec fn are_private(fields: Fields, ids: Set<FieldId>) -> Bool {
   every id in ids { is_private(fields, id) }
 }
 
-spec fn public_ones_accept(rules: [Derived], fields: Fields, point: Valuation) -> Bool {
+pub spec fn public_ones_accept(rules: [Derived], fields: Fields, point: Valuation) -> Bool {
   every each in rules {
     not ignores_private(each.condition, fields) or each.condition.holds(point)
   }
 }
 
 // Whether the results without private fields reject all that the inputs without them do.
-spec fn keeps_public(fields: Fields, inputs: [Derived], results: [Derived]) -> Bool {
+pub spec fn keeps_public(fields: Fields, inputs: [Derived], results: [Derived]) -> Bool {
   every point: Valuation {
     if public_ones_accept(results, fields, point) { public_ones_accept(inputs, fields, point) }
   }
@@ -103,7 +96,7 @@ proof fn other_rules_still_pass(
 }
 
 // The same goes for the values that suit a set of linked rules.
-proof fn other_sets_still_pass(
+pub proof fn other_sets_still_pass(
   fields: Fields,
   hidden: Set<FieldId>,
   before: [Derived],
@@ -164,7 +157,7 @@ proof fn one_more_field(
   }
 }
 
-proof fn more_fields(
+pub proof fn more_fields(
   fields: Fields,
   private: Set<FieldId>,
   hidden: Set<FieldId>,
