@@ -4,7 +4,7 @@
 import ./budget { Budget, Limit }
 import ./condition { constant, without_empty_tests }
 import ./eliminate {
-  are_private, follows_from, keeps_all, keeps_public, more_fields, other_sets_still_pass,
+  are_private, eliminations_add_up, follows_from, keeps_all, keeps_public, other_rules_still_pass,
   public_ones_accept, without_fields,
 }
 import ./gather { gathered }
@@ -145,7 +145,7 @@ fn without_private(fields: Fields, rules: [Rule], limit: Limit?) -> Derivation {
     }
 
     if budget.is_spent() { lost_nothing = false }
-    proof more_fields(fields, private, hidden, first, before, pieces)
+    proof eliminations_add_up(fields, private, hidden, first, before, pieces)
   }
 
   var budget = Budget(limit)
@@ -156,7 +156,7 @@ fn without_private(fields: Fields, rules: [Rule], limit: Limit?) -> Derivation {
 
   spec before = pieces
   implied = without_fields(solver, edit budget, pieces, private)
-  proof more_fields(fields, private, private, first, before, implied)
+  proof eliminations_add_up(fields, private, private, first, before, implied)
   public = minimized(solver, edit budget, implied)
   prove every divide: Divide {
     if divide.separates(fields, rules) { divide.splits_sources_of(public) }
@@ -195,7 +195,7 @@ fn eliminate_set(
   spec added = implied
   pieces.retain(each => not each.condition.mentions_any(hidden))
   pieces.append(implied)
-  proof other_sets_still_pass(fields, hidden, old pieces, involved, added, pieces)
+  proof other_rules_still_pass(fields, hidden, old pieces, involved, added, pieces)
   none
 }
 

@@ -51,8 +51,10 @@ pub fn without_fields(
     spec (before, added) = (rules, implied)
     rules.retain(each => not each.condition.mentions(field))
     rules.append(implied)
-    proof other_rules_still_pass(solver.fields, field, before, involved, added, rules)
-    proof one_more_field(solver.fields, hidden, field, old rules, before, rules)
+    spec alone = set_of_one(field)
+    proof one_field_is_a_set(solver.fields, field, alone, involved, added)
+    proof other_rules_still_pass(solver.fields, alone, before, involved, added, rules)
+    proof eliminations_add_up(solver.fields, hidden, alone, old rules, before, rules)
   }
 
   if budget.is_spent() {

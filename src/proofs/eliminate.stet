@@ -55,48 +55,29 @@ pub spec fn keeps_public(fields: Fields, inputs: [Derived], results: [Derived]) 
   }
 }
 
-// The value that suits the rules which mention a field makes no difference to the others.
-proof fn other_rules_still_pass(
+// The prover can see that this returns, which it can't of `Set.of([field])`.
+fn set_of_one(field: FieldId) -> Set<FieldId> {
+  var alone = Set<FieldId>()
+  alone.add(field)
+  alone
+}
+
+// This lets the lemmas about sets of fields serve for a single one.
+proof fn one_field_is_a_set(
   fields: Fields,
   field: FieldId,
-  before: [Derived],
-  involved: [Derived],
-  implied: [Derived],
-  after: [Derived],
+  alone: Set<FieldId>,
+  inputs: [Derived],
+  results: [Derived],
 ) {
-  require every point: Valuation {
-    if all_accept(after, point) { all_accept(implied, point) }
-  }
-
-  require every each in before {
-    if each.condition.ignores(field) {
-      any kept in after { identical(kept, each) }
-    } else {
-      any used in involved { identical(used, each) }
-    }
-  }
-
-  claim if loses_nothing(fields, involved, field, implied) {
-    loses_nothing(fields, before, field, after)
-  }
-
-  prove every point: Valuation {
-    every other: Valuation {
-      if all_accept(after, point)
-          and other.differs_only_in(point, field)
-          and all_accept(involved, other) {
-        all_accept(before, other)
-      }
-    }
-  } by {
-    prove every each in before { each.condition.holds(other) } by {
-      if each.condition.ignores(field) { ignored_fields_dont_matter(each.condition, other, point) }
-    }
+  require every id: FieldId { alone.has(id) == (id == field) }
+  claim if loses_nothing(fields, inputs, field, results) {
+    keeps_all(fields, alone, inputs, results)
   }
 }
 
-// The same goes for the values that suit a set of linked rules.
-pub proof fn other_sets_still_pass(
+// The values that suit the rules which mention the hidden fields make no difference to the others.
+pub proof fn other_rules_still_pass(
   fields: Fields,
   hidden: Set<FieldId>,
   before: [Derived],
@@ -135,47 +116,27 @@ pub proof fn other_sets_still_pass(
   }
 }
 
-proof fn one_more_field(
+// If neither of two eliminations loses anything, then nor do both together.
+pub proof fn eliminations_add_up(
   fields: Fields,
-  hidden: Set<FieldId>,
-  field: FieldId,
-  first: [Derived],
-  before: [Derived],
-  after: [Derived],
-) {
-  require hidden.has(field), keeps_all(fields, hidden, first, before)
-  claim if loses_nothing(fields, before, field, after) { keeps_all(fields, hidden, first, after) }
-
-  prove every point: Valuation {
-    every changed: Valuation {
-      every other: Valuation {
-        if changed.differs_only_in(point, field) and differ_only_among(other, changed, hidden) {
-          differ_only_among(other, point, hidden)
-        }
-      }
-    }
-  }
-}
-
-pub proof fn more_fields(
-  fields: Fields,
-  private: Set<FieldId>,
+  all_hidden: Set<FieldId>,
   hidden: Set<FieldId>,
   first: [Derived],
   before: [Derived],
   after: [Derived],
 ) {
-  require private.has_all(hidden)
-  claim if keeps_all(fields, private, first, before) and keeps_all(fields, hidden, before, after) {
-    keeps_all(fields, private, first, after)
+  require all_hidden.has_all(hidden)
+  claim if keeps_all(fields, all_hidden, first, before)
+      and keeps_all(fields, hidden, before, after) {
+    keeps_all(fields, all_hidden, first, after)
   }
 
   prove every point: Valuation {
     every changed: Valuation {
       every other: Valuation {
         if differ_only_among(changed, point, hidden)
-            and differ_only_among(other, changed, private) {
-          differ_only_among(other, point, private)
+            and differ_only_among(other, changed, all_hidden) {
+          differ_only_among(other, point, all_hidden)
         }
       }
     }
