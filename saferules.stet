@@ -9,7 +9,7 @@ import ./src/budget { Budget }
 import ./src/choices { Allowed, find_choices }
 import ./src/compare { are_equivalent, say_the_same }
 import ./src/condition { all_hold, other_fields_dont_matter }
-import ./src/derive { Derivation, derive, readable }
+import ./src/derive { Derivation, derive }
 import ./src/draft { Draft }
 import ./src/form { Form }
 import ./src/fraction { Fraction }
@@ -273,7 +273,7 @@ pub ClientRules is Shown, FromText {
 // Reads the text that a ClientRules prints as. Nothing marks its end, so see that it arrives whole.
 pub fn ClientRules.parse(text: Str) -> ClientRules fails ParseError {
   (fields, derived, wording) = parse_client(text)
-  ClientRules.checked(fields, readable(derived), wording)
+  ClientRules.checked(fields, derived, wording)
 }
 
 // One of the client's rules, such as "amount <= 5000", with the names of the original rules that it

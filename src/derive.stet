@@ -1,19 +1,20 @@
 // Works out the client's rules, and which of the original rules they leave undecided. Nothing here
 // is ever given a private value.
+//
+// A split puts the known values in (known.stet), eliminates the private fields (eliminate.stet),
+// drops what the other rules imply (simplify.stet), and shapes the rest for the client
+// (sending.stet). Its claims are in the words of vocabulary.stet.
 
 import ./budget { Budget, Limit }
-import ./condition { constant, without_empty_tests }
+import ./condition { constant }
 import ./eliminate {
   are_private, eliminations_add_up, follows_from, keeps_all, keeps_public, other_rules_still_pass,
   public_ones_accept, without_fields,
 }
-import ./gather { gathered }
 import ./known { is_undecided, known_values_fit_in, rules_with_known }
 import ./point { FieldId, Fields, Mention, Point, fields_with }
-import ./rule {
-  Derived, Rule, Scenario, adds_nothing, all_accept, all_right, entails, joined, none_has,
-}
-import ./shallow { readable_depth, shallow }
+import ./rule { Derived, Rule, Scenario, adds_nothing, all_accept, all_right, entails, none_has }
+import ./sending { merged_by_sources, ready_to_send }
 import ./simplify { minimized }
 import ./solver { Conflict, Solver }
 import ./sources { Divide, is_private, kept_divide_splits_sources, names_only }
@@ -167,8 +168,7 @@ fn without_private(fields: Fields, rules: [Rule], limit: Limit?) -> Derivation {
   client_rules = merged_by_sources(public)
   server_checks = undecided(solver, edit budget, rules, client_rules)
   is_complete = lost_nothing and not budget.is_spent()
-  to_send = if is_complete { client_rules } else { compact(client_rules) }
-  Derivation { client_rules: writable(readable(to_send)), server_checks, is_complete }
+  Derivation { client_rules: ready_to_send(client_rules, is_complete), server_checks, is_complete }
 }
 
 // Replaces the pieces that mention these private fields with what they imply about the others. If
@@ -298,82 +298,6 @@ fn refusal(pieces: [Derived], conflict: Conflict) -> Derived {
   var sources = Set<Text>()
   for at in conflict { sources.add_all(pieces[at].sources) }
   Derived { condition: constant(false), sources }
-}
-
-// Puts pieces with the same sources back together, so that "1 <= x <= 9" is still one rule.
-fn merged_by_sources(pieces: [Derived]) -> List<Derived> {
-  claim every scenario: Scenario {
-    if all_right(pieces, scenario) { all_right(result, scenario) }
-  }
-
-  claim every point: Valuation {
-    if all_accept(result, point) { all_accept(pieces, point) }
-  }
-
-  claim adds_nothing(pieces, result)
-  claim every divide: Divide {
-    if divide.splits_sources_of(pieces) { divide.splits_sources_of(result) }
-  }
-
-  var merged = List<Derived>()
-  for _, group in pieces.group_by(piece => piece.source_names()) {
-    invariant every divide: Divide {
-      if divide.splits_sources_of(pieces) { divide.splits_sources_of(merged) }
-    }
-
-    // The pieces of a group have the same sources, so joining them adds none.
-    prove every name: Text { group[0].sources.has(name) or none_has(group, :source(name)) }
-    prove pieces.has(group[0])
-    merged.push(joined(:all, group))
-  }
-
-  merged
-}
-
-// Keeps the rows of a table from each repeating the premises before them.
-fn compact(rules: [Derived]) -> List<Derived> {
-  claim every point: Valuation { all_accept(result, point) == all_accept(rules, point) }
-  claim every scenario: Scenario {
-    if all_right(rules, scenario) { all_right(result, scenario) }
-  }
-
-  claim adds_nothing(rules, result)
-  claim every divide: Divide {
-    if divide.splits_sources_of(rules) { divide.splits_sources_of(result) }
-  }
-
-  rules.map(each => Derived { ..each, condition: gathered(each.condition) })
-}
-
-// Makes each rule shallow enough for a client to read.
-pub fn readable(rules: [Derived]) -> List<Derived> {
-  claim every point: Valuation { all_accept(result, point) == all_accept(rules, point) }
-  claim every scenario: Scenario {
-    if all_right(rules, scenario) { all_right(result, scenario) }
-  }
-
-  claim adds_nothing(rules, result)
-  claim every divide: Divide {
-    if divide.splits_sources_of(rules) { divide.splits_sources_of(result) }
-  }
-
-  rules.map(each => Derived { ..each, condition: shallow(each.condition, readable_depth) })
-}
-
-// Gives each rule the shape that its text will be read as, so that comparing the two takes no
-// search.
-fn writable(rules: [Derived]) -> List<Derived> {
-  claim every point: Valuation { all_accept(result, point) == all_accept(rules, point) }
-  claim every scenario: Scenario {
-    if all_right(rules, scenario) { all_right(result, scenario) }
-  }
-
-  claim adds_nothing(rules, result)
-  claim every divide: Divide {
-    if divide.splits_sources_of(rules) { divide.splits_sources_of(result) }
-  }
-
-  rules.map(each => Derived { ..each, condition: without_empty_tests(each.condition) })
 }
 
 // Names the rules that an entry could still break after passing the client's, and those that

@@ -9,6 +9,7 @@ import ./linear { Inequality, Linear, weighted_sum }
 import ./message { Message, Messages, Slot }
 import ./point { Field, FieldId, Fields, Kind, Options, Point, Visibility }
 import ./rule { Derived, Rule }
+import ./shallow { readable_depth, shallow }
 import ./tables { Row, has_long_table, spread_out, table_of }
 
 pub const word_bytes = ascii_set_where(c => c is 'a'..='z' | 'A'..='Z' | '0'..='9' | '_')
@@ -90,7 +91,7 @@ pub fn parse_client(text: Str) -> (Fields, List<Derived>, Messages) fails ParseE
       while parser.input.eat_token(",") { sources.add(parser.name()) }
       var condition = parser.rule_body()
       if has_long_table(condition) { condition = spread_out(condition, Point {}, Set(), 0) }
-      rules.push(Derived { condition, sources })
+      rules.push(Derived { condition: shallow(condition, readable_depth), sources })
     } else if parser.eat_keyword("message") {
       start = parser.token_start()
       name = parser.name()
