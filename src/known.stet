@@ -6,8 +6,8 @@ import ./budget { Limit }
 import ./condition { Condition, ignored_fields_dont_matter }
 import ./point { FieldId, Fields, Mention, Point }
 import ./rule { Derived, Rule, all_accept }
-import ./substitute { with_number, with_option }
-import ./tables { has_long_table, spread_out }
+import ./substitute { with_number, with_option, with_values, with_values_in_tests }
+import ./tables { has_long_table, room_to_spread, spread_out }
 import ./valuation { Valuation, values_at }
 import ./vocabulary { can_still_break, is_possible }
 
@@ -62,9 +62,14 @@ fn with_known(original: Condition, fields: Fields, known: Point, limit: Limit?) 
 
   var mentioned = original.fields()
   fixed = mentioned.filter(id => fields[id].visibility == :known)
-  if fixed.size > few_known or has_long_table(original) {
-    return spread_out(original, known, fixed, limit)
+
+  // A long table has been waiting for these values, which show the excuses that its rows can spare.
+  if has_long_table(original) {
+    var room = room_to_spread(original, limit)
+    return spread_out(edit room, with_values_in_tests(original, known, fixed))
   }
+
+  if fixed.size > few_known { return with_values(original, known, fixed) }
 
   // The order can decide which tests are joined, and so how much work follows. Under a limit, that
   // mustn't depend on where the fields were declared.

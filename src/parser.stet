@@ -7,10 +7,10 @@ import ./condition { Condition, Membership, both, comparison, constant, either, 
 import ./fraction { Fraction, Positive, divide_exactly, lcm, one }
 import ./linear { Inequality, Linear, weighted_sum }
 import ./message { Message, Messages, Slot }
-import ./point { Field, FieldId, Fields, Kind, Options, Point, Visibility }
+import ./point { Field, FieldId, Fields, Kind, Options, Visibility }
 import ./rule { Derived, Rule }
 import ./shallow { readable_depth, shallow }
-import ./tables { Row, has_long_table, spread_out, table_of }
+import ./tables { Row, has_long_table, room_to_spread, spread_out, table_of }
 
 pub const word_bytes = ascii_set_where(c => c is 'a'..='z' | 'A'..='Z' | '0'..='9' | '_')
 
@@ -89,9 +89,7 @@ pub fn parse_client(text: Str) -> (Fields, List<Derived>, Messages) fails ParseE
     } else if parser.eat_keyword("from") {
       var sources = Set.of([parser.name()])
       while parser.input.eat_token(",") { sources.add(parser.name()) }
-      var condition = parser.rule_body()
-      if has_long_table(condition) { condition = spread_out(condition, Point {}, Set(), 0) }
-      rules.push(Derived { condition: shallow(condition, readable_depth), sources })
+      rules.push(Derived { condition: fit_to_pass_on(parser.rule_body()), sources })
     } else if parser.eat_keyword("message") {
       start = parser.token_start()
       name = parser.name()
@@ -107,6 +105,18 @@ pub fn parse_client(text: Str) -> (Fields, List<Derived>, Messages) fails ParseE
   }
 
   (parser.fields, rules, messages)
+}
+
+// A client may write its rules out again, even if their text was written by hand and not by a
+// split. So they can't keep a long table's marks, or be too deep to read back.
+fn fit_to_pass_on(take condition: Condition) -> Condition {
+  if has_long_table(condition) {
+    // Nothing will tidy these rows, as nothing does in a split with a limit of 0.
+    var room = room_to_spread(condition, limit: 0)
+    condition = spread_out(edit room, condition)
+  }
+
+  shallow(condition, readable_depth)
 }
 
 fn Parser.declare_field(edit self, visibility: Visibility) {

@@ -99,3 +99,15 @@ pub fn with_values(condition: Condition, point: Point, fixed: Set<FieldId>) -> C
     }
   }
 }
+
+// Does the same, but changes just the tests, and leaves every group as it is. Joining the groups
+// again would lose the marks of a long table (tables.stet).
+pub fn with_values_in_tests(condition: Condition, point: Point, fixed: Set<FieldId>) -> Condition {
+  claim result.is_within(condition) and result.ignores_all(fixed)
+  claim every other: Valuation {
+    if other.has_values_of(point, fixed) { result.holds(other) == condition.holds(other) }
+  }
+
+  :group(joiner, parts) = condition else return with_values(condition, point, fixed)
+  :group(joiner, parts.map(part => with_values_in_tests(part, point, fixed)))
+}

@@ -8,11 +8,8 @@
 // those show which excuses a row can do without.
 
 import ./budget { Budget, Limit }
-import ./condition {
-  Condition, all_hold, all_lack, any_holds, both, constant, either, group_holds, join,
-}
-import ./point { FieldId, Mention, Point }
-import ./substitute { with_values }
+import ./condition { Condition, all_hold, all_lack, any_holds, both, constant, either, join }
+import ./point { Mention }
 import ./valuation { Valuation }
 
 // A last `else` is a row whose premise is true.
@@ -37,23 +34,25 @@ fn row_by_row(rows: [Row]) -> Condition {
   join(:all, spread)
 }
 
-// Each later half is marked by a group with just one part, which `join` never makes. That tells it
-// from a row's conclusion, which isn't to be spread out. No mark can be sent to a client, since its
-// text wouldn't read back in the same shape.
 fn nested(rows: [Row]) -> Condition {
   if rows.size <= 1 { return row_by_row(rows) }
   middle = rows.size / 2
   excuses = join(:any, rows[..middle].map(row => row.premise))
   later = nested(rows[middle..])
   is_settled = excuses is :group(_, []) or later is :group(_, [])
-  both(
-    nested(rows[..middle]),
-    either(excuses, if is_settled { later } else { :group(:all, [later]) }),
-  )
+  both(nested(rows[..middle]), either(excuses, if is_settled { later } else { marked(later) }))
 }
 
+// A *mark* is a group with just one part, which `join` never makes. It tells the later half of a
+// nested table from a row's conclusion, which isn't to be spread out. No mark can be sent to a
+// client, since its text wouldn't read back in the same shape.
+fn marked(take later_half: Condition) -> Condition { :group(:all, [later_half]) }
+
+// Either joiner will do, since `not` changes it.
+fn is_mark(condition: Condition) -> Bool { condition is :group(_, [_]) }
+
 pub fn has_long_table(condition: Condition) -> Bool {
-  condition is :group(_, parts) and (parts.size == 1 or parts.any(part => has_long_table(part)))
+  is_mark(condition) or (condition is :group(_, parts) and parts.any(part => has_long_table(part)))
 }
 
 // A split has to search for each excuse that it keeps. Unless most of a table's rows can never
@@ -61,53 +60,37 @@ pub fn has_long_table(condition: Condition) -> Bool {
 // limit's.
 const tidying_cost = 128
 
-// Puts the point's values in place of these fields, and leaves no mark. Long tables are spread out
-// until that would double their size, and then for as long as the limit might pay for tidying them.
-pub fn spread_out(
-  condition: Condition,
-  point: Point,
-  fixed: Set<FieldId>,
-  limit: Limit?,
-) -> Condition {
-  var room = Budget(limit.map(steps => condition.steps() + steps / tidying_cost))
-  spread_within(edit room, condition, point, fixed)
+// How much a condition's long tables may grow. They may double its size, and then go on for as long
+// as the limit might pay for tidying them.
+pub fn room_to_spread(condition: Condition, limit: Limit?) -> Budget {
+  Budget(limit.map(steps => condition.steps() + steps / tidying_cost))
 }
 
-fn spread_within(
-  edit room: Budget,
-  condition: Condition,
-  point: Point,
-  fixed: Set<FieldId>,
-) -> Condition {
-  claim result.is_within(condition) and result.ignores_all(fixed)
-  claim every other: Valuation {
-    if other.has_values_of(point, fixed) { result.holds(other) == condition.holds(other) }
-  }
+// Spreads out each long table as far as there's room, and leaves no mark.
+pub fn spread_out(edit room: Budget, take condition: Condition) -> Condition {
+  claim result.is_within(old condition)
+  claim every point: Valuation { result.holds(point) == (old condition).holds(point) }
 
-  :group(joiner, parts) = condition else return with_values(condition, point, fixed)
-  var settled = List<Condition>()
-  for at, part in parts {
-    invariant settled.size == at
-    invariant every i in 0..at {
-      settled[i].is_within(parts[i]) and settled[i].ignores_all(fixed)
-    }
+  match take condition {
+    :group(joiner, parts) => {
+      has_later_half = joiner == :any and parts.last() is some(last) and is_mark(last)
+      spec nested_parts = parts
+      var settled = List<Condition>()
+      for at, part in take parts {
+        invariant settled.size == at
+        invariant every i in 0..at { settled[i].is_within(nested_parts[i]) }
+        invariant every point: Valuation {
+          every i in 0..at { settled[i].holds(point) == nested_parts[i].holds(point) }
+        }
 
-    invariant every other: Valuation {
-      if other.has_values_of(point, fixed) {
-        every i in 0..at { settled[i].holds(other) == parts[i].holds(other) }
+        settled.push(spread_out(edit room, part))
       }
+
+      if has_later_half and distributed(edit room, settled) is some(spread) { return spread }
+      join(joiner, settled)
     }
-
-    settled.push(spread_within(edit room, part, point, fixed))
+    test => test
   }
-
-  if joiner == :any
-      and parts.last() is some(:group(:all, [_]))
-      and distributed(edit room, settled) is some(spread) {
-    return spread
-  }
-
-  join(joiner, settled)
 }
 
 // Turns "a or b or (c and d)" into "(a or b or c) and (a or b or d)", less the needless excuses. It

@@ -8,7 +8,8 @@ fn long_table(row: Str) -> Condition {
 }
 
 fn spread_rows(table: Condition, limit: Limit?) -> List<Text> {
-  spread = spread_out(table, Point {}, Set(), limit)
+  var room = room_to_spread(table, limit)
+  spread = spread_out(edit room, table)
   expect not has_long_table(spread)
   spread.parts(:all).map(row => condition_text(sample_fields(), row))
 }
