@@ -1,10 +1,10 @@
 // Gives the derived rules the shape in which a client gets them, which is the last step of a split.
 
 import ./condition { without_empty_tests }
-import ./gather { gathered }
 import ./rule { Derived, Scenario, adds_nothing, all_accept, all_right, joined, none_has }
 import ./shallow { readable_depth, shallow }
 import ./sources { Divide }
+import ./tables { gathered }
 import ./valuation { Valuation }
 
 // Puts pieces with the same sources back together, so that "1 <= x <= 9" is still one rule.

@@ -1,16 +1,26 @@
-// Tables of `else if` rows, where a row only applies if none of the premises before it does.
+// Tables of `else if` rows, where a row only applies if none of the premises before it does. Those
+// premises are the row's *excuses*.
 //
-// *Spread out*, each row is a separate requirement, with those premises as its *excuses*. That's by
-// far the quickest form to eliminate a field from, but it can grow with the square of the rows.
+// *Spread out*, each row is a separate requirement, with its own copy of its excuses. That's by far
+// the quickest form to eliminate a field from, but it can grow with the square of the rows.
 // *Nested*, the later half of the rows shares one copy of the earlier half's premises.
 //
-// A long table is read in nested form, and only spread out once the known values are there, since
-// those show which excuses a row can do without.
+// A table goes through three stages, which are in this order below.
+// 1. The parser builds it with `table_of`, which spreads a short table out and nests a long one.
+// 2. known.stet puts the known values in, and then calls `spread_out` on a long table. A client's
+//    text has no known fields, so there the parser calls it straight away.
+// 3. A complete split drops the excuses that aren't needed. If it's cut short, sending.stet calls
+//    `gathered` to nest the rows again, so that their text stays small.
 
 import ./budget { Budget, Limit }
-import ./condition { Condition, all_hold, all_lack, any_holds, both, constant, either, join }
+import ./condition {
+  Condition, all_hold, all_lack, any_holds, both, constant, either, group_holds, join,
+  plainly_implies,
+}
 import ./point { Mention }
 import ./valuation { Valuation }
+
+// ---- Reading
 
 // A last `else` is a row whose premise is true.
 pub data Row { premise: Condition, conclusion: Condition }
@@ -54,6 +64,8 @@ fn is_mark(condition: Condition) -> Bool { condition is :group(_, [_]) }
 pub fn has_long_table(condition: Condition) -> Bool {
   is_mark(condition) or (condition is :group(_, parts) and parts.any(part => has_long_table(part)))
 }
+
+// ---- Spreading out
 
 // A split has to search for each excuse that it keeps. Unless most of a table's rows can never
 // apply, that was measured to use up a limit before the excuses had one step for this many of the
@@ -158,4 +170,74 @@ fn is_covered(excuse: Condition, own: [Condition]) -> Bool {
     )
     :member(a) => own.any(each => each is :member(b) and a.field == b.field and a.is_subset_of(b))
   }
+}
+
+// ---- Sending
+
+// A group is left as it is unless it has many rows, and they have many tests on average. That
+// can't go by `short_table`, since even a short table's text is long once it has been spread out.
+const few_rows = 8
+const short_row = 16
+
+// Nests the rows of each table again. Unlike `nested`, this has to search for their excuses, since
+// a split doesn't keep track of which tests were premises.
+pub fn gathered(condition: Condition) -> Condition {
+  claim every point: Valuation { result.holds(point) == condition.holds(point) }
+  claim result.is_within(condition)
+
+  :group(joiner, parts) = condition else return condition
+  if condition.test_count() <= few_rows * short_row { return condition }
+  smaller = parts.map(part => gathered(part))
+
+  // Each part keeps its meaning, so the group does too.
+  prove every point: Valuation {
+    group_holds(joiner, smaller, point) == group_holds(joiner, parts, point)
+  }
+
+  tests = smaller.sum(part => part.test_count())
+  if joiner == :all and smaller.size > few_rows and tests > short_row * smaller.size {
+    shared = with_shared_excuses(smaller)
+    if shared.test_count() < tests { return shared }
+  }
+
+  join(joiner, smaller)
+}
+
+// Joins the rows, and writes just once each alternative that the whole of their later half has.
+fn with_shared_excuses(rows: [Condition]) -> Condition {
+  claim every point: Valuation { result.holds(point) == all_hold(rows, point) }
+  claim every mention: Mention {
+    if all_lack(rows, mention) { result.lacks(mention) }
+  }
+
+  if rows.size <= 2 { return join(:all, rows) }
+  middle = rows.size / 2
+  later = rows[middle..]
+  shared =
+    later[0].parts(:any).filter(excuse => later[1..].all(row => has_alternative(row, excuse)))
+  shorter = later.map(row => without_alternatives(row, shared))
+
+  // allow(may-not-terminate): Each of these has about half of the rows.
+  both(with_shared_excuses(rows[..middle]), join(:any, shared + [with_shared_excuses(shorter)]))
+}
+
+fn has_alternative(row: Condition, excuse: Condition) -> Bool {
+  row is :group(:any, parts) and parts.any(part => plainly_implies(excuse, part))
+}
+
+fn without_alternatives(row: Condition, excuses: [Condition]) -> Condition {
+  claim every point: Valuation {
+    if result.holds(point) {
+      row.holds(point)
+    } else {
+      any_holds(excuses, point) or not row.holds(point)
+    }
+  }
+
+  claim result.is_within(row)
+
+  join(
+    :any,
+    row.parts(:any).filter(part => not excuses.any(excuse => plainly_implies(part, excuse))),
+  )
 }

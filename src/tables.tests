@@ -29,3 +29,27 @@ test "rows that overlap are only spread out if the limit leaves room" {
   expect spread_rows(table, each(none, some(5_000_000))).size == 40
   expect spread_rows(table, 0).size < 40
 }
+
+// No two of these premises merge.
+fn overlapping_rows(count: Size) -> Condition {
+  rows = List.filled_by(count, n => "if x < {n} and y < {count - n} then z > {n}")
+  condition_of(rows.join(" else "))
+}
+
+test "the rows of a table come to share their excuses" {
+  table = overlapping_rows(32)
+  expect table.test_count() > 1000 and gathered(table).test_count() < 300
+}
+
+test "a few rows are left as they are" {
+  expect gathered(overlapping_rows(8)) == overlapping_rows(8)
+}
+
+test "so are long rows that have nothing in common" {
+  rows = List.filled_by(10, n => {
+    "({List.filled_by(20, i => "x + {20 * n + i + 1} * y > 0").join(" or ")})"
+  })
+
+  condition = condition_of(rows.join(" and "))
+  expect gathered(condition) == condition
+}
