@@ -7,6 +7,7 @@ part src/offers, proofs/promises, proofs/guidance, proofs/messages
 import scan
 import ./src/budget { Budget }
 import ./src/choices { Allowed, find_choices }
+import ./src/client_messages { is_about_secrets, messages_to_send }
 import ./src/compare { are_equivalent, say_the_same }
 import ./src/condition { all_hold, other_fields_dont_matter }
 import ./src/derive { Derivation, derive }
@@ -20,7 +21,6 @@ import ./src/point { Field, FieldId, Fields, Point, fields_with }
 import ./src/printer { client_text, condition_text }
 import ./src/rule { Derived, Rule, all_accept }
 import ./src/shallow { depth, readable_depth }
-import ./src/sources { is_about_secrets, names_about_secrets }
 import ./src/span {
   Cut, Span, covers, equal_numbers_are_covered_alike, excess_over, lower_edge_has_more_excess,
 }
@@ -57,12 +57,12 @@ pub type Limit = budget.Limit
 pub const recommended_limit: Limit = 5_000_000
 
 // The full rules, which stay on the server.
-pub type Rules { fields: Fields, rules: List<Rule>, wording: Messages }
+pub type Rules { fields: Fields, rules: List<Rule>, messages: Messages }
 
 // Reads fields and rules, in the language that README.md describes.
 pub fn Rules.parse(text: Str) -> Rules fails ParseError {
-  (fields, rules, wording) = parse_rules(text)
-  Rules { fields, rules, wording }
+  (fields, rules, messages) = parse_rules(text)
+  Rules { fields, rules, messages }
 }
 
 // Returns the names of the rules that an entry breaks, so an empty list accepts it. `entry` has the
@@ -110,7 +110,7 @@ pub fn Rules.messages(self, entry: Values, facts: Values) -> List<Text> fails Ba
   claim fails == any _, field in @fields { value_of(field, text_of(field, entry, facts)) is none }
 
   broken = @check(entry, facts)
-  texts_of(filled_in(@wording, broken, @fields, entry, facts), broken)
+  texts_of(filled_in(@messages, broken, @fields, entry, facts), broken)
 }
 
 // Whether each known field has a value that can be read.
@@ -160,7 +160,7 @@ pub fn Rules.split(self, facts: Values, limit: Limit? = none) -> Split fails Bad
   // never sent its message.
   claim if succeeds {
     every each in @rules {
-      if is_about_secrets(each.condition, @fields) { not result.client.wording.has(each.name) }
+      if is_about_secrets(each.condition, @fields) { not result.client.messages.has(each.name) }
     }
   }
 
@@ -170,29 +170,27 @@ pub fn Rules.split(self, facts: Values, limit: Limit? = none) -> Split fails Bad
       and received.is_equivalent_to(result.client)
   }
 
-  known = read_point(fields_with(@fields, :known), Values(), facts) catch e { fail e.in_facts() }
+  known_fields = fields_with(@fields, :known)
+  known = read_point(known_fields, Values(), facts) catch e { fail e.in_facts() }
   proof known_point_has_the_facts(@fields, facts, known)
   Derivation { client_rules, server_checks, is_complete } = derive(@fields, @rules, known, limit)
 
-  // The client is only sent the messages that it could show, with the known values in them.
-  withheld = names_about_secrets(@rules, @fields)
-  sources =
-    client_rules.flat_map(each => each.source_names()).filter(name => not withheld.has(name))
-  wording = filled_in(@wording, sources, fields_with(@fields, :known), Values(), facts)
-  client = ClientRules.checked(@fields, client_rules, wording)
+  names = messages_to_send(client_rules, @rules, @fields)
+  messages = filled_in(@messages, names, known_fields, Values(), facts)
+  client = ClientRules.checked(@fields, client_rules, messages)
   proof derived_rules_stand_in(self, facts, known, client, server_checks, is_complete)
   client.confirm_text(limit)
   Split { client, server_checks, is_complete }
 }
 
 // The rules that a client can run, which are about public fields alone.
-pub type ClientRules { fields: Fields, derived: List<Derived>, wording: Messages }
+pub type ClientRules { fields: Fields, derived: List<Derived>, messages: Messages }
   // However they were made, their text is shallow enough to be read back.
   where derived.all(each => depth(each.condition) <= readable_depth)
   // They never mention a private field.
   claim every _, field in @fields { field.visibility == :public }
   claim every each in @derived { each.condition.is_about(@fields) }
-  claim every _, message in @wording { message.mentions_only(@fields) }
+  claim every _, message in @messages { message.mentions_only(@fields) }
 
 // Whatever the entry and the private values, these rules only reject what their sources do. If they
 // accept it, so does each rule without private fields, and only the listed ones can break. If
@@ -225,18 +223,18 @@ pub spec fn ClientRules.stands_in_for(
 fn ClientRules.checked(
   all_fields: Fields,
   take derived: List<Derived>,
-  take wording: Messages,
+  take messages: Messages,
 ) -> ClientRules {
-  claim identical(result.derived, old derived) and identical(result.wording, old wording)
+  claim identical(result.derived, old derived) and identical(result.messages, old messages)
   claim every id, field in result.fields { all_fields.get(id) == field }
 
   fields = fields_with(all_fields, :public)
   if not derived.all(each => each.condition.mentions_only(fields))
-      or not wording.all((_, message) => message.mentions_only(fields)) {
+      or not messages.all((_, message) => message.mentions_only(fields)) {
     panic("a client's rules mention only public fields")
   }
 
-  ClientRules { fields, derived, wording }
+  ClientRules { fields, derived, messages }
 }
 
 // Writing and reading aren't proved. If a bug in either changed what these rules say, a panic here
@@ -247,7 +245,7 @@ fn ClientRules.confirm_text(self, limit: Limit?) {
   received = ClientRules.parse("{self}") catch _ { panic("a client can read its rules") }
   var work = Budget(limit)
   if received.fields != @fields
-      or received.wording != @wording
+      or received.messages != @messages
       or not say_the_same(@fields, edit work, received.derived, @derived) {
     panic("a client's rules say the same when they're read back")
   }
@@ -257,13 +255,13 @@ pub spec fn ClientRules.is_equivalent_to(self, other: ClientRules) -> Bool {
   opaque
 
   @fields == other.fields
-    and @wording == other.wording
+    and @messages == other.messages
     and are_equivalent(other.fields, @derived, other.derived)
 }
 
 // Send them to the client as their text, or in any format such as JSON, which writes that text.
 pub ClientRules is Shown, FromText {
-  fn text(self) -> Text { client_text(@fields, @derived, @wording) }
+  fn text(self) -> Text { client_text(@fields, @derived, @messages) }
 
   fn read(text: Str) -> ClientRules? {
     ClientRules.parse(text) catch _ { return none }
@@ -272,8 +270,8 @@ pub ClientRules is Shown, FromText {
 
 // Reads the text that a ClientRules prints as. Nothing marks its end, so see that it arrives whole.
 pub fn ClientRules.parse(text: Str) -> ClientRules fails ParseError {
-  (fields, derived, wording) = parse_client(text)
-  ClientRules.checked(fields, derived, wording)
+  (fields, derived, messages) = parse_client(text)
+  ClientRules.checked(fields, derived, messages)
 }
 
 // One of the client's rules, such as "amount <= 5000", with the names of the original rules that it
@@ -344,8 +342,8 @@ fn ClientRules.with_messages(
     each.text == (old rules)[at].text and each.sources == (old rules)[at].sources
   }
 
-  if @wording.is_empty() { return rules }
-  filled = filled_in(@wording, rules.flat_map(each => each.sources), @fields, given, Values())
+  if @messages.is_empty() { return rules }
+  filled = filled_in(@messages, rules.flat_map(each => each.sources), @fields, given, Values())
   rules.map(each => ClientRule { ..each, messages: texts_of(filled, each.sources) })
 }
 

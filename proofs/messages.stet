@@ -73,7 +73,7 @@ pub proof fn messages_show_no_private_value(
   }
 
   if rules.check(entry, facts) returns broken {
-    other_facts_dont_show(rules.wording, broken, rules.fields, entry, facts, other_facts)
+    other_facts_dont_show(rules.messages, broken, rules.fields, entry, facts, other_facts)
   }
 }
 
@@ -93,6 +93,6 @@ pub proof fn received_messages_are_the_same(
   unfold received.is_equivalent_to(sent)
   names = rules.flat_map(each => each.sources)
   if names.size <= Size.max_items() {
-    order_doesnt_show(sent.wording, received.wording, names, sent.fields, received.fields, given)
+    order_doesnt_show(sent.messages, received.messages, names, sent.fields, received.fields, given)
   }
 }

@@ -21,9 +21,15 @@ pub proof fn private_values_make_no_difference(
 
   values.other_facts_dont_matter(fields_with(rules.fields, :known), Values(), facts, other_facts)
   prove every names: List<Text> {
-    if filled_in(rules.wording, names, fields_with(rules.fields, :known), Values(), facts) returns a
+    if filled_in(
+      rules.messages,
+      names,
+      fields_with(rules.fields, :known),
+      Values(),
+      facts,
+    ) returns a
         and filled_in(
-          rules.wording,
+          rules.messages,
           names,
           fields_with(rules.fields, :known),
           Values(),
@@ -33,7 +39,7 @@ pub proof fn private_values_make_no_difference(
     }
   } by {
     other_facts_dont_show(
-      rules.wording,
+      rules.messages,
       names,
       fields_with(rules.fields, :known),
       Values(),

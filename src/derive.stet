@@ -12,12 +12,12 @@ import ./eliminate {
   public_ones_accept, without_fields,
 }
 import ./known { is_undecided, known_values_fit_in, rules_with_known }
-import ./point { FieldId, Fields, Mention, Point, fields_with }
+import ./point { FieldId, Fields, Mention, Point, ids_with }
 import ./rule { Derived, Rule, Scenario, adds_nothing, all_accept, all_right, entails, none_has }
 import ./sending { merged_by_sources, ready_to_send }
 import ./simplify { minimized }
 import ./solver { Conflict, Solver }
-import ./sources { Divide, is_private, kept_divide_splits_sources, names_only }
+import ./sources { Divide, kept_divide_splits_sources, names_only }
 import ./valuation { Valuation, values_at }
 import ./vocabulary {
   all_pass, blames_rightly, breaks_only, can_still_break, could_pass, is_possible, look_the_same,
@@ -128,7 +128,7 @@ fn without_private(fields: Fields, rules: [Rule], limit: Limit?) -> Derivation {
     }
   }
 
-  private = private_ids(fields)
+  private = ids_with(fields, :private)
   var pieces = pieces_of(rules), lost_nothing = true
   spec first = pieces
 
@@ -217,12 +217,6 @@ fn find_start(fields: Fields, edit budget: Budget, pieces: [Derived]) -> Start {
 
 fn Derivation.of_refusal(take rule: Derived) -> Derivation {
   Derivation { client_rules: [rule], server_checks: [], is_complete: true }
-}
-
-fn private_ids(fields: Fields) -> Set<FieldId> {
-  claim every id: FieldId { result.has(id) == is_private(fields, id) }
-
-  Set.of(fields_with(fields, :private).keys())
 }
 
 // Sorts the hidden fields that the rules mention into the smallest sets that no rule spans two of.
@@ -327,7 +321,7 @@ fn undecided(
     }
   }
 
-  hidden = private_ids(solver.fields)
+  hidden = ids_with(solver.fields, :private)
   var assumed = client_rules.map(each => each.condition), names = List<Text>()
   for each in rules {
     if not each.condition.mentions_any(hidden) { continue }

@@ -41,6 +41,14 @@ pub fn fields_with(fields: Fields, visibility: Visibility) -> Fields {
   fields.filter((_, field) => field.visibility == visibility)
 }
 
+pub fn ids_with(fields: Fields, visibility: Visibility) -> Set<FieldId> {
+  claim every id: FieldId {
+    result.has(id) == (fields.get(id) is some(field) and field.visibility == visibility)
+  }
+
+  Set.of(fields_with(fields, visibility).keys())
+}
+
 pub fn option_count(fields: Fields, field: FieldId) -> Size {
   claim every point: Valuation {
     if point.fits(fields) { point.option(field) < result }

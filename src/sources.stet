@@ -1,7 +1,6 @@
-// The originals that a client rule may name, and those whose messages it mustn't give.
+// The originals that a client rule may name.
 
-import ./condition { Condition }
-import ./point { FieldId, Fields, Mention, fields_with }
+import ./point { FieldId, Fields, Mention }
 import ./rule { Derived, Ingredient, Rule, adds_nothing, are_apart, none_has }
 
 pub spec fn names_only(derived: [Derived], originals: [Rule]) -> Bool {
@@ -52,35 +51,6 @@ spec fn Divide.is_on(self, is_listed: Bool, fields: Fields, ingredient: Ingredie
 
 pub spec fn is_private(fields: Fields, id: FieldId) -> Bool {
   fields.get(id) is some(field) and field.visibility == :private
-}
-
-// Whether it mentions a private field, and no public one.
-pub spec fn is_about_secrets(condition: Condition, fields: Fields) -> Bool {
-  (any mention: Mention {
-    is_private(fields, mention.field) and not condition.lacks(mention)
-  }) and every id, field in fields { field.visibility != :public or condition.ignores(id) }
-}
-
-pub fn names_about_secrets(rules: [Rule], fields: Fields) -> Set<Text> {
-  claim every each in rules {
-    if is_about_secrets(each.condition, fields) { result.has(each.name) }
-  }
-
-  private = Set.of(fields_with(fields, :private).keys())
-  public = Set.of(fields_with(fields, :public).keys())
-  prove every id: FieldId { private.has(id) == is_private(fields, id) }
-  prove every id in public {
-    fields.get(id) is some(field) and field.visibility == :public
-  }
-
-  var names = Set<Text>()
-  for each in rules {
-    if each.condition.mentions_any(private) and not each.condition.mentions_any(public) {
-      names.add(each.name)
-    }
-  }
-
-  names
 }
 
 // Rules that share a private field are on one side, and so is whatever is made of them.
