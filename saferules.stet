@@ -2,18 +2,17 @@
 
 pub module
 
-part src/offers, proofs/promises, proofs/guidance, proofs/messages
+part src/guidance, proofs/promises, proofs/guidance, proofs/messages
 
 import scan
 import ./src/budget { Budget }
-import ./src/choices { Allowed, find_choices }
+import ./src/choices { find_choices }
 import ./src/client_messages { is_about_secrets, messages_to_send }
 import ./src/compare { are_equivalent, say_the_same }
 import ./src/condition { all_hold, other_fields_dont_matter }
 import ./src/derive { Derivation, derive }
 import ./src/draft { Draft }
 import ./src/form { Form }
-import ./src/fraction { Fraction }
 import ./src/message { Messages, filled_in, order_doesnt_show, other_facts_dont_show, texts_of }
 import ./src/mistakes { find_mistakes }
 import ./src/parser { parse_client, parse_rules }
@@ -21,9 +20,6 @@ import ./src/point { Field, FieldId, Fields, Point, fields_with }
 import ./src/printer { client_text, condition_text }
 import ./src/rule { Derived, Rule, all_accept }
 import ./src/shallow { depth, readable_depth }
-import ./src/span {
-  Cut, Span, covers, equal_numbers_are_covered_alike, excess_over, lower_edge_has_more_excess,
-}
 import ./src/valuation { Ratio, Valuation, values_at }
 import ./src/values {
   Value, agreeing_points_have_same_values, has_given, has_value, has_values, is_unreadable,
@@ -428,40 +424,4 @@ pub fn ClientRules.guide(self, given: Values, limit: Limit? = none) -> Guidance 
     choices,
     is_complete: not for_mistakes.is_spent() and not for_choices.is_spent(),
   }
-}
-
-// Writes each field's choices, under its name.
-fn ClientRules.offer(
-  self,
-  given: Values,
-  form: Form,
-  allowed: Map<FieldId, Allowed>,
-) -> Map<Text, Choices> {
-  spec is_exact = every id, each in allowed { each.leads_on(form, id) }
-
-  proved require @is_form_of(given, form)
-  proved require every id, each in allowed { each.rules_nothing_out(form, id) }
-  claim every name, each in result {
-    @rules_no_value_out(given, name, each) and (not is_exact or @can_take_any(given, name, each))
-  }
-
-  claim every _, field in @fields { result.has(field.name) }
-
-  var choices = Map<Text, Choices>()
-  for id, field in @fields {
-    offered = Choices.of(field, allowed[id])
-    proof choices_are_right(self, given, form, id, field, allowed[id], offered, is_exact)
-    choices[field.name] = offered
-  }
-
-  choices
-}
-
-fn ClientRules.mistakes(self, blamed: [Size], form: Form, given: Values) -> List<Mistake> {
-  reported = @with_messages(blamed.map(rule => @describe(@derived[rule])), given)
-  List.filled_by(blamed.size, at => {
-    ClientRule { text, sources, messages } = reported[at]
-    fields = form.filled_fields(blamed[at]).keys().sorted().map(id => @fields[id].name)
-    Mistake { text, sources, fields, messages }
-  })
 }

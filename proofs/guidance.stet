@@ -2,6 +2,8 @@
 
 part of saferules
 
+import ../src/span { covers, equal_numbers_are_covered_alike }
+
 // Whether each value that the draft has filled in is the entry's.
 spec fn is_draft_of(fields: Fields, given: Values, entry: Values) -> Bool {
   every _, field in fields {
@@ -15,6 +17,46 @@ pub spec fn Guidance.leaves_open(self, entry: Values) -> Bool {
 
   not @is_dead_end
     and every name, choices in @choices { entry.get(name) is some(value) and choices.offers(value) }
+}
+
+// Whether an entry that gives this text has taken one of the choices.
+spec fn Choices.offers(self, value: Text) -> Bool {
+  match self {
+    :options(options) => options.has(value)
+    :ranges(ranges) => Fraction.parse(value.trim()) is some(number)
+      and any range in ranges { range.has(ratio_of(number)) }
+  }
+}
+
+spec fn ratio_of(number: Fraction) -> Ratio {
+  Ratio { numerator: number.numerator.value(), denominator: number.denominator.value() }
+}
+
+spec fn Range.has(self, number: Ratio) -> Bool {
+  @low.admits(number, 1) and @high.admits(number, -1)
+}
+
+// The side is 1 for a low end, and -1 for a high one.
+spec fn End.admits(self, number: Ratio, side: Int) -> Bool {
+  match self {
+    :included(text) =>
+      Fraction.parse(text) is some(edge) and excess_over(number, edge).sign() != -side
+    :excluded(text) =>
+      Fraction.parse(text) is some(edge) and excess_over(number, edge).sign() == side
+    :absent => true
+  }
+}
+
+spec fn Choices.stand_for(self, field: Field, allowed: Allowed) -> Bool {
+  match allowed {
+    :options(open) => field.kind is :category(declared)
+      and self is :options(names)
+      and names.size == open.size
+      and every at, option in open { option < declared.size and names[at] == declared[option] }
+    :spans(spans) => field.kind is :number and self is :ranges(ranges) and every number: Ratio {
+      covers(spans, number) == any range in ranges { range.has(number) }
+    }
+  }
 }
 
 // Whether these values pass the rules, and are the draft's in each filled field that isn't freed.

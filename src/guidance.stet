@@ -1,45 +1,46 @@
-// Writes a field's choices as the text that an entry would give.
+// The helpers of `ClientRules.guide`. They take what mistakes.stet and choices.stet have found, and
+// write it with the names and values that a page uses.
 
 part of saferules
 
-// Whether an entry that gives this text has taken one of the choices.
-spec fn Choices.offers(self, value: Text) -> Bool {
-  match self {
-    :options(options) => options.has(value)
-    :ranges(ranges) => Fraction.parse(value.trim()) is some(number)
-      and any range in ranges { range.has(ratio_of(number)) }
+import ./choices { Allowed }
+import ./fraction { Fraction }
+import ./span { Cut, Span, excess_over, lower_edge_has_more_excess }
+
+fn ClientRules.mistakes(self, blamed: [Size], form: Form, given: Values) -> List<Mistake> {
+  reported = @with_messages(blamed.map(rule => @describe(@derived[rule])), given)
+  List.filled_by(blamed.size, at => {
+    ClientRule { text, sources, messages } = reported[at]
+    fields = form.filled_fields(blamed[at]).keys().sorted().map(id => @fields[id].name)
+    Mistake { text, sources, fields, messages }
+  })
+}
+
+// Writes each field's choices, under its name.
+fn ClientRules.offer(
+  self,
+  given: Values,
+  form: Form,
+  allowed: Map<FieldId, Allowed>,
+) -> Map<Text, Choices> {
+  spec is_exact = every id, each in allowed { each.leads_on(form, id) }
+
+  proved require @is_form_of(given, form)
+  proved require every id, each in allowed { each.rules_nothing_out(form, id) }
+  claim every name, each in result {
+    @rules_no_value_out(given, name, each) and (not is_exact or @can_take_any(given, name, each))
   }
-}
 
-spec fn ratio_of(number: Fraction) -> Ratio {
-  Ratio { numerator: number.numerator.value(), denominator: number.denominator.value() }
-}
+  claim every _, field in @fields { result.has(field.name) }
 
-spec fn Range.has(self, number: Ratio) -> Bool {
-  @low.admits(number, 1) and @high.admits(number, -1)
-}
-
-// The side is 1 for a low end, and -1 for a high one.
-spec fn End.admits(self, number: Ratio, side: Int) -> Bool {
-  match self {
-    :included(text) =>
-      Fraction.parse(text) is some(edge) and excess_over(number, edge).sign() != -side
-    :excluded(text) =>
-      Fraction.parse(text) is some(edge) and excess_over(number, edge).sign() == side
-    :absent => true
+  var choices = Map<Text, Choices>()
+  for id, field in @fields {
+    offered = Choices.of(field, allowed[id])
+    proof choices_are_right(self, given, form, id, field, allowed[id], offered, is_exact)
+    choices[field.name] = offered
   }
-}
 
-spec fn Choices.stand_for(self, field: Field, allowed: Allowed) -> Bool {
-  match allowed {
-    :options(open) => field.kind is :category(declared)
-      and self is :options(names)
-      and names.size == open.size
-      and every at, option in open { option < declared.size and names[at] == declared[option] }
-    :spans(spans) => field.kind is :number and self is :ranges(ranges) and every number: Ratio {
-      covers(spans, number) == any range in ranges { range.has(number) }
-    }
-  }
+  choices
 }
 
 fn Choices.of(field: Field, allowed: Allowed) -> Choices {
