@@ -1,34 +1,27 @@
 // Derives the checks that a client can run from rules that also mention private fields.
+//
+// These are the package's calls: the server's, then the client's, and then guidance. Their helpers
+// and proofs are in the parts, and proofs/promises.stet imports the words that their claims use.
 
 pub module
 
-part src/guidance, proofs/promises, proofs/guidance, proofs/messages
+part src/client, src/guidance, proofs/promises, proofs/guidance, proofs/messages
 
 import scan
 import ./src/budget { Budget }
 import ./src/choices { find_choices }
-import ./src/client_messages { is_about_secrets, messages_to_send }
-import ./src/compare { are_equivalent, say_the_same }
-import ./src/condition { all_hold, other_fields_dont_matter }
+import ./src/client_messages { messages_to_send }
 import ./src/derive { Derivation, derive }
 import ./src/draft { Draft }
 import ./src/form { Form }
-import ./src/message { Messages, filled_in, order_doesnt_show, other_facts_dont_show, texts_of }
+import ./src/message { Messages, filled_in, texts_of }
 import ./src/mistakes { find_mistakes }
 import ./src/parser { parse_client, parse_rules }
-import ./src/point { Field, FieldId, Fields, Point, fields_with }
-import ./src/printer { client_text, condition_text }
-import ./src/rule { Derived, Rule, all_accept }
+import ./src/point { Fields, fields_with }
+import ./src/printer { client_text }
+import ./src/rule { Derived, Rule }
 import ./src/shallow { depth, readable_depth }
-import ./src/valuation { Ratio, Valuation, values_at }
-import ./src/values {
-  Value, agreeing_points_have_same_values, has_given, has_value, has_values, is_unreadable,
-  read_point, same_values_agree, text_of, value_of,
-}
-import ./src/vocabulary {
-  all_pass, blames_rightly, breaks_exactly, breaks_only, could_pass, is_possible, look_the_same,
-  names_fairly, names_no_public_rule, passes_public,
-}
+import ./src/values { read_point }
 
 // Each field's value, by the field's name. A number is written as in "12", "-0.25" or "1/3".
 pub type Values = values.Values
@@ -51,6 +44,8 @@ pub type Limit = budget.Limit
 
 // This takes about a tenth of a second to use up, in a native build.
 pub const recommended_limit: Limit = 5_000_000
+
+// ---- The server
 
 // The full rules, which stay on the server.
 pub type Rules { fields: Fields, rules: List<Rule>, messages: Messages }
@@ -107,13 +102,6 @@ pub fn Rules.messages(self, entry: Values, facts: Values) -> List<Text> fails Ba
 
   broken = @check(entry, facts)
   texts_of(filled_in(@messages, broken, @fields, entry, facts), broken)
-}
-
-// Whether each known field has a value that can be read.
-pub spec fn Rules.has_known_values(self, facts: Values) -> Bool {
-  every _, field in @fields {
-    field.visibility != :known or value_of(field, facts.get(field.name)) is not none
-  }
 }
 
 // `client` is safe to send. `server_checks` names the original rules that an entry could still
@@ -179,6 +167,8 @@ pub fn Rules.split(self, facts: Values, limit: Limit? = none) -> Split fails Bad
   Split { client, server_checks, is_complete }
 }
 
+// ---- The client
+
 // The rules that a client can run, which are about public fields alone.
 pub type ClientRules { fields: Fields, derived: List<Derived>, messages: Messages }
   // However they were made, their text is shallow enough to be read back.
@@ -187,73 +177,6 @@ pub type ClientRules { fields: Fields, derived: List<Derived>, messages: Message
   claim every _, field in @fields { field.visibility == :public }
   claim every each in @derived { each.condition.is_about(@fields) }
   claim every _, message in @messages { message.mentions_only(@fields) }
-
-// Whatever the entry and the private values, these rules only reject what their sources do. If they
-// accept it, so does each rule without private fields, and only the listed ones can break. If
-// they're also complete, the full rules would accept it for some private values.
-pub spec fn ClientRules.stands_in_for(
-  self,
-  full: Rules,
-  facts: Values,
-  server_checks: [Text],
-  is_complete: Bool,
-) -> Bool {
-  opaque
-
-  every entry: Values {
-    every at: Valuation {
-      if at.fits(full.fields) and has_values(at, full.fields, entry, facts) {
-        has_values(at, @fields, entry, entry)
-          and blames_rightly(@derived, full.rules, at)
-          and if all_accept(@derived, at) {
-            breaks_only(full.rules, server_checks, at)
-              and passes_public(full.rules, full.fields, at)
-              and (not is_complete or could_pass(full.rules, full.fields, at))
-          }
-      }
-    }
-  }
-}
-
-// Keeps only the public fields. If a bug left another in some rule, a panic is better than a leak.
-fn ClientRules.checked(
-  all_fields: Fields,
-  take derived: List<Derived>,
-  take messages: Messages,
-) -> ClientRules {
-  claim identical(result.derived, old derived) and identical(result.messages, old messages)
-  claim every id, field in result.fields { all_fields.get(id) == field }
-
-  fields = fields_with(all_fields, :public)
-  if not derived.all(each => each.condition.mentions_only(fields))
-      or not messages.all((_, message) => message.mentions_only(fields)) {
-    panic("a client's rules mention only public fields")
-  }
-
-  ClientRules { fields, derived, messages }
-}
-
-// Writing and reading aren't proved. If a bug in either changed what these rules say, a panic here
-// is better than a client that turns good entries away.
-fn ClientRules.confirm_text(self, limit: Limit?) {
-  claim ClientRules.parse("{self}") returns received and received.is_equivalent_to(self)
-
-  received = ClientRules.parse("{self}") catch _ { panic("a client can read its rules") }
-  var work = Budget(limit)
-  if received.fields != @fields
-      or received.messages != @messages
-      or not say_the_same(@fields, edit work, received.derived, @derived) {
-    panic("a client's rules say the same when they're read back")
-  }
-}
-
-pub spec fn ClientRules.is_equivalent_to(self, other: ClientRules) -> Bool {
-  opaque
-
-  @fields == other.fields
-    and @messages == other.messages
-    and are_equivalent(other.fields, @derived, other.derived)
-}
 
 // Send them to the client as their text, or in any format such as JSON, which writes that text.
 pub ClientRules is Shown, FromText {
@@ -323,31 +246,7 @@ pub fn ClientRules.check(self, entry: Values) -> List<ClientRule> fails BadEntry
   @with_messages(@broken_at(at), entry)
 }
 
-fn ClientRules.broken_at(self, at: Point) -> List<ClientRule> {
-  @derived.filter(each => not each.condition.accepts(at)).map(each => @describe(each))
-}
-
-// Gives each rule the messages of its sources, with the values of this entry or draft in them.
-fn ClientRules.with_messages(
-  self,
-  take rules: List<ClientRule>,
-  given: Values,
-) -> List<ClientRule> {
-  claim result.size == (old rules).size
-  claim every at, each in result {
-    each.text == (old rules)[at].text and each.sources == (old rules)[at].sources
-  }
-
-  if @messages.is_empty() { return rules }
-  filled = filled_in(@messages, rules.flat_map(each => each.sources), @fields, given, Values())
-  rules.map(each => ClientRule { ..each, messages: texts_of(filled, each.sources) })
-}
-
-fn ClientRules.describe(self, derived: Derived) -> ClientRule {
-  claim lists_sources(result, derived)
-
-  ClientRule { text: condition_text(@fields, derived.condition), sources: derived.source_names() }
-}
+// ---- Guidance
 
 // What a page can tell a visitor who is still filling in the form. Fields are in their declared
 // order.

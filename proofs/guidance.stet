@@ -2,7 +2,10 @@
 
 part of saferules
 
+import ../src/condition { all_hold }
 import ../src/span { covers, equal_numbers_are_covered_alike }
+import ../src/valuation { Ratio }
+import ../src/values { Value, has_value }
 
 // Whether each value that the draft has filled in is the entry's.
 spec fn is_draft_of(fields: Fields, given: Values, entry: Values) -> Bool {

@@ -2,6 +2,8 @@
 
 part of saferules
 
+import ../src/message { order_doesnt_show, other_facts_dont_show }
+
 // Rules that differ only in their messages name the same broken rules, and split in the same way.
 pub proof fn messages_change_no_rule(
   a: Rules,

@@ -1,7 +1,63 @@
-// Promises and the lemmas that need to see the package's private fields. proved.stet has the
-// rest.
+// The promises about splits and checks that need to see the package's private fields, with their
+// words and lemmas. proved.stet has the rest.
 
 part of saferules
+
+import ../src/client_messages { is_about_secrets }
+import ../src/compare { are_equivalent }
+import ../src/condition { other_fields_dont_matter }
+import ../src/rule { all_accept }
+import ../src/valuation { Valuation, values_at }
+import ../src/values {
+  agreeing_points_have_same_values, has_given, has_values, is_unreadable, same_values_agree,
+  text_of, value_of,
+}
+import ../src/vocabulary {
+  all_pass, blames_rightly, breaks_exactly, breaks_only, could_pass, is_possible, look_the_same,
+  names_fairly, names_no_public_rule, passes_public,
+}
+
+// Whether each known field has a value that can be read.
+pub spec fn Rules.has_known_values(self, facts: Values) -> Bool {
+  every _, field in @fields {
+    field.visibility != :known or value_of(field, facts.get(field.name)) is not none
+  }
+}
+
+// Whatever the entry and the private values, these rules only reject what their sources do. If they
+// accept it, so does each rule without private fields, and only the listed ones can break. If
+// they're also complete, the full rules would accept it for some private values.
+pub spec fn ClientRules.stands_in_for(
+  self,
+  full: Rules,
+  facts: Values,
+  server_checks: [Text],
+  is_complete: Bool,
+) -> Bool {
+  opaque
+
+  every entry: Values {
+    every at: Valuation {
+      if at.fits(full.fields) and has_values(at, full.fields, entry, facts) {
+        has_values(at, @fields, entry, entry)
+          and blames_rightly(@derived, full.rules, at)
+          and if all_accept(@derived, at) {
+            breaks_only(full.rules, server_checks, at)
+              and passes_public(full.rules, full.fields, at)
+              and (not is_complete or could_pass(full.rules, full.fields, at))
+          }
+      }
+    }
+  }
+}
+
+pub spec fn ClientRules.is_equivalent_to(self, other: ClientRules) -> Bool {
+  opaque
+
+  @fields == other.fields
+    and @messages == other.messages
+    and are_equivalent(other.fields, @derived, other.derived)
+}
 
 // A split depends on no fact but the known ones.
 pub proof fn private_values_make_no_difference(

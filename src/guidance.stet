@@ -5,6 +5,7 @@ part of saferules
 
 import ./choices { Allowed }
 import ./fraction { Fraction }
+import ./point { Field, FieldId }
 import ./span { Cut, Span, excess_over, lower_edge_has_more_excess }
 
 fn ClientRules.mistakes(self, blamed: [Size], form: Form, given: Values) -> List<Mistake> {
