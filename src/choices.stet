@@ -3,7 +3,7 @@
 import ./budget { Budget }
 import ./condition { Condition, all_hold, ignored_fields_dont_matter }
 import ./form { Form }
-import ./listing { Listing, Listings, alike_option_is_possible, is_possible_with }
+import ./option_classes { OptionClass, OptionClasses, alike_option_is_possible, is_possible_with }
 import ./point { FieldId, option_count }
 import ./project { projected }
 import ./solver { Solver }
@@ -76,9 +76,9 @@ fn open_options(form: Form, edit budget: Budget, field: FieldId) -> Allowed {
   own = form.own_rules(field)
   demands = form.demands_on(edit budget, field) else List()
   involved = demands.filter(each => each.mentions(field))
-  listings = Listings.new(demands, field)
+  classes = OptionClasses.new(demands, field)
   var others = demands.filter(each => not each.mentions(field))
-  var verdicts = Map<Listing, Bool>(), open = List<Size>()
+  var verdicts = Map<OptionClass, Bool>(), open = List<Size>()
   spec rest = others
   spec was_spent = budget.is_spent()
   count = option_count(form.fields, field)
@@ -94,9 +94,9 @@ fn open_options(form: Form, edit budget: Budget, field: FieldId) -> Allowed {
       or not form.can_be_finished()
       or every each in open { is_open(form, field, each) }
 
-    invariant every listing, verdict in verdicts {
+    invariant every class, verdict in verdicts {
       every each: Size {
-        if listings.of(each) == listing and each < count {
+        if classes.of(each) == class and each < count {
           if is_possible_with(form.fields, demands, field, each) {
             verdict
           } else {
@@ -109,10 +109,10 @@ fn open_options(form: Form, edit budget: Budget, field: FieldId) -> Allowed {
     if with_option(own, field, option) is :group(:any, []) { continue }
 
     // Options that are in all the same lists are open or closed together, so just one is tried.
-    listing = listings.of(option)
-    if not verdicts.has(listing) {
+    class = classes.of(option)
+    if not verdicts.has(class) {
       prove every each in 0..count {
-        if listings.of(each) == listing {
+        if classes.of(each) == class {
           is_possible_with(form.fields, demands, field, each)
             == is_possible_with(form.fields, demands, field, option)
         }
@@ -121,10 +121,10 @@ fn open_options(form: Form, edit budget: Budget, field: FieldId) -> Allowed {
         alike_option_is_possible(form.fields, demands, field, option, each)
       }
 
-      verdicts[listing] = may_take(form.solver(), edit budget, edit others, involved, field, option)
+      verdicts[class] = may_take(form.solver(), edit budget, edit others, involved, field, option)
     }
 
-    if verdicts[listing] { open.push(option) }
+    if verdicts[class] { open.push(option) }
   }
 
   :options(open)

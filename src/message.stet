@@ -32,47 +32,53 @@ pub fn filled_in(
 ) -> Messages {
   claim every name, _ in result { names.has(name) }
 
-  chosen = choose(messages, Set.of(names).keys())
-  fill_each(chosen, look_up(fields, named_fields(chosen), entry, facts))
+  chosen = messages_named(messages, Set.of(names).keys())
+  given = slot_values(fields, slot_fields(chosen), entry, facts)
+  with_slots_filled(chosen, given)
 }
 
-// This and `look_up` use `map`, since the prover can compare two of those, but not two
-// `filter_map`s.
-fn choose(messages: Messages, names: [Text]) -> List<(Text, Message)> {
-  found(names.map(name => (name, messages.get(name))))
+// Returns the message of each of these rules that has one.
+//
+// One `filter_map` would do, but proofs/message.stet has to compare two calls, and the prover can
+// only see that two `map`s give the same. So this looks them all up, and then drops the missing
+// ones.
+fn messages_named(messages: Messages, names: [Text]) -> List<(Text, Message)> {
+  without_missing(names.map(name => (name, messages.get(name))))
 }
 
-fn found(looked_up: [(Text, Message?)]) -> List<(Text, Message)> {
+fn without_missing(looked_up: [(Text, Message?)]) -> List<(Text, Message)> {
   looked_up.filter_map(((name, message)) => (name, try message))
 }
 
-fn named_fields(chosen: [(Text, Message)]) -> List<FieldId> {
+fn slot_fields(chosen: [(Text, Message)]) -> List<FieldId> {
   Set.of(chosen.flat_map(((_, message)) => message.slots.map(slot => slot.field))).keys()
 }
 
-data Given { id: FieldId, field: Field, text: Text }
+// A field's value as the caller gave it, which may not be readable.
+data SlotValue { id: FieldId, field: Field, text: Text }
 
-fn look_up(fields: Fields, ids: [FieldId], entry: Values, facts: Values) -> List<Given?> {
-  ids.map(id => given_for(fields, id, entry, facts))
+// This keeps a none for each field that has no value, for the same reason as in `messages_named`.
+fn slot_values(fields: Fields, ids: [FieldId], entry: Values, facts: Values) -> List<SlotValue?> {
+  ids.map(id => slot_value(fields, id, entry, facts))
 }
 
 // The parser refuses a message that names a private field. This never reads one either, so keeping
 // them secret doesn't rest on the parser, which isn't proved.
-fn given_for(fields: Fields, id: FieldId, entry: Values, facts: Values) -> Given? {
+fn slot_value(fields: Fields, id: FieldId, entry: Values, facts: Values) -> SlotValue? {
   field = try fields.get(id)
   if field.visibility == :private { return none }
-  Given { id, field, text: try text_of(field, entry, facts) }
+  SlotValue { id, field, text: try text_of(field, entry, facts) }
 }
 
 // Writes the value for a visitor, unless it can't be read.
-fn Given.shown(self) -> Text? {
+fn SlotValue.shown(self) -> Text? {
   match try value_of(@field, @text) {
     :number(number) => "{number}"
     :option(_) => @text
   }
 }
 
-fn fill_each(chosen: [(Text, Message)], given: [Given?]) -> Messages {
+fn with_slots_filled(chosen: [(Text, Message)], given: [SlotValue?]) -> Messages {
   // A long number is slow to write, so each is written once, however many slots it's in.
   shown = Map.of_pairs(given.filter_map(each => (try each?.id, try each?.shown())))
   Map.of(chosen, ((name, message)) => (name, message.with_values(shown)))

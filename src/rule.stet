@@ -81,7 +81,7 @@ pub spec fn adds_nothing(inputs: [Derived], results: [Derived]) -> Bool {
 }
 
 // Whether no rule has both ingredients.
-pub spec fn are_apart(rules: [Derived], a: Ingredient, b: Ingredient) -> Bool {
+pub spec fn none_has_both(rules: [Derived], a: Ingredient, b: Ingredient) -> Bool {
   every each in rules { each.lacks(a) or each.lacks(b) }
 }
 
@@ -89,7 +89,7 @@ pub spec fn are_apart(rules: [Derived], a: Ingredient, b: Ingredient) -> Bool {
 pub spec fn mixes_nothing(inputs: [Derived], results: [Derived]) -> Bool {
   adds_nothing(inputs, results) and every a: Ingredient {
     every b: Ingredient {
-      if are_apart(inputs, a, b) { are_apart(results, a, b) }
+      if none_has_both(inputs, a, b) { none_has_both(results, a, b) }
     }
   }
 }

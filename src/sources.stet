@@ -1,7 +1,7 @@
 // The originals that a client rule may name.
 
 import ./point { FieldId, Fields, Mention }
-import ./rule { Derived, Ingredient, Rule, adds_nothing, are_apart, none_has }
+import ./rule { Derived, Ingredient, Rule, adds_nothing, none_has, none_has_both }
 
 pub spec fn names_only(derived: [Derived], originals: [Rule]) -> Bool {
   every name: Text {
@@ -27,7 +27,7 @@ pub spec fn Divide.separates(self, fields: Fields, rules: [Rule]) -> Bool {
 pub spec fn Divide.is_kept_by(self, fields: Fields, derived: [Derived]) -> Bool {
   every a: Ingredient {
     every b: Ingredient {
-      if @is_on(true, fields, a) and @is_on(false, fields, b) { are_apart(derived, a, b) }
+      if @is_on(true, fields, a) and @is_on(false, fields, b) { none_has_both(derived, a, b) }
     }
   }
 }
@@ -94,7 +94,7 @@ pub proof fn kept_divide_splits_sources(divide: Divide, fields: Fields, derived:
   prove every a: Text {
     every b: Text {
       if divide.names.has(a) and not divide.names.has(b) {
-        are_apart(derived, :source(a), :source(b))
+        none_has_both(derived, :source(a), :source(b))
       }
     }
   }

@@ -56,7 +56,7 @@ pub fn spans_of(condition: Condition, field: FieldId) -> List<Span> {
     covers(result, point.number(field)) == condition.holds(point)
   }
 
-  claim are_apart(result)
+  claim rise_with_gaps(result)
 
   match condition {
     :compare(bound) => [span_of(bound, field)]
@@ -107,13 +107,13 @@ fn span_of(bound: Inequality, field: FieldId) -> Span {
 fn union(take spans: List<Span>) -> List<Span> {
   proved require none_is_empty(spans)
   claim every number: Ratio { covers(result, number) == covers(old spans, number) }
-  claim are_apart(result)
+  claim rise_with_gaps(result)
 
   proof cuts_are_ordered()
   spans.sort_with((a, b) => a.low.precedes(b.low))
   var joined = List<Span>()
   for at, span in spans {
-    invariant are_apart(joined)
+    invariant rise_with_gaps(joined)
     invariant every number: Ratio { covers(joined, number) == covers(spans[..at], number) }
 
     if joined.last() is some(last) and not last.high.precedes(span.low) {
@@ -129,15 +129,15 @@ fn union(take spans: List<Span>) -> List<Span> {
 
 // Returns the numbers that are in none of these spans.
 fn gaps(spans: [Span]) -> List<Span> {
-  proved require are_apart(spans)
+  proved require rise_with_gaps(spans)
   claim every number: Ratio { covers(result, number) != covers(spans, number) }
-  claim are_apart(result)
+  claim rise_with_gaps(result)
 
   proof cuts_are_ordered()
   var found = List<Span>(), low = Cut.bottom
   for at, span in spans {
     invariant low == if at == 0 { :bottom } else { spans[at - 1].high }
-    invariant are_apart(found)
+    invariant rise_with_gaps(found)
     invariant if found.last() is some(last) { last.high.is_before(low) }
     invariant every number: Ratio {
       if low.is_under(number) {

@@ -59,7 +59,7 @@ pub spec fn Form.are_demands(self, demands: [Condition], set: [Size], freed: Fie
 }
 
 // Gives the point the draft's values.
-spec fn Form.filled_in(self, point: Valuation, freed: FieldId?) -> Valuation {
+spec fn Form.with_draft_values(self, point: Valuation, freed: FieldId?) -> Valuation {
   opaque
 
   claim every id: FieldId {
@@ -102,7 +102,7 @@ proof fn met_demands_meet_the_set(
   freed: FieldId?,
   point: Valuation,
 ) {
-  spec whole = form.filled_in(point, freed)
+  spec whole = form.with_draft_values(point, freed)
 
   require form.are_demands(demands, set, freed), point.fits(form.fields), all_hold(demands, point)
 
@@ -165,7 +165,7 @@ proof fn choice_can_be_finished(
   claim form.can_be_finished_with(field, chosen)
 
   met_demands_meet_the_set(form, set, demands, field, chosen)
-  inside = form.filled_in(chosen, field)
+  inside = form.with_draft_values(chosen, field)
   prove every outside: Valuation {
     if form.is_finished_by(outside, none) { form.can_be_finished_with(field, chosen) }
   } by {

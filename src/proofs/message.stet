@@ -19,8 +19,8 @@ pub proof fn other_facts_dont_show(
     identical(a, b)
   }
 
-  ids = named_fields(choose(messages, Set.of(names).keys()))
-  prove identical(look_up(fields, ids, entry, facts), look_up(fields, ids, entry, others))
+  ids = slot_fields(messages_named(messages, Set.of(names).keys()))
+  prove identical(slot_values(fields, ids, entry, facts), slot_values(fields, ids, entry, others))
 }
 
 // Maps that are equal may still be in different orders.
@@ -38,11 +38,11 @@ pub proof fn order_doesnt_show(
     identical(a, b)
   }
 
-  chosen = choose(messages, Set.of(names).keys())
-  prove identical(chosen, choose(others, Set.of(names).keys()))
-  ids = named_fields(chosen)
+  chosen = messages_named(messages, Set.of(names).keys())
+  prove identical(chosen, messages_named(others, Set.of(names).keys()))
+  ids = slot_fields(chosen)
   prove identical(
-    look_up(fields, ids, entry, Values()),
-    look_up(other_fields, ids, entry, Values()),
+    slot_values(fields, ids, entry, Values()),
+    slot_values(other_fields, ids, entry, Values()),
   )
 }

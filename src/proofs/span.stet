@@ -22,7 +22,7 @@ spec fn none_is_empty(spans: [Span]) -> Bool {
 }
 
 // Whether the spans are in rising order, none is empty, and no two touch.
-spec fn are_apart(spans: [Span]) -> Bool {
+spec fn rise_with_gaps(spans: [Span]) -> Bool {
   none_is_empty(spans) and every j in 0..spans.size {
     every i in 0..j { spans[i].high.is_before(spans[j].low) }
   }

@@ -4,9 +4,9 @@ const plan = 3
 
 test "options are alike until some test lists one and not the other" {
   either_plan = condition_of("x > 0 or size is large and plan not in [basic, pro]")
-  listings = Listings.new([copy either_plan], plan)
-  expect listings.of(0) == listings.of(1) and listings.of(0) != listings.of(2)
+  classes = OptionClasses.new([copy either_plan], plan)
+  expect classes.of(0) == classes.of(1) and classes.of(0) != classes.of(2)
 
-  finer = Listings.new([either_plan, condition_of("if plan is pro then y > 0")], plan)
+  finer = OptionClasses.new([either_plan, condition_of("if plan is pro then y > 0")], plan)
   expect finer.of(0) != finer.of(1)
 }

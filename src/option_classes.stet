@@ -4,12 +4,13 @@ import ./condition { Condition, all_hold, ignored_fields_dont_matter }
 import ./point { FieldId, Fields }
 import ./valuation { Valuation }
 
-// The positions of the category tests that list an option.
-pub type Listing = List<Size>
+// Options are treated alike if the same tests list them. So an option's class is the positions of
+// those tests.
+pub type OptionClass = List<Size>
 
-pub type Listings { by_option: Map<Size, Listing> }
+pub type OptionClasses { by_option: Map<Size, OptionClass> }
 
-pub fn Listings.new(conditions: [Condition], field: FieldId) -> Listings {
+pub fn OptionClasses.new(conditions: [Condition], field: FieldId) -> OptionClasses {
   claim every a: Size {
     every b: Size {
       if result.of(a) == result.of(b) {
@@ -19,30 +20,30 @@ pub fn Listings.new(conditions: [Condition], field: FieldId) -> Listings {
   }
 
   lists = conditions.flat_map(each => lists_in(each, field))
-  var listings = Listings { by_option: Map() }
+  var classes = OptionClasses { by_option: Map() }
   for at, list in lists {
     invariant every option: Size {
       every i: Size {
-        listings.of(option).has(i) == (i < at and lists[i].has(option))
+        classes.of(option).has(i) == (i < at and lists[i].has(option))
       }
     }
 
     for member in list {
       invariant every option: Size {
         every i: Size {
-          listings.of(option).has(i)
+          classes.of(option).has(i)
             == (i <= at and lists[i].has(option) and not (i == at and _rest.has(option)))
         }
       }
 
-      listings.add(member, at)
+      classes.add(member, at)
     }
   }
 
-  listings
+  classes
 }
 
-fn Listings.add(edit self, option: Size, at: Size) {
+fn OptionClasses.add(edit self, option: Size, at: Size) {
   claim every other: Size {
     @of(other) == if other == option { (old self).of(other) + [at] } else { (old self).of(other) }
   }
@@ -50,7 +51,7 @@ fn Listings.add(edit self, option: Size, at: Size) {
   @by_option.get_or_insert(option, []).push(at)
 }
 
-pub fn Listings.of(self, option: Size) -> Listing { @by_option.get(option) else [] }
+pub fn OptionClasses.of(self, option: Size) -> OptionClass { @by_option.get(option) else [] }
 
 // Returns the options of each test of this category.
 fn lists_in(condition: Condition, field: FieldId) -> List<Set<Size>> {
