@@ -79,30 +79,25 @@ pub fn room_to_spread(condition: Condition, limit: Limit?) -> Budget {
 }
 
 // Spreads out each long table as far as there's room, and leaves no mark.
-pub fn spread_out(edit room: Budget, take condition: Condition) -> Condition {
-  claim result.is_within(old condition)
-  claim every point: Valuation { result.holds(point) == (old condition).holds(point) }
+pub fn spread_out(edit room: Budget, condition: Condition) -> Condition {
+  claim result.is_within(condition)
+  claim every point: Valuation { result.holds(point) == condition.holds(point) }
 
-  match take condition {
-    :group(joiner, parts) => {
-      has_later_half = joiner == :any and parts.last() is some(last) and is_mark(last)
-      spec nested_parts = parts
-      var settled = List<Condition>()
-      for at, part in take parts {
-        invariant settled.size == at
-        invariant every i in 0..at { settled[i].is_within(nested_parts[i]) }
-        invariant every point: Valuation {
-          every i in 0..at { settled[i].holds(point) == nested_parts[i].holds(point) }
-        }
-
-        settled.push(spread_out(edit room, part))
-      }
-
-      if has_later_half and distributed(edit room, settled) is some(spread) { return spread }
-      join(joiner, settled)
+  :group(joiner, parts) = condition else return condition
+  var settled = List<Condition>()
+  for at, part in parts {
+    invariant settled.size == at
+    invariant every i in 0..at { settled[i].is_within(parts[i]) }
+    invariant every point: Valuation {
+      every i in 0..at { settled[i].holds(point) == parts[i].holds(point) }
     }
-    test => test
+
+    settled.push(spread_out(edit room, part))
   }
+
+  has_later_half = joiner == :any and parts.last() is some(last) and is_mark(last)
+  if has_later_half and distributed(edit room, settled) is some(spread) { return spread }
+  join(joiner, settled)
 }
 
 // Turns "a or b or (c and d)" into "(a or b or c) and (a or b or d)", less the needless excuses. It
