@@ -92,7 +92,6 @@ pub proof fn received_messages_are_the_same(
     ours == theirs
   }
 
-  unfold received.is_equivalent_to(sent)
   names = rules.flat_map(each => each.sources)
   if names.size <= Size.max_items() {
     order_doesnt_show(sent.messages, received.messages, names, sent.fields, received.fields, given)

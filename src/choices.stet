@@ -53,8 +53,10 @@ pub fn find_choices(form: Form, edit budget: Budget) -> Map<FieldId, Allowed> {
   is_closed = form.rules.any(rule => rule is :group(:any, []))
   var found = Map<FieldId, Allowed>()
   for field in form.easiest_fields_first() {
-    // A field's values stay right whatever happens to the budget later, since it never recovers.
+    // No value is ever ruled out wrongly.
     invariant every id, allowed in found { allowed.rules_nothing_out(form, id) }
+
+    // A field's values stay right whatever happens to the budget later, since it never recovers.
     invariant budget.is_spent()
       or not form.can_be_finished()
       or every id, allowed in found { allowed.leads_on(form, id) }

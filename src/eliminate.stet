@@ -92,11 +92,12 @@ fn next_to_eliminate(edit budget: Budget, rules: [Derived], hidden: Set<FieldId>
 
   var neighbors = Map<FieldId, Set<FieldId>>()
   for each in rules {
-    // This and the next are stated because the prover is slow to find them.
+    // This is stated because the prover is slow to find it.
     invariant every id, _ in neighbors { hidden.has(id) }
 
     mentioned = each.condition.fields()
     for field in mentioned {
+      // So is this.
       invariant every id, _ in neighbors { hidden.has(id) }
 
       if hidden.has(field) { neighbors.get_or_insert(field, Set()).add_all(mentioned) }

@@ -44,10 +44,6 @@ pub fn without_category(
       }
     }
 
-    invariant every ingredient: Ingredient {
-      if none_has(rules, ingredient) { no_case_has(cases, ingredient) }
-    }
-
     if not budget.spend(() => rules.sum(each => each.steps())) { return [] }
     cases.push(case_of(solver, edit budget, rules, field, option))
   }
