@@ -12,8 +12,8 @@ These hold with any limit, or none. A split or guidance without a limit is alway
    linked by the private fields that they share.
 5. If a split is complete, the client rejects every entry that no private values could make
    acceptable, and has no rule that its others imply.
-6. An entry that passes the client's rules can only break a rule that's listed for the server, and
-   each of those mentions a private field. If the split is complete, each can be broken by such an entry.
+6. The client enforces every rule but those that are listed for the server, and each of those mentions
+   a private field. If the split is complete, each can be broken by an entry that passes the client.
 7. A client can always read a split's rules after they've been sent as text or JSON. They then say the
    same, and give the same guidance and messages.
 8. Under a given limit, no rules make the time, memory or text of a split or of guidance grow
@@ -56,7 +56,8 @@ These hold with any limit, or none. A split or guidance without a limit is alway
   lower and three upper bounds on one private number imply nine comparisons.
 - "Could accept" means for some private values, and a private number can be any fraction. There are
   no whole-number fields.
-- A client rule names the rules that went into it, even if one could have been spared.
+- A client rule names the rules that went into it, even if one could have been spared. They and their
+  messages are in ASCII order, so `Zone` comes before `age`.
 - Derived conditions with the same sources are joined into one client rule.
 - If nothing can meet the rules, given the known values, a complete result has the one client rule
   `false`, which names some rules that conflict, and no checks are left for the server.
@@ -74,14 +75,27 @@ These hold with any limit, or none. A split or guidance without a limit is alway
   was derived or read. It says the same, but may be longer, and won't look like its sources.
 
 ### Guidance
-- Guidance links rules by the fields in their text, even if the draft's values have made one of those
-  irrelevant. Conditions that were joined into one client rule count as one.
+- Client rules are linked if they share a blank field, directly or through other rules. That goes by
+  the fields in their text, even if the draft's values have made one of those irrelevant. Conditions
+  that were joined into one client rule count as one.
+- For each linked set that can't be met, `mistakes` has every rule that can't be met on its own. If
+  there's none, it has just one conflict, with no rule to spare. Mistakes are in the rules' order, and
+  for a finished form they're just what `client.check` gives.
+- A field's choices treat it as blank, and are exactly the values with which the rules that mention it,
+  and those that are linked to them, can still be met. So an unrelated mistake doesn't empty them. But
+  if a client rule is `false`, no field has any choice.
+- Fields and options are in their declared order. Ranges are in rising order, none is empty, and no two
+  could be joined. A single value is a range with both ends included. An end is written exactly, in
+  its shortest form, as in `975.5` or `10/3`.
 - In client text that was written by hand, `c is a and c is b` counts as `false`, which is how it's
   sent on. A reported rule's text is the check's, so it may lose such a `false` when it's sent.
-- If a set has several conflicts, and none is a single rule, guidance reports just one of them.
 - Guidance that's cut short says that a draft is a dead end only if it reports a rule.
 
 ### Messages
+- The client is sent the message of each source of its rules, unless rule 2 forbids it. It still names
+  such a source, and the server still gives the message when that rule is broken.
+- An option is put in exactly as it's spelled. A number is written as a range's end is, so `24.50`
+  becomes `24.5`, and `2/6` becomes `1/3`.
 - Two rules whose messages read the same give that text twice, and `message ""` gives an empty one.
 - A space inside a message's braces, as in `{ amount }`, is an error.
 - A message needn't name the same fields as its rule. Those that only it names don't link rules, and
