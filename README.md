@@ -7,9 +7,9 @@ rejects an entry that the server could accept. It can also guide a visitor who i
 
 ## An example
 
-Add the package to a project with `stet add PATH/TO/THIS/FOLDER forms/saferules`, and save these rules
-beside your program, as demo/loan.rules is beside the demo, which `stet run demo/main.stet` runs. The
-visitor enters the `public` fields. The server has the others, and may reveal those that are `known`.
+Add the package to a project with `stet add PATH/TO/THIS/FOLDER forms/saferules`. Then copy these
+rules, which are demo/loan.rules, into the same folder as the program below. The visitor enters the
+`public` fields. The server has the others, and may reveal those that are `known`.
 
 ```
 public amount: number
@@ -66,6 +66,8 @@ The client finds 0 broken rules.
 The server finds ["within"].
 With the fee of 24.5, 3000 is more than we can lend.
 ```
+
+For a longer example, run `stet run demo/main.stet` in this folder.
 
 ## Warnings
 
